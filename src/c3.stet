@@ -1,0 +1,162 @@
+// The merge at the heart of C3 linearization. Classes are plain numbers here.
+
+// One list's demand that a class comes before another. `list` is that list's position.
+pub data Demand { earlier: Size, later: Size, list: Size }
+
+pub type Merged = order(List<Size>) | conflict(List<Demand>)
+
+pub spec fn is_distinct(order: [Size]) -> Bool {
+  every j in 0..order.size {
+    every i in 0..j { order[i] != order[j] }
+  }
+}
+
+pub spec fn precedes(order: [Size], earlier: Size, later: Size) -> Bool {
+  any j in 0..order.size {
+    order[j] == later and any i in 0..j { order[i] == earlier }
+  }
+}
+
+// The order has all of the list's classes, in the same sequence.
+pub spec fn keeps(order: [Size], list: [Size]) -> Bool {
+  (every j in 0..list.size { order.has(list[j]) }) and every j in 0..list.size {
+    every i in 0..j { precedes(order, list[i], list[j]) }
+  }
+}
+
+pub spec fn is_made_by(demand: Demand, lists: [List<Size>]) -> Bool {
+  demand.list < lists.size and precedes(lists[demand.list], demand.earlier, demand.later)
+}
+
+// Each demand's earlier class is the next one's later class, all the way round.
+pub spec fn is_circle(demands: [Demand]) -> Bool {
+  demands.size > 0
+    and (every i in 1..demands.size { demands[i - 1].earlier == demands[i].later })
+    and demands[demands.size - 1].earlier == demands[0].later
+}
+
+// `done[k]` says how many of the classes in `lists[k]` have been placed.
+spec fn fits(lists: [List<Size>], done: [Size]) -> Bool {
+  done.size == lists.size and every k in 0..lists.size { done[k] <= lists[k].size }
+}
+
+spec fn is_waiting(lists: [List<Size>], done: [Size], class: Size) -> Bool {
+  any k in 0..lists.size {
+    any i in done[k] + 1..lists[k].size { lists[k][i] == class }
+  }
+}
+
+// Returns a demand that keeps the class from being placed next, if there is one.
+fn obstacle(lists: [List<Size>], done: [Size], class: Size) -> Demand? {
+  proved require fits(lists, done)
+  claim (result is not none) == is_waiting(lists, done, class)
+  claim if result is some(demand) {
+    is_made_by(demand, lists)
+      and demand.later == class
+      and done[demand.list] < lists[demand.list].size
+      and demand.earlier == lists[demand.list][done[demand.list]]
+  }
+
+  for k, list in lists {
+    for i in done[k] + 1..list.size {
+      if list[i] == class {
+        return Demand { earlier: list[done[k]], later: class, list: k }
+      }
+    }
+  }
+
+  none
+}
+
+// Returns the first class at the head of a list that isn't waiting in any list's tail.
+fn next_class(lists: [List<Size>], done: [Size]) -> Size? {
+  proved require fits(lists, done)
+  claim if result is some(class) {
+    not is_waiting(lists, done, class)
+      and any k in 0..lists.size { done[k] < lists[k].size and lists[k][done[k]] == class }
+  } else {
+    every k in 0..lists.size {
+      if done[k] < lists[k].size { is_waiting(lists, done, lists[k][done[k]]) }
+    }
+  }
+
+  for k, list in lists {
+    if done[k] < list.size and obstacle(lists, done, list[done[k]]) is none { return list[done[k]] }
+  }
+
+  none
+}
+
+// When every head is waiting for another head, following the waits leads round in a circle.
+fn find_circle(lists: [List<Size>], done: [Size], start: Size) -> List<Demand> {
+  proved require fits(lists, done)
+  claim is_circle(result)
+  claim every demand in result { is_made_by(demand, lists) }
+
+  var demands = List<Demand>(), class = start
+  loop {
+    invariant every demand in demands { is_made_by(demand, lists) }
+    invariant every i in 1..demands.size { demands[i - 1].earlier == demands[i].later }
+    invariant demands.is_empty() or demands[demands.size - 1].earlier == class
+
+    if demands.find_where(demand => demand.later == class) is some(at) { return demands[at..] }
+    demand = obstacle(lists, done, class) else panic("every head is waiting")
+    demands.push(demand)
+    class = demand.earlier
+  }
+}
+
+// Merges the lists into one order that keeps the sequence of each, as Python does.
+pub fn merge(lists: [List<Size>]) -> Merged {
+  claim if result is :order(order) {
+    is_distinct(order) and (every list in lists { keeps(order, list) }) and every class in order {
+      any list in lists { list.has(class) }
+    }
+  }
+
+  claim if result is :conflict(demands) {
+    is_circle(demands) and every demand in demands { is_made_by(demand, lists) }
+  }
+
+  var order = List<Size>(), done = List.filled(lists.size, Size(0))
+  loop {
+    invariant fits(lists, done) and is_distinct(order)
+    invariant every class in order {
+      any list in lists { list.has(class) }
+    }
+
+    invariant every k in 0..lists.size {
+      every i in 0..lists[k].size { order.has(lists[k][i]) == (i < done[k]) }
+    }
+
+    invariant every k in 0..lists.size {
+      every j in 0..done[k] {
+        every i in 0..j { precedes(order, lists[k][i], lists[k][j]) }
+      }
+    }
+
+    class = next_class(lists, done) else break
+    order.push(class)
+    done = List.filled_by(lists.size, k => {
+      if lists[k].get(done[k]) == class { done[k] + 1 } else { done[k] }
+    })
+  }
+
+  for k, list in lists {
+    if done[k] < list.size { return :conflict(find_circle(lists, done, list[done[k]])) }
+  }
+
+  :order(order)
+}
+
+// A conflict is never a false alarm: no order at all keeps the lists that it comes from.
+pub proof fn a_circle_rules_out_every_order(lists: [List<Size>], demands: [Demand], order: [Size]) {
+  require is_circle(demands), every demand in demands { is_made_by(demand, lists) }
+  require is_distinct(order)
+  claim not every list in lists { keeps(order, list) }
+
+  if every list in lists { keeps(order, list) } {
+    prove every demand in demands { precedes(order, demand.earlier, demand.later) }
+    prove every i in 0..demands.size { precedes(order, demands[i].earlier, demands[0].later) }
+  }
+}
