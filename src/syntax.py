@@ -1,0 +1,161 @@
+"""The Python side of syntax.stet. It describes a file's scopes and classes, and runs none of it."""
+import ast
+import sys
+import warnings
+
+from stet import Binding, Bound, ClassDef, Import, Module, Reference, Scope, ScopeKind, Unreadable
+
+# Each `elif` nests one level deeper, and the readers here take a few calls for each level.
+sys.setrecursionlimit(5000)
+warnings.simplefilter("ignore")
+
+
+def parse(source):
+    try:
+        return ModuleReader().read(ast.parse(source))
+    except SyntaxError as error:
+        raise Unreadable(error.lineno or None, error.msg.encode(errors="replace").decode()) from None
+    except ValueError as error:
+        raise Unreadable(None, str(error)) from None
+    except (RecursionError, MemoryError):
+        raise Unreadable(None, "the code is nested too deeply") from None
+
+
+def dotted_path(node):
+    """Returns the parts of a name such as a.b.c, or no parts for any other expression."""
+    attributes = []
+    while isinstance(node, ast.Attribute):
+        attributes.append(node.attr)
+        node = node.value
+    return [node.id, *reversed(attributes)] if isinstance(node, ast.Name) else []
+
+
+def literal_exports(tree):
+    """Returns __all__, if it's set once to a list of names and never touched again."""
+    uses = [node for node in ast.walk(tree) if isinstance(node, ast.Name) and node.id == "__all__"]
+    for statement in tree.body:
+        match statement:
+            case ast.Assign([target], ast.List(items) | ast.Tuple(items)) if uses == [target]:
+                names = [item.value if isinstance(item, ast.Constant) else None for item in items]
+                if all(isinstance(name, str) and name.isidentifier() for name in names):
+                    return names
+    return None
+
+
+class ModuleReader:
+    def __init__(self):
+        self.scopes = []
+        self.classes = []
+        self.position = 0
+
+        # The bindings of each scope, as (its list for the name, its index), in the order made.
+        self.made = []
+
+    def read(self, tree):
+        self.read_block(tree.body, self.add_scope(ScopeKind.module, None))
+        return Module(self.scopes, self.classes, literal_exports(tree))
+
+    def next_position(self):
+        self.position += 1
+        return self.position
+
+    def add_scope(self, kind, parent):
+        self.scopes.append(Scope(kind, parent, {}))
+        self.made.append([])
+        return len(self.scopes) - 1
+
+    def bind(self, scope, name, value=Bound.other):
+        bindings = self.scopes[scope].bindings.setdefault(name, [])
+        self.made[scope].append((bindings, len(bindings)))
+        bindings.append(Binding(value, self.next_position(), None))
+
+    def reference(self, node, scope):
+        is_subscripted = isinstance(node, ast.Subscript)
+        path = dotted_path(node.value if is_subscripted else node)
+        text = ".".join(path) or ast.unparse(node)
+        return Reference(text, path, is_subscripted, scope, self.next_position())
+
+    def read_block(self, statements, scope):
+        for statement in statements:
+            self.read_statement(statement, scope)
+
+    def read_optional_block(self, statements, scope):
+        """Reads a block that may not run, or may stop partway."""
+        first = len(self.made[scope])
+        self.read_block(statements, scope)
+        end = self.next_position()
+        for bindings, index in self.made[scope][first:]:
+            bindings[index] = bindings[index]._replace(sure_until=end)
+        del self.made[scope][first:]
+
+    def read_statement(self, node, scope):
+        match node:
+            case ast.ClassDef():
+                self.read_class(node, scope)
+            case ast.FunctionDef() | ast.AsyncFunctionDef():
+                self.read_function(node, scope)
+            case ast.Import(aliases):
+                for alias in aliases:
+                    path = alias.name.split(".")
+                    module = Import(0, path if alias.asname else path[:1])
+                    self.bind(scope, alias.asname or path[0], Bound.module(module))
+            case ast.ImportFrom(name, aliases, level):
+                module = Import(level, name.split(".") if name else [])
+                for alias in aliases:
+                    value = Bound.module(module) if alias.name == "*" else Bound.member(module, alias.name)
+                    self.bind(scope, alias.asname or alias.name, value)
+            case ast.AnnAssign(value=None):
+                pass
+            case ast.Assign([ast.Name(name)], value) | ast.AnnAssign(ast.Name(name), _, value) if dotted_path(value):
+                self.bind(scope, name, Bound.alias(self.reference(value, scope)))
+            case _:
+                self.read_other(node, scope)
+
+    def read_other(self, statement, scope):
+        """Binds the names that the statement assigns, and then reads the blocks inside it."""
+        blocks, pending = [], [statement]
+        while pending:
+            node = pending.pop()
+            match node:
+                case ast.Name(name, ast.Store() | ast.Del()):
+                    self.bind(scope, name)
+                case ast.ExceptHandler(name=str(name)) | ast.MatchAs(name=str(name)):
+                    self.bind(scope, name)
+                case ast.comprehension():
+                    continue
+            children = []
+            for _, value in ast.iter_fields(node):
+                items = value if isinstance(value, list) else [value]
+                if items and isinstance(items[0], ast.stmt):
+                    blocks.append(items)
+                else:
+                    children += [item for item in items if isinstance(item, ast.AST)]
+            pending += reversed(children)
+
+        for block in sorted(blocks, key=lambda block: block[0].lineno):
+            self.read_optional_block(block, scope)
+
+    def read_function(self, node, scope):
+        inner = self.add_scope(ScopeKind.function, scope)
+        for parameter in ast.iter_child_nodes(node.args):
+            if isinstance(parameter, ast.arg):
+                self.bind(inner, parameter.arg)
+        self.read_block(node.body, inner)
+        self.bind(scope, node.name)
+
+    def read_class(self, node, scope):
+        decorators = [self.decorator(decorator, scope) for decorator in node.decorator_list]
+        bases = [self.reference(base, scope) for base in node.bases]
+
+        # A `**options` among the keywords may hold a metaclass.
+        given = [keyword.value for keyword in node.keywords if keyword.arg in ("metaclass", None)]
+        metaclass = self.reference(given[0], scope) if given else None
+
+        inner = self.add_scope(ScopeKind.class_, scope)
+        index = len(self.classes)
+        self.classes.append(ClassDef(node.name, node.lineno, inner, bases, metaclass, decorators))
+        self.read_block(node.body, inner)
+        self.bind(scope, node.name, Bound.class_(index))
+
+    def decorator(self, node, scope):
+        return self.reference(node.func if isinstance(node, ast.Call) else node, scope)

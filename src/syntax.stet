@@ -1,0 +1,42 @@
+// What a Python file says, as far as inheritance goes. syntax.py answers the port with Python's
+// ast module, and runs none of the file. What a name means is worked out in names.stet.
+
+// A use of a name. `path` is its dotted parts, and is empty for any other kind of expression.
+// `at` orders it among the file's bindings.
+pub data Reference { text: Text, path: List<Text>, is_subscripted: Bool, scope: Size, at: Size }
+
+// `level` counts the leading dots of a relative import.
+pub data Import { level: Size, path: List<Text> }
+
+pub type Bound =
+  | class(Size)  // The position in the module's classes.
+  | module(Import)
+  | member(Import, Text)
+  | alias(Reference)
+  | other
+
+// A binding in a block that may not run is only sure to have happened until that block ends.
+pub data Binding { value: Bound, at: Size, sure_until: Size? }
+
+pub type ScopeKind = module | class | function
+
+// A `from … import *` is a binding of the name "*" to the module.
+pub data Scope { kind: ScopeKind, parent: Size?, bindings: Map<Text, List<Binding>> }
+
+pub data ClassDef {
+  name: Text,
+  line: Int,
+  scope: Size,
+  bases: List<Reference>,
+  metaclass: Reference?,
+  decorators: List<Reference>,
+}
+
+// The first scope is the module's own. `exports` is its `__all__`, if that's a plain list.
+pub data Module { scopes: List<Scope>, classes: List<ClassDef>, exports: List<Text>? }
+
+pub data Unreadable { line: Int?, message: Text }
+
+pub port Syntax {
+  parse(source: [u8]) readonly -> Module fails Unreadable
+}

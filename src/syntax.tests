@@ -1,0 +1,53 @@
+// These tests call the real Python code, in its sandbox.
+
+test "a class has its line, bases, metaclass and decorators" {
+  module = Syntax.parse("\n@frozen(True)\nclass A(b.B, C[int], make(), metaclass=M): pass")
+  [class] = module.classes else panic("there's one class")
+  expect class.name == "A" and class.line == 3 and class.metaclass?.text == "M"
+  expect class.bases.map(base => base.path) == [["b", "B"], ["C"], []]
+  expect class.bases.map(base => base.text) == ["b.B", "C", "make()"]
+  expect class.decorators.map(decorator => decorator.text) == ["frozen"]
+}
+
+test "imports are bindings" {
+  module = Syntax.parse("import a.b, c.d as e\nfrom ..f import g as h\nfrom . import *")
+  expect module.scopes[0].bindings.map((name, bindings) => (name, bindings[0].value)) == [
+    ("a", :module(Import { level: 0, path: ["a"] })),
+    ("e", :module(Import { level: 0, path: ["c", "d"] })),
+    ("h", :member(Import { level: 2, path: ["f"] }, "g")),
+    ("*", :module(Import { level: 1, path: [] })),
+  ]
+}
+
+test "a binding in a block that may not run is marked" {
+  module = Syntax.parse("A = 1\nif x:\n  class A: pass")
+  expect module.scopes[0].bindings.get("A") is some([first, second])
+    and first.sure_until is none
+    and second.sure_until is not none
+}
+
+test "__all__ is only trusted if it's a plain list" {
+  expect Syntax.parse("__all__ = ['A']").exports is some(["A"])
+  expect Syntax.parse("__all__ = ['A']\n__all__.append('B')").exports is none
+}
+
+test "the file's own encoding is used" {
+  module = Syntax.parse(concat(["# coding: latin-1\nclass Caf", [0xe9], ": pass"]))
+  expect module.classes[0].name == "Café"
+}
+
+test "the file isn't run" {
+  expect Syntax.parse("raise SystemExit\nimport missing").classes == []
+}
+
+test "what isn't Python is refused" {
+  expect Syntax.parse("\nclass A(:") fails Unreadable { line: 2, .. }
+  expect Syntax.parse("\0") fails Unreadable { .. }
+  expect Syntax.parse([0xff]) fails Unreadable { .. }
+  expect Syntax.parse("x = " + "-".repeat(100_000) + "1") fails Unreadable { .. }
+  expect Syntax.parse("x = 1" + "+1".repeat(100_000)) fails Unreadable { .. }
+}
+
+test "any bytes are read or refused" (source: List<u8>) {
+  _ = Syntax.parse(source) catch _ {}
+}
