@@ -1,0 +1,144 @@
+// Works out what a name refers to, through scopes, aliases and imports. Where that depends on how
+// the code runs, the answer is :unknown and never a guess.
+import ./layout { Layout }
+import ./syntax { Binding, Bound, Import, Module, Reference }
+
+// `name` is the file's path as the user gave it, and `location` is its absolute path.
+pub data Source { name: Text, location: Text, module: Module }
+
+// The class at `index` among those of the source at `file`.
+pub data Declared { file: Size, index: Size }
+
+pub type Meaning =
+  | class(Declared)
+  | module(Text)   // Its place in the layout.
+  | outside(Text)  // The dotted name of something that wasn't read, such as builtins.dict.
+  | unknown(Text)  // A key, which is the same for every use of one variable.
+
+pub type Names { pub readonly sources: List<Source>, layout: Layout }
+
+pub fn Names.of(take sources: List<Source>) -> Names {
+  layout = Layout.of(sources.map(source => source.location))
+  Names { sources, layout }
+}
+
+pub fn Names.meaning(self, file: Size, reference: Reference) -> Meaning {
+  var search = Search { names: self }
+  search.reference(file, reference)
+}
+
+// These modules' names have meanings of their own here, even when their source is among the files.
+const fixed_modules: List<Text> = ["abc", "builtins", "dataclasses", "functools", "typing"]
+
+// A position after every binding.
+const end: Size = 1 << 56
+
+// :perhaps means that a `*` import of a module that wasn't read may have bound the name.
+type Lookup = found(Meaning) | perhaps | absent
+
+// `globals` has each module's names that were looked up, which ends a circle of imports.
+type Search { names: read Names, globals: Map<(Size, Text), Lookup> = Map() }
+
+fn Search.reference(edit self, file: Size, reference: Reference) -> Meaning {
+  [first, ..] = reference.path else return :unknown("{file}@{reference.at}")
+  var meaning = @variable(file, reference, first)
+  for name in reference.path[1..] { meaning = @attribute(meaning, name) }
+  meaning
+}
+
+fn Search.variable(edit self, file: Size, reference: Reference, name: Str) -> Meaning {
+  var current: Size? = reference.scope, at = reference.at
+  while current is some(index) {
+    scope = @names.sources[file].module.scopes[index]
+    is_visible = index == reference.scope or scope.kind is not :class
+    if is_visible and @in_scope(file, index, name, at) is :found(meaning) { return meaning }
+
+    // A function runs later, when the scopes around it have finished.
+    if scope.kind is :function { at = end }
+    current = scope.parent
+  }
+
+  :outside("builtins.{name}")
+}
+
+// Looks at the bindings before `at`, from the latest back to one that's sure to have happened.
+fn Search.in_scope(edit self, file: Size, scope: Size, name: Str, at: Size) -> Lookup {
+  bindings = @names.sources[file].module.scopes[scope].bindings
+  var earlier = List<(Binding, Bool)>()
+  for key in [name, "*"] {
+    for binding in bindings.get(key) else [] {
+      if binding.at < at { earlier.push((binding, key == "*")) }
+    }
+  }
+
+  earlier.sort_by(((binding, _)) => binding.at)
+  unknown = Meaning.unknown("{file}:{scope}:{name}")
+  var answer = Lookup.absent
+  for (binding, is_star) in reverse earlier {
+    lookup = if is_star and binding.value is :module(module) {
+      @through_star(file, module, name)
+    } else {
+      :found(@value(file, binding.value) else unknown)
+    }
+
+    if lookup is :absent { continue }
+    if answer is not :absent and answer != lookup { return :found(unknown) }
+    answer = lookup
+    if lookup is :found(_) and at < (binding.sure_until else return answer) { return answer }
+  }
+
+  answer
+}
+
+fn Search.value(edit self, file: Size, value: Bound) -> Meaning? {
+  match value {
+    :class(index) => :class(Declared { file, index })
+    :module(module) => @module(file, module)
+    :member(module, name) => @attribute(@module(file, module), name)
+    :alias(reference) => @reference(file, reference)
+    :other => none
+  }
+}
+
+fn Search.module(self, file: Size, module: Import) -> Meaning {
+  dotted = ".".repeat(module.level) + module.path.join(".")
+  if fixed_modules.has(dotted) { return :outside(dotted) }
+  place = @names.layout.find(module, @names.sources[file].location) else return :outside(dotted)
+  :module(place)
+}
+
+fn Search.through_star(edit self, file: Size, module: Import, name: Str) -> Lookup {
+  :module(place) = @module(file, module) else return :perhaps
+  source = @names.layout.file_at(place) else return :absent
+  is_exported = @names.sources[source].module.exports?.has(name) else (not name.starts_with("_"))
+  if is_exported { @global(source, name) } else { :absent }
+}
+
+fn Search.global(edit self, file: Size, take name: Text) -> Lookup {
+  if @globals.get((file, name)) is some(known) { return known }
+  @globals[(file, name)] = :absent
+  lookup = @in_scope(file, 0, name, end)
+  @globals[(file, name)] = lookup
+  lookup
+}
+
+fn Search.attribute(edit self, owner: Meaning, name: Str) -> Meaning {
+  match owner {
+    :outside(dotted) =>
+      :outside(if dotted.ends_with(".") { dotted + name } else { "{dotted}.{name}" })
+    :unknown(key) => :unknown("{key}.{name}")
+    :class(class) => {
+      scope = @names.sources[class.file].module.classes[class.index].scope
+      if @in_scope(class.file, scope, name, end) is :found(meaning) { return meaning }
+      :unknown("{class.file}:{scope}:{name}")
+    }
+    :module(place) => {
+      if @names.layout.file_at(place) is some(file) and @global(file, name) is :found(meaning) {
+        return meaning
+      }
+
+      inner = "{place}/{name}"
+      if @names.layout.has(inner) { :module(inner) } else { :unknown(inner) }
+    }
+  }
+}
