@@ -1,0 +1,118 @@
+// All the classes that were read, and the unknown ones that they inherit from, with their orders.
+// A class is known by its position in `classes`.
+import ./c3 { Demand }
+import ./hierarchy { Hierarchy }
+import ./names { Declared, Meaning, Names, Source }
+import ./syntax { ClassDef, Reference, Syntax }
+
+// `declared` is none for an unknown base, which is one whose source wasn't read.
+pub data Class { name: Text, declared: Declared? }
+
+pub type Program {
+  pub readonly names: Names,
+  pub readonly classes: List<Class>,
+  pub readonly hierarchy: Hierarchy,
+  ids: Map<Meaning, Size>,
+}
+
+// The first source is built_in.pyi, and these are its classes, in order.
+const built_in_source: [u8] = embed "built_in.pyi"
+const built_in_names: List<Text> = ["builtins.object", "abc.ABC", "typing.Generic"]
+const object: Size = 0
+
+const generic = Meaning.outside("typing.Generic")
+const protocol = Meaning.outside("typing.Protocol")
+
+pub fn Program.of(take sources: List<Source>) -> Program {
+  module = Syntax.parse(built_in_source) catch _ { panic("built_in.pyi is valid Python") }
+  sources.insert(0, Source { name: "built in", location: "/built in", module })
+  names = Names.of(sources)
+
+  var classes = List<Class>(), ids = Map<Meaning, Size>()
+  for id, name in built_in_names { ids[:outside(name)] = id }
+  for file, source in names.sources {
+    for index, definition in source.module.classes {
+      declared = Declared { file, index }
+      ids[:class(declared)] = classes.size
+      classes.push(Class { name: definition.name, declared })
+    }
+  }
+
+  var parents = List<List<Size>>()
+  for file, source in names.sources {
+    for definition in source.module.classes {
+      parents.push(real_bases(names, file, definition).map(((meaning, text)) => {
+        if not ids.has(meaning) {
+          ids[meaning] = classes.size
+          name = if meaning is :outside(dotted) {
+            dotted.trim_prefix("builtins.")
+          } else {
+            text[..]
+          }
+
+          classes.push(Class { name, declared: none })
+        }
+
+        ids.get(meaning) else panic("it was just added")
+      }))
+    }
+  }
+
+  parents.grow_to(classes.size, [])
+  for class, _ in classes {
+    if class != object and parents[class].is_empty() { parents[class].push(object) }
+  }
+
+  Program { names, classes, ids, hierarchy: Hierarchy.of(parents) }
+}
+
+// Returns each base and how it's written. Python leaves out `Generic[T]` if another base brings it.
+fn real_bases(names: Names, file: Size, definition: ClassDef) -> List<(Meaning, Text)> {
+  meanings = definition.bases.map(base => names.meaning(file, base))
+  var bases = List<(Meaning, Text)>()
+  for at, base in definition.bases {
+    is_brought =
+      meanings.has(protocol) or definition.bases[at + 1..].any(later => later.is_subscripted)
+    if meanings[at] != generic or not is_brought { bases.push((meanings[at], base.text)) }
+  }
+
+  bases
+}
+
+pub fn Program.definition(self, class: Size) -> read ClassDef? {
+  declared = try @classes[class].declared
+  @names.sources[declared.file].module.classes[declared.index]
+}
+
+pub fn Program.is_unknown(self, class: Size) -> Bool { @classes[class].declared is none }
+
+pub fn Program.is_built_in(self, class: Size) -> Bool { class < built_in_names.size }
+
+// Returns what a name in the class's own source means.
+pub fn Program.meaning(self, class: Size, reference: Reference) -> Meaning {
+  declared = @classes[class].declared else panic("only a declared class has references")
+  @names.meaning(declared.file, reference)
+}
+
+pub fn Program.class_named(self, user: Size, reference: Reference) -> Size? {
+  @ids.get(@meaning(user, reference))
+}
+
+// An unknown base is ordered as if it inherited straight from object. Its real ancestors may move
+// classes that don't inherit from each other, so a demand that rests on their places is unsure.
+fn Program.is_certain(self, class: Size, demand: Demand) -> Bool {
+  parent = @hierarchy.parents[class].get(demand.list) else return true
+  inherited = @hierarchy.order(parent) else panic("a parent in a conflict has an order")
+  @hierarchy.inherits(demand.earlier, demand.later) or not inherited.any(each => @is_unknown(each))
+}
+
+// Whether Python would refuse the class, whatever its unknown bases turn out to be.
+pub fn Program.is_impossible(self, class: Size) -> Bool {
+  var culprit = class
+  while @hierarchy.lineages[culprit] is :impossible_parent(parent) { culprit = parent }
+  match @hierarchy.lineages[culprit] {
+    :conflict(demands) => demands.all(demand => @is_certain(culprit, demand))
+    :circular(_) => true
+    :order(_) | :impossible_parent(_) => false
+  }
+}

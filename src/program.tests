@@ -1,0 +1,62 @@
+import ./helpers { last_class, program_of }
+
+fn order_of(text: Str) -> Text {
+  program = program_of(text)
+  class = last_class(program)
+  order = program.hierarchy.order(class) else {
+    return if program.is_impossible(class) { "impossible" } else { "perhaps impossible" }
+  }
+
+  order
+    .map(each => program.classes[each].name + if program.is_unknown(each) { "?" } else { "" })
+    .join(" ")
+}
+
+test "every class ends with object, whether or not it says so" {
+  expect order_of("class A(object): pass\nclass B: pass\nclass C(A, B): pass") == "C A B object"
+}
+
+test "an unknown base is one class, however it's spelled" {
+  text = """
+    import lib
+    from lib import View as V
+    class A(V): pass
+    class B(lib.View): pass
+    class C(A, B, dict): pass
+    """
+
+  expect order_of(text) == "C A B lib.View? dict? object"
+}
+
+test "two calls aren't taken for the same base" {
+  expect order_of("class A(make(), make()): pass") == "A make()? make()? object"
+}
+
+test "ABC and Generic are known, and Generic gives way to a later generic base" {
+  text = """
+    from abc import ABC
+    from typing import Generic
+    class A(Generic[T]): pass
+    class B(Generic[T], A[T], ABC): pass
+    """
+
+  expect order_of(text) == "B A Generic ABC object"
+}
+
+test "a conflict is certain if no unknown base could undo it" {
+  expect order_of("class A(dict): pass\nclass B(dict, A): pass\nclass C(B): pass") == "impossible"
+  expect order_of("class A(dict, dict): pass") == "impossible"
+}
+
+// Python accepts this, since ValueError inherits from Exception.
+test "a conflict that rests on an unknown base's place isn't called impossible" {
+  text = """
+    class A(Exception): pass
+    class B(ValueError): pass
+    class C(A, B): pass
+    class D(B, Exception): pass
+    class E(C, D): pass
+    """
+
+  expect order_of(text) == "perhaps impossible"
+}
