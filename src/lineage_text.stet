@@ -1,0 +1,63 @@
+// Words a class's lookup order, or the reason that it has none.
+import ./c3 { Demand }
+import ./program { Program }
+
+// Returns a line of the class's file, as in shop.py:12.
+pub fn place(program: Program, class: Size, line: Int) -> Text {
+  declared = program.classes[class].declared else return "unknown"
+  file = program.names.sources[declared.file].name
+  if program.is_built_in(class) { file } else { "{file}:{line}" }
+}
+
+pub fn name_and_place(program: Program, class: Size) -> Text {
+  name = program.classes[class].name
+  definition = program.definition(class) else return "{name} (unknown)"
+  "{name} ({place(program, class, definition.line)})"
+}
+
+// Returns the class's name, with its place if that's needed to tell it from the others.
+fn label(program: Program, class: Size, others: [Size]) -> Text {
+  name = program.classes[class].name
+  has_namesake = others.any(other => other != class and program.classes[other].name == name)
+  if has_namesake or program.is_unknown(class) { name_and_place(program, class) } else { name }
+}
+
+fn listed(program: Program, classes: [Size]) -> Text {
+  classes.map(class => label(program, class, classes)).join(", ")
+}
+
+fn conflict_lines(program: Program, class: Size, demands: [Demand]) -> List<Text> {
+  parents = program.hierarchy.parents[class]
+  involved = demands.map(demand => demand.later)
+  if involved is [twice] {
+    return ["{label(program, twice, [])} is listed twice as a base"]
+  }
+
+  var lines: List<Text> = ["conflict: {listed(program, involved)}"]
+  for demand in demands {
+    source = if parents.get(demand.list) is some(parent) {
+      "the order of {label(program, parent, involved)}"
+    } else {
+      "its own list of bases"
+    }
+
+    earlier = label(program, demand.earlier, involved)
+    lines.push("  {source} puts {earlier} before {label(program, demand.later, involved)}")
+  }
+
+  if not program.is_impossible(class) {
+    lines.push("  the real ancestors of an unknown base may settle this")
+  }
+
+  lines
+}
+
+pub fn lines(program: Program, class: Size) -> List<Text> {
+  match program.hierarchy.lineages[class] {
+    :order(order) => ["order: {listed(program, order)}"]
+    :conflict(demands) => conflict_lines(program, class, demands)
+    :circular([_]) => ["it inherits from itself"]
+    :circular(group) => ["these inherit from each other: {listed(program, group)}"]
+    :impossible_parent(parent) => ["its parent {name_and_place(program, parent)} has no order"]
+  }
+}
