@@ -96,7 +96,7 @@ fn Search.value(edit self, file: Size, value: Bound) -> Meaning? {
     :module(module) => @module(file, module)
     :member(module, name) => @attribute(@module(file, module), name)
     :alias(reference) => @reference(file, reference)
-    :other => none
+    :method(_) | :other => none
   }
 }
 

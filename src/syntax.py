@@ -3,7 +3,8 @@ import ast
 import sys
 import warnings
 
-from stet import Binding, Bound, ClassDef, Import, Module, Reference, Scope, ScopeKind, Unreadable
+from stet import Binding, Bound, ClassDef, Import, Method, Module, Parameter, Passing
+from stet import Reference, Scope, ScopeKind, Signature, Unreadable
 
 # Each `elif` nests one level deeper, and the readers here take a few calls for each level.
 sys.setrecursionlimit(5000)
@@ -42,11 +43,27 @@ def literal_exports(tree):
     return None
 
 
+def takes_self(function):
+    is_static = any(dotted_path(decorator) == ["staticmethod"] for decorator in function.decorator_list)
+    return bool(function.args.posonlyargs or function.args.args) and (not is_static or function.name == "__new__")
+
+
+def signature(args):
+    positional = [(each.arg, Passing.by_position) for each in args.posonlyargs]
+    positional += [(each.arg, Passing.either) for each in args.args]
+    required = len(positional) - len(args.defaults)
+    parameters = [Parameter(name, passing, index < required) for index, (name, passing) in enumerate(positional)]
+    for each, default in zip(args.kwonlyargs, args.kw_defaults):
+        parameters.append(Parameter(each.arg, Passing.by_keyword, default is None))
+    return Signature(parameters[1:], args.vararg is not None, args.kwarg is not None)
+
+
 class ModuleReader:
     def __init__(self):
         self.scopes = []
         self.classes = []
         self.position = 0
+        self.line = 1
 
         # The bindings of each scope, as (its list for the name, its index), in the order made.
         self.made = []
@@ -67,7 +84,7 @@ class ModuleReader:
     def bind(self, scope, name, value=Bound.other):
         bindings = self.scopes[scope].bindings.setdefault(name, [])
         self.made[scope].append((bindings, len(bindings)))
-        bindings.append(Binding(value, self.next_position(), None))
+        bindings.append(Binding(value, self.line, self.next_position(), None))
 
     def reference(self, node, scope):
         is_subscripted = isinstance(node, ast.Subscript)
@@ -89,6 +106,7 @@ class ModuleReader:
         del self.made[scope][first:]
 
     def read_statement(self, node, scope):
+        self.line = node.lineno
         match node:
             case ast.ClassDef():
                 self.read_class(node, scope)
@@ -141,7 +159,13 @@ class ModuleReader:
             if isinstance(parameter, ast.arg):
                 self.bind(inner, parameter.arg)
         self.read_block(node.body, inner)
-        self.bind(scope, node.name)
+
+        value = Bound.other
+        if self.scopes[scope].kind == ScopeKind.class_ and takes_self(node):
+            decorators = [self.decorator(decorator, scope) for decorator in node.decorator_list]
+            value = Bound.method(Method(signature(node.args), decorators))
+        self.line = node.lineno
+        self.bind(scope, node.name, value)
 
     def read_class(self, node, scope):
         decorators = [self.decorator(decorator, scope) for decorator in node.decorator_list]
@@ -155,6 +179,7 @@ class ModuleReader:
         index = len(self.classes)
         self.classes.append(ClassDef(node.name, node.lineno, inner, bases, metaclass, decorators))
         self.read_block(node.body, inner)
+        self.line = node.lineno
         self.bind(scope, node.name, Bound.class_(index))
 
     def decorator(self, node, scope):

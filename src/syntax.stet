@@ -13,10 +13,11 @@ pub type Bound =
   | module(Import)
   | member(Import, Text)
   | alias(Reference)
+  | method(Method)
   | other
 
 // A binding in a block that may not run is only sure to have happened until that block ends.
-pub data Binding { value: Bound, at: Size, sure_until: Size? }
+pub data Binding { value: Bound, line: Int, at: Size, sure_until: Size? }
 
 pub type ScopeKind = module | class | function
 
@@ -31,6 +32,14 @@ pub data ClassDef {
   metaclass: Reference?,
   decorators: List<Reference>,
 }
+
+pub type Passing = by_position | either | by_keyword
+pub data Parameter { name: Text, passing: Passing, is_required: Bool }
+
+// The parameters leave out `self`.
+pub data Signature { parameters: List<Parameter>, has_args: Bool, has_kwargs: Bool }
+
+pub data Method { signature: Signature, decorators: List<Reference> }
 
 // The first scope is the module's own. `exports` is its `__all__`, if that's a plain list.
 pub data Module { scopes: List<Scope>, classes: List<ClassDef>, exports: List<Text>? }
