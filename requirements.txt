@@ -1,1 +1,2 @@
-# List every package with its version, as pip freeze does, those that your own packages need included.
+# Only Python's own library is needed.
+# files: src/flow.py

@@ -1,5 +1,5 @@
 // Matches a call's arguments to a method's parameters, as Python does.
-import ./syntax { Parameter, Signature }
+import ./methods { Parameter, Signature }
 
 // `self` isn't counted. `is_open` means that the call also has arguments that can't be seen.
 pub data Arguments { positional: Size = 0, keywords: List<Text> = [], is_open: Bool = false }

@@ -1,10 +1,7 @@
-import ./syntax { Syntax }
+import ./helpers { method_of }
 
 fn matched(parameters: Str, arguments: Arguments) -> Matched {
-  module = Syntax.parse("class A:\n def f(self, {parameters}): pass")
-  some([binding]) = module.scopes[1].bindings.get("f") else panic("it has the method")
-  :method(method) = binding.value else panic("it's a plain method")
-  match_up(method.signature, arguments)
+  match_up(method_of(parameters, "pass").signature, arguments)
 }
 
 test "each keyword has its fate" {

@@ -3,8 +3,8 @@ import ast
 import sys
 import warnings
 
-from stet import Binding, Bound, ClassDef, Import, Method, Module, Parameter, Passing
-from stet import Reference, Scope, ScopeKind, Signature, Unreadable
+from flow import MethodReader, dotted_path
+from stet import Binding, Bound, ClassDef, Import, Module, Reference, Scope, ScopeKind, Unreadable
 
 # Each `elif` nests one level deeper, and the readers here take a few calls for each level.
 sys.setrecursionlimit(5000)
@@ -22,15 +22,6 @@ def parse(source):
         raise Unreadable(None, "the code is nested too deeply") from None
 
 
-def dotted_path(node):
-    """Returns the parts of a name such as a.b.c, or no parts for any other expression."""
-    attributes = []
-    while isinstance(node, ast.Attribute):
-        attributes.append(node.attr)
-        node = node.value
-    return [node.id, *reversed(attributes)] if isinstance(node, ast.Name) else []
-
-
 def literal_exports(tree):
     """Returns __all__, if it's set once to a list of names and never touched again."""
     uses = [node for node in ast.walk(tree) if isinstance(node, ast.Name) and node.id == "__all__"]
@@ -46,16 +37,6 @@ def literal_exports(tree):
 def takes_self(function):
     is_static = any(dotted_path(decorator) == ["staticmethod"] for decorator in function.decorator_list)
     return bool(function.args.posonlyargs or function.args.args) and (not is_static or function.name == "__new__")
-
-
-def signature(args):
-    positional = [(each.arg, Passing.by_position) for each in args.posonlyargs]
-    positional += [(each.arg, Passing.either) for each in args.args]
-    required = len(positional) - len(args.defaults)
-    parameters = [Parameter(name, passing, index < required) for index, (name, passing) in enumerate(positional)]
-    for each, default in zip(args.kwonlyargs, args.kw_defaults):
-        parameters.append(Parameter(each.arg, Passing.by_keyword, default is None))
-    return Signature(parameters[1:], args.vararg is not None, args.kwarg is not None)
 
 
 class ModuleReader:
@@ -163,7 +144,9 @@ class ModuleReader:
         value = Bound.other
         if self.scopes[scope].kind == ScopeKind.class_ and takes_self(node):
             decorators = [self.decorator(decorator, scope) for decorator in node.decorator_list]
-            value = Bound.method(Method(signature(node.args), decorators))
+            rebound = {name for name, bindings in self.scopes[inner].bindings.items() if len(bindings) > 1}
+            reader = MethodReader(node, lambda expression: self.reference(expression, inner), rebound)
+            value = Bound.method(reader.method(decorators))
         self.line = node.lineno
         self.bind(scope, node.name, value)
 

@@ -1,5 +1,6 @@
 // What a Python file says, as far as inheritance goes. syntax.py answers the port with Python's
 // ast module, and runs none of the file. What a name means is worked out in names.stet.
+import ./methods { Method }
 
 // A use of a name. `path` is its dotted parts, and is empty for any other kind of expression.
 // `at` orders it among the file's bindings.
@@ -32,14 +33,6 @@ pub data ClassDef {
   metaclass: Reference?,
   decorators: List<Reference>,
 }
-
-pub type Passing = by_position | either | by_keyword
-pub data Parameter { name: Text, passing: Passing, is_required: Bool }
-
-// The parameters leave out `self`.
-pub data Signature { parameters: List<Parameter>, has_args: Bool, has_kwargs: Bool }
-
-pub data Method { signature: Signature, decorators: List<Reference> }
 
 // The first scope is the module's own. `exports` is its `__all__`, if that's a plain list.
 pub data Module { scopes: List<Scope>, classes: List<ClassDef>, exports: List<Text>? }

@@ -1,0 +1,60 @@
+// What a method does about its parents and its **kwargs, with all else left out. flow.py fills
+// these in.
+import ./syntax { Reference }
+
+pub type Passing = by_position | either | by_keyword
+pub data Parameter { name: Text, passing: Passing, is_required: Bool }
+
+// The parameters leave out `self`.
+pub data Signature { parameters: List<Parameter>, has_args: Bool, has_kwargs: Bool }
+
+pub type Target =
+  | next              // super()
+  | after(Reference)  // super(Base, self)
+  | after_own_type    // super(type(self), self)
+  | named(Reference)  // Base.method(self)
+
+// A call of a parent's method of the same name. `is_open` means that it also unpacks something
+// other than the method's own *args and **kwargs.
+pub data Call {
+  line: Int,
+  target: Target,
+  positional: Size,
+  keywords: List<Text>,
+  passes_args: Bool,
+  passes_kwargs: Bool,
+  is_open: Bool,
+}
+
+// A use of one entry of **kwargs. If it's required, it raises KeyError when that isn't there.
+pub data Lookup { keyword: Text, is_required: Bool, is_removed: Bool }
+
+pub type Action =
+  | call(Call)
+  | look_up(Lookup)
+  | put(Text)
+  | put_default(Text)
+  | lose_track  // **kwargs may have changed in any way.
+
+// The ways in which a method may call a parent that can't be followed.
+pub type Obscurity =
+  | indirect_super
+  | nested_call
+  | calls_itself
+  | not_awaited
+  | mention(Reference)  // Something's method of this name is used, but not called on self.
+
+// A call of a parent's method. `name` is none if it could be any, and `owner` is none for super.
+pub data ParentUse { name: Text?, owner: Reference? }
+
+pub data Method {
+  signature: Signature,
+  decorators: List<Reference>,
+  actions: List<Action>,
+  obscurities: List<(Int, Obscurity)>,  // each with its line
+  parent_uses: List<ParentUse>,         // including those of other names
+  helpers: List<Text>,                  // the other attributes of self and of parents that it uses
+  peeks: List<Text>,                    // the keywords that it reads if they're there, and leaves
+  reads_all_kwargs: Bool,
+  is_empty: Bool,  // It has only a docstring, `pass` or `...`, or it's left to subclasses.
+}
