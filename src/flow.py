@@ -1,7 +1,10 @@
 """Boils a method down to its calls to parents and its uses of **kwargs. See methods.stet."""
 import ast
 
-from stet import Action, Call, Lookup, Method, Obscurity, Parameter, ParentUse, Passing, Signature, Target
+from stet import Action, Branch, Call, Lookup, Method, Obscurity, Parameter, ParentUse, Passing, Signature, Target
+
+# Stet refuses a value that nests much deeper than this many branches.
+MAX_DEPTH = 25
 
 
 def dotted_path(node):
@@ -44,6 +47,73 @@ def signature(args):
     return Signature(parameters[1:], args.vararg is not None, args.kwarg is not None)
 
 
+def choose(branches):
+    """Returns the actions for a choice, keeping only the branches that make a difference."""
+    distinct = []
+    for branch in branches:
+        match branch.actions:
+            case [Action.throw]:
+                continue  # This checks the method's input, and isn't a way through the chain.
+            case [Action.choose(inner)]:
+                options = inner
+            case _:
+                options = [branch]
+        distinct += [option for option in options if all(option.actions != kept.actions for kept in distinct)]
+    if len(distinct) > 1:
+        return [Action.choose(distinct)]
+    return distinct[0].actions if distinct else [Action.throw]
+
+
+def either(node, taken, not_taken):
+    return choose([Branch(node.lineno, True, taken), Branch(node.lineno, False, not_taken)])
+
+
+def without_last_returns(actions):
+    """Drops each return that has nothing after it, so that it doesn't count as another path."""
+    kept = []
+    for action in reversed(actions):
+        match action:
+            case Action.leave if not kept:
+                pass
+            case Action.choose(branches) if not kept:
+                kept = choose([each._replace(actions=without_last_returns(each.actions)) for each in branches])[::-1]
+            case _:
+                kept.append(action)
+    return kept[::-1]
+
+
+def depth(actions):
+    deepest = 0
+    for action in actions:
+        match action:
+            case Action.choose(branches):
+                blocks = [branch.actions for branch in branches]
+            case Action.if_has(_, first, second) | Action.clean_up(first, second):
+                blocks = [first, second]
+            case _:
+                continue
+        deepest = max(deepest, 1 + max(map(depth, blocks)))
+    return deepest
+
+
+def forgiving(actions):
+    """Returns the actions of a `try` block whose KeyError is caught."""
+
+    def forgive(action):
+        match action:
+            case Action.look_up(lookup):
+                return Action.look_up(lookup._replace(is_required=False))
+            case Action.choose(branches):
+                return Action.choose([each._replace(actions=forgiving(each.actions)) for each in branches])
+        return action
+
+    return list(map(forgive, actions))
+
+
+def catches(handler, *names):
+    return handler.type is not None and any(is_name(node, name) for node in ast.walk(handler.type) for name in names)
+
+
 class MethodReader:
     """Each `read` function returns the actions of some code, in the order that they'd run."""
 
@@ -63,7 +133,10 @@ class MethodReader:
 
     def method(self, decorators):
         body = self.function.body
-        actions = self.read_all(body)
+        actions = without_last_returns(self.read_all(body))
+        if depth(actions) > MAX_DEPTH:
+            self.obscure(self.function, Obscurity.too_deep)
+            actions = [Action.lose_track]
         return Method(
             signature(self.function.args), decorators, actions, self.obscurities, self.parent_uses,
             list(dict.fromkeys(self.helpers)), list(dict.fromkeys(self.peeks)), self.reads_all_kwargs,
@@ -98,9 +171,84 @@ class MethodReader:
                 return self.read_nested(node)
             case ast.ListComp() | ast.SetComp() | ast.DictComp() | ast.GeneratorExp():
                 return self.read_nested(node)
-            case ast.If() | ast.IfExp() | ast.BoolOp() | ast.Match() | ast.For() | ast.While() | ast.Try():
-                return self.read_nested(node)
+            case ast.Return(value):
+                return self.read_all([value]) + [Action.leave]
+            case ast.Raise(error, cause):
+                return self.read_all([error, cause]) + [Action.throw]
+            case ast.If(test, body, otherwise):
+                return self.read_if(test, self.read_all(body), self.read_all(otherwise))
+            case ast.IfExp(test, body, otherwise):
+                return self.read_if(test, self.read(body), self.read(otherwise))
+            case ast.BoolOp(operator, [first, *others]):
+                rest = self.read(ast.BoolOp(operator, others) if len(others) > 1 else others[0])
+                return self.read_if(first, rest, []) if isinstance(operator, ast.And) else self.read_if(first, [], rest)
+            case ast.Match(subject, cases):
+                return self.read(subject) + self.read_cases(cases)
+            case ast.For() | ast.AsyncFor() | ast.While():
+                return self.read_loop(node)
+            case ast.Try() | ast.TryStar():
+                actions, cleanup = self.read_try(node), self.read_all(node.finalbody)
+                return [Action.clean_up(actions, cleanup)] if cleanup else actions
         return None
+
+    def read_if(self, test, taken, not_taken):
+        match test:
+            case ast.UnaryOp(ast.Not(), inner) if self.is_kwargs(inner):
+                return [Action.if_has(None, not_taken, taken)]
+            case ast.Name() if self.is_kwargs(test):
+                return [Action.if_has(None, taken, not_taken)]
+            case ast.Compare(key, [ast.In() | ast.NotIn() as operator], [owner]) if self.is_kwargs(owner) and is_key(key):
+                present, absent = (taken, not_taken) if isinstance(operator, ast.In) else (not_taken, taken)
+                return self.read(test) + [Action.if_has(key.value, present, absent)]
+        return self.read(test) + either(test, taken, not_taken)
+
+    def read_cases(self, cases):
+        branches = [Branch(case.pattern.lineno, True, self.read_all([case.guard, *case.body])) for case in cases]
+        last = cases[-1]
+        if last.guard or not (isinstance(last.pattern, ast.MatchAs) and last.pattern.pattern is None):
+            branches.append(Branch(last.pattern.lineno, False, []))
+        return choose(branches)
+
+    def read_loop(self, node):
+        start = [] if isinstance(node, ast.While) else self.read(node.iter)
+        calls, edits = self.calls, self.edits
+        body = self.read_all([node.test if isinstance(node, ast.While) else node.target, *node.body])
+        if self.edits > edits:
+            start.append(Action.lose_track)
+        if self.calls > calls:
+            self.obscure(node, Obscurity.call_in_loop)
+        else:
+            body = either(node, body, [])
+
+        # The `else` is only sure to run if nothing breaks out.
+        otherwise = self.read_all(node.orelse)
+        may_break = any(isinstance(inner, ast.Break) for inner in ast.walk(node))
+        return start + body + (either(node.orelse[0], otherwise, []) if otherwise and may_break else otherwise)
+
+    def read_try(self, node):
+        calls, edits = self.calls, self.edits
+        body = self.read(node.body[0])
+        calls_in_first = self.calls
+        body += self.read_all(node.body[1:])
+        calls_in_body, edits_in_body = self.calls, self.edits
+        handlers = [Branch(handler.lineno, True, self.read_all(handler.body)) for handler in node.handlers]
+        handlers_call, handlers_edit = self.calls > calls_in_body, self.edits > edits_in_body
+        otherwise = self.read_all(node.orelse)
+        if not handlers:
+            return body
+        if (calls_in_body, edits_in_body) == (calls, edits):
+            return choose([Branch(handlers[0].line, False, body + otherwise), *handlers])
+
+        # The block could stop anywhere, so only the path with no exception is followed.
+        carries_on = any(handler.actions[-1:] != [Action.throw] for handler in handlers)
+        may_miss_call = carries_on and calls_in_body > calls_in_first
+        expects_no_method = calls_in_body > calls and any(catches(each, "AttributeError") for each in node.handlers)
+        if handlers_call or may_miss_call or expects_no_method:
+            self.obscure(node, Obscurity.call_in_try)
+        forgives = carries_on and any(
+            each.type is None or catches(each, "KeyError", "LookupError", "Exception") for each in node.handlers
+        )
+        return (forgiving(body) if forgives else body) + ([Action.lose_track] if handlers_edit else []) + otherwise
 
     def read_nested(self, node):
         """Reads code that may run any number of times, or later."""
@@ -127,8 +275,10 @@ class MethodReader:
             case ast.Compare(key, [ast.In() | ast.NotIn()], [owner]) if self.is_kwargs(owner) and is_key(key):
                 self.peeks.append(key.value)
                 return []
-            case ast.keyword(None, whole) | ast.FormattedValue(whole) | ast.Call(
-                ast.Name("len" | "dict" | "list" | "sorted" | "repr"), [whole], []
+            case (
+                ast.keyword(None, whole)
+                | ast.FormattedValue(whole)
+                | ast.Call(ast.Name("len" | "dict" | "list" | "sorted" | "repr"), [whole], [])
             ) if self.is_kwargs(whole):
                 self.reads_all_kwargs = True
                 return []

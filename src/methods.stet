@@ -34,14 +34,24 @@ pub type Action =
   | look_up(Lookup)
   | put(Text)
   | put_default(Text)
-  | lose_track  // **kwargs may have changed in any way.
+  | lose_track                                 // **kwargs may have changed in any way.
+  | choose(List<Branch>)                       // One of them runs, and nothing here says which.
+  | if_has(Text?, List<Action>, List<Action>)  // Tests **kwargs for a keyword, or for any at all.
+  | clean_up(List<Action>, List<Action>)       // The second list runs however the first one ends.
+  | leave
+  | throw
+
+pub data Branch { line: Int, is_taken: Bool, actions: List<Action> }
 
 // The ways in which a method may call a parent that can't be followed.
 pub type Obscurity =
   | indirect_super
   | nested_call
+  | call_in_loop
+  | call_in_try
   | calls_itself
   | not_awaited
+  | too_deep
   | mention(Reference)  // Something's method of this name is used, but not called on self.
 
 // A call of a parent's method. `name` is none if it could be any, and `owner` is none for super.

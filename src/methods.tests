@@ -11,6 +11,13 @@ fn sketch(actions: [Action]) -> Text {
       :put(keyword) => "put {keyword}"
       :put_default(keyword) => "put {keyword}?"
       :lose_track => "lost"
+      :choose(branches) => "(" + branches.map(branch => sketch(branch.actions)).join(" | ") + ")"
+      :if_has(keyword, present, absent) => {
+        "has {keyword else "any"} ({sketch(present)} | {sketch(absent)})"
+      }
+      :clean_up(body, cleanup) => "({sketch(body)}) finally ({sketch(cleanup)})"
+      :leave => "return"
+      :throw => "raise"
     })
     .join(", ")
 }
@@ -73,3 +80,44 @@ test "a parent call that can't be followed is noted" {
 
 expect read("'Says what it does.'\nraise NotImplementedError()").is_empty
 expect not read("self.ready = True").is_empty
+
+test "only branches that matter to the chain are kept" {
+  expect actions("if a: raise E\nif b: x = 1\nsuper().f()\nif c: return 1\nreturn 2") == "call"
+  expect actions("if a: return\nsuper().f()") == "(return | ), call"
+  expect actions("if a: super().f(1)\nelif b: super().f(2)") == "(call | call | )"
+  expect actions("a and super().f()") == "(call | )"
+  expect actions("match a:\n case 1: super().f()\n case _: kw['a'] = 1") == "(call | put a)"
+}
+
+test "a test of kwargs is kept as a test" {
+  expect actions("if 'a' not in kw: kw['a'] = 1") == "has a ( | put a)"
+  expect actions("if kw: raise TypeError") == "has any (raise | )"
+}
+
+test "a loop is only followed as far as it can be" {
+  expect obscurities("for x in xs: super().f(x)") == [:call_in_loop]
+  expect actions("for x in xs:\n if x: return\nsuper().f()") == "(return | ), call"
+  expect actions("while x: kw.pop('a')").starts_with("lost")
+}
+
+test "a handler is a branch, unless the block that it guards has a part in the chain" {
+  expect actions("try: return cache[0]\nexcept E: super().f()") == "( | call)"
+  expect actions("try: kw.pop('a')\nexcept KeyError: pass") == "pop a?"
+  expect actions("try: return 1\nfinally: super().f()") == "(return) finally (call)"
+  expect obscurities("try: super().f()\nexcept E: log()") == []
+  expect obscurities("try: super().f(1)\nexcept E: super().f()") == [:call_in_try]
+  expect obscurities("try: load(); super().f()\nexcept E: log()") == [:call_in_try]
+}
+
+test "a long run of elifs is read" {
+  expect actions("if a: pass\n" + "elif b: super().f()\n".repeat(500)).count("call") == 500
+}
+
+test "branches that nest too deeply are noted, and the file is still read" {
+  expect obscurities("if a: pass\n" + "elif 'k' in kw: super().f()\n".repeat(24)) == []
+  expect obscurities("if a: pass\n" + "elif 'k' in kw: super().f()\n".repeat(500)) == [:too_deep]
+  levels = each(25, 26)
+  nested =
+    List.filled_by(levels, level => " ".repeat(level) + "if a:\n{" ".repeat(level)} super().f()\n")
+  expect obscurities(nested.join("")).is_empty() == (levels == 25)
+}
