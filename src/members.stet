@@ -1,0 +1,122 @@
+// Finds what a class, or the first class in an order, has under a name.
+import graph
+import ./methods { Method, ParentUse }
+import ./names { Meaning }
+import ./program { Program }
+import ./syntax { Binding, Reference }
+
+// `method` is none if the name is set in some way that can't be followed, such as an assignment.
+pub data Member { line: Int, method: read Method? }
+
+const dataclass = Meaning.outside("dataclasses.dataclass")
+const abstract_method = Meaning.outside("abc.abstractmethod")
+
+// Decorators and metaclasses that leave the chain as it's written.
+const harmless: List<Text> = [
+  "abc.ABCMeta",
+  "abc.abstractmethod",
+  "builtins.classmethod",
+  "builtins.staticmethod",
+  "builtins.type",
+  "dataclasses.dataclass",
+  "functools.total_ordering",
+  "typing.final",
+  "typing.override",
+  "typing.runtime_checkable",
+  "typing_extensions.final",
+  "typing_extensions.override",
+]
+
+pub fn is_harmless(program: Program, class: Size, wrapper: Reference) -> Bool {
+  program.meaning(class, wrapper) is :outside(dotted) and harmless.has(dotted)
+}
+
+fn bindings(program: Program, class: Size) -> read Map<Text, List<Binding>>? {
+  declared = try program.classes[class].declared
+  module = program.names.sources[declared.file].module
+  module.scopes[module.classes[declared.index].scope].bindings
+}
+
+pub fn member(program: Program, class: Size, name: Str) -> Member? {
+  if bindings(program, class)?.get(name)?.last() is some(binding) {
+    if binding.sure_until is none and binding.value is :method(method) {
+      return Member { line: binding.line, method }
+    }
+
+    return Member { line: binding.line, method: none }
+  }
+
+  definition = try program.definition(class)
+  is_generated = name == "__init__"
+    and definition.decorators.any(decorator => program.meaning(class, decorator) == dataclass)
+  if is_generated { Member { line: definition.line, method: none } } else { none }
+}
+
+// Returns the first of the classes that has the name, or that's unknown and so may have it.
+pub fn provider(program: Program, classes: [Size], name: Str) -> Size? {
+  classes.first_where(
+    class => program.is_unknown(class) or member(program, class, name) is not none
+  )
+}
+
+// Calls `visit` with each method that the classes were written with.
+fn each_method(program: Program, classes: [Size], visit: fn(Size, Str, Method)) {
+  for class in classes {
+    if program.is_built_in(class) { continue }
+    for name, all in bindings(program, class) else continue {
+      for binding in all {
+        if binding.value is :method(method) { visit(class, name, method) }
+      }
+    }
+  }
+}
+
+// Returns the abstract methods that nothing in the order implements.
+pub fn abstract_methods(program: Program, order: [Size]) -> List<Text> {
+  var names = List<Text>()
+  each_method(program, order, (class, name, method) => {
+    is_abstract = method.decorators.any(each => program.meaning(class, each) == abstract_method)
+    is_last = member(program, class, name)?.method?.decorators == method.decorators
+    if is_abstract and is_last and provider(program, order, name) == class { names.push(name) }
+  })
+
+  names
+}
+
+fn calls_parent(program: Program, order: [Size], class: Size, use: ParentUse, name: Str) -> Bool {
+  if use.name is some(used) and used != name { return false }
+  owner = use.owner else return true
+  program.class_named(class, owner) is some(parent) and order.has(parent)
+}
+
+// Returns the names of the methods that some class in the order passes on to a parent.
+pub fn chained_methods(program: Program, order: [Size]) -> Set<Text> {
+  var names = Set<Text>()
+  each_method(program, order, (class, name, method) => {
+    if method.parent_uses.any(use => calls_parent(program, order, class, use, name)) {
+      names.add(name)
+    }
+  })
+
+  names
+}
+
+// Returns the other methods that lead, by calls on self, to a parent's method of this name.
+pub fn side_doors(program: Program, order: [Size], name: Str) -> Set<Text> {
+  var direct = List<Text>()
+  each_method(program, order, (class, helper, method) => {
+    if helper != name
+        and method.parent_uses.any(use => calls_parent(program, order, class, use, name)) {
+      direct.push(helper)
+    }
+  })
+
+  graph.reachable(direct, door => {
+    var users = List<Text>()
+    each_method(program, order, (_, user, method) => {
+      if user != name and method.helpers.has(door) { users.push(user) }
+    })
+
+    users
+  })
+}
