@@ -37,6 +37,11 @@ def is_placeholder(statement):
     return False
 
 
+def is_class_method(function):
+    is_implicit = function.name in ("__init_subclass__", "__class_getitem__")
+    return is_implicit or any(is_name(decorator, "classmethod") for decorator in function.decorator_list)
+
+
 def signature(args):
     positional = [(each.arg, Passing.by_position) for each in args.posonlyargs]
     positional += [(each.arg, Passing.either) for each in args.args]
@@ -319,9 +324,10 @@ class MethodReader:
                 is_name(first, self.receiver) and not is_name(owner, self.receiver)
             ):
                 self.parent_uses.append(ParentUse(name, self.reference(owner)))
-                if name == self.name:
+                if name != self.name:
+                    self.helpers.append(name)
+                elif not is_class_method(self.function):
                     return self.parent_call(node, Target.named(self.reference(owner)), args)
-                self.helpers.append(name)
             case ast.Attribute(owner, name) if is_super(owner) or is_name(owner, self.receiver):
                 if name != self.name:
                     self.helpers.append(name)

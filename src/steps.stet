@@ -1,0 +1,52 @@
+// The record of one way through a chain: the methods that run, and what's wrong with each.
+import ./arguments { Arguments }
+import ./methods { Obscurity }
+
+pub type Fault =
+  | repeated(Size)  // It already ran at this step.
+  | endless(Size)   // It's still running from this step.
+  | unexpected(Text)
+  | doubled(Text)
+  | missing(Text)
+  | too_many_positional(Size)
+  | absent_keyword(Text)
+  | dropped(Text)
+  | intercepted(Text, Size)  // This earlier step took the keyword.
+  | no_parent_method(Int)    // The call's line.
+  | not_an_ancestor(Int)
+
+// A reason that what happens at a step isn't known. An Int is a line.
+pub type Doubt =
+  | unknown_base
+  | not_plainly_defined
+  | decorated(Text)
+  | obscure(Int, Obscurity)
+  | unknown_target(Int)
+  | unseen_arguments(Int)
+  | side_door(Text)
+  | too_many_steps
+
+// Whether a method that seems not to run might run after all.
+pub fn Doubt.may_hide_calls(self) -> Bool { self is not :decorated(_) | :unseen_arguments(_) }
+
+pub data Step {
+  class: Size,
+  line: Int?,  // It's none for an unknown base.
+  caller: Size?,
+  received: Arguments,
+  is_empty: Bool = false,
+  calls_made: Size = 0,
+
+  // What became of parameters and keywords, by name.
+  taken: List<Text> = [],
+  read: List<Text> = [],
+  passed: List<Text> = [],
+  unspent: List<Text> = [],    // in **kwargs, and neither used nor passed on
+  defaulted: List<Text> = [],  // wanted, but not received
+  faults: List<Fault> = [],
+  doubts: List<Doubt> = [],
+}
+
+pub data Choice { class: Size, line: Int, is_taken: Bool }
+
+pub data Run { steps: List<Step> = [], choices: List<Choice> = [], raises: Bool = false }

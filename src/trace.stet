@@ -1,0 +1,316 @@
+// Follows a method's calls to its parents for one class and one set of arguments.
+import ./arguments { Arguments, match_up }
+import ./members
+import ./methods { Action, Call, Lookup, Method, Target }
+import ./program { Program }
+import ./steps { Choice, Doubt, Run, Step }
+
+// Python gives up at this depth by default, and stacked diamonds can double the steps at each
+// level.
+pub const max_steps = 1000
+
+// Each independent branch doubles the number of paths.
+pub const max_paths = 1024
+
+// The method `name` of the class whose lookup order is `order`.
+pub data Subject { program: read Program, order: [Size], name: Str }
+
+// What became of the keywords, on any path. `used` and `refused` have only the first caller's, and
+// `supplied` has those that the chain gives a value itself.
+pub data Usage { used: Set<Text> = Set(), refused: Set<Text> = Set(), supplied: Set<Text> = Set() }
+
+pub data Trace { runs: List<Run>, usage: Usage, is_complete: Bool }
+
+// Follows every path. Some class in the order has to provide the method.
+pub fn trace(subject: Subject, arguments: Arguments) -> Trace {
+  first = members.provider(subject.program, subject.order, subject.name)
+    else panic("the caller checked that the method exists")
+  side_doors = members.side_doors(subject.program, subject.order, subject.name)
+  var tracer = Tracer { subject, side_doors }, runs = List<Run>()
+  loop {
+    raises = tracer.enter(first, arguments, Set.of(arguments.keywords)) is :threw
+    runs.push(Run { ..replace(edit tracer.run, Run {}), raises })
+    is_complete = not tracer.plan_next_path()
+    if is_complete or runs.size == max_paths {
+      return Trace { runs, usage: tracer.usage, is_complete }
+    }
+  }
+}
+
+data Fork { picked: Size, options: Size }
+
+type Tracer {
+  subject: Subject,
+  side_doors: Set<Text>,
+  forks: List<Fork> = [],  // The path to follow, which goes on by first branches after its end.
+  forks_passed: Size = 0,
+  run: Run = Run {},
+  active: List<Size> = [],  // The steps that have started and not finished.
+  usage: Usage = Usage {},
+}
+
+// A running method's *args and **kwargs. Each keyword says whether the first caller passed it.
+type Frame { step: Size, extra_positional: Size, kwargs: Map<Text, Bool>, is_open: Bool }
+
+type Ending = fell_through | left | threw
+
+// Returns false if every path has been followed.
+fn Tracer.plan_next_path(edit self) -> Bool {
+  @forks_passed = 0
+  while @forks.pop() is some(fork) {
+    if fork.picked + 1 < fork.options {
+      @forks.push(Fork { ..fork, picked: fork.picked + 1 })
+      return true
+    }
+  }
+
+  false
+}
+
+fn Tracer.pick(edit self, options: Size) -> Size {
+  if @forks_passed == @forks.size { @forks.push(Fork { picked: 0, options }) }
+  @forks_passed += 1
+  @forks[@forks_passed - 1].picked
+}
+
+// Runs the class's method as a new step.
+fn Tracer.enter(edit self, class: Size, arguments: Arguments, from_caller: Set<Text>) -> Ending {
+  member = members.member(@subject.program, class, @subject.name)
+  at = @run.steps.size
+  @run.steps.push(Step { class, line: member?.line, caller: @active.last(), received: arguments })
+  method = member?.method else {
+    @run.steps[at].doubts.push(if member is none { :unknown_base } else { :not_plainly_defined })
+    @run.steps[at].read = arguments.keywords
+    @usage.used.add_all(from_caller)
+    return :fell_through
+  }
+
+  if @active.first_where(step => @run.steps[step].class == class) is some(step) {
+    @run.steps[at].faults.push(:endless(step))
+    return :fell_through
+  }
+
+  @run.steps[at].is_empty = method.is_empty
+  @run.steps[at].doubts = @doubts_about(class, method)
+  var frame = @receive(at, method, arguments, from_caller)
+  @active.push(at)
+  ending = @perform(edit frame, method.actions)
+  _ = @active.pop()
+  if ending is :threw { :threw } else { :fell_through }
+}
+
+fn Tracer.doubts_about(self, class: Size, method: Method) -> List<Doubt> {
+  program = @subject.program
+  var doubts = List<Doubt>()
+  for decorator in method.decorators {
+    if not members.is_harmless(program, class, decorator) {
+      doubts.push(:decorated(decorator.text))
+    }
+  }
+
+  for (line, obscurity) in method.obscurities {
+    is_unrelated = obscurity is :mention(owner)
+      and not (program.class_named(class, owner) is some(named) and @subject.order.has(named))
+    if not is_unrelated { doubts.push_unique(:obscure(line, obscurity)) }
+  }
+
+  for helper in method.helpers {
+    if @side_doors.has(helper) { doubts.push(:side_door(helper)) }
+  }
+
+  doubts
+}
+
+// Hands the arguments to the method's parameters. After a mistake, where Python would stop, it
+// carries on without the argument, to show the rest of the chain.
+fn Tracer.receive(
+  edit self,
+  at: Size,
+  method: Method,
+  arguments: Arguments,
+  from_caller: Set<Text>,
+) -> Frame {
+  matched = match_up(method.signature, arguments)
+  edit step = @run.steps[at]
+  step.taken = matched.by_position
+  step.defaulted = matched.defaulted
+  @usage.supplied.extend(matched.by_position)
+
+  var kwargs = Map<Text, Bool>()
+  for i, keyword in arguments.keywords {
+    fate = matched.fates[i]
+    is_read = fate is :collected and (method.reads_all_kwargs or method.peeks.has(keyword))
+    match fate {
+      :taken => step.taken.push(keyword)
+      :collected => {
+        kwargs[keyword] = from_caller.has(keyword)
+        if is_read { step.read.push(keyword) } else { step.unspent.push(keyword) }
+      }
+      :unexpected => step.faults.push(:unexpected(keyword))
+      :doubled => step.faults.push(:doubled(keyword))
+    }
+
+    if not from_caller.has(keyword) { continue }
+    if fate is :unexpected | :doubled { @usage.refused.add(keyword) }
+    if fate is :taken or (is_read and method.peeks.has(keyword)) { @usage.used.add(keyword) }
+  }
+
+  for name in matched.missing { step.faults.push(:missing(name)) }
+  if matched.extra_positional > 0 and not method.signature.has_args {
+    step.faults.push(:too_many_positional(matched.extra_positional))
+  }
+
+  Frame { step: at, extra_positional: matched.extra_positional, kwargs, is_open: arguments.is_open }
+}
+
+fn Tracer.perform(edit self, edit frame: Frame, actions: [Action]) -> Ending {
+  for action in actions {
+    ending = @perform_one(edit frame, action)
+    if ending is not :fell_through { return ending }
+  }
+
+  :fell_through
+}
+
+fn Tracer.perform_one(edit self, edit frame: Frame, action: Action) -> Ending {
+  match action {
+    :call(call) => return @call_parent(frame, call)
+    :look_up(lookup) => @look_up(edit frame, lookup)
+    :put(keyword) => {
+      frame.kwargs[keyword] = false
+      @usage.supplied.add(keyword)
+    }
+    :put_default(keyword) => _ = frame.kwargs.get_or_insert(keyword, false)
+    :lose_track => {
+      edit step = @run.steps[frame.step]
+      step.read.append(replace(edit step.unspent, []))
+      frame.kwargs = Map()
+      frame.is_open = true
+    }
+    :choose(branches) => {
+      branch = branches[@pick(branches.size)]
+      class = @run.steps[frame.step].class
+      @run.choices.push(Choice { class, line: branch.line, is_taken: branch.is_taken })
+      return @perform(edit frame, branch.actions)
+    }
+    :if_has(keyword, present, absent) => {
+      has = if keyword is some(key) { frame.kwargs.has(key) } else { not frame.kwargs.is_empty() }
+
+      // If **kwargs may hold more than is known, the test could go either way.
+      is_present = has or (frame.is_open and present != absent and @pick(2) == 0)
+      return @perform(edit frame, if is_present { present } else { absent })
+    }
+    :clean_up(body, cleanup) => {
+      ending = @perform(edit frame, body)
+      cleanup_ending = @perform(edit frame, cleanup)
+      return if cleanup_ending is :fell_through { ending } else { cleanup_ending }
+    }
+    :leave => return :left
+    :throw => return :threw
+  }
+
+  :fell_through
+}
+
+fn Tracer.look_up(edit self, edit frame: Frame, lookup: Lookup) {
+  keyword = lookup.keyword
+  edit step = @run.steps[frame.step]
+  is_from_caller = frame.kwargs.get(keyword) else {
+    if frame.is_open { return }
+    if lookup.is_required {
+      step.faults.push_unique(:absent_keyword(keyword))
+    } else if not step.taken.has(keyword) {
+      step.defaulted.push_unique(keyword)
+    }
+
+    return
+  }
+
+  if is_from_caller { @usage.used.add(keyword) }
+  step.unspent.retain(other => other != keyword)
+  if lookup.is_removed {
+    step.taken.push_unique(keyword)
+    frame.kwargs.retain((other, _) => other != keyword)
+  } else {
+    step.read.push_unique(keyword)
+  }
+}
+
+fn Tracer.call_parent(edit self, frame: Frame, call: Call) -> Ending {
+  (arguments, from_caller) = @send(frame, call)
+  parent = @find_parent(frame.step, call) else return :fell_through
+  if @run.steps.size == max_steps {
+    @run.steps[frame.step].doubts.push_unique(:too_many_steps)
+    return :fell_through
+  }
+
+  @enter(parent, arguments, from_caller)
+}
+
+// Returns the call's arguments, and which of its keywords came from the first caller.
+fn Tracer.send(edit self, frame: Frame, call: Call) -> (Arguments, Set<Text>) {
+  edit step = @run.steps[frame.step]
+  var keywords = call.keywords, from_caller = Set<Text>()
+  @usage.supplied.extend(call.keywords)
+  if call.passes_kwargs {
+    step.unspent.clear()
+    for keyword, is_from_caller in frame.kwargs {
+      if call.keywords.has(keyword) {
+        step.faults.push_unique(:doubled(keyword))
+        if is_from_caller { @usage.refused.add(keyword) }
+      } else {
+        keywords.push(keyword)
+        if is_from_caller { from_caller.add(keyword) }
+      }
+    }
+  }
+
+  is_open = call.is_open
+    or (call.passes_kwargs and frame.is_open)
+    or (call.passes_args and step.received.is_open)
+  if is_open and not step.received.is_open { step.doubts.push_unique(:unseen_arguments(call.line)) }
+  step.calls_made += 1
+  step.passed = Set.of(step.passed + keywords).keys()
+  positional = call.positional + if call.passes_args { frame.extra_positional } else { 0 }
+  (Arguments { positional, keywords, is_open }, from_caller)
+}
+
+// `Base.method(self)` looks along Base's own order, and super along the rest of the object's.
+fn Subject.classes_to_search(self, start: Size?, target: Target) -> [Size]? {
+  class = try start
+  if target is :named(_) { return @program.hierarchy.order(class) }
+  @order[(try @order.find(class)) + 1..]
+}
+
+// Returns the class whose method the call reaches. If there's none, it notes why on the step.
+fn Tracer.find_parent(edit self, at: Size, call: Call) -> Size? {
+  Subject { program, order, name } = @subject
+  edit step = @run.steps[at]
+  start: Size? = match call.target {
+    :next => step.class
+    :after_own_type => order[0]
+    :after(reference) | :named(reference) => program.class_named(step.class, reference)
+  }
+
+  classes = @subject.classes_to_search(start, call.target) else {
+    // super(Other, self) is an error, unless an unknown base inherits from Other.
+    is_error = start is not none
+      and call.target is not :named(_)
+      and not order.any(class => program.is_unknown(class))
+    if is_error {
+      step.faults.push_unique(:not_an_ancestor(call.line))
+    } else {
+      step.doubts.push_unique(:unknown_target(call.line))
+    }
+
+    return none
+  }
+
+  // Code that's hard to follow often tests for the parent's method first.
+  parent = members.provider(program, classes, name)
+  if parent is none and not step.doubts.any(doubt => doubt is :obscure(_, _)) {
+    step.faults.push_unique(:no_parent_method(call.line))
+  }
+
+  parent
+}
