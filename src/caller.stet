@@ -1,0 +1,94 @@
+// A class doesn't say what its callers pass, so this works out a call to check it with: the one
+// that gives every method in the order what it asks for, as far as the chain lets a caller do that.
+import ./arguments { Arguments }
+import ./members
+import ./methods { Action, Method, Signature }
+import ./trace { Subject, Trace, trace }
+
+fn keywords_looked_up(actions: [Action]) -> List<Text> {
+  actions.flat_map(action => match action {
+    :look_up(lookup) => [lookup.keyword]
+    :choose(branches) => branches.flat_map(branch => keywords_looked_up(branch.actions))
+    :if_has(_, first, second) | :clean_up(first, second) => {
+      keywords_looked_up(first) + keywords_looked_up(second)
+    }
+    :call(_) | :put(_) | :put_default(_) | :lose_track | :leave | :throw => List<Text>()
+  })
+}
+
+fn keywords_wanted(method: Method) -> List<Text> {
+  named = method.signature.parameters.filter(parameter => parameter.passing is not :by_position)
+  named.map(parameter => parameter.name) + keywords_looked_up(method.actions) + method.peeks
+}
+
+// Returns a call that fills all of the method's own parameters, by keyword where it can.
+fn own_arguments(signature: Signature, extra_positional: Size) -> Arguments {
+  var call = Arguments { positional: extra_positional }
+  for parameter in signature.parameters {
+    if parameter.passing is :by_position
+        or (parameter.passing is :either and extra_positional > 0) {
+      call.positional += 1
+    } else {
+      call.keywords.push(parameter.name)
+    }
+  }
+
+  call
+}
+
+// Adds the keywords that are wanted further down. It leaves out any that no method would get to
+// use, if that's because the chain fills it in itself or a signature on the way shuts it out.
+fn with_keywords(subject: Subject, take call: Arguments, wanted: [Text]) -> Arguments {
+  if wanted.is_empty() { return call }
+  usage = trace(subject, Arguments { ..call, keywords: call.keywords + wanted }).usage
+  call.keywords.append(wanted.filter(keyword => {
+    usage.used.has(keyword) or not (usage.supplied.has(keyword) or usage.refused.has(keyword))
+  }))
+
+  call
+}
+
+fn fault_count(traced: Trace) -> Int {
+  traced.runs.sum(run => run.steps.sum(step => step.faults.size))
+}
+
+fn lacks_arguments(traced: Trace) -> Bool {
+  traced.runs.any(run => run.steps.any(step => step.faults.any(fault => fault is :missing(_))))
+}
+
+// Returns the call and its trace. If the user named the keywords, the call has just those.
+pub fn assume_call(subject: Subject, given: [Text]?) -> (Arguments, Trace) {
+  Subject { program, order, name } = subject
+  first = members.provider(program, order, name) else panic("the method exists")
+  signature = members.member(program, first, name)?.method?.signature
+    else Signature { parameters: [], has_args: false, has_kwargs: false }
+
+  if given is some(keywords) {
+    call = Arguments { ..own_arguments(signature, 0), keywords: Set.of(keywords).keys() }
+    return (call, trace(subject, call))
+  }
+
+  var wanted = Set<Text>(), most_positional = 0
+  for class in order {
+    method = members.member(program, class, name)?.method else continue
+    if signature.has_kwargs { wanted.extend(keywords_wanted(method)) }
+    if signature.has_args { most_positional += method.signature.parameters.size }
+  }
+
+  wanted.retain(keyword => not signature.parameters.any(parameter => parameter.name == keyword))
+
+  // *args only gets anything if keywords alone leave a parameter missing.
+  var best: (Arguments, Trace)? = none
+  for extra in 0..=most_positional {
+    call = with_keywords(subject, own_arguments(signature, Size(extra)), wanted.keys())
+    traced = trace(subject, call)
+    is_enough = not lacks_arguments(traced)
+    if best is none or (best is some((_, rival)) and fault_count(traced) < fault_count(rival)) {
+      best = (call, traced)
+    }
+
+    if is_enough { break }
+  }
+
+  best else panic("the loop runs at least once")
+}
