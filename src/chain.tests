@@ -1,0 +1,113 @@
+import ./helpers { last_class, program_of }
+
+// Checks a method of the last class. In the source, `f(` at the start of a line defines it.
+// Returns the verdict, and then each fault and each method that doesn't run.
+fn findings(name: Str, text: Str) -> Text {
+  program = program_of(text.replace("\n f(", "\n def f(").replace("f(", "{name}("))
+  order = program.hierarchy.order(last_class(program)) else panic("it has an order")
+  chain = check(Subject { program, order, name }, none)
+  var found: List<Text> = [chain.verdict.name]
+  for path in chain.paths {
+    for step in path.run.steps {
+      for fault in step.faults {
+        found.push_unique("{program.classes[step.class].name} {fault}")
+      }
+    }
+
+    for each in path.not_run {
+      if each.absence is :nothing_to_run { continue }
+      found.push_unique("{program.classes[each.definer.class].name} {each.absence.name}")
+    }
+  }
+
+  found.join(", ")
+}
+
+fn setup(text: Str) -> Text { findings("__init__", text) }
+
+// The class C(A, B), where A and B both inherit from R, and A has this method.
+fn diamond(parameters: Str, body: Str) -> Text {
+  """
+    class R:
+     f(self): work()
+    class A(R):
+     f(self, {parameters}): {body}
+    class B(R):
+     f(self, b=0, **kw): super().f(**kw)
+    class C(A, B): pass
+    """
+}
+
+expect setup(diamond("a, **kw", "super().f(**kw)")) == "sound"
+
+test "a class that doesn't call super cuts off the rest" {
+  expect setup(diamond("a", "work()")) == "broken, B skipped, R skipped"
+  expect setup(diamond("a", "R.f(self)")) == "broken, B skipped"
+  expect setup(diamond("a, **kw", "a and super().f(**kw)"))
+    == `broken, A dropped("b"), B skipped, R skipped`
+}
+
+test "a method that runs twice is marked, unless it's empty" {
+  twice = "\nclass D(A, B):\n f(self): A.f(self); B.f(self)"
+  expect setup(diamond("", "R.f(self)") + twice) == "broken, R repeated(2)"
+  expect setup(diamond("", "R.f(self)").replace("work()", "pass") + twice) == "sound"
+}
+
+test "a keyword that's read but not removed is left over at the end" {
+  expect setup(diamond("**kw", "kw.get('a'); super().f(**kw)")) == `broken, R unexpected("a")`
+}
+
+test "a keyword that isn't passed on is dropped" {
+  expect setup(diamond("**kw", "super().f()")) == `broken, A dropped("b")`
+}
+
+test "a keyword may be held back from an ancestor, but not from a sibling" {
+  expect setup(diamond("b, **kw", "super().f(**kw)")) == `broken, B intercepted("b", 0)`
+  expect setup(diamond("b, **kw", "super().f(b=b, **kw)")) == "sound"
+  expect setup("class A:\n f(self, a=0): work()\nclass B(A):\n f(self, a): super().f()") == "sound"
+}
+
+test "a parent may ignore the keywords that are meant for another" {
+  text = """
+    class A:
+     f(self, a, **kw): work()
+    class B:
+     f(self, b, **kw): work()
+    class C(A, B):
+     f(self, **kw): A.f(self, **kw); B.f(self, **kw)
+    """
+
+  expect setup(text) == "sound"
+}
+
+test "any other method may replace its ancestors', but not cut off a sibling's unawares" {
+  expect findings("save", diamond("", "work()")) == "broken, B skipped, R overridden"
+  expect findings("save", diamond("**kw", "x or super().f(**kw)"))
+    == "sound, B overridden, R overridden"
+}
+
+test "an unknown base is never sound, wherever it is and whether or not it's reached" {
+  bases = each("U", "U, A", "A, U")
+  body = each("pass", "f(self): work()", "f(self): super().f()", "f(self): U.f(self)")
+  expect not setup("class A:\n f(self): work()\nclass C({bases}):\n {body}").starts_with("sound")
+}
+
+test "an unknown base may call what follows it, but doesn't hide what goes wrong before it" {
+  expect setup("class A:\n f(self): work()\nclass C(U, A): pass") == "unsure, A perhaps_skipped"
+  expect setup(diamond("", "work()") + "\nclass D(C, U): pass") == "broken, B skipped, R skipped"
+}
+
+test "code that may change a class leaves it unsure" {
+  expect setup("@register\nclass A: pass\nclass B(A): pass") == "unsure"
+  expect setup("class A(metaclass=Meta): pass") == "unsure"
+  expect setup("import abc, typing\n@typing.final\nclass A(metaclass=abc.ABCMeta): pass") == "sound"
+}
+
+test "a path that raises skips nothing, and a chain with no other path isn't sound" {
+  expect setup(diamond("**kw", "raise E")) == "unsure"
+}
+
+test "a chain with too many paths to follow isn't sound" {
+  edits = List.filled_by(11, n => "x and kw.setdefault('k{n}', 1)").join("; ")
+  expect setup("class A:\n f(self, **kw): {edits}") == "unsure"
+}

@@ -1,0 +1,107 @@
+// Looks over a finished run for what no single step shows: methods that never ran or ran twice,
+// and keywords that didn't get where they were wanted.
+import ./members
+import ./steps { Fault, Run, Step }
+import ./trace { Subject }
+
+// A class in the order that has its own version of the method.
+pub data Definer { class: Size, line: Int, is_empty: Bool }
+
+pub type Absence =
+  | skipped
+  | perhaps_skipped  // Code that couldn't be followed may call it.
+  | overridden
+  | nothing_to_run
+
+pub data NotRun { definer: Definer, absence: Absence }
+
+pub data Reviewed { run: Run, not_run: List<NotRun> }
+
+pub fn definers(subject: Subject) -> List<Definer> {
+  subject.order.filter_map(class => {
+    member = try members.member(subject.program, class, subject.name)
+    Definer { class, line: member.line, is_empty: member.method?.is_empty == true }
+  })
+}
+
+// Every class's setup has to run, while any other method may be replaced on purpose.
+pub fn is_setup(name: Str) -> Bool { name == "__init__" }
+
+// A method replaces those of its own ancestors. One that only calls its parent on some paths has
+// thought about what follows it, so it may cut off any class.
+fn overrides(subject: Subject, step: Step, class: Size) -> Bool {
+  if step.calls_made > 0 { return false }
+  method = members.member(subject.program, step.class, subject.name)?.method else return false
+  subject.program.hierarchy.inherits(step.class, class)
+    or method.parent_uses.any(use => use.name == subject.name)
+}
+
+fn absence(subject: Subject, steps: [Step], definer: Definer) -> Absence {
+  if definer.is_empty { return :nothing_to_run }
+  if steps.any(step => step.doubts.any(doubt => doubt.may_hide_calls())) { return :perhaps_skipped }
+  is_replaced =
+    not is_setup(subject.name) and steps.any(step => overrides(subject, step, definer.class))
+  if is_replaced { :overridden } else { :skipped }
+}
+
+// Returns the keywords that end in this step's **kwargs, if nobody used them or somebody needed
+// them.
+fn dropped(subject: Subject, steps: [Step], at: Size) -> List<Fault> {
+  step = steps[at]
+  is_override = step.calls_made == 0 and not is_setup(subject.name)
+  if is_override or not step.doubts.is_empty() { return [] }
+
+  step.unspent.filter_map(keyword => {
+    is_used = steps.any(other => other.taken.has(keyword) or other.read.has(keyword))
+    is_wanted = steps[at + 1..].any(later => later.defaulted.has(keyword))
+    if is_wanted or not is_used { Fault.dropped(keyword) } else { none }
+  })
+}
+
+// Returns the step on the way here that kept the keyword for itself.
+fn keeper(steps: [Step], at: Size, keyword: Text) -> Size? {
+  var caller = try steps[at].caller
+  while not steps[caller].taken.has(keyword) { caller = try steps[caller].caller }
+  if steps[caller].passed.has(keyword) { none } else { caller }
+}
+
+// A class may hold a keyword back from its own ancestors, but it can't know of a sibling's needs.
+fn intercepted(subject: Subject, steps: [Step], at: Size) -> List<Fault> {
+  steps[at].defaulted.filter_map(keyword => {
+    by = try keeper(steps, at, keyword)
+    is_deliberate = subject.program.hierarchy.inherits(steps[by].class, steps[at].class)
+    if is_deliberate { none } else { Fault.intercepted(keyword, by) }
+  })
+}
+
+fn repeated(steps: [Step], at: Size) -> List<Fault> {
+  step = steps[at]
+  first = steps[..at].find_where(earlier => earlier.class == step.class) else return []
+  is_marked = step.faults.any(fault => fault is :endless(_))
+  if step.is_empty or is_marked { [] } else { [:repeated(first)] }
+}
+
+fn reviewed_step(subject: Subject, run: Run, at: Size) -> Step {
+  step = run.steps[at]
+
+  // A run that raises was never going to use all of its keywords.
+  lost = if run.raises { List<Fault>() } else { dropped(subject, run.steps, at) }
+  faults = repeated(run.steps, at) + step.faults + intercepted(subject, run.steps, at) + lost
+  Step { ..step, faults }
+}
+
+pub fn review(subject: Subject, definers: [Definer], run: Run) -> Reviewed {
+  steps = List.filled_by(run.steps.size, at => reviewed_step(subject, run, Size(at)))
+  absent = definers.filter(
+    definer => not run.raises and not steps.any(step => step.class == definer.class)
+  )
+  not_run = absent.map(definer => NotRun { definer, absence: absence(subject, steps, definer) })
+  Reviewed { run: Run { ..run, steps }, not_run }
+}
+
+pub fn Reviewed.has_fault(self) -> Bool {
+  @run.steps.any(step => not step.faults.is_empty())
+    or @not_run.any(each => each.absence is :skipped)
+}
+
+pub fn Reviewed.has_doubt(self) -> Bool { @run.steps.any(step => not step.doubts.is_empty()) }
