@@ -44,6 +44,34 @@ fn class_wrappers(subject: Subject) -> List<Caveat> {
 
 // Some class in the order has to provide the method.
 pub fn check(subject: Subject, keywords: [Text]?) -> Chain {
+  // A chain through an unknown base is never sound, and nor is one that wasn't fully followed.
+  claim if result.verdict is :sound {
+    (every class in subject.order { subject.program.classes[class].declared is not none })
+      and (any path in result.paths { not path.run.raises })
+      and every path in result.paths {
+        every step in path.run.steps { step.faults.is_empty() and step.doubts.is_empty() }
+      }
+  }
+
+  // If it's sound, no method that does anything runs twice, and no class's setup is left out.
+  claim if result.verdict is :sound {
+    every path in result.paths { review.has_no_repeats(path.run.steps) }
+  }
+
+  claim if result.verdict is :sound and subject.name == "__init__" {
+    every path in result.paths {
+      every definer in review.definers(subject) {
+        path.run.raises or definer.is_empty or review.has_run(path.run.steps, definer.class)
+      }
+    }
+  }
+
+  // It's only broken if there's a fault or a skip to show.
+  claim (result.verdict is :broken) == any path in result.paths {
+    (any step in path.run.steps { not step.faults.is_empty() })
+      or any each in path.not_run { each.absence is :skipped }
+  }
+
   (call, traced) = caller.assume_call(subject, keywords)
   definers = review.definers(subject)
   paths = traced.runs.map(run => review.review(subject, definers, run))

@@ -17,6 +17,16 @@ pub data NotRun { definer: Definer, absence: Absence }
 
 pub data Reviewed { run: Run, not_run: List<NotRun> }
 
+pub spec fn has_run(steps: [Step], class: Size) -> Bool {
+  any step in steps { step.class == class }
+}
+
+pub spec fn has_no_repeats(steps: [Step]) -> Bool {
+  every j in 0..steps.size {
+    steps[j].is_empty or every i in 0..j { steps[i].class != steps[j].class }
+  }
+}
+
 pub fn definers(subject: Subject) -> List<Definer> {
   subject.order.filter_map(class => {
     member = try members.member(subject.program, class, subject.name)
@@ -82,6 +92,11 @@ fn repeated(steps: [Step], at: Size) -> List<Fault> {
 }
 
 fn reviewed_step(subject: Subject, run: Run, at: Size) -> Step {
+  claim result.class == run.steps[at].class
+  claim if result.faults.is_empty() and not result.is_empty {
+    every i in 0..at { run.steps[i].class != result.class }
+  }
+
   step = run.steps[at]
 
   // A run that raises was never going to use all of its keywords.
@@ -91,6 +106,13 @@ fn reviewed_step(subject: Subject, run: Run, at: Size) -> Step {
 }
 
 pub fn review(subject: Subject, definers: [Definer], run: Run) -> Reviewed {
+  claim result.run.raises == run.raises
+  claim if not result.has_fault() { has_no_repeats(result.run.steps) }
+  claim if subject.name == "__init__"
+      and not (run.raises or result.has_fault() or result.has_doubt()) {
+    every definer in definers { definer.is_empty or has_run(result.run.steps, definer.class) }
+  }
+
   steps = List.filled_by(run.steps.size, at => reviewed_step(subject, run, Size(at)))
   absent = definers.filter(
     definer => not run.raises and not steps.any(step => step.class == definer.class)
