@@ -1,0 +1,167 @@
+// Words a chain: the methods that run, in order, with each thing that goes wrong marked.
+import ./chain { Caveat, Chain }
+import ./lineage_text { place }
+import ./methods { Obscurity }
+import ./program { Program }
+import ./review { NotRun, Reviewed }
+import ./steps { Doubt, Fault, Step }
+import ./trace { Subject, max_paths, max_steps }
+
+fn fault_text(fault: Fault) -> Text {
+  match fault {
+    :repeated(step) => "REPEATED: it already ran at step {step + 1}"
+    :endless(step) => "REPEATED: it's still running from step {step + 1}, so this may never end"
+    :unexpected(keyword) => "LEFTOVER: it doesn't accept {keyword}"
+    :dropped(keyword) => "LEFTOVER: {keyword} is dropped here"
+    :doubled(keyword) => "WRONG ARGUMENTS: {keyword} is given twice"
+    :missing(name) => "WRONG ARGUMENTS: {name} is missing"
+    :too_many_positional(count) => "WRONG ARGUMENTS: {count} too many by position"
+    :absent_keyword(keyword) => "WRONG ARGUMENTS: {keyword} isn't in its keywords"
+    :intercepted(keyword, step) => {
+      "WRONG ARGUMENTS: {keyword} falls back on its default, because step {step + 1} kept it"
+    }
+    :no_parent_method(line) => "BAD CALL: line {line} calls a parent's method that doesn't exist"
+    :not_an_ancestor(line) => "BAD CALL: line {line} gives super a class that isn't in the order"
+  }
+}
+
+table obscurity_text(obscurity: Obscurity) -> Str {
+  :indirect_super => "uses super other than to call the parent directly"
+  :nested_call    => "calls a parent from a nested function or a comprehension"
+  :call_in_loop   => "calls a parent in a loop"
+  :call_in_try    => "has a parent call that depends on an exception"
+  :calls_itself   => "uses this same method on self"
+  :not_awaited    => "doesn't await the parent's method"
+  :too_deep       => "has branches that nest too deeply to follow"
+  :mention(_)     => "uses a parent's method other than to call it on self"
+}
+
+fn doubt_text(doubt: Doubt) -> Text {
+  match doubt {
+    :unknown_base => "what it does can't be seen"
+    :not_plainly_defined => "it isn't a plain method definition"
+    :decorated(decorator) => "@{decorator} may change it"
+    :obscure(line, obscurity) => "line {line} {obscurity_text(obscurity)}"
+    :unknown_target(line) => "line {line} calls a class that can't be identified"
+    :unseen_arguments(line) => "line {line} passes arguments that can't be seen"
+    :side_door(helper) => "it may also call a parent through {helper}"
+    :too_many_steps => "only the first {max_steps} steps were followed"
+  }
+}
+
+fn caveat_text(program: Program, caveat: Caveat) -> Text {
+  match caveat {
+    :unknown_base(class) => "the source of {program.classes[class].name} wasn't read"
+    :class_wrapper(class, wrapper) => "{wrapper} may change {program.classes[class].name}"
+    :too_many_paths => "only the first {max_paths} paths were followed"
+    :always_raises => "every path raises an exception"
+  }
+}
+
+fn title(subject: Subject, class: Size, line: Int?) -> Text {
+  origin = if line is some(number) { place(subject.program, class, number) } else { "unknown" }
+  "{subject.program.classes[class].name}.{subject.name} ({origin})"
+}
+
+fn step_line(subject: Subject, at: Size, step: Step) -> Text {
+  var parts = List<Text>()
+  if step.caller is some(caller) and caller + 1 != at { parts.push("called by step {caller + 1}") }
+  reads = if step.doubts.any(doubt => doubt is :unknown_base | :not_plainly_defined) {
+    "gets"
+  } else {
+    "reads"
+  }
+
+  if not step.taken.is_empty() { parts.push("takes {step.taken.join(", ")}") }
+  if not step.read.is_empty() { parts.push("{reads} {step.read.join(", ")}") }
+  if not step.passed.is_empty() { parts.push("passes on {step.passed.join(", ")}") }
+  "{at + 1}. {title(subject, step.class, step.line)} {parts.join("; ")}".trim_end()
+}
+
+fn step_marks(step: Step) -> List<Text> {
+  step.faults.map(fault => fault_text(fault))
+    + step.doubts.map(doubt => "UNSURE: {doubt_text(doubt)}")
+}
+
+// Blames the nearest method before this one in the order that did run.
+fn skip_reason(subject: Subject, steps: [Step], class: Size) -> Text {
+  position = subject.order.find(class) else panic("a definer is in the order")
+  for earlier in reverse subject.order[..position] {
+    at = steps.find_where(step => step.class == earlier) else continue
+    cause = if steps[at].calls_made == 0 { "calls no parent" } else { "calls past it" }
+    return "step {at + 1} {cause}"
+  }
+
+  panic("the first definer always runs")
+}
+
+fn absence_line(subject: Subject, steps: [Step], not_run: NotRun) -> Text? {
+  class = not_run.definer.class
+  mark = match not_run.absence {
+    :skipped => "SKIPPED: {skip_reason(subject, steps, class)}"
+    :perhaps_skipped => "UNSURE: it may be skipped"
+    :overridden => "is overridden"
+    :nothing_to_run => return none
+  }
+
+  "-  {title(subject, class, not_run.definer.line)} {mark}"
+}
+
+fn path_lines(subject: Subject, path: Reviewed) -> List<Text> {
+  var lines = List<Text>()
+  for at, step in path.run.steps {
+    lines.push(step_line(subject, Size(at), step))
+    for mark in step_marks(step) { lines.push("     {mark}") }
+  }
+
+  if path.run.raises { lines.push("-  an exception is raised") }
+  lines + path.not_run.filter_map(each => absence_line(subject, path.run.steps, each))
+}
+
+// Returns each thing that's marked on the path, with the class that it's about.
+fn findings(path: Reviewed) -> List<(Size, Text)> {
+  marks = path.run.steps.flat_map(step => step_marks(step).map(mark => (step.class, mark)))
+  skips = path.not_run.filter(each => each.absence is :skipped | :perhaps_skipped)
+  marks + skips.map(each => (each.definer.class, "{each.absence.name}"))
+}
+
+// Returns the longest path that finishes, and each other that has something new to mark.
+fn paths_to_show(paths: [Reviewed]) -> List<Reviewed> {
+  var shown = List<Reviewed>(), seen = Set<(Size, Text)>()
+  for path in paths.sorted_by(path => (path.run.raises, -path.run.steps.size)) {
+    found = findings(path)
+    if shown.is_empty() or found.any(finding => not seen.has(finding)) { shown.push(path) }
+    seen.extend(found)
+  }
+
+  shown
+}
+
+fn path_heading(program: Program, path: Reviewed) -> Text {
+  conditions = path.run.choices.map(choice => {
+    verb = if choice.is_taken { "is" } else { "isn't" }
+    "the branch at {place(program, choice.class, choice.line)} {verb} taken"
+  })
+
+  if conditions.is_empty() { "on one path:" } else { "if {conditions.join(" and ")}:" }
+}
+
+pub fn lines(subject: Subject, chain: Chain) -> List<Text> {
+  by_position: List<Text> = List.filled(chain.call.positional, "_")
+  arguments = by_position + chain.call.keywords.map(name => "{name}=")
+  var lines: List<Text> = ["{chain.name}({arguments.join(", ")}): {chain.verdict.name}"]
+  shown = paths_to_show(chain.paths)
+  has_branches = chain.paths.size > 1
+  for path in shown {
+    if has_branches { lines.push("  {path_heading(subject.program, path)}") }
+    indent = if has_branches { "    " } else { "  " }
+    for line in path_lines(subject, path) { lines.push(indent + line) }
+  }
+
+  others = chain.paths.size - shown.size
+  if others > 0 {
+    lines.push("  nothing more on {others.with_noun("other path", "other paths")}")
+  }
+
+  lines + chain.caveats.map(caveat => "  UNSURE: {caveat_text(subject.program, caveat)}")
+}

@@ -1,0 +1,67 @@
+import ./helpers { last_class, program_of }
+
+fn explained(text: Str) -> Text {
+  program = program_of(text)
+  order = program.hierarchy.order(last_class(program)) else panic("it has an order")
+  subject = Subject { program, order, name: "__init__" }
+  lines(subject, chain.check(subject, none)).join("\n")
+}
+
+test "a repeat, a skip and a leftover keyword are each marked where they happen" {
+  text = """
+    class Root:
+      def __init__(self): self.count = 0
+    class Left(Root):
+      def __init__(self, size, **kw): Root.__init__(self)
+    class Right(Root):
+      def __init__(self, color): super().__init__()
+    class Both(Left, Right):
+      def __init__(self, name, /, **kw): super().__init__(**kw); Root.__init__(self)
+    """
+
+  expect explained(text) == """
+    __init__(_, size=, color=): broken
+      1. Both.__init__ (a.py:8) takes name; passes on size, color
+      2. Left.__init__ (a.py:4) takes size
+           LEFTOVER: color is dropped here
+      3. Root.__init__ (a.py:2)
+      4. Root.__init__ (a.py:2) called by step 1
+           REPEATED: it already ran at step 3
+      -  Right.__init__ (a.py:6) SKIPPED: step 2 calls past it
+    """
+}
+
+test "a path is only shown if it has something new" {
+  text = """
+    class A:
+      def __init__(self, size=0): self.size = size
+    class B(A):
+      def __init__(self, **kw):
+        if small: kw["size"] = 1
+        if ready: return
+        super().__init__(**kw)
+    """
+
+  expect explained(text) == """
+    __init__(size=): broken
+      if the branch at a.py:5 is taken and the branch at a.py:6 isn't taken:
+        1. B.__init__ (a.py:4) passes on size
+        2. A.__init__ (a.py:2) takes size
+      if the branch at a.py:5 is taken and the branch at a.py:6 is taken:
+        1. B.__init__ (a.py:4)
+             LEFTOVER: size is dropped here
+        -  A.__init__ (a.py:2) SKIPPED: step 1 calls no parent
+      nothing more on 2 other paths
+    """
+}
+
+test "an unknown base is named" {
+  expect explained("import tk\nclass A(tk.Frame):\n def __init__(self): super().__init__(a=1)")
+    == """
+      __init__(): unsure
+        1. A.__init__ (a.py:3) passes on a
+        2. tk.Frame.__init__ (unknown) gets a
+             UNSURE: what it does can't be seen
+        UNSURE: the source of tk.Frame wasn't read
+      """
+}
