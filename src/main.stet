@@ -1,22 +1,38 @@
-// chains PATH...
+// chains [OPTIONS] PATH...
 //
 // Explains the order in which inherited methods run in Python classes, and what goes wrong there.
 import cli
 import io
-import printf
 import system
-import ./lineage_text
+import ./chain { Verdict }
 import ./program { Program }
+import ./report { Report, Request }
 import ./sources { Sources }
 
 type Paths = List<cli.File> where it.size > 0
 
 // Shows the order in which inherited methods run, and finds where the chain breaks.
 data Options {
-  paths: Paths,  // Python files, or folders of them
+  paths: Paths,          // Python files, or folders of them
+  classes: List<Text>,   // explain only this class, even if it isn't concrete
+  methods: List<Text>,   // follow only this method
+  keywords: List<Text>,  // check a call that passes this keyword, and no assumed ones
+  problems: Bool,        // show only what's broken or impossible
 }
 
-Options is cli.Cli { paths as "PATH" }
+Options is cli.Cli {
+  paths as "PATH",
+  classes as "-c --class NAME",
+  methods as "-m --method NAME",
+  keywords as "-k --keyword NAME",
+  problems as "-p --problems"
+}
+
+table exit_code(verdict: Verdict) -> u8 {
+  :sound  => 0
+  :broken => 1
+  :unsure => 3
+}
 
 fn complain(message: Str) -> u8 { io.report(2, "chains: {system.unquoted_line(message)}") }
 
@@ -24,19 +40,13 @@ fn main() -> u8 {
   options = cli.read<Options>("chains") catch e { return cli.report(e) }
   var sources = Sources.new()
   for file in options.paths { sources.add(file.path(), file.text()) }
-  program = Program.of(take sources.read)
 
-  var exit_code: u8 = 0, output = ""
-  for class, _ in program.classes {
-    if program.is_built_in(class) or program.is_unknown(class) { continue }
-    if program.is_impossible(class) { exit_code = 1 }
-    output.add(printf.replace_control_chars(lineage_text.name_and_place(program, class)) + "\n")
-    for line in lineage_text.lines(program, class) {
-      output.add("  {printf.replace_control_chars(line)}\n")
-    }
-  }
+  Options { classes, methods, keywords, problems, .. } = options
+  request = Request { classes, methods, keywords, problems_only: problems }
+  found = Report.of(Program.of(take sources.read), request)
+  io.write_stdout(found.text) catch e { return complain("the output is incomplete: {e}") }
 
-  io.write_stdout(output) catch e { return complain("the output is incomplete: {e}") }
-  for complaint in sources.complaints { exit_code = complain(complaint) }
-  exit_code
+  var code = exit_code(found.verdict)
+  for complaint in sources.complaints + found.unmatched { code = complain(complaint) }
+  code
 }

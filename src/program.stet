@@ -88,6 +88,10 @@ pub fn Program.is_unknown(self, class: Size) -> Bool { @classes[class].declared 
 
 pub fn Program.is_built_in(self, class: Size) -> Bool { class < built_in_names.size }
 
+pub fn Program.is_protocol(self, class: Size) -> Bool {
+  @ids.get(protocol) is some(id) and @hierarchy.parents[class].has(id)
+}
+
 // Returns what a name in the class's own source means.
 pub fn Program.meaning(self, class: Size, reference: Reference) -> Meaning {
   declared = @classes[class].declared else panic("only a declared class has references")
