@@ -86,6 +86,12 @@ test "any other method may replace its ancestors', but not cut off a sibling's u
     == "sound, B overridden, R overridden"
 }
 
+test "any other method may choose among its ancestors' by name" {
+  expect findings("save", diamond("", "work()") + "\nclass D(A, B):\n f(self): A.f(self)")
+    == "sound, B overridden, R overridden"
+  expect findings("save", diamond("", "R.f(self)")) == "broken, B skipped"
+}
+
 test "an unknown base is never sound, wherever it is and whether or not it's reached" {
   bases = each("U", "U, A", "A, U")
   body = each("pass", "f(self): work()", "f(self): super().f()", "f(self): U.f(self)")

@@ -37,13 +37,13 @@ pub fn definers(subject: Subject) -> List<Definer> {
 // Every class's setup has to run, while any other method may be replaced on purpose.
 pub fn is_setup(name: Str) -> Bool { name == "__init__" }
 
-// A method replaces those of its own ancestors. One that only calls its parent on some paths has
-// thought about what follows it, so it may cut off any class.
+// A method may replace its own ancestors', or choose among them. One that only calls its parent on
+// some paths has thought about what follows it, so it may cut off any class.
 fn overrides(subject: Subject, step: Step, class: Size) -> Bool {
-  if step.calls_made > 0 { return false }
+  if step.hands_on { return false }
+  if subject.program.hierarchy.inherits(step.class, class) { return true }
   method = members.member(subject.program, step.class, subject.name)?.method else return false
-  subject.program.hierarchy.inherits(step.class, class)
-    or method.parent_uses.any(use => use.name == subject.name)
+  step.calls_made == 0 and method.parent_uses.any(use => use.name == subject.name)
 }
 
 fn absence(subject: Subject, steps: [Step], definer: Definer) -> Absence {

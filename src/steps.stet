@@ -36,6 +36,7 @@ pub data Step {
   received: Arguments,
   is_empty: Bool = false,
   calls_made: Size = 0,
+  hands_on: Bool = false,  // It leaves it to super to find the next class.
 
   // What became of parameters and keywords, by name.
   taken: List<Text> = [],

@@ -292,6 +292,7 @@ fn Tracer.find_parent(edit self, at: Size, call: Call) -> Size? {
     :after(reference) | :named(reference) => program.class_named(step.class, reference)
   }
 
+  if start == step.class and call.target is not :named(_) { step.hands_on = true }
   classes = @subject.classes_to_search(start, call.target) else {
     // super(Other, self) is an error, unless an unknown base inherits from Other.
     is_error = start is not none
