@@ -6,6 +6,8 @@ from stet import Action, Branch, Call, Lookup, Method, Obscurity, Parameter, Par
 # Stet refuses a value that nests much deeper than this many branches.
 MAX_DEPTH = 25
 
+LEAVES = (ast.Constant, ast.expr_context, ast.operator, ast.cmpop)
+
 
 def dotted_path(node):
     """Returns the parts of a name such as a.b.c, or no parts for any other expression."""
@@ -159,6 +161,9 @@ class MethodReader:
         return [action for node in nodes if node is not None for action in self.read(node)]
 
     def read(self, node):
+        # Most nodes are leaves that can't matter.
+        if isinstance(node, ast.Name) and node.id not in ("super", self.kwargs) or isinstance(node, LEAVES):
+            return []
         for reader in (self.read_kwargs_use, self.read_parent_use, self.read_control):
             if (actions := reader(node)) is not None:
                 return actions

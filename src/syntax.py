@@ -1,5 +1,6 @@
 """The Python side of syntax.stet. It describes a file's scopes and classes, and runs none of it."""
 import ast
+import gc
 import sys
 import warnings
 
@@ -10,10 +11,13 @@ from stet import Binding, Bound, ClassDef, Import, Module, Reference, Scope, Sco
 sys.setrecursionlimit(5000)
 warnings.simplefilter("ignore")
 
+# A syntax tree has many objects and no cycles, so frequent collections only waste time.
+gc.set_threshold(100_000)
+
 
 def parse(source):
     try:
-        return ModuleReader().read(ast.parse(source))
+        return ModuleReader().read(source)
     except SyntaxError as error:
         raise Unreadable(error.lineno or None, error.msg.encode(errors="replace").decode()) from None
     except ValueError as error:
@@ -22,15 +26,14 @@ def parse(source):
         raise Unreadable(None, "the code is nested too deeply") from None
 
 
-def literal_exports(tree):
-    """Returns __all__, if it's set once to a list of names and never touched again."""
-    uses = [node for node in ast.walk(tree) if isinstance(node, ast.Name) and node.id == "__all__"]
+def literal_exports(tree, source):
+    """Returns __all__, if it's set once to a list of names and never mentioned again."""
     for statement in tree.body:
         match statement:
-            case ast.Assign([target], ast.List(items) | ast.Tuple(items)) if uses == [target]:
+            case ast.Assign([ast.Name("__all__")], ast.List(items) | ast.Tuple(items)):
                 names = [item.value if isinstance(item, ast.Constant) else None for item in items]
-                if all(isinstance(name, str) and name.isidentifier() for name in names):
-                    return names
+                is_plain = all(isinstance(name, str) and name.isidentifier() for name in names)
+                return names if is_plain and source.count(b"__all__") == 1 else None
     return None
 
 
@@ -49,9 +52,10 @@ class ModuleReader:
         # The bindings of each scope, as (its list for the name, its index), in the order made.
         self.made = []
 
-    def read(self, tree):
+    def read(self, source):
+        tree = ast.parse(source)
         self.read_block(tree.body, self.add_scope(ScopeKind.module, None))
-        return Module(self.scopes, self.classes, literal_exports(tree))
+        return Module(self.scopes, self.classes, literal_exports(tree, source))
 
     def next_position(self):
         self.position += 1
@@ -118,10 +122,11 @@ class ModuleReader:
             match node:
                 case ast.Name(name, ast.Store() | ast.Del()):
                     self.bind(scope, name)
+                    continue
+                case ast.Name() | ast.Constant() | ast.comprehension():
+                    continue
                 case ast.ExceptHandler(name=str(name)) | ast.MatchAs(name=str(name)):
                     self.bind(scope, name)
-                case ast.comprehension():
-                    continue
             children = []
             for _, value in ast.iter_fields(node):
                 items = value if isinstance(value, list) else [value]
