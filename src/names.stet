@@ -75,16 +75,17 @@ fn Search.in_scope(edit self, file: Size, scope: Size, name: Str, at: Size) -> L
   unknown = Meaning.unknown("{file}:{scope}:{name}")
   var answer = Lookup.absent
   for (binding, is_star) in reverse earlier {
-    lookup = if is_star and binding.value is :module(module) {
+    (lookup, is_bound) = if is_star and binding.value is :module(module) {
       @through_star(file, module, name)
     } else {
-      :found(@value(file, binding.value) else unknown)
+      (Lookup.found(@value(file, binding.value) else unknown), true)
     }
 
     if lookup is :absent { continue }
     if answer is not :absent and answer != lookup { return :found(unknown) }
     answer = lookup
-    if lookup is :found(_) and at < (binding.sure_until else return answer) { return answer }
+    has_run = if binding.sure_until is some(until) { at < until } else { true }
+    if lookup is :found(_) and is_bound and has_run { return answer }
   }
 
   answer
@@ -107,11 +108,18 @@ fn Search.module(self, file: Size, module: Import) -> Meaning {
   :module(place)
 }
 
-fn Search.through_star(edit self, file: Size, module: Import, name: Str) -> Lookup {
-  :module(place) = @module(file, module) else return :perhaps
-  source = @names.layout.file_at(place) else return :absent
-  is_exported = @names.sources[source].module.exports?.has(name) else (not name.starts_with("_"))
-  if is_exported { @global(source, name) } else { :absent }
+// Also returns whether the import is sure to bind the name to what it found.
+fn Search.through_star(edit self, file: Size, module: Import, name: Str) -> (Lookup, Bool) {
+  :module(place) = @module(file, module) else return (:perhaps, false)
+  source = @names.layout.file_at(place) else return (:absent, false)
+  exports = @names.sources[source].module.exports
+  may_export = match exports {
+    :public_names => not name.starts_with("_")
+    :listed(names) => names.has(name)
+    :computed => true
+  }
+
+  (if may_export { @global(source, name) } else { :absent }, exports is not :computed)
 }
 
 fn Search.global(edit self, file: Size, take name: Text) -> Lookup {

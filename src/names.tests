@@ -43,6 +43,12 @@ test "a star import gives the public names" {
     == "a.py:1"
 }
 
+test "a computed __all__ may or may not replace an earlier name" {
+  computed = ("b.py", "__all__ = public()\nclass B: pass")
+  expect base([("a.py", "from b import *\nclass X(B): pass"), computed]) == "b.py:2"
+  expect base([("a.py", "class B: pass\nfrom b import *\nclass X(B): pass"), computed]) == "unknown"
+}
+
 test "a name that could be either of two things is unknown" {
   expect base_in("try:\n from b import B\nexcept E:\n B = object\nclass X(B): pass") == "unknown"
   expect base_in("class A: pass\nA = wrap(A)\nclass X(A): pass") == "unknown"

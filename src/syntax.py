@@ -5,7 +5,7 @@ import sys
 import warnings
 
 from flow import MethodReader, dotted_path
-from stet import Binding, Bound, ClassDef, Import, Module, Reference, Scope, ScopeKind, Unreadable
+from stet import Binding, Bound, ClassDef, Exports, Import, Module, Reference, Scope, ScopeKind, Unreadable
 
 # Each `elif` nests one level deeper, and the readers here take a few calls for each level.
 sys.setrecursionlimit(5000)
@@ -27,13 +27,13 @@ def parse(source):
 
 
 def literal_exports(tree, source):
-    """Returns __all__, if it's set once to a list of names and never mentioned again."""
+    """Returns __all__, if it's set to a list of names and never mentioned again."""
     for statement in tree.body:
         match statement:
             case ast.Assign([ast.Name("__all__")], ast.List(items) | ast.Tuple(items)):
                 names = [item.value if isinstance(item, ast.Constant) else None for item in items]
-                is_plain = all(isinstance(name, str) and name.isidentifier() for name in names)
-                return names if is_plain and source.count(b"__all__") == 1 else None
+                if all(isinstance(name, str) and name.isidentifier() for name in names):
+                    return Exports.listed(names) if source.count(b"__all__") == 1 else None
     return None
 
 
@@ -55,7 +55,9 @@ class ModuleReader:
     def read(self, source):
         tree = ast.parse(source)
         self.read_block(tree.body, self.add_scope(ScopeKind.module, None))
-        return Module(self.scopes, self.classes, literal_exports(tree, source))
+        has_all = "__all__" in self.scopes[0].bindings
+        exports = (literal_exports(tree, source) or Exports.computed) if has_all else Exports.public_names
+        return Module(self.scopes, self.classes, exports)
 
     def next_position(self):
         self.position += 1

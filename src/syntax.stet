@@ -34,8 +34,11 @@ pub data ClassDef {
   decorators: List<Reference>,
 }
 
-// The first scope is the module's own. `exports` is its `__all__`, if that's a plain list.
-pub data Module { scopes: List<Scope>, classes: List<ClassDef>, exports: List<Text>? }
+// What a `*` import of the module gives. That depends on its `__all__`, if it has one.
+pub type Exports = public_names | listed(List<Text>) | computed
+
+// The first scope is the module's own.
+pub data Module { scopes: List<Scope>, classes: List<ClassDef>, exports: Exports }
 
 pub data Unreadable { line: Int?, message: Text }
 

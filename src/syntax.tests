@@ -27,8 +27,8 @@ test "a binding in a block that may not run is marked" {
 }
 
 test "__all__ is only trusted if it's a plain list" {
-  expect Syntax.parse("__all__ = ['A']").exports is some(["A"])
-  expect Syntax.parse("__all__ = ['A']\n__all__.append('B')").exports is none
+  expect Syntax.parse("__all__ = ['A']").exports == :listed(["A"])
+  expect Syntax.parse("__all__ = ['A']\n__all__.append('B')").exports == :computed
 }
 
 test "the file's own encoding is used" {
