@@ -53,7 +53,7 @@ pub fn check(subject: Subject, keywords: [Text]?) -> Chain {
       }
   }
 
-  // If it's sound, no method that does anything runs twice, and no class's setup is left out.
+  // If it's sound, no method that does anything runs twice, and no written __init__ is left out.
   claim if result.verdict is :sound {
     every path in result.paths { review.has_no_repeats(path.run.steps) }
   }
@@ -61,7 +61,10 @@ pub fn check(subject: Subject, keywords: [Text]?) -> Chain {
   claim if result.verdict is :sound and subject.name == "__init__" {
     every path in result.paths {
       every definer in review.definers(subject) {
-        path.run.raises or definer.is_empty or review.has_run(path.run.steps, definer.class)
+        path.run.raises
+          or definer.is_empty
+          or definer.is_generated
+          or review.has_run(path.run.steps, definer.class)
       }
     }
   }

@@ -103,6 +103,17 @@ test "an unknown base may call what follows it, but doesn't hide what goes wrong
   expect setup(diamond("", "work()") + "\nclass D(C, U): pass") == "broken, B skipped, R skipped"
 }
 
+test "a dataclass stands in for the dataclasses above it, but skips any other base's setup" {
+  data = "from dataclasses import dataclass\n@dataclass\nclass A:\n a: int\n"
+  expect setup(data + "@dataclass\nclass B(A):\n b: int") == "sound, A overridden"
+  expect setup(data + "class B(A):\n f(self): work()") == "broken, A skipped"
+  expect setup(data + "class B(A):\n f(self): super().f()") == `broken, A missing("a")`
+
+  mixed = data + "class P:\n f(self): work()\n@dataclass\nclass B(P):\n b: int"
+  expect setup(mixed) == "broken, P skipped"
+  expect setup(mixed + "\n def __post_init__(self): super().f()") == "unsure, P perhaps_skipped"
+}
+
 test "code that may change a class leaves it unsure" {
   expect setup("@register\nclass A: pass\nclass B(A): pass") == "unsure"
   expect setup("class A(metaclass=Meta): pass") == "unsure"

@@ -6,9 +6,8 @@ import ./program { Program }
 import ./syntax { Binding, Reference }
 
 // `method` is none if the name is set in some way that can't be followed, such as an assignment.
-pub data Member { line: Int, method: read Method? }
+pub data Member { line: Int, method: read Method?, is_generated: Bool = false }
 
-const dataclass = Meaning.outside("dataclasses.dataclass")
 const abstract_method = Meaning.outside("abc.abstractmethod")
 
 // Decorators and metaclasses that leave the chain as it's written.
@@ -46,10 +45,9 @@ pub fn member(program: Program, class: Size, name: Str) -> Member? {
     return Member { line: binding.line, method: none }
   }
 
-  definition = try program.definition(class)
-  is_generated = name == "__init__"
-    and definition.decorators.any(decorator => program.meaning(class, decorator) == dataclass)
-  if is_generated { Member { line: definition.line, method: none } } else { none }
+  if name != "__init__" or not program.is_dataclass(class) { return none }
+  line = (try program.definition(class)).line
+  Member { line, method: program.generated_inits.get(class), is_generated: true }
 }
 
 // Returns the first of the classes that has the name, or that's unknown and so may have it.

@@ -23,7 +23,8 @@ test "a method that isn't plainly defined can't be followed" {
   expect init_of("class A:\n __init__ = make()") == "A?"
   expect init_of("class A:\n if c:\n  def __init__(self): pass") == "A?"
   expect init_of("class A:\n def __init__(*args): pass") == "A?"
-  expect init_of("import dataclasses\n@dataclasses.dataclass(frozen=True)\nclass A: pass") == "A?"
+  expect init_of("import dataclasses\n@dataclasses.dataclass(init=maybe)\nclass A: pass") == "A?"
+  expect init_of("import dataclasses\n@dataclasses.dataclass\nclass A(Unknown): pass") == "A?"
 }
 
 test "an abstract method counts until something implements it" {

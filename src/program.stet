@@ -1,9 +1,11 @@
 // All the classes that were read, and the unknown ones that they inherit from, with their orders.
 // A class is known by its position in `classes`.
 import ./c3 { Demand }
+import ./generated
 import ./hierarchy { Hierarchy }
+import ./methods { Method }
 import ./names { Declared, Meaning, Names, Source }
-import ./syntax { ClassDef, Reference, Syntax }
+import ./syntax { ClassDef, Field, Reference, Syntax }
 
 // `declared` is none for an unknown base, which is one whose source wasn't read.
 pub data Class { name: Text, declared: Declared? }
@@ -12,6 +14,7 @@ pub type Program {
   pub readonly names: Names,
   pub readonly classes: List<Class>,
   pub readonly hierarchy: Hierarchy,
+  pub readonly generated_inits: Map<Size, Method> = Map(),
   ids: Map<Meaning, Size>,
 }
 
@@ -20,6 +23,7 @@ const built_in_source: [u8] = embed "built_in.pyi"
 const built_in_names: List<Text> = ["builtins.object", "abc.ABC", "typing.Generic"]
 const object: Size = 0
 
+const dataclass = Meaning.outside("dataclasses.dataclass")
 const generic = Meaning.outside("typing.Generic")
 const protocol = Meaning.outside("typing.Protocol")
 
@@ -63,7 +67,30 @@ pub fn Program.of(take sources: List<Source>) -> Program {
     if class != object and parents[class].is_empty() { parents[class].push(object) }
   }
 
-  Program { names, classes, ids, hierarchy: Hierarchy.of(parents) }
+  var program = Program { names, classes, ids, hierarchy: Hierarchy.of(parents) }
+  for class in 0..parents.size {
+    fields = program.all_fields(class) else continue
+    program.generated_inits[class] = generated.init(fields)
+  }
+
+  program
+}
+
+pub fn Program.is_dataclass(self, class: Size) -> Bool {
+  definition = @definition(class) else return false
+  definition.decorators.any(decorator => @meaning(class, decorator) == dataclass)
+}
+
+// Returns a dataclass's inherited fields and then its own, or none if some may be unknown.
+fn Program.all_fields(self, class: Size) -> List<Field>? {
+  if not @is_dataclass(class) { return none }
+  var fields = List<Field>()
+  for ancestor in reverse (try @hierarchy.order(class)) {
+    definition = try @definition(ancestor)
+    if @is_dataclass(ancestor) { fields.extend(try definition.fields) }
+  }
+
+  fields
 }
 
 // Returns each base and how it's written. Python leaves out `Generic[T]` if another base brings it.

@@ -5,7 +5,7 @@ import ./steps { Fault, Run, Step }
 import ./trace { Subject }
 
 // A class in the order that has its own version of the method.
-pub data Definer { class: Size, line: Int, is_empty: Bool }
+pub data Definer { class: Size, line: Int, is_empty: Bool, is_generated: Bool }
 
 pub type Absence =
   | skipped
@@ -30,7 +30,8 @@ pub spec fn has_no_repeats(steps: [Step]) -> Bool {
 pub fn definers(subject: Subject) -> List<Definer> {
   subject.order.filter_map(class => {
     member = try members.member(subject.program, class, subject.name)
-    Definer { class, line: member.line, is_empty: member.method?.is_empty == true }
+    is_empty = member.method?.is_empty == true
+    Definer { class, line: member.line, is_empty, is_generated: member.is_generated }
   })
 }
 
@@ -46,8 +47,18 @@ fn overrides(subject: Subject, step: Step, class: Size) -> Bool {
   step.calls_made == 0 and method.parent_uses.any(use => use.name == subject.name)
 }
 
+// A dataclass's __init__ sets the fields of the dataclasses that it inherits from.
+fn sets_fields_of(subject: Subject, step: Step, class: Size) -> Bool {
+  members.member(subject.program, step.class, subject.name)?.is_generated == true
+    and subject.program.hierarchy.inherits(step.class, class)
+}
+
 fn absence(subject: Subject, steps: [Step], definer: Definer) -> Absence {
   if definer.is_empty { return :nothing_to_run }
+  if definer.is_generated and steps.any(step => sets_fields_of(subject, step, definer.class)) {
+    return :overridden
+  }
+
   if steps.any(step => step.doubts.any(doubt => doubt.may_hide_calls())) { return :perhaps_skipped }
   is_replaced =
     not is_setup(subject.name) and steps.any(step => overrides(subject, step, definer.class))
@@ -110,7 +121,9 @@ pub fn review(subject: Subject, definers: [Definer], run: Run) -> Reviewed {
   claim if not result.has_fault() { has_no_repeats(result.run.steps) }
   claim if subject.name == "__init__"
       and not (run.raises or result.has_fault() or result.has_doubt()) {
-    every definer in definers { definer.is_empty or has_run(result.run.steps, definer.class) }
+    every definer in definers {
+      definer.is_empty or definer.is_generated or has_run(result.run.steps, definer.class)
+    }
   }
 
   steps = List.filled_by(run.steps.size, at => reviewed_step(subject, run, Size(at)))

@@ -25,6 +25,8 @@ pub type ScopeKind = module | class | function
 // A `from … import *` is a binding of the name "*" to the module.
 pub data Scope { kind: ScopeKind, parent: Size?, bindings: Map<Text, List<Binding>> }
 
+pub data Field { name: Text, is_in_init: Bool, is_keyword_only: Bool, has_default: Bool }
+
 pub data ClassDef {
   name: Text,
   line: Int,
@@ -32,6 +34,7 @@ pub data ClassDef {
   bases: List<Reference>,
   metaclass: Reference?,
   decorators: List<Reference>,
+  fields: List<Field>?,  // if it looks like a dataclass, and they can all be read
 }
 
 // What a `*` import of the module gives. That depends on its `__all__`, if it has one.

@@ -1,0 +1,27 @@
+// The __init__ that @dataclass writes. It sets the fields of every dataclass in the order, calls
+// __post_init__, and calls no parent, so it skips the setup of any other base.
+import ./methods { Method, Parameter, Signature }
+import ./syntax { Field }
+
+// Takes the fields of each dataclass in the order, from the last class to the first.
+pub fn init(fields: [Field]) -> Method {
+  // A field that's declared again keeps its place.
+  latest = Map.of(fields, field => (field.name, field)).values().filter(field => field.is_in_init)
+  parameters = latest.sorted_by(field => field.is_keyword_only).map(field => Parameter {
+    name: field.name,
+    passing: if field.is_keyword_only { :by_keyword } else { :either },
+    is_required: not field.has_default,
+  })
+
+  Method {
+    signature: Signature { parameters, has_args: false, has_kwargs: false },
+    decorators: [],
+    actions: [],
+    obscurities: [],
+    parent_uses: [],
+    helpers: ["__post_init__"],
+    peeks: [],
+    reads_all_kwargs: false,
+    is_empty: false,
+  }
+}
