@@ -47,6 +47,8 @@ test "a class that doesn't call super cuts off the rest" {
     == `broken, A dropped("b"), B skipped, R skipped`
 }
 
+expect setup("class A:\n f(self): super(object, self).f()") == "broken, A no_parent_method(2)"
+
 test "a method that runs twice is marked, unless it's empty" {
   twice = "\nclass D(A, B):\n f(self): A.f(self); B.f(self)"
   expect setup(diamond("", "R.f(self)") + twice) == "broken, R repeated(2)"
