@@ -36,13 +36,24 @@ const end: Size = 1 << 56
 // :perhaps means that a `*` import of a module that wasn't read may have bound the name.
 type Lookup = found(Meaning) | perhaps | absent
 
-// `globals` has each module's names that were looked up, which ends a circle of imports.
-type Search { names: read Names, globals: Map<(Size, Text), Lookup> = Map() }
+// A name that leads through more aliases and imports than this is unknown, to spare the stack.
+const max_hops = 500
+
+// What has been looked up is kept. That ends a circle of imports, and keeps a name with several
+// routes from being looked up once for each.
+type Search {
+  names: read Names,
+  globals: Map<(Size, Text), Lookup> = Map(),
+  references: Map<(Size, Size), Meaning> = Map(),
+  hops: Int = 0,
+}
 
 fn Search.reference(edit self, file: Size, reference: Reference) -> Meaning {
   [first, ..] = reference.path else return :unknown("{file}@{reference.at}")
+  if @references.get((file, reference.at)) is some(known) { return known }
   var meaning = @variable(file, reference, first)
   for name in reference.path[1..] { meaning = @attribute(meaning, name) }
+  @references[(file, reference.at)] = meaning
   meaning
 }
 
@@ -61,8 +72,16 @@ fn Search.variable(edit self, file: Size, reference: Reference, name: Str) -> Me
   :outside("builtins.{name}")
 }
 
-// Looks at the bindings before `at`, from the latest back to one that's sure to have happened.
 fn Search.in_scope(edit self, file: Size, scope: Size, name: Str, at: Size) -> Lookup {
+  if @hops == max_hops { return :found(:unknown("{file}:{scope}:{name}")) }
+  @hops += 1
+  lookup = @latest_binding(file, scope, name, at)
+  @hops -= 1
+  lookup
+}
+
+// Looks at the bindings before `at`, from the latest back to one that's sure to have happened.
+fn Search.latest_binding(edit self, file: Size, scope: Size, name: Str, at: Size) -> Lookup {
   bindings = @names.sources[file].module.scopes[scope].bindings
   var earlier = List<(Binding, Bool)>()
   for key in [name, "*"] {

@@ -79,3 +79,10 @@ test "a circle of imports ends" {
   expect base([("a.py", "from b import B\nclass X(B): pass"), ("b.py", "from a import B")])
     == "unknown"
 }
+
+test "a long run of aliases neither overflows the stack nor takes forever" {
+  long = List.filled_by(20_000, n => "A{n + 1} = A{n}\n").join("")
+  expect base_in("class A0: pass\n{long}class X(A20000): pass") == "unknown"
+  forked = List.filled_by(60, n => "A{n + 1} = A{n}\nif c: A{n + 1} = A{n}\n").join("")
+  expect base_in("class A0: pass\n{forked}class X(A60): pass") == "a.py:1"
+}
