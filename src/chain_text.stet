@@ -3,7 +3,7 @@ import ./chain { Caveat, Chain }
 import ./lineage_text { place }
 import ./methods { Obscurity }
 import ./program { Program }
-import ./review { NotRun, Reviewed }
+import ./review { Absence, NotRun, Reviewed }
 import ./steps { Doubt, Fault, Step }
 import ./trace { Subject, max_paths, max_steps }
 
@@ -118,16 +118,32 @@ fn path_lines(subject: Subject, path: Reviewed) -> List<Text> {
   lines + path.not_run.filter_map(each => absence_line(subject, path.run.steps, each))
 }
 
+// A repeat is the same finding on every path, whichever step it repeats.
+type Finding = repeat | fault(Fault) | doubt(Doubt) | absent(Absence)
+
 // Returns each thing that's marked on the path, with the class that it's about.
-fn findings(path: Reviewed) -> List<(Size, Text)> {
-  marks = path.run.steps.flat_map(step => step_marks(step).map(mark => (step.class, mark)))
-  skips = path.not_run.filter(each => each.absence is :skipped | :perhaps_skipped)
-  marks + skips.map(each => (each.definer.class, "{each.absence.name}"))
+fn findings(path: Reviewed) -> List<(Size, Finding)> {
+  var found = List<(Size, Finding)>()
+  for step in path.run.steps {
+    for fault in step.faults {
+      found.push((step.class, if fault is :repeated(_) { :repeat } else { :fault(fault) }))
+    }
+
+    for doubt in step.doubts { found.push((step.class, :doubt(doubt))) }
+  }
+
+  for each in path.not_run {
+    if each.absence is :skipped | :perhaps_skipped {
+      found.push((each.definer.class, :absent(each.absence)))
+    }
+  }
+
+  found
 }
 
 // Returns the longest path that finishes, and each other that has something new to mark.
 fn paths_to_show(paths: [Reviewed]) -> List<Reviewed> {
-  var shown = List<Reviewed>(), seen = Set<(Size, Text)>()
+  var shown = List<Reviewed>(), seen = Set<(Size, Finding)>()
   for path in paths.sorted_by(path => (path.run.raises, -path.run.steps.size)) {
     found = findings(path)
     if shown.is_empty() or found.any(finding => not seen.has(finding)) { shown.push(path) }

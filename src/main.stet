@@ -44,7 +44,9 @@ fn main() -> u8 {
   Options { classes, methods, keywords, problems, .. } = options
   request = Request { classes, methods, keywords, problems_only: problems }
   found = Report.of(Program.of(take sources.read), request)
-  io.write_stdout(found.text) catch e { return complain("the output is incomplete: {e}") }
+  io.with_stdout(add => add(found.text)) catch e {
+    return complain("the output is incomplete: {e}")
+  }
 
   var code = exit_code(found.verdict)
   for complaint in sources.complaints + found.unmatched { code = complain(complaint) }

@@ -88,7 +88,7 @@ fn explain(program: Program, class: Size, request: Request) -> Explanation? {
 fn summary(statuses: [Status]) -> Text {
   counts = Status.all.filter_map(status => {
     count = statuses.count(each => each == status)
-    if count == 0 { none } else { "{count} {status.words}" }
+    if count == 0 { none } else { "{count.with_commas()} {status.words}" }
   })
 
   total = statuses.size.with_noun("class", "classes")

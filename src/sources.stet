@@ -14,11 +14,12 @@ pub fn Sources.new() -> Sources { Sources {} }
 
 pub fn Sources.add(edit self, path: Path, name: Str) {
   {
-    location = io.real_path(path)
-    if io.stat(path)?.kind == :folder {
-      @add_folder(path, name.trim_suffix("/"), location.trim_suffix("/"))
-    } else {
-      @add_file(path, name, location)
+    match io.stat(path)?.kind {
+      some(:folder) => @add_folder(path, name.trim_suffix("/"), io.real_path(path).trim_suffix("/"))
+      some(:file) => @add_file(path, name, io.real_path(path))
+
+      // A pipe has no real path, and a missing file is reported when it's read.
+      else => @add_file(path, name, name)
     }
   } catch e {
     @complaints.push("{name}: {e.reason}")

@@ -12,6 +12,13 @@ printf 'from shop.base import Base\nopen("was-run", "w")\nclass Item(Base): pass
 grep -qF 'order: Item, Base, object' out
 test ! -e shop/was-run
 
+echo 'class Piped: pass' | "$PROGRAM" /dev/stdin | grep -qF 'order: Piped, object'
+
+# A file's name can't send escapes to the terminal.
+echo 'class A: pass' > "$(printf 'a\033[2J.py')"
+"$PROGRAM" a*.py > out
+test "$(tr -cd '\033' < out | wc -c)" = 0
+
 code=0
 "$PROGRAM" missing 2> err || code=$?
 test "$code" = 2
