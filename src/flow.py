@@ -249,7 +249,7 @@ class MethodReader:
         if (calls_in_body, edits_in_body) == (calls, edits):
             return choose([Branch(handlers[0].line, False, body + otherwise), *handlers])
 
-        # The block could stop anywhere, so only the path with no exception is followed.
+        # The block could stop anywhere, so it's followed to its end, and what that may miss is noted.
         carries_on = any(handler.actions[-1:] != [Action.throw] for handler in handlers)
         may_miss_call = carries_on and calls_in_body > calls_in_first
         expects_no_method = calls_in_body > calls and any(catches(each, "AttributeError") for each in node.handlers)
@@ -258,7 +258,10 @@ class MethodReader:
         forgives = carries_on and any(
             each.type is None or catches(each, "KeyError", "LookupError", "Exception") for each in node.handlers
         )
-        return (forgiving(body) if forgives else body) + ([Action.lose_track] if handlers_edit else []) + otherwise
+        body = forgiving(body) if forgives else body
+        if handlers_call or handlers_edit:
+            return body + ([Action.lose_track] if handlers_edit else []) + otherwise
+        return body + choose([Branch(handlers[0].line, False, otherwise), *handlers])
 
     def read_nested(self, node):
         """Reads code that may run any number of times, or later."""

@@ -103,6 +103,8 @@ test "a loop is only followed as far as it can be" {
 test "a handler is a branch, unless the block that it guards has a part in the chain" {
   expect actions("try: return cache[0]\nexcept E: super().f()") == "( | call)"
   expect actions("try: kw.pop('a')\nexcept KeyError: pass") == "pop a?"
+  expect actions("try: load(kw.pop('a'))\nexcept OSError: return\nsuper().f()")
+    == "pop a, ( | return), call"
   expect actions("try: return 1\nfinally: super().f()") == "(return) finally (call)"
   expect obscurities("try: super().f()\nexcept E: log()") == []
   expect obscurities("try: super().f(1)\nexcept E: super().f()") == [:call_in_try]
