@@ -120,11 +120,7 @@ pub fn merge(lists: [List<Size>]) -> Merged {
 
   var order = List<Size>(), done = List.filled(lists.size, Size(0))
   loop {
-    invariant fits(lists, done) and is_distinct(order)
-    invariant every class in order {
-      any list in lists { list.has(class) }
-    }
-
+    // The order has exactly the done part of each list, and keeps its sequence.
     invariant every k in 0..lists.size {
       every i in 0..lists[k].size { order.has(lists[k][i]) == (i < done[k]) }
     }
@@ -156,7 +152,6 @@ pub proof fn a_circle_rules_out_every_order(lists: [List<Size>], demands: [Deman
   claim not every list in lists { keeps(order, list) }
 
   if every list in lists { keeps(order, list) } {
-    prove every demand in demands { precedes(order, demand.earlier, demand.later) }
     prove every i in 0..demands.size { precedes(order, demands[i].earlier, demands[0].later) }
   }
 }

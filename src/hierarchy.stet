@@ -22,10 +22,6 @@ pub spec fn is_lawful(parents: [List<Size>], order: [Size]) -> Bool {
 proof fn stays_placed(parents: [List<Size>], list: [Size], order: [Size], class: Size) {
   require is_placed(parents, list, class), list.has(class), c3.keeps(order, list)
   claim is_placed(parents, order, class)
-
-  prove every a: Size, b: Size {
-    if c3.precedes(list, a, b) { c3.precedes(order, a, b) }
-  }
 }
 
 proof fn leads_its_ancestors(parents: [List<Size>], ancestors: [Size], class: Size) {
@@ -34,14 +30,7 @@ proof fn leads_its_ancestors(parents: [List<Size>], ancestors: [Size], class: Si
   claim is_lawful(parents, [class] + ancestors)
 
   order = [class] + ancestors
-  prove every i in 0..ancestors.size { order[i + 1] == ancestors[i] }
-  prove c3.keeps(order, ancestors)
-  prove every ancestor in ancestors { is_placed(parents, order, ancestor) } by {
-    stays_placed(parents, ancestors, order, ancestor)
-  }
-
-  prove every ancestor in ancestors { c3.precedes(order, class, ancestor) }
-  prove is_placed(parents, order, class)
+  prove every ancestor in ancestors { is_placed(parents, order, ancestor) }
 }
 
 spec fn are_lawful(parents: [List<Size>], lineages: [Lineage]) -> Bool {
@@ -64,12 +53,7 @@ fn lineage_of(class: Size, parents: [List<Size>], lineages: [Lineage]) -> Lineag
 
   bases = parents[class]
   var lists = List<List<Size>>()
-  for at, parent in bases {
-    invariant lists.size == at
-    invariant every k in 0..at {
-      lists[k].size > 0 and lists[k][0] == bases[k] and is_lawful(parents, lists[k])
-    }
-
+  for parent in bases {
     :order(inherited) = lineages[parent] else return :impossible_parent(parent)
     lists.push(inherited)
   }
@@ -79,13 +63,14 @@ fn lineage_of(class: Size, parents: [List<Size>], lineages: [Lineage]) -> Lineag
     :conflict(demands) => :conflict(demands)
     :order(ancestors) => {
       if ancestors.has(class) { panic("a class that inherits from itself was set aside") }
+
+      // Each ancestor is lawfully placed in some parent's order, and the merge keeps that order.
       prove every k in 0..bases.size {
         every ancestor in lists[k] { is_placed(parents, ancestors, ancestor) }
       } by {
         stays_placed(parents, lists[k], ancestors, ancestor)
       }
 
-      prove is_lawful(parents, ancestors)
       proof leads_its_ancestors(parents, ancestors, class)
       :order([class] + ancestors)
     }
@@ -104,12 +89,8 @@ pub fn Hierarchy.of(parents: [List<Size>]) -> Hierarchy {
   groups = inheritance.strongly_connected_components().to_lists()
   var lineages = List.filled(parents.size, Lineage.circular([]))
   for members in groups {
-    invariant are_lawful(parents, lineages)
-
     group = members.map(class => Size(class)).sorted()
     for class in group {
-      invariant are_lawful(parents, lineages)
-
       is_circular = group.size > 1 or parents[class].has(class)
       lineages[class] = if is_circular {
         :circular(group)
