@@ -1,9 +1,10 @@
 # Notes
 
 ## Open questions about the spec
-- **Which call is checked?** The spec tracks keyword arguments, but a class doesn't say what its callers pass. The command assumes a caller who passes every keyword that the chain asks for, and prints that call. "Sound" is about that call.
-- **Which classes are concrete?** Taken to be all but those with an abstract method left, protocols, and classes whose name ends in `Mixin`.
-- **Is it a fault to override a method without calling the parent's?** Taken to be one for `__init__`, and not for other methods, unless it also cuts off a class that the overriding class doesn't inherit from.
+- **Which call is checked?** The spec tracks keyword arguments, but a class doesn't say what its callers pass. The command assumes a caller who passes every keyword that the chain asks for, and prints that call. "Sound" is about that call, and `--keyword` checks another.
+- **Which classes are concrete?** Taken to be all but those with an abstract method left, protocols, and classes whose name ends in `Mixin`. A mixin with another name is checked on its own, and may be called broken.
+- **Is it a fault to override a method without calling the parent's?** Taken to be one for `__init__`. Any other method may replace or choose among its own ancestors', or call its parent on only some paths. It's only at fault if it cuts off a sibling class unawares.
+- **Are built-in classes unknown bases?** Taken to be so, apart from `object`, `ABC` and `Generic`. So a subclass of `Exception` or `dict` is at best unsure.
 
 ## Rules that must always hold
 1. In every order, each class appears once, ahead of its parents, with its parents in their declared order.
@@ -12,3 +13,18 @@
 4. No setup is skipped or run twice without my being told.
 5. No keyword argument goes missing from the account: a method takes it, collects it or refuses it.
 6. My code is only read. It's never run or changed.
+
+## Other rules
+- A folder is searched for `.py` files, leaving out hidden names, `site-packages` and linked folders. A link to a file outside the folder is reported as unreadable.
+- Files are parsed by the Python that the command was built with, so newer syntax is reported as unreadable.
+- An import is only followed to a file that was given. If several could match, the one in a folder above the importer wins, or else the name is unknown.
+- A name that could be either of two things, as after `try: import … except: …`, is an unknown base. So is one that leads through more than 500 aliases and imports.
+- An unknown base is ordered as if it inherited straight from `object`. A conflict that its real ancestors might settle is "perhaps impossible", which counts as unsure.
+- A method with only `pass`, `...`, a docstring or `raise NotImplementedError` may be skipped or repeated freely. Any other repeat is a fault, even a deliberate one.
+- Only calls to a parent's method of the same name are steps. One that's made from a helper, a loop or a nested function leaves the chain unsure, as does an unfamiliar decorator or metaclass.
+- Conditions aren't evaluated, apart from tests of what's in `**kwargs`, so a fault may be on a path that can't happen. A path that raises skips nothing, and an exception is only followed into a `try` in the same method.
+- The longest path is shown, and any other that has something new to mark. Past 1,024 paths, 1,000 steps on a path or 25 nested branches in a method, the chain is unsure at best.
+- After an argument that Python would refuse, the trace carries on without it, to show the rest of the chain.
+- The assumed call leaves out a keyword that the chain fills in itself, or that a signature shuts out before anything uses it. It only fills `*args` if a parameter would otherwise be missing.
+- A dropped keyword is only a fault if no method used it, or a later one wanted it. A class may keep a keyword from its own ancestors, but not from a sibling.
+- A dataclass's `__init__` calls no parent. It stands in for the dataclasses above it, and skips any other base.
