@@ -7,8 +7,9 @@ import ./methods { Method }
 import ./names { Declared, Meaning, Names, Source }
 import ./syntax { ClassDef, Field, Reference, Syntax }
 
-// `declared` is none for an unknown base, which is one whose source wasn't read.
-pub data Class { name: Text, declared: Declared? }
+// `declared` is none for an unknown base, which is one whose source wasn't read. A computed
+// one, such as `*bases` or `with_metaclass(M)`, may not end up as a base at all.
+pub data Class { name: Text, declared: Declared?, is_computed: Bool = false }
 
 pub type Program {
   pub readonly names: Names,
@@ -45,16 +46,16 @@ pub fn Program.of(take sources: List<Source>) -> Program {
   var parents = List<List<Size>>()
   for file, source in names.sources {
     for definition in source.module.classes {
-      parents.push(real_bases(names, file, definition).map(((meaning, text)) => {
+      parents.push(real_bases(names, file, definition).map(((meaning, base)) => {
         if not ids.has(meaning) {
           ids[meaning] = classes.size
           name = if meaning is :outside(dotted) {
             dotted.trim_prefix("builtins.")
           } else {
-            text[..]
+            base.text[..]
           }
 
-          classes.push(Class { name, declared: none })
+          classes.push(Class { name, declared: none, is_computed: base.path.is_empty() })
         }
 
         ids.get(meaning) else panic("it was just added")
@@ -94,13 +95,13 @@ fn Program.all_fields(self, class: Size) -> List<Field>? {
 }
 
 // Returns each base and how it's written. Python leaves out `Generic[T]` if another base brings it.
-fn real_bases(names: Names, file: Size, definition: ClassDef) -> List<(Meaning, Text)> {
+fn real_bases(names: Names, file: Size, definition: ClassDef) -> List<(Meaning, Reference)> {
   meanings = definition.bases.map(base => names.meaning(file, base))
-  var bases = List<(Meaning, Text)>()
+  var bases = List<(Meaning, Reference)>()
   for at, base in definition.bases {
     is_brought =
       meanings.has(protocol) or definition.bases[at + 1..].any(later => later.is_subscripted)
-    if meanings[at] != generic or not is_brought { bases.push((meanings[at], base.text)) }
+    if meanings[at] != generic or not is_brought { bases.push((meanings[at], base)) }
   }
 
   bases
@@ -132,6 +133,7 @@ pub fn Program.class_named(self, user: Size, reference: Reference) -> Size? {
 // An unknown base is ordered as if it inherited straight from object. Its real ancestors may move
 // classes that don't inherit from each other, so a demand that rests on their places is unsure.
 fn Program.is_certain(self, class: Size, demand: Demand) -> Bool {
+  if @classes[demand.later].is_computed { return false }
   parent = @hierarchy.parents[class].get(demand.list) else return true
   inherited = @hierarchy.order(parent) else panic("a parent in a conflict has an order")
   @hierarchy.inherits(demand.earlier, demand.later) or not inherited.any(each => @is_unknown(each))

@@ -60,3 +60,6 @@ test "a conflict that rests on an unknown base's place isn't called impossible" 
 
   expect order_of(text) == "perhaps impossible"
 }
+
+// Python accepts this if `bases` is empty.
+expect order_of("class A(object, *bases): pass") == "perhaps impossible"
