@@ -207,7 +207,9 @@ class MethodReader:
                 return [Action.if_has(None, not_taken, taken)]
             case ast.Name() if self.is_kwargs(test):
                 return [Action.if_has(None, taken, not_taken)]
-            case ast.Compare(key, [ast.In() | ast.NotIn() as operator], [owner]) if self.is_kwargs(owner) and is_key(key):
+            case ast.Compare(key, [ast.In() | ast.NotIn() as operator], [owner]) if (
+                self.is_kwargs(owner) and is_key(key)
+            ):
                 present, absent = (taken, not_taken) if isinstance(operator, ast.In) else (not_taken, taken)
                 return self.read(test) + [Action.if_has(key.value, present, absent)]
         return self.read(test) + either(test, taken, not_taken)
@@ -350,12 +352,13 @@ class MethodReader:
         return None
 
     def super_target(self, node):
+        own_class = [self.receiver, "__class__"]
         match node.args:
             case []:
                 return Target.next
             case [ast.Call(ast.Name("type"), [ast.Name(self.receiver)]), ast.Name(self.receiver)]:
                 return Target.after_own_type
-            case [ast.Attribute(ast.Name(self.receiver), "__class__") | ast.Name(self.receiver), ast.Name(self.receiver)]:
+            case [start, ast.Name(self.receiver)] if dotted_path(start) in ([self.receiver], own_class):
                 return Target.after_own_type
             case [start, ast.Name(self.receiver)]:
                 return Target.after(self.reference(start))

@@ -44,6 +44,8 @@ test "each way to name the parent is known" {
   expect read("super(A, self).f()").actions is [:call(Call { target: :after(_), .. })]
   expect read("super(type(self), self).f()").actions
     is [:call(Call { target: :after_own_type, .. })]
+  expect read("super(self.__class__, self).f()").actions
+    == read("super(type(self), self).f()").actions
   expect read("m.B.f(self, 1)").actions is [:call(Call { target: :named(_), positional: 1, .. })]
   expect actions("super().g()\nself.file.f(1)\nclass B:\n def f(self): super().f()") == ""
 }
