@@ -1,0 +1,73 @@
+"""Makes up hierarchies for against_python.py. Each method tells `note` that it ran, and with what."""
+import dataclasses
+import random
+
+KEYWORDS = "abc"
+EDITS = [
+    "kw.pop('K')", "kw.pop('K', 0)", "kw.get('K')", "kw['K']", "kw['K'] = 1", "kw.setdefault('K', 1)",
+    "kw.update(K=1)", "if 'K' in kw: del kw['K']", "try: kw.pop('K')\nexcept KeyError: pass",
+]
+
+rng = random.Random(2027)
+
+
+def indented(blocks):
+    return "".join(f"    {line}\n" for block in blocks for line in block.splitlines())
+
+
+@dataclasses.dataclass
+class Recipe:
+    """What one batch of hierarchies has in it, and how the command is asked about them."""
+
+    count: int
+    method: str = "__init__"
+    keywords: str = ""  # Each letter is given as a --keyword.
+    risk: float = 1  # At 1, most calls end in a TypeError. Less leaves more chains running to the end.
+
+    def risks(self, chance):
+        return rng.random() < chance * self.risk
+
+    def parent_call(self, name, earlier, has_args, has_kwargs):
+        arguments = ["1"] * rng.choice([1, 2]) if self.risks(1 / 3) else []
+        arguments += ["*args"] if has_args and rng.random() < 0.8 else []
+        arguments += [f"{keyword}=1" for keyword in KEYWORDS if self.risks(0.1)]
+        arguments += ["**kw"] if has_kwargs and rng.random() < 0.85 else []
+        other = rng.choice(earlier or ["object"])
+        if rng.random() < 0.25:
+            return f"{other}.{self.method}({', '.join(['self', *arguments])})"
+        start = rng.choice([""] * 12 + [f"{name}, self"] * 3 + [f"{other}, self", "type(self), self"])
+        return f"super({start}).{self.method}({', '.join(arguments)})"
+
+    def definition(self, name, earlier):
+        own = rng.sample(KEYWORDS, rng.choice([0, 0, 1, 1, 2]))
+        required = rng.randint(0, len(own)) if self.risks(1) else 0
+        parameters = ["self"] + own[:required] + [f"{each}=0" for each in own[required:]]
+        has_args, has_kwargs = rng.random() < 0.25, not self.risks(0.2)
+        if rng.random() < 0.1:
+            parameters.insert(rng.randint(1, len(parameters)), "/")
+        if has_args:
+            parameters.append("*args")
+        elif own and parameters[-1] != "/" and rng.random() < 0.2:
+            parameters.insert(-1, "*")
+        parameters += ["**kw"] if has_kwargs else []
+
+        body = [rng.choice(EDITS).replace("'K'", repr(keyword)).replace("K=", f"{keyword}=")
+                for keyword in KEYWORDS if has_kwargs and rng.random() < 0.15]
+
+        # Only __init__ has object's to end the chain.
+        calls = rng.choice([0, 1, 1, 1, 1, 1, 2] if self.method == "__init__" else [0, 0, 1, 1, 2])
+        body += [self.parent_call(name, earlier, has_args, has_kwargs) for _ in range(calls)]
+        rng.shuffle(body)
+        return f"def {self.method}({', '.join(parameters)}):\n" + indented([f"note('{name}', locals())", *body])
+
+    def hierarchy(self):
+        """Returns each class's source by its name."""
+        classes = {}
+        for name in "ABCDEFG"[: rng.randint(2, 7)]:
+            earlier = list(classes)
+            bases = rng.sample(earlier, min(len(earlier), rng.choice([0, 1, 1, 2, 2, 3])))
+            if rng.random() < 0.8:
+                bases.sort(reverse=True)
+            body = self.definition(name, bases or earlier) if rng.random() < 0.8 else "pass"
+            classes[name] = f"class {name}({', '.join(bases)}):\n{indented([body])}"
+        return classes
