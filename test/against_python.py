@@ -1,14 +1,39 @@
 #!/usr/bin/env python3
 """Makes up hierarchies, and compares what $PROGRAM says of them with what Python really does."""
 import collections
+import contextlib
+import dataclasses
 import os
 import re
 import subprocess
 import tempfile
 
-from made_up import KEYWORDS, Recipe
+from made_up import BRANCHES, KEYWORDS, Recipe
 
 STOPS_PYTHON = re.compile(r"doesn't accept|given twice|is missing|too many|isn't in its|never end|in the order")
+MAX_STEPS, MAX_PATHS = 200, 500
+
+
+class Stop(Exception):
+    """What a made-up method raises on purpose."""
+
+
+class TooLong(Exception):
+    """Ends a chain that would never end."""
+
+
+@dataclasses.dataclass
+class Path:
+    ran: list = dataclasses.field(default_factory=list)
+    ending: str = "finishes"
+    used: set = dataclasses.field(default_factory=set)  # The keywords that some method took or looked up.
+
+    def repeated(self):
+        return {name for name in self.ran if self.ran.count(name) > 1}
+
+    def absent(self, real, method):
+        definers = [each.__name__ for each in real.__mro__[:-1] if method in vars(each)]
+        return [name for name in definers if name not in self.ran and self.ending == "finishes"]
 
 
 class World:
@@ -16,8 +41,8 @@ class World:
 
     def __init__(self, sources):
         self.sources = sources
-        self.ran, self.used = [], set()
-        self.real = {"note": self.note}
+        self.real = {"note": self.note, "flip": self.flip, "work": lambda: None, "lock": contextlib.nullcontext()}
+        self.real |= {f"Stop{name}": type(name, (Stop,), {}) for name in sources}
         for source in sources.values():
             try:
                 exec(source, self.real)
@@ -25,34 +50,52 @@ class World:
                 pass
 
     def note(self, name, variables):
-        self.ran.append(name)
+        self.path.ran.append(name)
+        if len(self.path.ran) > MAX_STEPS:
+            raise TooLong
         looked_up = re.findall(r"(?:kw\.pop\(|kw\.get\(|kw\[|if )'(\w)'(?!\] =)", self.sources[name])
-        self.used |= {each for each in KEYWORDS if variables.get(each)}
-        self.used |= set(looked_up) & set(variables.get("kw", []))
+        self.path.used |= {each for each in KEYWORDS if variables.get(each)}
+        self.path.used |= set(looked_up) & set(variables.get("kw", []))
 
-    def call(self, real, method, positional, keywords):
-        """Returns False if Python refuses the call, or one that it leads to."""
-        self.ran, self.used = [], set()
-        try:
-            getattr(real, method)(object.__new__(real), *[1] * positional, **dict.fromkeys(keywords, 1))
-        except (TypeError, KeyError, AttributeError, RecursionError, NameError):  # The last is for a refused class.
-            return False
-        return True
+    def flip(self):
+        self.flips.append(next(self.plan, False))
+        return self.flips[-1]
+
+    def paths(self, real, method, positional, keywords):
+        """Makes the call once for each way that the branches can go."""
+        self.plan = iter([])
+        while True:
+            self.path, self.flips = Path(), []
+            try:
+                getattr(real, method)(object.__new__(real), *[1] * positional, **dict.fromkeys(keywords, 1))
+            except Stop:
+                self.path.ending = "raises"
+            except (TypeError, KeyError, AttributeError, TooLong, NameError):  # The last is for a refused class.
+                self.path.ending = "refused"
+            yield self.path
+            if all(self.flips):
+                return
+            while self.flips.pop():
+                pass
+            self.plan = iter([*self.flips, True])
 
 
 def marked(report, mark):
     return re.findall(rf"(\w+)\.\w+ \S+ {mark}", report)
 
 
-def check_absences(recipe, world, real, report):
-    """Checks what the report says of the methods that didn't run, and returns the skipped ones."""
-    absent = [each for each in real.__mro__[:-1] if recipe.method in vars(each) and each.__name__ not in world.ran]
-    skipped = marked(report, "SKIPPED")
-    assert marked(report, "(?:SKIPPED|is overridden)") == [each.__name__ for each in absent]
-    for each in absent:
-        may_be_replaced = recipe.method != "__init__" and any(issubclass(world.real[name], each) for name in world.ran)
-        assert may_be_replaced or each.__name__ in skipped
-    return skipped
+def check_shown_path(recipe, world, real, paths, shown):
+    """Checks that Python can take this path, and that each repeat and absence on it is marked."""
+    ran = [name for name in re.findall(r"\d+\. (\w+)\.", shown) if name != "object"]
+    ending = "raises" if "an exception is raised" in shown else "finishes"
+    assert (ran, ending) in [(path.ran, path.ending) for path in paths]
+    assert shown.count("REPEATED") == len(ran) - len(set(ran))
+
+    absent = Path(ran, ending).absent(real, recipe.method)
+    assert marked(shown, "(?:SKIPPED|is overridden)") == absent
+    for name in absent:
+        may_replace = [each for each in ran if issubclass(world.real[each], world.real[name]) or recipe.branches]
+        assert name in marked(shown, "SKIPPED") or (recipe.method != "__init__" and may_replace)
 
 
 def compare(recipe, world, name, status, report):
@@ -64,7 +107,7 @@ def compare(recipe, world, name, status, report):
     assert re.search(r"order: (.*)", report)[1] == ", ".join(each.__name__ for each in real.__mro__)
 
     # A call of a class that Python refused can't be followed, and fails for another reason.
-    if "can't be identified" in report:
+    if "can't be identified" in report or "only the first" in report:
         assert status != "sound"
         return "unsure"
 
@@ -75,21 +118,38 @@ def compare(recipe, world, name, status, report):
     # super(object, self).__init__ reaches no parent, but the super object's own __init__.
     # That raises or does nothing, depending on its arguments.
     calls_past_object = "doesn't exist" in report
-    if not world.call(real, recipe.method, arguments.count("_"), keywords):
-        assert status == "broken" and (STOPS_PYTHON.search(report) or calls_past_object)
-        return "raises"
+    paths = []
+    for path in world.paths(real, recipe.method, arguments.count("_"), keywords):
+        if path.ending == "refused":
+            assert status == "broken" and (STOPS_PYTHON.search(report) or calls_past_object)
+            return "raises"
+        if path.repeated() and "may never end" in report:
+            assert status == "broken"
+            return "repeats"
+        paths.append(path)
+        if len(paths) > MAX_PATHS:
+            assert status != "sound" or not any(each.repeated() for each in paths)
+            return "too many paths to try"
     assert not STOPS_PYTHON.search(report) and (recipe.method == "__init__" or not calls_past_object)
 
-    assert [name for name in re.findall(r"\d+\. (\w+)\.", report) if name != "object"] == world.ran
-    skipped = check_absences(recipe, world, real, report)
-    repeats = len(world.ran) - len(set(world.ran))
-    assert report.count("REPEATED") == repeats
-    if recipe.method == "__init__" and not calls_past_object:
-        assert all(f"{each} is dropped here" in report for each in set(keywords) - world.used)
+    headed = re.split(r"\n    (?:if the branch|on one path)", report)
+    for shown in headed[1:] or headed:
+        check_shown_path(recipe, world, real, paths, shown)
+
+    # What goes wrong on any of Python's paths is marked on one that's shown.
+    skipped = set(marked(report, "SKIPPED"))
+    repeated = {name for path in paths for name in path.repeated()}
+    assert set(re.findall(r"(\w+)\.\w+ .*\n +REPEATED", report)) == repeated
+    finished = [path for path in paths if path.ending == "finishes"]
+    if recipe.method == "__init__":
+        assert skipped == {name for path in finished for name in path.absent(real, recipe.method)}
+        lost = {each for path in finished for each in set(keywords) - path.used}
+        assert calls_past_object or all(f"{each} is dropped here" in report for each in lost)
 
     has_lost_keyword = "is dropped here" in report or "falls back on its default" in report
-    assert status == ("broken" if skipped or repeats or has_lost_keyword or calls_past_object else "sound")
-    return "repeats" if repeats else "skips" if skipped else "loses a keyword" if has_lost_keyword else "sound"
+    is_broken = skipped or repeated or has_lost_keyword or calls_past_object
+    assert status == ("broken" if is_broken else "sound" if finished else "unsure")
+    return "repeats" if repeated else "skips" if skipped else "loses a keyword" if has_lost_keyword else status
 
 
 def reports_on(recipe, worlds):
@@ -123,7 +183,7 @@ def check(recipe, *expected_outcomes):
             try:
                 outcomes[compare(recipe, world, name, status, report)] += 1
             except AssertionError:
-                print(recipe, "".join(world.sources.values()), report, f"Python ran {world.ran[:20]}", sep="\n")
+                print(recipe, "".join(world.sources.values()), report, sep="\n")
                 raise
 
     print(recipe, dict(outcomes))
@@ -137,3 +197,5 @@ check(Recipe(1000, method="save", risk=0.5), *EVERY_OUTCOME)
 for given in ["a", "ab", "cba"]:
     check(Recipe(500, keywords=given, risk=0.3), "raises", "skips", "loses a keyword", "sound")
 check(Recipe(1000, method="save", keywords="b", risk=0.3), "raises", "skips", "sound")
+check(Recipe(1500, risk=0.1, branches=BRANCHES), *EVERY_OUTCOME)
+check(Recipe(500, method="save", risk=0.1, branches=BRANCHES), "raises", "repeats", "skips", "sound")

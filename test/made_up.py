@@ -8,6 +8,13 @@ EDITS = [
     "kw.update(K=1)", "if 'K' in kw: del kw['K']", "try: kw.pop('K')\nexcept KeyError: pass",
 ]
 
+# Each `...` stands for some more statements, and `flip()` is tried both ways.
+BRANCHES = [
+    "if flip():\n...", "if flip():\n...\nelse:\n...", "if flip():\n...\nelif flip():\n...",
+    "match flip():\n  case True:\n...", "match flip():\n  case True:\n...\n  case _:\n...",
+    "try:\n...\nfinally:\n...", "with lock:\n...", "if 'K' in kw:\n...\nelse:\n...", "if not kw:\n...",
+]
+
 rng = random.Random(2027)
 
 
@@ -23,6 +30,7 @@ class Recipe:
     method: str = "__init__"
     keywords: str = ""  # Each letter is given as a --keyword.
     risk: float = 1  # At 1, most calls end in a TypeError. Less leaves more chains running to the end.
+    branches: list = dataclasses.field(default=(), repr=False)
 
     def risks(self, chance):
         return rng.random() < chance * self.risk
@@ -37,6 +45,26 @@ class Recipe:
             return f"{other}.{self.method}({', '.join(['self', *arguments])})"
         start = rng.choice([""] * 12 + [f"{name}, self"] * 3 + [f"{other}, self", "type(self), self"])
         return f"super({start}).{self.method}({', '.join(arguments)})"
+
+    def branched(self, name, statements, has_kwargs, depth=0, may_leave=True):
+        """Shares the statements out among branches, with some ways to leave early."""
+        if not self.branches or depth == 3 or rng.random() < 0.55:
+            ending = rng.choice(["work()"] * 4 + (["return", f"raise Stop{name}"] if may_leave else []))
+            shortcut = rng.choice(["flip() and ", "flip() or "]) if self.branches and rng.random() < 0.1 else ""
+            statements = [shortcut + each if each.startswith("super") else each for each in statements]
+            return statements + [ending] if depth else statements
+
+        branch = rng.choice([each for each in self.branches if has_kwargs or "kw" not in each])
+        text, *parts = branch.replace("'K'", repr(rng.choice(KEYWORDS))).replace("Stop", f"Stop{name}").split("...")
+        start, end = sorted(rng.choices(range(len(statements) + 1), k=2))
+        for part in parts:
+            inner = statements[start:end] if rng.random() < 0.8 else []
+
+            # Leaving a `finally` would hide the errors that are being compared.
+            is_cleanup = text.endswith("finally:\n")
+            text += indented(self.branched(name, inner, has_kwargs, depth + 1, may_leave and not is_cleanup))
+            text += part.removeprefix("\n")
+        return statements[:start] + [text] + statements[end:]
 
     def definition(self, name, earlier):
         own = rng.sample(KEYWORDS, rng.choice([0, 0, 1, 1, 2]))
@@ -58,6 +86,7 @@ class Recipe:
         calls = rng.choice([0, 1, 1, 1, 1, 1, 2] if self.method == "__init__" else [0, 0, 1, 1, 2])
         body += [self.parent_call(name, earlier, has_args, has_kwargs) for _ in range(calls)]
         rng.shuffle(body)
+        body = self.branched(name, body, has_kwargs)
         return f"def {self.method}({', '.join(parameters)}):\n" + indented([f"note('{name}', locals())", *body])
 
     def hierarchy(self):
