@@ -44,6 +44,7 @@ fn doubt_text(doubt: Doubt) -> Text {
     :obscure(line, obscurity) => "line {line} {obscurity_text(obscurity)}"
     :unknown_target(line) => "line {line} calls a class that can't be identified"
     :unseen_arguments(line) => "line {line} passes arguments that can't be seen"
+    :unseen_keyword(keyword) => "{keyword} may not be in its keywords"
     :side_door(helper) => "it may also call a parent through {helper}"
     :too_many_steps => "only the first {max_steps} steps were followed"
   }

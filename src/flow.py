@@ -8,6 +8,9 @@ MAX_DEPTH = 25
 
 LEAVES = (ast.Constant, ast.expr_context, ast.operator, ast.cmpop)
 
+# Any other node that isn't a leaf is taken to be able to raise an exception.
+NEVER_RAISE = (ast.Name, ast.keyword, ast.Starred)
+
 
 def dotted_path(node):
     """Returns the parts of a name such as a.b.c, or no parts for any other expression."""
@@ -89,18 +92,29 @@ def without_last_returns(actions):
     return kept[::-1]
 
 
+def blocks_in(action):
+    match action:
+        case Action.choose(branches):
+            return [branch.actions for branch in branches]
+        case Action.if_has(_, first, second) | Action.clean_up(first, second):
+            return [first, second]
+    return []
+
+
 def depth(actions):
-    deepest = 0
-    for action in actions:
-        match action:
-            case Action.choose(branches):
-                blocks = [branch.actions for branch in branches]
-            case Action.if_has(_, first, second) | Action.clean_up(first, second):
-                blocks = [first, second]
-            case _:
-                continue
-        deepest = max(deepest, 1 + max(map(depth, blocks)))
-    return deepest
+    return max((1 + depth(block) for action in actions for block in blocks_in(action)), default=0)
+
+
+def may_reach(actions, ending):
+    return ending in actions or any(may_reach(block, ending) for action in actions for block in blocks_in(action))
+
+
+def may_fall_through(actions):
+    return actions[-1:] not in ([Action.leave], [Action.throw])
+
+
+def carries_on(handler):
+    return may_fall_through(handler.actions) or may_reach(handler.actions, Action.leave)
 
 
 def forgiving(actions):
@@ -136,7 +150,10 @@ class MethodReader:
         self.reads_all_kwargs = False
 
         # These count what has been read so far, to tell what a piece of code contains.
-        self.calls = self.edits = 0
+        self.calls = self.edits = self.risks = 0
+
+        # How many things could have raised before the latest call, and before the latest edit.
+        self.risks_at_call = self.risks_at_edit = 0
 
     def method(self, decorators):
         body = self.function.body
@@ -155,6 +172,7 @@ class MethodReader:
 
     def edit(self, action):
         self.edits += 1
+        self.risks_at_edit = self.risks
         return [action]
 
     def read_all(self, nodes):
@@ -166,8 +184,11 @@ class MethodReader:
             return []
         for reader in (self.read_kwargs_use, self.read_parent_use, self.read_control):
             if (actions := reader(node)) is not None:
-                return actions
-        return self.read_all(ast.iter_child_nodes(node))
+                break
+        else:
+            actions = self.read_all(ast.iter_child_nodes(node))
+        self.risks += not isinstance(node, NEVER_RAISE)
+        return actions
 
     def read_control(self, node):
         """Returns None if the node just runs its parts in order."""
@@ -197,8 +218,7 @@ class MethodReader:
             case ast.For() | ast.AsyncFor() | ast.While():
                 return self.read_loop(node)
             case ast.Try() | ast.TryStar():
-                actions, cleanup = self.read_try(node), self.read_all(node.finalbody)
-                return [Action.clean_up(actions, cleanup)] if cleanup else actions
+                return self.read_finally(node)
         return None
 
     def read_if(self, test, taken, not_taken):
@@ -237,12 +257,23 @@ class MethodReader:
         may_break = any(isinstance(inner, ast.Break) for inner in ast.walk(node))
         return start + body + (either(node.orelse[0], otherwise, []) if otherwise and may_break else otherwise)
 
+    def read_finally(self, node):
+        risks = self.risks
+        actions = self.read_try(node)
+        may_miss_call, may_miss_edit = self.risks_at_call > risks, self.risks_at_edit > risks
+        calls = self.calls
+        cleanup = self.read_all(node.finalbody)
+
+        # With the block half done, a return here swallows the exception, and a call gets other keywords.
+        if (may_miss_call and may_reach(cleanup, Action.leave)) or (may_miss_edit and self.calls > calls):
+            self.obscure(node, Obscurity.call_in_try)
+        return [Action.clean_up(actions, cleanup)] if cleanup else actions
+
     def read_try(self, node):
-        calls, edits = self.calls, self.edits
-        body = self.read(node.body[0])
-        calls_in_first = self.calls
-        body += self.read_all(node.body[1:])
+        calls, edits, risks = self.calls, self.edits, self.risks
+        body = self.read_all(node.body)
         calls_in_body, edits_in_body = self.calls, self.edits
+        may_miss_call, may_miss_edit = self.risks_at_call > risks, self.risks_at_edit > risks
         handlers = [Branch(handler.lineno, True, self.read_all(handler.body)) for handler in node.handlers]
         handlers_call, handlers_edit = self.calls > calls_in_body, self.edits > edits_in_body
         otherwise = self.read_all(node.orelse)
@@ -252,17 +283,28 @@ class MethodReader:
             return choose([Branch(handlers[0].line, False, body + otherwise), *handlers])
 
         # The block could stop anywhere, so it's followed to its end, and what that may miss is noted.
-        carries_on = any(handler.actions[-1:] != [Action.throw] for handler in handlers)
-        may_miss_call = carries_on and calls_in_body > calls_in_first
+        if not may_fall_through(body):
+            body, otherwise = body[:-1], body[-1:]
+        is_survived = any(map(carries_on, handlers))
+        may_miss_handler = may_reach(body, Action.throw) or (
+            may_reach(body, Action.leave) and any(may_fall_through(handler.actions) for handler in handlers)
+        )
         expects_no_method = calls_in_body > calls and any(catches(each, "AttributeError") for each in node.handlers)
-        if handlers_call or may_miss_call or expects_no_method:
+        if handlers_call or expects_no_method or (is_survived and (may_miss_call or may_miss_handler)):
             self.obscure(node, Obscurity.call_in_try)
-        forgives = carries_on and any(
+        forgives = is_survived and any(
             each.type is None or catches(each, "KeyError", "LookupError", "Exception") for each in node.handlers
         )
         body = forgiving(body) if forgives else body
-        if handlers_call or handlers_edit:
-            return body + ([Action.lose_track] if handlers_edit else []) + otherwise
+        if handlers_edit:
+            body.append(Action.lose_track)
+        elif may_miss_edit:
+            handlers = [
+                each._replace(actions=[Action.lose_track, *each.actions]) if carries_on(each) else each
+                for each in handlers
+            ]
+        if handlers_call:
+            return body + otherwise
         return body + choose([Branch(handlers[0].line, False, otherwise), *handlers])
 
     def read_nested(self, node):
@@ -389,5 +431,6 @@ class MethodReader:
                 keywords.append(keyword.arg)
 
         self.calls += 1
+        self.risks_at_call = self.risks
         call = Call(node.lineno, target, positional, keywords, passes_args, passes_kwargs, is_open)
         return actions + [Action.call(call)]

@@ -125,3 +125,31 @@ test "branches that nest too deeply are noted, and the file is still read" {
     List.filled_by(levels, level => " ".repeat(level) + "if a:\n{" ".repeat(level)} super().f()\n")
   expect obscurities(nested.join("")).is_empty() == (levels == 25)
 }
+
+test "a parent call is noted if anything before it in a try could raise" {
+  body = each(
+    "try: super().f(load())\nexcept E: pass",
+    "try:\n if a: raise E\n else: super().f()\nexcept E: pass",
+    "try: load(); super().f()\nexcept E:\n if a: return\n raise",
+    "try: load(); super().f()\nfinally: return",
+  )
+
+  expect obscurities(body) == [:call_in_try]
+}
+
+expect obscurities("try: load(); super().f()\nexcept E: raise\nfinally: close()") == []
+
+test "a handler is still a way on when its block ends by leaving, or when it edits kwargs" {
+  expect actions("try: return load(kw.pop('a'))\nexcept E: pass\nsuper().f()")
+    == "pop a, (return | ), call"
+  expect actions("try: kw.pop('a')\nexcept KeyError: kw['b'] = 1; return\nsuper().f()")
+    == "pop a?, lost, ( | put b, return), call"
+  expect obscurities("try:\n kw.pop('a')\n if a: return load()\nexcept E: pass\nsuper().f()")
+    == [:call_in_try]
+}
+
+test "an edit that an exception may have cut off isn't counted on" {
+  expect actions("try: kw.pop('a'); kw.pop('b')\nexcept KeyError: pass")
+    == "pop a?, pop b?, ( | lost)"
+  expect obscurities("try: load(); kw.pop('a')\nfinally: super().f(**kw)") == [:call_in_try]
+}

@@ -23,11 +23,14 @@ pub type Doubt =
   | obscure(Int, Obscurity)
   | unknown_target(Int)
   | unseen_arguments(Int)
+  | unseen_keyword(Text)  // It needs this from a **kwargs that was lost track of.
   | side_door(Text)
   | too_many_steps
 
 // Whether a method that seems not to run might run after all.
-pub fn Doubt.may_hide_calls(self) -> Bool { self is not :decorated(_) | :unseen_arguments(_) }
+pub fn Doubt.may_hide_calls(self) -> Bool {
+  self is not :decorated(_) | :unseen_arguments(_) | :unseen_keyword(_)
+}
 
 pub data Step {
   class: Size,

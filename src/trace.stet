@@ -216,8 +216,9 @@ fn Tracer.look_up(edit self, edit frame: Frame, lookup: Lookup) {
   keyword = lookup.keyword
   edit step = @run.steps[frame.step]
   is_from_caller = frame.kwargs.get(keyword) else {
-    if frame.is_open { return }
-    if lookup.is_required {
+    if frame.is_open {
+      if lookup.is_required { step.doubts.push_unique(:unseen_keyword(keyword)) }
+    } else if lookup.is_required {
       step.faults.push_unique(:absent_keyword(keyword))
     } else if not step.taken.has(keyword) {
       step.defaulted.push_unique(keyword)

@@ -70,6 +70,7 @@ test "what can't be followed is a doubt" {
   expect doubts("class A:\n @cached\n f(self): pass") == [:decorated("cached")]
   expect doubts(child("base.f(self)")) == [:unknown_target(5)]
   expect doubts(child("tidy(kw); super().f(**kw)")) == [:unseen_arguments(5)]
+  expect doubts(child("tidy(kw); kw.pop('a'); kw.pop('b', 0)")) == [:unseen_keyword("a")]
   expect doubts(child("self.g()\n def g(self): super().f()")) == [:side_door("g")]
   expect doubts(child("run(R.f)")) is [:obscure(5, :mention(_))]
   expect doubts(child("os.f(1)")) == []

@@ -3,12 +3,13 @@
 import collections
 import contextlib
 import dataclasses
+import itertools
 import os
 import re
 import subprocess
 import tempfile
 
-from made_up import BRANCHES, KEYWORDS, Recipe
+from made_up import BRANCHES, KEYWORDS, TANGLES, Recipe
 
 STOPS_PYTHON = re.compile(r"doesn't accept|given twice|is missing|too many|isn't in its|never end|in the order")
 MAX_STEPS, MAX_PATHS = 200, 500
@@ -41,7 +42,8 @@ class World:
 
     def __init__(self, sources):
         self.sources = sources
-        self.real = {"note": self.note, "flip": self.flip, "work": lambda: None, "lock": contextlib.nullcontext()}
+        self.real = {"note": self.note, "flip": self.flip, "risky": self.risky}
+        self.real |= {"work": lambda: None, "lock": contextlib.nullcontext()}
         self.real |= {f"Stop{name}": type(name, (Stop,), {}) for name in sources}
         for source in sources.values():
             try:
@@ -60,6 +62,10 @@ class World:
     def flip(self):
         self.flips.append(next(self.plan, False))
         return self.flips[-1]
+
+    def risky(self, error):
+        if self.flip():
+            raise error
 
     def paths(self, real, method, positional, keywords):
         """Makes the call once for each way that the branches can go."""
@@ -107,7 +113,8 @@ def compare(recipe, world, name, status, report):
     assert re.search(r"order: (.*)", report)[1] == ", ".join(each.__name__ for each in real.__mro__)
 
     # A call of a class that Python refused can't be followed, and fails for another reason.
-    if "can't be identified" in report or "only the first" in report:
+    # Nor can a very long chain, or a call in a `finally` whose keywords depend on an exception.
+    if re.search("can't be identified|only the first|depends on an exception", report):
         assert status != "sound"
         return "unsure"
 
@@ -115,11 +122,19 @@ def compare(recipe, world, name, status, report):
     keywords = re.findall(r"(\w)=", arguments)
     assert not recipe.keywords or keywords == list(recipe.keywords)
 
+    real_paths = world.paths(real, recipe.method, arguments.count("_"), keywords)
+
+    # Here the command may be unsure, or mark a path that can't happen. It mustn't miss one.
+    if set(recipe.branches) & set(TANGLES):
+        for path in itertools.islice(real_paths, MAX_PATHS if status == "sound" else 0):
+            assert path.ending != "refused" and not path.repeated() and not path.absent(real, recipe.method)
+        return status
+
     # super(object, self).__init__ reaches no parent, but the super object's own __init__.
     # That raises or does nothing, depending on its arguments.
     calls_past_object = "doesn't exist" in report
     paths = []
-    for path in world.paths(real, recipe.method, arguments.count("_"), keywords):
+    for path in real_paths:
         if path.ending == "refused":
             assert status == "broken" and (STOPS_PYTHON.search(report) or calls_past_object)
             return "raises"
@@ -199,3 +214,4 @@ for given in ["a", "ab", "cba"]:
 check(Recipe(1000, method="save", keywords="b", risk=0.3), "raises", "skips", "sound")
 check(Recipe(1500, risk=0.1, branches=BRANCHES), *EVERY_OUTCOME)
 check(Recipe(500, method="save", risk=0.1, branches=BRANCHES), "raises", "repeats", "skips", "sound")
+check(Recipe(3000, risk=0.1, branches=BRANCHES[:2] + TANGLES), "sound", "unsure", "broken")

@@ -15,11 +15,23 @@ BRANCHES = [
     "try:\n...\nfinally:\n...", "with lock:\n...", "if 'K' in kw:\n...\nelse:\n...", "if not kw:\n...",
 ]
 
+# These can't always be followed exactly. `risky()` may raise the class's own Stop.
+TANGLES = [
+    "try:\n...\nexcept Stop:\n...", "try:\n...\nexcept Stop:\n...\nelse:\n...", "try:\n...\nexcept KeyError:\n...",
+    "try:\n    risky(Stop)\n...\nexcept Stop:\n...", "try:\n...\nexcept Stop:\n...\n    raise",
+    "try:\n...\nfinally:  # This one may leave.\n...", "for _ in range(flip() + flip()):\n...",
+    "for _ in range(flip()):\n    if flip(): break\n...\nelse:\n...",
+]
+
 rng = random.Random(2027)
 
 
 def indented(blocks):
     return "".join(f"    {line}\n" for block in blocks for line in block.splitlines())
+
+
+def edit(keyword):
+    return rng.choice(EDITS).replace("'K'", repr(keyword)).replace("K=", f"{keyword}=")
 
 
 @dataclasses.dataclass
@@ -58,7 +70,9 @@ class Recipe:
         text, *parts = branch.replace("'K'", repr(rng.choice(KEYWORDS))).replace("Stop", f"Stop{name}").split("...")
         start, end = sorted(rng.choices(range(len(statements) + 1), k=2))
         for part in parts:
-            inner = statements[start:end] if rng.random() < 0.8 else []
+            inner = statements[start:end] if rng.random() < (0.2 if "except" in text else 0.8) else []
+            if has_kwargs and "except" in branch and rng.random() < 0.3:
+                inner = inner + [edit(rng.choice(KEYWORDS))]
 
             # Leaving a `finally` would hide the errors that are being compared.
             is_cleanup = text.endswith("finally:\n")
@@ -79,8 +93,7 @@ class Recipe:
             parameters.insert(-1, "*")
         parameters += ["**kw"] if has_kwargs else []
 
-        body = [rng.choice(EDITS).replace("'K'", repr(keyword)).replace("K=", f"{keyword}=")
-                for keyword in KEYWORDS if has_kwargs and rng.random() < 0.15]
+        body = [edit(keyword) for keyword in KEYWORDS if has_kwargs and rng.random() < 0.15]
 
         # Only __init__ has object's to end the chain.
         calls = rng.choice([0, 1, 1, 1, 1, 1, 2] if self.method == "__init__" else [0, 0, 1, 1, 2])
