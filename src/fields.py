@@ -2,7 +2,9 @@
 import ast
 
 from flow import dotted_path
-from stet import Field
+from stet import Dataclass, Fallback, Field
+
+FALLBACKS = {"default": Fallback.attribute, "default_factory": Fallback.factory}
 
 
 def last_name(node):
@@ -26,11 +28,11 @@ def switches(node, **defaults):
     return values
 
 
-def dataclass_fields(node):
-    """Returns the class's own fields, or None if it isn't a dataclass with a plain __init__."""
+def read_dataclass(node):
+    """Returns None if the class isn't a dataclass, or if its own fields can't all be read."""
     decorator = next((each for each in node.decorator_list if last_name(each) == "dataclass"), None)
     options = decorator and switches(decorator, init=True, kw_only=False)
-    if not options or not options["init"]:
+    if not options:
         return None
 
     fields, is_keyword_only = [], options["kw_only"]
@@ -39,14 +41,14 @@ def dataclass_fields(node):
             case ast.AnnAssign(annotation=annotation) if last_name(annotation) == "KW_ONLY":
                 is_keyword_only = True
             case ast.AnnAssign(ast.Name(name), annotation) if last_name(annotation) == "ClassVar":
-                fields.append(Field(name, False, False, False))
+                fields.append(Field(name, False, False, Fallback.inherited))
             case ast.AnnAssign(ast.Name(name), _, ast.Call() as call) if last_name(call) == "field":
                 if not (own := switches(call, init=True, kw_only=is_keyword_only)):
                     return None
-                has_default = any(keyword.arg in ("default", "default_factory") for keyword in call.keywords)
-                fields.append(Field(name, own["init"], own["kw_only"], has_default))
+                given = [FALLBACKS[keyword.arg] for keyword in call.keywords if keyword.arg in FALLBACKS]
+                fields.append(Field(name, own["init"], own["kw_only"], given[0] if given else Fallback.required))
             case ast.AnnAssign(ast.Name(name), _, value):
-                fields.append(Field(name, True, is_keyword_only, value is not None))
+                fields.append(Field(name, True, is_keyword_only, Fallback.attribute if value else Fallback.inherited))
             case ast.If() | ast.Try():
                 return None
-    return fields
+    return Dataclass(fields, options["init"])

@@ -3,14 +3,13 @@
 import ./methods { Method, Parameter, Signature }
 import ./syntax { Field }
 
-// Takes the fields of each dataclass in the order, from the last class to the first.
+// Takes the class's own fields and those that it inherits.
 pub fn init(fields: [Field]) -> Method {
-  // A field that's declared again keeps its place.
-  latest = Map.of(fields, field => (field.name, field)).values().filter(field => field.is_in_init)
-  parameters = latest.sorted_by(field => field.is_keyword_only).map(field => Parameter {
+  in_init = fields.filter(field => field.is_in_init)
+  parameters = in_init.sorted_by(field => field.is_keyword_only).map(field => Parameter {
     name: field.name,
     passing: if field.is_keyword_only { :by_keyword } else { :either },
-    is_required: not field.has_default,
+    is_required: field.fallback is :required,
   })
 
   Method {

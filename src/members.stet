@@ -3,7 +3,7 @@ import graph
 import ./methods { Method, ParentUse }
 import ./names { Meaning }
 import ./program { Program }
-import ./syntax { Binding, Reference }
+import ./syntax { Reference }
 
 // `method` is none if the name is set in some way that can't be followed, such as an assignment.
 pub data Member { line: Int, method: read Method?, is_generated: Bool = false }
@@ -30,14 +30,8 @@ pub fn is_harmless(program: Program, class: Size, wrapper: Reference) -> Bool {
   program.meaning(class, wrapper) is :outside(dotted) and harmless.has(dotted)
 }
 
-fn bindings(program: Program, class: Size) -> read Map<Text, List<Binding>>? {
-  declared = try program.classes[class].declared
-  module = program.names.sources[declared.file].module
-  module.scopes[module.classes[declared.index].scope].bindings
-}
-
 pub fn member(program: Program, class: Size, name: Str) -> Member? {
-  if bindings(program, class)?.get(name)?.last() is some(binding) {
+  if program.bindings(class)?.get(name)?.last() is some(binding) {
     if binding.sure_until is none and binding.value is :method(method) {
       return Member { line: binding.line, method }
     }
@@ -46,8 +40,9 @@ pub fn member(program: Program, class: Size, name: Str) -> Member? {
   }
 
   if name != "__init__" or not program.is_dataclass(class) { return none }
-  line = (try program.definition(class)).line
-  Member { line, method: program.generated_inits.get(class), is_generated: true }
+  definition = try program.definition(class)
+  if definition.dataclass?.has_init == false { return none }
+  Member { line: definition.line, method: program.generated_inits.get(class), is_generated: true }
 }
 
 // Returns the first of the classes that has the name, or that's unknown and so may have it.
@@ -61,7 +56,7 @@ pub fn provider(program: Program, classes: [Size], name: Str) -> Size? {
 fn each_method(program: Program, classes: [Size], visit: fn(Size, Str, Method)) {
   for class in classes {
     if program.is_built_in(class) { continue }
-    for name, all in bindings(program, class) else continue {
+    for name, all in program.bindings(class) else continue {
       for binding in all {
         if binding.value is :method(method) { visit(class, name, method) }
       }

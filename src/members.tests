@@ -17,6 +17,8 @@ test "a method comes from the first class that has it, or may have it" {
   expect init_of("class A:\n def __init__(self): pass\nclass B(A, dict): pass") == "A"
   expect init_of("class A:\n def __init__(self): pass\nclass B(dict, A): pass") == "dict?"
   expect init_of("class A: pass") == "object"
+  expect init_of("import dataclasses\n@dataclasses.dataclass(init=False)\nclass A: pass")
+    == "object"
 }
 
 test "a method that isn't plainly defined can't be followed" {

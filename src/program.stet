@@ -5,7 +5,7 @@ import ./generated
 import ./hierarchy { Hierarchy }
 import ./methods { Method }
 import ./names { Declared, Meaning, Names, Source }
-import ./syntax { ClassDef, Field, Reference, Syntax }
+import ./syntax { Binding, ClassDef, Field, Reference, Syntax }
 
 // `declared` is none for an unknown base, which is one whose source wasn't read. A computed
 // one, such as `*bases` or `with_metaclass(M)`, may not end up as a base at all.
@@ -69,12 +69,27 @@ pub fn Program.of(take sources: List<Source>) -> Program {
   }
 
   var program = Program { names, classes, ids, hierarchy: Hierarchy.of(parents) }
-  for class in 0..parents.size {
-    fields = program.all_fields(class) else continue
-    program.generated_inits[class] = generated.init(fields)
+  program.generated_inits = program.write_inits()
+  program
+}
+
+fn Program.write_inits(self) -> Map<Size, Method> {
+  var dataclasses = List<(Size, [Size])>()
+  for class in 0..@classes.size {
+    if @is_dataclass(class) and @hierarchy.order(class) is some(order) {
+      dataclasses.push((class, order))
+    }
   }
 
-  program
+  // An ancestor has a shorter order, so its fields are found first.
+  var found = Map<Size, List<Field>>(), inits = Map<Size, Method>()
+  for (class, order) in dataclasses.sorted_by(((_, order)) => order.size) {
+    fields = @all_fields(order, found) else continue
+    inits[class] = generated.init(fields)
+    found[class] = fields
+  }
+
+  inits
 }
 
 pub fn Program.is_dataclass(self, class: Size) -> Bool {
@@ -83,15 +98,35 @@ pub fn Program.is_dataclass(self, class: Size) -> Bool {
 }
 
 // Returns a dataclass's inherited fields and then its own, or none if some may be unknown.
-fn Program.all_fields(self, class: Size) -> List<Field>? {
-  if not @is_dataclass(class) { return none }
-  var fields = List<Field>()
-  for ancestor in reverse (try @hierarchy.order(class)) {
-    definition = try @definition(ancestor)
-    if @is_dataclass(ancestor) { fields.extend(try definition.fields) }
+fn Program.all_fields(self, order: [Size], found: Map<Size, List<Field>>) -> List<Field>? {
+  // A field that's declared again keeps its place.
+  var fields = Map<Text, Field>()
+  for ancestor in reverse order[1..] {
+    if @is_unknown(ancestor) { return none }
+
+    // As in Python, each ancestor brings all the fields of its nearest dataclass.
+    inherited = try @hierarchy.order(ancestor)
+    nearest = inherited.first_where(each => @is_dataclass(each)) else continue
+    for field in try found.get(nearest) { fields[field.name] = field }
   }
 
-  fields
+  for field in try @definition(order[0])?.dataclass?.fields {
+    var own = copy field
+    if own.fallback is :inherited {
+      has_default = order.any(class => @has_attribute(class, field.name))
+      own.fallback = if has_default { :attribute } else { :required }
+    }
+
+    fields[field.name] = own
+  }
+
+  fields.values()
+}
+
+// @dataclass removes a `field()` that has no plain default.
+fn Program.has_attribute(self, class: Size, name: Str) -> Bool {
+  field = @definition(class)?.dataclass?.fields.last_where(field => field.name == name)
+  @bindings(class)?.has(name) == true and field?.fallback is not some(:required | :factory)
 }
 
 // Returns each base and how it's written. Python leaves out `Generic[T]` if another base brings it.
@@ -110,6 +145,12 @@ fn real_bases(names: Names, file: Size, definition: ClassDef) -> List<(Meaning, 
 pub fn Program.definition(self, class: Size) -> read ClassDef? {
   declared = try @classes[class].declared
   @names.sources[declared.file].module.classes[declared.index]
+}
+
+pub fn Program.bindings(self, class: Size) -> read Map<Text, List<Binding>>? {
+  declared = try @classes[class].declared
+  module = @names.sources[declared.file].module
+  module.scopes[module.classes[declared.index].scope].bindings
 }
 
 pub fn Program.is_unknown(self, class: Size) -> Bool { @classes[class].declared is none }

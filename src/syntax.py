@@ -4,7 +4,7 @@ import gc
 import sys
 import warnings
 
-from fields import dataclass_fields
+from fields import read_dataclass
 from flow import MethodReader, dotted_path
 from stet import Binding, Bound, ClassDef, Exports, Import, Module, Reference, Scope, ScopeKind, Unreadable
 
@@ -168,8 +168,8 @@ class ModuleReader:
 
         inner = self.add_scope(ScopeKind.class_, scope)
         index = len(self.classes)
-        fields = dataclass_fields(node)
-        self.classes.append(ClassDef(node.name, node.lineno, inner, bases, metaclass, decorators, fields))
+        dataclass = read_dataclass(node)
+        self.classes.append(ClassDef(node.name, node.lineno, inner, bases, metaclass, decorators, dataclass))
         self.read_block(node.body, inner)
         self.line = node.lineno
         self.bind(scope, node.name, Bound.class_(index))

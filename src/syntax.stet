@@ -25,7 +25,15 @@ pub type ScopeKind = module | class | function
 // A `from … import *` is a binding of the name "*" to the module.
 pub data Scope { kind: ScopeKind, parent: Size?, bindings: Map<Text, List<Binding>> }
 
-pub data Field { name: Text, is_in_init: Bool, is_keyword_only: Bool, has_default: Bool }
+pub type Fallback =
+  | required   // field()
+  | factory    // field(default_factory=…)
+  | attribute  // A value, which stays on as an attribute of the class.
+  | inherited  // It has only a type, so any attribute of that name is its default.
+
+pub data Field { name: Text, is_in_init: Bool, is_keyword_only: Bool, fallback: Fallback }
+
+pub data Dataclass { fields: List<Field>, has_init: Bool }
 
 pub data ClassDef {
   name: Text,
@@ -34,7 +42,7 @@ pub data ClassDef {
   bases: List<Reference>,
   metaclass: Reference?,
   decorators: List<Reference>,
-  fields: List<Field>?,  // if it looks like a dataclass, and they can all be read
+  dataclass: Dataclass?,  // if it looks like one, and its fields can all be read
 }
 
 // What a `*` import of the module gives. That depends on its `__all__`, if it has one.

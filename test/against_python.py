@@ -3,13 +3,14 @@
 import collections
 import contextlib
 import dataclasses
+import inspect
 import itertools
 import os
 import re
 import subprocess
 import tempfile
 
-from made_up import BRANCHES, KEYWORDS, TANGLES, Recipe
+from made_up import BRANCHES, HEADER, KEYWORDS, TANGLES, Recipe
 
 STOPS_PYTHON = re.compile(r"doesn't accept|given twice|is missing|too many|isn't in its|never end|in the order")
 MAX_STEPS, MAX_PATHS = 200, 500
@@ -45,11 +46,38 @@ class World:
         self.real = {"note": self.note, "flip": self.flip, "risky": self.risky}
         self.real |= {"work": lambda: None, "lock": contextlib.nullcontext()}
         self.real |= {f"Stop{name}": type(name, (Stop,), {}) for name in sources}
+        exec(HEADER, self.real)
+        self.real["dataclass"] = self.dataclass
+        self.generated = set()
+        self.has_bad_fields = False
         for source in sources.values():
             try:
                 exec(source, self.real)
             except (TypeError, NameError):
                 pass
+            if self.has_bad_fields:
+                break
+
+    def dataclass(self, real=None, **options):
+        """Makes a real dataclass, and has the __init__ that Python writes take part in the record."""
+        if real is None:
+            return lambda real: self.dataclass(real, **options)
+        is_written = "__init__" in vars(real)
+        try:
+            dataclasses.dataclass(real, **options)
+        except TypeError:
+            self.has_bad_fields = True
+        if not is_written and (generated := vars(real).get("__init__")):
+            signature = inspect.signature(generated)
+            real.__init__ = lambda *args, **kw: self.note(real.__name__, signature.bind(*args, **kw).arguments)
+            self.generated.add(real.__name__)
+        return real
+
+    def heirs(self, name, names):
+        return {each for each in names if issubclass(self.real[each], self.real[name])}
+
+    def is_stood_in_for(self, name, ran):
+        return name in self.generated and bool(self.heirs(name, ran) & self.generated)
 
     def note(self, name, variables):
         self.path.ran.append(name)
@@ -100,8 +128,10 @@ def check_shown_path(recipe, world, real, paths, shown):
     absent = Path(ran, ending).absent(real, recipe.method)
     assert marked(shown, "(?:SKIPPED|is overridden)") == absent
     for name in absent:
-        may_replace = [each for each in ran if issubclass(world.real[each], world.real[name]) or recipe.branches]
-        assert name in marked(shown, "SKIPPED") or (recipe.method != "__init__" and may_replace)
+        if recipe.method == "__init__":
+            assert (name in marked(shown, "SKIPPED")) != world.is_stood_in_for(name, ran)
+        else:
+            assert name in marked(shown, "SKIPPED") or world.heirs(name, ran) or recipe.branches
 
 
 def compare(recipe, world, name, status, report):
@@ -157,7 +187,8 @@ def compare(recipe, world, name, status, report):
     assert set(re.findall(r"(\w+)\.\w+ .*\n +REPEATED", report)) == repeated
     finished = [path for path in paths if path.ending == "finishes"]
     if recipe.method == "__init__":
-        assert skipped == {name for path in finished for name in path.absent(real, recipe.method)}
+        absences = [(name, path.ran) for path in finished for name in path.absent(real, recipe.method)]
+        assert skipped == {name for name, ran in absences if not world.is_stood_in_for(name, ran)}
         lost = {each for path in finished for each in set(keywords) - path.used}
         assert calls_past_object or all(f"{each} is dropped here" in report for each in lost)
 
@@ -174,7 +205,7 @@ def reports_on(recipe, worlds):
     with tempfile.TemporaryDirectory(dir=".") as folder:
         for number, world in enumerate(worlds):
             with open(f"{folder}/m{number}.py", "w") as file:
-                file.write("".join(world.sources.values()))
+                file.write(HEADER + "".join(world.sources.values()))
         result = subprocess.run([os.environ["PROGRAM"], ".", *options], cwd=folder, capture_output=True, text=True)
 
     assert result.returncode == 1 and not result.stderr, result.stderr
@@ -187,6 +218,9 @@ def reports_on(recipe, worlds):
 
 def check(recipe, *expected_outcomes):
     worlds = [World(recipe.hierarchy()) for _ in range(recipe.count)]
+
+    # The command doesn't judge a dataclass's fields, such as one with no default after one that has.
+    worlds = [world for world in worlds if not world.has_bad_fields]
     reports = reports_on(recipe, worlds)
     outcomes = collections.Counter()
     for number, world in enumerate(worlds):
@@ -215,3 +249,5 @@ check(Recipe(1000, method="save", keywords="b", risk=0.3), "raises", "skips", "s
 check(Recipe(1500, risk=0.1, branches=BRANCHES), *EVERY_OUTCOME)
 check(Recipe(500, method="save", risk=0.1, branches=BRANCHES), "raises", "repeats", "skips", "sound")
 check(Recipe(3000, risk=0.1, branches=BRANCHES[:2] + TANGLES), "sound", "unsure", "broken")
+check(Recipe(1000, risk=0.3, dataclasses=0.6), "raises", "skips", "sound")
+check(Recipe(1000, risk=0.3, dataclasses=0.8, keywords="a"), "raises", "skips", "sound")

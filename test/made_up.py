@@ -1,6 +1,7 @@
 """Makes up hierarchies for against_python.py. Each method tells `note` that it ran, and with what."""
-import dataclasses
 import random
+import re
+from dataclasses import dataclass, field
 
 KEYWORDS = "abc"
 EDITS = [
@@ -23,6 +24,14 @@ TANGLES = [
     "for _ in range(flip()):\n    if flip(): break\n...\nelse:\n...",
 ]
 
+HEADER = "from dataclasses import KW_ONLY, InitVar, dataclass, field\nfrom typing import ClassVar\n"
+DATACLASSES = ["@dataclass"] * 4 + ["@dataclass(kw_only=True)", "@dataclass(eq=False)", "@dataclass(init=False)"]
+FIELDS = [
+    "K: int", "K: int", "K: int = 0", "K: int = 0", "K: int = field(default=0)", "K: int = field(default_factory=int)",
+    "K: int = field(kw_only=True)", "K: int = field(init=False)", "K: ClassVar[int] = 0", "K: InitVar[int] = 0",
+    "K = 0", "_: KW_ONLY\nK: int",
+]
+
 rng = random.Random(2027)
 
 
@@ -34,7 +43,7 @@ def edit(keyword):
     return rng.choice(EDITS).replace("'K'", repr(keyword)).replace("K=", f"{keyword}=")
 
 
-@dataclasses.dataclass
+@dataclass
 class Recipe:
     """What one batch of hierarchies has in it, and how the command is asked about them."""
 
@@ -42,7 +51,8 @@ class Recipe:
     method: str = "__init__"
     keywords: str = ""  # Each letter is given as a --keyword.
     risk: float = 1  # At 1, most calls end in a TypeError. Less leaves more chains running to the end.
-    branches: list = dataclasses.field(default=(), repr=False)
+    branches: list = field(default=(), repr=False)
+    dataclasses: float = 0  # The share of classes that are.
 
     def risks(self, chance):
         return rng.random() < chance * self.risk
@@ -110,6 +120,12 @@ class Recipe:
             bases = rng.sample(earlier, min(len(earlier), rng.choice([0, 1, 1, 2, 2, 3])))
             if rng.random() < 0.8:
                 bases.sort(reverse=True)
-            body = self.definition(name, bases or earlier) if rng.random() < 0.8 else "pass"
-            classes[name] = f"class {name}({', '.join(bases)}):\n{indented([body])}"
+            is_dataclass = rng.random() < self.dataclasses
+            has_method = rng.random() < (0.1 if is_dataclass else 0.8)
+            body = [self.definition(name, bases or earlier) if has_method else "pass"]
+            if self.dataclasses and (is_dataclass or rng.random() < 0.2):
+                fields = FIELDS if is_dataclass else ["K: int", "K = 0"]
+                body += [re.sub(r"\bK\b", each, rng.choice(fields)) for each in rng.sample(KEYWORDS, rng.randint(0, 2))]
+            decorator = f"{rng.choice(DATACLASSES)}\n" if is_dataclass else ""
+            classes[name] = f"{decorator}class {name}({', '.join(bases)}):\n{indented(body)}"
         return classes
