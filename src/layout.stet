@@ -19,6 +19,13 @@ pub fn place_of(location: Str) -> Str {
   location.strip_suffix("/__init__.py") else location.trim_suffix(".py")
 }
 
+// Returns the place that a relative import names, whether or not it was read.
+pub fn relative(module: Import, importer: Str) -> Text {
+  var folder = importer
+  for _ in 0..module.level { folder = folder_of(folder) }
+  below(folder, module.path)
+}
+
 // Takes each file's absolute path. A file is known by its position here.
 pub fn Layout.of(locations: [Text]) -> Layout {
   var layout = Layout {}
@@ -52,10 +59,7 @@ pub fn Layout.has(self, place: Str) -> Bool { @files.has(place) or @folders.has(
 // Returns the place of the imported module, or none if it wasn't read or could be one of several.
 pub fn Layout.find(self, module: Import, importer: Str) -> Text? {
   if module.level == 0 { return @find_absolute(module.path, importer) }
-
-  var folder = importer
-  for _ in 0..module.level { folder = folder_of(folder) }
-  place = below(folder, module.path)
+  place = relative(module, importer)
   if @has(place) { place } else { none }
 }
 

@@ -152,3 +152,22 @@ test "a name that matches nothing is an error" with scenarios {
     }
   })
 }
+
+// Python accepts each of these. With the same Base, B would have a parent ahead of its own child.
+test "unknown bases that only share a name don't make a hierarchy impossible" with scenarios {
+  (first, second) = each(
+    ("from .base import Base", "from .base import Base"),
+    ("from one import *", "from other import *"),
+    ("Base = make()", "Base = make()"),
+  )
+
+  parent = "{first}\nclass A(Base): pass"
+  child = "from p.a import A\n{second}\nclass B(Base, A): pass"
+  files = [
+    ("p/a.py", parent[..]),
+    ("q/b.py", child[..]),
+    ("q/c.py", "Base = make()\nclass A(Base): pass\nBase = make()\nclass B(Base, A): pass"),
+  ]
+
+  with_files(files, () => expect run_command(".").stdout.ends_with("4 classes: 4 unsure\n"))
+}

@@ -13,7 +13,7 @@ pub type Meaning =
   | class(Declared)
   | module(Text)   // Its place in the layout.
   | outside(Text)  // The dotted name of something that wasn't read, such as builtins.dict.
-  | unknown(Text)  // A key, which is the same for every use of one variable.
+  | unknown(Text)  // A key, which is only the same for uses that get the same value.
 
 pub type Names { pub readonly sources: List<Source>, layout: Layout }
 
@@ -29,6 +29,9 @@ pub fn Names.meaning(self, file: Size, reference: Reference) -> Meaning {
 
 // These modules' names have meanings of their own here, even when their source is among the files.
 const fixed_modules: List<Text> = ["abc", "builtins", "dataclasses", "functools", "typing"]
+
+// These have meanings of their own here too, and a `*` import is taken not to replace them.
+const fixed_built_ins: List<Text> = ["classmethod", "object", "staticmethod", "type"]
 
 // A position after every binding.
 const end: Size = 1 << 56
@@ -58,18 +61,24 @@ fn Search.reference(edit self, file: Size, reference: Reference) -> Meaning {
 }
 
 fn Search.variable(edit self, file: Size, reference: Reference, name: Str) -> Meaning {
-  var current: Size? = reference.scope, at = reference.at
+  var current: Size? = reference.scope, at = reference.at, may_be_imported = false
   while current is some(index) {
     scope = @names.sources[file].module.scopes[index]
     is_visible = index == reference.scope or scope.kind is not :class
-    if is_visible and @in_scope(file, index, name, at) is :found(meaning) { return meaning }
+    match if is_visible { @in_scope(file, index, name, at) } else { Lookup.absent } {
+      :found(meaning) => return meaning
+      :perhaps => may_be_imported = true
+      :absent => {}
+    }
 
     // A function runs later, when the scopes around it have finished.
     if scope.kind is :function { at = end }
     current = scope.parent
   }
 
-  :outside("builtins.{name}")
+  if not may_be_imported or fixed_built_ins.has(name) { return :outside("builtins.{name}") }
+  stars = @names.sources[file].module.scopes[0].bindings.get("*") else []
+  :unknown("{file}*{stars.count(star => star.at < at)}:{name}")
 }
 
 fn Search.in_scope(edit self, file: Size, scope: Size, name: Str, at: Size) -> Lookup {
@@ -91,7 +100,8 @@ fn Search.latest_binding(edit self, file: Size, scope: Size, name: Str, at: Size
   }
 
   earlier.sort_by(((binding, _)) => binding.at)
-  unknown = Meaning.unknown("{file}:{scope}:{name}")
+  (latest, _) = earlier.last() else return :absent
+  unknown = Meaning.unknown("{file}:{scope}:{name}@{latest.at}")
   var answer = Lookup.absent
   for (binding, is_star) in reverse earlier {
     (lookup, is_bound) = if is_star and binding.value is :module(module) {
@@ -123,8 +133,11 @@ fn Search.value(edit self, file: Size, value: Bound) -> Meaning? {
 fn Search.module(self, file: Size, module: Import) -> Meaning {
   dotted = ".".repeat(module.level) + module.path.join(".")
   if fixed_modules.has(dotted) { return :outside(dotted) }
-  place = @names.layout.find(module, @names.sources[file].location) else return :outside(dotted)
-  :module(place)
+  importer = @names.sources[file].location
+  if @names.layout.find(module, importer) is some(place) { return :module(place) }
+
+  // The same relative import means another module in each folder.
+  if module.level == 0 { :outside(dotted) } else { :unknown(layout.relative(module, importer)) }
 }
 
 // Also returns whether the import is sure to bind the name to what it found.
@@ -151,8 +164,7 @@ fn Search.global(edit self, file: Size, take name: Text) -> Lookup {
 
 fn Search.attribute(edit self, owner: Meaning, name: Str) -> Meaning {
   match owner {
-    :outside(dotted) =>
-      :outside(if dotted.ends_with(".") { dotted + name } else { "{dotted}.{name}" })
+    :outside(dotted) => :outside("{dotted}.{name}")
     :unknown(key) => :unknown("{key}.{name}")
     :class(class) => {
       scope = @names.sources[class.file].module.classes[class.index].scope

@@ -86,3 +86,8 @@ test "a long run of aliases neither overflows the stack nor takes forever" {
   forked = List.filled_by(60, n => "A{n + 1} = A{n}\nif c: A{n + 1} = A{n}\n").join("")
   expect base_in("class A0: pass\n{forked}class X(A60): pass") == "a.py:1"
 }
+
+test "a star import of a module that wasn't read may give any name but a few" {
+  expect base_in("from lib import *\nclass X(View): pass") == "unknown"
+  expect base_in("from lib import *\nfrom ui import *\nclass X(object): pass") == "builtins.object"
+}

@@ -3,17 +3,27 @@
 import collections
 import contextlib
 import dataclasses
+import importlib
 import inspect
 import itertools
+import multiprocessing
 import os
+import pathlib
 import re
 import subprocess
+import sys
 import tempfile
 
-from made_up import BRANCHES, HEADER, KEYWORDS, TANGLES, Recipe
+from made_up import BRANCHES, HEADER, KEYWORDS, TANGLES, Recipe, rng
+from spread import mentions, spread
 
 STOPS_PYTHON = re.compile(r"doesn't accept|given twice|is missing|too many|isn't in its|never end|in the order")
 MAX_STEPS, MAX_PATHS = 200, 500
+
+sys.dont_write_bytecode = True
+
+# No two worlds share a number, since Python remembers the packages that it has imported.
+world_numbers = itertools.count()
 
 
 class Stop(Exception):
@@ -48,7 +58,7 @@ class World:
         self.real |= {f"Stop{name}": type(name, (Stop,), {}) for name in sources}
         exec(HEADER, self.real)
         self.real["dataclass"] = self.dataclass
-        self.generated = set()
+        self.generated, self.hidden = set(), set()
         self.has_bad_fields = False
         for source in sources.values():
             try:
@@ -57,6 +67,30 @@ class World:
                 pass
             if self.has_bad_fields:
                 break
+
+    def save_as_package(self, folder, top, hidden_share):
+        """Takes the real classes from Python's own import of the files, and then removes the hidden ones."""
+        modules, texts = spread(top, self.sources, self.real)
+        files = {module: pathlib.Path(folder, *module.split(".")).with_suffix(".py") for module in texts}
+        for module, file in files.items():
+            file.parent.mkdir(parents=True, exist_ok=True)
+            file.write_text(texts[module])
+
+        importlib.invalidate_caches()
+        for name, module in modules.items():
+            try:
+                imported = importlib.import_module(module)
+                imported.note = self.note
+                self.real[name] = getattr(imported, name)
+            except TypeError:
+                assert name not in self.real
+
+        self.hidden = {name for name in modules if rng.random() < hidden_share}
+        for name in self.hidden:
+            files[modules[name]].unlink()
+
+    def involves_hidden(self, name):
+        return name in self.hidden or any(map(self.involves_hidden, mentions(self.sources[name]) - {name}))
 
     def dataclass(self, real=None, **options):
         """Makes a real dataclass, and has the __init__ that Python writes take part in the record."""
@@ -134,9 +168,28 @@ def check_shown_path(recipe, world, real, paths, shown):
             assert name in marked(shown, "SKIPPED") or world.heirs(name, ran) or recipe.branches
 
 
+def assumed_call(recipe, report):
+    arguments = re.search(rf"  {recipe.method}\((.*)\):", report)[1]
+    keywords = re.findall(r"(\w)=", arguments)
+    assert not recipe.keywords or keywords == list(recipe.keywords)
+    return arguments.count("_"), keywords
+
+
+def check_promises(recipe, world, real, status, report):
+    """Where the command can't see everything, it may be unsure, but what it's sure of has to be true."""
+    assert status != "impossible" or real is None
+    if status == "sound":
+        assert real and not world.hidden & {each.__name__ for each in real.__mro__}
+        for path in itertools.islice(world.paths(real, recipe.method, *assumed_call(recipe, report)), MAX_PATHS):
+            assert path.ending != "refused" and not path.repeated() and not path.absent(real, recipe.method)
+    return status
+
+
 def compare(recipe, world, name, status, report):
     """Checks one class's report against the real class, and returns what came of it."""
     real = world.real.get(name)
+    if world.hidden and world.involves_hidden(name):
+        return "partly hidden, " + check_promises(recipe, world, real, status, report)
     assert (status == "impossible") == (real is None)
     if real is None:
         return "impossible"
@@ -148,23 +201,15 @@ def compare(recipe, world, name, status, report):
         assert status != "sound"
         return "unsure"
 
-    arguments = re.search(rf"  {recipe.method}\((.*)\):", report)[1]
-    keywords = re.findall(r"(\w)=", arguments)
-    assert not recipe.keywords or keywords == list(recipe.keywords)
-
-    real_paths = world.paths(real, recipe.method, arguments.count("_"), keywords)
-
-    # Here the command may be unsure, or mark a path that can't happen. It mustn't miss one.
     if set(recipe.branches) & set(TANGLES):
-        for path in itertools.islice(real_paths, MAX_PATHS if status == "sound" else 0):
-            assert path.ending != "refused" and not path.repeated() and not path.absent(real, recipe.method)
-        return status
+        return check_promises(recipe, world, real, status, report)
 
     # super(object, self).__init__ reaches no parent, but the super object's own __init__.
     # That raises or does nothing, depending on its arguments.
     calls_past_object = "doesn't exist" in report
+    positional, keywords = assumed_call(recipe, report)
     paths = []
-    for path in real_paths:
+    for path in world.paths(real, recipe.method, positional, keywords):
         if path.ending == "refused":
             assert status == "broken" and (STOPS_PYTHON.search(report) or calls_past_object)
             return "raises"
@@ -198,56 +243,69 @@ def compare(recipe, world, name, status, report):
     return "repeats" if repeated else "skips" if skipped else "loses a keyword" if has_lost_keyword else status
 
 
-def reports_on(recipe, worlds):
+def reports_on(recipe, numbered):
     """Returns each class's status and report, by its world's number and its name."""
     options = [f"--keyword={each}" for each in recipe.keywords]
     options += [] if recipe.method == "__init__" else ["--method", recipe.method]
     with tempfile.TemporaryDirectory(dir=".") as folder:
-        for number, world in enumerate(worlds):
-            with open(f"{folder}/m{number}.py", "w") as file:
-                file.write(HEADER + "".join(world.sources.values()))
+        sys.path.insert(0, folder)
+        for number, world in numbered.items():
+            if recipe.is_spread:
+                world.save_as_package(folder, f"m{number}", recipe.hidden)
+            else:
+                pathlib.Path(folder, f"m{number}.py").write_text(HEADER + "".join(world.sources.values()))
         result = subprocess.run([os.environ["PROGRAM"], ".", *options], cwd=folder, capture_output=True, text=True)
 
     assert result.returncode == 1 and not result.stderr, result.stderr
     reports = {}
     for report in result.stdout.split("\n\n")[:-1]:
-        name, number, status = re.match(r"(\w+) \(m(\d+)\.py:\d+\): (.*)", report).groups()
+        name, number, status = re.match(r"(\w+) \(m(\d+)\S*\.py:\d+\): (.*)", report).groups()
         reports[int(number), name] = (status, report)
     return reports
 
 
-def check(recipe, *expected_outcomes):
+def check(recipe, expected_outcomes):
+    rng.seed(repr(recipe))
     worlds = [World(recipe.hierarchy()) for _ in range(recipe.count)]
 
     # The command doesn't judge a dataclass's fields, such as one with no default after one that has.
-    worlds = [world for world in worlds if not world.has_bad_fields]
+    worlds = {next(world_numbers): world for world in worlds if not world.has_bad_fields}
     reports = reports_on(recipe, worlds)
     outcomes = collections.Counter()
-    for number, world in enumerate(worlds):
+    for number, world in worlds.items():
         for name in world.sources:
-            if name in world.real and not hasattr(world.real[name], recipe.method):
+            if name in world.hidden or (name in world.real and not hasattr(world.real[name], recipe.method)):
                 assert (number, name) not in reports
                 continue
             status, report = reports[number, name]
             try:
                 outcomes[compare(recipe, world, name, status, report)] += 1
             except AssertionError:
-                print(recipe, "".join(world.sources.values()), report, sep="\n")
+                print(recipe, "".join(world.sources.values()), report, sep="\n", flush=True)
                 raise
 
-    print(recipe, dict(outcomes))
+    print(recipe, dict(outcomes), flush=True)
     assert all(outcomes[each] >= 10 for each in expected_outcomes), "some outcome was hardly tried"
 
 
 EVERY_OUTCOME = ["impossible", "raises", "repeats", "skips", "loses a keyword", "sound"]
+PARTLY_HIDDEN = [f"partly hidden, {status}" for status in ["unsure", "broken", "impossible"]]
 
-check(Recipe(1500), *EVERY_OUTCOME)
-check(Recipe(1000, method="save", risk=0.5), *EVERY_OUTCOME)
-for given in ["a", "ab", "cba"]:
-    check(Recipe(500, keywords=given, risk=0.3), "raises", "skips", "loses a keyword", "sound")
-check(Recipe(1000, method="save", keywords="b", risk=0.3), "raises", "skips", "sound")
-check(Recipe(1500, risk=0.1, branches=BRANCHES), *EVERY_OUTCOME)
-check(Recipe(500, method="save", risk=0.1, branches=BRANCHES), "raises", "repeats", "skips", "sound")
-check(Recipe(3000, risk=0.1, branches=BRANCHES[:2] + TANGLES), "sound", "unsure", "broken")
-check(Recipe(1000, risk=0.3, dataclasses=0.6), "raises", "skips", "sound")
-check(Recipe(1000, risk=0.3, dataclasses=0.8, keywords="a"), "raises", "skips", "sound")
+# Each has the outcomes that it must reach.
+BATCHES = [
+    (Recipe(1500), EVERY_OUTCOME),
+    (Recipe(1000, method="save", risk=0.5), EVERY_OUTCOME),
+    *((Recipe(500, keywords=given, risk=0.3), EVERY_OUTCOME) for given in ["a", "ab", "cba"]),
+    (Recipe(1000, method="save", keywords="b", risk=0.3), ["raises", "skips", "sound"]),
+    (Recipe(1500, risk=0.1, branches=BRANCHES), EVERY_OUTCOME),
+    (Recipe(500, method="save", risk=0.1, branches=BRANCHES), ["raises", "repeats", "skips", "sound"]),
+    (Recipe(3000, risk=0.1, branches=BRANCHES[:2] + TANGLES), ["sound", "unsure", "broken"]),
+    (Recipe(1000, risk=0.3, dataclasses=0.6), ["raises", "skips", "sound"]),
+    (Recipe(1000, risk=0.3, dataclasses=0.8, keywords="a"), ["raises", "skips", "sound"]),
+    (Recipe(500, risk=0.3, is_spread=True), EVERY_OUTCOME),
+    (Recipe(1000, risk=0.3, is_spread=True, hidden=0.2), ["sound", *PARTLY_HIDDEN]),
+]
+
+if __name__ == "__main__":
+    with multiprocessing.Pool() as pool:
+        pool.starmap(check, BATCHES, chunksize=1)

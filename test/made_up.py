@@ -32,7 +32,7 @@ FIELDS = [
     "K = 0", "_: KW_ONLY\nK: int",
 ]
 
-rng = random.Random(2027)
+rng = random.Random()  # Each batch seeds it.
 
 
 def indented(blocks):
@@ -53,6 +53,8 @@ class Recipe:
     risk: float = 1  # At 1, most calls end in a TypeError. Less leaves more chains running to the end.
     branches: list = field(default=(), repr=False)
     dataclasses: float = 0  # The share of classes that are.
+    is_spread: bool = False  # Each class has a file of its own.
+    hidden: float = 0  # The share of those files that the command isn't given.
 
     def risks(self, chance):
         return rng.random() < chance * self.risk
