@@ -1,9 +1,9 @@
 // Checks one method of one class, and gives the verdict.
 import ./arguments { Arguments }
 import ./caller
-import ./members
 import ./review { Definer, Reviewed }
 import ./trace { Subject }
+import ./wrappers
 
 pub type Verdict = sound | unsure | broken
 
@@ -27,19 +27,9 @@ pub data Chain {
 }
 
 fn class_wrappers(subject: Subject) -> List<Caveat> {
-  var caveats = List<Caveat>()
-  for class in subject.order {
-    definition = subject.program.definition(class) else continue
-    var wrappers = copy definition.decorators
-    if definition.metaclass is some(metaclass) { wrappers.push(metaclass) }
-    for wrapper in wrappers {
-      if not members.is_harmless(subject.program, class, wrapper) {
-        caveats.push(:class_wrapper(class, wrapper.text))
-      }
-    }
-  }
-
-  caveats
+  subject.order.flat_map(class => {
+    wrappers.unfamiliar(subject.program, class).map(each => Caveat.class_wrapper(class, each.text))
+  })
 }
 
 // Some class in the order has to provide the method.

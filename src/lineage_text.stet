@@ -1,5 +1,6 @@
 // Words a class's lookup order, or the reason that it has none.
 import ./c3 { Demand }
+import ./conflicts
 import ./program { Program }
 
 // Returns a line of the class's file, as in shop.py:12.
@@ -45,7 +46,9 @@ fn conflict_lines(program: Program, class: Size, demands: [Demand]) -> List<Text
     lines.push("  {source} puts {earlier} before {label(program, demand.later, involved)}")
   }
 
-  if not program.is_impossible(class) {
+  if conflicts.may_be_reshaped(program, class) {
+    lines.push("  a decorator or a metaclass may settle this")
+  } else if not conflicts.is_impossible(program, class) {
     lines.push("  the real ancestors of an unknown base may settle this")
   }
 

@@ -3,32 +3,11 @@ import graph
 import ./methods { Method, ParentUse }
 import ./names { Meaning }
 import ./program { Program }
-import ./syntax { Reference }
 
 // `method` is none if the name is set in some way that can't be followed, such as an assignment.
 pub data Member { line: Int, method: read Method?, is_generated: Bool = false }
 
 const abstract_method = Meaning.outside("abc.abstractmethod")
-
-// Decorators and metaclasses that leave the chain as it's written.
-const harmless: List<Text> = [
-  "abc.ABCMeta",
-  "abc.abstractmethod",
-  "builtins.classmethod",
-  "builtins.staticmethod",
-  "builtins.type",
-  "dataclasses.dataclass",
-  "functools.total_ordering",
-  "typing.final",
-  "typing.override",
-  "typing.runtime_checkable",
-  "typing_extensions.final",
-  "typing_extensions.override",
-]
-
-pub fn is_harmless(program: Program, class: Size, wrapper: Reference) -> Bool {
-  program.meaning(class, wrapper) is :outside(dotted) and harmless.has(dotted)
-}
 
 pub fn member(program: Program, class: Size, name: Str) -> Member? {
   if program.bindings(class)?.get(name)?.last() is some(binding) {

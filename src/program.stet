@@ -1,6 +1,5 @@
 // All the classes that were read, and the unknown ones that they inherit from, with their orders.
 // A class is known by its position in `classes`.
-import ./c3 { Demand }
 import ./generated
 import ./hierarchy { Hierarchy }
 import ./methods { Method }
@@ -161,6 +160,11 @@ pub fn Program.is_protocol(self, class: Size) -> Bool {
   @ids.get(protocol) is some(id) and @hierarchy.parents[class].has(id)
 }
 
+// Its metaclass gives each class below it new bases.
+pub fn Program.is_typed_dict(self, class: Size) -> Bool {
+  ["typing", "typing_extensions"].any(module => @ids.get(:outside("{module}.TypedDict")) == class)
+}
+
 // Returns what a name in the class's own source means.
 pub fn Program.meaning(self, class: Size, reference: Reference) -> Meaning {
   declared = @classes[class].declared else panic("only a declared class has references")
@@ -169,24 +173,4 @@ pub fn Program.meaning(self, class: Size, reference: Reference) -> Meaning {
 
 pub fn Program.class_named(self, user: Size, reference: Reference) -> Size? {
   @ids.get(@meaning(user, reference))
-}
-
-// An unknown base is ordered as if it inherited straight from object. Its real ancestors may move
-// classes that don't inherit from each other, so a demand that rests on their places is unsure.
-fn Program.is_certain(self, class: Size, demand: Demand) -> Bool {
-  if @classes[demand.later].is_computed { return false }
-  parent = @hierarchy.parents[class].get(demand.list) else return true
-  inherited = @hierarchy.order(parent) else panic("a parent in a conflict has an order")
-  @hierarchy.inherits(demand.earlier, demand.later) or not inherited.any(each => @is_unknown(each))
-}
-
-// Whether Python would refuse the class, whatever its unknown bases turn out to be.
-pub fn Program.is_impossible(self, class: Size) -> Bool {
-  var culprit = class
-  while @hierarchy.lineages[culprit] is :impossible_parent(parent) { culprit = parent }
-  match @hierarchy.lineages[culprit] {
-    :conflict(demands) => demands.all(demand => @is_certain(culprit, demand))
-    :circular(_) => true
-    :order(_) | :impossible_parent(_) => false
-  }
 }

@@ -1,10 +1,11 @@
+import ./conflicts
 import ./helpers { last_class, program_of }
 
 fn order_of(text: Str) -> Text {
   program = program_of(text)
   class = last_class(program)
   order = program.hierarchy.order(class) else {
-    return if program.is_impossible(class) { "impossible" } else { "perhaps impossible" }
+    return if conflicts.is_impossible(program, class) { "impossible" } else { "perhaps impossible" }
   }
 
   order
@@ -63,3 +64,20 @@ test "a conflict that rests on an unknown base's place isn't called impossible" 
 
 // Python accepts this if `bases` is empty.
 expect order_of("class A(object, *bases): pass") == "perhaps impossible"
+
+// Python accepts each of these, given the right Meta or decorator.
+test "a conflict that a metaclass or a decorator could settle isn't called impossible" {
+  text = each(
+    "class A: pass\nclass B(A): pass\nclass C(A, B, metaclass=Meta): pass",
+    "class A(metaclass=Meta): pass\nclass B(A): pass\nclass C(A, B): pass",
+    "class A: pass\n@replace\nclass B(A): pass\nclass C(A, B): pass\nclass D(C): pass",
+    "import typing\nclass A(typing.TypedDict): pass\nclass B(A): pass\nclass C(A, B): pass",
+  )
+
+  expect order_of(text) == "perhaps impossible"
+}
+
+test "a harmless wrapper, or the class's own decorator, settles nothing" {
+  above = "import abc\nclass A(metaclass=abc.ABCMeta): pass\nclass B(A): pass\n"
+  expect order_of(above + "@replace\nclass C(A, B): pass") == "impossible"
+}

@@ -2,6 +2,7 @@
 import printf
 import ./chain { Verdict }
 import ./chain_text
+import ./conflicts
 import ./lineage_text
 import ./members
 import ./program { Program }
@@ -61,7 +62,12 @@ fn methods_to_check(program: Program, order: [Size], request: Request) -> List<T
 fn explain(program: Program, class: Size, request: Request) -> Explanation? {
   var lines = lineage_text.lines(program, class)
   order = program.hierarchy.order(class) else {
-    status: Status = if program.is_impossible(class) { :impossible } else { :perhaps_impossible }
+    status: Status = if conflicts.is_impossible(program, class) {
+      :impossible
+    } else {
+      :perhaps_impossible
+    }
+
     return Explanation { status, lines }
   }
 

@@ -4,6 +4,7 @@ import ./members
 import ./methods { Action, Call, Lookup, Method, Target }
 import ./program { Program }
 import ./steps { Choice, Doubt, Run, Step }
+import ./wrappers
 
 // Python gives up at this depth by default, and stacked diamonds can double the steps at each
 // level.
@@ -103,7 +104,7 @@ fn Tracer.doubts_about(self, class: Size, method: Method) -> List<Doubt> {
   program = @subject.program
   var doubts = List<Doubt>()
   for decorator in method.decorators {
-    if not members.is_harmless(program, class, decorator) {
+    if not wrappers.is_harmless(program, class, decorator) {
       doubts.push(:decorated(decorator.text))
     }
   }

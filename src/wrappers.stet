@@ -1,0 +1,32 @@
+// Tells the decorators and metaclasses that are known to be harmless from those that may do
+// anything.
+import ./program { Program }
+import ./syntax { Reference }
+
+// Decorators and metaclasses that leave the chain as it's written.
+const harmless: List<Text> = [
+  "abc.ABCMeta",
+  "abc.abstractmethod",
+  "builtins.classmethod",
+  "builtins.staticmethod",
+  "builtins.type",
+  "dataclasses.dataclass",
+  "functools.total_ordering",
+  "typing.final",
+  "typing.override",
+  "typing.runtime_checkable",
+  "typing_extensions.final",
+  "typing_extensions.override",
+]
+
+pub fn is_harmless(program: Program, class: Size, wrapper: Reference) -> Bool {
+  program.meaning(class, wrapper) is :outside(dotted) and harmless.has(dotted)
+}
+
+// Returns the class's decorators and its metaclass, apart from the harmless ones.
+pub fn unfamiliar(program: Program, class: Size) -> List<Reference> {
+  definition = program.definition(class) else return []
+  var wrappers = copy definition.decorators
+  if definition.metaclass is some(metaclass) { wrappers.push(metaclass) }
+  wrappers.filter(wrapper => not is_harmless(program, class, wrapper))
+}
