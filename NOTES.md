@@ -20,7 +20,7 @@
 - An import is only followed to a file that was given. If several could match, the one in a folder above the importer wins, or else the name is unknown.
 - A name that could be either of two things, as after `try: import … except: …`, is an unknown base. So is one that leads through more than 500 aliases and imports.
 - An unknown base is ordered as if it inherited straight from `object`. A conflict that its real ancestors might settle is "perhaps impossible", which counts as unsure. So is one that an unfamiliar metaclass, an ancestor's unfamiliar decorator or `TypedDict` might settle. Any other unknown base is taken to leave the bases of the classes below it alone.
-- A method with only `pass`, `...`, a docstring or `raise NotImplementedError` may be skipped or repeated freely. Any other repeat is a fault, even a deliberate one.
+- A method with only `pass`, `...`, a docstring or `raise NotImplementedError` may be skipped or repeated freely, though with an unfamiliar decorator that leaves the chain unsure. Any other repeat is a fault, even a deliberate one.
 - Only calls to a parent's method of the same name are steps. One that's made from a helper, a loop or a nested function leaves the chain unsure, as does an unfamiliar decorator or metaclass.
 - Conditions aren't evaluated, apart from tests of what's in `**kwargs`, so a fault may be on a path that can't happen. A path that raises skips nothing, and an exception is only followed into a `try` in the same method.
 - In a `try`, almost anything is taken to be able to raise. If that could cut off a parent call and the method still carry on, the chain is unsure. So is one that needs a keyword from a `**kwargs` that was changed in a loop or handed to other code.

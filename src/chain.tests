@@ -130,3 +130,15 @@ test "a chain with too many paths to follow isn't sound" {
   edits = List.filled_by(11, n => "x and kw.setdefault('k{n}', 1)").join("; ")
   expect setup("class A:\n f(self, **kw): {edits}") == "unsure"
 }
+
+test "an empty method that's skipped isn't sound if a decorator may give it something to do" {
+  text = "class A:\n @assign_fields\n f(self, size): pass\nclass B(A):\n f(self): work()"
+  expect setup(text) == "unsure, A perhaps_needed"
+  expect setup(text.replace("assign_fields", "classmethod")) == "sound"
+  expect findings("save", text) == "sound, A overridden"
+}
+
+test "a class outside the order is unsure to call if something may change it" {
+  text = "@register\nclass A:\n f(self): work()\nclass B:\n f(self): A.f(self)"
+  expect setup(text) == "unsure" and setup(text.replace("@register", "")) == "sound"
+}

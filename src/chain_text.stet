@@ -43,6 +43,7 @@ fn doubt_text(doubt: Doubt) -> Text {
     :decorated(decorator) => "@{decorator} may change it"
     :obscure(line, obscurity) => "line {line} {obscurity_text(obscurity)}"
     :unknown_target(line) => "line {line} calls a class that can't be identified"
+    :wrapped_target(line, wrapper) => "{wrapper} may change the class that line {line} calls"
     :unseen_arguments(line) => "line {line} passes arguments that can't be seen"
     :unseen_keyword(keyword) => "{keyword} may not be in its keywords"
     :side_door(helper) => "it may also call a parent through {helper}"
@@ -101,6 +102,7 @@ fn absence_line(subject: Subject, steps: [Step], not_run: NotRun) -> Text? {
   mark = match not_run.absence {
     :skipped => "SKIPPED: {skip_reason(subject, steps, class)}"
     :perhaps_skipped => "UNSURE: it may be skipped"
+    :perhaps_needed => "UNSURE: it's skipped, and its decorator may give it something to do"
     :overridden => "is overridden"
     :nothing_to_run => return none
   }
@@ -134,7 +136,7 @@ fn findings(path: Reviewed) -> List<(Size, Finding)> {
   }
 
   for each in path.not_run {
-    if each.absence is :skipped | :perhaps_skipped {
+    if each.absence is :skipped | :perhaps_skipped | :perhaps_needed {
       found.push((each.definer.class, :absent(each.absence)))
     }
   }

@@ -3,13 +3,15 @@
 import ./members
 import ./steps { Fault, Run, Step }
 import ./trace { Subject }
+import ./wrappers
 
 // A class in the order that has its own version of the method.
-pub data Definer { class: Size, line: Int, is_empty: Bool, is_generated: Bool }
+pub data Definer { class: Size, line: Int, is_empty: Bool, is_decorated: Bool, is_generated: Bool }
 
 pub type Absence =
   | skipped
   | perhaps_skipped  // Code that couldn't be followed may call it.
+  | perhaps_needed   // Its body is empty, but a decorator may give it something to do.
   | overridden
   | nothing_to_run
 
@@ -31,7 +33,9 @@ pub fn definers(subject: Subject) -> List<Definer> {
   subject.order.filter_map(class => {
     member = try members.member(subject.program, class, subject.name)
     is_empty = member.method?.is_empty == true
-    Definer { class, line: member.line, is_empty, is_generated: member.is_generated }
+    is_decorated = member.method is some(method)
+      and not method.decorators.all(each => wrappers.is_harmless(subject.program, class, each))
+    Definer { class, line: member.line, is_empty, is_decorated, is_generated: member.is_generated }
   })
 }
 
@@ -54,7 +58,7 @@ fn sets_fields_of(subject: Subject, step: Step, class: Size) -> Bool {
 }
 
 fn absence(subject: Subject, steps: [Step], definer: Definer) -> Absence {
-  if definer.is_empty { return :nothing_to_run }
+  if definer.is_empty and not definer.is_decorated { return :nothing_to_run }
   if definer.is_generated and steps.any(step => sets_fields_of(subject, step, definer.class)) {
     return :overridden
   }
@@ -62,7 +66,7 @@ fn absence(subject: Subject, steps: [Step], definer: Definer) -> Absence {
   if steps.any(step => step.doubts.any(doubt => doubt.may_hide_calls())) { return :perhaps_skipped }
   is_replaced =
     not is_setup(subject.name) and steps.any(step => overrides(subject, step, definer.class))
-  if is_replaced { :overridden } else { :skipped }
+  if is_replaced { :overridden } else if definer.is_empty { :perhaps_needed } else { :skipped }
 }
 
 // Returns the keywords that end in this step's **kwargs, if nobody used them or somebody needed
@@ -139,4 +143,7 @@ pub fn Reviewed.has_fault(self) -> Bool {
     or @not_run.any(each => each.absence is :skipped)
 }
 
-pub fn Reviewed.has_doubt(self) -> Bool { @run.steps.any(step => not step.doubts.is_empty()) }
+pub fn Reviewed.has_doubt(self) -> Bool {
+  @run.steps.any(step => not step.doubts.is_empty())
+    or @not_run.any(each => each.absence is :perhaps_needed)
+}

@@ -22,6 +22,7 @@ pub type Doubt =
   | decorated(Text)
   | obscure(Int, Obscurity)
   | unknown_target(Int)
+  | wrapped_target(Int, Text)  // A class outside the order has this decorator or metaclass.
   | unseen_arguments(Int)
   | unseen_keyword(Text)  // It needs this from a **kwargs that was lost track of.
   | side_door(Text)

@@ -309,6 +309,13 @@ fn Tracer.find_parent(edit self, at: Size, call: Call) -> Size? {
     return none
   }
 
+  // The chain's caveats only cover the classes in its order.
+  if start is some(named) and not order.has(named) {
+    for wrapper in classes.flat_map(class => wrappers.unfamiliar(program, class)) {
+      step.doubts.push_unique(:wrapped_target(call.line, wrapper.text))
+    }
+  }
+
   // Code that's hard to follow often tests for the parent's method first.
   parent = members.provider(program, classes, name)
   if parent is none and not step.doubts.any(doubt => doubt is :obscure(_, _)) {
