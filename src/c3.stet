@@ -24,6 +24,39 @@ pub spec fn keeps(order: [Size], list: [Size]) -> Bool {
   }
 }
 
+// The class hasn't been placed, but all that any list has ahead of it has been.
+spec fn is_ready(lists: [List<Size>], placed: [Size], class: Size) -> Bool {
+  not placed.has(class) and every k in 0..lists.size {
+    every j in 0..lists[k].size {
+      lists[k][j] != class or every i in 0..j { placed.has(lists[k][i]) }
+    }
+  }
+}
+
+// C3's rule: of the classes that are ready, take the one in the earliest list.
+spec fn is_next(lists: [List<Size>], placed: [Size], class: Size) -> Bool {
+  is_ready(lists, placed, class) and any k in 0..lists.size {
+    lists[k].has(class) and every earlier in 0..k {
+      every other in lists[earlier] { not is_ready(lists, placed, other) }
+    }
+  }
+}
+
+spec fn follows_the_rule(lists: [List<Size>], order: [Size]) -> Bool {
+  opaque
+  every j in 0..order.size { is_next(lists, order[..j], order[j]) }
+}
+
+// The order is the one that Python makes of these lists.
+pub spec fn is_merge(lists: [List<Size>], order: [Size]) -> Bool {
+  is_distinct(order)
+    and (every list in lists { keeps(order, list) })
+    and (every class in order {
+      any list in lists { list.has(class) }
+    })
+    and follows_the_rule(lists, order)
+}
+
 pub spec fn is_made_by(demand: Demand, lists: [List<Size>]) -> Bool {
   demand.list < lists.size and precedes(lists[demand.list], demand.earlier, demand.later)
 }
@@ -44,6 +77,37 @@ spec fn is_waiting(lists: [List<Size>], done: [Size], class: Size) -> Bool {
   any k in 0..lists.size {
     any i in done[k] + 1..lists[k].size { lists[k][i] == class }
   }
+}
+
+// Each of the first `count` lists is finished, or its head is waiting.
+spec fn are_stuck(lists: [List<Size>], done: [Size], count: Int) -> Bool {
+  every k in 0..min(count, min(lists.size, done.size)) {
+    if done[k] < lists[k].size { is_waiting(lists, done, lists[k][done[k]]) }
+  }
+}
+
+// The order has exactly the done part of each list.
+spec fn has_placed(lists: [List<Size>], done: [Size], order: [Size]) -> Bool {
+  fits(lists, done) and every k in 0..lists.size {
+    every i in 0..lists[k].size { order.has(lists[k][i]) == (i < done[k]) }
+  }
+}
+
+proof fn keeps_to_the_rule(lists: [List<Size>], done: [Size], order: [Size], class: Size) {
+  require has_placed(lists, done, order), follows_the_rule(lists, order)
+  require not is_waiting(lists, done, class)
+  require any k in 0..lists.size {
+    done[k] < lists[k].size and lists[k][done[k]] == class and are_stuck(lists, done, k)
+  }
+
+  claim follows_the_rule(lists, order + [class])
+
+  prove is_ready(lists, order, class)
+  prove is_next(lists, order, class)
+
+  longer = order + [class]
+  prove every j in 0..order.size { longer[..j] == order[..j] }
+  prove longer[..order.size] == order
 }
 
 // Returns a demand that keeps the class from being placed next, if there is one.
@@ -72,12 +136,11 @@ fn obstacle(lists: [List<Size>], done: [Size], class: Size) -> Demand? {
 fn next_class(lists: [List<Size>], done: [Size]) -> Size? {
   proved require fits(lists, done)
   claim if result is some(class) {
-    not is_waiting(lists, done, class)
-      and any k in 0..lists.size { done[k] < lists[k].size and lists[k][done[k]] == class }
-  } else {
-    every k in 0..lists.size {
-      if done[k] < lists[k].size { is_waiting(lists, done, lists[k][done[k]]) }
+    not is_waiting(lists, done, class) and any k in 0..lists.size {
+      done[k] < lists[k].size and lists[k][done[k]] == class and are_stuck(lists, done, k)
     }
+  } else {
+    are_stuck(lists, done, lists.size)
   }
 
   for k, list in lists {
@@ -108,23 +171,14 @@ fn find_circle(lists: [List<Size>], done: [Size], start: Size) -> List<Demand> {
 
 // Merges the lists into one order that keeps the sequence of each, as Python does.
 pub fn merge(lists: [List<Size>]) -> Merged {
-  claim if result is :order(order) {
-    is_distinct(order) and (every list in lists { keeps(order, list) }) and every class in order {
-      any list in lists { list.has(class) }
-    }
-  }
-
+  claim if result is :order(order) { is_merge(lists, order) }
   claim if result is :conflict(demands) {
     is_circle(demands) and every demand in demands { is_made_by(demand, lists) }
   }
 
   var order = List<Size>(), done = List.filled(lists.size, Size(0))
   loop {
-    // The order has exactly the done part of each list, and keeps its sequence.
-    invariant every k in 0..lists.size {
-      every i in 0..lists[k].size { order.has(lists[k][i]) == (i < done[k]) }
-    }
-
+    invariant has_placed(lists, done, order) and follows_the_rule(lists, order)
     invariant every k in 0..lists.size {
       every j in 0..done[k] {
         every i in 0..j { precedes(order, lists[k][i], lists[k][j]) }
@@ -132,6 +186,7 @@ pub fn merge(lists: [List<Size>]) -> Merged {
     }
 
     class = next_class(lists, done) else break
+    proof keeps_to_the_rule(lists, done, order, class)
     order.push(class)
     done = List.filled_by(lists.size, k => {
       if lists[k].get(done[k]) == class { done[k] + 1 } else { done[k] }
@@ -153,5 +208,36 @@ pub proof fn a_circle_rules_out_every_order(lists: [List<Size>], demands: [Deman
 
   if every list in lists { keeps(order, list) } {
     prove every i in 0..demands.size { precedes(order, demands[i].earlier, demands[0].later) }
+  }
+}
+
+proof fn one_class_is_next(lists: [List<Size>], placed: [Size], one: Size, other: Size) {
+  require is_next(lists, placed, one), is_next(lists, placed, other)
+  claim one == other
+}
+
+proof fn merges_start_alike(lists: [List<Size>], one: [Size], other: [Size], count: Int) {
+  require follows_the_rule(lists, one), follows_the_rule(lists, other)
+  require 0 <= count <= min(one.size, other.size)
+  claim one[..count] == other[..count]
+
+  if count > 0 {
+    merges_start_alike(lists, one, other, count - 1)
+    one_class_is_next(lists, one[..count - 1], one[count - 1], other[count - 1])
+  }
+}
+
+// The rule leaves no choice.
+pub proof fn has_one_merge(lists: [List<Size>], one: [Size], other: [Size]) {
+  require is_merge(lists, one), is_merge(lists, other)
+  claim one == other
+
+  merges_start_alike(lists, one, other, min(one.size, other.size))
+  prove one.size <= other.size by {
+    if one.size > other.size { prove other.has(one[other.size]) }
+  }
+
+  prove other.size <= one.size by {
+    if other.size > one.size { prove one.has(other[one.size]) }
   }
 }

@@ -1,4 +1,6 @@
 // Works out every class's lookup order from its parents. A class is its position in `parents`.
+part proofs/hierarchy
+
 import graph
 import ./c3 { Demand }
 
@@ -19,46 +21,83 @@ pub spec fn is_lawful(parents: [List<Size>], order: [Size]) -> Bool {
   c3.is_distinct(order) and every class in order { is_placed(parents, order, class) }
 }
 
-proof fn stays_placed(parents: [List<Size>], list: [Size], order: [Size], class: Size) {
-  require is_placed(parents, list, class), list.has(class), c3.keeps(order, list)
-  claim is_placed(parents, order, class)
+// Whatever else the order has, each of these classes that's in it is ahead of its parents.
+pub spec fn honors(order: [Size], parents: [List<Size>]) -> Bool {
+  c3.is_distinct(order) and every class in order {
+    class >= parents.size or every parent in parents[class] { c3.precedes(order, class, parent) }
+  }
 }
 
-proof fn leads_its_ancestors(parents: [List<Size>], ancestors: [Size], class: Size) {
-  require class < parents.size, not ancestors.has(class)
-  require is_lawful(parents, ancestors), c3.keeps(ancestors, parents[class])
-  claim is_lawful(parents, [class] + ancestors)
-
-  order = [class] + ancestors
-  prove every ancestor in ancestors { is_placed(parents, order, ancestor) }
+pub spec fn has_order(lineages: [Lineage], class: Size) -> Bool {
+  class < lineages.size and lineages[class] is :order(_)
 }
 
-spec fn are_lawful(parents: [List<Size>], lineages: [Lineage]) -> Bool {
-  lineages.size == parents.size and every class in 0..lineages.size {
-    if lineages[class] is :order(order) {
-      order.size > 0 and order[0] == class and is_lawful(parents, order)
+pub spec fn order_of(lineages: [Lineage], class: Size) -> List<Size> {
+  if class < lineages.size and lineages[class] is :order(order) { order } else { [] }
+}
+
+// What Python merges for a class with these bases: each one's order, and then the bases themselves.
+pub spec fn lists_for(lineages: [Lineage], bases: List<Size>) -> [List<Size>] {
+  bases.map(parent => order_of(lineages, parent)) + [bases]
+}
+
+// A class stands in an empty circle until its lineage has been worked out.
+fn Lineage.is_pending(self) -> Bool { self is :circular([]) }
+
+// The class has the order that Python gives it, or else a true reason that it has none.
+pub spec fn is_right(
+  parents: [List<Size>],
+  lineages: [Lineage],
+  class: Size,
+  own: Lineage,
+) -> Bool {
+  class < parents.size and match own {
+    :order(order) => order.size > 0
+      and order[0] == class
+      and is_lawful(parents, order)
+      and (every parent in parents[class] { has_order(lineages, parent) })
+      and (every ancestor in order[1..] { has_order(lineages, ancestor) })
+      and c3.is_merge(lists_for(lineages, parents[class]), order[1..])
+    :conflict(demands) => (every parent in parents[class] { has_order(lineages, parent) })
+      and c3.is_circle(demands)
+      and every demand in demands { c3.is_made_by(demand, lists_for(lineages, parents[class])) }
+    :circular(group) => group.has(class) and every member in group {
+      member < parents.size and any parent in parents[member] { group.has(parent) }
     }
+    :impossible_parent(parent) => parents[class].has(parent)
+      and parent < lineages.size
+      and lineages[parent] is not :order(_) | :circular([])
+  }
+}
+
+spec fn are_right_so_far(parents: [List<Size>], lineages: [Lineage]) -> Bool {
+  lineages.size == parents.size and every class in 0..lineages.size {
+    lineages[class] is :circular([]) or is_right(parents, lineages, class, lineages[class])
   }
 }
 
 pub type Hierarchy { pub readonly parents: List<List<Size>>, pub readonly lineages: List<Lineage> }
-  claim are_lawful(@parents, @lineages)
+  claim @lineages.size == @parents.size
+  claim every class in 0..@lineages.size { is_right(@parents, @lineages, class, @lineages[class]) }
 
 // Returns the class's lineage, given those of its parents.
 fn lineage_of(class: Size, parents: [List<Size>], lineages: [Lineage]) -> Lineage {
-  proved require are_lawful(parents, lineages)
-  claim if result is :order(order) {
-    order.size > 0 and order[0] == class and is_lawful(parents, order)
-  }
+  proved require are_right_so_far(parents, lineages)
+  claim is_right(parents, lineages, class, result)
 
   bases = parents[class]
   var lists = List<List<Size>>()
-  for parent in bases {
+  for at, parent in bases {
+    invariant lists == bases[..at].map(each => order_of(lineages, each))
+    invariant every each in bases[..at] { has_order(lineages, each) }
+
+    if lineages[parent].is_pending() { panic("parents come before their children") }
     :order(inherited) = lineages[parent] else return :impossible_parent(parent)
     lists.push(inherited)
   }
 
   lists.push(bases)
+  prove lists == lists_for(lineages, bases)
   match c3.merge(lists) {
     :conflict(demands) => :conflict(demands)
     :order(ancestors) => {
@@ -72,6 +111,8 @@ fn lineage_of(class: Size, parents: [List<Size>], lineages: [Lineage]) -> Lineag
       }
 
       proof leads_its_ancestors(parents, ancestors, class)
+      prove ([class] + ancestors)[1..] == ancestors
+      prove every ancestor in ancestors { has_order(lineages, ancestor) }
       :order([class] + ancestors)
     }
   }
@@ -89,17 +130,27 @@ pub fn Hierarchy.of(parents: [List<Size>]) -> Hierarchy {
   groups = inheritance.strongly_connected_components().to_lists()
   var lineages = List.filled(parents.size, Lineage.circular([]))
   for members in groups {
+    invariant are_right_so_far(parents, lineages)
+
     group = members.map(class => Size(class)).sorted()
+    is_circular = group.all(class => parents[class].any(parent => group.has(parent)))
     for class in group {
-      is_circular = group.size > 1 or parents[class].has(class)
-      lineages[class] = if is_circular {
+      invariant are_right_so_far(parents, lineages)
+
+      if not lineages[class].is_pending() { panic("each class is in one group") }
+      lineage: Lineage = if is_circular {
         :circular(group)
       } else {
         lineage_of(class, parents, lineages)
       }
+
+      prove is_right(parents, lineages, class, lineage)
+      proof stay_right(parents, lineages, class, lineage)
+      lineages[class] = lineage
     }
   }
 
+  if lineages.any(lineage => lineage.is_pending()) { panic("each class is in one group") }
   Hierarchy { parents, lineages }
 }
 

@@ -1,0 +1,64 @@
+part of hierarchy
+
+proof fn stays_placed(parents: [List<Size>], list: [Size], order: [Size], class: Size) {
+  require is_placed(parents, list, class), list.has(class), c3.keeps(order, list)
+  claim is_placed(parents, order, class)
+}
+
+proof fn leads_its_ancestors(parents: [List<Size>], ancestors: [Size], class: Size) {
+  require class < parents.size, not ancestors.has(class)
+  require is_lawful(parents, ancestors), c3.keeps(ancestors, parents[class])
+  claim is_lawful(parents, [class] + ancestors)
+
+  order = [class] + ancestors
+  prove every ancestor in ancestors { is_placed(parents, order, ancestor) }
+}
+
+// What's known of a class only rests on classes that are no longer pending.
+proof fn stay_right(parents: [List<Size>], lineages: [Lineage], class: Size, own: Lineage) {
+  require are_right_so_far(parents, lineages), is_right(parents, lineages, class, own)
+  require lineages[class] is :circular([])
+  claim are_right_so_far(parents, lineages.with_item_at(class, own))
+
+  after = lineages.with_item_at(class, own)
+  prove every other in 0..lineages.size {
+    after[other] is :circular([]) or is_right(parents, after, other, after[other])
+  } by {
+    if after[other] is :order(_) | :conflict(_) {
+      prove lists_for(after, parents[other]) == lists_for(lineages, parents[other])
+    }
+  }
+}
+
+// The last member of a circle in the order would have a parent after it.
+pub proof fn no_order_has_a_circle(parents: [List<Size>], group: [Size], order: [Size], from: Int) {
+  require honors(order, parents), 0 <= from <= order.size
+  require every member in group {
+    member < parents.size and any parent in parents[member] { group.has(parent) }
+  }
+
+  claim every at in from..order.size { not group.has(order[at]) }
+  decreases order.size - from
+
+  if from < order.size { no_order_has_a_circle(parents, group, order, from + 1) }
+}
+
+// Python accepts a class if it has accepted its parents, and their orders have a merge.
+pub proof fn what_python_accepts_gets_its_order(hierarchy: Hierarchy, class: Size, merged: [Size]) {
+  require class < hierarchy.parents.size
+  require every parent in hierarchy.parents[class] { has_order(hierarchy.lineages, parent) }
+  require c3.is_merge(lists_for(hierarchy.lineages, hierarchy.parents[class]), merged)
+  claim hierarchy.lineages[class] is :order(order) and order == [class] + merged
+
+  lists = lists_for(hierarchy.lineages, hierarchy.parents[class])
+  match hierarchy.lineages[class] {
+    :order(order) => c3.has_one_merge(lists, order[1..], merged)
+    :conflict(demands) => c3.a_circle_rules_out_every_order(lists, demands, merged)
+    :circular(group) => {
+      prove every parent in hierarchy.parents[class] { not group.has(parent) } by {
+        no_order_has_a_circle(hierarchy.parents, group, order_of(hierarchy.lineages, parent), 0)
+      }
+    }
+    :impossible_parent(_) => {}
+  }
+}
