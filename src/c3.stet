@@ -206,7 +206,14 @@ pub proof fn a_circle_rules_out_every_order(lists: [List<Size>], demands: [Deman
   require is_distinct(order)
   claim not every list in lists { keeps(order, list) }
 
-  if every list in lists { keeps(order, list) } {
+  no_order_meets_a_circle(demands, order)
+}
+
+pub proof fn no_order_meets_a_circle(demands: [Demand], order: [Size]) {
+  require is_circle(demands), is_distinct(order)
+  claim not every demand in demands { precedes(order, demand.earlier, demand.later) }
+
+  if every demand in demands { precedes(order, demand.earlier, demand.later) } {
     prove every i in 0..demands.size { precedes(order, demands[i].earlier, demands[0].later) }
   }
 }

@@ -1,7 +1,38 @@
 // Decides whether a class that has no order is impossible, or only seems so from what was read.
+part proofs/conflicts
+
 import ./c3 { Demand }
+import ./hierarchy { Hierarchy, has_order, honors, order_of }
 import ./program { Program }
 import ./wrappers
+
+// `real` is what Python may find. The classes that were read have the parents that they seem to,
+// and an unknown base has any ancestors at all, as long as it's still ahead of object.
+pub spec fn may_be_real(program: Program, real: Hierarchy) -> Bool {
+  seen = program.hierarchy.parents
+  seen.size == program.classes.size
+    and seen.size <= real.parents.size
+    and (every class in 0..seen.size {
+      program.classes[class].declared is none or real.parents[class] == seen[class]
+    })
+    and every class in 0..real.lineages.size { honors(order_of(real.lineages, class), seen) }
+}
+
+pub spec fn is_never_accepted(program: Program, class: Size) -> Bool {
+  every real: Hierarchy {
+    not (may_be_real(program, real) and has_order(real.lineages, class))
+  }
+}
+
+spec fn has_no_unknown(program: Program, order: [Size]) -> Bool {
+  every class in order {
+    class < program.classes.size and program.classes[class].declared is not none
+  }
+}
+
+spec fn is_computed(program: Program, class: Size) -> Bool {
+  class < program.classes.size and program.classes[class].is_computed
+}
 
 // A metaclass may choose another order, and an ancestor's decorator may put another class in its
 // place. The class's own decorators run too late to help.
@@ -18,6 +49,9 @@ pub fn may_be_reshaped(program: Program, class: Size) -> Bool {
 // An unknown base is ordered as if it inherited straight from object. Its real ancestors may move
 // classes that don't inherit from each other, so a demand that rests on their places is unsure.
 fn is_certain(program: Program, class: Size, demand: Demand) -> Bool {
+  claim result
+    == (not program.classes[demand.later].is_computed and is_firm(program, class, demand))
+
   if program.classes[demand.later].is_computed { return false }
   parent = program.hierarchy.parents[class].get(demand.list) else return true
   inherited = program.hierarchy.order(parent) else panic("a parent in a conflict has an order")
@@ -27,8 +61,34 @@ fn is_certain(program: Program, class: Size, demand: Demand) -> Bool {
 
 // Whether Python would refuse the class, whatever its unknown bases turn out to be.
 pub fn is_impossible(program: Program, class: Size) -> Bool {
+  claim if result { is_never_accepted(program, class) }
+
+  // Nothing that may reshape the conflict is overlooked, and a plain conflict is never excused.
+  claim if program.hierarchy.lineages[class] is :conflict(demands) {
+    if may_be_reshaped(program, class)
+        or any demand in demands { is_computed(program, demand.later) } {
+      not result
+    } else {
+      result or any parent in program.hierarchy.parents[class] {
+        not has_no_unknown(program, order_of(program.hierarchy.lineages, parent))
+      }
+    }
+  }
+
+  claim if program.hierarchy.lineages[class] is :circular(_) { result }
+
   var culprit = class
-  while program.hierarchy.lineages[culprit] is :impossible_parent(parent) { culprit = parent }
+  while program.hierarchy.lineages[culprit] is :impossible_parent(parent) {
+    invariant dooms(program, culprit, class)
+    invariant culprit == class or program.hierarchy.lineages[class] is :impossible_parent(_)
+
+    culprit = parent
+  }
+
+  prove if is_hopeless(program, culprit) { is_never_accepted(program, class) } by {
+    a_hopeless_ancestor_is_fatal(program, culprit, class)
+  }
+
   match program.hierarchy.lineages[culprit] {
     :conflict(demands) => {
       demands.all(demand => is_certain(program, culprit, demand))

@@ -17,6 +17,13 @@ pub type Program {
   pub readonly generated_inits: Map<Size, Method> = Map(),
   ids: Map<Meaning, Size>,
 }
+  claim @hierarchy.parents.size == @classes.size and @classes.size > object
+  claim @hierarchy.parents[object].is_empty()
+
+  // An unknown base is ordered as if it inherited straight from object.
+  claim every class in 1..@classes.size {
+    @classes[class].declared is not none or @hierarchy.parents[class] == [object]
+  }
 
 // The first source is built_in.pyi, and these are its classes, in order.
 const built_in_source: [u8] = embed "built_in.pyi"
@@ -42,10 +49,10 @@ pub fn Program.of(take sources: List<Source>) -> Program {
     }
   }
 
-  var parents = List<List<Size>>()
+  var written = List<List<Size>>()
   for file, source in names.sources {
     for definition in source.module.classes {
-      parents.push(real_bases(names, file, definition).map(((meaning, base)) => {
+      written.push(real_bases(names, file, definition).map(((meaning, base)) => {
         if not ids.has(meaning) {
           ids[meaning] = classes.size
           name = if meaning is :outside(dotted) {
@@ -62,10 +69,16 @@ pub fn Program.of(take sources: List<Source>) -> Program {
     }
   }
 
-  parents.grow_to(classes.size, [])
-  for class, _ in classes {
-    if class != object and parents[class].is_empty() { parents[class].push(object) }
-  }
+  if classes.is_empty() { panic("built_in.pyi has object") }
+  parents: List<List<Size>> = List.filled_by(classes.size, class => {
+    if class == object {
+      []
+    } else if classes[class].declared is none or written[class].is_empty() {
+      [object]
+    } else {
+      written[class]
+    }
+  })
 
   var program = Program { names, classes, ids, hierarchy: Hierarchy.of(parents) }
   program.generated_inits = program.write_inits()

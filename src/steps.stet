@@ -54,4 +54,12 @@ pub data Step {
 
 pub data Choice { class: Size, line: Int, is_taken: Bool }
 
-pub data Run { steps: List<Step> = [], choices: List<Choice> = [], raises: Bool = false }
+pub data Fork { picked: Size, options: Size } where picked < options
+
+// `forks` has every pick that the run made, and `choices` has those to tell the user of.
+pub data Run {
+  steps: List<Step> = [],
+  choices: List<Choice> = [],
+  forks: List<Fork> = [],
+  raises: Bool = false,
+}

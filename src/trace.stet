@@ -1,5 +1,6 @@
 // Follows a method's calls to its parents for one class and one set of arguments.
 import ./arguments { Arguments, match_up }
+import ./explorer { Explorer }
 import ./members
 import ./methods { Action, Call, Lookup, Method, Target }
 import ./program { Program }
@@ -24,27 +25,26 @@ pub data Trace { runs: List<Run>, usage: Usage, is_complete: Bool }
 
 // Follows every path. Some class in the order has to provide the method.
 pub fn trace(subject: Subject, arguments: Arguments) -> Trace {
+  claim if result.is_complete { explorer.cover_every_path(result.runs) }
+  claim result.is_complete or result.runs.size == max_paths
+
   first = members.provider(subject.program, subject.order, subject.name)
     else panic("the caller checked that the method exists")
   side_doors = members.side_doors(subject.program, subject.order, subject.name)
-  var tracer = Tracer { subject, side_doors }, runs = List<Run>()
-  loop {
+  var tracer = Tracer { subject, side_doors }
+  while not tracer.explorer.is_complete and tracer.explorer.runs.size != max_paths {
     raises = tracer.enter(first, arguments, Set.of(arguments.keywords)) is :threw
-    runs.push(Run { ..replace(edit tracer.run, Run {}), raises })
-    is_complete = not tracer.plan_next_path()
-    if is_complete or runs.size == max_paths {
-      return Trace { runs, usage: tracer.usage, is_complete }
-    }
+    tracer.explorer.finish(Run { ..replace(edit tracer.run, Run {}), raises })
   }
-}
 
-data Fork { picked: Size, options: Size }
+  Tracer { explorer: explored, usage, .. } = take tracer
+  Trace { is_complete: explored.is_complete, runs: explored.runs, usage }
+}
 
 type Tracer {
   subject: Subject,
   side_doors: Set<Text>,
-  forks: List<Fork> = [],  // The path to follow, which goes on by first branches after its end.
-  forks_passed: Size = 0,
+  explorer: Explorer = Explorer.new(),
   run: Run = Run {},
   active: List<Size> = [],  // The steps that have started and not finished.
   usage: Usage = Usage {},
@@ -54,25 +54,6 @@ type Tracer {
 type Frame { step: Size, extra_positional: Size, kwargs: Map<Text, Bool>, is_open: Bool }
 
 type Ending = fell_through | left | threw
-
-// Returns false if every path has been followed.
-fn Tracer.plan_next_path(edit self) -> Bool {
-  @forks_passed = 0
-  while @forks.pop() is some(fork) {
-    if fork.picked + 1 < fork.options {
-      @forks.push(Fork { ..fork, picked: fork.picked + 1 })
-      return true
-    }
-  }
-
-  false
-}
-
-fn Tracer.pick(edit self, options: Size) -> Size {
-  if @forks_passed == @forks.size { @forks.push(Fork { picked: 0, options }) }
-  @forks_passed += 1
-  @forks[@forks_passed - 1].picked
-}
 
 // Runs the class's method as a new step.
 fn Tracer.enter(edit self, class: Size, arguments: Arguments, from_caller: Set<Text>) -> Ending {
@@ -189,7 +170,7 @@ fn Tracer.perform_one(edit self, edit frame: Frame, action: Action) -> Ending {
       frame.is_open = true
     }
     :choose(branches) => {
-      branch = branches[@pick(branches.size)]
+      branch = branches[@explorer.pick(branches.size)]
       class = @run.steps[frame.step].class
       @run.choices.push(Choice { class, line: branch.line, is_taken: branch.is_taken })
       return @perform(edit frame, branch.actions)
@@ -198,7 +179,7 @@ fn Tracer.perform_one(edit self, edit frame: Frame, action: Action) -> Ending {
       has = if keyword is some(key) { frame.kwargs.has(key) } else { not frame.kwargs.is_empty() }
 
       // If **kwargs may hold more than is known, the test could go either way.
-      is_present = has or (frame.is_open and present != absent and @pick(2) == 0)
+      is_present = has or (frame.is_open and present != absent and @explorer.pick(2) == 0)
       return @perform(edit frame, if is_present { present } else { absent })
     }
     :clean_up(body, cleanup) => {

@@ -62,3 +62,56 @@ pub proof fn what_python_accepts_gets_its_order(hierarchy: Hierarchy, class: Siz
     :impossible_parent(_) => {}
   }
 }
+
+// An order only depends on the parents of the classes that are in it.
+pub proof fn orders_agree(one: Hierarchy, other: Hierarchy, class: Size, from: Int) {
+  require has_order(one.lineages, class), 0 <= from <= order_of(one.lineages, class).size
+  require every each in order_of(one.lineages, class) {
+    each < one.parents.size
+      and each < other.parents.size
+      and other.parents[each] == one.parents[each]
+  }
+
+  spec order = order_of(one.lineages, class)
+  claim every at in from..order.size {
+    has_order(other.lineages, order[at])
+      and order_of(other.lineages, order[at]) == order_of(one.lineages, order[at])
+  }
+
+  decreases order_of(one.lineages, class).size - from
+
+  if from < order.size {
+    orders_agree(one, other, class, from + 1)
+    each = order[from]
+    prove has_order(one.lineages, each)
+    prove every parent in one.parents[each] {
+      has_order(other.lineages, parent)
+        and order_of(other.lineages, parent) == order_of(one.lineages, parent)
+    }
+
+    prove lists_for(other.lineages, other.parents[each])
+      == lists_for(one.lineages, one.parents[each])
+    what_python_accepts_gets_its_order(other, each, order_of(one.lineages, each)[1..])
+  }
+}
+
+// A class's order has only its ancestors, so they follow it in any order that honors the parents.
+pub proof fn ancestors_follow(hierarchy: Hierarchy, class: Size, order: [Size], at: Int) {
+  require honors(order, hierarchy.parents), 0 <= at < order.size, order[at] == class
+  claim every ancestor in order_of(hierarchy.lineages, class) {
+    ancestor == class or c3.precedes(order, class, ancestor)
+  }
+
+  decreases order.size - at
+
+  if has_order(hierarchy.lineages, class) {
+    prove every parent in hierarchy.parents[class] {
+      every ancestor in order_of(hierarchy.lineages, parent) { c3.precedes(order, class, ancestor) }
+    } by {
+      if order.find(parent) is some(later) { ancestors_follow(hierarchy, parent, order, later) }
+    }
+
+    own = order_of(hierarchy.lineages, class)
+    prove every ancestor in own[1..] { c3.precedes(order, class, ancestor) }
+  }
+}
