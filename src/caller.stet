@@ -3,7 +3,7 @@
 import ./arguments { Arguments }
 import ./members
 import ./methods { Action, Method, Signature }
-import ./trace { Subject, Trace, trace }
+import ./trace { Subject, Trace, is_trace_of, trace }
 
 fn keywords_looked_up(actions: [Action]) -> List<Text> {
   actions.flat_map(action => match action {
@@ -58,6 +58,12 @@ fn lacks_arguments(traced: Trace) -> Bool {
 
 // Returns the call and its trace. If the user named the keywords, the call has just those.
 pub fn assume_call(subject: Subject, given: [Text]?) -> (Arguments, Trace) {
+  claim is_trace_of(subject, result.0, result.1)
+  claim if given is some(keywords) {
+    (every each in keywords { result.0.keywords.has(each) })
+      and every each in result.0.keywords { keywords.has(each) }
+  }
+
   Subject { program, order, name } = subject
   first = members.provider(program, order, name) else panic("the method exists")
   signature = members.member(program, first, name)?.method?.signature
@@ -80,6 +86,8 @@ pub fn assume_call(subject: Subject, given: [Text]?) -> (Arguments, Trace) {
   // *args only gets anything if keywords alone leave a parameter missing.
   var best: (Arguments, Trace)? = none
   for extra in 0..=most_positional {
+    invariant if best is some((kept, its_trace)) { is_trace_of(subject, kept, its_trace) }
+
     call = with_keywords(subject, own_arguments(signature, Size(extra)), wanted.keys())
     traced = trace(subject, call)
     is_enough = not lacks_arguments(traced)

@@ -1,8 +1,11 @@
 // Checks one method of one class, and gives the verdict.
+part proofs/chain
+
 import ./arguments { Arguments }
 import ./caller
 import ./review { Definer, Reviewed }
-import ./trace { Subject }
+import ./steps { Run, Step, ends_at, is_accounted_for }
+import ./trace { Subject, is_told_in_full, is_whole }
 import ./wrappers
 
 pub type Verdict = sound | unsure | broken
@@ -59,6 +62,20 @@ pub fn check(subject: Subject, keywords: [Text]?) -> Chain {
     }
   }
 
+  // On every path, each keyword that a step receives is accounted for, from the first call on.
+  claim every path in result.paths { is_whole(subject, result.call, path.run.steps) }
+  claim if keywords is some(given) {
+    every keyword in given { result.call.keywords.has(keyword) }
+  }
+
+  // A sound __init__ loses none of its caller's keywords.
+  claim if result.verdict is :sound and subject.name == "__init__" {
+    every path in result.paths {
+      path.run.raises
+        or every keyword in result.call.keywords { review.is_used(path.run.steps, keyword) }
+    }
+  }
+
   // It's only broken if there's a fault or a skip to show.
   claim (result.verdict is :broken) == any path in result.paths {
     (any step in path.run.steps { not step.faults.is_empty() })
@@ -68,6 +85,19 @@ pub fn check(subject: Subject, keywords: [Text]?) -> Chain {
   (call, traced) = caller.assume_call(subject, keywords)
   definers = review.definers(subject)
   paths = traced.runs.map(run => review.review(subject, definers, run))
+
+  prove every at, run in traced.runs { is_whole(subject, call, paths[at].run.steps) } by {
+    a_review_keeps_it_whole(subject, call, run.steps, paths[at].run.steps)
+  }
+
+  prove every at, run in traced.runs {
+    if subject.name == "__init__"
+        and not (run.raises or paths[at].has_fault() or paths[at].has_doubt()) {
+      every keyword in call.keywords { review.is_used(paths[at].run.steps, keyword) }
+    }
+  } by {
+    each_keyword_is_used(subject, call, run.steps, paths[at].run.steps)
+  }
 
   unknown = subject.order.filter(class => subject.program.is_unknown(class))
   var caveats = unknown.map(class => Caveat.unknown_base(class)) + class_wrappers(subject)

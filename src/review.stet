@@ -1,7 +1,7 @@
 // Looks over a finished run for what no single step shows: methods that never ran or ran twice,
 // and keywords that didn't get where they were wanted.
 import ./members
-import ./steps { Fault, Run, Step }
+import ./steps { Fault, Run, Step, ends_at, is_accounted_for }
 import ./trace { Subject }
 import ./wrappers
 
@@ -27,6 +27,16 @@ pub spec fn has_no_repeats(steps: [Step]) -> Bool {
   every j in 0..steps.size {
     steps[j].is_empty or every i in 0..j { steps[i].class != steps[j].class }
   }
+}
+
+pub spec fn is_used(steps: [Step], keyword: Text) -> Bool {
+  any step in steps { step.taken.has(keyword) or step.read.has(keyword) }
+}
+
+// A review only adds faults.
+pub spec fn is_review_of(before: Step, after: Step) -> Bool {
+  after == Step { ..before, faults: after.faults }
+    and every fault in before.faults { after.faults.has(fault) }
 }
 
 pub fn definers(subject: Subject) -> List<Definer> {
@@ -77,9 +87,9 @@ fn dropped(subject: Subject, steps: [Step], at: Size) -> List<Fault> {
   if is_override or not step.doubts.is_empty() { return [] }
 
   step.unspent.filter_map(keyword => {
-    is_used = steps.any(other => other.taken.has(keyword) or other.read.has(keyword))
+    was_used = steps.any(other => other.taken.has(keyword) or other.read.has(keyword))
     is_wanted = steps[at + 1..].any(later => later.defaulted.has(keyword))
-    if is_wanted or not is_used { Fault.dropped(keyword) } else { none }
+    if is_wanted or not was_used { Fault.dropped(keyword) } else { none }
   })
 }
 
@@ -107,7 +117,14 @@ fn repeated(steps: [Step], at: Size) -> List<Fault> {
 }
 
 fn reviewed_step(subject: Subject, run: Run, at: Size) -> Step {
-  claim result.class == run.steps[at].class
+  claim is_review_of(run.steps[at], result)
+  claim if subject.name == "__init__"
+      and not run.raises
+      and result.faults.is_empty()
+      and result.doubts.is_empty() {
+    every keyword in result.unspent { is_used(run.steps, keyword) }
+  }
+
   claim if result.faults.is_empty() and not result.is_empty {
     every i in 0..at { run.steps[i].class != result.class }
   }
@@ -121,12 +138,22 @@ fn reviewed_step(subject: Subject, run: Run, at: Size) -> Step {
 }
 
 pub fn review(subject: Subject, definers: [Definer], run: Run) -> Reviewed {
-  claim result.run.raises == run.raises
+  claim result.run.raises == run.raises and result.run.forks == run.forks
+  claim result.run.steps.size == run.steps.size
+  claim every at, step in run.steps { is_review_of(step, result.run.steps[at]) }
   claim if not result.has_fault() { has_no_repeats(result.run.steps) }
   claim if subject.name == "__init__"
       and not (run.raises or result.has_fault() or result.has_doubt()) {
     every definer in definers {
       definer.is_empty or definer.is_generated or has_run(result.run.steps, definer.class)
+    }
+  }
+
+  // A keyword may only be left in **kwargs if some method used it.
+  claim if subject.name == "__init__"
+      and not (run.raises or result.has_fault() or result.has_doubt()) {
+    every step in run.steps {
+      every keyword in step.unspent { is_used(run.steps, keyword) }
     }
   }
 

@@ -63,3 +63,27 @@ pub data Run {
   forks: List<Fork> = [],
   raises: Bool = false,
 }
+
+// The step is marked with a reason that a keyword can't be followed any further.
+pub spec fn is_cut_off(step: Step) -> Bool {
+  (any fault in step.faults {
+    fault is :endless(_) | :no_parent_method(_) | :not_an_ancestor(_)
+  })
+    or any doubt in step.doubts {
+      doubt is :unknown_target(_) | :obscure(_, _) | :too_many_steps
+    }
+}
+
+pub spec fn ends_at(step: Step, keyword: Text) -> Bool {
+  step.taken.has(keyword)
+    or step.read.has(keyword)
+    or step.unspent.has(keyword)
+    or step.faults.has(:unexpected(keyword))
+    or step.faults.has(:doubled(keyword))
+    or is_cut_off(step)
+}
+
+// This step or a later one says what became of the keyword.
+pub spec fn is_accounted_for(steps: [Step], from: Size, keyword: Text) -> Bool {
+  any at in from..steps.size { ends_at(steps[at], keyword) }
+}

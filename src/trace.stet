@@ -1,10 +1,12 @@
 // Follows a method's calls to its parents for one class and one set of arguments.
+part proofs/trace
+
 import ./arguments { Arguments, match_up }
 import ./explorer { Explorer }
 import ./members
 import ./methods { Action, Call, Lookup, Method, Target }
 import ./program { Program }
-import ./steps { Choice, Doubt, Run, Step }
+import ./steps { Choice, Doubt, Fault, Run, Step, ends_at, is_accounted_for, is_cut_off }
 import ./wrappers
 
 // Python gives up at this depth by default, and stacked diamonds can double the steps at each
@@ -23,9 +25,45 @@ pub data Usage { used: Set<Text> = Set(), refused: Set<Text> = Set(), supplied: 
 
 pub data Trace { runs: List<Run>, usage: Usage, is_complete: Bool }
 
+// The class has a plain method, with no unfamiliar decorator and no parent call that's obscure.
+pub spec fn is_in_plain_sight(subject: Subject, class: Size, is_empty: Bool) -> Bool {
+  opaque
+  members.member(subject.program, class, subject.name) returns _
+    and members.member(subject.program, class, subject.name)?.method is some(method)
+    and is_empty == method.is_empty
+    and is_plain(subject.program, class, method)
+}
+
+pub spec fn is_plain(program: Program, class: Size, method: Method) -> Bool {
+  (every each in method.decorators {
+    wrappers.is_harmless(program, class, each) returns _
+      and wrappers.is_harmless(program, class, each)
+  }) and every each in method.obscurities { each.1 is :mention(_) }
+}
+
+// No keyword that the step received has gone missing, and it has a mark if it couldn't be followed.
+pub spec fn is_told_in_full(subject: Subject, steps: [Step], at: Size) -> Bool {
+  at < steps.size
+    and (every keyword in steps[at].received.keywords { is_accounted_for(steps, at, keyword) })
+    and (not steps[at].faults.is_empty()
+      or not steps[at].doubts.is_empty()
+      or is_in_plain_sight(subject, steps[at].class, steps[at].is_empty))
+}
+
+pub spec fn is_whole(subject: Subject, arguments: Arguments, steps: [Step]) -> Bool {
+  steps.size > 0
+    and steps[0].received == arguments
+    and every at in 0..steps.size { is_told_in_full(subject, steps, at) }
+}
+
+pub spec fn is_trace_of(subject: Subject, arguments: Arguments, traced: Trace) -> Bool {
+  (not traced.is_complete or explorer.cover_every_path(traced.runs))
+    and every run in traced.runs { is_whole(subject, arguments, run.steps) }
+}
+
 // Follows every path. Some class in the order has to provide the method.
 pub fn trace(subject: Subject, arguments: Arguments) -> Trace {
-  claim if result.is_complete { explorer.cover_every_path(result.runs) }
+  claim is_trace_of(subject, arguments, result)
   claim result.is_complete or result.runs.size == max_paths
 
   first = members.provider(subject.program, subject.order, subject.name)
@@ -33,6 +71,9 @@ pub fn trace(subject: Subject, arguments: Arguments) -> Trace {
   side_doors = members.side_doors(subject.program, subject.order, subject.name)
   var tracer = Tracer { subject, side_doors }
   while not tracer.explorer.is_complete and tracer.explorer.runs.size != max_paths {
+    invariant identical(tracer.subject, subject) and tracer.run.steps.is_empty()
+    invariant every run in tracer.explorer.runs { is_whole(subject, arguments, run.steps) }
+
     raises = tracer.enter(first, arguments, Set.of(arguments.keywords)) is :threw
     tracer.explorer.finish(Run { ..replace(edit tracer.run, Run {}), raises })
   }
@@ -57,6 +98,9 @@ type Ending = fell_through | left | threw
 
 // Runs the class's method as a new step.
 fn Tracer.enter(edit self, class: Size, arguments: Arguments, from_caller: Set<Text>) -> Ending {
+  claim identical(@subject, old @subject) and @explorer.runs == old @explorer.runs
+  claim has_entered(@subject, old @run.steps, @run.steps, arguments)
+
   member = members.member(@subject.program, class, @subject.name)
   at = @run.steps.size
   @run.steps.push(Step { class, line: member?.line, caller: @active.last(), received: arguments })
@@ -76,12 +120,16 @@ fn Tracer.enter(edit self, class: Size, arguments: Arguments, from_caller: Set<T
   @run.steps[at].doubts = @doubts_about(class, method)
   var frame = @receive(at, method, arguments, from_caller)
   @active.push(at)
+  spec received = @run.steps
   ending = @perform(edit frame, method.actions)
+  prove is_told_in_full(@subject, @run.steps, at)
   _ = @active.pop()
   if ending is :threw { :threw } else { :fell_through }
 }
 
 fn Tracer.doubts_about(self, class: Size, method: Method) -> List<Doubt> {
+  claim if result.is_empty() { is_plain(@subject.program, class, method) }
+
   program = @subject.program
   var doubts = List<Doubt>()
   for decorator in method.decorators {
@@ -112,6 +160,11 @@ fn Tracer.receive(
   arguments: Arguments,
   from_caller: Set<Text>,
 ) -> Frame {
+  proved require at < @run.steps.size and @run.steps[at].unspent.is_empty()
+  claim result.step == at and holds_unspent(result, @run.steps)
+  claim only_adds_to(old @run.steps, @run.steps, at)
+  claim every keyword in arguments.keywords { ends_at(@run.steps[at], keyword) }
+
   matched = match_up(method.signature, arguments)
   edit step = @run.steps[at]
   step.taken = matched.by_position
@@ -119,7 +172,12 @@ fn Tracer.receive(
   @usage.supplied.extend(matched.by_position)
 
   var kwargs = Map<Text, Bool>()
+  spec entered = step
   for i, keyword in arguments.keywords {
+    invariant keeps_its_marks(entered, step)
+    invariant every each in arguments.keywords[..i] { ends_at(step, each) }
+    invariant every each in step.unspent { kwargs.has(each) }
+
     fate = matched.fates[i]
     is_read = fate is :collected and (method.reads_all_kwargs or method.peeks.has(keyword))
     match fate {
@@ -137,7 +195,7 @@ fn Tracer.receive(
     if fate is :taken or (is_read and method.peeks.has(keyword)) { @usage.used.add(keyword) }
   }
 
-  for name in matched.missing { step.faults.push(:missing(name)) }
+  step.faults.append(matched.missing.map(name => Fault.missing(name)))
   if matched.extra_positional > 0 and not method.signature.has_args {
     step.faults.push(:too_many_positional(matched.extra_positional))
   }
@@ -146,8 +204,19 @@ fn Tracer.receive(
 }
 
 fn Tracer.perform(edit self, edit frame: Frame, actions: [Action]) -> Ending {
+  proved require holds_unspent(frame, @run.steps)
+  claim identical(@subject, old @subject) and @explorer.runs == old @explorer.runs
+  claim frame.step == old frame.step and holds_unspent(frame, @run.steps)
+  claim advances(@subject, old @run.steps, @run.steps, frame.step)
+
   for action in actions {
+    invariant identical(@subject, old @subject) and @explorer.runs == old @explorer.runs
+    invariant frame.step == old frame.step and holds_unspent(frame, @run.steps)
+    invariant advances(@subject, old @run.steps, @run.steps, frame.step)
+
+    spec before = @run.steps
     ending = @perform_one(edit frame, action)
+    proof advances_add_up(@subject, old @run.steps, before, @run.steps, frame.step)
     if ending is not :fell_through { return ending }
   }
 
@@ -155,6 +224,11 @@ fn Tracer.perform(edit self, edit frame: Frame, actions: [Action]) -> Ending {
 }
 
 fn Tracer.perform_one(edit self, edit frame: Frame, action: Action) -> Ending {
+  proved require holds_unspent(frame, @run.steps)
+  claim identical(@subject, old @subject) and @explorer.runs == old @explorer.runs
+  claim frame.step == old frame.step and holds_unspent(frame, @run.steps)
+  claim advances(@subject, old @run.steps, @run.steps, frame.step)
+
   match action {
     :call(call) => return @call_parent(frame, call)
     :look_up(lookup) => @look_up(edit frame, lookup)
@@ -184,17 +258,27 @@ fn Tracer.perform_one(edit self, edit frame: Frame, action: Action) -> Ending {
     }
     :clean_up(body, cleanup) => {
       ending = @perform(edit frame, body)
+      spec between = @run.steps
       cleanup_ending = @perform(edit frame, cleanup)
+      proof advances_add_up(@subject, old @run.steps, between, @run.steps, frame.step)
       return if cleanup_ending is :fell_through { ending } else { cleanup_ending }
     }
     :leave => return :left
     :throw => return :threw
   }
 
+  proof a_change_of_one_step_advances(@subject, old @run.steps, @run.steps, frame.step)
   :fell_through
 }
 
 fn Tracer.look_up(edit self, edit frame: Frame, lookup: Lookup) {
+  proved require holds_unspent(frame, @run.steps)
+  claim frame.step == old frame.step and holds_unspent(frame, @run.steps)
+  claim only_adds_to(old @run.steps, @run.steps, frame.step)
+  claim every other: Text {
+    if ends_at((old @run.steps)[frame.step], other) { ends_at(@run.steps[frame.step], other) }
+  }
+
   keyword = lookup.keyword
   edit step = @run.steps[frame.step]
   is_from_caller = frame.kwargs.get(keyword) else {
@@ -220,24 +304,50 @@ fn Tracer.look_up(edit self, edit frame: Frame, lookup: Lookup) {
 }
 
 fn Tracer.call_parent(edit self, frame: Frame, call: Call) -> Ending {
+  proved require holds_unspent(frame, @run.steps)
+  claim identical(@subject, old @subject) and @explorer.runs == old @explorer.runs
+  claim holds_unspent(frame, @run.steps)
+  claim advances(@subject, old @run.steps, @run.steps, frame.step)
+
+  // A call that isn't followed leaves a mark.
+  claim @run.steps.size > old @run.steps.size or is_cut_off(@run.steps[frame.step])
+
   (arguments, from_caller) = @send(frame, call)
-  parent = @find_parent(frame.step, call) else return :fell_through
-  if @run.steps.size == max_steps {
-    @run.steps[frame.step].doubts.push_unique(:too_many_steps)
+  parent = @find_parent(frame.step, call) else {
+    proof a_change_of_one_step_advances(@subject, old @run.steps, @run.steps, frame.step)
     return :fell_through
   }
 
-  @enter(parent, arguments, from_caller)
+  if @run.steps.size == max_steps {
+    @run.steps[frame.step].doubts.push_unique(:too_many_steps)
+    proof a_change_of_one_step_advances(@subject, old @run.steps, @run.steps, frame.step)
+    return :fell_through
+  }
+
+  spec sent = @run.steps
+  ending = @enter(parent, arguments, from_caller)
+  proof a_call_advances(@subject, old @run.steps, sent, @run.steps, frame.step, arguments)
+  ending
 }
 
 // Returns the call's arguments, and which of its keywords came from the first caller.
 fn Tracer.send(edit self, frame: Frame, call: Call) -> (Arguments, Set<Text>) {
+  proved require holds_unspent(frame, @run.steps)
+  claim holds_unspent(frame, @run.steps) and only_adds_to(old @run.steps, @run.steps, frame.step)
+  claim hands_over((old @run.steps)[frame.step], @run.steps[frame.step], result.0.keywords)
+
   edit step = @run.steps[frame.step]
   var keywords = call.keywords, from_caller = Set<Text>()
   @usage.supplied.extend(call.keywords)
   if call.passes_kwargs {
     step.unspent.clear()
+    spec cleared = step
     for keyword, is_from_caller in frame.kwargs {
+      invariant step == Step { ..cleared, faults: step.faults }
+      invariant every fault in cleared.faults { step.faults.has(fault) }
+      invariant every each in call.keywords { keywords.has(each) }
+      invariant every each, _ in frame.kwargs { _rest.has(each) or keywords.has(each) }
+
       if call.keywords.has(keyword) {
         step.faults.push_unique(:doubled(keyword))
         if is_from_caller { @usage.refused.add(keyword) }
@@ -267,6 +377,12 @@ fn Subject.classes_to_search(self, start: Size?, target: Target) -> [Size]? {
 
 // Returns the class whose method the call reaches. If there's none, it notes why on the step.
 fn Tracer.find_parent(edit self, at: Size, call: Call) -> Size? {
+  proved require at < @run.steps.size
+  claim only_adds_to(old @run.steps, @run.steps, at)
+  claim @run.steps[at].unspent == (old @run.steps)[at].unspent
+  claim hands_over((old @run.steps)[at], @run.steps[at], [])
+  claim result is not none or is_cut_off(@run.steps[at])
+
   Subject { program, order, name } = @subject
   edit step = @run.steps[at]
   start: Size? = match call.target {

@@ -1,0 +1,76 @@
+part of trace
+
+// What a running step has yet to spend is all still in its **kwargs.
+spec fn holds_unspent(frame: Frame, steps: [Step]) -> Bool {
+  frame.step < steps.size
+    and every keyword in steps[frame.step].unspent { frame.kwargs.has(keyword) }
+}
+
+spec fn keeps_its_marks(before: Step, after: Step) -> Bool {
+  after.class == before.class
+    and after.received == before.received
+    and after.is_empty == before.is_empty
+    and (every fault in before.faults { after.faults.has(fault) })
+    and every doubt in before.doubts { after.doubts.has(doubt) }
+}
+
+// Only the step at `at` has changed.
+spec fn only_adds_to(before: [Step], after: [Step], at: Size) -> Bool {
+  at < before.size
+    and after.size == before.size
+    and keeps_its_marks(before[at], after[at])
+    and every other in 0..before.size { other == at or after[other] == before[other] }
+}
+
+// A keyword that no longer ends at the step is among those that it sent.
+spec fn hands_over(before: Step, after: Step, sent: [Text]) -> Bool {
+  every keyword: Text {
+    not ends_at(before, keyword) or ends_at(after, keyword) or sent.has(keyword)
+  }
+}
+
+// The method at `at` has run further, and each method that it has called has finished.
+spec fn advances(subject: Subject, before: [Step], after: [Step], at: Size) -> Bool {
+  at < before.size <= after.size
+    and keeps_its_marks(before[at], after[at])
+    and (every other in 0..before.size { other == at or after[other] == before[other] })
+    and (every added in before.size..after.size { is_told_in_full(subject, after, added) })
+    and every keyword: Text {
+      not is_accounted_for(before, at, keyword) or is_accounted_for(after, at, keyword)
+    }
+}
+
+// A method has been called with these arguments, and has finished.
+spec fn has_entered(subject: Subject, before: [Step], after: [Step], arguments: Arguments) -> Bool {
+  before.size < after.size
+    and (every other in 0..before.size { after[other] == before[other] })
+    and after[before.size].received == arguments
+    and every added in before.size..after.size { is_told_in_full(subject, after, added) }
+}
+
+proof fn advances_add_up(subject: Subject, first: [Step], second: [Step], third: [Step], at: Size) {
+  require advances(subject, first, second, at), advances(subject, second, third, at)
+  claim advances(subject, first, third, at)
+
+  prove every added in first.size..second.size { is_told_in_full(subject, third, added) }
+}
+
+proof fn a_change_of_one_step_advances(subject: Subject, before: [Step], after: [Step], at: Size) {
+  require only_adds_to(before, after, at), hands_over(before[at], after[at], [])
+  claim advances(subject, before, after, at)
+}
+
+proof fn a_call_advances(
+  subject: Subject,
+  before: [Step],
+  sent: [Step],
+  after: [Step],
+  at: Size,
+  arguments: Arguments,
+) {
+  require only_adds_to(before, sent, at), hands_over(before[at], sent[at], arguments.keywords)
+  require has_entered(subject, sent, after, arguments)
+  claim advances(subject, before, after, at)
+
+  prove is_told_in_full(subject, after, sent.size)
+}
