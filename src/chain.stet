@@ -3,6 +3,8 @@ part proofs/chain
 
 import ./arguments { Arguments }
 import ./caller
+import ./explorer
+import ./hierarchy
 import ./review { Definer, Reviewed }
 import ./steps { Run, Step, ends_at, is_accounted_for }
 import ./trace { Subject, is_told_in_full, is_whole }
@@ -37,6 +39,9 @@ fn class_wrappers(subject: Subject) -> List<Caveat> {
 
 // Some class in the order has to provide the method.
 pub fn check(subject: Subject, keywords: [Text]?) -> Chain {
+  proved require subject.order.first() is some(class)
+    and subject.order == hierarchy.order_of(subject.program.hierarchy.lineages, class)
+
   // A chain through an unknown base is never sound, and nor is one that wasn't fully followed.
   claim if result.verdict is :sound {
     (every class in subject.order { subject.program.classes[class].declared is not none })
@@ -46,18 +51,34 @@ pub fn check(subject: Subject, keywords: [Text]?) -> Chain {
       }
   }
 
-  // If it's sound, no method that does anything runs twice, and no written __init__ is left out.
+  // Nor is one with a caveat, or with a class that a decorator or a metaclass may change.
+  claim if result.verdict is :sound {
+    result.caveats.is_empty()
+      and every class in subject.order { wrappers.unfamiliar(subject.program, class).is_empty() }
+  }
+
+  // However the branches go, there's a path that goes that way, or the chain says that there isn't.
+  claim result.caveats.has(:too_many_paths) or every wishes: List<Size> {
+    any path in result.paths { explorer.grants(path.run.forks, wishes) }
+  }
+
+  // It's only unsure if there's a reason to show.
+  claim if result.verdict is :unsure {
+    not result.caveats.is_empty() or any path in result.paths {
+      (any step in path.run.steps { not step.doubts.is_empty() })
+        or any each in path.not_run { each.absence is :perhaps_needed }
+    }
+  }
+
+  // If it's sound, no method that does anything runs twice, and no __init__ is left out.
   claim if result.verdict is :sound {
     every path in result.paths { review.has_no_repeats(path.run.steps) }
   }
 
   claim if result.verdict is :sound and subject.name == "__init__" {
     every path in result.paths {
-      every definer in review.definers(subject) {
-        path.run.raises
-          or definer.is_empty
-          or definer.is_generated
-          or review.has_run(path.run.steps, definer.class)
+      path.run.raises or every definer in review.definers(subject) {
+        review.is_seen_to(subject, path.run.steps, definer)
       }
     }
   }

@@ -1,5 +1,6 @@
 // Looks over a finished run for what no single step shows: methods that never ran or ran twice,
 // and keywords that didn't get where they were wanted.
+import ./hierarchy
 import ./members
 import ./steps { Fault, Run, Step, ends_at, is_accounted_for }
 import ./trace { Subject }
@@ -33,6 +34,20 @@ pub spec fn is_used(steps: [Step], keyword: Text) -> Bool {
   any step in steps { step.taken.has(keyword) or step.read.has(keyword) }
 }
 
+// A dataclass that inherits from this one has run the __init__ that was written for it.
+pub spec fn has_stand_in(subject: Subject, steps: [Step], class: Size) -> Bool {
+  any step in steps {
+    members.member(subject.program, step.class, subject.name)?.is_generated == true
+      and hierarchy.order_of(subject.program.hierarchy.lineages, step.class).has(class)
+  }
+}
+
+pub spec fn is_seen_to(subject: Subject, steps: [Step], definer: Definer) -> Bool {
+  has_run(steps, definer.class)
+    or (definer.is_empty and not definer.is_decorated)
+    or (definer.is_generated and has_stand_in(subject, steps, definer.class))
+}
+
 // A review only adds faults.
 pub spec fn is_review_of(before: Step, after: Step) -> Bool {
   after == Step { ..before, faults: after.faults }
@@ -40,6 +55,22 @@ pub spec fn is_review_of(before: Step, after: Step) -> Bool {
 }
 
 pub fn definers(subject: Subject) -> List<Definer> {
+  // No class that has the method is left out, or wrongly excused.
+  claim every class in subject.order {
+    if members.member(subject.program, class, subject.name) is some(member) {
+      any definer in result {
+        definer.class == class
+          and definer.is_generated == member.is_generated
+          and (not definer.is_empty or member.method?.is_empty == true)
+          and if member.method is some(method) {
+            definer.is_decorated or every each in method.decorators {
+              wrappers.is_harmless(subject.program, class, each)
+            }
+          }
+      }
+    }
+  }
+
   subject.order.filter_map(class => {
     member = try members.member(subject.program, class, subject.name)
     is_empty = member.method?.is_empty == true
@@ -144,9 +175,7 @@ pub fn review(subject: Subject, definers: [Definer], run: Run) -> Reviewed {
   claim if not result.has_fault() { has_no_repeats(result.run.steps) }
   claim if subject.name == "__init__"
       and not (run.raises or result.has_fault() or result.has_doubt()) {
-    every definer in definers {
-      definer.is_empty or definer.is_generated or has_run(result.run.steps, definer.class)
-    }
+    every definer in definers { is_seen_to(subject, result.run.steps, definer) }
   }
 
   // A keyword may only be left in **kwargs if some method used it.

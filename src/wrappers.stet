@@ -25,6 +25,14 @@ pub fn is_harmless(program: Program, class: Size, wrapper: Reference) -> Bool {
 
 // Returns the class's decorators and its metaclass, apart from the harmless ones.
 pub fn unfamiliar(program: Program, class: Size) -> List<Reference> {
+  claim result.is_empty()
+    == if program.definition(class) is some(written) {
+      (every each in written.decorators { is_harmless(program, class, each) })
+        and if written.metaclass is some(each) { is_harmless(program, class, each) }
+    } else {
+      true
+    }
+
   definition = program.definition(class) else return []
   var wrappers = copy definition.decorators
   if definition.metaclass is some(metaclass) { wrappers.push(metaclass) }
