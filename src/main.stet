@@ -37,6 +37,18 @@ table exit_code(verdict: Verdict) -> u8 {
 fn complain(message: Str) -> u8 { io.report(2, "chains: {system.unquoted_line(message)}") }
 
 fn main() -> u8 {
+  // The exit code is the report's verdict, unless there's a complaint, and the report is printed.
+  claim every Report.of returned report {
+    result == 2
+      or (io.printed() == report.text.bytes and match report.verdict {
+        :sound => result == 0
+        :broken => result == 1
+        :unsure => result == 3
+      })
+  }
+
+  claim Report.of.calls.size == 1 or cli.report called
+
   options = cli.read<Options>("chains") catch e { return cli.report(e) }
   var sources = Sources.new()
   for file in options.paths { sources.add(file.path(), file.text()) }

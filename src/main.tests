@@ -171,3 +171,32 @@ test "unknown bases that only share a name don't make a hierarchy impossible" wi
 
   with_files(files, () => expect run_command(".").stdout.ends_with("4 classes: 4 unsure\n"))
 }
+
+test "a class is as bad as its worst chain, with or without --problems" with scenarios {
+  // Here __init__ is sound, and the chains that follow it aren't.
+  above = "class A:\n def f(self): work()\n def g(self): work()\nclass B(A):\n"
+  unsure = " @cached\n def f(self): super().f()\n"
+  broken = " def g(self): super().g(); super().g()\n"
+  (methods, exit_code, status) =
+    each((copy unsure, 3, "unsure"), (unsure + broken, 1, "broken"), (broken + unsure, 1, "broken"))
+
+  option = each("", " --problems")
+  source = above + methods + "class C: pass"
+  with_files([("a.py", source[..])], () => {
+    result = run_command("a.py{option}")
+    expect result.exit_code == exit_code
+    expect result.stdout.ends_with("3 classes: 2 sound, 1 {status}\n")
+    expect result.stdout.contains("B (a.py:4): {status}\n") == (option == "" or status == "broken")
+    expect result.stdout.contains("REPEATED") == (status == "broken")
+  })
+}
+
+test "a class that's perhaps impossible counts as unsure, and says why" with scenarios {
+  source = "class A: pass\nclass B(A): pass\nclass C(A, B, metaclass=Meta): pass"
+  with_files([("a.py", source)], () => {
+    result = run_command("a.py")
+    expect result.exit_code == 3 and result.stdout.contains("a metaclass may settle this")
+    expect run_command("a.py --problems")
+      == CommandResult { exit_code: 3, stdout: "3 classes: 2 sound, 1 perhaps impossible\n" }
+  })
+}

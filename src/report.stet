@@ -3,6 +3,7 @@ import printf
 import ./chain { Verdict }
 import ./chain_text
 import ./conflicts
+import ./hierarchy { has_order, order_of }
 import ./lineage_text
 import ./members
 import ./program { Program }
@@ -32,10 +33,19 @@ table status_of(verdict: Verdict) -> Status {
   :broken => :broken
 }
 
-data Explanation { status: Status, lines: List<Text>, methods: List<Text> = [] }
+data Explanation { class: Size, status: Status, lines: List<Text>, methods: List<Text> = [] }
 
 // `unmatched` has a message for each class or method that was asked for and not found.
 pub data Report { text: Text, verdict: Verdict, unmatched: List<Text> }
+
+fn Request.given_keywords(self) -> [Text]? {
+  if @keywords.is_empty() { none } else { @keywords[..] }
+}
+
+fn Request.asks_about(self, program: Program, class: Size) -> Bool {
+  not (program.is_built_in(class) or program.is_unknown(class))
+    and (@classes.is_empty() or @classes.has(program.classes[class].name))
+}
 
 // Returns why the class isn't meant to have objects of its own, or none if it's concrete.
 fn why_not_concrete(program: Program, class: Size, order: [Size]) -> Text? {
@@ -46,6 +56,15 @@ fn why_not_concrete(program: Program, class: Size, order: [Size]) -> Text? {
 }
 
 fn methods_to_check(program: Program, order: [Size], request: Request) -> List<Text> {
+  claim if request.methods.is_empty() { result.has("__init__") }
+  claim if request.methods.is_empty() and request.keywords.is_empty() {
+    every name in members.chained_methods(program, order) { result.has(name) }
+  }
+
+  claim every name in request.methods {
+    result.has(name) or members.provider(program, order, name) is none
+  }
+
   if not request.methods.is_empty() {
     return Set.of(request.methods).filter_map(name => {
       if members.provider(program, order, name) is none { none } else { name }
@@ -58,8 +77,41 @@ fn methods_to_check(program: Program, order: [Size], request: Request) -> List<T
   names.keys()
 }
 
+// The status is that of the worst chain along the class's whole order. `problems_only` has no say.
+spec fn is_fair(program: Program, request: Request, class: Size, status: Status) -> Bool {
+  opaque
+  order = order_of(program.hierarchy.lineages, class)
+  if not has_order(program.hierarchy.lineages, class) {
+    status
+      == if conflicts.is_impossible(program, class) {
+        Status.impossible
+      } else {
+        :perhaps_impossible
+      }
+  } else if request.classes.is_empty() and why_not_concrete(program, class, order) is not none {
+    status is :not_concrete
+  } else {
+    names = methods_to_check(program, order, request)
+    is_broken = any name in names {
+      chain.check(Subject { program, order, name }, request.given_keywords()).verdict is :broken
+    }
+
+    is_sound = every name in names {
+      chain.check(Subject { program, order, name }, request.given_keywords()).verdict is :sound
+    }
+
+    status == if is_broken { Status.broken } else if is_sound { :sound } else { :unsure }
+  }
+}
+
 // Returns none if the class has none of the methods that were asked for.
 fn explain(program: Program, class: Size, request: Request) -> Explanation? {
+  claim if result is some(explanation) {
+    explanation.class == class and is_fair(program, request, class, explanation.status)
+  }
+
+  claim (result is none) == has_nothing_to_check(program, request, class)
+
   var lines = lineage_text.lines(program, class)
   order = program.hierarchy.order(class) else {
     status: Status = if conflicts.is_impossible(program, class) {
@@ -68,18 +120,26 @@ fn explain(program: Program, class: Size, request: Request) -> Explanation? {
       :perhaps_impossible
     }
 
-    return Explanation { status, lines }
+    return Explanation { class, status, lines }
   }
 
   methods = methods_to_check(program, order, request)
   if methods.is_empty() { return none }
   if request.classes.is_empty() and why_not_concrete(program, class, order) is some(reason) {
-    return Explanation { status: :not_concrete, lines: lines + [reason], methods }
+    return Explanation { class, status: :not_concrete, lines: lines + [reason], methods }
   }
 
-  keywords: [Text]? = if request.keywords.is_empty() { none } else { request.keywords[..] }
+  keywords = request.given_keywords()
   var verdict = Verdict.sound
-  for name in methods {
+  for at, name in methods {
+    invariant (verdict is :broken) == any each in methods[..at] {
+      chain.check(Subject { program, order, name: each }, keywords).verdict is :broken
+    }
+
+    invariant (verdict is :sound) == every each in methods[..at] {
+      chain.check(Subject { program, order, name: each }, keywords).verdict is :sound
+    }
+
     subject = Subject { program, order, name }
     checked = chain.check(subject, keywords)
     verdict = verdict.worse(checked.verdict)
@@ -88,41 +148,126 @@ fn explain(program: Program, class: Size, request: Request) -> Explanation? {
     }
   }
 
-  Explanation { status: status_of(verdict), lines, methods }
+  Explanation { class, status: status_of(verdict), lines, methods }
 }
 
-fn summary(statuses: [Status]) -> Text {
-  counts = Status.all.filter_map(status => {
-    count = statuses.count(each => each == status)
-    if count == 0 { none } else { "{count.with_commas()} {status.words}" }
-  })
+spec fn has_nothing_to_check(program: Program, request: Request, class: Size) -> Bool {
+  opaque
+  has_order(program.hierarchy.lineages, class)
+    and methods_to_check(program, order_of(program.hierarchy.lineages, class), request).is_empty()
+}
 
-  total = statuses.size.with_noun("class", "classes")
+spec fn is_due(program: Program, request: Request, class: Size) -> Bool {
+  request.asks_about(program, class) and not has_nothing_to_check(program, request, class)
+}
+
+fn explain_all(program: Program, request: Request) -> List<Explanation> {
+  claim every each in result { is_fair(program, request, each.class, each.status) }
+
+  // Each class that has something to check is explained once.
+  claim every class in 0..program.classes.size {
+    result.count(each => each.class == class) == if is_due(program, request, class) { 1 } else { 0 }
+  }
+
+  var explanations = List<Explanation>()
+  for class in 0..program.classes.size {
+    invariant every each in explanations { is_fair(program, request, each.class, each.status) }
+    invariant every other in 0..program.classes.size {
+      explanations.count(each => each.class == other)
+        == if other < class and is_due(program, request, other) { 1 } else { 0 }
+    }
+
+    if request.asks_about(program, class) and explain(program, class, request) is some(found) {
+      explanations.push(found)
+    }
+  }
+
+  explanations
+}
+
+fn worst(explanations: [Explanation]) -> Verdict {
+  claim (result is :broken) == any each in explanations { each.status is :broken | :impossible }
+  claim (result is :sound) == every each in explanations { each.status is :sound | :not_concrete }
+
+  var verdict = Verdict.sound
+  for each in explanations {
+    if each.status.verdict is some(own) { verdict = verdict.worse(own) }
+  }
+
+  verdict
+}
+
+// File names and the text of a base could hold escapes for the terminal.
+fn heading(program: Program, class: Size, status: Status) -> Text {
+  "{printf.replace_control_chars(lineage_text.name_and_place(program, class))}: {status.words}\n"
+}
+
+fn section(program: Program, explanation: Explanation) -> Text {
+  claim result.starts_with(heading(program, explanation.class, explanation.status))
+
+  lines = explanation.lines.map(line => "  {printf.replace_control_chars(line)}\n")
+  heading(program, explanation.class, explanation.status) + lines.join("") + "\n"
+}
+
+fn tally(count: Int, status: Status) -> Text { "{count.with_commas()} {status.words}" }
+
+fn tallies(explanations: [Explanation]) -> List<Text> {
+  claim every status: Status {
+    spec count = explanations.count(each => each.status == status)
+    count == 0 or result.has(tally(count, status))
+  }
+
+  claim every text in result {
+    any status: Status {
+      text == tally(explanations.count(each => each.status == status), status)
+    }
+  }
+
+  Status.all.filter_map(status => {
+    count = explanations.count(each => each.status == status)
+    if count == 0 { none } else { tally(count, status) }
+  })
+}
+
+fn summary(explanations: [Explanation]) -> Text {
+  claim every each in tallies(explanations) { result.contains(each) }
+
+  counts = tallies(explanations)
+  total = explanations.size.with_noun("class", "classes")
   if counts.is_empty() { "{total}\n" } else { "{total}: {counts.join(", ")}\n" }
 }
 
-pub fn Report.of(program: Program, request: Request) -> Report {
-  var text = "", verdict = Verdict.sound, statuses = List<Status>()
-  var classes_left = Set.of(request.classes), methods_left = Set.of(request.methods)
-  for class, each in program.classes {
-    if program.is_built_in(class) or program.is_unknown(class) { continue }
-    if not request.classes.is_empty() and not request.classes.has(each.name) { continue }
-    classes_left.retain(name => name != each.name)
-    Explanation { status, lines, methods } = explain(program, class, request) else continue
-    methods_left.retain(name => not methods.has(name))
-    statuses.push(status)
-    if status.verdict is some(own) { verdict = verdict.worse(own) }
-    if request.problems_only and status.verdict != :broken { continue }
-
-    // File names and the text of a base could hold escapes for the terminal.
-    heading = lineage_text.name_and_place(program, class)
-    text.add("{printf.replace_control_chars(heading)}: {status.words}\n")
-    for line in lines { text.add("  {printf.replace_control_chars(line)}\n") }
-    text.add("\n")
+fn text_of(program: Program, explanations: [Explanation], problems_only: Bool) -> Text {
+  claim result.ends_with(summary(explanations))
+  claim every each in explanations {
+    if each.status is :broken | :impossible or not problems_only {
+      result.contains(section(program, each))
+    }
   }
 
-  text.add(summary(statuses))
-  unmatched = classes_left.map(name => "no class is named {name}")
+  shown = explanations.filter(each => each.status.verdict == :broken or not problems_only)
+  shown.map(each => section(program, each)).join("") + summary(explanations)
+}
+
+fn unmatched(program: Program, request: Request, explanations: [Explanation]) -> List<Text> {
+  var classes_left = Set.of(request.classes), methods_left = Set.of(request.methods)
+  for class, each in program.classes {
+    if request.asks_about(program, class) { classes_left.retain(name => name != each.name) }
+  }
+
+  for each in explanations { methods_left.retain(name => not each.methods.has(name)) }
+  classes_left.map(name => "no class is named {name}")
     + methods_left.map(name => "no method named {name} was found")
-  Report { text, verdict, unmatched }
+}
+
+pub fn Report.of(program: Program, request: Request) -> Report {
+  claim result.verdict == worst(explain_all(program, request))
+  claim result.text == text_of(program, explain_all(program, request), request.problems_only)
+
+  explanations = explain_all(program, request)
+  Report {
+    text: text_of(program, explanations, request.problems_only),
+    verdict: worst(explanations),
+    unmatched: unmatched(program, request, explanations),
+  }
 }

@@ -243,8 +243,19 @@ def compare(recipe, world, name, status, report):
     return "repeats" if repeated else "skips" if skipped else "loses a keyword" if has_lost_keyword else status
 
 
+def run(folder, options):
+    """Returns each class's status and report, by its world's number and its name, and then the summary."""
+    result = subprocess.run([os.environ["PROGRAM"], ".", *options], cwd=folder, capture_output=True, text=True)
+    assert result.returncode == 1 and not result.stderr, result.stderr
+    *sections, summary = result.stdout.split("\n\n")
+    reports = {}
+    for report in sections:
+        name, number, status = re.match(r"(\w+) \(m(\d+)\S*\.py:\d+\): (.*)", report).groups()
+        reports[int(number), name] = (status, report)
+    return reports, summary
+
+
 def reports_on(recipe, numbered):
-    """Returns each class's status and report, by its world's number and its name."""
     options = [f"--keyword={each}" for each in recipe.keywords]
     options += [] if recipe.method == "__init__" else ["--method", recipe.method]
     with tempfile.TemporaryDirectory(dir=".") as folder:
@@ -254,13 +265,13 @@ def reports_on(recipe, numbered):
                 world.save_as_package(folder, f"m{number}", recipe.hidden)
             else:
                 pathlib.Path(folder, f"m{number}.py").write_text(HEADER + "".join(world.sources.values()))
-        result = subprocess.run([os.environ["PROGRAM"], ".", *options], cwd=folder, capture_output=True, text=True)
+        reports, summary = run(folder, options)
+        problems, same_summary = run(folder, [*options, "--problems"])
 
-    assert result.returncode == 1 and not result.stderr, result.stderr
-    reports = {}
-    for report in result.stdout.split("\n\n")[:-1]:
-        name, number, status = re.match(r"(\w+) \(m(\d+)\S*\.py:\d+\): (.*)", report).groups()
-        reports[int(number), name] = (status, report)
+    counts = {words: int(count.replace(",", "")) for count, words in re.findall(r"(\d[\d,]*) ([a-z ]+)", summary)}
+    assert counts == {"classes": len(reports), **collections.Counter(status for status, _ in reports.values())}
+    assert same_summary == summary
+    assert problems == {key: each for key, each in reports.items() if each[0] in ("broken", "impossible")}
     return reports
 
 
