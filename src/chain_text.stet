@@ -80,9 +80,13 @@ fn step_line(subject: Subject, at: Size, step: Step) -> Text {
   "{at + 1}. {title(subject, step.class, step.line)} {parts.join("; ")}".trim_end()
 }
 
+fn mark_line(mark: Str) -> Text { "     {mark}" }
+
 fn step_marks(step: Step) -> List<Text> {
-  step.faults.map(fault => fault_text(fault))
-    + step.doubts.map(doubt => "UNSURE: {doubt_text(doubt)}")
+  claim every fault in step.faults { result.has(mark_line(fault_text(fault))) }
+
+  step.faults.map(fault => mark_line(fault_text(fault)))
+    + step.doubts.map(doubt => mark_line("UNSURE: {doubt_text(doubt)}"))
 }
 
 // Blames the nearest method before this one in the order that did run.
@@ -111,10 +115,24 @@ fn absence_line(subject: Subject, steps: [Step], not_run: NotRun) -> Text? {
 }
 
 fn path_lines(subject: Subject, path: Reviewed) -> List<Text> {
+  claim every step in path.run.steps {
+    every fault in step.faults { result.has(mark_line(fault_text(fault))) }
+  }
+
+  claim every each in path.not_run {
+    if each.absence is :skipped {
+      absence_line(subject, path.run.steps, each) is some(line) and result.has(line)
+    }
+  }
+
   var lines = List<Text>()
   for at, step in path.run.steps {
+    invariant every earlier in path.run.steps[..at] {
+      every fault in earlier.faults { lines.has(mark_line(fault_text(fault))) }
+    }
+
     lines.push(step_line(subject, Size(at), step))
-    for mark in step_marks(step) { lines.push("     {mark}") }
+    lines.append(step_marks(step))
   }
 
   if path.run.raises { lines.push("-  an exception is raised") }
@@ -126,6 +144,16 @@ type Finding = repeat | fault(Fault) | doubt(Doubt) | absent(Absence)
 
 // Returns each thing that's marked on the path, with the class that it's about.
 fn findings(path: Reviewed) -> List<(Size, Finding)> {
+  claim every step in path.run.steps {
+    every fault in step.faults {
+      result.has((step.class, if fault is :repeated(_) { Finding.repeat } else { :fault(fault) }))
+    }
+  }
+
+  claim every each in path.not_run {
+    each.absence is not :skipped or result.has((each.definer.class, :absent(:skipped)))
+  }
+
   var found = List<(Size, Finding)>()
   for step in path.run.steps {
     for fault in step.faults {
@@ -146,8 +174,23 @@ fn findings(path: Reviewed) -> List<(Size, Finding)> {
 
 // Returns the longest path that finishes, and each other that has something new to mark.
 fn paths_to_show(paths: [Reviewed]) -> List<Reviewed> {
+  claim every path in paths {
+    every finding in findings(path) {
+      any other in result { findings(other).has(finding) }
+    }
+  }
+
   var shown = List<Reviewed>(), seen = Set<(Size, Finding)>()
-  for path in paths.sorted_by(path => (path.run.raises, -path.run.steps.size)) {
+  sorted = paths.sorted_by(path => (path.run.raises, -path.run.steps.size))
+  for at, path in sorted {
+    invariant every finding in seen {
+      any other in shown { findings(other).has(finding) }
+    }
+
+    invariant every earlier in sorted[..at] {
+      every finding in findings(earlier) { seen.has(finding) }
+    }
+
     found = findings(path)
     if shown.is_empty() or found.any(finding => not seen.has(finding)) { shown.push(path) }
     seen.extend(found)
@@ -165,16 +208,27 @@ fn path_heading(program: Program, path: Reviewed) -> Text {
   if conditions.is_empty() { "on one path:" } else { "if {conditions.join(" and ")}:" }
 }
 
+// A path's lines go under its heading, if it has one.
+fn indented(chain: Chain, line: Str) -> Text {
+  if chain.paths.size > 1 { "    {line}" } else { "  {line}" }
+}
+
 pub fn lines(subject: Subject, chain: Chain) -> List<Text> {
+  claim every path in paths_to_show(chain.paths) {
+    every line in path_lines(subject, path) { result.has(indented(chain, line)) }
+  }
+
   by_position: List<Text> = List.filled(chain.call.positional, "_")
   arguments = by_position + chain.call.keywords.map(name => "{name}=")
   var lines: List<Text> = ["{chain.name}({arguments.join(", ")}): {chain.verdict.name}"]
   shown = paths_to_show(chain.paths)
-  has_branches = chain.paths.size > 1
-  for path in shown {
-    if has_branches { lines.push("  {path_heading(subject.program, path)}") }
-    indent = if has_branches { "    " } else { "  " }
-    for line in path_lines(subject, path) { lines.push(indent + line) }
+  for at, path in shown {
+    invariant every earlier in shown[..at] {
+      every line in path_lines(subject, earlier) { lines.has(indented(chain, line)) }
+    }
+
+    if chain.paths.size > 1 { lines.push("  {path_heading(subject.program, path)}") }
+    lines.append(path_lines(subject, path).map(line => indented(chain, line)))
   }
 
   others = chain.paths.size - shown.size

@@ -104,10 +104,24 @@ spec fn is_fair(program: Program, request: Request, class: Size, status: Status)
   }
 }
 
+spec fn shows_if_broken(lines: [Text], subject: Subject, request: Request) -> Bool {
+  checked = chain.check(subject, request.given_keywords())
+  checked.verdict is not :broken
+    or every line in chain_text.lines(subject, checked) { lines.has(line) }
+}
+
 // Returns none if the class has none of the methods that were asked for.
 fn explain(program: Program, class: Size, request: Request) -> Explanation? {
   claim if result is some(explanation) {
     explanation.class == class and is_fair(program, request, class, explanation.status)
+  }
+
+  // A broken chain is always shown.
+  claim if result is some(explanation) and explanation.status is :broken {
+    spec order = order_of(program.hierarchy.lineages, class)
+    every name in explanation.methods {
+      shows_if_broken(explanation.lines, Subject { program, order, name }, request)
+    }
   }
 
   claim (result is none) == has_nothing_to_check(program, request, class)
@@ -138,6 +152,10 @@ fn explain(program: Program, class: Size, request: Request) -> Explanation? {
 
     invariant (verdict is :sound) == every each in methods[..at] {
       chain.check(Subject { program, order, name: each }, keywords).verdict is :sound
+    }
+
+    invariant every each in methods[..at] {
+      shows_if_broken(lines, Subject { program, order, name: each }, request)
     }
 
     subject = Subject { program, order, name }
@@ -202,10 +220,13 @@ fn heading(program: Program, class: Size, status: Status) -> Text {
   "{printf.replace_control_chars(lineage_text.name_and_place(program, class))}: {status.words}\n"
 }
 
+fn printed_line(line: Str) -> Text { "  {printf.replace_control_chars(line)}\n" }
+
 fn section(program: Program, explanation: Explanation) -> Text {
   claim result.starts_with(heading(program, explanation.class, explanation.status))
+  claim every line in explanation.lines { result.contains(printed_line(line)) }
 
-  lines = explanation.lines.map(line => "  {printf.replace_control_chars(line)}\n")
+  lines = explanation.lines.map(line => printed_line(line))
   heading(program, explanation.class, explanation.status) + lines.join("") + "\n"
 }
 
