@@ -65,3 +65,29 @@ test "an unknown base is named" {
         UNSURE: the source of tk.Frame wasn't read
       """
 }
+
+test "each reason to be unsure of a chain is given" {
+  text = """
+    @register
+    class Helper:
+      def __init__(self): work()
+    class Base:
+      @assign_fields
+      def __init__(self, size): pass
+    class Child(Base):
+      def __init__(self, **kw): tidy(kw); Helper.__init__(self); kw["name"]
+    """
+
+  expect explained(text) == """
+    __init__(name=, size=): unsure
+      1. Child.__init__ (a.py:8) reads name, size
+           UNSURE: register may change the class that line 8 calls
+           UNSURE: name may not be in its keywords
+      2. Helper.__init__ (a.py:3)
+      -  Base.__init__ (a.py:6) UNSURE: it may be skipped
+    """
+
+  // With nothing to change Helper, it's certain that Base isn't called.
+  expect explained(text.replace("@register", ""))
+    .ends_with("UNSURE: it's skipped, and its decorator may give it something to do")
+}

@@ -12,6 +12,12 @@ printf 'from shop.base import Base\nopen("was-run", "w")\nclass Item(Base): pass
 grep -qF 'order: Item, Base, object' out
 test ! -e shop/was-run
 
+# Nothing there is changed or added, not even a __pycache__.
+cp -R shop before
+"$PROGRAM" shop > out
+diff -r before shop
+test ! -e was-run
+
 echo 'class Piped: pass' | "$PROGRAM" /dev/stdin | grep -qF 'order: Piped, object'
 
 # A file's name can't send escapes to the terminal.
