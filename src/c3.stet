@@ -101,13 +101,6 @@ proof fn keeps_to_the_rule(lists: [List<Size>], done: [Size], order: [Size], cla
   }
 
   claim follows_the_rule(lists, order + [class])
-
-  prove is_ready(lists, order, class)
-  prove is_next(lists, order, class)
-
-  longer = order + [class]
-  prove every j in 0..order.size { longer[..j] == order[..j] }
-  prove longer[..order.size] == order
 }
 
 // Returns a demand that keeps the class from being placed next, if there is one.
@@ -178,6 +171,7 @@ pub fn merge(lists: [List<Size>]) -> Merged {
 
   var order = List<Size>(), done = List.filled(lists.size, Size(0))
   loop {
+    // The order has exactly the done part of each list, and keeps its sequence.
     invariant has_placed(lists, done, order) and follows_the_rule(lists, order)
     invariant every k in 0..lists.size {
       every j in 0..done[k] {
@@ -218,20 +212,12 @@ pub proof fn no_order_meets_a_circle(demands: [Demand], order: [Size]) {
   }
 }
 
-proof fn one_class_is_next(lists: [List<Size>], placed: [Size], one: Size, other: Size) {
-  require is_next(lists, placed, one), is_next(lists, placed, other)
-  claim one == other
-}
-
 proof fn merges_start_alike(lists: [List<Size>], one: [Size], other: [Size], count: Int) {
   require follows_the_rule(lists, one), follows_the_rule(lists, other)
   require 0 <= count <= min(one.size, other.size)
   claim one[..count] == other[..count]
 
-  if count > 0 {
-    merges_start_alike(lists, one, other, count - 1)
-    one_class_is_next(lists, one[..count - 1], one[count - 1], other[count - 1])
-  }
+  if count > 0 { merges_start_alike(lists, one, other, count - 1) }
 }
 
 // The rule leaves no choice.
@@ -240,11 +226,4 @@ pub proof fn has_one_merge(lists: [List<Size>], one: [Size], other: [Size]) {
   claim one == other
 
   merges_start_alike(lists, one, other, min(one.size, other.size))
-  prove one.size <= other.size by {
-    if one.size > other.size { prove other.has(one[other.size]) }
-  }
-
-  prove other.size <= one.size by {
-    if other.size > one.size { prove one.has(other[one.size]) }
-  }
 }

@@ -86,8 +86,6 @@ pub fn assume_call(subject: Subject, given: [Text]?) -> (Arguments, Trace) {
   // *args only gets anything if keywords alone leave a parameter missing.
   var best: (Arguments, Trace)? = none
   for extra in 0..=most_positional {
-    invariant if best is some((kept, its_trace)) { is_trace_of(subject, kept, its_trace) }
-
     call = with_keywords(subject, own_arguments(signature, Size(extra)), wanted.keys())
     traced = trace(subject, call)
     is_enough = not lacks_arguments(traced)

@@ -79,6 +79,7 @@ pub fn is_impossible(program: Program, class: Size) -> Bool {
 
   var culprit = class
   while program.hierarchy.lineages[culprit] is :impossible_parent(parent) {
+    // Python can only accept the class if it accepts the culprit.
     invariant dooms(program, culprit, class)
     invariant culprit == class or program.hierarchy.lineages[class] is :impossible_parent(_)
 

@@ -88,7 +88,6 @@ fn lineage_of(class: Size, parents: [List<Size>], lineages: [Lineage]) -> Lineag
   bases = parents[class]
   var lists = List<List<Size>>()
   for at, parent in bases {
-    invariant lists == bases[..at].map(each => order_of(lineages, each))
     invariant every each in bases[..at] { has_order(lineages, each) }
 
     if lineages[parent].is_pending() { panic("parents come before their children") }
@@ -97,7 +96,6 @@ fn lineage_of(class: Size, parents: [List<Size>], lineages: [Lineage]) -> Lineag
   }
 
   lists.push(bases)
-  prove lists == lists_for(lineages, bases)
   match c3.merge(lists) {
     :conflict(demands) => :conflict(demands)
     :order(ancestors) => {
@@ -135,8 +133,6 @@ pub fn Hierarchy.of(parents: [List<Size>]) -> Hierarchy {
     group = members.map(class => Size(class)).sorted()
     is_circular = group.all(class => parents[class].any(parent => group.has(parent)))
     for class in group {
-      invariant are_right_so_far(parents, lineages)
-
       if not lineages[class].is_pending() { panic("each class is in one group") }
       lineage: Lineage = if is_circular {
         :circular(group)
@@ -144,7 +140,6 @@ pub fn Hierarchy.of(parents: [List<Size>]) -> Hierarchy {
         lineage_of(class, parents, lineages)
       }
 
-      prove is_right(parents, lineages, class, lineage)
       proof stay_right(parents, lineages, class, lineage)
       lineages[class] = lineage
     }

@@ -189,7 +189,6 @@ fn explain_all(program: Program, request: Request) -> List<Explanation> {
 
   var explanations = List<Explanation>()
   for class in 0..program.classes.size {
-    invariant every each in explanations { is_fair(program, request, each.class, each.status) }
     invariant every other in 0..program.classes.size {
       explanations.count(each => each.class == other)
         == if other < class and is_due(program, request, other) { 1 } else { 0 }

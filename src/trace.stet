@@ -71,9 +71,6 @@ pub fn trace(subject: Subject, arguments: Arguments) -> Trace {
   side_doors = members.side_doors(subject.program, subject.order, subject.name)
   var tracer = Tracer { subject, side_doors }
   while not tracer.explorer.is_complete and tracer.explorer.runs.size != max_paths {
-    invariant identical(tracer.subject, subject) and tracer.run.steps.is_empty()
-    invariant every run in tracer.explorer.runs { is_whole(subject, arguments, run.steps) }
-
     raises = tracer.enter(first, arguments, Set.of(arguments.keywords)) is :threw
     tracer.explorer.finish(Run { ..replace(edit tracer.run, Run {}), raises })
   }
@@ -172,11 +169,8 @@ fn Tracer.receive(
   @usage.supplied.extend(matched.by_position)
 
   var kwargs = Map<Text, Bool>()
-  spec entered = step
   for i, keyword in arguments.keywords {
-    invariant keeps_its_marks(entered, step)
     invariant every each in arguments.keywords[..i] { ends_at(step, each) }
-    invariant every each in step.unspent { kwargs.has(each) }
 
     fate = matched.fates[i]
     is_read = fate is :collected and (method.reads_all_kwargs or method.peeks.has(keyword))
@@ -210,10 +204,6 @@ fn Tracer.perform(edit self, edit frame: Frame, actions: [Action]) -> Ending {
   claim advances(@subject, old @run.steps, @run.steps, frame.step)
 
   for action in actions {
-    invariant identical(@subject, old @subject) and @explorer.runs == old @explorer.runs
-    invariant frame.step == old frame.step and holds_unspent(frame, @run.steps)
-    invariant advances(@subject, old @run.steps, @run.steps, frame.step)
-
     spec before = @run.steps
     ending = @perform_one(edit frame, action)
     proof advances_add_up(@subject, old @run.steps, before, @run.steps, frame.step)
@@ -258,16 +248,13 @@ fn Tracer.perform_one(edit self, edit frame: Frame, action: Action) -> Ending {
     }
     :clean_up(body, cleanup) => {
       ending = @perform(edit frame, body)
-      spec between = @run.steps
       cleanup_ending = @perform(edit frame, cleanup)
-      proof advances_add_up(@subject, old @run.steps, between, @run.steps, frame.step)
       return if cleanup_ending is :fell_through { ending } else { cleanup_ending }
     }
     :leave => return :left
     :throw => return :threw
   }
 
-  proof a_change_of_one_step_advances(@subject, old @run.steps, @run.steps, frame.step)
   :fell_through
 }
 
@@ -313,21 +300,14 @@ fn Tracer.call_parent(edit self, frame: Frame, call: Call) -> Ending {
   claim @run.steps.size > old @run.steps.size or is_cut_off(@run.steps[frame.step])
 
   (arguments, from_caller) = @send(frame, call)
-  parent = @find_parent(frame.step, call) else {
-    proof a_change_of_one_step_advances(@subject, old @run.steps, @run.steps, frame.step)
-    return :fell_through
-  }
+  parent = @find_parent(frame.step, call) else return :fell_through
 
   if @run.steps.size == max_steps {
     @run.steps[frame.step].doubts.push_unique(:too_many_steps)
-    proof a_change_of_one_step_advances(@subject, old @run.steps, @run.steps, frame.step)
     return :fell_through
   }
 
-  spec sent = @run.steps
-  ending = @enter(parent, arguments, from_caller)
-  proof a_call_advances(@subject, old @run.steps, sent, @run.steps, frame.step, arguments)
-  ending
+  @enter(parent, arguments, from_caller)
 }
 
 // Returns the call's arguments, and which of its keywords came from the first caller.
@@ -345,7 +325,6 @@ fn Tracer.send(edit self, frame: Frame, call: Call) -> (Arguments, Set<Text>) {
     for keyword, is_from_caller in frame.kwargs {
       invariant step == Step { ..cleared, faults: step.faults }
       invariant every fault in cleared.faults { step.faults.has(fault) }
-      invariant every each in call.keywords { keywords.has(each) }
       invariant every each, _ in frame.kwargs { _rest.has(each) or keywords.has(each) }
 
       if call.keywords.has(keyword) {

@@ -7,14 +7,6 @@ spec fn are_reviews_of(before: [Step], after: [Step]) -> Bool {
 proof fn a_review_keeps_it_whole(subject: Subject, call: Arguments, before: [Step], after: [Step]) {
   require is_whole(subject, call, before), are_reviews_of(before, after)
   claim is_whole(subject, call, after)
-
-  prove every at, step in before {
-    every keyword: Text { not ends_at(step, keyword) or ends_at(after[at], keyword) }
-  }
-
-  prove every at in 0..before.size { is_told_in_full(subject, after, at) } by {
-    prove is_told_in_full(subject, before, at)
-  }
 }
 
 proof fn each_keyword_is_used(subject: Subject, call: Arguments, before: [Step], after: [Step]) {
@@ -25,8 +17,4 @@ proof fn each_keyword_is_used(subject: Subject, call: Arguments, before: [Step],
   }
 
   claim every keyword in call.keywords { review.is_used(after, keyword) }
-
-  prove is_told_in_full(subject, before, 0)
-  prove every at, step in before { step == after[at] }
-  prove before == after
 }

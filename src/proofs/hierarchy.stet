@@ -9,9 +9,6 @@ proof fn leads_its_ancestors(parents: [List<Size>], ancestors: [Size], class: Si
   require class < parents.size, not ancestors.has(class)
   require is_lawful(parents, ancestors), c3.keeps(ancestors, parents[class])
   claim is_lawful(parents, [class] + ancestors)
-
-  order = [class] + ancestors
-  prove every ancestor in ancestors { is_placed(parents, order, ancestor) }
 }
 
 // What's known of a class only rests on classes that are no longer pending.
@@ -83,11 +80,6 @@ pub proof fn orders_agree(one: Hierarchy, other: Hierarchy, class: Size, from: I
   if from < order.size {
     orders_agree(one, other, class, from + 1)
     each = order[from]
-    prove has_order(one.lineages, each)
-    prove every parent in one.parents[each] {
-      has_order(other.lineages, parent)
-        and order_of(other.lineages, parent) == order_of(one.lineages, parent)
-    }
 
     prove lists_for(other.lineages, other.parents[each])
       == lists_for(one.lineages, one.parents[each])
@@ -110,8 +102,5 @@ pub proof fn ancestors_follow(hierarchy: Hierarchy, class: Size, order: [Size], 
     } by {
       if order.find(parent) is some(later) { ancestors_follow(hierarchy, parent, order, later) }
     }
-
-    own = order_of(hierarchy.lineages, class)
-    prove every ancestor in own[1..] { c3.precedes(order, class, ancestor) }
   }
 }

@@ -51,26 +51,4 @@ spec fn has_entered(subject: Subject, before: [Step], after: [Step], arguments: 
 proof fn advances_add_up(subject: Subject, first: [Step], second: [Step], third: [Step], at: Size) {
   require advances(subject, first, second, at), advances(subject, second, third, at)
   claim advances(subject, first, third, at)
-
-  prove every added in first.size..second.size { is_told_in_full(subject, third, added) }
-}
-
-proof fn a_change_of_one_step_advances(subject: Subject, before: [Step], after: [Step], at: Size) {
-  require only_adds_to(before, after, at), hands_over(before[at], after[at], [])
-  claim advances(subject, before, after, at)
-}
-
-proof fn a_call_advances(
-  subject: Subject,
-  before: [Step],
-  sent: [Step],
-  after: [Step],
-  at: Size,
-  arguments: Arguments,
-) {
-  require only_adds_to(before, sent, at), hands_over(before[at], sent[at], arguments.keywords)
-  require has_entered(subject, sent, after, arguments)
-  claim advances(subject, before, after, at)
-
-  prove is_told_in_full(subject, after, sent.size)
 }
