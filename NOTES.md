@@ -5,6 +5,7 @@
 - **Which classes are concrete?** Taken to be all but those with an abstract method left, protocols, and classes whose name ends in `Mixin`. A mixin with another name is checked on its own, and may be called broken.
 - **Is it a fault to override a method without calling the parent's?** Taken to be one for `__init__`. Any other method may replace or choose among its own ancestors', or call its parent on only some paths. It's only at fault if it cuts off a sibling class unawares.
 - **Are built-in classes unknown bases?** Taken to be so, apart from `object`, `ABC` and `Generic`. So a subclass of `Exception` or `dict` is at best unsure.
+- **Is a conflict impossible if a decorator or a metaclass could settle it?** Taken not to be, since Python accepts some of those. So a real conflict below a class with an unfamiliar decorator is "perhaps impossible", which exits with 3 and is left out by `--problems`.
 
 ## Rules that must always hold
 1. In every order, each class appears once, ahead of its parents, with its parents in their declared order.
@@ -18,6 +19,7 @@
 - A folder is searched for `.py` files, leaving out hidden names, `site-packages` and linked folders. A link to a file outside the folder is reported as unreadable.
 - Files are parsed by the Python that the command was built with, so newer syntax is reported as unreadable.
 - An import is only followed to a file that was given. If several could match, the one in a folder above the importer wins, or else the name is unknown.
+- A function, or another module, is taken to see a module's names as they are when it has finished running.
 - A name that could be either of two things, as after `try: import … except: …`, is an unknown base. So is one that leads through more than 500 aliases and imports.
 - An unknown base is ordered as if it inherited straight from `object`. A conflict that its real ancestors might settle is "perhaps impossible", which counts as unsure. So is one that an unfamiliar metaclass, an ancestor's unfamiliar decorator or `TypedDict` might settle. Any other unknown base is taken to leave the bases of the classes below it alone.
 - A method with only `pass`, `...`, a docstring or `raise NotImplementedError` may be skipped or repeated freely, though with an unfamiliar decorator that leaves the chain unsure. Any other repeat is a fault, even a deliberate one.

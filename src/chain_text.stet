@@ -154,6 +154,24 @@ fn findings(path: Reviewed) -> List<(Size, Finding)> {
     each.absence is not :skipped or result.has((each.definer.class, :absent(:skipped)))
   }
 
+  // Nothing is made up, which would let one path hide another's mark.
+  claim every entry in result {
+    match entry.1 {
+      :fault(fault) => any step in path.run.steps {
+        step.class == entry.0 and step.faults.has(fault)
+      }
+      :repeat => any step in path.run.steps {
+        step.class == entry.0 and any fault in step.faults { fault is :repeated(_) }
+      }
+      :doubt(doubt) => any step in path.run.steps {
+        step.class == entry.0 and step.doubts.has(doubt)
+      }
+      :absent(absence) => any each in path.not_run {
+        each.definer.class == entry.0 and each.absence == absence
+      }
+    }
+  }
+
   var found = List<(Size, Finding)>()
   for step in path.run.steps {
     for fault in step.faults {
@@ -174,6 +192,7 @@ fn findings(path: Reviewed) -> List<(Size, Finding)> {
 
 // Returns the longest path that finishes, and each other that has something new to mark.
 fn paths_to_show(paths: [Reviewed]) -> List<Reviewed> {
+  claim every path in result { paths.has(path) }
   claim every path in paths {
     every finding in findings(path) {
       any other in result { findings(other).has(finding) }

@@ -48,6 +48,7 @@ fn main() -> u8 {
   }
 
   claim Report.of.calls.size == 1 or cli.report called
+  claim result != 2 or complain called or cli.report called
 
   options = cli.read<Options>("chains") catch e { return cli.report(e) }
   var sources = Sources.new()

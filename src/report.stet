@@ -119,7 +119,7 @@ fn explain(program: Program, class: Size, request: Request) -> Explanation? {
   // A broken chain is always shown.
   claim if result is some(explanation) and explanation.status is :broken {
     spec order = order_of(program.hierarchy.lineages, class)
-    every name in explanation.methods {
+    every name in methods_to_check(program, order, request) {
       shows_if_broken(explanation.lines, Subject { program, order, name }, request)
     }
   }
