@@ -142,3 +142,20 @@ test "a class outside the order is unsure to call if something may change it" {
   text = "@register\nclass A:\n f(self): work()\nclass B:\n f(self): A.f(self)"
   expect setup(text) == "unsure" and setup(text.replace("@register", "")) == "sound"
 }
+
+test "a keyword that's only read is kept from a sibling just as one that's taken is" {
+  use = each("kw.get('b')", "kw['b']", "log(**kw)", "self.options = kw")
+  expect setup(diamond("**kw", "{use}; super().f()")) == `broken, B intercepted("b", 0)`
+}
+
+test "a sibling wants a keyword that it gets from **kwargs" {
+  text = """
+    class A:
+     f(self, color, **kw): super().f(**kw)
+    class B:
+     f(self, **kw): self.color = kw.get('color')
+    class C(A, B): pass
+    """
+
+  expect setup(text) == `broken, B intercepted("color", 0)`
+}
