@@ -39,6 +39,7 @@ class Path:
     ran: list = dataclasses.field(default_factory=list)
     ending: str = "finishes"
     used: set = dataclasses.field(default_factory=set)  # The keywords that some method took or looked up.
+    withheld: set = dataclasses.field(default_factory=set)  # Those that a class wanted, and a sibling held back.
 
     def repeated(self):
         return {name for name in self.ran if self.ran.count(name) > 1}
@@ -121,6 +122,22 @@ class World:
         self.path.used |= {each for each in KEYWORDS if variables.get(each)}
         self.path.used |= set(looked_up) & set(variables.get("kw", []))
 
+        frame = sys._getframe(1)
+        received = {each for each in KEYWORDS if variables.get(each) or each in variables.get("kw", [])}
+        self.frames[frame] = (name, received)
+        for keyword in {*looked_up, *variables} & set(KEYWORDS) - received:
+            holder = self.last_holder(frame, keyword)
+            if holder and not self.heirs(name, [holder]):
+                self.path.withheld.add(keyword)
+
+    def last_holder(self, frame, keyword):
+        """Returns the class of the nearest caller that received the keyword."""
+        while (frame := frame.f_back) in self.frames:
+            name, received = self.frames[frame]
+            if keyword in received:
+                return name
+        return None
+
     def flip(self):
         self.flips.append(next(self.plan, False))
         return self.flips[-1]
@@ -133,7 +150,7 @@ class World:
         """Makes the call once for each way that the branches can go."""
         self.plan = iter([])
         while True:
-            self.path, self.flips = Path(), []
+            self.path, self.flips, self.frames = Path(), [], {}
             try:
                 getattr(real, method)(object.__new__(real), *[1] * positional, **dict.fromkeys(keywords, 1))
             except Stop:
@@ -238,6 +255,7 @@ def compare(recipe, world, name, status, report):
         assert calls_past_object or all(f"{each} is dropped here" in report for each in lost)
 
     has_lost_keyword = "is dropped here" in report or "falls back on its default" in report
+    assert status == "broken" or not any(path.withheld for path in finished)
     is_broken = skipped or repeated or has_lost_keyword or calls_past_object
     assert status == ("broken" if is_broken else "sound" if finished else "unsure")
     return "repeats" if repeated else "skips" if skipped else "loses a keyword" if has_lost_keyword else status
