@@ -159,3 +159,10 @@ test "a sibling wants a keyword that it gets from **kwargs" {
 
   expect setup(text) == `broken, B intercepted("color", 0)`
 }
+
+test "a keyword that may be among unseen arguments isn't said to be kept" {
+  text = diamond("**kw", "tidy(kw); super().f(**kw)")
+    .replace("f(self): work()", "f(self, b=0): work()")
+    .replace("b=0, **kw): super().f(**kw)", "b=0): super().f()")
+  expect setup(text) == "unsure"
+}

@@ -118,17 +118,22 @@ fn dropped(subject: Subject, steps: [Step], at: Size) -> List<Fault> {
   if is_override or not step.doubts.is_empty() { return [] }
 
   step.unspent.filter_map(keyword => {
-    was_used = steps.any(other => other.taken.has(keyword) or other.read.has(keyword))
+    was_used = steps.any(other => other.makes_use_of(keyword))
     is_wanted = steps[at + 1..].any(later => later.defaulted.has(keyword))
     if is_wanted or not was_used { Fault.dropped(keyword) } else { none }
   })
 }
 
-// Returns the step on the way here that kept the keyword for itself.
+// Returns the last step on the way here that had the keyword, if it used it and kept it.
 fn keeper(steps: [Step], at: Size, keyword: Text) -> Size? {
-  var caller = try steps[at].caller
-  while not steps[caller].taken.has(keyword) { caller = try steps[caller].caller }
-  if steps[caller].passed.has(keyword) { none } else { caller }
+  var called = at
+  while not (steps[called].received.keywords.has(keyword) or steps[called].received.is_open) {
+    caller = try steps[called].caller
+    if steps[caller].makes_use_of(keyword) { return caller }
+    called = caller
+  }
+
+  none
 }
 
 // A class may hold a keyword back from its own ancestors, but it can't know of a sibling's needs.

@@ -52,6 +52,8 @@ pub data Step {
   doubts: List<Doubt> = [],
 }
 
+pub fn Step.makes_use_of(self, keyword: Text) -> Bool { @taken.has(keyword) or @read.has(keyword) }
+
 pub data Choice { class: Size, line: Int, is_taken: Bool }
 
 pub data Fork { picked: Size, options: Size } where picked < options

@@ -165,7 +165,10 @@ fn Tracer.receive(
   matched = match_up(method.signature, arguments)
   edit step = @run.steps[at]
   step.taken = matched.by_position
-  step.defaulted = matched.defaulted
+  step.defaulted = matched.defaulted + method.peeks.filter(keyword => {
+    not (arguments.is_open or arguments.keywords.has(keyword) or matched.by_position.has(keyword))
+  })
+
   @usage.supplied.extend(matched.by_position)
 
   var kwargs = Map<Text, Bool>()
