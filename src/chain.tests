@@ -166,3 +166,18 @@ test "a keyword that may be among unseen arguments isn't said to be kept" {
     .replace("b=0, **kw): super().f(**kw)", "b=0): super().f()")
   expect setup(text) == "unsure"
 }
+
+test "the caller's keyword is dropped even if the parent is given another of that name" {
+  arguments = each("size=1", "1")
+  program = program_of("""
+    class A:
+      def __init__(self, size): work()
+    class B(A):
+      def __init__(self, **kw): super().__init__({arguments})
+    """)
+
+  order = program.hierarchy.order(last_class(program)) else panic("it has an order")
+  given: List<Text> = ["size"]
+  chain = check(Subject { program, order, name: "__init__" }, given[..])
+  expect chain.paths[0].run.steps[0].faults == [:dropped("size")]
+}
