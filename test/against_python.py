@@ -20,6 +20,9 @@ from spread import mentions, spread
 STOPS_PYTHON = re.compile(r"doesn't accept|given twice|is missing|too many|isn't in its|never end|in the order")
 MAX_STEPS, MAX_PATHS = 200, 500
 
+# The value of each of the first caller's keywords. The made-up methods pass 1 for their own.
+GIVEN = 2
+
 sys.dont_write_bytecode = True
 
 # No two worlds share a number, since Python remembers the packages that it has imported.
@@ -38,7 +41,7 @@ class TooLong(Exception):
 class Path:
     ran: list = dataclasses.field(default_factory=list)
     ending: str = "finishes"
-    used: set = dataclasses.field(default_factory=set)  # The keywords that some method took or looked up.
+    used: set = dataclasses.field(default_factory=set)  # The caller's keywords that a method took, read or replaced.
     withheld: set = dataclasses.field(default_factory=set)  # Those that a class wanted, and a sibling held back.
 
     def repeated(self):
@@ -119,8 +122,9 @@ class World:
         if len(self.path.ran) > MAX_STEPS:
             raise TooLong
         looked_up = re.findall(r"(?:kw\.pop\(|kw\.get\(|kw\[|if )'(\w)'(?!\] =)", self.sources[name])
-        self.path.used |= {each for each in KEYWORDS if variables.get(each)}
-        self.path.used |= set(looked_up) & set(variables.get("kw", []))
+        replaced = re.findall(r"kw(?:\.update\(|\[')(\w)(?:=|'\] =)", self.sources[name])
+        self.path.used |= {each for each in KEYWORDS if variables.get(each) == GIVEN}
+        self.path.used |= {each for each in looked_up + replaced if variables.get("kw", {}).get(each) == GIVEN}
 
         frame = sys._getframe(1)
         received = {each for each in KEYWORDS if variables.get(each) or each in variables.get("kw", [])}
@@ -152,7 +156,7 @@ class World:
         while True:
             self.path, self.flips, self.frames = Path(), [], {}
             try:
-                getattr(real, method)(object.__new__(real), *[1] * positional, **dict.fromkeys(keywords, 1))
+                getattr(real, method)(object.__new__(real), *[1] * positional, **dict.fromkeys(keywords, GIVEN))
             except Stop:
                 self.path.ending = "raises"
             except (TypeError, KeyError, AttributeError, TooLong, NameError):  # The last is for a refused class.
