@@ -112,13 +112,16 @@ fn absence(subject: Subject, steps: [Step], definer: Definer) -> Absence {
 
 // Returns the keywords that end in this step's **kwargs, if nobody used them or somebody needed
 // them.
-fn dropped(subject: Subject, steps: [Step], at: Size) -> List<Fault> {
+fn dropped(subject: Subject, run: Run, at: Size) -> List<Fault> {
+  steps = run.steps
   step = steps[at]
   is_override = step.calls_made == 0 and not is_setup(subject.name)
   if is_override or not step.doubts.is_empty() { return [] }
 
   step.unspent.filter_map(keyword => {
+    // A value that the chain gives the same name doesn't make up for the first caller's.
     was_used = steps.any(other => other.makes_use_of(keyword))
+      and (run.used.has(keyword) or not steps[0].received.keywords.has(keyword))
     is_wanted = steps[at + 1..].any(later => later.defaulted.has(keyword))
     if is_wanted or not was_used { Fault.dropped(keyword) } else { none }
   })
@@ -168,7 +171,7 @@ fn reviewed_step(subject: Subject, run: Run, at: Size) -> Step {
   step = run.steps[at]
 
   // A run that raises was never going to use all of its keywords.
-  lost = if run.raises { List<Fault>() } else { dropped(subject, run.steps, at) }
+  lost = if run.raises { List<Fault>() } else { dropped(subject, run, at) }
   faults = repeated(run.steps, at) + step.faults + intercepted(subject, run.steps, at) + lost
   Step { ..step, faults }
 }

@@ -63,6 +63,7 @@ pub data Run {
   steps: List<Step> = [],
   choices: List<Choice> = [],
   forks: List<Fork> = [],
+  used: Set<Text> = Set(),  // The first caller's keywords whose own values were taken or read.
   raises: Bool = false,
 }
 

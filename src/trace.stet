@@ -104,6 +104,7 @@ fn Tracer.enter(edit self, class: Size, arguments: Arguments, from_caller: Set<T
   method = member?.method else {
     @run.steps[at].doubts.push(if member is none { :unknown_base } else { :not_plainly_defined })
     @run.steps[at].read = arguments.keywords
+    @run.used.add_all(from_caller)
     @usage.used.add_all(from_caller)
     return :fell_through
   }
@@ -189,6 +190,7 @@ fn Tracer.receive(
 
     if not from_caller.has(keyword) { continue }
     if fate is :unexpected | :doubled { @usage.refused.add(keyword) }
+    if fate is :taken or is_read { @run.used.add(keyword) }
     if fate is :taken or (is_read and method.peeks.has(keyword)) { @usage.used.add(keyword) }
   }
 
@@ -233,6 +235,10 @@ fn Tracer.perform_one(edit self, edit frame: Frame, action: Action) -> Ending {
     :lose_track => {
       edit step = @run.steps[frame.step]
       step.read.append(replace(edit step.unspent, []))
+      for keyword, is_from_caller in frame.kwargs {
+        if is_from_caller { @run.used.add(keyword) }
+      }
+
       frame.kwargs = Map()
       frame.is_open = true
     }
@@ -283,7 +289,11 @@ fn Tracer.look_up(edit self, edit frame: Frame, lookup: Lookup) {
     return
   }
 
-  if is_from_caller { @usage.used.add(keyword) }
+  if is_from_caller {
+    @run.used.add(keyword)
+    @usage.used.add(keyword)
+  }
+
   step.unspent.retain(other => other != keyword)
   if lookup.is_removed {
     step.taken.push_unique(keyword)
