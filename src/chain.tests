@@ -181,3 +181,19 @@ test "the caller's keyword is dropped even if the parent is given another of tha
   chain = check(Subject { program, order, name: "__init__" }, given[..])
   expect chain.paths[0].run.steps[0].faults == [:dropped("size")]
 }
+
+test "a chain isn't sound if a swallowed exception could cut it short" {
+  expect setup(diamond("**kw", "\n  with suppress(OSError): load(); super().f(**kw)")) == "unsure"
+
+  // If load() raises, D carries on without B and R.
+  above = diamond("**kw", "load(); super().f(**kw)") + "\nclass D(C):\n f(self, **kw):\n  "
+  guard =
+    each("try: ...\n  except OSError: pass", "try: ...\n  finally: return", "with suppress(E): ...")
+  expect setup(above + guard.replace("...", "super().f(**kw)")) == "unsure"
+  expect setup(above + "try: super().f(**kw)\n  except OSError: close(); raise") == "sound"
+}
+
+test "a KeyError that's suppressed is no fault" {
+  body = "\n  kw.pop('a')\n  with suppress(KeyError): kw.pop('a')\n  super().f(**kw)"
+  expect setup(diamond("**kw", body)) == "sound"
+}
