@@ -14,7 +14,7 @@ import subprocess
 import sys
 import tempfile
 
-from made_up import BRANCHES, HEADER, KEYWORDS, TANGLES, Recipe, rng
+from made_up import BRANCHES, CATCHERS, HEADER, KEYWORDS, TANGLES, Recipe, rng
 from spread import mentions, spread
 
 STOPS_PYTHON = re.compile(r"doesn't accept|given twice|is missing|too many|isn't in its|never end|in the order")
@@ -58,7 +58,7 @@ class World:
     def __init__(self, sources):
         self.sources = sources
         self.real = {"note": self.note, "flip": self.flip, "risky": self.risky}
-        self.real |= {"work": lambda: None, "lock": contextlib.nullcontext()}
+        self.real |= {"work": lambda: None, "lock": contextlib.nullcontext(), "Halt": Stop}
         self.real |= {f"Stop{name}": type(name, (Stop,), {}) for name in sources}
         exec(HEADER, self.real)
         self.real["dataclass"] = self.dataclass
@@ -222,7 +222,7 @@ def compare(recipe, world, name, status, report):
         assert status != "sound"
         return "unsure"
 
-    if set(recipe.branches) & set(TANGLES):
+    if set(recipe.branches) & set(TANGLES + CATCHERS):
         return check_promises(recipe, world, real, status, report)
 
     # super(object, self).__init__ reaches no parent, but the super object's own __init__.
@@ -333,6 +333,7 @@ BATCHES = [
     (Recipe(1500, risk=0.1, branches=BRANCHES), EVERY_OUTCOME),
     (Recipe(500, method="save", risk=0.1, branches=BRANCHES), ["raises", "repeats", "skips", "sound"]),
     (Recipe(3000, risk=0.1, branches=BRANCHES[:2] + TANGLES), ["sound", "unsure", "broken"]),
+    (Recipe(2000, risk=0.1, branches=BRANCHES[:2] + CATCHERS), ["sound", "unsure", "broken"]),
     (Recipe(1000, risk=0.3, dataclasses=0.6), ["raises", "skips", "sound"]),
     (Recipe(1000, risk=0.3, dataclasses=0.8, keywords="a"), ["raises", "skips", "sound"]),
     (Recipe(500, risk=0.3, is_spread=True), EVERY_OUTCOME),

@@ -24,7 +24,16 @@ TANGLES = [
     "for _ in range(flip()):\n    if flip(): break\n...\nelse:\n...",
 ]
 
-HEADER = "from dataclasses import KW_ONLY, InitVar, dataclass, field\nfrom typing import ClassVar\n"
+# Every class's Stop is a Halt, so these also catch what's raised further up the chain.
+CATCHERS = [
+    "with suppress(Halt):\n...", "with lock, suppress(Stop):\n    risky(Stop)\n...", "with suppress(KeyError):\n...",
+    "try:\n...\nexcept Halt:\n...", "with lock:\n    risky(Stop)\n...",
+]
+
+HEADER = """from contextlib import suppress
+from dataclasses import KW_ONLY, InitVar, dataclass, field
+from typing import ClassVar
+"""
 DATACLASSES = ["@dataclass"] * 4 + ["@dataclass(kw_only=True)", "@dataclass(eq=False)", "@dataclass(init=False)"]
 FIELDS = [
     "K: int", "K: int", "K: int = 0", "K: int = 0", "K: int = field(default=0)", "K: int = field(default_factory=int)",
