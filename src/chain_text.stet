@@ -47,6 +47,7 @@ fn doubt_text(doubt: Doubt) -> Text {
     :unseen_arguments(line) => "line {line} passes arguments that can't be seen"
     :unseen_keyword(keyword) => "{keyword} may not be in its keywords"
     :side_door(helper) => "it may also call a parent through {helper}"
+    :caught(line) => "it may carry on after an exception cuts the call at line {line} short"
     :too_many_steps => "only the first {max_steps} steps were followed"
   }
 }

@@ -117,18 +117,51 @@ def carries_on(handler):
     return may_fall_through(handler.actions) or may_reach(handler.actions, Action.leave)
 
 
-def forgiving(actions):
-    """Returns the actions of a `try` block whose KeyError is caught."""
+def rewritten(actions, change):
+    """Applies the change to each action, however deep in branches it is."""
 
-    def forgive(action):
+    def rewrite(action):
         match action:
-            case Action.look_up(lookup):
-                return Action.look_up(lookup._replace(is_required=False))
             case Action.choose(branches):
-                return Action.choose([each._replace(actions=forgiving(each.actions)) for each in branches])
-        return action
+                return Action.choose([each._replace(actions=rewritten(each.actions, change)) for each in branches])
+            case Action.if_has(keyword, present, absent):
+                return Action.if_has(keyword, rewritten(present, change), rewritten(absent, change))
+            case Action.clean_up(body, cleanup):
+                return Action.clean_up(rewritten(body, change), rewritten(cleanup, change))
+        return change(action)
 
-    return list(map(forgive, actions))
+    return list(map(rewrite, actions))
+
+
+def forgiven(action):
+    """Returns the action as it is in a block whose KeyError is caught."""
+    match action:
+        case Action.look_up(lookup):
+            return Action.look_up(lookup._replace(is_required=False))
+    return action
+
+
+def caught(action):
+    """Returns the action as it is in a block whose exceptions the method may survive."""
+    match action:
+        case Action.call(call):
+            return Action.call(call._replace(is_caught=True))
+    return action
+
+
+def is_suppress(item):
+    return isinstance(item.context_expr, ast.Call) and dotted_path(item.context_expr.func)[-1:] == ["suppress"]
+
+
+def as_try(node):
+    """Returns code that does what a `with` does, in which each suppress(…) is a `try`."""
+    body = node.body
+    for item in reversed(node.items):
+        if is_suppress(item):
+            handler = ast.ExceptHandler(ast.Tuple(item.context_expr.args), None, [], lineno=node.lineno)
+            body = [ast.Try(body, [handler], [], [], lineno=node.lineno)]
+        body = [item, *body]
+    return body
 
 
 def catches(handler, *names):
@@ -219,6 +252,8 @@ class MethodReader:
                 return self.read_loop(node)
             case ast.Try() | ast.TryStar():
                 return self.read_finally(node)
+            case ast.With(items) if any(map(is_suppress, items)):
+                return self.read_all(as_try(node))
         return None
 
     def read_if(self, test, taken, not_taken):
@@ -265,8 +300,10 @@ class MethodReader:
         cleanup = self.read_all(node.finalbody)
 
         # With the block half done, a return here swallows the exception, and a call gets other keywords.
-        if (may_miss_call and may_reach(cleanup, Action.leave)) or (may_miss_edit and self.calls > calls):
+        is_survived = may_reach(cleanup, Action.leave)
+        if (may_miss_call and is_survived) or (may_miss_edit and self.calls > calls):
             self.obscure(node, Obscurity.call_in_try)
+        actions = rewritten(actions, caught) if is_survived else actions
         return [Action.clean_up(actions, cleanup)] if cleanup else actions
 
     def read_try(self, node):
@@ -295,7 +332,8 @@ class MethodReader:
         forgives = is_survived and any(
             each.type is None or catches(each, "KeyError", "LookupError", "Exception") for each in node.handlers
         )
-        body = forgiving(body) if forgives else body
+        body = rewritten(body, forgiven) if forgives else body
+        body = rewritten(body, caught) if is_survived else body
         if handlers_edit:
             body.append(Action.lose_track)
         elif may_miss_edit:
@@ -432,5 +470,5 @@ class MethodReader:
 
         self.calls += 1
         self.risks_at_call = self.risks
-        call = Call(node.lineno, target, positional, keywords, passes_args, passes_kwargs, is_open)
+        call = Call(node.lineno, target, positional, keywords, passes_args, passes_kwargs, is_open, is_caught=False)
         return actions + [Action.call(call)]

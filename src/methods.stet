@@ -24,6 +24,7 @@ pub data Call {
   passes_args: Bool,
   passes_kwargs: Bool,
   is_open: Bool,
+  is_caught: Bool,  // The method may carry on if the call raises an exception.
 }
 
 // A use of one entry of **kwargs. If it's required, it raises KeyError when that isn't there.

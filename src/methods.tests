@@ -36,6 +36,7 @@ test "a parent call has its arguments" {
       passes_args: true,
       passes_kwargs: true,
       is_open: false,
+      is_caught: false,
     }),
   ]
 }

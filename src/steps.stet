@@ -26,11 +26,12 @@ pub type Doubt =
   | unseen_arguments(Int)
   | unseen_keyword(Text)  // It needs this from a **kwargs that was lost track of.
   | side_door(Text)
+  | caught(Int)  // It may carry on after an exception has cut this call short.
   | too_many_steps
 
 // Whether a method that seems not to run might run after all.
 pub fn Doubt.may_hide_calls(self) -> Bool {
-  self is not :decorated(_) | :unseen_arguments(_) | :unseen_keyword(_)
+  self is not :decorated(_) | :unseen_arguments(_) | :unseen_keyword(_) | :caught(_)
 }
 
 pub data Step {

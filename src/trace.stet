@@ -320,7 +320,16 @@ fn Tracer.call_parent(edit self, frame: Frame, call: Call) -> Ending {
     return :fell_through
   }
 
-  @enter(parent, arguments, from_caller)
+  called = @run.steps.size
+  ending = @enter(parent, arguments, from_caller)
+
+  // An exception could end the parent's method before it has made its own calls.
+  if call.is_caught
+      and (ending is :threw or @run.steps[called + 1..].any(step => not step.is_empty)) {
+    @run.steps[frame.step].doubts.push_unique(:caught(call.line))
+  }
+
+  ending
 }
 
 // Returns the call's arguments, and which of its keywords came from the first caller.
