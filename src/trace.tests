@@ -91,3 +91,21 @@ test "a chain with too many paths or steps is cut short, and says so" {
 
   expect first_steps(doubling).size == max_steps and doubts(doubling).has(:too_many_steps)
 }
+
+test "a keyword isn't needed where a test of kwargs keeps it from being looked up" {
+  body = each(
+    "if 'a' in kw and ready: kw['a']",
+    "if 'a' in kw and kw['a']: kw.pop('a')",
+    "if kw.get('a'): kw['a']",
+    "if kw.get('a') is not None: kw.pop('a')",
+    "if not 'a' in kw.keys(): return\n  kw['a']",
+  )
+
+  expect traced(child(body)).1.runs.all(run => run.steps[0].faults.is_empty())
+}
+
+test "a method that refuses leftover keywords raises, however it tests for them" {
+  body = each("assert not kw, kw", "if len(kw) > 0: raise E", "assert len(kw) == 0")
+  expect traced(child(body), ["a"]).1.runs.map(run => run.raises) == [true]
+  expect traced(child(body)).1.runs.map(run => run.raises) == [false]
+}
