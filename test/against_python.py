@@ -14,7 +14,7 @@ import subprocess
 import sys
 import tempfile
 
-from made_up import BRANCHES, CATCHERS, HEADER, KEYWORDS, TANGLES, Recipe, rng
+from made_up import BRANCHES, CATCHERS, HEADER, KEYWORDS, KWARGS_TESTS, TANGLES, Recipe, rng
 from spread import mentions, spread
 
 STOPS_PYTHON = re.compile(r"doesn't accept|given twice|is missing|too many|isn't in its|never end|in the order")
@@ -121,7 +121,7 @@ class World:
         self.path.ran.append(name)
         if len(self.path.ran) > MAX_STEPS:
             raise TooLong
-        looked_up = re.findall(r"(?:kw\.pop\(|kw\.get\(|kw\[|if )'(\w)'(?!\] =)", self.sources[name])
+        looked_up = re.findall(r"(?<!setdefault\()'([a-z])'(?!\] =)", self.sources[name])
         replaced = re.findall(r"kw(?:\.update\(|\[')(\w)(?:=|'\] =)", self.sources[name])
         self.path.used |= {each for each in KEYWORDS if variables.get(each) == GIVEN}
         self.path.used |= {each for each in looked_up + replaced if variables.get("kw", {}).get(each) == GIVEN}
@@ -157,7 +157,7 @@ class World:
             self.path, self.flips, self.frames = Path(), [], {}
             try:
                 getattr(real, method)(object.__new__(real), *[1] * positional, **dict.fromkeys(keywords, GIVEN))
-            except Stop:
+            except (Stop, AssertionError):
                 self.path.ending = "raises"
             except (TypeError, KeyError, AttributeError, TooLong, NameError):  # The last is for a refused class.
                 self.path.ending = "refused"
@@ -332,6 +332,8 @@ BATCHES = [
     (Recipe(1000, method="save", keywords="b", risk=0.3), ["raises", "skips", "sound"]),
     (Recipe(1500, risk=0.1, branches=BRANCHES), EVERY_OUTCOME),
     (Recipe(500, method="save", risk=0.1, branches=BRANCHES), ["raises", "repeats", "skips", "sound"]),
+    (Recipe(600, risk=0.1, branches=KWARGS_TESTS), ["raises", "skips", "sound"]),
+    (Recipe(600, keywords="a", risk=0.1, branches=KWARGS_TESTS), ["raises", "skips", "sound"]),
     (Recipe(3000, risk=0.1, branches=BRANCHES[:2] + TANGLES), ["sound", "unsure", "broken"]),
     (Recipe(2000, risk=0.1, branches=BRANCHES[:2] + CATCHERS), ["sound", "unsure", "broken"]),
     (Recipe(1000, risk=0.3, dataclasses=0.6), ["raises", "skips", "sound"]),

@@ -16,6 +16,20 @@ BRANCHES = [
     "try:\n...\nfinally:\n...", "with lock:\n...", "if 'K' in kw:\n...\nelse:\n...", "if not kw:\n...",
 ]
 
+# Ways to ask what's in **kw. To the command, a keyword's value is as unknown as `flip()` is.
+QUESTIONS = [
+    "'K' in kw", "'K' not in kw", "'K' in kw.keys()", "kw", "len(kw)", "len(kw) > 0", "len(kw) != 0", "len(kw) == 0",
+    "(kw.get('K') and flip())", "(kw.get('K', False) and flip())", "(kw.get('K') is not None and flip())",
+    "(kw.get('K') is None or flip())", "(kw.get('K') == 'fast' or 'K' in kw and flip())", "flip()",
+]
+FORMS = ["{}", "not {}", "{} and {}", "{} or {}", "not ({} and not {})"]
+CONDITIONS = [form.format(first, second) for form in FORMS for first in QUESTIONS for second in QUESTIONS]
+KWARGS_TESTS = [
+    statement.format(condition)
+    for statement in ["if {}:\n...", "if {}:\n...\nelse:\n...", "with lock:\n    assert {}\n..."]
+    for condition in CONDITIONS
+]
+
 # These can't always be followed exactly. `risky()` may raise the class's own Stop.
 TANGLES = [
     "try:\n...\nexcept Stop:\n...", "try:\n...\nexcept Stop:\n...\nelse:\n...", "try:\n...\nexcept KeyError:\n...",
