@@ -9,7 +9,7 @@ fn keywords_looked_up(actions: [Action]) -> List<Text> {
   actions.flat_map(action => match action {
     :look_up(lookup) => [lookup.keyword]
     :choose(branches) => branches.flat_map(branch => keywords_looked_up(branch.actions))
-    :if_has(_, first, second) | :clean_up(first, second) => {
+    :if_kwargs(_, _, first, second) | :clean_up(first, second) => {
       keywords_looked_up(first) + keywords_looked_up(second)
     }
     :call(_) | :put(_) | :put_default(_) | :lose_track | :leave | :throw => List<Text>()

@@ -1,7 +1,9 @@
 """Boils a method down to its calls to parents and its uses of **kwargs. See methods.stet."""
 import ast
 
-from stet import Action, Branch, Call, Lookup, Method, Obscurity, Parameter, ParentUse, Passing, Signature, Target
+from stet import (
+    Action, Branch, Call, Condition, Lookup, Method, Obscurity, Parameter, ParentUse, Passing, Signature, Target,
+)
 
 # Stet refuses a value that nests much deeper than this many branches.
 MAX_DEPTH = 25
@@ -10,6 +12,8 @@ LEAVES = (ast.Constant, ast.expr_context, ast.operator, ast.cmpop)
 
 # Any other node that isn't a leaf is taken to be able to raise an exception.
 NEVER_RAISE = (ast.Name, ast.keyword, ast.Starred)
+
+OPPOSITES = {ast.NotIn: ast.In, ast.IsNot: ast.Is, ast.NotEq: ast.Eq}
 
 
 def dotted_path(node):
@@ -78,6 +82,34 @@ def either(node, taken, not_taken):
     return choose([Branch(node.lineno, True, taken), Branch(node.lineno, False, not_taken)])
 
 
+def branch_on(condition, node, taken, not_taken):
+    if condition == Condition.unseen or taken == not_taken:
+        return either(node, taken, not_taken)
+    return [Action.if_kwargs(node.lineno, condition, taken, not_taken)]
+
+
+def short_circuit(node, tests, last):
+    """Returns the actions of an `and` or an `or`, given its last operand's and the tests before it."""
+    rest = last
+    for operand, (actions, condition) in reversed(list(zip(node.values, tests))):
+        taken, not_taken = (rest, []) if isinstance(node.op, ast.And) else ([], rest)
+        rest = actions + branch_on(condition, operand, taken, not_taken)
+    return rest
+
+
+def negated(condition):
+    match condition:
+        case Condition.has(keyword):
+            return Condition.lacks(keyword)
+        case Condition.lacks(keyword):
+            return Condition.has(keyword)
+        case Condition.all_of(parts):
+            return Condition.any_of(list(map(negated, parts)))
+        case Condition.any_of(parts):
+            return Condition.all_of(list(map(negated, parts)))
+    return condition
+
+
 def without_last_returns(actions):
     """Drops each return that has nothing after it, so that it doesn't count as another path."""
     kept = []
@@ -96,17 +128,35 @@ def blocks_in(action):
     match action:
         case Action.choose(branches):
             return [branch.actions for branch in branches]
-        case Action.if_has(_, first, second) | Action.clean_up(first, second):
+        case Action.if_kwargs(_, _, first, second) | Action.clean_up(first, second):
             return [first, second]
     return []
 
 
-def depth(actions):
-    return max((1 + depth(block) for action in actions for block in blocks_in(action)), default=0)
+def nested_in(part):
+    """Returns the lists of actions or of conditions that an action or a condition holds."""
+    match part:
+        case Condition.all_of(conditions) | Condition.any_of(conditions):
+            return [conditions]
+        case Action.if_kwargs(_, condition, taken, not_taken):
+            return [[condition], taken, not_taken]
+    return blocks_in(part)
+
+
+def depth(parts):
+    return max((1 + depth(inner) for part in parts for inner in nested_in(part)), default=0)
 
 
 def may_reach(actions, ending):
     return ending in actions or any(may_reach(block, ending) for action in actions for block in blocks_in(action))
+
+
+def changes_kwargs(actions):
+    for action in actions:
+        match action:
+            case Action.look_up(Lookup(is_removed=True)) | Action.put() | Action.put_default() | Action.lose_track:
+                return True
+    return any(changes_kwargs(block) for action in actions for block in blocks_in(action))
 
 
 def may_fall_through(actions):
@@ -124,8 +174,8 @@ def rewritten(actions, change):
         match action:
             case Action.choose(branches):
                 return Action.choose([each._replace(actions=rewritten(each.actions, change)) for each in branches])
-            case Action.if_has(keyword, present, absent):
-                return Action.if_has(keyword, rewritten(present, change), rewritten(absent, change))
+            case Action.if_kwargs(line, condition, taken, not_taken):
+                return Action.if_kwargs(line, condition, rewritten(taken, change), rewritten(not_taken, change))
             case Action.clean_up(body, cleanup):
                 return Action.clean_up(rewritten(body, change), rewritten(cleanup, change))
         return change(action)
@@ -240,12 +290,13 @@ class MethodReader:
             case ast.Raise(error, cause):
                 return self.read_all([error, cause]) + [Action.throw]
             case ast.If(test, body, otherwise):
-                return self.read_if(test, self.read_all(body), self.read_all(otherwise))
+                return self.read_if(test, body, otherwise)
             case ast.IfExp(test, body, otherwise):
-                return self.read_if(test, self.read(body), self.read(otherwise))
-            case ast.BoolOp(operator, [first, *others]):
-                rest = self.read(ast.BoolOp(operator, others) if len(others) > 1 else others[0])
-                return self.read_if(first, rest, []) if isinstance(operator, ast.And) else self.read_if(first, [], rest)
+                return self.read_if(test, [body], [otherwise])
+            case ast.Assert(test, message):
+                return self.read_if(test, [], [ast.Raise(message, None)])
+            case ast.BoolOp(_, [*tests, last]):
+                return short_circuit(node, [self.read_test(each) for each in tests], self.read(last))
             case ast.Match(subject, cases):
                 return self.read(subject) + self.read_cases(cases)
             case ast.For() | ast.AsyncFor() | ast.While():
@@ -257,17 +308,57 @@ class MethodReader:
         return None
 
     def read_if(self, test, taken, not_taken):
+        actions, condition = self.read_test(test)
+        return actions + branch_on(condition, test, self.read_all(taken), self.read_all(not_taken))
+
+    def read_test(self, test):
+        """Also returns what has to be in **kwargs, after the test has run, for it to have passed."""
         match test:
-            case ast.UnaryOp(ast.Not(), inner) if self.is_kwargs(inner):
-                return [Action.if_has(None, not_taken, taken)]
+            case ast.UnaryOp(ast.Not(), inner):
+                actions, condition = self.read_test(inner)
+                return actions, negated(condition)
+            case ast.Compare(left, [operator], right) if type(operator) in OPPOSITES:
+                actions, condition = self.read_test(ast.Compare(left, [OPPOSITES[type(operator)]()], right))
+                return actions, negated(condition)
+            case ast.BoolOp(operator, operands):
+                parts = [self.read_test(each) for each in operands]
+                actions = short_circuit(test, parts[:-1], parts[-1][0])
+                conditions = [condition for _, condition in parts]
+                if changes_kwargs(actions) or all(each == Condition.unseen for each in conditions):
+                    return actions, Condition.unseen
+                return actions, (Condition.all_of if isinstance(operator, ast.And) else Condition.any_of)(conditions)
             case ast.Name() if self.is_kwargs(test):
-                return [Action.if_has(None, taken, not_taken)]
-            case ast.Compare(key, [ast.In() | ast.NotIn() as operator], [owner]) if (
+                return [], Condition.has(None)
+        return self.read(test), self.condition(test)
+
+    def condition(self, test):
+        match test:
+            case ast.Compare(key, [ast.In()], [ast.Call(ast.Attribute(owner, "keys")) | owner]) if (
                 self.is_kwargs(owner) and is_key(key)
             ):
-                present, absent = (taken, not_taken) if isinstance(operator, ast.In) else (not_taken, taken)
-                return self.read(test) + [Action.if_has(key.value, present, absent)]
-        return self.read(test) + either(test, taken, not_taken)
+                return Condition.has(key.value)
+            case ast.Call(ast.Name("len"), [whole]) if self.is_kwargs(whole):
+                return Condition.has(None)
+            case ast.Compare(ast.Call(ast.Name("len")) as size, [ast.Gt()], [ast.Constant(0)]):
+                return self.condition(size)
+            case ast.Compare(ast.Call(ast.Name("len")) as size, [ast.Eq()], [ast.Constant(0)]):
+                return negated(self.condition(size))
+            case ast.Compare(value, [ast.Is()], [ast.Constant(None)]):
+                return self.condition_on_value(value, lambda default: default is None)
+            case ast.Compare(value, [ast.Eq()], [ast.Constant(other)]):
+                return self.condition_on_value(value, lambda default: default == other)
+        return self.condition_on_value(test, bool)
+
+    def condition_on_value(self, node, passes):
+        """The value of kwargs.get(…) is only known if the keyword isn't there."""
+        match node:
+            case ast.Call(ast.Attribute(owner, "get"), [key] | [key, ast.Constant()] as args) if (
+                self.is_kwargs(owner) and is_key(key)
+            ):
+                if passes(args[1].value if args[1:] else None):
+                    return Condition.any_of([Condition.lacks(key.value), Condition.unseen])
+                return Condition.all_of([Condition.has(key.value), Condition.unseen])
+        return Condition.unseen
 
     def read_cases(self, cases):
         branches = [Branch(case.pattern.lineno, True, self.read_all([case.guard, *case.body])) for case in cases]
@@ -367,13 +458,17 @@ class MethodReader:
                 return self.edit(Action.look_up(Lookup(key.value, True, isinstance(context, ast.Del))))
             case ast.AugAssign(ast.Subscript(owner, key), _, value) if self.is_kwargs(owner) and is_key(key):
                 return self.edit(Action.look_up(Lookup(key.value, True, False))) + self.read(value)
-            case ast.Compare(key, [ast.In() | ast.NotIn()], [owner]) if self.is_kwargs(owner) and is_key(key):
+            case ast.Compare(key, [ast.In() | ast.NotIn()], [ast.Call(ast.Attribute(owner, "keys")) | owner]) if (
+                self.is_kwargs(owner) and is_key(key)
+            ):
                 self.peeks.append(key.value)
+                return []
+            case ast.Call(ast.Name("len"), [whole]) if self.is_kwargs(whole):
                 return []
             case (
                 ast.keyword(None, whole)
                 | ast.FormattedValue(whole)
-                | ast.Call(ast.Name("len" | "dict" | "list" | "sorted" | "repr"), [whole], [])
+                | ast.Call(ast.Name("dict" | "list" | "sorted" | "repr"), [whole], [])
             ) if self.is_kwargs(whole):
                 self.reads_all_kwargs = True
                 return []

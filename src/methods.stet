@@ -30,15 +30,23 @@ pub data Call {
 // A use of one entry of **kwargs. If it's required, it raises KeyError when that isn't there.
 pub data Lookup { keyword: Text, is_required: Bool, is_removed: Bool }
 
+// What a test asks of **kwargs. With no keyword, it asks about any at all.
+pub type Condition =
+  | has(Text?)
+  | lacks(Text?)
+  | all_of(List<Condition>)
+  | any_of(List<Condition>)
+  | unseen  // It depends on something else.
+
 pub type Action =
   | call(Call)
   | look_up(Lookup)
   | put(Text)
   | put_default(Text)
-  | lose_track                                 // **kwargs may have changed in any way.
-  | choose(List<Branch>)                       // One of them runs, and nothing here says which.
-  | if_has(Text?, List<Action>, List<Action>)  // Tests **kwargs for a keyword, or for any at all.
-  | clean_up(List<Action>, List<Action>)       // The second list runs however the first one ends.
+  | lose_track            // **kwargs may have changed in any way.
+  | choose(List<Branch>)  // One of them runs, and nothing here says which.
+  | if_kwargs(line: Int, condition: Condition, taken: List<Action>, not_taken: List<Action>)
+  | clean_up(List<Action>, List<Action>)  // The second list runs however the first one ends.
   | leave
   | throw
 

@@ -12,9 +12,11 @@ fn sketch(actions: [Action]) -> Text {
       :put_default(keyword) => "put {keyword}?"
       :lose_track => "lost"
       :choose(branches) => "(" + branches.map(branch => sketch(branch.actions)).join(" | ") + ")"
-      :if_has(keyword, present, absent) => {
+      :if_kwargs(_, :has(keyword), present, absent)
+          | :if_kwargs(_, :lacks(keyword), absent, present) => {
         "has {keyword else "any"} ({sketch(present)} | {sketch(absent)})"
       }
+      :if_kwargs(_, _, taken, not_taken) => "if ({sketch(taken)} | {sketch(not_taken)})"
       :clean_up(body, cleanup) => "({sketch(body)}) finally ({sketch(cleanup)})"
       :leave => "return"
       :throw => "raise"
@@ -73,6 +75,8 @@ test "reading kwargs doesn't change it" {
   expect method.actions == [] and method.peeks == ["a", "b"] and method.reads_all_kwargs
 }
 
+expect not read("if len(kw) > 0: work()").reads_all_kwargs
+
 test "a parent call that can't be followed is noted" {
   expect obscurities("parent = super()\nparent.f()") is [:indirect_super, :mention(_)]
   expect obscurities("run(super().f)") == [:indirect_super]
@@ -90,11 +94,22 @@ test "only branches that matter to the chain are kept" {
   expect actions("if a: super().f(1)\nelif b: super().f(2)") == "(call | call | )"
   expect actions("a and super().f()") == "(call | )"
   expect actions("match a:\n case 1: super().f()\n case _: kw['a'] = 1") == "(call | put a)"
+  expect actions("if a: kw['a'] = 1\nelse: kw.setdefault('a')") == "(put a | put a?)"
 }
 
 test "a test of kwargs is kept as a test" {
   expect actions("if 'a' not in kw: kw['a'] = 1") == "has a ( | put a)"
   expect actions("if kw: raise TypeError") == "has any (raise | )"
+  expect actions("if 'a' in kw and ready: return\nkw['b']") == "if (return | ), read b"
+}
+
+test "a test that changes kwargs can't be asked again afterward" {
+  expect actions("if 'a' in kw and kw.pop('a'): super().f()") == "has a (pop a | ), (call | )"
+}
+
+test "a test that nests deeply is still read" {
+  condition = "'a' in kw and (b or (".repeat(40) + "c" + "))".repeat(40)
+  expect obscurities("if {condition}: super().f()") == [:too_deep]
 }
 
 test "a loop is only followed as far as it can be" {

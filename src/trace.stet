@@ -4,7 +4,7 @@ part proofs/trace
 import ./arguments { Arguments, match_up }
 import ./explorer { Explorer }
 import ./members
-import ./methods { Action, Call, Lookup, Method, Target }
+import ./methods { Action, Call, Condition, Lookup, Method, Target }
 import ./program { Program }
 import ./steps { Choice, Doubt, Fault, Run, Step, ends_at, is_accounted_for, is_cut_off }
 import ./wrappers
@@ -90,6 +90,22 @@ type Tracer {
 
 // A running method's *args and **kwargs. Each keyword says whether the first caller passed it.
 type Frame { step: Size, extra_positional: Size, kwargs: Map<Text, Bool>, is_open: Bool }
+
+// Returns none if the test could go either way.
+fn Frame.meets(self, condition: Condition) -> Bool? {
+  match condition {
+    :has(keyword) | :lacks(keyword) => {
+      has = if keyword is some(key) { @kwargs.has(key) } else { not @kwargs.is_empty() }
+      if @is_open and not has { none } else { has == (condition is :has(_)) }
+    }
+    :all_of(parts) | :any_of(parts) => {
+      decisive = condition is :any_of(_)
+      answers = parts.map(part => @meets(part))
+      if answers.has(decisive) { decisive } else if answers.has(none) { none } else { not decisive }
+    }
+    :unseen => none
+  }
+}
 
 type Ending = fell_through | left | threw
 
@@ -248,12 +264,14 @@ fn Tracer.perform_one(edit self, edit frame: Frame, action: Action) -> Ending {
       @run.choices.push(Choice { class, line: branch.line, is_taken: branch.is_taken })
       return @perform(edit frame, branch.actions)
     }
-    :if_has(keyword, present, absent) => {
-      has = if keyword is some(key) { frame.kwargs.has(key) } else { not frame.kwargs.is_empty() }
+    :if_kwargs(line, condition, taken, not_taken) => {
+      answer = frame.meets(condition)
+      is_taken = answer else (@explorer.pick(2) == 0)
+      if answer is none {
+        @run.choices.push(Choice { class: @run.steps[frame.step].class, line, is_taken })
+      }
 
-      // If **kwargs may hold more than is known, the test could go either way.
-      is_present = has or (frame.is_open and present != absent and @explorer.pick(2) == 0)
-      return @perform(edit frame, if is_present { present } else { absent })
+      return @perform(edit frame, if is_taken { taken } else { not_taken })
     }
     :clean_up(body, cleanup) => {
       ending = @perform(edit frame, body)
