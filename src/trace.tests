@@ -109,3 +109,9 @@ test "a method that refuses leftover keywords raises, however it tests for them"
   expect traced(child(body), ["a"]).1.runs.map(run => run.raises) == [true]
   expect traced(child(body)).1.runs.map(run => run.raises) == [false]
 }
+
+test "super may find the method among an unknown base's ancestors" {
+  text = "class A(Unknown):\n f(self): super(Unknown, self).f()"
+  expect faults(text) == [] and doubts(text) == [:unknown_target(2)]
+  expect faults(root + "class A(Unknown, R):\n f(self): super(Unknown, self).f(color=1)") == []
+}
