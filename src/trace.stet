@@ -402,6 +402,11 @@ fn Tracer.find_parent(edit self, at: Size, call: Call) -> Size? {
   claim hands_over((old @run.steps)[at], @run.steps[at], [])
   claim result is not none or is_cut_off(@run.steps[at])
 
+  // An unknown base may bring any ancestors, so with one in the order super is never a bad call.
+  claim call.target is :named(_)
+    or @run.steps[at].faults == (old @run.steps)[at].faults
+    or every class in @subject.order { @subject.program.classes[class].declared is not none }
+
   Subject { program, order, name } = @subject
   edit step = @run.steps[at]
   start: Size? = match call.target {
