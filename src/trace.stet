@@ -391,6 +391,9 @@ fn Tracer.send(edit self, frame: Frame, call: Call) -> (Arguments, Set<Text>) {
 fn Subject.classes_to_search(self, start: Size?, target: Target) -> [Size]? {
   class = try start
   if target is :named(_) { return @program.hierarchy.order(class) }
+
+  // What follows an unknown base is its own ancestors, which can't be seen.
+  if @program.is_unknown(class) { return none }
   @order[(try @order.find(class)) + 1..]
 }
 
@@ -415,13 +418,13 @@ fn Tracer.find_parent(edit self, at: Size, call: Call) -> Size? {
     :after(reference) | :named(reference) => program.class_named(step.class, reference)
   }
 
-  if start == step.class and call.target is not :named(_) { step.hands_on = true }
+  is_super = call.target is not :named(_)
+  if is_super and start == step.class { step.hands_on = true }
+
+  // An unknown base's ancestors may be anywhere after it in the real order.
+  may_reach_unseen = is_super and order.any(class => program.is_unknown(class))
   classes = @subject.classes_to_search(start, call.target) else {
-    // super(Other, self) is an error, unless an unknown base inherits from Other.
-    is_error = start is not none
-      and call.target is not :named(_)
-      and not order.any(class => program.is_unknown(class))
-    if is_error {
+    if is_super and start is not none and not may_reach_unseen {
       step.faults.push_unique(:not_an_ancestor(call.line))
     } else {
       step.doubts.push_unique(:unknown_target(call.line))
@@ -440,7 +443,11 @@ fn Tracer.find_parent(edit self, at: Size, call: Call) -> Size? {
   // Code that's hard to follow often tests for the parent's method first.
   parent = members.provider(program, classes, name)
   if parent is none and not step.doubts.any(doubt => doubt is :obscure(_, _)) {
-    step.faults.push_unique(:no_parent_method(call.line))
+    if may_reach_unseen {
+      step.doubts.push_unique(:unknown_target(call.line))
+    } else {
+      step.faults.push_unique(:no_parent_method(call.line))
+    }
   }
 
   parent
