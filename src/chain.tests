@@ -197,3 +197,14 @@ test "a KeyError that's suppressed is no fault" {
   body = "\n  kw.pop('a')\n  with suppress(KeyError): kw.pop('a')\n  super().f(**kw)"
   expect setup(diamond("**kw", body)) == "sound"
 }
+
+test "a coroutine or a generator that's called and never started isn't sound" {
+  text = each(
+    "class A:\n async def f(self): work()\nclass B(A):\n f(self): super().f()",
+    "class A:\n async def f(self): work()\nclass B(A):\n async def f(self): A.f(self)",
+    "class A:\n async def f(self): work()\nclass B(A):\n async def f(self): return super().f()",
+    "class A:\n f(self): yield 1\nclass B(A):\n f(self): super().f(); yield 2",
+  )
+
+  expect findings("close", text) == "unsure"
+}
