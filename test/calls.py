@@ -1,0 +1,75 @@
+#!/usr/bin/env python3
+"""Tries the ways to write a parent call, and checks what $PROGRAM says against whether the parent really runs."""
+import collections
+import inspect
+import itertools
+import warnings
+
+from small_cases import reports_on_last_classes
+
+warnings.simplefilter("ignore")
+
+# The class C's `method` should lead to one call of `ran`. If it does and the case is plain, C has to be sound.
+Case = collections.namedtuple("Case", "source method is_plain")
+
+
+class Anything(tuple):
+    """A result that can be awaited or iterated."""
+
+    def __await__(self):
+        return iter(self)
+
+    async def __aiter__(self):
+        yield
+
+
+def finish(result):
+    """Does what a caller would with a method's result."""
+    if inspect.isasyncgen(result):
+
+        async def drain(items):
+            return [each async for each in items]
+
+        result = drain(result)
+    list(result.__await__() if inspect.iscoroutine(result) else result if inspect.isgenerator(result) else [])
+
+
+def works(case):
+    runs = []
+    names = {"__name__": __name__, "ran": lambda: runs.append(1) or Anything(), "finish": finish}
+    exec(case.source, names)
+    try:
+        finish(getattr(names["C"](), case.method)())
+    except (TypeError, AttributeError):
+        return False
+    return len(runs) == 1
+
+
+def coroutines_and_generators():
+    tops = ["def f(self): return ran()", "async def f(self): ran()"]
+    tops += ["def f(self): yield ran()", "async def f(self): yield ran()", "def f(self): lambda: (yield); return ran()"]
+    plain = [
+        "def f(self): ...", "def f(self): return ...", "def f(self): ...; yield", "def f(self): yield from ...",
+        "def f(self): yield; return ...", "def f(self): list(...)", "def f(self): [*...]",
+        "def f(self):\n  for _ in ...: yield", "async def f(self): ...", "async def f(self): return ...",
+        "async def f(self): await ...", "async def f(self):\n  async for _ in ...: yield",
+    ]
+    other = ["def f(self): finish(...)", "def f(self): kept = ...", "async def f(self): kept = ...; await kept"]
+    middles = ["pass", "def f(self): return super().f()"]
+    for top, middle, own, call in itertools.product(tops, middles, plain + other, ["super().f()", "B.f(self)"]):
+        source = f"class A:\n {top}\nclass B(A):\n {middle}\nclass C(B):\n {own.replace('...', call)}\n"
+        yield Case(source, "f", own in plain)
+
+
+def check(family):
+    cases = list(family())
+    reports = reports_on_last_classes(family.__name__, [case.source for case in cases])
+    wrong = collections.defaultdict(list)
+    for case, (status, report) in zip(cases, reports):
+        allowed = ["broken", "unsure"] if not works(case) else ["sound"] if case.is_plain else ["sound", "unsure"]
+        if status not in allowed:
+            wrong[status].append(f"{case.source}\n{report}")
+    assert not wrong, "".join(f"\n{len(each)} wrongly {status}, such as\n{each[0]}" for status, each in wrong.items())
+
+
+check(coroutines_and_generators)
