@@ -31,7 +31,6 @@ table obscurity_text(obscurity: Obscurity) -> Str {
   :call_in_loop   => "calls a parent in a loop"
   :call_in_try    => "has a parent call that depends on an exception"
   :calls_itself   => "uses this same method on self"
-  :not_awaited    => "doesn't await the parent's method"
   :too_deep       => "has branches that nest too deeply to follow"
   :mention(_)     => "uses a parent's method other than to call it on self"
 }
@@ -48,6 +47,8 @@ fn doubt_text(doubt: Doubt) -> Text {
     :unseen_keyword(keyword) => "{keyword} may not be in its keywords"
     :side_door(helper) => "it may also call a parent through {helper}"
     :caught(line) => "it may carry on after an exception cuts the call at line {line} short"
+    :not_started(:coroutine) => "it only runs if it's awaited, which wasn't seen"
+    :not_started(_) => "it only runs if it's iterated, which wasn't seen"
     :too_many_steps => "only the first {max_steps} steps were followed"
   }
 }

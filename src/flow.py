@@ -1,8 +1,10 @@
 """Boils a method down to its calls to parents and its uses of **kwargs. See methods.stet."""
 import ast
+import functools
 
 from stet import (
-    Action, Branch, Call, Condition, Lookup, Method, Obscurity, Parameter, ParentUse, Passing, Signature, Target,
+    Action, Branch, Call, Condition, Handling, Kind, Lookup, Method, Obscurity, Parameter, ParentUse, Passing,
+    Signature, Target,
 )
 
 # Stet refuses a value that nests much deeper than this many branches.
@@ -49,6 +51,37 @@ def is_placeholder(statement):
 def is_class_method(function):
     is_implicit = function.name in ("__init_subclass__", "__class_getitem__")
     return is_implicit or any(is_name(decorator, "classmethod") for decorator in function.decorator_list)
+
+
+def kind_of(function):
+    is_async = isinstance(function, ast.AsyncFunctionDef)
+    pending = list(function.body)
+    while pending:
+        node = pending.pop()
+        if isinstance(node, (ast.Yield, ast.YieldFrom)):
+            return Kind.async_generator if is_async else Kind.generator
+        if not isinstance(node, (ast.Name, ast.Constant, ast.FunctionDef, ast.AsyncFunctionDef, ast.Lambda)):
+            pending += ast.iter_child_nodes(node)
+    return Kind.coroutine if is_async else Kind.plain
+
+
+def handlings_in(function, kind):
+    """Returns what's done with each value that the function awaits, iterates or returns."""
+    handlings = {}
+    for node in ast.walk(function):
+        match node:
+            case ast.Await(value):
+                handlings[value] = Handling.starts(Kind.coroutine)
+            case ast.AsyncFor(iter=value):
+                handlings[value] = Handling.starts(Kind.async_generator)
+            case (
+                ast.For(iter=value) | ast.YieldFrom(value) | ast.Starred(value)
+                | ast.Call(ast.Name("dict" | "list" | "set" | "sorted" | "tuple"), [value])
+            ):
+                handlings[value] = Handling.starts(Kind.generator)
+            case ast.Return(value) if kind == Kind.plain:
+                handlings[value] = Handling.returns
+    return handlings
 
 
 def signature(args):
@@ -225,6 +258,7 @@ class MethodReader:
         self.function = function
         self.reference = reference
         self.name = function.name
+        self.kind = kind_of(function)
         args = function.args
         self.receiver = (args.posonlyargs + args.args)[0].arg
         self.args = args.vararg.arg if args.vararg and args.vararg.arg not in rebound_names else None
@@ -238,6 +272,10 @@ class MethodReader:
         # How many things could have raised before the latest call, and before the latest edit.
         self.risks_at_call = self.risks_at_edit = 0
 
+    @functools.cached_property
+    def handlings(self):
+        return handlings_in(self.function, self.kind)
+
     def method(self, decorators):
         body = self.function.body
         actions = without_last_returns(self.read_all(body))
@@ -245,7 +283,7 @@ class MethodReader:
             self.obscure(self.function, Obscurity.too_deep)
             actions = [Action.lose_track]
         return Method(
-            signature(self.function.args), decorators, actions, self.obscurities, self.parent_uses,
+            self.kind, signature(self.function.args), decorators, actions, self.obscurities, self.parent_uses,
             list(dict.fromkeys(self.helpers)), list(dict.fromkeys(self.peeks)), self.reads_all_kwargs,
             all(map(is_placeholder, body)),
         )
@@ -497,9 +535,6 @@ class MethodReader:
     def read_parent_use(self, node):
         """Returns None if the node doesn't use a parent's method, or one of self's, directly."""
         match node:
-            case ast.Expr(ast.Call(ast.Attribute(owner, self.name))) if is_super(owner):
-                if isinstance(self.function, ast.AsyncFunctionDef):
-                    self.obscure(node, Obscurity.not_awaited)
             case ast.Call(ast.Attribute(owner, name), args) if is_super(owner):
                 self.parent_uses.append(ParentUse(name, None))
                 if name == self.name and (target := self.super_target(owner)) is not None:
@@ -565,5 +600,8 @@ class MethodReader:
 
         self.calls += 1
         self.risks_at_call = self.risks
-        call = Call(node.lineno, target, positional, keywords, passes_args, passes_kwargs, is_open, is_caught=False)
+        call = Call(
+            node.lineno, target, positional, keywords, passes_args, passes_kwargs, is_open,
+            self.handlings.get(node, Handling.starts(Kind.plain)), is_caught=False,
+        )
         return actions + [Action.call(call)]

@@ -13,6 +13,7 @@ pub fn init(fields: [Field]) -> Method {
   })
 
   Method {
+    kind: :plain,
     signature: Signature { parameters, has_args: false, has_kwargs: false },
     decorators: [],
     actions: [],

@@ -14,6 +14,14 @@ pub type Target =
   | after_own_type    // super(type(self), self)
   | named(Reference)  // Base.method(self)
 
+// A call of a coroutine or a generator runs nothing until its result is awaited or iterated.
+pub type Kind = plain | coroutine | generator | async_generator
+
+// What a method does with the result of a call.
+pub type Handling =
+  | starts(Kind)  // It does what makes a method of this kind run.
+  | returns       // It's a plain method, and leaves that to its own caller.
+
 // A call of a parent's method of the same name. `is_open` means that it also unpacks something
 // other than the method's own *args and **kwargs.
 pub data Call {
@@ -24,6 +32,7 @@ pub data Call {
   passes_args: Bool,
   passes_kwargs: Bool,
   is_open: Bool,
+  handling: Handling,
   is_caught: Bool,  // The method may carry on if the call raises an exception.
 }
 
@@ -59,7 +68,6 @@ pub type Obscurity =
   | call_in_loop
   | call_in_try
   | calls_itself
-  | not_awaited
   | too_deep
   | mention(Reference)  // Something's method of this name is used, but not called on self.
 
@@ -67,6 +75,7 @@ pub type Obscurity =
 pub data ParentUse { name: Text?, owner: Reference? }
 
 pub data Method {
+  kind: Kind,
   signature: Signature,
   decorators: List<Reference>,
   actions: List<Action>,

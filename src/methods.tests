@@ -38,6 +38,7 @@ test "a parent call has its arguments" {
       passes_args: true,
       passes_kwargs: true,
       is_open: false,
+      handling: :starts(:plain),
       is_caught: false,
     }),
   ]

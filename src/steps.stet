@@ -1,6 +1,6 @@
 // The record of one way through a chain: the methods that run, and what's wrong with each.
 import ./arguments { Arguments }
-import ./methods { Obscurity }
+import ./methods { Kind, Obscurity }
 
 pub type Fault =
   | repeated(Size)  // It already ran at this step.
@@ -27,11 +27,16 @@ pub type Doubt =
   | unseen_keyword(Text)  // It needs this from a **kwargs that was lost track of.
   | side_door(Text)
   | caught(Int)  // It may carry on after an exception has cut this call short.
+  | not_started(Kind)
   | too_many_steps
 
 // Whether a method that seems not to run might run after all.
 pub fn Doubt.may_hide_calls(self) -> Bool {
-  self is not :decorated(_) | :unseen_arguments(_) | :unseen_keyword(_) | :caught(_)
+  self is not :decorated(_)
+    | :unseen_arguments(_)
+    | :unseen_keyword(_)
+    | :caught(_)
+    | :not_started(_)
 }
 
 pub data Step {

@@ -4,7 +4,7 @@ part proofs/trace
 import ./arguments { Arguments, match_up }
 import ./explorer { Explorer }
 import ./members
-import ./methods { Action, Call, Condition, Lookup, Method, Target }
+import ./methods { Action, Call, Condition, Handling, Lookup, Method, Target }
 import ./program { Program }
 import ./steps { Choice, Doubt, Fault, Run, Step, ends_at, is_accounted_for, is_cut_off }
 import ./wrappers
@@ -71,7 +71,7 @@ pub fn trace(subject: Subject, arguments: Arguments) -> Trace {
   side_doors = members.side_doors(subject.program, subject.order, subject.name)
   var tracer = Tracer { subject, side_doors }
   while not tracer.explorer.is_complete and tracer.explorer.runs.size != max_paths {
-    raises = tracer.enter(first, arguments, Set.of(arguments.keywords)) is :threw
+    raises = tracer.enter(first, arguments, Set.of(arguments.keywords), :returns) is :threw
     tracer.explorer.finish(Run { ..replace(edit tracer.run, Run {}), raises })
   }
 
@@ -89,7 +89,13 @@ type Tracer {
 }
 
 // A running method's *args and **kwargs. Each keyword says whether the first caller passed it.
-type Frame { step: Size, extra_positional: Size, kwargs: Map<Text, Bool>, is_open: Bool }
+type Frame {
+  step: Size,
+  extra_positional: Size,
+  kwargs: Map<Text, Bool>,
+  is_open: Bool,
+  handling: Handling,  // What becomes of its result. It's :returns if the first caller gets it.
+}
 
 // Returns none if the test could go either way.
 fn Frame.meets(self, condition: Condition) -> Bool? {
@@ -110,7 +116,13 @@ fn Frame.meets(self, condition: Condition) -> Bool? {
 type Ending = fell_through | left | threw
 
 // Runs the class's method as a new step.
-fn Tracer.enter(edit self, class: Size, arguments: Arguments, from_caller: Set<Text>) -> Ending {
+fn Tracer.enter(
+  edit self,
+  class: Size,
+  arguments: Arguments,
+  from_caller: Set<Text>,
+  handling: Handling,
+) -> Ending {
   claim identical(@subject, old @subject) and @explorer.runs == old @explorer.runs
   claim has_entered(@subject, old @run.steps, @run.steps, arguments)
 
@@ -132,7 +144,11 @@ fn Tracer.enter(edit self, class: Size, arguments: Arguments, from_caller: Set<T
 
   @run.steps[at].is_empty = method.is_empty
   @run.steps[at].doubts = @doubts_about(class, method)
-  var frame = @receive(at, method, arguments, from_caller)
+  if method.kind is not :plain and handling is :starts(kind) and kind != method.kind {
+    @run.steps[at].doubts.push(:not_started(method.kind))
+  }
+
+  var frame = @receive(at, method, arguments, from_caller, handling)
   @active.push(at)
   spec received = @run.steps
   ending = @perform(edit frame, method.actions)
@@ -173,6 +189,7 @@ fn Tracer.receive(
   method: Method,
   arguments: Arguments,
   from_caller: Set<Text>,
+  handling: Handling,
 ) -> Frame {
   proved require at < @run.steps.size and @run.steps[at].unspent.is_empty()
   claim result.step == at and holds_unspent(result, @run.steps)
@@ -215,7 +232,13 @@ fn Tracer.receive(
     step.faults.push(:too_many_positional(matched.extra_positional))
   }
 
-  Frame { step: at, extra_positional: matched.extra_positional, kwargs, is_open: arguments.is_open }
+  Frame {
+    step: at,
+    extra_positional: matched.extra_positional,
+    kwargs,
+    is_open: arguments.is_open,
+    handling,
+  }
 }
 
 fn Tracer.perform(edit self, edit frame: Frame, actions: [Action]) -> Ending {
@@ -339,7 +362,8 @@ fn Tracer.call_parent(edit self, frame: Frame, call: Call) -> Ending {
   }
 
   called = @run.steps.size
-  ending = @enter(parent, arguments, from_caller)
+  handling = if call.handling is :returns { frame.handling } else { call.handling }
+  ending = @enter(parent, arguments, from_caller, handling)
 
   // An exception could end the parent's method before it has made its own calls.
   if call.is_caught
