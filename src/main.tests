@@ -200,3 +200,12 @@ test "a class that's perhaps impossible counts as unsure, and says why" with sce
       == CommandResult { exit_code: 3, stdout: "3 classes: 2 sound, 1 perhaps impossible\n" }
   })
 }
+
+test "a private method doesn't reach its parent's of the same spelling" with scenarios {
+  source = "class A:\n def __load(self): work()\nclass B(A):\n def __load(self): super().__load()"
+  with_files([("a.py", source)], () => {
+    result = run_command("a.py")
+    expect result.exit_code == 1 and result.stdout.contains("_B__load(): broken")
+    expect result.stdout.contains("BAD CALL: line 4")
+  })
+}
