@@ -61,6 +61,19 @@ def coroutines_and_generators():
         yield Case(source, "f", own in plain)
 
 
+def private_names():
+    spellings = ["f", "__f", "_A__f", "_C__f", "__f__"]
+    for top, own, call in itertools.product(spellings, spellings, ["super().{}()", "_A.{}(self)"]):
+        source = f"class _A:\n def {top}(self): ran()\nclass C(_A):\n def {own}(self): {call.format(own)}\n"
+        yield Case(source, "_C__f" if own == "__f" else own, True)
+    for parameter, keyword in itertools.product(spellings, spellings):
+        source = f"class A:\n def f(self, {parameter}): ran()\nclass C(A):\n def f(self): super().f({keyword}=1)\n"
+        yield Case(source, "f", True)
+    inner = "class A:\n class __B:\n  def f(self): ran()\n class D(__B):\n  def f(self): A.{}.f(self)\nclass C(A.D): pass"
+    for spelling in ["__B", "_A__B"]:
+        yield Case(inner.format(spelling), "f", True)
+
+
 def check(family):
     cases = list(family())
     reports = reports_on_last_classes(family.__name__, [case.source for case in cases])
@@ -73,3 +86,4 @@ def check(family):
 
 
 check(coroutines_and_generators)
+check(private_names)
