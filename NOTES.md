@@ -22,6 +22,7 @@
 - A function, or another module, is taken to see a module's names as they are when it has finished running.
 - A name that could be either of two things, as after `try: import … except: …`, is an unknown base. So is one that leads through more than 500 aliases and imports.
 - An unknown base is ordered as if it inherited straight from `object`. A conflict that its real ancestors might settle is "perhaps impossible", which counts as unsure. So is one that an unfamiliar metaclass, an ancestor's unfamiliar decorator or `TypedDict` might settle. Any other unknown base is taken to leave the bases of the classes below it alone.
+- A private name is spelled as Python stores it, in the report and for `--method`, so `__load` in class `A` is `_A__load`.
 - A method with only `pass`, `...`, a docstring or `raise NotImplementedError` may be skipped or repeated freely, though with an unfamiliar decorator that leaves the chain unsure. Any other repeat is a fault, even a deliberate one.
 - Only calls to a parent's method of the same name are steps. One that's made from a helper, a loop or a nested function leaves the chain unsure, as does an unfamiliar decorator or metaclass.
 - A parent's coroutine or generator leaves the chain unsure, unless it's awaited or iterated right where it's called, or a plain method returns it to a caller that does.

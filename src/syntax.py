@@ -6,6 +6,7 @@ import warnings
 
 from fields import read_dataclass
 from flow import MethodReader, dotted_path
+from private_names import bound_name, respell
 from stet import Binding, Bound, ClassDef, Exports, Import, Module, Reference, Scope, ScopeKind, Unreadable
 
 # Each `elif` nests one level deeper, and the readers here take a few calls for each level.
@@ -55,6 +56,7 @@ class ModuleReader:
 
     def read(self, source):
         tree = ast.parse(source)
+        respell(tree, source)
         self.read_block(tree.body, self.add_scope(ScopeKind.module, None))
         has_all = "__all__" in self.scopes[0].bindings
         exports = (literal_exports(tree, source) or Exports.computed) if has_all else Exports.public_names
@@ -172,7 +174,7 @@ class ModuleReader:
         self.classes.append(ClassDef(node.name, node.lineno, inner, bases, metaclass, decorators, dataclass))
         self.read_block(node.body, inner)
         self.line = node.lineno
-        self.bind(scope, node.name, Bound.class_(index))
+        self.bind(scope, bound_name(node), Bound.class_(index))
 
     def decorator(self, node, scope):
         return self.reference(node.func if isinstance(node, ast.Call) else node, scope)

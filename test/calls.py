@@ -69,9 +69,9 @@ def private_names():
     for parameter, keyword in itertools.product(spellings, spellings):
         source = f"class A:\n def f(self, {parameter}): ran()\nclass C(A):\n def f(self): super().f({keyword}=1)\n"
         yield Case(source, "f", True)
-    inner = "class A:\n class __B:\n  def f(self): ran()\n class D(__B):\n  def f(self): A.{}.f(self)\nclass C(A.D): pass"
+    inner = "class A:\n class __B:\n  def f(self): ran()\n class D(__B):\n  def f(self): A.{}.f(self)\n"
     for spelling in ["__B", "_A__B"]:
-        yield Case(inner.format(spelling), "f", True)
+        yield Case(inner.format(spelling) + "class C(A.D):\n def f(self): super().f()\n", "f", True)
 
 
 def check(family):
