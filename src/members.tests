@@ -54,3 +54,24 @@ test "helpers that lead to a parent's method are found" {
   doors = with_order(calls, (program, order) => side_doors(program, order, "__init__"))
   expect doors.keys() == ["reset", "restart"]
 }
+
+test "a parent's method counts however it's got at" {
+  text = """
+    class A: pass
+    class B(A):
+      @classmethod
+      def set_up(cls): A.set_up()
+      def close(self): later(super().close)
+      def load(self): getattr(A, "load")(self)
+      def walk(self): B.walk(self.child); os.walk(self.path)
+      @property
+      def size(self): return super().size
+      def reset(self):
+        for base in B.__bases__: base.__init__(self)
+      def restart(self): later(super().__init__)
+    """
+
+  expect with_order(text, chained_methods).keys() == ["set_up", "close", "load"]
+  doors = with_order(text, (program, order) => side_doors(program, order, "__init__"))
+  expect doors.keys() == ["reset", "restart"]
+}
