@@ -9,7 +9,7 @@ from small_cases import reports_on_last_classes
 
 warnings.simplefilter("ignore")
 
-# The class C's `method` should lead to one call of `ran`. If it does and the case is plain, C has to be sound.
+# To make a C and call its `method` should call `ran` once. If it does and the case is plain, C has to be sound.
 Case = collections.namedtuple("Case", "source method is_plain")
 
 
@@ -74,6 +74,23 @@ def private_names():
         yield Case(inner.format(spelling) + "class C(A.D):\n def f(self): super().f()\n", "f", True)
 
 
+def indirect_calls():
+    """Each way to get at the parent's method, with and without a plain call beside it."""
+    anywhere = ["super().F()", "A.F(self)", "up = super().F; up()", "up = super(); up.F()", "up = A.F; up(self)"]
+    anywhere += ["A.F(self=self)", "getattr(A, 'F')(self)", "getattr(super(), 'F')()", "me = self; A.F(me)"]
+    in_setup = ["[base.F(self) for base in C.__bases__]", "C.__bases__[0].F(self)"]
+    for count, call in itertools.product([1, 2], anywhere):
+        source = f"class A:\n def F(self): ran()\nclass C(A):\n def F(self): {'; '.join([call] * count)}\n"
+        yield Case(source.replace("F", "f"), "f", False)
+    for count, call in itertools.product([1, 2], ["super().f()", "A.f()", "A.f.__func__(cls)"]):
+        body = "; ".join([call] * count)
+        source = f"class A:\n @classmethod\n def f(cls): ran()\nclass C(A):\n @classmethod\n def f(cls): {body}\n"
+        yield Case(source, "f", False)
+    for beside, call in itertools.product(["", "super().F()"], anywhere + in_setup):
+        source = f"class A:\n def F(self): ran()\nclass C(A):\n def F(self): self.g(); {beside}\n def g(self): {call}\n"
+        yield Case(source.replace("F", "__init__"), "__repr__", False)
+
+
 def check(family):
     cases = list(family())
     reports = reports_on_last_classes(family.__name__, [case.source for case in cases])
@@ -87,3 +104,4 @@ def check(family):
 
 check(coroutines_and_generators)
 check(private_names)
+check(indirect_calls)
