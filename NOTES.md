@@ -24,7 +24,7 @@
 - An unknown base is ordered as if it inherited straight from `object`. A conflict that its real ancestors might settle is "perhaps impossible", which counts as unsure. So is one that an unfamiliar metaclass, an ancestor's unfamiliar decorator or `TypedDict` might settle. Any other unknown base is taken to leave the bases of the classes below it alone.
 - A private name is spelled as Python stores it, in the report and for `--method`, so `__load` in class `A` is `_A__load`.
 - A method with only `pass`, `...`, a docstring or `raise NotImplementedError` may be skipped or repeated freely, though with an unfamiliar decorator that leaves the chain unsure. Any other repeat is a fault, even a deliberate one.
-- Only calls to a parent's method of the same name are steps. One that's made from a helper, a loop or a nested function leaves the chain unsure, as does an unfamiliar decorator or metaclass.
+- Only calls to a parent's method of the same name are steps. One that's made from a helper, a loop or a nested function, through a variable, or to a class method by its class's name leaves the chain unsure at best, as does an unfamiliar decorator or metaclass. A property that reads its parent's isn't followed.
 - A parent's coroutine or generator leaves the chain unsure, unless it's awaited or iterated right where it's called, or a plain method returns it to a caller that does.
 - Conditions aren't evaluated, so a fault may be on a path that can't happen. The exception is what an `if` or an `assert` asks of `**kwargs`: whether it's empty, has a keyword, or gives `get` its default. A path that raises skips nothing.
 - In a `try` or a `with suppress(…)`, almost anything is taken to be able to raise, and so is any parent that's called there. If that could cut off a parent call and the method still carry on, the chain is unsure. So is one that needs a keyword from a `**kwargs` that was changed in a loop or handed to other code.

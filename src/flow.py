@@ -53,6 +53,11 @@ def is_class_method(function):
     return is_implicit or any(is_name(decorator, "classmethod") for decorator in function.decorator_list)
 
 
+def is_property(function):
+    names = ("property", "cached_property", "getter", "setter", "deleter")
+    return any(name in names for decorator in function.decorator_list for name in dotted_path(decorator)[-1:])
+
+
 def kind_of(function):
     is_async = isinstance(function, ast.AsyncFunctionDef)
     pending = list(function.body)
@@ -263,7 +268,7 @@ class MethodReader:
         self.receiver = (args.posonlyargs + args.args)[0].arg
         self.args = args.vararg.arg if args.vararg and args.vararg.arg not in rebound_names else None
         self.kwargs = args.kwarg.arg if args.kwarg else None
-        self.obscurities, self.parent_uses, self.helpers, self.peeks = [], [], [], []
+        self.obscurities, self.parent_uses, self.mentions, self.helpers, self.peeks = [], [], [], [], []
         self.reads_all_kwargs = False
 
         # These count what has been read so far, to tell what a piece of code contains.
@@ -284,12 +289,17 @@ class MethodReader:
             actions = [Action.lose_track]
         return Method(
             self.kind, signature(self.function.args), decorators, actions, self.obscurities, self.parent_uses,
-            list(dict.fromkeys(self.helpers)), list(dict.fromkeys(self.peeks)), self.reads_all_kwargs,
+            self.mentions, list(dict.fromkeys(self.helpers)), list(dict.fromkeys(self.peeks)), self.reads_all_kwargs,
             all(map(is_placeholder, body)),
         )
 
     def obscure(self, node, obscurity):
         self.obscurities.append((node.lineno, obscurity))
+
+    def mention(self, name, owner):
+        # A property that reads its parent's isn't a chain of methods.
+        if name == "__init__" or (name == self.name and not is_property(self.function)):
+            self.mentions.append(ParentUse(name, owner))
 
     def edit(self, action):
         self.edits += 1
@@ -548,14 +558,21 @@ class MethodReader:
                     self.helpers.append(name)
                 elif not is_class_method(self.function):
                     return self.parent_call(node, Target.named(self.reference(owner)), args)
+            case ast.Call(ast.Name("getattr"), [owner, name, *default]) if dotted_path(owner) and is_key(name):
+                return self.read_all([ast.Attribute(owner, name.value, ast.Load(), lineno=node.lineno), *default])
             case ast.Attribute(owner, name) if is_super(owner) or is_name(owner, self.receiver):
+                if is_super(owner):
+                    self.mention(name, None)
                 if name != self.name:
                     self.helpers.append(name)
                 else:
                     self.obscure(node, Obscurity.indirect_super if is_super(owner) else Obscurity.calls_itself)
                 return []
-            case ast.Attribute(owner, self.name) if dotted_path(owner):
-                self.obscure(node, Obscurity.mention(self.reference(owner)))
+            case ast.Attribute(owner, self.name | "__init__" as name) if dotted_path(owner):
+                reference = self.reference(owner)
+                self.mention(name, reference)
+                if name == self.name:
+                    self.obscure(node, Obscurity.mention(reference))
             case ast.Name("super"):
                 self.parent_uses.append(ParentUse(None, None))
                 self.obscure(node, Obscurity.indirect_super)

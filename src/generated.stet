@@ -19,6 +19,7 @@ pub fn init(fields: [Field]) -> Method {
     actions: [],
     obscurities: [],
     parent_uses: [],
+    mentions: [],
     helpers: ["__post_init__"],
     peeks: [],
     reads_all_kwargs: false,

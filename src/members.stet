@@ -1,6 +1,6 @@
 // Finds what a class, or the first class in an order, has under a name.
 import graph
-import ./methods { Method, ParentUse }
+import ./methods { Method }
 import ./names { Meaning }
 import ./program { Program }
 
@@ -55,19 +55,29 @@ pub fn abstract_methods(program: Program, order: [Size]) -> List<Text> {
   names
 }
 
-fn calls_parent(program: Program, order: [Size], class: Size, use: ParentUse, name: Str) -> Bool {
-  if use.name is some(used) and used != name { return false }
-  owner = use.owner else return true
-  program.class_named(class, owner) is some(parent) and order.has(parent)
+// Whether the class's method may call a parent's method of this name.
+fn uses_parent(program: Program, order: [Size], class: Size, method: Method, name: Str) -> Bool {
+  for use in method.parent_uses {
+    if use.name is some(used) and used != name { continue }
+    owner = use.owner else return true
+
+    // `x.__init__(self)` is setup whatever x is, while `x.visit(self)` need have no tie to x.
+    if name == "__init__" { return true }
+    if program.class_named(class, owner) is some(named) and order.has(named) { return true }
+  }
+
+  method.mentions.any(use => {
+    if use.name != name { return false }
+    owner = use.owner else return true
+    program.class_named(class, owner) is some(named) and named != class and order.has(named)
+  })
 }
 
 // Returns the names of the methods that some class in the order passes on to a parent.
 pub fn chained_methods(program: Program, order: [Size]) -> Set<Text> {
   var names = Set<Text>()
   each_method(program, order, (class, name, method) => {
-    if method.parent_uses.any(use => calls_parent(program, order, class, use, name)) {
-      names.add(name)
-    }
+    if uses_parent(program, order, class, method, name) { names.add(name) }
   })
 
   names
@@ -77,10 +87,7 @@ pub fn chained_methods(program: Program, order: [Size]) -> Set<Text> {
 pub fn side_doors(program: Program, order: [Size], name: Str) -> Set<Text> {
   var direct = List<Text>()
   each_method(program, order, (class, helper, method) => {
-    if helper != name
-        and method.parent_uses.any(use => calls_parent(program, order, class, use, name)) {
-      direct.push(helper)
-    }
+    if helper != name and uses_parent(program, order, class, method, name) { direct.push(helper) }
   })
 
   graph.reachable(direct, door => {
