@@ -208,3 +208,19 @@ test "a coroutine or a generator that's called and never started isn't sound" {
 
   expect findings("close", text) == "unsure"
 }
+
+test "a super call that has the wrong class, or none, isn't sound" {
+  expect findings("__new__", "class A:\n f(cls): return super().f()") == "unsure"
+
+  text = """
+    from dataclasses import dataclass
+    class A:
+     f(self): work()
+    @dataclass(slots=True)
+    class B(A):
+     f(self): super().f()
+    """
+
+  expect findings("__post_init__", text) == "unsure"
+  expect findings("__post_init__", text.replace("super()", "super(B, self)")) == "sound"
+}
