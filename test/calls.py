@@ -91,6 +91,22 @@ def indirect_calls():
         yield Case(source.replace("F", "__init__"), "__repr__", False)
 
 
+def receivers():
+    """Each way for a call to say what it's about, under each decorator that the command trusts."""
+    calls = ["super().__new__", "super(C, cls).__new__", "A.__new__"]
+    for call, arguments in itertools.product(calls, ["cls", "", "1", "*args", "cls, *args", "C"]):
+        source = "class A:\n def __new__(cls): ran(); return object.__new__(cls)\n"
+        source += f"class C(A):\n def __new__(cls, *args): return {call}({arguments})\n"
+        yield Case(source, "__repr__", arguments.startswith("cls"))
+
+    options = ["", "slots=True", "slots=False", "slots=bool(1)", "**dict(slots=True)", "frozen=True", "init=False"]
+    decorators = ["typing.final", "functools.total_ordering", *(f"dataclasses.dataclass({each})" for each in options)]
+    calls = ["super().f()", "super(C, self).f()", "super(type(self), self).f()", "A.f(self)"]
+    for decorator, call in itertools.product(decorators, calls):
+        source = "import dataclasses, functools, typing\nclass A:\n def f(self): ran()\n __lt__ = None\n"
+        yield Case(f"{source}@{decorator}\nclass C(A):\n def f(self): {call}\n", "f", "**" not in decorator)
+
+
 def check(family):
     cases = list(family())
     reports = reports_on_last_classes(family.__name__, [case.source for case in cases])
@@ -105,3 +121,4 @@ def check(family):
 check(coroutines_and_generators)
 check(private_names)
 check(indirect_calls)
+check(receivers)
