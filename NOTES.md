@@ -32,4 +32,4 @@
 - After an argument that Python would refuse, the trace carries on without it, to show the rest of the chain.
 - The assumed call leaves out a keyword that the chain fills in itself, or that a signature shuts out before anything uses it. It only fills `*args` if a parameter would otherwise be missing.
 - A dropped keyword is only a fault if no method used it, or a later one wanted it. A class may keep a keyword from its own ancestors, but not from a sibling.
-- A dataclass's `__init__` calls no parent. It stands in for the dataclasses above it, and skips any other base.
+- A dataclass's `__init__` calls no parent. It stands in for the dataclasses above it, and skips any other base. With `slots=True`, a bare `super()` in it is unsure, since that fails before Python 3.14.

@@ -31,6 +31,8 @@ table obscurity_text(obscurity: Obscurity) -> Str {
   :call_in_loop   => "calls a parent in a loop"
   :call_in_try    => "has a parent call that depends on an exception"
   :calls_itself   => "uses this same method on self"
+  :other_class    => "doesn't pass its own class to __new__"
+  :stale_class    => "uses a bare super() with slots=True, which fails before Python 3.14"
   :too_deep       => "has branches that nest too deeply to follow"
   :mention(_)     => "uses a parent's method other than to call it on self"
 }

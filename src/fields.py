@@ -28,6 +28,11 @@ def switches(node, **defaults):
     return values
 
 
+def may_be_given_slots(node):
+    decorators = [each for each in node.decorator_list if last_name(each) == "dataclass"]
+    return any(switches(each, slots=False) != {"slots": False} for each in decorators)
+
+
 def read_dataclass(node):
     """Returns None if the class isn't a dataclass, or if its own fields can't all be read."""
     decorator = next((each for each in node.decorator_list if last_name(each) == "dataclass"), None)

@@ -259,9 +259,10 @@ def catches(handler, *names):
 class MethodReader:
     """Each `read` function returns the actions of some code, in the order that they'd run."""
 
-    def __init__(self, function, reference, rebound_names):
+    def __init__(self, function, reference, rebound_names, is_given_slots):
         self.function = function
         self.reference = reference
+        self.is_given_slots = is_given_slots
         self.name = function.name
         self.kind = kind_of(function)
         args = function.args
@@ -548,7 +549,12 @@ class MethodReader:
             case ast.Call(ast.Attribute(owner, name), args) if is_super(owner):
                 self.parent_uses.append(ParentUse(name, None))
                 if name == self.name and (target := self.super_target(owner)) is not None:
+                    if target == Target.next and self.is_given_slots:
+                        self.obscure(node, Obscurity.stale_class)
+
                     # __new__ is static, so the class is passed by hand.
+                    if name == "__new__" and not (args and is_name(args[0], self.receiver)):
+                        self.obscure(node, Obscurity.other_class)
                     return self.parent_call(node, target, args[1:] if name == "__new__" else args)
             case ast.Call(ast.Attribute(owner, name), [first, *args]) if (
                 is_name(first, self.receiver) and not is_name(owner, self.receiver)

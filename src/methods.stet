@@ -68,6 +68,8 @@ pub type Obscurity =
   | call_in_loop
   | call_in_try
   | calls_itself
+  | other_class  // __new__ isn't given the method's own class.
+  | stale_class  // The class has been replaced by one with slots, which super() may not know.
   | too_deep
   | mention(Reference)  // Something's method of this name is used, but not called on self.
 

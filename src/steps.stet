@@ -37,6 +37,7 @@ pub fn Doubt.may_hide_calls(self) -> Bool {
     | :unseen_keyword(_)
     | :caught(_)
     | :not_started(_)
+    | :obscure(_, :other_class | :stale_class)
 }
 
 pub data Step {

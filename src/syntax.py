@@ -4,7 +4,7 @@ import gc
 import sys
 import warnings
 
-from fields import read_dataclass
+from fields import may_be_given_slots, read_dataclass
 from flow import MethodReader, dotted_path
 from private_names import bound_name, respell
 from stet import Binding, Bound, ClassDef, Exports, Import, Module, Reference, Scope, ScopeKind, Unreadable
@@ -50,6 +50,7 @@ class ModuleReader:
         self.classes = []
         self.position = 0
         self.line = 1
+        self.scopes_given_slots = set()
 
         # The bindings of each scope, as (its list for the name, its index), in the order made.
         self.made = []
@@ -155,7 +156,8 @@ class ModuleReader:
         if self.scopes[scope].kind == ScopeKind.class_ and takes_self(node):
             decorators = [self.decorator(decorator, scope) for decorator in node.decorator_list]
             rebound = {name for name, bindings in self.scopes[inner].bindings.items() if len(bindings) > 1}
-            reader = MethodReader(node, lambda expression: self.reference(expression, inner), rebound)
+            is_given_slots = scope in self.scopes_given_slots
+            reader = MethodReader(node, lambda expression: self.reference(expression, inner), rebound, is_given_slots)
             value = Bound.method(reader.method(decorators))
         self.line = node.lineno
         self.bind(scope, node.name, value)
@@ -171,6 +173,8 @@ class ModuleReader:
         inner = self.add_scope(ScopeKind.class_, scope)
         index = len(self.classes)
         dataclass = read_dataclass(node)
+        if may_be_given_slots(node):
+            self.scopes_given_slots.add(inner)
         self.classes.append(ClassDef(node.name, node.lineno, inner, bases, metaclass, decorators, dataclass))
         self.read_block(node.body, inner)
         self.line = node.lineno
