@@ -81,3 +81,18 @@ test "a harmless wrapper, or the class's own decorator, settles nothing" {
   above = "import abc\nclass A(metaclass=abc.ABCMeta): pass\nclass B(A): pass\n"
   expect order_of(above + "@replace\nclass C(A, B): pass") == "impossible"
 }
+
+test "two entries of one table aren't taken for the same base" {
+  expect order_of("from lib import mixins\nclass A(mixins['a'], mixins['b']): pass")
+    == "A mixins['a']? mixins['b']? object"
+}
+
+test "a class with its own __class_getitem__ may give any base" {
+  text = "class Box:\n def __class_getitem__(cls, key): return make(key)\n"
+  expect order_of(text + "class A(Box[1], Box[2]): pass") == "perhaps impossible"
+}
+
+test "Generic doesn't give way to a built-in generic" {
+  expect order_of("import typing\nclass A(typing.Generic[T], list[T]): pass")
+    == "A Generic list? object"
+}
