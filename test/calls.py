@@ -5,7 +5,7 @@ import inspect
 import itertools
 import warnings
 
-from small_cases import reports_on_last_classes
+from small_cases import check_none_wrong, reports_on_last_classes
 
 warnings.simplefilter("ignore")
 
@@ -110,12 +110,12 @@ def receivers():
 def check(family):
     cases = list(family())
     reports = reports_on_last_classes(family.__name__, [case.source for case in cases])
-    wrong = collections.defaultdict(list)
+    wrong = []
     for case, (status, report) in zip(cases, reports):
         allowed = ["broken", "unsure"] if not works(case) else ["sound"] if case.is_plain else ["sound", "unsure"]
         if status not in allowed:
-            wrong[status].append(f"{case.source}\n{report}")
-    assert not wrong, "".join(f"\n{len(each)} wrongly {status}, such as\n{each[0]}" for status, each in wrong.items())
+            wrong.append((status, f"{case.source}\n{report}"))
+    check_none_wrong(wrong)
 
 
 check(coroutines_and_generators)

@@ -1,4 +1,5 @@
 """Runs $PROGRAM once on many small cases, each in a folder of its own."""
+import collections
 import os
 import pathlib
 import re
@@ -28,3 +29,9 @@ def reports_on_last_classes(folder, sources):
         save(folder, number, {"a.py": source})
     last = {number: report for (number, _, _), report in sorted(reports_in(folder).items())}
     return [last[number] for number in range(len(sources))]
+
+
+def check_none_wrong(wrong):
+    """Takes each wrong status, with the text that shows its case."""
+    counts, examples = collections.Counter(status for status, _ in wrong), dict(wrong)
+    assert not wrong, "".join(f"\n{counts[each]} wrongly {each}, such as\n{examples[each]}" for each in counts)
