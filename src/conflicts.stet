@@ -34,11 +34,12 @@ spec fn is_computed(program: Program, class: Size) -> Bool {
   class < program.classes.size and program.classes[class].is_computed
 }
 
-// A metaclass may choose another order, and an ancestor's decorator may put another class in its
-// place. The class's own decorators run too late to help.
+// A metaclass may choose another order, and a subscript or an ancestor's decorator may put another
+// class in its place. The class's own decorators run too late to help.
 pub fn may_be_reshaped(program: Program, class: Size) -> Bool {
   metaclass = program.definition(class)?.metaclass
   if metaclass is some(own) and not wrappers.is_harmless(program, class, own) { return true }
+  if not wrappers.picked_bases(program, class).is_empty() { return true }
   program.hierarchy.parents[class].any(parent => {
     program.hierarchy.order(parent) is some(inherited) and inherited.any(ancestor => {
       program.is_typed_dict(ancestor) or not wrappers.unfamiliar(program, ancestor).is_empty()

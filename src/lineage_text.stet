@@ -47,7 +47,7 @@ fn conflict_lines(program: Program, class: Size, demands: [Demand]) -> List<Text
   }
 
   if conflicts.may_be_reshaped(program, class) {
-    lines.push("  a decorator or a metaclass may settle this")
+    lines.push("  a subscript, a decorator or a metaclass may settle this")
   } else if not conflicts.is_impossible(program, class) {
     lines.push("  the real ancestors of an unknown base may settle this")
   }

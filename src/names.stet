@@ -24,8 +24,26 @@ pub fn Names.of(take sources: List<Source>) -> Names {
 
 pub fn Names.meaning(self, file: Size, reference: Reference) -> Meaning {
   var search = Search { names: self }
-  search.reference(file, reference)
+  meaning = search.reference(file, reference)
+
+  // `x[…]` may be an entry in a table of classes.
+  is_generic = meaning is :class(_) or meaning.is_from("typing") or meaning.is_built_in_generic()
+  if reference.is_subscripted and not is_generic { computed(file, reference) } else { meaning }
 }
+
+fn Meaning.is_from(self, module: Str) -> Bool {
+  self is :outside(dotted) and dotted.starts_with("{module}.")
+}
+
+const built_in_generics: List<Text> = ["dict", "frozenset", "list", "set", "tuple", "type"]
+
+// It takes type arguments without inheriting from Generic.
+pub fn Meaning.is_built_in_generic(self) -> Bool {
+  @is_from("collections") or built_in_generics.any(name => self == :outside("builtins.{name}"))
+}
+
+// The value of an expression, which is taken to differ from every other.
+pub fn computed(file: Size, reference: Reference) -> Meaning { :unknown("{file}@{reference.at}") }
 
 // These modules' names have meanings of their own here, even when their source is among the files.
 const fixed_modules: List<Text> = ["abc", "builtins", "dataclasses", "functools", "typing"]
@@ -52,7 +70,7 @@ type Search {
 }
 
 fn Search.reference(edit self, file: Size, reference: Reference) -> Meaning {
-  [first, ..] = reference.path else return :unknown("{file}@{reference.at}")
+  [first, ..] = reference.path else return computed(file, reference)
   if @references.get((file, reference.at)) is some(known) { return known }
   var meaning = @variable(file, reference, first)
   for name in reference.path[1..] { meaning = @attribute(meaning, name) }

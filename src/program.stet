@@ -3,7 +3,7 @@
 import ./generated
 import ./hierarchy { Hierarchy }
 import ./methods { Method }
-import ./names { Declared, Meaning, Names, Source }
+import ./names { Declared, Meaning, Names, Source, computed }
 import ./syntax { Binding, ClassDef, Field, Reference, Syntax }
 
 // `declared` is none for an unknown base, which is one whose source wasn't read. A computed
@@ -61,7 +61,7 @@ pub fn Program.of(take sources: List<Source>) -> Program {
             base.text[..]
           }
 
-          classes.push(Class { name, declared: none, is_computed: base.path.is_empty() })
+          classes.push(Class { name, declared: none, is_computed: meaning == computed(file, base) })
         }
 
         ids.get(meaning) else panic("it was just added")
@@ -144,10 +144,13 @@ fn Program.has_attribute(self, class: Size, name: Str) -> Bool {
 // Returns each base and how it's written. Python leaves out `Generic[T]` if another base brings it.
 fn real_bases(names: Names, file: Size, definition: ClassDef) -> List<(Meaning, Reference)> {
   meanings = definition.bases.map(base => names.meaning(file, base))
+  brings_generic = List.filled_by(meanings.size, at => {
+    definition.bases[at].is_subscripted and not meanings[at].is_built_in_generic()
+  })
+
   var bases = List<(Meaning, Reference)>()
   for at, base in definition.bases {
-    is_brought =
-      meanings.has(protocol) or definition.bases[at + 1..].any(later => later.is_subscripted)
+    is_brought = meanings.has(protocol) or brings_generic[at + 1..].has(true)
     if meanings[at] != generic or not is_brought { bases.push((meanings[at], base)) }
   }
 

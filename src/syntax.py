@@ -80,7 +80,7 @@ class ModuleReader:
     def reference(self, node, scope):
         is_subscripted = isinstance(node, ast.Subscript)
         path = dotted_path(node.value if is_subscripted else node)
-        text = ".".join(path) or ast.unparse(node)
+        text = ".".join(path) if path and not is_subscripted else ast.unparse(node)
         return Reference(text, path, is_subscripted, scope, self.next_position())
 
     def read_block(self, statements, scope):

@@ -5,7 +5,7 @@ test "a class has its line, bases, metaclass and decorators" {
   [class] = module.classes else panic("there's one class")
   expect class.name == "A" and class.line == 3 and class.metaclass?.text == "M"
   expect class.bases.map(base => base.path) == [["b", "B"], ["C"], []]
-  expect class.bases.map(base => base.text) == ["b.B", "C", "make()"]
+  expect class.bases.map(base => base.text) == ["b.B", "C[int]", "make()"]
   expect class.decorators.map(decorator => decorator.text) == ["frozen"]
 }
 

@@ -23,11 +23,25 @@ pub fn is_harmless(program: Program, class: Size, wrapper: Reference) -> Bool {
   program.meaning(class, wrapper) is :outside(dotted) and harmless.has(dotted)
 }
 
-// Returns the class's decorators and its metaclass, apart from the harmless ones.
+// Returns each base such as `Box[1]` for which a __class_getitem__ may give some other class.
+pub fn picked_bases(program: Program, class: Size) -> List<Reference> {
+  definition = program.definition(class) else return []
+  definition.bases.filter(base => {
+    base.is_subscripted
+      and program.class_named(class, base) is some(named)
+      and program.hierarchy.order(named) is some(order)
+      and order.any(each => {
+        not program.is_built_in(each) and program.bindings(each)?.has("__class_getitem__") == true
+      })
+  })
+}
+
+// Returns the class's picked bases, its decorators and its metaclass, apart from the harmless ones.
 pub fn unfamiliar(program: Program, class: Size) -> List<Reference> {
   claim result.is_empty()
     == if program.definition(class) is some(written) {
-      (every each in written.decorators { is_harmless(program, class, each) })
+      picked_bases(program, class).is_empty()
+        and (every each in written.decorators { is_harmless(program, class, each) })
         and if written.metaclass is some(each) { is_harmless(program, class, each) }
     } else {
       true
@@ -36,5 +50,6 @@ pub fn unfamiliar(program: Program, class: Size) -> List<Reference> {
   definition = program.definition(class) else return []
   var wrappers = copy definition.decorators
   if definition.metaclass is some(metaclass) { wrappers.push(metaclass) }
-  wrappers.filter(wrapper => not is_harmless(program, class, wrapper))
+  picked_bases(program, class)
+    + wrappers.filter(wrapper => not is_harmless(program, class, wrapper))
 }
