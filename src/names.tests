@@ -91,3 +91,20 @@ test "a star import of a module that wasn't read may give any name but a few" {
   expect base_in("from lib import *\nclass X(View): pass") == "unknown"
   expect base_in("from lib import *\nfrom ui import *\nclass X(object): pass") == "builtins.object"
 }
+
+test "a name is unknown if what it holds depends on when it's used" {
+  text = each(
+    "from lib import A\ndef make():\n class X(A): pass\nmake()\nfrom b import B as A",
+    "class A: pass\ndef load():\n global A\n from lib import A\nload()\nclass X(A): pass",
+    "class A: pass\nfor _ in z:\n class X(A): pass\n A = dict",
+    "try: frozenset\nexcept NameError:\n class frozenset: pass\nclass X(frozenset): pass",
+  )
+
+  expect base_in(text) == "unknown"
+}
+
+test "a module in a circle of imports may be seen before it has finished" {
+  themed = ("p/themed.py", "from p import Button\nclass Button(Button): pass")
+  package = ("p/__init__.py", "from .plain import Button\nfrom .themed import Button")
+  expect base([themed, package, ("p/plain.py", "class Button: pass")]) == "unknown"
+}
