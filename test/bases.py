@@ -5,8 +5,10 @@ import collections
 import contextlib
 import importlib
 import itertools
+import random
 import re
 import sys
+import textwrap
 from unittest import mock
 
 from small_cases import check_none_wrong, reports_in, save
@@ -57,6 +59,45 @@ table = [A, B, dict]
         yield {"__init__.py": f"{above}class C({first}): pass\nclass D({second}, C): pass\n"}
 
 
+# K is a new class or function, N and M are names that are bound many times, and P is one of the modules.
+STATEMENTS = [
+    "class K: pass\nN = K", "class K: pass\nN = K", "class K(N): pass", "class K(N): pass", "class K(N): pass\nN = K",
+    "N = M", "N = dict", "from P import N", "from P import N as M", "from P import *", "from . import one",
+    "from . import two\nclass K(two.N): pass", "for each in calls: each()",
+]
+
+# Each `...` stands for some more statements.
+BLOCKS = [
+    "if True:\n...", "if False:\n...", "if False:\n...\nelse:\n...", "for _ in 'ab':\n...", "class K:\n...",
+    "try:\n...\nexcept (NameError, ImportError):\n...", "def K():\n...\nK()", "def K():\n...\ncalls.append(K)",
+    "def K():\n global N\n...\ncalls.append(K)", "def K():\n global N\n...\nK()", "class K(M):\n...\nN = K.N",
+    "def K():\n N = M\n def inner():\n  nonlocal N\n  N = dict\n inner()\n...\nK()",
+]
+
+
+def rebound_names():
+    rng, numbers = random.Random(1), itertools.count()
+
+    def statement(depth, is_top):
+        choices = STATEMENTS if is_top else [each for each in STATEMENTS if not re.search("import|calls", each)]
+        template = rng.choice(BLOCKS if depth < 2 and rng.random() < 0.4 else choices)
+        words = dict(zip("NM", rng.sample(["Base", "Other", "set"], 2)))
+        words |= {"K": f"K{next(numbers)}", "P": rng.choice([".", ".one", ".two"])}
+        is_top = is_top and not template.startswith(("def", "class"))
+        text = re.sub(r"\b[KNMP]\b", lambda word: words[word[0]], template)
+        return re.sub(r"\.\.\.", lambda _: textwrap.indent(block(rng.randint(1, 3), depth + 1, is_top), " "), text)
+
+    def block(size, depth=0, is_top=True):
+        return "\n".join(statement(depth, is_top) for _ in range(size))
+
+    def module():
+        name = f"K{next(numbers)}"
+        return f"calls = []\nclass {name}: pass\n{rng.choice(['Base', 'Base = Other'])} = {name}\n{block(6)}\n"
+
+    for _ in range(3000):
+        yield {"__init__.py": module() + "from . import one, two\n", "one.py": module(), "two.py": module()}
+
+
 def check(family):
     folder, cases = family.__name__, dict(zip(case_numbers, family()))
     for number, files in cases.items():
@@ -79,3 +120,4 @@ def check(family):
 case_numbers = itertools.count()
 
 check(subscripts)
+check(rebound_names)
