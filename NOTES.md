@@ -19,8 +19,7 @@
 - A folder is searched for `.py` files, leaving out hidden names, `site-packages` and linked folders. A link to a file outside the folder is reported as unreadable.
 - Files are parsed by the Python that the command was built with, so newer syntax is reported as unreadable.
 - An import is only followed to a file that was given. If several could match, the one in a folder above the importer wins, or else the name is unknown.
-- A function, or another module, is taken to see a module's names as they are when it has finished running.
-- A name that could be either of two things, as after `try: import … except: …`, is an unknown base. So is one that leads through more than 500 aliases and imports.
+- A name that could be either of two things is an unknown base. That happens after `try: import … except: …`, if `global` or `nonlocal` sets it, or if it's bound again and a loop, a function or a circle of imports could see either value. A name that leads through more than 500 aliases and imports is unknown too.
 - A base such as `Box[int]` is taken for `Box` if that was read, or is one of Python's own generics, and is otherwise unknown. A `__class_getitem__` that was written for `Box` counts as an unfamiliar decorator.
 - An unknown base is ordered as if it inherited straight from `object`. A conflict that its real ancestors might settle is "perhaps impossible", which counts as unsure. So is one that an unfamiliar metaclass, an ancestor's unfamiliar decorator or `TypedDict` might settle. Any other unknown base is taken to leave the bases of the classes below it alone.
 - A private name is spelled as Python stores it, in the report and for `--method`, so `__load` in class `A` is `_A__load`.

@@ -1,7 +1,8 @@
 // Works out what a name refers to, through scopes, aliases and imports. Where that depends on how
 // the code runs, the answer is :unknown and never a guess.
+import graph
 import ./layout { Layout }
-import ./syntax { Binding, Bound, Import, Module, Reference }
+import ./syntax { Binding, Bound, Import, Module, Reference, Syntax }
 
 // `name` is the file's path as the user gave it, and `location` is its absolute path.
 pub data Source { name: Text, location: Text, module: Module }
@@ -15,15 +16,37 @@ pub type Meaning =
   | outside(Text)  // The dotted name of something that wasn't read, such as builtins.dict.
   | unknown(Text)  // A key, which is only the same for uses that get the same value.
 
-pub type Names { pub readonly sources: List<Source>, layout: Layout }
+pub type Names {
+  pub readonly sources: List<Source>,
+  layout: Layout,
+  built_ins: List<Text>,
+  circular_imports: List<List<Size>>,
+}
 
 pub fn Names.of(take sources: List<Source>) -> Names {
   layout = Layout.of(sources.map(source => source.location))
-  Names { sources, layout }
+  built_ins = Syntax.built_ins()
+  Names { circular_imports: circular_imports(sources, layout), sources, layout, built_ins }
+}
+
+// Returns, for each file, the positions of the imports that may lead back to it.
+fn circular_imports(sources: [Source], layout: Layout) -> List<List<Size>> {
+  imports = sources.map(source => source.module.imports.filter_map(((at, module)) => {
+    (at, try layout.file_at(try layout.find(module, source.location)))
+  }))
+
+  links = graph.Graph.of(imports, (edges, own) => {
+    for (_, imported) in own { edges.add(imported) }
+  })
+
+  circles = links.strongly_connected_components().labels
+  List.filled_by(sources.size, file => imports[file].filter_map(((at, imported)) => {
+    if circles[imported] == circles[file] { at } else { none }
+  }))
 }
 
 pub fn Names.meaning(self, file: Size, reference: Reference) -> Meaning {
-  var search = Search { names: self }
+  var search = Search { names: self, varying: computed(file, reference) }
   meaning = search.reference(file, reference)
 
   // `x[…]` may be an entry in a table of classes.
@@ -55,7 +78,14 @@ const fixed_built_ins: List<Text> = ["classmethod", "object", "staticmethod", "t
 const end: Size = 1 << 56
 
 // :perhaps means that a `*` import of a module that wasn't read may have bound the name.
-type Lookup = found(Meaning) | perhaps | absent
+// A name that's found but isn't sure may also not be bound at all.
+type Lookup = found(Meaning, is_sure: Bool) | perhaps | absent
+
+// When a name is looked up, among the positions of its scope's bindings.
+type When =
+  | at(Size)
+  | after(Size)  // At any time from there on.
+  | imported     // At the module's end, or during an import that leads back to it.
 
 // A name that leads through more aliases and imports than this is unknown, to spare the stack.
 const max_hops = 500
@@ -64,6 +94,7 @@ const max_hops = 500
 // routes from being looked up once for each.
 type Search {
   names: read Names,
+  varying: Meaning,  // The answer if the name may have another value each time that it's used.
   globals: Map<(Size, Text), Lookup> = Map(),
   references: Map<(Size, Size), Meaning> = Map(),
   hops: Int = 0,
@@ -79,63 +110,106 @@ fn Search.reference(edit self, file: Size, reference: Reference) -> Meaning {
 }
 
 fn Search.variable(edit self, file: Size, reference: Reference, name: Str) -> Meaning {
-  var current: Size? = reference.scope, at = reference.at, may_be_imported = false
-  while current is some(index) {
-    scope = @names.sources[file].module.scopes[index]
-    is_visible = index == reference.scope or scope.kind is not :class
-    match if is_visible { @in_scope(file, index, name, at) } else { Lookup.absent } {
-      :found(meaning) => return meaning
+  scopes = @names.sources[file].module.scopes
+  var current: Size? = reference.scope, when = When.at(reference.at)
+  var candidates = Set<Meaning>(), is_settled = false, may_be_imported = false
+
+  // Until a class body has bound a name of its own, it gets the module's.
+  is_own = scopes[reference.scope].bindings.has(name)
+  while not is_settled and current is some(index) {
+    scope = scopes[index]
+    is_visible = index == reference.scope or index == 0 or (scope.kind is :function and not is_own)
+    match if is_visible { @in_scope(file, index, name, when) } else { Lookup.absent } {
+      :found(meaning, is_sure) => {
+        candidates.add(meaning)
+
+        // A function's own name hides the outer ones even before it's bound.
+        is_settled = is_sure or scope.kind is :function
+      }
       :perhaps => may_be_imported = true
       :absent => {}
     }
 
-    // A function runs later, when the scopes around it have finished.
-    if scope.kind is :function { at = end }
+    // A function may run at any time once the statement that holds it has.
+    if scope.kind is :function or when is :after(_) { when = :after(scope.end) }
     current = scope.parent
   }
 
-  if not may_be_imported or fixed_built_ins.has(name) { return :outside("builtins.{name}") }
-  stars = @names.sources[file].module.scopes[0].bindings.get("*") else []
-  :unknown("{file}*{stars.count(star => star.at < at)}:{name}")
+  if not is_settled and may_be_imported and not fixed_built_ins.has(name) {
+    stars = scopes[0].bindings.get("*") else []
+    candidates.add(:unknown("{file}*{stars.count(star => star.at < reference.at)}:{name}"))
+  } else if not is_settled and (candidates.is_empty() or @names.built_ins.has(name)) {
+    candidates.add(:outside("builtins.{name}"))
+  }
+
+  if candidates.keys() is [only] { only } else { @varying }
 }
 
-fn Search.in_scope(edit self, file: Size, scope: Size, name: Str, at: Size) -> Lookup {
-  if @hops == max_hops { return :found(:unknown("{file}:{scope}:{name}")) }
+fn Search.in_scope(edit self, file: Size, scope: Size, name: Str, when: When) -> Lookup {
+  if @hops == max_hops { return :found(:unknown("{file}:{scope}:{name}"), true) }
+  if @names.sources[file].module.scopes[scope].volatile.has(name) { return :found(@varying, true) }
   @hops += 1
-  lookup = @latest_binding(file, scope, name, at)
+  lookup = @possible_bindings(file, scope, name, when)
   @hops -= 1
   lookup
 }
 
-// Looks at the bindings before `at`, from the latest back to one that's sure to have happened.
-fn Search.latest_binding(edit self, file: Size, scope: Size, name: Str, at: Size) -> Lookup {
+// Whether `when` may come after the first position, and no later than the second.
+fn Names.may_be_between(self, file: Size, when: When, first: Size, second: Size) -> Bool {
+  match when {
+    :at(at) => first < at <= second
+    :after(at) => at <= second
+    :imported => second == end or @circular_imports[file].any(at => first < at <= second)
+  }
+}
+
+// Looks at each binding that may have happened and not been replaced, from the latest back.
+fn Search.possible_bindings(edit self, file: Size, scope: Size, name: Str, when: When) -> Lookup {
   bindings = @names.sources[file].module.scopes[scope].bindings
   var earlier = List<(Binding, Bool)>()
   for key in [name, "*"] {
     for binding in bindings.get(key) else [] {
-      if binding.at < at { earlier.push((binding, key == "*")) }
+      if @names.may_be_between(file, when, binding.earliest, end) {
+        earlier.push((binding, key == "*"))
+      }
     }
   }
 
   earlier.sort_by(((binding, _)) => binding.at)
   (latest, _) = earlier.last() else return :absent
   unknown = Meaning.unknown("{file}:{scope}:{name}@{latest.at}")
-  var answer = Lookup.absent
+  var answer = Lookup.absent, replaced_at = end
   for (binding, is_star) in reverse earlier {
-    (lookup, is_bound) = if is_star and binding.value is :module(module) {
+    if not @names.may_be_between(file, when, binding.earliest, replaced_at) { continue }
+    lookup = if is_star and binding.value is :module(module) {
       @through_star(file, module, name)
     } else {
-      (Lookup.found(@value(file, binding.value) else unknown), true)
+      Lookup.found(@value(file, binding.value) else unknown, true)
     }
 
-    if lookup is :absent { continue }
-    if answer is not :absent and answer != lookup { return :found(unknown) }
-    answer = lookup
-    has_run = if binding.sure_until is some(until) { at < until } else { true }
-    if lookup is :found(_) and is_bound and has_run { return answer }
+    match (answer, lookup) {
+      (_, :absent) => {}
+      (:absent | :perhaps, :perhaps) => answer = :perhaps
+      (:found(_, _), :perhaps) | (:perhaps, :found(_, _)) => return :found(unknown, true)
+      (:absent | :found(_, _), :found(meaning, is_sure)) => {
+        if answer is :found(later, _) and later != meaning {
+          return :found(if replaced_at == end { unknown } else { @varying }, true)
+        }
+
+        if is_sure and has_run(binding, when) { replaced_at = binding.at }
+
+        // Until a binding that's sure to happen, the name may not be there at all.
+        answer = :found(meaning, not @names.may_be_between(file, when, 0, replaced_at))
+      }
+    }
   }
 
   answer
+}
+
+fn has_run(binding: Binding, when: When) -> Bool {
+  until = binding.sure_until else return true
+  when is :at(at) and binding.at < at < until
 }
 
 fn Search.value(edit self, file: Size, value: Bound) -> Meaning? {
@@ -158,10 +232,9 @@ fn Search.module(self, file: Size, module: Import) -> Meaning {
   if module.level == 0 { :outside(dotted) } else { :unknown(layout.relative(module, importer)) }
 }
 
-// Also returns whether the import is sure to bind the name to what it found.
-fn Search.through_star(edit self, file: Size, module: Import, name: Str) -> (Lookup, Bool) {
-  :module(place) = @module(file, module) else return (:perhaps, false)
-  source = @names.layout.file_at(place) else return (:absent, false)
+fn Search.through_star(edit self, file: Size, module: Import, name: Str) -> Lookup {
+  :module(place) = @module(file, module) else return :perhaps
+  source = @names.layout.file_at(place) else return :absent
   exports = @names.sources[source].module.exports
   may_export = match exports {
     :public_names => not name.starts_with("_")
@@ -169,13 +242,18 @@ fn Search.through_star(edit self, file: Size, module: Import, name: Str) -> (Loo
     :computed => true
   }
 
-  (if may_export { @global(source, name) } else { :absent }, exports is not :computed)
+  lookup = if may_export { @global(source, name) } else { Lookup.absent }
+  if exports is :computed and lookup is :found(meaning, _) {
+    :found(meaning, false)
+  } else {
+    lookup
+  }
 }
 
 fn Search.global(edit self, file: Size, take name: Text) -> Lookup {
   if @globals.get((file, name)) is some(known) { return known }
   @globals[(file, name)] = :absent
-  lookup = @in_scope(file, 0, name, end)
+  lookup = @in_scope(file, 0, name, :imported)
   @globals[(file, name)] = lookup
   lookup
 }
@@ -186,11 +264,11 @@ fn Search.attribute(edit self, owner: Meaning, name: Str) -> Meaning {
     :unknown(key) => :unknown("{key}.{name}")
     :class(class) => {
       scope = @names.sources[class.file].module.classes[class.index].scope
-      if @in_scope(class.file, scope, name, end) is :found(meaning) { return meaning }
+      if @in_scope(class.file, scope, name, :at(end)) is :found(meaning, true) { return meaning }
       :unknown("{class.file}:{scope}:{name}")
     }
     :module(place) => {
-      if @names.layout.file_at(place) is some(file) and @global(file, name) is :found(meaning) {
+      if @names.layout.file_at(place) is some(file) and @global(file, name) is :found(meaning, _) {
         return meaning
       }
 

@@ -96,6 +96,7 @@ test "a name is unknown if what it holds depends on when it's used" {
   text = each(
     "from lib import A\ndef make():\n class X(A): pass\nmake()\nfrom b import B as A",
     "class A: pass\ndef load():\n global A\n from lib import A\nload()\nclass X(A): pass",
+    "def f():\n class A: pass\n def g():\n  global A\n  class X(A): pass",
     "class A: pass\nfor _ in z:\n class X(A): pass\n A = dict",
     "try: frozenset\nexcept NameError:\n class frozenset: pass\nclass X(frozenset): pass",
   )
@@ -103,8 +104,18 @@ test "a name is unknown if what it holds depends on when it's used" {
   expect base_in(text) == "unknown"
 }
 
+test "a method knows its own class, and a global leaves other functions' names alone" {
+  expect base_in("from lib import A\nclass A(A):\n def f(self):\n  class X(A): pass") == "a.py:2"
+  expect base_in("def f():\n global A\n A = 1\ndef g():\n class A: pass\n class X(A): pass")
+    == "a.py:5"
+}
+
 test "a module in a circle of imports may be seen before it has finished" {
   themed = ("p/themed.py", "from p import Button\nclass Button(Button): pass")
   package = ("p/__init__.py", "from .plain import Button\nfrom .themed import Button")
   expect base([themed, package, ("p/plain.py", "class Button: pass")]) == "unknown"
+
+  // With no circle, only its last value can be seen.
+  user = ("a.py", "from p import Button\nclass X(Button): pass")
+  expect base([user, package, ("p/themed.py", "class Button: pass")]) == "p/themed.py:1"
 }

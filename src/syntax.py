@@ -1,5 +1,6 @@
 """The Python side of syntax.stet. It describes a file's scopes and classes, and runs none of it."""
 import ast
+import builtins
 import gc
 import sys
 import warnings
@@ -28,6 +29,10 @@ def parse(source):
         raise Unreadable(None, "the code is nested too deeply") from None
 
 
+def built_ins():
+    return dir(builtins)
+
+
 def literal_exports(tree, source):
     """Returns __all__, if it's set to a list of names and never mentioned again."""
     for statement in tree.body:
@@ -48,6 +53,7 @@ class ModuleReader:
     def __init__(self):
         self.scopes = []
         self.classes = []
+        self.imports = []
         self.position = 0
         self.line = 1
         self.scopes_given_slots = set()
@@ -55,27 +61,50 @@ class ModuleReader:
         # The bindings of each scope, as (its list for the name, its index), in the order made.
         self.made = []
 
+        # For each scope that's partway through a loop, where the outermost one began.
+        self.loop_starts = {}
+
+        # The `global` and `nonlocal` statements of each scope.
+        self.declarations = {}
+
     def read(self, source):
         tree = ast.parse(source)
         respell(tree, source)
         self.read_block(tree.body, self.add_scope(ScopeKind.module, None))
         has_all = "__all__" in self.scopes[0].bindings
         exports = (literal_exports(tree, source) or Exports.computed) if has_all else Exports.public_names
-        return Module(self.scopes, self.classes, exports)
+        return Module(self.scopes, self.classes, exports, self.imports)
 
     def next_position(self):
         self.position += 1
         return self.position
 
     def add_scope(self, kind, parent):
-        self.scopes.append(Scope(kind, parent, {}))
+        self.scopes.append(Scope(kind, parent, {}, [], self.position))
         self.made.append([])
         return len(self.scopes) - 1
+
+    def end_scope(self, scope):
+        self.scopes[scope] = self.scopes[scope]._replace(end=self.next_position())
+        for declaration in self.declarations.get(scope, []):
+            self.scopes[scope].volatile.extend(declaration.names)
+            bound = [name for name in declaration.names if name in self.scopes[scope].bindings]
+            for owner in [0] if isinstance(declaration, ast.Global) else self.inner_scopes_around(scope):
+                self.scopes[owner].volatile.extend(bound)
+
+    def inner_scopes_around(self, scope):
+        while (scope := self.scopes[scope].parent) != 0:
+            yield scope
+
+    def note_import(self, scope, level, path):
+        if scope == 0:
+            self.imports.append((self.next_position(), Import(level, path)))
 
     def bind(self, scope, name, value=Bound.other):
         bindings = self.scopes[scope].bindings.setdefault(name, [])
         self.made[scope].append((bindings, len(bindings)))
-        bindings.append(Binding(value, self.line, self.next_position(), None))
+        at = self.next_position()
+        bindings.append(Binding(value, self.line, at, self.loop_starts.get(scope, at), None))
 
     def reference(self, node, scope):
         is_subscripted = isinstance(node, ast.Subscript)
@@ -106,13 +135,23 @@ class ModuleReader:
             case ast.Import(aliases):
                 for alias in aliases:
                     path = alias.name.split(".")
+                    for size in range(len(path)):
+                        self.note_import(scope, 0, path[: size + 1])
                     module = Import(0, path if alias.asname else path[:1])
                     self.bind(scope, alias.asname or path[0], Bound.module(module))
             case ast.ImportFrom(name, aliases, level):
                 module = Import(level, name.split(".") if name else [])
+                self.note_import(scope, level, module.path)
                 for alias in aliases:
+                    self.note_import(scope, level, [*module.path, alias.name])
                     value = Bound.module(module) if alias.name == "*" else Bound.member(module, alias.name)
                     self.bind(scope, alias.asname or alias.name, value)
+            case ast.Global() | ast.Nonlocal():
+                self.declarations.setdefault(scope, []).append(node)
+            case ast.For() | ast.AsyncFor() | ast.While() if scope not in self.loop_starts:
+                self.loop_starts[scope] = self.next_position()
+                self.read_other(node, scope)
+                del self.loop_starts[scope]
             case ast.AnnAssign(value=None):
                 pass
             case ast.Assign([ast.Name(name)], value) | ast.AnnAssign(ast.Name(name), _, value) if dotted_path(value):
@@ -161,6 +200,7 @@ class ModuleReader:
             value = Bound.method(reader.method(decorators))
         self.line = node.lineno
         self.bind(scope, node.name, value)
+        self.end_scope(inner)
 
     def read_class(self, node, scope):
         decorators = [self.decorator(decorator, scope) for decorator in node.decorator_list]
@@ -179,6 +219,7 @@ class ModuleReader:
         self.read_block(node.body, inner)
         self.line = node.lineno
         self.bind(scope, bound_name(node), Bound.class_(index))
+        self.end_scope(inner)
 
     def decorator(self, node, scope):
         return self.reference(node.func if isinstance(node, ast.Call) else node, scope)

@@ -18,12 +18,19 @@ pub type Bound =
   | other
 
 // A binding in a block that may not run is only sure to have happened until that block ends.
-pub data Binding { value: Bound, line: Int, at: Size, sure_until: Size? }
+// One in a loop may have happened anywhere after the loop's start.
+pub data Binding { value: Bound, line: Int, at: Size, earliest: Size, sure_until: Size? }
 
 pub type ScopeKind = module | class | function
 
 // A `from … import *` is a binding of the name "*" to the module.
-pub data Scope { kind: ScopeKind, parent: Size?, bindings: Map<Text, List<Binding>> }
+pub data Scope {
+  kind: ScopeKind,
+  parent: Size?,
+  bindings: Map<Text, List<Binding>>,
+  volatile: List<Text>,  // the names that may be set at any time, by `global` or `nonlocal`
+  end: Size,             // the position just after its function or class is bound
+}
 
 pub type Fallback =
   | required   // field()
@@ -48,11 +55,18 @@ pub data ClassDef {
 // What a `*` import of the module gives. That depends on its `__all__`, if it has one.
 pub type Exports = public_names | listed(List<Text>) | computed
 
-// The first scope is the module's own.
-pub data Module { scopes: List<Scope>, classes: List<ClassDef>, exports: Exports }
+// The first scope is the module's own. `imports` has each module that an import there may run, with
+// the import's position.
+pub data Module {
+  scopes: List<Scope>,
+  classes: List<ClassDef>,
+  exports: Exports,
+  imports: List<(Size, Import)>,
+}
 
 pub data Unreadable { line: Int?, message: Text }
 
 pub port Syntax {
   parse(source: [u8]) readonly -> Module fails Unreadable
+  built_ins() readonly -> List<Text>  // The names that Python has without an import.
 }
