@@ -18,6 +18,7 @@ from made_up import BRANCHES, CATCHERS, HEADER, KEYWORDS, KWARGS_TESTS, TANGLES,
 from spread import mentions, spread
 
 STOPS_PYTHON = re.compile(r"doesn't accept|given twice|is missing|too many|isn't in its|never end|in the order")
+LOOKUP = re.compile(r"(?<!setdefault\()'([a-z])'(?!\] =)")
 MAX_STEPS, MAX_PATHS = 200, 500
 
 # The value of each of the first caller's keywords. The made-up methods pass 1 for their own.
@@ -121,7 +122,7 @@ class World:
         self.path.ran.append(name)
         if len(self.path.ran) > MAX_STEPS:
             raise TooLong
-        looked_up = re.findall(r"(?<!setdefault\()'([a-z])'(?!\] =)", self.sources[name])
+        looked_up = LOOKUP.findall(self.sources[name])
         replaced = re.findall(r"kw(?:\.update\(|\[')(\w)(?:=|'\] =)", self.sources[name])
         self.path.used |= {each for each in KEYWORDS if variables.get(each) == GIVEN}
         self.path.used |= {each for each in looked_up + replaced if variables.get("kw", {}).get(each) == GIVEN}
@@ -129,7 +130,8 @@ class World:
         frame = sys._getframe(1)
         received = {each for each in KEYWORDS if variables.get(each) or each in variables.get("kw", [])}
         self.frames[frame] = (name, received)
-        for keyword in {*looked_up, *variables} & set(KEYWORDS) - received:
+        before_any_branch = self.sources[name].partition("\n" + " " * 9)[0]
+        for keyword in {*LOOKUP.findall(before_any_branch), *variables} & set(KEYWORDS) - received:
             holder = self.last_holder(frame, keyword)
             if holder and not self.heirs(name, [holder]):
                 self.path.withheld.add(keyword)
