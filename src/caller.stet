@@ -42,7 +42,7 @@ fn with_keywords(subject: Subject, take call: Arguments, wanted: [Text]) -> Argu
   if wanted.is_empty() { return call }
   usage = trace(subject, Arguments { ..call, keywords: call.keywords + wanted }).usage
   call.keywords.append(wanted.filter(keyword => {
-    usage.used.has(keyword) or not (usage.supplied.has(keyword) or usage.refused.has(keyword))
+    usage.wanted.has(keyword) or not (usage.supplied.has(keyword) or usage.refused.has(keyword))
   }))
 
   call

@@ -19,7 +19,7 @@ pub fn Verdict.worse(self, other: Verdict) -> Verdict {
 // A reason not to trust the chain that no one step is to blame for.
 pub type Caveat =
   | unknown_base(Size)
-  | class_wrapper(Size, Text)  // This class has a decorator or a metaclass that may change it.
+  | class_wrapper(Size, Text)  // A decorator, a metaclass or a subscript may change this class.
   | too_many_paths
   | always_raises
 

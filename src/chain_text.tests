@@ -91,3 +91,24 @@ test "each reason to be unsure of a chain is given" {
   expect explained(text.replace("@register", ""))
     .ends_with("UNSURE: it's skipped, and its decorator may give it something to do")
 }
+
+test "a call that may be cut short or never started is marked at the step that it's about" {
+  text = """
+    class Root:
+      async def __init__(self): work()
+    class Base(Root):
+      def __init__(self): super().__init__()
+    class Child(Base):
+      def __init__(self):
+        with suppress(OSError): super().__init__()
+    """
+
+  expect explained(text) == """
+    __init__(): unsure
+      1. Child.__init__ (a.py:6)
+           UNSURE: it may carry on after an exception cuts the call at line 7 short
+      2. Base.__init__ (a.py:4)
+      3. Root.__init__ (a.py:2)
+           UNSURE: it only runs if it's awaited, which wasn't seen
+    """
+}

@@ -19,7 +19,7 @@ pub type Kind = plain | coroutine | generator | async_generator
 
 // What a method does with the result of a call.
 pub type Handling =
-  | starts(Kind)  // It does what makes a method of this kind run.
+  | starts(Kind)  // It does what makes this kind of method run, which for :plain is nothing.
   | returns       // It's a plain method, and leaves that to its own caller.
 
 // A call of a parent's method of the same name. `is_open` means that it also unpacks something

@@ -19,9 +19,13 @@ pub const max_paths = 1024
 // The method `name` of the class whose lookup order is `order`.
 pub data Subject { program: read Program, order: [Size], name: Str }
 
-// What became of the keywords, on any path. `used` and `refused` have only the first caller's, and
-// `supplied` has those that the chain gives a value itself.
-pub data Usage { used: Set<Text> = Set(), refused: Set<Text> = Set(), supplied: Set<Text> = Set() }
+// What became of the keywords, on any path. `wanted` has the first caller's that a method asked for
+// by name, and `refused` those that one shut out. `supplied` has those that the chain fills in.
+pub data Usage {
+  wanted: Set<Text> = Set(),
+  refused: Set<Text> = Set(),
+  supplied: Set<Text> = Set(),
+}
 
 pub data Trace { runs: List<Run>, usage: Usage, is_complete: Bool }
 
@@ -133,7 +137,7 @@ fn Tracer.enter(
     @run.steps[at].doubts.push(if member is none { :unknown_base } else { :not_plainly_defined })
     @run.steps[at].read = arguments.keywords
     @run.used.add_all(from_caller)
-    @usage.used.add_all(from_caller)
+    @usage.wanted.add_all(from_caller)
     return :fell_through
   }
 
@@ -224,7 +228,7 @@ fn Tracer.receive(
     if not from_caller.has(keyword) { continue }
     if fate is :unexpected | :doubled { @usage.refused.add(keyword) }
     if fate is :taken or is_read { @run.used.add(keyword) }
-    if fate is :taken or (is_read and method.peeks.has(keyword)) { @usage.used.add(keyword) }
+    if fate is :taken or (is_read and method.peeks.has(keyword)) { @usage.wanted.add(keyword) }
   }
 
   step.faults.append(matched.missing.map(name => Fault.missing(name)))
@@ -332,7 +336,7 @@ fn Tracer.look_up(edit self, edit frame: Frame, lookup: Lookup) {
 
   if is_from_caller {
     @run.used.add(keyword)
-    @usage.used.add(keyword)
+    @usage.wanted.add(keyword)
   }
 
   step.unspent.retain(other => other != keyword)
