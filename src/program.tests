@@ -96,3 +96,16 @@ test "Generic doesn't give way to a built-in generic" {
   expect order_of("import typing\nclass A(typing.Generic[T], list[T]): pass")
     == "A Generic list? object"
 }
+
+// Python accepts this, since it leaves Generic out.
+test "an unknown base after Generic may be a generic alias" {
+  text = """
+    from typing import Generic
+    class Box(Generic[T]): pass
+    Alias = Other[T]
+    class A(Generic[T], Box, Alias): pass
+    """
+
+  expect order_of(text) == "perhaps impossible"
+  expect order_of(text.replace(", Alias", "")) == "impossible"
+}
