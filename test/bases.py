@@ -51,11 +51,14 @@ class Picker:
     def __class_getitem__(cls, key): return table[key]
 class Heir(Picker): pass
 table = [A, B, dict]
+Alias = typing.List[T]
 """
     bases = ["A", "Box", "Box[T]", "typing.Generic[T]", "typing.List[T]", "list[T]", "collections.abc.Iterable[T]"]
     bases += [f"{owner}[{key}]" for owner in ["table", "Picker", "Heir"] for key in range(3)]
+    bases += ["Alias", "typing.Sized"]
     for first, second in itertools.product(bases, bases):
         yield {"__init__.py": f"{above}class C({first}, {second}): pass\n"}
+        yield {"__init__.py": f"{above}class C(typing.Generic[T], {first}, {second}): pass\n"}
         yield {"__init__.py": f"{above}class C({first}): pass\nclass D({second}, C): pass\n"}
 
 
