@@ -39,6 +39,7 @@ spec fn is_computed(program: Program, class: Size) -> Bool {
 pub fn may_be_reshaped(program: Program, class: Size) -> Bool {
   metaclass = program.definition(class)?.metaclass
   if metaclass is some(own) and not wrappers.is_harmless(program, class, own) { return true }
+  if program.may_lose_generic(class) { return true }
   if not wrappers.picked_bases(program, class).is_empty() { return true }
   program.hierarchy.parents[class].any(parent => {
     program.hierarchy.order(parent) is some(inherited) and inherited.any(ancestor => {

@@ -176,6 +176,14 @@ pub fn Program.is_protocol(self, class: Size) -> Bool {
   @ids.get(protocol) is some(id) and @hierarchy.parents[class].has(id)
 }
 
+// An unknown base after `Generic[T]` may turn out to be one that brings it.
+pub fn Program.may_lose_generic(self, class: Size) -> Bool {
+  parents = @hierarchy.parents[class]
+  @ids.get(generic) is some(id)
+    and parents.find(id) is some(at)
+    and parents[at..].any(parent => @is_unknown(parent))
+}
+
 // Its metaclass gives each class below it new bases.
 pub fn Program.is_typed_dict(self, class: Size) -> Bool {
   ["typing", "typing_extensions"].any(module => @ids.get(:outside("{module}.TypedDict")) == class)
