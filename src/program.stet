@@ -144,13 +144,18 @@ fn Program.has_attribute(self, class: Size, name: Str) -> Bool {
 // Returns each base and how it's written. Python leaves out `Generic[T]` if another base brings it.
 fn real_bases(names: Names, file: Size, definition: ClassDef) -> List<(Meaning, Reference)> {
   meanings = definition.bases.map(base => names.meaning(file, base))
-  brings_generic = List.filled_by(meanings.size, at => {
-    definition.bases[at].is_subscripted and not meanings[at].is_built_in_generic()
-  })
-
   var bases = List<(Meaning, Reference)>()
   for at, base in definition.bases {
-    is_brought = meanings.has(protocol) or brings_generic[at + 1..].has(true)
+    // If it's listed twice, Python only looks at where it first is.
+    var is_listed = false, is_brought = meanings.has(protocol)
+    for index, other in definition.bases {
+      if other.text == base.text {
+        is_listed = true
+      } else if is_listed and other.is_subscripted and not meanings[index].is_built_in_generic() {
+        is_brought = true
+      }
+    }
+
     if meanings[at] != generic or not is_brought { bases.push((meanings[at], base)) }
   }
 

@@ -109,3 +109,9 @@ test "an unknown base after Generic may be a generic alias" {
   expect order_of(text) == "perhaps impossible"
   expect order_of(text.replace(", Alias", "")) == "impossible"
 }
+
+test "Generic that's listed twice is left out both times or neither" {
+  text = "from typing import Generic, List\nclass A(Generic[T], List[T], Generic[T]): pass"
+  expect order_of(text) == "A typing.List? object"
+  expect order_of(text.replace("List[T], ", "")) == "impossible"
+}
