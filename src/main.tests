@@ -209,3 +209,53 @@ test "a private method doesn't reach its parent's of the same spelling" with sce
     expect result.stdout.contains("BAD CALL: line 4")
   })
 }
+
+test "a class is broken if no call suits both __new__ and __init__" with scenarios {
+  source = """
+    class Single:
+        def __new__(cls):
+            return super().__new__(cls)
+
+    class Config(Single):
+        def __init__(self, path):
+            self.path = path
+
+    class Db:
+        def __new__(cls, *args, **kwargs):
+            return super().__new__(cls, *args, **kwargs)
+
+        def __init__(self, url):
+            self.url = url
+
+    class ByPosition:
+        def __new__(cls, value):
+            return super().__new__(cls)
+
+        def __init__(self, val):
+            self.val = val
+    """
+
+  with_files([("make.py", source)], () => {
+    expect run_command("--problems make.py") == CommandResult {
+      exit_code: 1,
+      stdout: """
+        Config (make.py:5): broken
+          order: Config, Single, object
+          __new__(path=): broken
+            1. Single.__new__ (make.py:2)
+                 LEFTOVER: it doesn't accept path
+            2. object.__new__ (built in)
+
+        Db (make.py:9): broken
+          order: Db, object
+          __new__(url=): broken
+            1. Db.__new__ (make.py:10) passes on url
+            2. object.__new__ (built in)
+                 LEFTOVER: it doesn't accept url
+
+        4 classes: 2 sound, 2 broken
+
+        """,
+    }
+  })
+}
