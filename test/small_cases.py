@@ -13,9 +13,9 @@ def save(folder, number, files):
         path.write_text(text)
 
 
-def reports_in(folder):
+def reports_in(folder, *options):
     """Returns each class's status and report, by its case's number, its file and its line."""
-    result = subprocess.run([os.environ["PROGRAM"], "."], cwd=folder, capture_output=True, text=True)
+    result = subprocess.run([os.environ["PROGRAM"], ".", *options], cwd=folder, capture_output=True, text=True)
     assert not result.stderr, result.stderr
     reports = {}
     for report in result.stdout.split("\n\n")[:-1]:
@@ -24,10 +24,10 @@ def reports_in(folder):
     return reports
 
 
-def reports_on_last_classes(folder, sources):
+def reports_on_last_classes(folder, sources, *options):
     for number, source in enumerate(sources):
         save(folder, number, {"a.py": source})
-    last = {number: report for (number, _, _), report in sorted(reports_in(folder).items())}
+    last = {number: report for (number, _, _), report in sorted(reports_in(folder, *options).items())}
     return [last[number] for number in range(len(sources))]
 
 
