@@ -56,24 +56,30 @@ fn lacks_arguments(traced: Trace) -> Bool {
   traced.runs.any(run => run.steps.any(step => step.faults.any(fault => fault is :missing(_))))
 }
 
-// Returns the call and its trace. If the user named the keywords, the call has just those.
-pub fn assume_call(subject: Subject, given: [Text]?) -> (Arguments, Trace) {
-  claim is_trace_of(subject, result.0, result.1)
-  claim if given is some(keywords) {
-    (every each in keywords { result.0.keywords.has(each) })
-      and every each in result.0.keywords { keywords.has(each) }
-  }
-
+fn first_signature(subject: Subject) -> Signature {
   Subject { program, order, name } = subject
   first = members.provider(program, order, name) else panic("the method exists")
-  signature = members.member(program, first, name)?.method?.signature
+  members.member(program, first, name)?.method?.signature
     else Signature { parameters: [], has_args: false, has_kwargs: false }
+}
 
-  if given is some(keywords) {
-    call = Arguments { ..own_arguments(signature, 0), keywords: Set.of(keywords).keys() }
-    return (call, trace(subject, call))
-  }
+// Returns a call with just these keywords, and what the first method only takes by position.
+pub fn with_only(subject: Subject, keywords: [Text]) -> Arguments {
+  claim every each in keywords { result.keywords.has(each) }
+  claim every each in result.keywords { keywords.has(each) }
 
+  Arguments { ..own_arguments(first_signature(subject), 0), keywords: Set.of(keywords).keys() }
+}
+
+// Returns the call and its trace. It's only assumed if none is given.
+pub fn assume_call(subject: Subject, given: Arguments?) -> (Arguments, Trace) {
+  claim is_trace_of(subject, result.0, result.1)
+  claim if given is some(call) { result.0 == call }
+
+  if given is some(call) { return (call, trace(subject, call)) }
+
+  Subject { program, order, name } = subject
+  signature = first_signature(subject)
   var wanted = Set<Text>(), most_positional = 0
   for class in order {
     method = members.member(program, class, name)?.method else continue

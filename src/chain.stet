@@ -38,7 +38,7 @@ fn class_wrappers(subject: Subject) -> List<Caveat> {
 }
 
 // Some class in the order has to provide the method.
-pub fn check(subject: Subject, keywords: [Text]?) -> Chain {
+pub fn check(subject: Subject, given: Arguments?) -> Chain {
   proved require subject.order.first() is some(class)
     and subject.order == hierarchy.order_of(subject.program.hierarchy.lineages, class)
 
@@ -85,9 +85,7 @@ pub fn check(subject: Subject, keywords: [Text]?) -> Chain {
 
   // On every path, each keyword that a step receives is accounted for, from the first call on.
   claim every path in result.paths { is_whole(subject, result.call, path.run.steps) }
-  claim if keywords is some(given) {
-    every keyword in given { result.call.keywords.has(keyword) }
-  }
+  claim if given is some(call) { result.call == call }
 
   // A sound __init__ loses none of its caller's keywords.
   claim if result.verdict is :sound and subject.name == "__init__" {
@@ -103,7 +101,7 @@ pub fn check(subject: Subject, keywords: [Text]?) -> Chain {
       or any each in path.not_run { each.absence is :skipped }
   }
 
-  (call, traced) = caller.assume_call(subject, keywords)
+  (call, traced) = caller.assume_call(subject, given)
   definers = review.definers(subject)
   paths = traced.runs.map(run => review.review(subject, definers, run))
 

@@ -177,8 +177,7 @@ test "the caller's keyword is dropped even if the parent is given another of tha
     """)
 
   order = program.hierarchy.order(last_class(program)) else panic("it has an order")
-  given: List<Text> = ["size"]
-  chain = check(Subject { program, order, name: "__init__" }, given[..])
+  chain = check(Subject { program, order, name: "__init__" }, Arguments { keywords: ["size"] })
   expect chain.paths[0].run.steps[0].faults == [:dropped("size")]
 }
 

@@ -1,11 +1,13 @@
 // Decides what to check for each class, and puts the report together.
 import printf
+import ./caller
 import ./chain { Verdict }
 import ./chain_text
 import ./conflicts
 import ./hierarchy { has_order, order_of }
 import ./lineage_text
 import ./members
+import ./plan { Plan }
 import ./program { Program }
 import ./trace { Subject }
 
@@ -37,10 +39,6 @@ data Explanation { class: Size, status: Status, lines: List<Text>, methods: List
 
 // `unmatched` has a message for each class or method that was asked for and not found.
 pub data Report { text: Text, verdict: Verdict, unmatched: List<Text> }
-
-fn Request.given_keywords(self) -> [Text]? {
-  if @keywords.is_empty() { none } else { @keywords[..] }
-}
 
 fn Request.asks_about(self, program: Program, class: Size) -> Bool {
   not (program.is_built_in(class) or program.is_unknown(class))
@@ -77,6 +75,24 @@ fn methods_to_check(program: Program, order: [Size], request: Request) -> List<T
   names.keys()
 }
 
+fn plan_for(subject: Subject, request: Request) -> Plan {
+  if request.keywords.is_empty() { return Plan { name: subject.name } }
+  Plan { name: subject.name, call: caller.with_only(subject, request.keywords) }
+}
+
+fn plans_for(program: Program, order: [Size], request: Request) -> List<Plan> {
+  claim every name in methods_to_check(program, order, request) {
+    any each in result {
+      each.name == name and every keyword in request.keywords {
+        each.call is some(call) and call.keywords.has(keyword)
+      }
+    }
+  }
+
+  names = methods_to_check(program, order, request)
+  names.map(name => plan_for(Subject { program, order, name }, request))
+}
+
 // The status is that of the worst chain along the class's whole order. `problems_only` has no say.
 spec fn is_fair(program: Program, request: Request, class: Size, status: Status) -> Bool {
   opaque
@@ -91,23 +107,17 @@ spec fn is_fair(program: Program, request: Request, class: Size, status: Status)
   } else if request.classes.is_empty() and why_not_concrete(program, class, order) is not none {
     status is :not_concrete
   } else {
-    names = methods_to_check(program, order, request)
-    is_broken = any name in names {
-      chain.check(Subject { program, order, name }, request.given_keywords()).verdict is :broken
-    }
-
-    is_sound = every name in names {
-      chain.check(Subject { program, order, name }, request.given_keywords()).verdict is :sound
-    }
-
+    plans = plans_for(program, order, request)
+    is_broken = any each in plans { each.check(program, order).verdict is :broken }
+    is_sound = every each in plans { each.check(program, order).verdict is :sound }
     status == if is_broken { Status.broken } else if is_sound { :sound } else { :unsure }
   }
 }
 
-spec fn shows_if_broken(lines: [Text], subject: Subject, request: Request) -> Bool {
-  checked = chain.check(subject, request.given_keywords())
+spec fn shows_if_broken(lines: [Text], program: Program, order: [Size], planned: Plan) -> Bool {
+  checked = planned.check(program, order)
   checked.verdict is not :broken
-    or every line in chain_text.lines(subject, checked) { lines.has(line) }
+    or every line in chain_text.lines(planned.subject(program, order), checked) { lines.has(line) }
 }
 
 // Returns none if the class has none of the methods that were asked for.
@@ -119,8 +129,8 @@ fn explain(program: Program, class: Size, request: Request) -> Explanation? {
   // A broken chain is always shown.
   claim if result is some(explanation) and explanation.status is :broken {
     spec order = order_of(program.hierarchy.lineages, class)
-    every name in methods_to_check(program, order, request) {
-      shows_if_broken(explanation.lines, Subject { program, order, name }, request)
+    every each in plans_for(program, order, request) {
+      shows_if_broken(explanation.lines, program, order, each)
     }
   }
 
@@ -143,26 +153,21 @@ fn explain(program: Program, class: Size, request: Request) -> Explanation? {
     return Explanation { class, status: :not_concrete, lines: lines + [reason], methods }
   }
 
-  keywords = request.given_keywords()
+  plans = plans_for(program, order, request)
   var verdict = Verdict.sound
-  for at, name in methods {
-    invariant (verdict is :broken) == any each in methods[..at] {
-      chain.check(Subject { program, order, name: each }, keywords).verdict is :broken
-    }
+  for at, planned in plans {
+    invariant (verdict is :broken)
+      == any each in plans[..at] { each.check(program, order).verdict is :broken }
 
-    invariant (verdict is :sound) == every each in methods[..at] {
-      chain.check(Subject { program, order, name: each }, keywords).verdict is :sound
-    }
+    invariant (verdict is :sound)
+      == every each in plans[..at] { each.check(program, order).verdict is :sound }
 
-    invariant every each in methods[..at] {
-      shows_if_broken(lines, Subject { program, order, name: each }, request)
-    }
+    invariant every each in plans[..at] { shows_if_broken(lines, program, order, each) }
 
-    subject = Subject { program, order, name }
-    checked = chain.check(subject, keywords)
+    checked = planned.check(program, order)
     verdict = verdict.worse(checked.verdict)
     if checked.verdict is :broken or not request.problems_only {
-      lines.append(chain_text.lines(subject, checked))
+      lines.append(chain_text.lines(planned.subject(program, order), checked))
     }
   }
 
