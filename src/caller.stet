@@ -21,6 +21,17 @@ fn keywords_wanted(method: Method) -> List<Text> {
   named.map(parameter => parameter.name) + keywords_looked_up(method.actions) + method.peeks
 }
 
+// Returns the keywords that some method in the order looks for in its **kwargs.
+pub fn keywords_peeked(subject: Subject) -> List<Text> {
+  Subject { program, order, name } = subject
+  order.flat_map(class => members.member(program, class, name)?.method?.peeks else [])
+}
+
+pub fn parameter_count(subject: Subject) -> Int {
+  Subject { program, order, name } = subject
+  order.sum(class => members.member(program, class, name)?.method?.signature.parameters.size else 0)
+}
+
 // Returns a call that fills all of the method's own parameters, by keyword where it can.
 fn own_arguments(signature: Signature, extra_positional: Size) -> Arguments {
   var call = Arguments { positional: extra_positional }
@@ -80,16 +91,16 @@ pub fn assume_call(subject: Subject, given: Arguments?) -> (Arguments, Trace) {
 
   Subject { program, order, name } = subject
   signature = first_signature(subject)
-  var wanted = Set<Text>(), most_positional = 0
+  var wanted = Set<Text>()
   for class in order {
     method = members.member(program, class, name)?.method else continue
     if signature.has_kwargs { wanted.extend(keywords_wanted(method)) }
-    if signature.has_args { most_positional += method.signature.parameters.size }
   }
 
   wanted.retain(keyword => not signature.parameters.any(parameter => parameter.name == keyword))
 
   // *args only gets anything if keywords alone leave a parameter missing.
+  most_positional = if signature.has_args { parameter_count(subject) } else { 0 }
   var best: (Arguments, Trace)? = none
   for extra in 0..=most_positional {
     call = with_keywords(subject, own_arguments(signature, Size(extra)), wanted.keys())

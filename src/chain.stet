@@ -121,7 +121,7 @@ pub fn check(subject: Subject, given: Arguments?) -> Chain {
   unknown = subject.order.filter(class => subject.program.is_unknown(class))
   var caveats = unknown.map(class => Caveat.unknown_base(class)) + class_wrappers(subject)
   if not traced.is_complete { caveats.push(:too_many_paths) }
-  if traced.runs.all(run => run.raises) { caveats.push(:always_raises) }
+  if traced.always_raises() { caveats.push(:always_raises) }
 
   verdict: Verdict = if paths.any(path => path.has_fault()) {
     :broken

@@ -4,6 +4,7 @@ import ./caller
 import ./chain { Verdict }
 import ./chain_text
 import ./conflicts
+import ./construction
 import ./hierarchy { has_order, order_of }
 import ./lineage_text
 import ./members
@@ -90,7 +91,16 @@ fn plans_for(program: Program, order: [Size], request: Request) -> List<Plan> {
   }
 
   names = methods_to_check(program, order, request)
-  names.map(name => plan_for(Subject { program, order, name }, request))
+  shared_call = if request.keywords.is_empty() and names.has("__new__") and names.has("__init__") {
+    construction.shared_call(program, order)
+  } else {
+    none
+  }
+
+  names.map(name => {
+    if shared_call is some(call) and name is "__new__" | "__init__" { return Plan { name, call } }
+    plan_for(Subject { program, order, name }, request)
+  })
 }
 
 // The status is that of the worst chain along the class's whole order. `problems_only` has no say.

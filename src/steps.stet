@@ -15,6 +15,11 @@ pub type Fault =
   | no_parent_method(Int)    // The call's line.
   | not_an_ancestor(Int)
 
+// Whether Python would stop here, because of the arguments.
+pub fn Fault.is_refusal(self) -> Bool {
+  self is :unexpected(_) | :doubled(_) | :missing(_) | :too_many_positional(_) | :absent_keyword(_)
+}
+
 // A reason that what happens at a step isn't known. An Int is a line.
 pub type Doubt =
   | unknown_base

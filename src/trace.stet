@@ -29,6 +29,8 @@ pub data Usage {
 
 pub data Trace { runs: List<Run>, usage: Usage, is_complete: Bool }
 
+pub fn Trace.always_raises(self) -> Bool { @runs.all(run => run.raises) }
+
 // The class has a plain method, with no unfamiliar decorator and no parent call that's obscure.
 pub spec fn is_in_plain_sight(subject: Subject, class: Size, is_empty: Bool) -> Bool {
   opaque

@@ -1,0 +1,32 @@
+import ./helpers { last_class, program_of }
+
+// Whether no call suits a __new__ with these parameters and this first statement, and this
+// __init__.
+fn clashes(new: Str, statement: Str, init: Str) -> Bool {
+  program = program_of("""
+    class A:
+      def __new__(cls, {new}):
+        {statement}
+        return super().__new__(cls)
+      def __init__(self, {init}): work()
+    """)
+
+  order = program.hierarchy.order(last_class(program)) else panic("it has an order")
+  shared_call(program, order) is not none
+}
+
+test "a call may suit both methods by position, or by leaving an argument out" {
+  expect not clashes("value", "", "val") and clashes("value", "", "*, val")
+  expect not clashes("", "", "size=1") and clashes("", "", "size")
+  expect not clashes("*, a, **kw", "", "*, b, **kw")
+}
+
+test "a call has to get past a test of **kwargs" {
+  expect not clashes("**kw", "assert 'a' in kw and 'b' in kw", "c, **kw")
+  expect clashes("**kw", "assert not kw", "path")
+}
+
+test "a __new__ that makes the object on any path has to suit __init__, and a factory needn't" {
+  expect clashes("", "if cls.only: return cls.only", "path")
+  expect not clashes("", "return Other()", "path")
+}
