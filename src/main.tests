@@ -259,3 +259,63 @@ test "a class is broken if no call suits both __new__ and __init__" with scenari
     }
   })
 }
+
+test "--keyword goes to __new__ alone if the only __init__ is object's" with scenarios {
+  source = """
+    class Point:
+        def __new__(cls, x):
+            return super().__new__(cls)
+    """
+
+  with_files([("point.py", source)], () => {
+    expect run_command("--keyword x point.py") == CommandResult {
+      stdout: """
+        Point (point.py:1): sound
+          order: Point, object
+          __init__(): sound
+            1. object.__init__ (built in)
+          __new__(x=): sound
+            1. Point.__new__ (point.py:2) takes x
+            2. object.__new__ (built in)
+
+        1 class: 1 sound
+
+        """,
+    }
+  })
+}
+
+test "--keyword goes to both __new__ and __init__, and either may use it" with scenarios {
+  source = """
+    class Pool:
+        def __new__(cls, *args, **kwargs):
+            return super().__new__(cls)
+
+        def __init__(self, size=1):
+            self.size = size
+
+    class Cache:
+        def __new__(cls):
+            return super().__new__(cls)
+
+        def __init__(self, size=1):
+            self.size = size
+    """
+
+  with_files([("pool.py", source)], () => {
+    expect run_command("--problems --keyword size pool.py") == CommandResult {
+      exit_code: 1,
+      stdout: """
+        Cache (pool.py:8): broken
+          order: Cache, object
+          __new__(size=): broken
+            1. Cache.__new__ (pool.py:9)
+                 LEFTOVER: it doesn't accept size
+            2. object.__new__ (built in)
+
+        2 classes: 1 sound, 1 broken
+
+        """,
+    }
+  })
+}
