@@ -75,4 +75,28 @@ def check_assumed_calls():
     assert min(tried[True, "sound"], tried[False, "broken"]) >= 300, tried
 
 
+def is_right_with(keywords, source, status, report):
+    working = calls_that_work(source)
+    arguments = re.findall(r"\n  __\w+\((.*)\):", report)[-1]
+    if (arguments.count("_"), keywords) not in working:
+        # The command only passes by position what can't go by keyword.
+        return status != "sound" and (0, keywords) not in working
+
+    # Python doesn't mind a keyword that's lost. With one of each method, that's one that neither uses.
+    if source.count("def __new__") == 1 and source.count("def __init__") <= 1:
+        are_used = all(re.search(rf"\b{each}\b(?!(=0)?, /)", source) for each in keywords)
+        return status == ("sound" if are_used else "broken") or "else" in source
+    return status == "sound" or "is dropped here" in report
+
+
+def check_keywords(keywords):
+    sources = [hierarchy("__new__", *rng.choice([[], ["__init__"], ["__init__"]])) for _ in range(1500)]
+    reports = reports_on_last_classes("given", sources, *(f"--keyword={each}" for each in keywords))
+    cases = [(source, status, report) for source, (status, report) in zip(sources, reports)]
+    check_none_wrong([(case[1], "\n".join(case)) for case in cases if not is_right_with(keywords, *case)])
+    assert sum(status == "sound" for status, _ in reports) >= 50
+
+
 check_assumed_calls()
+check_keywords(("a",))
+check_keywords(("a", "b"))
