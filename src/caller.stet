@@ -85,7 +85,9 @@ pub fn with_only(subject: Subject, keywords: [Text]) -> Arguments {
 // Returns the call and its trace. It's only assumed if none is given.
 pub fn assume_call(subject: Subject, given: Arguments?) -> (Arguments, Trace) {
   claim is_trace_of(subject, result.0, result.1)
-  claim if given is some(call) { result.0 == call }
+  claim if given is some(call) {
+    result.0 == call and identical(result.1, trace(subject, call))
+  }
 
   if given is some(call) { return (call, trace(subject, call)) }
 

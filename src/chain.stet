@@ -7,7 +7,7 @@ import ./explorer
 import ./hierarchy
 import ./review { Definer, Reviewed }
 import ./steps { Run, Step, ends_at, is_accounted_for }
-import ./trace { Subject, is_told_in_full, is_whole }
+import ./trace { Subject, accepts, is_told_in_full, is_whole }
 import ./wrappers
 
 pub type Verdict = sound | unsure | broken
@@ -37,8 +37,9 @@ fn class_wrappers(subject: Subject) -> List<Caveat> {
   })
 }
 
-// Some class in the order has to provide the method.
-pub fn check(subject: Subject, given: Arguments?) -> Chain {
+// Some class in the order has to provide the method. `used_elsewhere` has the keywords that another
+// chain uses, from the same call.
+pub fn check(subject: Subject, given: Arguments?, used_elsewhere: [Text] = []) -> Chain {
   proved require subject.order.first() is some(class)
     and subject.order == hierarchy.order_of(subject.program.hierarchy.lineages, class)
 
@@ -86,12 +87,14 @@ pub fn check(subject: Subject, given: Arguments?) -> Chain {
   // On every path, each keyword that a step receives is accounted for, from the first call on.
   claim every path in result.paths { is_whole(subject, result.call, path.run.steps) }
   claim if given is some(call) { result.call == call }
+  claim if result.verdict is :sound and given is some(call) { accepts(subject, call) }
 
   // A sound __init__ loses none of its caller's keywords.
   claim if result.verdict is :sound and subject.name == "__init__" {
     every path in result.paths {
-      path.run.raises
-        or every keyword in result.call.keywords { review.is_used(path.run.steps, keyword) }
+      path.run.raises or every keyword in result.call.keywords {
+        review.is_used(path.run.steps, keyword) or used_elsewhere.has(keyword)
+      }
     }
   }
 
@@ -103,7 +106,7 @@ pub fn check(subject: Subject, given: Arguments?) -> Chain {
 
   (call, traced) = caller.assume_call(subject, given)
   definers = review.definers(subject)
-  paths = traced.runs.map(run => review.review(subject, definers, run))
+  paths = traced.runs.map(run => review.review(subject, definers, run, used_elsewhere))
 
   prove every at, run in traced.runs { is_whole(subject, call, paths[at].run.steps) } by {
     a_review_keeps_it_whole(subject, call, run.steps, paths[at].run.steps)
@@ -112,10 +115,12 @@ pub fn check(subject: Subject, given: Arguments?) -> Chain {
   prove every at, run in traced.runs {
     if subject.name == "__init__"
         and not (run.raises or paths[at].has_fault() or paths[at].has_doubt()) {
-      every keyword in call.keywords { review.is_used(paths[at].run.steps, keyword) }
+      every keyword in call.keywords {
+        review.is_used(paths[at].run.steps, keyword) or used_elsewhere.has(keyword)
+      }
     }
   } by {
-    each_keyword_is_used(subject, call, run.steps, paths[at].run.steps)
+    each_keyword_is_used(subject, call, run.steps, paths[at].run.steps, used_elsewhere)
   }
 
   unknown = subject.order.filter(class => subject.program.is_unknown(class))

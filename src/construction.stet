@@ -3,9 +3,10 @@
 import ./arguments { Arguments }
 import ./caller
 import ./members
+import ./plan { Plan }
 import ./program { Program }
 import ./steps { Fault }
-import ./trace { Subject, Trace, trace }
+import ./trace { Subject, Trace, accepts, trace }
 
 fn faults_in(traced: Trace) -> List<Fault> {
   traced.runs.flat_map(run => run.steps.flat_map(step => step.faults))
@@ -17,19 +18,20 @@ fn calls_parent(traced: Trace) -> Bool {
   })
 }
 
-// On no path does a method refuse an argument, or lack one.
-pub spec fn accepts(subject: Subject, call: Arguments) -> Bool {
-  every run in trace(subject, call).runs {
-    every step in run.steps {
-      every fault in step.faults { not fault.is_refusal() }
-    }
+pub spec fn can_be_made(program: Program, order: [Size]) -> Bool {
+  any call: Arguments {
+    accepts(Subject { program, order, name: "__new__" }, call)
+      and accepts(Subject { program, order, name: "__init__" }, call)
   }
 }
 
 // One of the two chains, with the call that's assumed for it alone, and that call's trace.
 type Stage { subject: Subject, call: Arguments, alone: Trace }
 
-fn Stage.of(subject: Subject) -> Stage {
+fn Stage.of(program: Program, order: [Size], name: Str) -> Stage {
+  claim identical(result.subject, Subject { program, order, name })
+
+  subject = Subject { program, order, name }
   (call, alone) = caller.assume_call(subject, none)
   Stage { subject, call, alone }
 }
@@ -43,12 +45,16 @@ fn Stage.is_suited_by(self, call: Arguments) -> Bool {
     and (@alone.always_raises() or not traced.always_raises())
 }
 
+fn suits_both(init: Stage, new: Stage, call: Arguments) -> Bool {
+  init.is_suited_by(call) and new.is_suited_by(call)
+}
+
 // Adds the keywords that the methods need. Returns none if there are too many by position.
-fn completed(stages: [Stage], positional: Size, keywords: [Text]) -> Arguments? {
+fn completed(init: Stage, new: Stage, positional: Size, keywords: [Text]) -> Arguments? {
   var call = Arguments { positional, keywords }
   loop {
     size = call.keywords.size
-    for fault in stages.flat_map(stage => faults_in(trace(stage.subject, call))) {
+    for fault in faults_in(trace(init.subject, call)) + faults_in(trace(new.subject, call)) {
       if fault is :too_many_positional(_) { return none }
       if fault is :missing(name) | :absent_keyword(name) { call.keywords.push_unique(name) }
     }
@@ -59,41 +65,84 @@ fn completed(stages: [Stage], positional: Size, keywords: [Text]) -> Arguments? 
 
 // Tries each number of arguments by position, with the fewest keywords. A keyword that isn't needed
 // can only help where a method tests for it, so those are tried too, singly and all together.
-fn common_call(stages: [Stage]) -> Arguments? {
-  claim if result is some(call) {
-    every stage in stages { accepts(stage.subject, call) }
-  }
+fn common_call(init: Stage, new: Stage) -> Arguments? {
+  claim if result is some(call) { accepts(init.subject, call) and accepts(new.subject, call) }
 
-  for own in stages {
-    if stages.all(stage => stage.is_suited_by(own.call)) { return own.call }
-  }
+  if suits_both(init, new, init.call) { return init.call }
+  if suits_both(init, new, new.call) { return new.call }
 
-  tested = Set.of(stages.flat_map(stage => caller.keywords_peeked(stage.subject))).keys()
+  tested = Set.of(caller.keywords_peeked(init.subject) + caller.keywords_peeked(new.subject)).keys()
   var starts: List<List<Text>> = [[]]
   for keyword in tested { starts.push([keyword]) }
   starts.push_unique(tested)
 
-  most_positional = stages.sum(stage => caller.parameter_count(stage.subject))
+  most_positional = caller.parameter_count(init.subject) + caller.parameter_count(new.subject)
   for keywords in starts {
     for positional in 0..=most_positional {
-      call = completed(stages, Size(positional), keywords) else break
-      if stages.all(stage => stage.is_suited_by(call)) { return call }
+      call = completed(init, new, Size(positional), keywords) else break
+      if suits_both(init, new, call) { return call }
     }
   }
 
   none
 }
 
-// Returns the call to check both chains with, or none if each can keep its own.
-pub fn shared_call(program: Program, order: [Size]) -> Arguments? {
-  if not ["__new__", "__init__"].all(name => members.is_written(program, order, name)) {
+// Returns a call with just these keywords. By position it passes what __init__ only takes that way,
+// unless it takes some other number to suit both.
+fn call_with(init: Stage, new: Stage, keywords: [Text]) -> Arguments {
+  claim every each in keywords { result.keywords.has(each) }
+
+  own = caller.with_only(init.subject, keywords)
+  if suits_both(init, new, own) { return own }
+  for positional in 0..=max(own.positional, caller.with_only(new.subject, keywords).positional) {
+    call = Arguments { ..own, positional }
+    if suits_both(init, new, call) { return call }
+  }
+
+  own
+}
+
+// Then object's __init__ ignores the arguments.
+pub fn has_only_new(program: Program, order: [Size]) -> Bool {
+  members.is_written(program, order, "__new__")
+    and not members.is_written(program, order, "__init__")
+    and not order.any(class => program.is_unknown(class))
+}
+
+// Whether both are written, and __new__ calls its parent's. If it doesn't, it's taken to return
+// some other kind of object, for which __init__ isn't called.
+pub fn runs_both(program: Program, order: [Size]) -> Bool {
+  members.is_written(program, order, "__new__")
+    and members.is_written(program, order, "__init__")
+    and calls_parent(Stage.of(program, order, "__new__").alone)
+}
+
+// Returns the call to check both chains with, or none if each can have its own.
+pub fn shared_call(program: Program, order: [Size], keywords: [Text]) -> Arguments? {
+  claim if result is none and runs_both(program, order) { can_be_made(program, order) }
+  claim if result is some(call) {
+    every each in keywords { call.keywords.has(each) }
+  }
+
+  if not members.is_written(program, order, "__new__") or has_only_new(program, order) {
     return none
   }
 
-  // If __new__ returns some other object, __init__ isn't called.
-  new = Stage.of(Subject { program, order, name: "__new__" })
-  if not calls_parent(new.alone) { return none }
+  init = Stage.of(program, order, "__init__")
+  new = Stage.of(program, order, "__new__")
+  if not keywords.is_empty() { return call_with(init, new, keywords) }
+  if runs_both(program, order) and common_call(init, new) is none { init.call } else { none }
+}
 
-  init = Stage.of(Subject { program, order, name: "__init__" })
-  if common_call([init, new]) is none { init.call } else { none }
+// Plans either chain with the call that they share.
+pub fn plan_with(subject: Subject, call: Arguments) -> Plan {
+  claim result.name == subject.name and result.call == call
+
+  other = Subject {
+    ..subject,
+    name: if subject.name == "__new__" { "__init__" } else { "__new__" },
+  }
+
+  used = trace(other, call).runs.flat_map(run => run.used.keys())
+  Plan { name: subject.name, call, used_elsewhere: Set.of(used).keys() }
 }

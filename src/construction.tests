@@ -1,7 +1,6 @@
 import ./helpers { last_class, program_of }
 
-// Whether no call suits a __new__ with these parameters and this first statement, and this
-// __init__.
+// Whether no call suits methods with these parameters. `statement` is the first in __new__.
 fn clashes(new: Str, statement: Str, init: Str) -> Bool {
   program = program_of("""
     class A:
@@ -12,7 +11,7 @@ fn clashes(new: Str, statement: Str, init: Str) -> Bool {
     """)
 
   order = program.hierarchy.order(last_class(program)) else panic("it has an order")
-  shared_call(program, order) is not none
+  shared_call(program, order, []) is not none
 }
 
 test "a call may suit both methods by position, or by leaving an argument out" {

@@ -319,3 +319,19 @@ test "--keyword goes to both __new__ and __init__, and either may use it" with s
     }
   })
 }
+
+test "with --keyword, __new__ and __init__ get the same arguments by position" with scenarios {
+  source = """
+    class A:
+      def __new__(cls, key, /, size): return super().__new__(cls)
+    class B(A):
+      def __init__(self, key, size): work()
+    class C(A):
+      def __init__(self, size): work()
+    """
+
+  with_files([("a.py", source)], () => {
+    expect run_command("a.py -c B -k size").stdout.count("(_, size=): sound") == 2
+    expect run_command("a.py -c C -k size").stdout.contains("key is missing")
+  })
+}

@@ -3,11 +3,12 @@ import ./arguments { Arguments }
 import ./chain { Chain }
 import ./hierarchy { order_of }
 import ./program { Program }
-import ./trace { Subject }
+import ./trace { Subject, accepts }
 
 pub data Plan {
   name: Text,
-  call: Arguments? = none,  // If there's none, one is assumed.
+  call: Arguments? = none,          // If there's none, one is assumed.
+  used_elsewhere: List<Text> = [],  // The keywords that another chain uses, from the same call.
 }
 
 pub fn Plan.subject(self, program: Program, order: [Size]) -> Subject {
@@ -17,6 +18,9 @@ pub fn Plan.subject(self, program: Program, order: [Size]) -> Subject {
 pub fn Plan.check(self, program: Program, order: [Size]) -> Chain {
   proved require order.first() is some(class)
     and order == order_of(program.hierarchy.lineages, class)
+  claim if result.verdict is :sound and @call is some(call) {
+    accepts(@subject(program, order), call)
+  }
 
-  chain.check(@subject(program, order), @call)
+  chain.check(@subject(program, order), @call, @used_elsewhere)
 }

@@ -10,7 +10,8 @@ import ./lineage_text
 import ./members
 import ./plan { Plan }
 import ./program { Program }
-import ./trace { Subject }
+import ./trace { Subject, accepts }
+import ./arguments { Arguments }
 
 // An empty list leaves that choice to the command.
 pub data Request {
@@ -60,6 +61,10 @@ fn methods_to_check(program: Program, order: [Size], request: Request) -> List<T
     every name in members.chained_methods(program, order) { result.has(name) }
   }
 
+  claim if request.methods.is_empty() and not request.keywords.is_empty() {
+    result.has("__new__") == members.is_written(program, order, "__new__")
+  }
+
   claim every name in request.methods {
     result.has(name) or members.provider(program, order, name) is none
   }
@@ -72,35 +77,62 @@ fn methods_to_check(program: Program, order: [Size], request: Request) -> List<T
 
   var names = Set<Text>()
   names.add("__init__")
-  if request.keywords.is_empty() { names.add_all(members.chained_methods(program, order)) }
+  if request.keywords.is_empty() {
+    names.add_all(members.chained_methods(program, order))
+  } else if members.is_written(program, order, "__new__") {
+    names.add("__new__")
+  }
+
   names.keys()
 }
 
-fn plan_for(subject: Subject, request: Request) -> Plan {
-  if request.keywords.is_empty() { return Plan { name: subject.name } }
-  Plan { name: subject.name, call: caller.with_only(subject, request.keywords) }
+fn follows_construction(names: [Text]) -> Bool { names.has("__new__") and names.has("__init__") }
+
+fn leaves_keywords_to_new(subject: Subject, request: Request) -> Bool {
+  request.methods.is_empty()
+    and subject.name == "__init__"
+    and construction.has_only_new(subject.program, subject.order)
+}
+
+fn plan_for(subject: Subject, request: Request, shared_call: Arguments?) -> Plan {
+  name = subject.name
+  if shared_call is some(call) and name is "__new__" | "__init__" {
+    construction.plan_with(subject, call)
+  } else if request.keywords.is_empty() or leaves_keywords_to_new(subject, request) {
+    Plan { name }
+  } else {
+    Plan { name, call: caller.with_only(subject, request.keywords) }
+  }
 }
 
 fn plans_for(program: Program, order: [Size], request: Request) -> List<Plan> {
   claim every name in methods_to_check(program, order, request) {
     any each in result {
       each.name == name and every keyword in request.keywords {
-        each.call is some(call) and call.keywords.has(keyword)
+        (each.call is some(call) and call.keywords.has(keyword))
+          or leaves_keywords_to_new(Subject { program, order, name }, request)
       }
     }
   }
 
+  // Unless some call suits both __new__ and __init__, they're checked with the same one.
+  claim if follows_construction(methods_to_check(program, order, request))
+      and construction.runs_both(program, order) {
+    construction.can_be_made(program, order) or any new in result {
+      new.name == "__new__"
+        and new.call is not none
+        and any init in result { init.name == "__init__" and init.call == new.call }
+    }
+  }
+
   names = methods_to_check(program, order, request)
-  shared_call = if request.keywords.is_empty() and names.has("__new__") and names.has("__init__") {
-    construction.shared_call(program, order)
+  shared_call = if follows_construction(names) {
+    construction.shared_call(program, order, request.keywords)
   } else {
     none
   }
 
-  names.map(name => {
-    if shared_call is some(call) and name is "__new__" | "__init__" { return Plan { name, call } }
-    plan_for(Subject { program, order, name }, request)
-  })
+  names.map(name => plan_for(Subject { program, order, name }, request, shared_call))
 }
 
 // The status is that of the worst chain along the class's whole order. `problems_only` has no say.
@@ -134,6 +166,15 @@ spec fn shows_if_broken(lines: [Text], program: Program, order: [Size], planned:
 fn explain(program: Program, class: Size, request: Request) -> Explanation? {
   claim if result is some(explanation) {
     explanation.class == class and is_fair(program, request, class, explanation.status)
+  }
+
+  // A class that no call can make is never sound.
+  claim if result is some(explanation) and explanation.status is :sound {
+    spec order = order_of(program.hierarchy.lineages, class)
+    if follows_construction(methods_to_check(program, order, request))
+        and construction.runs_both(program, order) {
+      construction.can_be_made(program, order)
+    }
   }
 
   // A broken chain is always shown.
@@ -173,6 +214,10 @@ fn explain(program: Program, class: Size, request: Request) -> Explanation? {
       == every each in plans[..at] { each.check(program, order).verdict is :sound }
 
     invariant every each in plans[..at] { shows_if_broken(lines, program, order, each) }
+
+    invariant verdict is not :sound or every each in plans[..at] {
+      if each.call is some(call) { accepts(each.subject(program, order), call) }
+    }
 
     checked = planned.check(program, order)
     verdict = verdict.worse(checked.verdict)

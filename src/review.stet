@@ -112,7 +112,7 @@ fn absence(subject: Subject, steps: [Step], definer: Definer) -> Absence {
 
 // Returns the keywords that end in this step's **kwargs, if nobody used them or somebody needed
 // them.
-fn dropped(subject: Subject, run: Run, at: Size) -> List<Fault> {
+fn dropped(subject: Subject, run: Run, at: Size, used_elsewhere: [Text]) -> List<Fault> {
   steps = run.steps
   step = steps[at]
   is_override = step.calls_made == 0 and not is_setup(subject.name)
@@ -123,7 +123,8 @@ fn dropped(subject: Subject, run: Run, at: Size) -> List<Fault> {
     was_used = steps.any(other => other.makes_use_of(keyword))
       and (run.used.has(keyword) or not steps[0].received.keywords.has(keyword))
     is_wanted = steps[at + 1..].any(later => later.defaulted.has(keyword))
-    if is_wanted or not was_used { Fault.dropped(keyword) } else { none }
+    is_lost = not (was_used or used_elsewhere.has(keyword))
+    if is_wanted or is_lost { Fault.dropped(keyword) } else { none }
   })
 }
 
@@ -155,13 +156,13 @@ fn repeated(steps: [Step], at: Size) -> List<Fault> {
   if step.is_empty or is_marked { [] } else { [:repeated(first)] }
 }
 
-fn reviewed_step(subject: Subject, run: Run, at: Size) -> Step {
+fn reviewed_step(subject: Subject, run: Run, at: Size, used_elsewhere: [Text]) -> Step {
   claim is_review_of(run.steps[at], result)
   claim if subject.name == "__init__"
       and not run.raises
       and result.faults.is_empty()
       and result.doubts.is_empty() {
-    every keyword in result.unspent { is_used(run.steps, keyword) }
+    every keyword in result.unspent { is_used(run.steps, keyword) or used_elsewhere.has(keyword) }
   }
 
   claim if result.faults.is_empty() and not result.is_empty {
@@ -171,12 +172,12 @@ fn reviewed_step(subject: Subject, run: Run, at: Size) -> Step {
   step = run.steps[at]
 
   // A run that raises was never going to use all of its keywords.
-  lost = if run.raises { List<Fault>() } else { dropped(subject, run, at) }
+  lost = if run.raises { List<Fault>() } else { dropped(subject, run, at, used_elsewhere) }
   faults = repeated(run.steps, at) + step.faults + intercepted(subject, run.steps, at) + lost
   Step { ..step, faults }
 }
 
-pub fn review(subject: Subject, definers: [Definer], run: Run) -> Reviewed {
+pub fn review(subject: Subject, definers: [Definer], run: Run, used_elsewhere: [Text]) -> Reviewed {
   claim result.run.raises == run.raises and result.run.forks == run.forks
   claim result.run.steps.size == run.steps.size
   claim every at, step in run.steps { is_review_of(step, result.run.steps[at]) }
@@ -190,11 +191,12 @@ pub fn review(subject: Subject, definers: [Definer], run: Run) -> Reviewed {
   claim if subject.name == "__init__"
       and not (run.raises or result.has_fault() or result.has_doubt()) {
     every step in run.steps {
-      every keyword in step.unspent { is_used(run.steps, keyword) }
+      every keyword in step.unspent { is_used(run.steps, keyword) or used_elsewhere.has(keyword) }
     }
   }
 
-  steps = List.filled_by(run.steps.size, at => reviewed_step(subject, run, Size(at)))
+  steps =
+    List.filled_by(run.steps.size, at => reviewed_step(subject, run, Size(at), used_elsewhere))
   absent = definers.filter(
     definer => not run.raises and not steps.any(step => step.class == definer.class)
   )

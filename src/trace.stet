@@ -67,6 +67,16 @@ pub spec fn is_trace_of(subject: Subject, arguments: Arguments, traced: Trace) -
     and every run in traced.runs { is_whole(subject, arguments, run.steps) }
 }
 
+// On no path does a method refuse an argument, or lack one.
+pub spec fn accepts(subject: Subject, call: Arguments) -> Bool {
+  opaque
+  every run in trace(subject, call).runs {
+    every step in run.steps {
+      every fault in step.faults { not fault.is_refusal() }
+    }
+  }
+}
+
 // Follows every path. Some class in the order has to provide the method.
 pub fn trace(subject: Subject, arguments: Arguments) -> Trace {
   claim is_trace_of(subject, arguments, result)

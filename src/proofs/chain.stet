@@ -9,12 +9,18 @@ proof fn a_review_keeps_it_whole(subject: Subject, call: Arguments, before: [Ste
   claim is_whole(subject, call, after)
 }
 
-proof fn each_keyword_is_used(subject: Subject, call: Arguments, before: [Step], after: [Step]) {
+proof fn each_keyword_is_used(
+  subject: Subject,
+  call: Arguments,
+  before: [Step],
+  after: [Step],
+  elsewhere: [Text],
+) {
   require is_whole(subject, call, before), are_reviews_of(before, after)
   require every step in after { step.faults.is_empty() and step.doubts.is_empty() }
   require every step in before {
-    every keyword in step.unspent { review.is_used(before, keyword) }
+    every keyword in step.unspent { review.is_used(before, keyword) or elsewhere.has(keyword) }
   }
 
-  claim every keyword in call.keywords { review.is_used(after, keyword) }
+  claim every keyword in call.keywords { review.is_used(after, keyword) or elsewhere.has(keyword) }
 }
