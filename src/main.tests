@@ -335,3 +335,50 @@ test "with --keyword, __new__ and __init__ get the same arguments by position" w
     expect run_command("a.py -c C -k size").stdout.contains("key is missing")
   })
 }
+
+test "a class statement's keywords are followed through __init_subclass__" with scenarios {
+  source = """
+    class Plugin:
+        def __init_subclass__(cls, tag=None, **kwargs):
+            super().__init_subclass__(**kwargs)
+            cls.tag = tag
+
+    class Csv(Plugin, tagg="csv"):
+        pass
+
+    class Json(Plugin, tag="json"):
+        pass
+
+    class Command:
+        def __init_subclass__(cls, verb, **kwargs):
+            super().__init_subclass__(**kwargs)
+            cls.verb = verb
+
+    class Quit(Command):
+        pass
+    """
+
+  with_files([("plugins.py", source)], () => {
+    expect run_command("--problems plugins.py") == CommandResult {
+      exit_code: 1,
+      stdout: """
+        Csv (plugins.py:6): broken
+          order: Csv, Plugin, object
+          class Csv(tagg=): broken
+            1. Plugin.__init_subclass__ (plugins.py:2) passes on tagg
+            2. object.__init_subclass__ (built in)
+                 LEFTOVER: it doesn't accept tagg
+
+        Quit (plugins.py:17): broken
+          order: Quit, Command, object
+          class Quit(): broken
+            1. Command.__init_subclass__ (plugins.py:13)
+                 WRONG ARGUMENTS: verb is missing
+            2. object.__init_subclass__ (built in)
+
+        5 classes: 3 sound, 2 broken
+
+        """,
+    }
+  })
+}
