@@ -7,7 +7,6 @@
 - **Are built-in classes unknown bases?** Taken to be so, apart from `object`, `ABC` and `Generic`. So a subclass of `Exception` or `dict` is at best unsure.
 - **Is a conflict impossible if a decorator or a metaclass could settle it?** Taken not to be, since Python accepts some of those. So a real conflict below a class with an unfamiliar decorator is "perhaps impossible", which exits with 3 and is left out by `--problems`.
 - **Is a fault still a fault if a decorator could mend it?** Taken to be so. A child that passes `x=` to an `@attr.s` base is called broken, with a line that says the decorator may change that base. To call it unsure instead would hide real faults under harmless decorators from `--problems`.
-- **Are a class statement's keywords checked against `__init_subclass__`?** Taken not to be.
 - **How far is code outside the classes trusted?** It's taken not to call a parent, replace a method or swallow an exception, apart from `suppress`. To doubt it would leave unsure every method that passes `self` on or holds a lock. So a parent that's called from a plain function or by another name, as after `_up = Base.__init__`, is marked as skipped, and a repeat there is missed. `x.close(self)` on an unknown `x` doesn't make `close` a chain either, since visitors look the same.
 - **Is a class impossible if Python refuses it for something other than its order?** Taken not to be, so two bases whose `__slots__` clash are called sound.
 - **Is a keyword a leftover if the method itself refuses it, as by `assert not kwargs`?** It's taken for a path that raises, so the chain is unsure and not broken.
@@ -20,7 +19,7 @@
 4. No setup is skipped or run twice without my being told.
 5. No keyword argument goes missing from the account: a method takes it, collects it or refuses it.
 6. My code is only read. It's never run or changed.
-7. A class is never called sound if no one call suits the `__new__` and `__init__` chains that were followed.
+7. A class is never called sound if no one call suits the `__new__` and `__init__` chains that were followed, or if its statement's chain refuses a keyword.
 
 ## Other rules
 - A folder is searched for `.py` files, leaving out hidden names, `site-packages` and linked folders. A link to a file outside the folder is reported as unreadable.
@@ -41,4 +40,5 @@
 - If `__new__` and `__init__` are both written and both followed, `__new__` may call its parent's, and no call suits both, then `__new__` is checked with `__init__`'s call. A dataclass's `__init__` counts as written. A call suits a chain if no path refuses or lacks an argument, and it doesn't make every path raise. Keywords that a method only tests for are tried singly and all together.
 - Without `--method`, each `--keyword` goes to any written `__new__` as well as to `__init__`, or to `__new__` alone if the only `__init__` is `object`'s. If both get the keywords, they get the same arguments by position too.
 - A dropped keyword is only a fault if no method used it, or a later one in its chain wanted it. If `__new__` and `__init__` share a call, a use on any path of either counts for the other. Another value that the chain passes under the same name doesn't count as a use of the caller's. A class may keep a keyword from its own ancestors, but not from a sibling, whether it takes it or only reads it.
+- A class statement's keywords, apart from `metaclass`, are followed through `__init_subclass__`, from after the class itself. That's the class's last chain if it has such keywords or lacks a required one, or if the chain refuses an argument of its own and no other chain of that name is broken. There's none with `--method`, or with an unknown base or an unfamiliar metaclass in the order. `**options` leaves it unsure, and counts as an unfamiliar metaclass unless it follows a `metaclass=`.
 - A dataclass's `__init__` calls no parent. It stands in for the dataclasses above it, and skips any other base. With `slots=True`, a bare `super()` in it is unsure, since that fails before Python 3.14.

@@ -4,6 +4,8 @@ import ./methods { Parameter, Signature }
 // `self` isn't counted. `is_open` means that the call also has arguments that can't be seen.
 pub data Arguments { positional: Size = 0, keywords: List<Text> = [], is_open: Bool = false }
 
+pub fn Arguments.is_empty(self) -> Bool { self == Arguments {} }
+
 pub type Fate =
   | taken      // by a parameter of that name
   | collected  // in **kwargs

@@ -23,13 +23,14 @@ fn keywords_wanted(method: Method) -> List<Text> {
 
 // Returns the keywords that some method in the order looks for in its **kwargs.
 pub fn keywords_peeked(subject: Subject) -> List<Text> {
-  Subject { program, order, name } = subject
-  order.flat_map(class => members.member(program, class, name)?.method?.peeks else [])
+  Subject { program, name, .. } = subject
+  subject.classes().flat_map(class => members.member(program, class, name)?.method?.peeks else [])
 }
 
 pub fn parameter_count(subject: Subject) -> Int {
-  Subject { program, order, name } = subject
-  order.sum(class => members.member(program, class, name)?.method?.signature.parameters.size else 0)
+  Subject { program, name, .. } = subject
+  subject.classes()
+    .sum(class => members.member(program, class, name)?.method?.signature.parameters.size else 0)
 }
 
 // Returns a call that fills all of the method's own parameters, by keyword where it can.
@@ -68,8 +69,8 @@ fn lacks_arguments(traced: Trace) -> Bool {
 }
 
 fn first_signature(subject: Subject) -> Signature {
-  Subject { program, order, name } = subject
-  first = members.provider(program, order, name) else panic("the method exists")
+  Subject { program, name, .. } = subject
+  first = members.provider(program, subject.classes(), name) else panic("the method exists")
   members.member(program, first, name)?.method?.signature
     else Signature { parameters: [], has_args: false, has_kwargs: false }
 }
@@ -91,10 +92,10 @@ pub fn assume_call(subject: Subject, given: Arguments?) -> (Arguments, Trace) {
 
   if given is some(call) { return (call, trace(subject, call)) }
 
-  Subject { program, order, name } = subject
+  Subject { program, name, .. } = subject
   signature = first_signature(subject)
   var wanted = Set<Text>()
-  for class in order {
+  for class in subject.classes() {
     method = members.member(program, class, name)?.method else continue
     if signature.has_kwargs { wanted.extend(keywords_wanted(method)) }
   }

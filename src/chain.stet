@@ -20,6 +20,7 @@ pub fn Verdict.worse(self, other: Verdict) -> Verdict {
 pub type Caveat =
   | unknown_base(Size)
   | class_wrapper(Size, Text)  // A decorator, a metaclass or a subscript may change this class.
+  | unseen_keywords
   | too_many_paths
   | always_raises
 
@@ -40,8 +41,7 @@ fn class_wrappers(subject: Subject) -> List<Caveat> {
 // Some class in the order has to provide the method. `used_elsewhere` has the keywords that another
 // chain uses, from the same call.
 pub fn check(subject: Subject, given: Arguments?, used_elsewhere: [Text] = []) -> Chain {
-  proved require subject.order.first() is some(class)
-    and subject.order == hierarchy.order_of(subject.program.hierarchy.lineages, class)
+  proved require hierarchy.is_whole_order(subject.program.hierarchy.lineages, subject.order)
 
   // A chain through an unknown base is never sound, and nor is one that wasn't fully followed.
   claim if result.verdict is :sound {
@@ -123,8 +123,15 @@ pub fn check(subject: Subject, given: Arguments?, used_elsewhere: [Text] = []) -
     each_keyword_is_used(subject, call, run.steps, paths[at].run.steps, used_elsewhere)
   }
 
+  prove every at, run in traced.runs {
+    paths[at].has_fault() or every step in run.steps { step.faults.is_empty() }
+  }
+
+  prove if given is not none and not paths.any(path => path.has_fault()) { accepts(subject, call) }
+
   unknown = subject.order.filter(class => subject.program.is_unknown(class))
   var caveats = unknown.map(class => Caveat.unknown_base(class)) + class_wrappers(subject)
+  if call.is_open { caveats.push(:unseen_keywords) }
   if not traced.is_complete { caveats.push(:too_many_paths) }
   if traced.always_raises() { caveats.push(:always_raises) }
 

@@ -59,6 +59,7 @@ fn caveat_text(program: Program, caveat: Caveat) -> Text {
   match caveat {
     :unknown_base(class) => "the source of {program.classes[class].name} wasn't read"
     :class_wrapper(class, wrapper) => "{wrapper} may change {program.classes[class].name}"
+    :unseen_keywords => "it's given keywords that can't be seen"
     :too_many_paths => "only the first {max_paths} paths were followed"
     :always_raises => "every path raises an exception"
   }
@@ -243,7 +244,9 @@ pub fn lines(subject: Subject, chain: Chain) -> List<Text> {
 
   by_position: List<Text> = List.filled(chain.call.positional, "_")
   arguments = by_position + chain.call.keywords.map(name => "{name}=")
-  var lines: List<Text> = ["{chain.name}({arguments.join(", ")}): {chain.verdict.name}"]
+  class = subject.program.classes[subject.order[0]].name
+  called = if subject.is_statement { "class {class}" } else { chain.name }
+  var lines: List<Text> = ["{called}({arguments.join(", ")}): {chain.verdict.name}"]
   shown = paths_to_show(chain.paths)
   for at, path in shown {
     invariant every earlier in shown[..at] {

@@ -37,8 +37,7 @@ spec fn is_computed(program: Program, class: Size) -> Bool {
 // A metaclass may choose another order, and a subscript or an ancestor's decorator may put another
 // class in its place. The class's own decorators run too late to help.
 pub fn may_be_reshaped(program: Program, class: Size) -> Bool {
-  metaclass = program.definition(class)?.metaclass
-  if metaclass is some(own) and not wrappers.is_harmless(program, class, own) { return true }
+  if wrappers.has_unfamiliar_metaclass(program, class) { return true }
   if program.may_lose_generic(class) { return true }
   if not wrappers.picked_bases(program, class).is_empty() { return true }
   program.hierarchy.parents[class].any(parent => {

@@ -5,12 +5,7 @@ import ./caller
 import ./members
 import ./plan { Plan }
 import ./program { Program }
-import ./steps { Fault }
 import ./trace { Subject, Trace, accepts, trace }
-
-fn faults_in(traced: Trace) -> List<Fault> {
-  traced.runs.flat_map(run => run.steps.flat_map(step => step.faults))
-}
 
 fn calls_parent(traced: Trace) -> Bool {
   traced.runs.any(run => {
@@ -22,6 +17,14 @@ pub spec fn can_be_made(program: Program, order: [Size]) -> Bool {
   any call: Arguments {
     accepts(Subject { program, order, name: "__new__" }, call)
       and accepts(Subject { program, order, name: "__init__" }, call)
+  }
+}
+
+pub spec fn share_a_call(plans: [Plan]) -> Bool {
+  any new in plans {
+    new.name == "__new__" and not new.is_statement and new.call is not none and any init in plans {
+      init.name == "__init__" and not init.is_statement and init.call == new.call
+    }
   }
 }
 
@@ -41,7 +44,7 @@ fn Stage.is_suited_by(self, call: Arguments) -> Bool {
   claim if result { accepts(@subject, call) }
 
   traced = trace(@subject, call)
-  not faults_in(traced).any(fault => fault.is_refusal())
+  not traced.faults().any(fault => fault.is_refusal())
     and (@alone.always_raises() or not traced.always_raises())
 }
 
@@ -54,7 +57,7 @@ fn completed(init: Stage, new: Stage, positional: Size, keywords: [Text]) -> Arg
   var call = Arguments { positional, keywords }
   loop {
     size = call.keywords.size
-    for fault in faults_in(trace(init.subject, call)) + faults_in(trace(new.subject, call)) {
+    for fault in trace(init.subject, call).faults() + trace(new.subject, call).faults() {
       if fault is :too_many_positional(_) { return none }
       if fault is :missing(name) | :absent_keyword(name) { call.keywords.push_unique(name) }
     }
@@ -136,7 +139,7 @@ pub fn shared_call(program: Program, order: [Size], keywords: [Text]) -> Argumen
 
 // Plans either chain with the call that they share.
 pub fn plan_with(subject: Subject, call: Arguments) -> Plan {
-  claim result.name == subject.name and result.call == call
+  claim result.name == subject.name and result.call == call and not result.is_statement
 
   other = Subject {
     ..subject,

@@ -36,6 +36,10 @@ pub spec fn order_of(lineages: [Lineage], class: Size) -> List<Size> {
   if class < lineages.size and lineages[class] is :order(order) { order } else { [] }
 }
 
+pub spec fn is_whole_order(lineages: [Lineage], order: [Size]) -> Bool {
+  order.first() is some(class) and order == order_of(lineages, class)
+}
+
 // What Python merges for a class with these bases: each one's order, and then the bases themselves.
 pub spec fn lists_for(lineages: [Lineage], bases: List<Size>) -> [List<Size>] {
   bases.map(parent => order_of(lineages, parent)) + [bases]

@@ -382,3 +382,39 @@ test "a class statement's keywords are followed through __init_subclass__" with 
     }
   })
 }
+
+const plugins = """
+  import abc
+  class Plugin:
+    def __init_subclass__(cls, tag=None, **kw): super().__init_subclass__(**kw)
+  class Own(Plugin, tag=1):
+    def __init_subclass__(cls, verb): work()
+  class Unpacked(Plugin, metaclass=abc.ABCMeta, **options): pass
+  class Made(Plugin, metaclass=Meta, tagg=1): pass
+  class Heir(Made, tagg=1): pass
+  class Mixed(Plugin, Unknown, tagg=1): pass
+  class Open(Plugin, **options): pass
+  """
+
+test "a statement's chain comes last, and starts after the class itself" with scenarios {
+  with_files([("a.py", plugins)], () => {
+    expect run_command("a.py -c Own{each("", " -k size")}").stdout.contains("""
+        class Own(tag=): sound
+          1. Plugin.__init_subclass__ (a.py:3) takes tag
+          2. object.__init_subclass__ (built in)
+
+      1 class
+      """)
+
+    expect not run_command("a.py -m __init_subclass__").stdout.contains("  class ")
+  })
+}
+
+test "a statement is unsure if its keywords, or what takes them, can't be seen" with scenarios {
+  with_files([("a.py", plugins)], () => {
+    unpacked = run_command("a.py -c Unpacked")
+    expect unpacked.exit_code == 3 and unpacked.stdout.contains("keywords that can't be seen")
+    others = run_command("a.py -c Made -c Heir -c Mixed -c Open").stdout
+    expect others.ends_with("4 classes: 4 unsure\n") and not others.contains("  class ")
+  })
+}

@@ -1,7 +1,7 @@
 // Says which of a class's chains to check, and how it's called.
 import ./arguments { Arguments }
 import ./chain { Chain }
-import ./hierarchy { order_of }
+import ./hierarchy { is_whole_order }
 import ./program { Program }
 import ./trace { Subject, accepts }
 
@@ -9,15 +9,15 @@ pub data Plan {
   name: Text,
   call: Arguments? = none,          // If there's none, one is assumed.
   used_elsewhere: List<Text> = [],  // The keywords that another chain uses, from the same call.
+  is_statement: Bool = false,
 }
 
 pub fn Plan.subject(self, program: Program, order: [Size]) -> Subject {
-  Subject { program, order, name: @name }
+  Subject { program, order, name: @name, is_statement: @is_statement }
 }
 
 pub fn Plan.check(self, program: Program, order: [Size]) -> Chain {
-  proved require order.first() is some(class)
-    and order == order_of(program.hierarchy.lineages, class)
+  proved require is_whole_order(program.hierarchy.lineages, order)
   claim if result.verdict is :sound and @call is some(call) {
     accepts(@subject(program, order), call)
   }

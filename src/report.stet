@@ -5,11 +5,12 @@ import ./chain { Verdict }
 import ./chain_text
 import ./conflicts
 import ./construction
-import ./hierarchy { has_order, order_of }
+import ./hierarchy { has_order, is_whole_order, order_of }
 import ./lineage_text
 import ./members
 import ./plan { Plan }
 import ./program { Program }
+import ./statement
 import ./trace { Subject, accepts }
 import ./arguments { Arguments }
 
@@ -106,6 +107,7 @@ fn plan_for(subject: Subject, request: Request, shared_call: Arguments?) -> Plan
 }
 
 fn plans_for(program: Program, order: [Size], request: Request) -> List<Plan> {
+  proved require is_whole_order(program.hierarchy.lineages, order)
   claim every name in methods_to_check(program, order, request) {
     any each in result {
       each.name == name and every keyword in request.keywords {
@@ -118,11 +120,7 @@ fn plans_for(program: Program, order: [Size], request: Request) -> List<Plan> {
   // Unless some call suits both __new__ and __init__, they're checked with the same one.
   claim if follows_construction(methods_to_check(program, order, request))
       and construction.runs_both(program, order) {
-    construction.can_be_made(program, order) or any new in result {
-      new.name == "__new__"
-        and new.call is not none
-        and any init in result { init.name == "__init__" and init.call == new.call }
-    }
+    construction.can_be_made(program, order) or construction.share_a_call(result)
   }
 
   names = methods_to_check(program, order, request)
@@ -132,7 +130,10 @@ fn plans_for(program: Program, order: [Size], request: Request) -> List<Plan> {
     none
   }
 
-  names.map(name => plan_for(Subject { program, order, name }, request, shared_call))
+  plans = names.map(name => plan_for(Subject { program, order, name }, request, shared_call))
+  if not request.methods.is_empty() { return plans }
+  last = statement.plan_for(program, order, plans) else return plans
+  plans + [last]
 }
 
 // The status is that of the worst chain along the class's whole order. `problems_only` has no say.
@@ -175,6 +176,13 @@ fn explain(program: Program, class: Size, request: Request) -> Explanation? {
         and construction.runs_both(program, order) {
       construction.can_be_made(program, order)
     }
+  }
+
+  // Nor is one whose statement is refused.
+  claim if result is some(explanation)
+      and explanation.status is :sound
+      and request.methods.is_empty() {
+    statement.is_accepted(program, order_of(program.hierarchy.lineages, class))
   }
 
   // A broken chain is always shown.

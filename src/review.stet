@@ -56,7 +56,7 @@ pub spec fn is_review_of(before: Step, after: Step) -> Bool {
 
 pub fn definers(subject: Subject) -> List<Definer> {
   // No class that has the method is left out, or wrongly excused.
-  claim every class in subject.order {
+  claim every class in subject.classes() {
     if members.member(subject.program, class, subject.name) is some(member) {
       any definer in result {
         definer.class == class
@@ -71,7 +71,7 @@ pub fn definers(subject: Subject) -> List<Definer> {
     }
   }
 
-  subject.order.filter_map(class => {
+  subject.classes().filter_map(class => {
     member = try members.member(subject.program, class, subject.name)
     is_empty = member.method?.is_empty == true
     is_decorated = member.method is some(method)

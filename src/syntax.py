@@ -209,13 +209,17 @@ class ModuleReader:
         # A `**options` among the keywords may hold a metaclass.
         given = [keyword.value for keyword in node.keywords if keyword.arg in ("metaclass", None)]
         metaclass = self.reference(given[0], scope) if given else None
+        keywords = [keyword.arg for keyword in node.keywords if keyword.arg not in ("metaclass", None)]
+        unpacks = any(keyword.arg is None for keyword in node.keywords)
 
         inner = self.add_scope(ScopeKind.class_, scope)
         index = len(self.classes)
         dataclass = read_dataclass(node)
         if may_be_given_slots(node):
             self.scopes_given_slots.add(inner)
-        self.classes.append(ClassDef(node.name, node.lineno, inner, bases, metaclass, decorators, dataclass))
+        self.classes.append(
+            ClassDef(node.name, node.lineno, inner, bases, metaclass, keywords, unpacks, decorators, dataclass)
+        )
         self.read_block(node.body, inner)
         self.line = node.lineno
         self.bind(scope, bound_name(node), Bound.class_(index))

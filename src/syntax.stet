@@ -48,6 +48,8 @@ pub data ClassDef {
   scope: Size,
   bases: List<Reference>,
   metaclass: Reference?,
+  keywords: List<Text>,    // the statement's, apart from `metaclass`
+  unpacks_keywords: Bool,  // It has a `**options`.
   decorators: List<Reference>,
   dataclass: Dataclass?,  // if it looks like one, and its fields can all be read
 }

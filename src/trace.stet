@@ -17,7 +17,17 @@ pub const max_steps = 1000
 pub const max_paths = 1024
 
 // The method `name` of the class whose lookup order is `order`.
-pub data Subject { program: read Program, order: [Size], name: Str }
+pub data Subject {
+  program: read Program,
+  order: [Size],
+  name: Str,
+  is_statement: Bool = false,  // It's called by the class statement, which skips the class itself.
+}
+
+// Returns the classes whose methods belong in the chain.
+pub fn Subject.classes(self) -> [Size] {
+  if @is_statement { @order[1..] } else { @order }
+}
 
 // What became of the keywords, on any path. `wanted` has the first caller's that a method asked for
 // by name, and `refused` those that one shut out. `supplied` has those that the chain fills in.
@@ -28,6 +38,10 @@ pub data Usage {
 }
 
 pub data Trace { runs: List<Run>, usage: Usage, is_complete: Bool }
+
+pub fn Trace.faults(self) -> List<Fault> {
+  @runs.flat_map(run => run.steps.flat_map(step => step.faults))
+}
 
 pub fn Trace.always_raises(self) -> Bool { @runs.all(run => run.raises) }
 
@@ -82,7 +96,7 @@ pub fn trace(subject: Subject, arguments: Arguments) -> Trace {
   claim is_trace_of(subject, arguments, result)
   claim result.is_complete or result.runs.size == max_paths
 
-  first = members.provider(subject.program, subject.order, subject.name)
+  first = members.provider(subject.program, subject.classes(), subject.name)
     else panic("the caller checked that the method exists")
   side_doors = members.side_doors(subject.program, subject.order, subject.name)
   var tracer = Tracer { subject, side_doors }
@@ -450,7 +464,7 @@ fn Tracer.find_parent(edit self, at: Size, call: Call) -> Size? {
     or @run.steps[at].faults == (old @run.steps)[at].faults
     or every class in @subject.order { @subject.program.classes[class].declared is not none }
 
-  Subject { program, order, name } = @subject
+  Subject { program, order, name, .. } = @subject
   edit step = @run.steps[at]
   start: Size? = match call.target {
     :next => step.class

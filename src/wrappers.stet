@@ -23,6 +23,10 @@ pub fn is_harmless(program: Program, class: Size, wrapper: Reference) -> Bool {
   program.meaning(class, wrapper) is :outside(dotted) and harmless.has(dotted)
 }
 
+pub fn has_unfamiliar_metaclass(program: Program, class: Size) -> Bool {
+  program.definition(class)?.metaclass is some(own) and not is_harmless(program, class, own)
+}
+
 // Returns each base such as `Box[1]` for which a __class_getitem__ may give some other class.
 pub fn picked_bases(program: Program, class: Size) -> List<Reference> {
   definition = program.definition(class) else return []
