@@ -418,3 +418,30 @@ test "a statement is unsure if its keywords, or what takes them, can't be seen" 
     expect others.ends_with("4 classes: 4 unsure\n") and not others.contains("  class ")
   })
 }
+
+test "a stray file isn't taken for one of Python's standard modules" with scenarios {
+  jobs = """
+    from queue import Queue
+
+    class Jobs(Queue):
+        def __init__(self):
+            self.done = 0
+    """
+
+  stray = "class Queue:\n    pass\n"
+  with_files([("app/__init__.py", ""), ("app/jobs.py", jobs), ("tools/queue.py", stray)], () => {
+    expect run_command("--class Jobs app tools") == CommandResult {
+      exit_code: 3,
+      stdout: """
+        Jobs (app/jobs.py:3): unsure
+          order: Jobs, queue.Queue (unknown), object
+          __init__(): unsure
+            1. Jobs.__init__ (app/jobs.py:4)
+            UNSURE: the source of queue.Queue wasn't read
+
+        1 class: 1 unsure
+
+        """,
+    }
+  })
+}
