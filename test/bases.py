@@ -3,8 +3,9 @@
 import builtins
 import collections
 import contextlib
-import importlib
+import importlib.machinery
 import itertools
+import pathlib
 import random
 import re
 import sys
@@ -119,8 +120,37 @@ def check(family):
     assert min(compared["sound"], compared["unsure"]) >= 100, compared
 
 
+def check_standard_names():
+    """A namesake of a standard module is only its source if Python finds it from the importer's folder or above."""
+    find = importlib.machinery.PathFinder.find_spec
+    folders = ["", "app/", "app/inner/", "application/", "tools/"]
+    forms = [("N", ["N.py"]), ("N", ["N/__init__.py"])]
+    forms += [("N.sub", ["N/__init__.py", "N/sub.py"]), ("N.sub", ["N/sub.py"])]
+    imports = ["from M import Base", "from M import *", "import M; Base = M.Base"]
+
+    # Each case has a name of its own, since two strays would make each other unknown.
+    names = sorted(filter(find, sys.stdlib_module_names - {"abc", "dataclasses", "functools", "typing"}))
+    cases = {}
+    for home, place, (module, paths), statement in itertools.product(folders[:3], folders, forms, imports):
+        name, number = names.pop(), next(case_numbers)
+        files = {place + path.replace("N", name): "class Base: pass\n" for path in paths}
+        files[f"{home}user.py"] = f"{statement.replace('M', module.replace('N', name))}\nclass C(Base): pass\n"
+        save("standard", number, files)
+        cases[number] = (name, f"{home}user.py", files)
+
+    wrong, reports = [], reports_in("standard")
+    for number, (name, user, files) in cases.items():
+        above = [str(each) for each in pathlib.Path("standard", f"case{number}", user).parents]
+        is_hidden = find(name, above + sys.path).origin != find(name).origin
+        status, report = reports[number, user, 2]
+        if status != ("sound" if is_hidden else "unsure"):
+            wrong.append((status, f"{files}\n{report}"))
+    check_none_wrong(wrong)
+
+
 # No two cases share a number, since Python remembers the packages that it has imported.
 case_numbers = itertools.count()
 
 check(subscripts)
 check(rebound_names)
+check_standard_names()
