@@ -10,7 +10,6 @@
 - **How far is code outside the classes trusted?** It's taken not to call a parent, replace a method or swallow an exception, apart from `suppress`. To doubt it would leave unsure every method that passes `self` on or holds a lock. So a parent that's called from a plain function or by another name, as after `_up = Base.__init__`, is marked as skipped, and a repeat there is missed. `x.close(self)` on an unknown `x` doesn't make `close` a chain either, since visitors look the same.
 - **Is a class impossible if Python refuses it for something other than its order?** Taken not to be, so two bases whose `__slots__` clash are called sound.
 - **Is a keyword a leftover if the method itself refuses it, as by `assert not kwargs`?** It's taken for a path that raises, so the chain is unsure and not broken.
-- **Which folders are on Python's path?** Taken to be any that has no `__init__.py` among the given files. So a stray `tools/queue.py` is taken for `queue` everywhere, and its `Queue` hides the real, unknown one.
 
 ## Rules that must always hold
 1. In every order, each class appears once, ahead of its parents, with its parents in their declared order.
@@ -24,7 +23,8 @@
 ## Other rules
 - A folder is searched for `.py` files, leaving out hidden names, `site-packages` and linked folders. A link to a file outside the folder is reported as unreadable.
 - Files are parsed by the Python that the command was built with, so newer syntax is reported as unreadable.
-- An import is only followed to a file that was given. If several could match, the one in a folder above the importer wins, or else the name is unknown.
+- An import is only followed to a file that was given, and any folder outside a package is taken to be on Python's path. If several could match, the one in a folder above the importer wins, or else the name is unknown.
+- An absolute import of a standard module only matches a module or a package in the importer's folder or one above it. A folder with no `__init__.py` isn't a package here. The standard modules are those of the Python that the command was built with.
 - A name that could be either of two things is an unknown base. That happens after `try: import … except: …`, if `global` or `nonlocal` sets it, or if it's bound again and a loop, a function or a circle of imports could see either value. A name that leads through more than 500 aliases and imports is unknown too.
 - A base such as `Box[int]` is taken for `Box` if that was read, or is one of Python's own generics, and is otherwise unknown. A `__class_getitem__` that was written for `Box` counts as an unfamiliar decorator.
 - An unknown base is ordered as if it inherited straight from `object`. A conflict that its real ancestors might settle is "perhaps impossible", which counts as unsure. So is one that an unfamiliar metaclass, an ancestor's unfamiliar decorator, `TypedDict` or an unknown base after `Generic[T]` might settle. Any other unknown base is taken to leave the bases of the classes below it alone.

@@ -6,6 +6,7 @@ pub type Layout {
   files: Map<Text, Size> = Map(),  // by place
   packages: Set<Text> = Set(),
   folders: Set<Text> = Set(),
+  standard_modules: Set<Text>,
 
   // For each name that an absolute import can begin with, the folders that it's in.
   roots: Map<Text, List<Text>> = Map(),
@@ -27,8 +28,8 @@ pub fn relative(module: Import, importer: Str) -> Text {
 }
 
 // Takes each file's absolute path. A file is known by its position here.
-pub fn Layout.of(locations: [Text]) -> Layout {
-  var layout = Layout {}
+pub fn Layout.of(locations: [Text], standard_modules: [Text]) -> Layout {
+  var layout = Layout { standard_modules: Set.of(standard_modules) }
   for file, location in locations {
     place = place_of(location)
     is_package = location.ends_with("/__init__.py")
@@ -63,12 +64,22 @@ pub fn Layout.find(self, module: Import, importer: Str) -> Text? {
   if @has(place) { place } else { none }
 }
 
+fn is_above(root: Str, importer: Str) -> Bool { importer.starts_with("{root}/") }
+
+// Python has its standard modules anyway, so a namesake elsewhere, or a mere folder, isn't meant.
+fn Layout.may_supply(self, root: Str, name: Str, importer: Str) -> Bool {
+  not @standard_modules.has(name) or (is_above(root, importer) and @files.has("{root}/{name}"))
+}
+
 fn Layout.find_absolute(self, path: [Text], importer: Str) -> Text? {
   own_place = place_of(importer)
-  var roots = (try @roots.get(try path.first())).filter(root => {
+  name = try path.first()
+  var roots = (try @roots.get(name)).filter(root => {
     // A logging.py that imports logging means some other one.
     place = below(root, path)
-    @has(place) and (place != own_place or @packages.has(place))
+    @has(place)
+      and (place != own_place or @packages.has(place))
+      and @may_supply(root, name, importer)
   })
 
   // A folder with no __init__.py only counts if there's no real module.
@@ -76,6 +87,6 @@ fn Layout.find_absolute(self, path: [Text], importer: Str) -> Text? {
   if not real.is_empty() { roots = real }
   if roots is [only] { return below(only, path) }
 
-  nearest = try roots.filter(root => importer.starts_with("{root}/")).max_by(root => root.size)
+  nearest = try roots.filter(root => is_above(root, importer)).max_by(root => root.size)
   below(nearest, path)
 }

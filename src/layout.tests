@@ -1,7 +1,8 @@
 fn found(locations: [Text], importer: Str, dotted: Str) -> Text? {
   name = dotted.trim_chars(".")
   path: List<Text> = name.split('.').filter(part => not part.is_empty()).map(part => "{part}")
-  Layout.of(locations).find(Import { level: Size(dotted.size - name.size), path }, importer)
+  Layout.of(locations, ["queue"])
+    .find(Import { level: Size(dotted.size - name.size), path }, importer)
 }
 
 const shop: List<Text> = [
@@ -31,6 +32,13 @@ test "a file doesn't import itself" {
 }
 
 test "a package hides a file of the same name" {
-  expect Layout.of(["/a.py", "/a/__init__.py"]).file_at("/a") == 1
-  expect Layout.of(["/a/__init__.py", "/a.py"]).file_at("/a") == 0
+  expect Layout.of(["/a.py", "/a/__init__.py"], []).file_at("/a") == 1
+  expect Layout.of(["/a/__init__.py", "/a.py"], []).file_at("/a") == 0
+}
+
+test "a standard module is only hidden by a module or a package beside or above the importer" {
+  expect found(["/a/queue.py"], each("/a/app.py", "/a/b/app.py"), "queue") == "/a/queue"
+  expect found(["/a/queue.py"], each("/app.py", "/ab/app.py"), "queue") is none
+  expect found(["/a/queue/jobs.py"], "/a/app.py", "queue.jobs") is none
+  expect found(["/a/base.py"], "/b/app.py", "base") == "/a/base"
 }

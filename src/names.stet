@@ -24,7 +24,7 @@ pub type Names {
 }
 
 pub fn Names.of(take sources: List<Source>) -> Names {
-  layout = Layout.of(sources.map(source => source.location))
+  layout = Layout.of(sources.map(source => source.location), Syntax.standard_modules())
   built_ins = Syntax.built_ins()
   Names { circular_imports: circular_imports(sources, layout), sources, layout, built_ins }
 }

@@ -33,6 +33,10 @@ def built_ins():
     return dir(builtins)
 
 
+def standard_modules():
+    return sorted(sys.stdlib_module_names)
+
+
 def literal_exports(tree, source):
     """Returns __all__, if it's set to a list of names and never mentioned again."""
     for statement in tree.body:

@@ -71,4 +71,5 @@ pub data Unreadable { line: Int?, message: Text }
 pub port Syntax {
   parse(source: [u8]) readonly -> Module fails Unreadable
   built_ins() readonly -> List<Text>  // The names that Python has without an import.
+  standard_modules() readonly -> List<Text>
 }
