@@ -445,3 +445,35 @@ test "a stray file isn't taken for one of Python's standard modules" with scenar
     }
   })
 }
+
+test "--problems shows a conflict that a decorator may settle" with scenarios {
+  source = """
+    from app import register
+
+    @register
+    class A:
+        pass
+
+    class B(A):
+        pass
+
+    class C(A, B):
+        pass
+    """
+
+  with_files([("order.py", source)], () => {
+    expect run_command("--problems order.py") == CommandResult {
+      exit_code: 3,
+      stdout: """
+        C (order.py:10): perhaps impossible
+          conflict: A, B
+            the order of B puts B before A
+            its own list of bases puts A before B
+            a subscript, a decorator or a metaclass may settle this
+
+        3 classes: 2 unsure, 1 perhaps impossible
+
+        """,
+    }
+  })
+}
