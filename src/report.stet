@@ -193,6 +193,10 @@ fn explain(program: Program, class: Size, request: Request) -> Explanation? {
     }
   }
 
+  // So is the reason that a class has no order.
+  claim has_order(program.hierarchy.lineages, class)
+    or result?.lines == lineage_text.lines(program, class)
+
   claim (result is none) == has_nothing_to_check(program, request, class)
 
   var lines = lineage_text.lines(program, class)
@@ -351,6 +355,12 @@ fn unmatched(program: Program, request: Request, explanations: [Explanation]) ->
 pub fn Report.of(program: Program, request: Request) -> Report {
   claim result.verdict == worst(explain_all(program, request))
   claim result.text == text_of(program, explain_all(program, request), request.problems_only)
+
+  // No conflict is ever left out, whatever its class's status is.
+  claim every each in explain_all(program, request) {
+    has_order(program.hierarchy.lineages, each.class)
+      or result.text.contains(section(program, each))
+  }
 
   explanations = explain_all(program, request)
   Report {
