@@ -5,7 +5,6 @@
 - **Which classes are concrete?** Taken to be all but those with an abstract method left, protocols, and classes whose name ends in `Mixin`. A mixin with another name is checked on its own, and may be called broken.
 - **Is it a fault to override a method without calling the parent's?** Taken to be one for `__init__`. Any other method may replace or choose among its own ancestors', or call its parent on only some paths. It's only at fault if it cuts off a sibling class unawares.
 - **Are built-in classes unknown bases?** Taken to be so, apart from `object`, `ABC` and `Generic`. So a subclass of `Exception` or `dict` is at best unsure.
-- **Is a conflict impossible if a decorator or a metaclass could settle it?** Taken not to be, since Python accepts some of those. So a real conflict below a class with an unfamiliar decorator is "perhaps impossible", which exits with 3 and is left out by `--problems`.
 - **Is a fault still a fault if a decorator could mend it?** Taken to be so. A child that passes `x=` to an `@attr.s` base is called broken, with a line that says the decorator may change that base. To call it unsure instead would hide real faults under harmless decorators from `--problems`.
 - **How far is code outside the classes trusted?** It's taken not to call a parent, replace a method or swallow an exception, apart from `suppress`. To doubt it would leave unsure every method that passes `self` on or holds a lock. So a parent that's called from a plain function or by another name, as after `_up = Base.__init__`, is marked as skipped, and a repeat there is missed. `x.close(self)` on an unknown `x` doesn't make `close` a chain either, since visitors look the same.
 - **Is a class impossible if Python refuses it for something other than its order?** Taken not to be, so two bases whose `__slots__` clash are called sound.
@@ -19,6 +18,7 @@
 5. No keyword argument goes missing from the account: a method takes it, collects it or refuses it.
 6. My code is only read. It's never run or changed.
 7. A class is never called sound if no one call suits the `__new__` and `__init__` chains that were followed, or if its statement's chain refuses a keyword.
+8. `--problems` never leaves out a conflict that the full report shows.
 
 ## Other rules
 - A folder is searched for `.py` files, leaving out hidden names, `site-packages` and linked folders. A link to a file outside the folder is reported as unreadable.
@@ -27,7 +27,7 @@
 - An absolute import of a standard module only matches a module or a package in the importer's folder or one above it. A folder with no `__init__.py` isn't a package here. The standard modules are those of the Python that the command was built with.
 - A name that could be either of two things is an unknown base. That happens after `try: import … except: …`, if `global` or `nonlocal` sets it, or if it's bound again and a loop, a function or a circle of imports could see either value. A name that leads through more than 500 aliases and imports is unknown too.
 - A base such as `Box[int]` is taken for `Box` if that was read, or is one of Python's own generics, and is otherwise unknown. A `__class_getitem__` that was written for `Box` counts as an unfamiliar decorator.
-- An unknown base is ordered as if it inherited straight from `object`. A conflict that its real ancestors might settle is "perhaps impossible", which counts as unsure. So is one that an unfamiliar metaclass, an ancestor's unfamiliar decorator, `TypedDict` or an unknown base after `Generic[T]` might settle. Any other unknown base is taken to leave the bases of the classes below it alone.
+- An unknown base is ordered as if it inherited straight from `object`. A conflict that its real ancestors might settle is "perhaps impossible", which counts as unsure, though `--problems` prints it. So is one that an unfamiliar metaclass, an ancestor's unfamiliar decorator, `TypedDict` or an unknown base after `Generic[T]` might settle. Any other unknown base is taken to leave the bases of the classes below it alone.
 - A private name is spelled as Python stores it, in the report and for `--method`, so `__load` in class `A` is `_A__load`.
 - A method with only `pass`, `...`, a docstring or `raise NotImplementedError` may be skipped or repeated freely, though with an unfamiliar decorator that leaves the chain unsure. Any other repeat is a fault, even a deliberate one.
 - Only calls to a parent's method of the same name are steps. One that's made from a helper, a loop or a nested function, through a variable, or to a class method by its class's name leaves the chain unsure at best, as does an unfamiliar decorator or metaclass. A property that reads its parent's isn't followed.

@@ -17,7 +17,7 @@ data Options {
   classes: List<Text>,   // explain only this class, even if it isn't concrete
   methods: List<Text>,   // follow only this method
   keywords: List<Text>,  // check a call that passes this keyword, and no assumed ones
-  problems: Bool,        // show only what's broken or impossible
+  problems: Bool,        // show only what's broken, impossible or perhaps impossible
 }
 
 Options is cli.Cli {

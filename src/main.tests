@@ -196,8 +196,19 @@ test "a class that's perhaps impossible counts as unsure, and says why" with sce
   with_files([("a.py", source)], () => {
     result = run_command("a.py")
     expect result.exit_code == 3 and result.stdout.contains("a metaclass may settle this")
-    expect run_command("a.py --problems")
-      == CommandResult { exit_code: 3, stdout: "3 classes: 2 sound, 1 perhaps impossible\n" }
+    expect run_command("a.py --problems") == CommandResult {
+      exit_code: 3,
+      stdout: """
+        C (a.py:3): perhaps impossible
+          conflict: A, B
+            the order of B puts B before A
+            its own list of bases puts A before B
+            a subscript, a decorator or a metaclass may settle this
+
+        3 classes: 2 sound, 1 perhaps impossible
+
+        """,
+    }
   })
 }
 

@@ -23,13 +23,13 @@ pub data Request {
 }
 
 // A status that has no verdict is for a class whose chains weren't checked.
-table Status         | words: Str           | verdict: Verdict? {
-  sound              | "sound"              | :sound
-  unsure             | "unsure"             | :unsure
-  broken             | "broken"             | :broken
-  impossible         | "impossible"         | :broken
-  perhaps_impossible | "perhaps impossible" | :unsure
-  not_concrete       | "not concrete"       | none
+table Status         | words: Str           | verdict: Verdict? | is_problem: Bool {
+  sound              | "sound"              | :sound            | false
+  unsure             | "unsure"             | :unsure           | false
+  broken             | "broken"             | :broken           | true
+  impossible         | "impossible"         | :broken           | true
+  perhaps_impossible | "perhaps impossible" | :unsure           | true
+  not_concrete       | "not concrete"       | none              | false
 }
 
 table status_of(verdict: Verdict) -> Status {
@@ -332,12 +332,12 @@ fn summary(explanations: [Explanation]) -> Text {
 fn text_of(program: Program, explanations: [Explanation], problems_only: Bool) -> Text {
   claim result.ends_with(summary(explanations))
   claim every each in explanations {
-    if each.status is :broken | :impossible or not problems_only {
+    if each.status is :broken | :impossible | :perhaps_impossible or not problems_only {
       result.contains(section(program, each))
     }
   }
 
-  shown = explanations.filter(each => each.status.verdict == :broken or not problems_only)
+  shown = explanations.filter(each => each.status.is_problem or not problems_only)
   shown.map(each => section(program, each)).join("") + summary(explanations)
 }
 

@@ -295,7 +295,7 @@ def reports_on(recipe, numbered):
     counts = {words: int(count.replace(",", "")) for count, words in re.findall(r"(\d[\d,]*) ([a-z ]+)", summary)}
     assert counts == {"classes": len(reports), **collections.Counter(status for status, _ in reports.values())}
     assert same_summary == summary
-    assert problems == {key: each for key, each in reports.items() if each[0] in ("broken", "impossible")}
+    assert problems == {key: each for key, each in reports.items() if each[0] == "broken" or "order:" not in each[1]}
     return reports
 
 
