@@ -488,3 +488,39 @@ test "--problems shows a conflict that a decorator may settle" with scenarios {
     }
   })
 }
+
+test "a decorator may take arguments that object refuses, but doesn't excuse a skip"
+    with scenarios {
+  source = """
+    import attr
+
+    @attr.s
+    class Base:
+        x = attr.ib()
+
+    class Child(Base):
+        def __init__(self):
+            super().__init__(x=1)
+
+    class Forgetful(Child):
+        def __init__(self):
+            self.y = 2
+    """
+
+  with_files([("fields.py", source)], () => {
+    expect run_command("--problems fields.py") == CommandResult {
+      exit_code: 1,
+      stdout: """
+        Forgetful (fields.py:11): broken
+          order: Forgetful, Child, Base, object
+          __init__(): broken
+            1. Forgetful.__init__ (fields.py:12)
+            -  Child.__init__ (fields.py:8) SKIPPED: step 1 calls no parent
+            UNSURE: attr.s may change Base
+
+        3 classes: 2 unsure, 1 broken
+
+        """,
+    }
+  })
+}
