@@ -5,7 +5,6 @@
 - **Which classes are concrete?** Taken to be all but those with an abstract method left, protocols, and classes whose name ends in `Mixin`. A mixin with another name is checked on its own, and may be called broken.
 - **Is it a fault to override a method without calling the parent's?** Taken to be one for `__init__`. Any other method may replace or choose among its own ancestors', or call its parent on only some paths. It's only at fault if it cuts off a sibling class unawares.
 - **Are built-in classes unknown bases?** Taken to be so, apart from `object`, `ABC` and `Generic`. So a subclass of `Exception` or `dict` is at best unsure.
-- **Is a fault still a fault if a decorator could mend it?** Taken to be so. A child that passes `x=` to an `@attr.s` base is called broken, with a line that says the decorator may change that base. To call it unsure instead would hide real faults under harmless decorators from `--problems`.
 - **How far is code outside the classes trusted?** It's taken not to call a parent, replace a method or swallow an exception, apart from `suppress`. To doubt it would leave unsure every method that passes `self` on or holds a lock. So a parent that's called from a plain function or by another name, as after `_up = Base.__init__`, is marked as skipped, and a repeat there is missed. `x.close(self)` on an unknown `x` doesn't make `close` a chain either, since visitors look the same.
 - **Is a class impossible if Python refuses it for something other than its order?** Taken not to be, so two bases whose `__slots__` clash are called sound.
 - **Is a keyword a leftover if the method itself refuses it, as by `assert not kwargs`?** It's taken for a path that raises, so the chain is unsure and not broken.
@@ -26,7 +25,7 @@
 - An import is only followed to a file that was given, and any folder outside a package is taken to be on Python's path. If several could match, the one in a folder above the importer wins, or else the name is unknown.
 - An absolute import of a standard module only matches a module or a package in the importer's folder or one above it. A folder with no `__init__.py` isn't a package here. The standard modules are those of the Python that the command was built with.
 - A name that could be either of two things is an unknown base. That happens after `try: import … except: …`, if `global` or `nonlocal` sets it, or if it's bound again and a loop, a function or a circle of imports could see either value. A name that leads through more than 500 aliases and imports is unknown too.
-- A base such as `Box[int]` is taken for `Box` if that was read, or is one of Python's own generics, and is otherwise unknown. A `__class_getitem__` that was written for `Box` counts as an unfamiliar decorator.
+- A base such as `Box[int]` is taken for `Box` if that was read, or is one of Python's own generics, and is otherwise unknown. A `__class_getitem__` that was written for `Box` counts as an unfamiliar decorator of the class with that base.
 - An unknown base is ordered as if it inherited straight from `object`. A conflict that its real ancestors might settle is "perhaps impossible", which counts as unsure, though `--problems` prints it. So is one that an unfamiliar metaclass, an ancestor's unfamiliar decorator, `TypedDict` or an unknown base after `Generic[T]` might settle. Any other unknown base is taken to leave the bases of the classes below it alone.
 - A private name is spelled as Python stores it, in the report and for `--method`, so `__load` in class `A` is `_A__load`.
 - A method with only `pass`, `...`, a docstring or `raise NotImplementedError` may be skipped or repeated freely, though with an unfamiliar decorator that leaves the chain unsure. Any other repeat is a fault, even a deliberate one.
@@ -35,6 +34,7 @@
 - Conditions aren't evaluated, so a fault may be on a path that can't happen. The exception is what an `if` or an `assert` asks of `**kwargs`: whether it's empty, has a keyword, or gives `get` its default. A path that raises skips nothing.
 - In a `try` or a `with suppress(…)`, almost anything is taken to be able to raise, and so is any parent that's called there. If that could cut off a parent call and the method still carry on, the chain is unsure. So is one that needs a keyword from a `**kwargs` that was changed in a loop or handed to other code.
 - The longest path is shown, and any other that has something new to mark. Past 1,024 paths, 1,000 steps on a path or 25 nested branches in a method, the chain is unsure at best.
+- If a call reaches `object.__init__` by passing over a class that has an unfamiliar decorator and no written `__init__`, the arguments that `object` would refuse are named, and leave the chain unsure. Every other fault under a decorator is still a fault.
 - After an argument that Python would refuse, the trace carries on without it, to show the rest of the chain.
 - The assumed call leaves out a keyword that the chain fills in itself, or that a signature shuts out before anything uses it. It only fills `*args` if a parameter would otherwise be missing.
 - If `__new__` and `__init__` are both written and both followed, `__new__` may call its parent's, and no call suits both, then `__new__` is checked with `__init__`'s call. A dataclass's `__init__` counts as written. A call suits a chain if no path refuses or lacks an argument, and it doesn't make every path raise. Keywords that a method only tests for are tried singly and all together.

@@ -52,6 +52,10 @@ fn doubt_text(doubt: Doubt) -> Text {
     :not_started(:coroutine) => "it only runs if it's awaited, which wasn't seen"
     :not_started(_) => "it only runs if it's iterated, which wasn't seen"
     :too_many_steps => "only the first {max_steps} steps were followed"
+    :perhaps_unexpected(keyword) =>
+      "it doesn't accept {keyword}, but a decorator may add an __init__ that does"
+    :perhaps_too_many(count) =>
+      "it doesn't accept {count} by position, but a decorator may add an __init__ that does"
   }
 }
 

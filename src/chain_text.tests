@@ -112,3 +112,16 @@ test "a call that may be cut short or never started is marked at the step that i
            UNSURE: it only runs if it's awaited, which wasn't seen
     """
 }
+
+test "arguments that a decorator may take are still named" {
+  expect explained(
+    "@attr.s\nclass A: pass\nclass B(A):\n def __init__(self): super().__init__(1, x=2)"
+  ) == """
+    __init__(): unsure
+      1. B.__init__ (a.py:4) passes on x
+      2. object.__init__ (built in)
+           UNSURE: it doesn't accept x, but a decorator may add an __init__ that does
+           UNSURE: it doesn't accept 1 by position, but a decorator may add an __init__ that does
+      UNSURE: attr.s may change A
+    """
+}

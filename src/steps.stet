@@ -35,6 +35,10 @@ pub type Doubt =
   | not_started(Kind)
   | too_many_steps
 
+  // object would refuse these, but a decorator may add an __init__ that gets them first.
+  | perhaps_unexpected(Text)
+  | perhaps_too_many(Size)
+
 // Whether a method that seems not to run might run after all.
 pub fn Doubt.may_hide_calls(self) -> Bool {
   self is not :decorated(_)
@@ -42,6 +46,8 @@ pub fn Doubt.may_hide_calls(self) -> Bool {
     | :unseen_keyword(_)
     | :caught(_)
     | :not_started(_)
+    | :perhaps_unexpected(_)
+    | :perhaps_too_many(_)
     | :obscure(_, :other_class | :stale_class)
 }
 
@@ -95,6 +101,7 @@ pub spec fn ends_at(step: Step, keyword: Text) -> Bool {
     or step.unspent.has(keyword)
     or step.faults.has(:unexpected(keyword))
     or step.faults.has(:doubled(keyword))
+    or step.doubts.has(:perhaps_unexpected(keyword))
     or is_cut_off(step)
 }
 

@@ -96,8 +96,7 @@ pub fn trace(subject: Subject, arguments: Arguments) -> Trace {
   claim is_trace_of(subject, arguments, result)
   claim result.is_complete or result.runs.size == max_paths
 
-  first = members.provider(subject.program, subject.classes(), subject.name)
-    else panic("the caller checked that the method exists")
+  first = subject.reach(subject.classes()) else panic("the caller checked that the method exists")
   side_doors = members.side_doors(subject.program, subject.order, subject.name)
   var tracer = Tracer { subject, side_doors }
   while not tracer.explorer.is_complete and tracer.explorer.runs.size != max_paths {
@@ -107,6 +106,20 @@ pub fn trace(subject: Subject, arguments: Arguments) -> Trace {
 
   Tracer { explorer: explored, usage, .. } = take tracer
   Trace { is_complete: explored.is_complete, runs: explored.runs, usage }
+}
+
+// The class whose method a call gets to. That's shielded if it's object's __init__, and a decorator
+// may have given one to a class on the way.
+type Reached { class: Size, is_shielded: Bool }
+
+fn Subject.reach(self, classes: [Size]) -> Reached? {
+  class = try members.provider(@program, classes, @name)
+
+  // object is last, so the call has passed over all the others.
+  is_shielded = @name == "__init__"
+    and @program.is_built_in(class)
+    and classes.any(each => wrappers.has_unfamiliar_decorator(@program, each))
+  Reached { class, is_shielded }
 }
 
 type Tracer {
@@ -148,7 +161,7 @@ type Ending = fell_through | left | threw
 // Runs the class's method as a new step.
 fn Tracer.enter(
   edit self,
-  class: Size,
+  reached: Reached,
   arguments: Arguments,
   from_caller: Set<Text>,
   handling: Handling,
@@ -156,6 +169,7 @@ fn Tracer.enter(
   claim identical(@subject, old @subject) and @explorer.runs == old @explorer.runs
   claim has_entered(@subject, old @run.steps, @run.steps, arguments)
 
+  Reached { class, is_shielded } = reached
   member = members.member(@subject.program, class, @subject.name)
   at = @run.steps.size
   @run.steps.push(Step { class, line: member?.line, caller: @active.last(), received: arguments })
@@ -178,7 +192,7 @@ fn Tracer.enter(
     @run.steps[at].doubts.push(:not_started(method.kind))
   }
 
-  var frame = @receive(at, method, arguments, from_caller, handling)
+  var frame = @receive(at, method, arguments, from_caller, handling, is_shielded)
   @active.push(at)
   spec received = @run.steps
   ending = @perform(edit frame, method.actions)
@@ -220,6 +234,7 @@ fn Tracer.receive(
   arguments: Arguments,
   from_caller: Set<Text>,
   handling: Handling,
+  is_shielded: Bool,
 ) -> Frame {
   proved require at < @run.steps.size and @run.steps[at].unspent.is_empty()
   claim result.step == at and holds_unspent(result, @run.steps)
@@ -247,19 +262,24 @@ fn Tracer.receive(
         kwargs[keyword] = from_caller.has(keyword)
         if is_read { step.read.push(keyword) } else { step.unspent.push(keyword) }
       }
+      :unexpected if is_shielded => step.doubts.push(:perhaps_unexpected(keyword))
       :unexpected => step.faults.push(:unexpected(keyword))
       :doubled => step.faults.push(:doubled(keyword))
     }
 
     if not from_caller.has(keyword) { continue }
     if fate is :unexpected | :doubled { @usage.refused.add(keyword) }
-    if fate is :taken or is_read { @run.used.add(keyword) }
+    if fate is :taken or is_read or is_shielded { @run.used.add(keyword) }
     if fate is :taken or (is_read and method.peeks.has(keyword)) { @usage.wanted.add(keyword) }
   }
 
   step.faults.append(matched.missing.map(name => Fault.missing(name)))
   if matched.extra_positional > 0 and not method.signature.has_args {
-    step.faults.push(:too_many_positional(matched.extra_positional))
+    if is_shielded {
+      step.doubts.push(:perhaps_too_many(matched.extra_positional))
+    } else {
+      step.faults.push(:too_many_positional(matched.extra_positional))
+    }
   }
 
   Frame {
@@ -452,7 +472,7 @@ fn Subject.classes_to_search(self, start: Size?, target: Target) -> [Size]? {
 }
 
 // Returns the class whose method the call reaches. If there's none, it notes why on the step.
-fn Tracer.find_parent(edit self, at: Size, call: Call) -> Size? {
+fn Tracer.find_parent(edit self, at: Size, call: Call) -> Reached? {
   proved require at < @run.steps.size
   claim only_adds_to(old @run.steps, @run.steps, at)
   claim @run.steps[at].unspent == (old @run.steps)[at].unspent
@@ -464,7 +484,7 @@ fn Tracer.find_parent(edit self, at: Size, call: Call) -> Size? {
     or @run.steps[at].faults == (old @run.steps)[at].faults
     or every class in @subject.order { @subject.program.classes[class].declared is not none }
 
-  Subject { program, order, name, .. } = @subject
+  Subject { program, order, .. } = @subject
   edit step = @run.steps[at]
   start: Size? = match call.target {
     :next => step.class
@@ -495,7 +515,7 @@ fn Tracer.find_parent(edit self, at: Size, call: Call) -> Size? {
   }
 
   // Code that's hard to follow often tests for the parent's method first.
-  parent = members.provider(program, classes, name)
+  parent = @subject.reach(classes)
   if parent is none and not step.doubts.any(doubt => doubt is :obscure(_, _)) {
     if may_reach_unseen {
       step.doubts.push_unique(:unknown_target(call.line))

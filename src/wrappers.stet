@@ -40,6 +40,12 @@ pub fn picked_bases(program: Program, class: Size) -> List<Reference> {
   })
 }
 
+pub fn has_unfamiliar_decorator(program: Program, class: Size) -> Bool {
+  definition = program.definition(class) else return false
+  definition.decorators.any(each => not is_harmless(program, class, each))
+    or not picked_bases(program, class).is_empty()
+}
+
 // Returns the class's picked bases, its decorators and its metaclass, apart from the harmless ones.
 pub fn unfamiliar(program: Program, class: Size) -> List<Reference> {
   claim result.is_empty()
