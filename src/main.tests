@@ -524,3 +524,23 @@ test "a decorator may take arguments that object refuses, but doesn't excuse a s
     }
   })
 }
+
+const loop_over_bases = """
+  class A:
+      def close(self):
+          print("a")
+  class B(A): pass
+  class C(A): pass
+  class D(B, C):
+      def close(self):
+          for base in D.__bases__:
+              base.close(self)
+  """
+
+test "a method that calls its namesake in a loop over the bases is followed" with scenarios {
+  with_files([("loop.py", loop_over_bases)], () => {
+    result = run_command("loop.py -c D")
+    expect result.exit_code == 3 and result.stdout.contains("close(): unsure")
+    expect result.stdout.count("UNSURE: line 8 calls a parent in a loop") == 1
+  })
+}
