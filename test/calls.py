@@ -91,6 +91,32 @@ def indirect_calls():
         yield Case(source.replace("F", "__init__"), "__repr__", False)
 
 
+def loops_over_bases():
+    """Each way to go through the bases, with each way to call their method. C has one base or two."""
+    lists = ["C.__bases__", "reversed(type(self).__bases__)", "self.__class__.__mro__[1:-2]", "C.mro()[1:-2]"]
+    lists += ["getattr(C, '__bases__')"]
+    loops = [
+        "for base in L: X", "[X for base in L]", "list(X for base in L)", "for _, base in enumerate(L): X",
+        "found = L\n  for base in found: X", "for each in L: base = each; X", "for base in L: (lambda: X)()",
+        "left = list(L)\n  while left: base = left.pop(); X", "for base in [each for each in L]: X",
+    ]
+    calls = ["base.f(self)", "base.f(self=self)", "up = base.f; up(self)", "getattr(base, 'f', None)(self)"]
+    calls += ["[base][0].f(self)", "vars(base.__base__)['f'](self)", "base.__base__.__dict__.get('f')(self)"]
+    above = "class A:\n def f(self): ran()\nclass B(A): pass\nclass D(A): pass\nclass log:\n def f(*args): pass\n"
+    for bases, items, loop in itertools.product(["B", "B, D"], lists, loops):
+        start, loop = f"{above}class C({bases}):\n def f(self):\n  ", loop.replace("L", items)
+        for call in calls:
+            if ";" not in call or loop.endswith("X"):
+                yield Case(start + loop.replace("X", call), "f", False)
+        yield Case(start + "super().f(); self.g()\n def g(self):\n  " + loop.replace("X", calls[0]), "f", False)
+        if "self" not in items:
+            yield Case((start + loop.replace("X", "base.f()")).replace(" def", " @classmethod\n def"), "f", False)
+
+        # These have nothing to do with a parent's method.
+        for call in ["log.f(base)", "hasattr(base, 'f')"]:
+            yield Case(start + "super().f()\n  " + loop.replace("X", call), "f", True)
+
+
 def receivers():
     """Each way for a call to say what it's about, under each decorator that the command trusts."""
     calls = ["super().__new__", "super(C, cls).__new__", "A.__new__"]
@@ -121,4 +147,5 @@ def check(family):
 check(coroutines_and_generators)
 check(private_names)
 check(indirect_calls)
+check(loops_over_bases)
 check(receivers)
