@@ -5,7 +5,6 @@
 - **Which classes are concrete?** Taken to be all but those with an abstract method left, protocols, and classes whose name ends in `Mixin`. A mixin with another name is checked on its own, and may be called broken.
 - **Is it a fault to override a method without calling the parent's?** Taken to be one for `__init__`. Any other method may replace or choose among its own ancestors', or call its parent on only some paths. It's only at fault if it cuts off a sibling class unawares.
 - **Are built-in classes unknown bases?** Taken to be so, apart from `object`, `ABC` and `Generic`. So a subclass of `Exception` or `dict` is at best unsure.
-- **How far is code outside the classes trusted?** It's taken not to call a parent, replace a method or swallow an exception, apart from `suppress`. To doubt it would leave unsure every method that passes `self` on or holds a lock. So a parent that's called from a plain function or by another name, as after `_up = Base.__init__`, is marked as skipped, and a repeat there is missed. `x.close(self)` on an unknown `x` doesn't make `close` a chain either, since visitors look the same.
 - **Is a class impossible if Python refuses it for something other than its order?** Taken not to be, so two bases whose `__slots__` clash are called sound.
 - **Is a keyword a leftover if the method itself refuses it, as by `assert not kwargs`?** It's taken for a path that raises, so the chain is unsure and not broken.
 
@@ -30,6 +29,8 @@
 - A private name is spelled as Python stores it, in the report and for `--method`, so `__load` in class `A` is `_A__load`.
 - A method with only `pass`, `...`, a docstring or `raise NotImplementedError` may be skipped or repeated freely, though with an unfamiliar decorator that leaves the chain unsure. Any other repeat is a fault, even a deliberate one.
 - Only calls to a parent's method of the same name are steps. One that's made from a helper, a loop or a nested function, through a variable, or to a class method by its class's name leaves the chain unsure at best, as does an unfamiliar decorator or metaclass. A property that reads its parent's isn't followed.
+- A method that gets its namesake from a class in a loop or a comprehension over `__bases__`, `__mro__` or `mro()` is followed, and is unsure at best. Elsewhere, `x.close(self)` on an unknown `x` doesn't make `close` a chain, since visitors look the same. Nor does a parent call that's only in a helper.
+- Code outside the classes is trusted not to call a parent, replace a method or swallow an exception, apart from `suppress`. So a parent that's called from a plain function or by another name, as after `_up = Base.__init__`, is marked as skipped, and a repeat there is missed.
 - A parent's coroutine or generator leaves the chain unsure, unless it's awaited or iterated right where it's called, or a plain method returns it to a caller that does.
 - Conditions aren't evaluated, so a fault may be on a path that can't happen. The exception is what an `if` or an `assert` asks of `**kwargs`: whether it's empty, has a keyword, or gives `get` its default. A path that raises skips nothing.
 - In a `try` or a `with suppress(…)`, almost anything is taken to be able to raise, and so is any parent that's called there. If that could cut off a parent call and the method still carry on, the chain is unsure. So is one that needs a keyword from a `**kwargs` that was changed in a loop or handed to other code.

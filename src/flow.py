@@ -2,6 +2,7 @@
 import ast
 import functools
 
+from base_loops import BASE_LISTS, holders_in, methods_reached
 from stet import (
     Action, Branch, Call, Condition, Handling, Kind, Lookup, Method, Obscurity, Parameter, ParentUse, Passing,
     Signature, Target,
@@ -270,7 +271,7 @@ class MethodReader:
         self.args = args.vararg.arg if args.vararg and args.vararg.arg not in rebound_names else None
         self.kwargs = args.kwarg.arg if args.kwarg else None
         self.obscurities, self.parent_uses, self.mentions, self.helpers, self.peeks = [], [], [], [], []
-        self.reads_all_kwargs = False
+        self.reads_all_kwargs = self.has_seen_bases = False
 
         # These count what has been read so far, to tell what a piece of code contains.
         self.calls = self.edits = self.risks = 0
@@ -281,6 +282,10 @@ class MethodReader:
     @functools.cached_property
     def handlings(self):
         return handlings_in(self.function, self.kind)
+
+    @functools.cached_property
+    def base_holders(self):
+        return holders_in(self.function)
 
     def method(self, decorators):
         body = self.function.body
@@ -302,6 +307,14 @@ class MethodReader:
         if name == "__init__" or (name == self.name and not is_property(self.function)):
             self.mentions.append(ParentUse(name, owner))
 
+    def note_bases_in(self, loop, obscurity):
+        if not self.has_seen_bases or is_property(self.function):
+            return
+        for name in dict.fromkeys(methods_reached(loop, self.base_holders, self.name, self.receiver)):
+            self.mentions.append(ParentUse(name, None))
+            if name == self.name:
+                self.obscure(loop, obscurity)
+
     def edit(self, action):
         self.edits += 1
         self.risks_at_edit = self.risks
@@ -314,6 +327,8 @@ class MethodReader:
         # Most nodes are leaves that can't matter.
         if isinstance(node, ast.Name) and node.id not in ("super", self.kwargs) or isinstance(node, LEAVES):
             return []
+        if isinstance(node, ast.Attribute) and node.attr in BASE_LISTS:
+            self.has_seen_bases = True
         for reader in (self.read_kwargs_use, self.read_parent_use, self.read_control):
             if (actions := reader(node)) is not None:
                 break
@@ -420,6 +435,7 @@ class MethodReader:
         start = [] if isinstance(node, ast.While) else self.read(node.iter)
         calls, edits = self.calls, self.edits
         body = self.read_all([node.test if isinstance(node, ast.While) else node.target, *node.body])
+        self.note_bases_in(node, Obscurity.call_in_loop)
         if self.edits > edits:
             start.append(Action.lose_track)
         if self.calls > calls:
@@ -489,6 +505,7 @@ class MethodReader:
         """Reads code that may run any number of times, or later."""
         calls, edits = self.calls, self.edits
         self.read_all(ast.iter_child_nodes(node))
+        self.note_bases_in(node, Obscurity.nested_call)
         if self.calls > calls:
             self.obscure(node, Obscurity.nested_call)
         return [Action.lose_track] if self.edits > edits else []

@@ -73,7 +73,8 @@ pub type Obscurity =
   | too_deep
   | mention(Reference)  // Something's method of this name is used, but not called on self.
 
-// A use of a parent's method. `name` is none if it could be any, and `owner` is none for super.
+// A use of a parent's method. `name` is none if it could be any, and `owner` is none for super or
+// in a loop over the bases.
 pub data ParentUse { name: Text?, owner: Reference? }
 
 pub data Method {
@@ -83,7 +84,7 @@ pub data Method {
   actions: List<Action>,
   obscurities: List<(Int, Obscurity)>,  // each with its line
   parent_uses: List<ParentUse>,         // including those of other names
-  mentions: List<ParentUse>,            // the uses of this name or __init__ that aren't plain calls
+  mentions: List<ParentUse>,            // the uses that aren't plain calls, where they may matter
   helpers: List<Text>,                  // the other attributes of self and of parents that it uses
   peeks: List<Text>,                    // the keywords that it reads if they're there, and leaves
   reads_all_kwargs: Bool,
