@@ -544,3 +544,11 @@ test "a method that calls its namesake in a loop over the bases is followed" wit
     expect result.stdout.count("UNSURE: line 8 calls a parent in a loop") == 1
   })
 }
+
+test "a base with a control character inside an f-string's braces is just unknown" with scenarios {
+  odd = "class Odd(make(f\"\{'\u{1}'}\")):\n    pass\n"
+  with_files([("loop.py", loop_over_bases), ("odd.py", odd)], () => {
+    expect run_command("--problems loop.py odd.py")
+      == CommandResult { exit_code: 3, stdout: "5 classes: 3 sound, 2 unsure\n" }
+  })
+}
