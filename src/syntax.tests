@@ -51,3 +51,19 @@ test "what isn't Python is refused" {
 test "any bytes are read or refused" (source: List<u8>) {
   _ = Syntax.parse(source) catch _ {}
 }
+
+test "a valid literal is read wherever an expression is named" {
+  character = each("\t", "\u{1}", "\u{1b}", "\u{7f}", "\u{85}", "\u{a0}", "\u{200b}", "é")
+  literal = each(`"C"`, `f"C"`, `f"{'C'}"`, `f"{x:C}"`, `f"{x:{'C'}}"`, `f"{f'C'}"`, "0xN")
+    .replace("C", character)
+    .replace("N", "f".repeat(4000))
+  source = each(
+    "class A(make(X)): pass",
+    "class A(Box[X]): pass",
+    "class A(metaclass=make(X)): pass",
+    "@table[X]\nclass A: pass",
+    "class A:\n @table[X]\n def f(self): make(X).f(self); super(make(X), self).f()",
+  )
+
+  expect Syntax.parse(source.replace("X", literal)).classes.size == 1
+}
