@@ -113,7 +113,10 @@ class ModuleReader:
     def reference(self, node, scope):
         is_subscripted = isinstance(node, ast.Subscript)
         path = dotted_path(node.value if is_subscripted else node)
-        text = ".".join(path) if path and not is_subscripted else ast.unparse(node)
+        try:
+            text = ".".join(path) if path and not is_subscripted else ast.unparse(node)
+        except ValueError:  # Some valid literals can't be written back.
+            text, path = f"<expression at line {node.lineno}>", []
         return Reference(text, path, is_subscripted, scope, self.next_position())
 
     def read_block(self, statements, scope):
