@@ -1,12 +1,9 @@
 # Notes
 
 ## Open questions about the spec
-- **Which call is checked?** The spec tracks keyword arguments, but a class doesn't say what its callers pass. The command assumes a caller who passes every keyword that the chain asks for, and prints that call. "Sound" is about that call, and `--keyword` checks another.
-- **Which classes are concrete?** Taken to be all but those with an abstract method left, protocols, and classes whose name ends in `Mixin`. A mixin with another name is checked on its own, and may be called broken.
-- **Is it a fault to override a method without calling the parent's?** Taken to be one for `__init__`. Any other method may replace or choose among its own ancestors', or call its parent on only some paths. It's only at fault if it cuts off a sibling class unawares.
-- **Are built-in classes unknown bases?** Taken to be so, apart from `object`, `ABC` and `Generic`. So a subclass of `Exception` or `dict` is at best unsure.
-- **Is a class impossible if Python refuses it for something other than its order?** Taken not to be, so two bases whose `__slots__` clash are called sound.
-- **Is a keyword a leftover if the method itself refuses it, as by `assert not kwargs`?** It's taken for a path that raises, so the chain is unsure and not broken.
+- **Must a call suit `__init__` if `__new__` calls no parent?** Taken not to, since such a `__new__` mostly returns another kind of object, and then `__init__` isn't called. So the class can be sound even if their signatures clash.
+- **Is a keyword dropped if `__new__` uses it, but a parent's `__init__` wanted it too and never got it?** Taken to be, and the other way around too, since that parent silently gets its default. The other method's use only excuses a keyword that's left unused.
+- **Does `**options` excuse a wrong keyword beside it?** Taken to, since it may hold a metaclass. So `class Csv(Plugin, tagg=1, **options)` is unsure, and has no statement chain.
 
 ## Rules that must always hold
 1. In every order, each class appears once, ahead of its parents, with its parents in their declared order.
@@ -19,6 +16,11 @@
 8. `--problems` never leaves out a conflict that the full report shows.
 
 ## Other rules
+- "Sound" is about the call that's printed above the chain. `--keyword` checks another.
+- Every class is concrete but one with an abstract method left, a protocol, or one whose name ends in `Mixin`. A mixin with another name is checked on its own, and may be called broken.
+- Built-in classes are unknown bases, apart from `object`, `ABC` and `Generic`. So a subclass of `Exception` or `dict` is at best unsure.
+- A class is only impossible because of its order, so bases whose `__slots__` clash go unchecked.
+- It's a fault to override `__init__` without calling the parent's. Any other method may replace or choose among its own ancestors', or call its parent on only some paths. It's only at fault if it cuts off a sibling class unawares.
 - A folder is searched for `.py` files, leaving out hidden names, `site-packages` and linked folders. A link to a file outside the folder is reported as unreadable.
 - Files are parsed by the Python that the command was built with, so newer syntax is reported as unreadable.
 - An import is only followed to a file that was given, and any folder outside a package is taken to be on Python's path. If several could match, the one in a folder above the importer wins, or else the name is unknown.
@@ -33,7 +35,7 @@
 - A method that gets its namesake from a class in a loop or a comprehension over `__bases__`, `__mro__` or `mro()` is followed, and is unsure at best. Elsewhere, `x.close(self)` on an unknown `x` doesn't make `close` a chain, since visitors look the same. Nor does a parent call that's only in a helper.
 - Code outside the classes is trusted not to call a parent, replace a method or swallow an exception, apart from `suppress`. So a parent that's called from a plain function or by another name, as after `_up = Base.__init__`, is marked as skipped, and a repeat there is missed.
 - A parent's coroutine or generator leaves the chain unsure, unless it's awaited or iterated right where it's called, or a plain method returns it to a caller that does.
-- Conditions aren't evaluated, so a fault may be on a path that can't happen. The exception is what an `if` or an `assert` asks of `**kwargs`: whether it's empty, has a keyword, or gives `get` its default. A path that raises skips nothing.
+- Conditions aren't evaluated, so a fault may be on a path that can't happen. The exception is what an `if` or an `assert` asks of `**kwargs`: whether it's empty, has a keyword, or gives `get` its default. A path that raises skips nothing. A keyword that a method itself refuses, as by `assert not kwargs`, makes such a path, so the chain is unsure and not broken.
 - In a `try` or a `with suppress(…)`, almost anything is taken to be able to raise, and so is any parent that's called there. If that could cut off a parent call and the method still carry on, the chain is unsure. So is one that needs a keyword from a `**kwargs` that was changed in a loop or handed to other code.
 - The longest path is shown, and any other that has something new to mark. Past 1,024 paths, 1,000 steps on a path or 25 nested branches in a method, the chain is unsure at best.
 - If a call reaches `object.__init__` by passing over a class that has an unfamiliar decorator and no written `__init__`, the arguments that `object` would refuse are named, and leave the chain unsure. Every other fault under a decorator is still a fault.
