@@ -1,7 +1,7 @@
 # Notes
 
 ## Open questions about the spec
-- **Must a call suit `__init__` if `__new__` calls no parent?** Taken not to, since such a `__new__` mostly returns another kind of object, and then `__init__` isn't called. So the class can be sound even if their signatures clash.
+- **Must a call suit `__init__` if `__new__` calls no parent?** Taken to whenever that chain is followed, as when an overridden `__new__` calls its parent's, because of rule 7. So a factory there is called broken if the signatures clash, though Python doesn't call `__init__` if it returns another kind of object.
 - **Is a keyword dropped if `__new__` uses it, but a parent's `__init__` wanted it too and never got it?** Taken to be, and the other way around too, since that parent silently gets its default. The other method's use only excuses a keyword that's left unused.
 - **Does `**options` excuse a wrong keyword beside it?** Taken to, since it may hold a metaclass. So `class Csv(Plugin, tagg=1, **options)` is unsure, and has no statement chain.
 
@@ -41,7 +41,7 @@
 - If a call reaches `object.__init__` by passing over a class that has an unfamiliar decorator and no written `__init__`, the arguments that `object` would refuse are named, and leave the chain unsure. Every other fault under a decorator is still a fault.
 - After an argument that Python would refuse, the trace carries on without it, to show the rest of the chain.
 - The assumed call leaves out a keyword that the chain fills in itself, or that a signature shuts out before anything uses it. It only fills `*args` if a parameter would otherwise be missing.
-- If `__new__` and `__init__` are both written and both followed, `__new__` may call its parent's, and no call suits both, then `__new__` is checked with `__init__`'s call. A dataclass's `__init__` counts as written. A call suits a chain if no path refuses or lacks an argument, and it doesn't make every path raise. Keywords that a method only tests for are tried singly and all together.
+- If `__new__` and `__init__` are both written and both followed, and no call suits both, then `__new__` is checked with `__init__`'s call. A dataclass's `__init__` counts as written. A call suits a chain if no path refuses or lacks an argument, and it doesn't make every path raise. Keywords that a method only tests for are tried singly and all together.
 - Without `--method`, each `--keyword` goes to any written `__new__` as well as to `__init__`, or to `__new__` alone if the only `__init__` is `object`'s. If both get the keywords, they get the same arguments by position too.
 - A dropped keyword is only a fault if no method used it, or a later one in its chain wanted it. If `__new__` and `__init__` share a call, a use on any path of either counts for the other. Another value that the chain passes under the same name doesn't count as a use of the caller's. A class may keep a keyword from its own ancestors, but not from a sibling, whether it takes it or only reads it.
 - A class statement's keywords, apart from `metaclass`, are followed through `__init_subclass__`, from after the class itself. That's the class's last chain if it has such keywords or lacks a required one, or if the chain refuses an argument of its own and no other chain of that name is broken. There's none with `--method`, or with an unknown base or an unfamiliar metaclass in the order. `**options` leaves it unsure, and counts as an unfamiliar metaclass unless it follows a `metaclass=`.

@@ -7,12 +7,6 @@ import ./plan { Plan }
 import ./program { Program }
 import ./trace { Subject, Trace, accepts, trace }
 
-fn calls_parent(traced: Trace) -> Bool {
-  traced.runs.any(run => {
-    run.steps[0].calls_made > 0 or run.steps[0].doubts.any(doubt => doubt.may_hide_calls())
-  })
-}
-
 pub spec fn can_be_made(program: Program, order: [Size]) -> Bool {
   any call: Arguments {
     accepts(Subject { program, order, name: "__new__" }, call)
@@ -112,17 +106,13 @@ pub fn has_only_new(program: Program, order: [Size]) -> Bool {
     and not order.any(class => program.is_unknown(class))
 }
 
-// Whether both are written, and __new__ calls its parent's. If it doesn't, it's taken to return
-// some other kind of object, for which __init__ isn't called.
-pub fn runs_both(program: Program, order: [Size]) -> Bool {
-  members.is_written(program, order, "__new__")
-    and members.is_written(program, order, "__init__")
-    and calls_parent(Stage.of(program, order, "__new__").alone)
+pub fn has_both(program: Program, order: [Size]) -> Bool {
+  members.is_written(program, order, "__new__") and members.is_written(program, order, "__init__")
 }
 
 // Returns the call to check both chains with, or none if each can have its own.
 pub fn shared_call(program: Program, order: [Size], keywords: [Text]) -> Arguments? {
-  claim if result is none and runs_both(program, order) { can_be_made(program, order) }
+  claim if result is none and has_both(program, order) { can_be_made(program, order) }
   claim if result is some(call) {
     every each in keywords { call.keywords.has(each) }
   }
@@ -134,7 +124,7 @@ pub fn shared_call(program: Program, order: [Size], keywords: [Text]) -> Argumen
   init = Stage.of(program, order, "__init__")
   new = Stage.of(program, order, "__new__")
   if not keywords.is_empty() { return call_with(init, new, keywords) }
-  if runs_both(program, order) and common_call(init, new) is none { init.call } else { none }
+  if has_both(program, order) and common_call(init, new) is none { init.call } else { none }
 }
 
 // Plans either chain with the call that they share.

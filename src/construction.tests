@@ -25,7 +25,6 @@ test "a call has to get past a test of **kwargs" {
   expect clashes("**kw", "assert not kw", "path")
 }
 
-test "a __new__ that makes the object on any path has to suit __init__, and a factory needn't" {
+test "a __new__ that makes the object on any path has to suit __init__" {
   expect clashes("", "if cls.only: return cls.only", "path")
-  expect not clashes("", "return Other()", "path")
 }

@@ -552,3 +552,21 @@ test "a base with a control character inside an f-string's braces is just unknow
       == CommandResult { exit_code: 3, stdout: "5 classes: 3 sound, 2 unsure\n" }
   })
 }
+
+test "a __new__ that calls no parent only has to suit __init__ if it's followed" with scenarios {
+  source = """
+    class Factory:
+      def __new__(cls): return cls.make()
+      def __init__(self, path): work()
+    class Base:
+      def __new__(cls, path): return super().__new__(cls)
+      def __init__(self, path): work()
+    class Cached(Base):
+      def __new__(cls): return cls.only
+    """
+
+  with_files([("a.py", source)], () => {
+    expect run_command("a.py -c Factory -c Base").exit_code == 0
+    expect run_command("a.py -c Cached").stdout.contains("__new__(path=): broken")
+  })
+}

@@ -119,7 +119,7 @@ fn plans_for(program: Program, order: [Size], request: Request) -> List<Plan> {
 
   // Unless some call suits both __new__ and __init__, they're checked with the same one.
   claim if follows_construction(methods_to_check(program, order, request))
-      and construction.runs_both(program, order) {
+      and construction.has_both(program, order) {
     construction.can_be_made(program, order) or construction.share_a_call(result)
   }
 
@@ -173,7 +173,7 @@ fn explain(program: Program, class: Size, request: Request) -> Explanation? {
   claim if result is some(explanation) and explanation.status is :sound {
     spec order = order_of(program.hierarchy.lineages, class)
     if follows_construction(methods_to_check(program, order, request))
-        and construction.runs_both(program, order) {
+        and construction.has_both(program, order) {
       construction.can_be_made(program, order)
     }
   }
