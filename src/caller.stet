@@ -21,10 +21,21 @@ fn keywords_wanted(method: Method) -> List<Text> {
   named.map(parameter => parameter.name) + keywords_looked_up(method.actions) + method.peeks
 }
 
-// Returns the keywords that some method in the order looks for in its **kwargs.
-pub fn keywords_peeked(subject: Subject) -> List<Text> {
-  Subject { program, name, .. } = subject
-  subject.classes().flat_map(class => members.member(program, class, name)?.method?.peeks else [])
+fn branches_on_kwargs(actions: [Action]) -> Bool {
+  actions.any(action => match action {
+    :if_kwargs(_, _, _, _) => true
+    :choose(branches) => branches.any(branch => branches_on_kwargs(branch.actions))
+    :clean_up(first, second) => branches_on_kwargs(first) or branches_on_kwargs(second)
+    :call(_) | :look_up(_) | :put(_) | :put_default(_) | :lose_track | :leave | :throw => false
+  })
+}
+
+// Returns the keywords that may send the chain down another path, just by being there.
+pub fn keywords_tested(subject: Subject) -> List<Text> {
+  subject.classes().flat_map(class => {
+    method = members.member(subject.program, class, subject.name)?.method
+    if method is some(own) and branches_on_kwargs(own.actions) { own.peeks } else { List<Text>() }
+  })
 }
 
 pub fn parameter_count(subject: Subject) -> Int {

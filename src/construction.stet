@@ -68,7 +68,7 @@ fn common_call(init: Stage, new: Stage) -> Arguments? {
   if suits_both(init, new, init.call) { return init.call }
   if suits_both(init, new, new.call) { return new.call }
 
-  tested = Set.of(caller.keywords_peeked(init.subject) + caller.keywords_peeked(new.subject)).keys()
+  tested = Set.of(caller.keywords_tested(init.subject) + caller.keywords_tested(new.subject)).keys()
   var starts: List<List<Text>> = [[]]
   for keyword in tested { starts.push([keyword]) }
   starts.push_unique(tested)
@@ -99,7 +99,7 @@ fn call_with(init: Stage, new: Stage, keywords: [Text]) -> Arguments {
   own
 }
 
-// Then object's __init__ ignores the arguments.
+// For such a class, object's __init__ ignores the arguments.
 pub fn has_only_new(program: Program, order: [Size]) -> Bool {
   members.is_written(program, order, "__new__")
     and not members.is_written(program, order, "__init__")

@@ -26,6 +26,18 @@ check(deep, 3, "1 class: 1 unsure", "--class", "C1100")
 wide = "".join(cooperative(f"C{n}", "", f"k{n}, ") for n in range(500))
 check(wide + f"class All({', '.join(f'C{n}' for n in range(500))}): pass", 0, "501 classes: 501 sound")
 
+# No call suits both __new__ and __init__ here, so the search for one has to run to its end.
+handing_on = " def __new__(cls, *args, **kw): return super().__new__(cls, *args, **kw)\n"
+shutting_out = " def __new__(cls, *args): return super().__new__(cls)\n"
+mixins = "".join(
+    f"class C{n}:\n def __init__(self, k{n}, *args, **kw): kw.get('p{n}'); super().__init__(*args, **kw)\n"
+    for n in range(100)
+)
+mixins += "class Last:\n def __init__(self, *args, key, **kw): work()\n"
+for new in [handing_on, shutting_out]:
+    bases = "".join(f"C{n}, " for n in range(100))
+    check(f"{mixins}class All({bases}Last):\n{new}", 1, "1 class: 1 broken", "--class", "All")
+
 # Each diamond doubles the steps, and each branch doubles the paths.
 diamonds = "class D0:\n def __init__(self): work()\n" + "".join(
     f"class L{n}(D{n}):\n def __init__(self):\n  if lazy: D{n}.__init__(self)\n"
