@@ -3,6 +3,7 @@
 ## Open questions about the spec
 - **Must a call suit `__init__` if `__new__` calls no parent?** Taken to whenever that chain is followed, as when an overridden `__new__` calls its parent's, because of rule 7. So a factory there is called broken if the signatures clash, though Python doesn't call `__init__` if it returns another kind of object.
 - **Is a keyword dropped if `__new__` uses it, but a parent's `__init__` wanted it too and never got it?** Taken to be, and the other way around too, since that parent silently gets its default. The other method's use only excuses a keyword that's left unused.
+- **Should a statement with no keywords be checked against a base that forbids subclasses?** Taken not to be, since it lacks no keyword. So a class can be sound though its base's `__init_subclass__` only raises.
 - **Does `**options` excuse a wrong keyword beside it?** Taken to, since it may hold a metaclass. So `class Csv(Plugin, tagg=1, **options)` is unsure, and has no statement chain.
 
 ## Rules that must always hold

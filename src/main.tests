@@ -570,3 +570,14 @@ test "a __new__ that calls no parent only has to suit __init__ if it's followed"
     expect run_command("a.py -c Cached").stdout.contains("__new__(path=): broken")
   })
 }
+
+test "a statement lacks a keyword if its base raises without it, but not if it always does"
+    with scenarios {
+  (body, exit_code) = each(("if 'tag' not in kw: raise TypeError", 3), ("raise TypeError", 0))
+  source = "class A:\n def __init_subclass__(cls, **kw):\n  {body}\nclass B(A): pass"
+  with_files([("a.py", source[..])], () => {
+    result = run_command("a.py -c B")
+    expect result.exit_code == exit_code
+    expect result.stdout.contains("class B(): unsure") == (exit_code == 3)
+  })
+}

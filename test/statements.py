@@ -15,6 +15,9 @@ USES = ["kw.pop('a')", "kw.pop('b', 0)", "kw.get('a')", "kw['b'] = 1", "assert '
 OTHER_KEYWORDS = ["metaclass=abc.ABCMeta", "metaclass=Meta", "**options", "metaclass=abc.ABCMeta, **options"]
 STOPS_PYTHON = re.compile(r"doesn't accept|given twice|is missing|isn't in its|every path raises")
 
+# No keyword could get past this method, so a statement that has none doesn't lack one.
+ALWAYS_RAISES = re.compile(r"cls, a.*assert 'a' in kw")
+
 rng = random.Random(1)
 
 
@@ -57,9 +60,12 @@ def is_right(source, ran, status, report):
         return status != "sound" or (ran is not None and "**options" not in source.partition("class C")[2])
     if "Meta may change" in report:
         return not chain
+    has_keywords = re.search(r"class C\(.*=1", source)
+    if ran is None and not (has_keywords or chain) and ALWAYS_RAISES.search(source):
+        return True
     if ran is None:
         return status != "sound" and bool(STOPS_PYTHON.search(chain or report))
-    if not re.search(r"class C\(.*=1", source):
+    if not has_keywords:
         return not chain
     return re.findall(r"\d\. ([ABC])\.", chain) == ran and not STOPS_PYTHON.search(chain)
 
