@@ -15,9 +15,6 @@ USES = ["kw.pop('a')", "kw.pop('b', 0)", "kw.get('a')", "kw['b'] = 1", "assert '
 OTHER_KEYWORDS = ["metaclass=abc.ABCMeta", "metaclass=Meta", "**options", "metaclass=abc.ABCMeta, **options"]
 STOPS_PYTHON = re.compile(r"doesn't accept|given twice|is missing|isn't in its|every path raises")
 
-# No keyword could get past this method, so a statement that has none doesn't lack one.
-ALWAYS_RAISES = re.compile(r"cls, a.*assert 'a' in kw")
-
 rng = random.Random(1)
 
 
@@ -54,6 +51,17 @@ def cases():
             yield above + last, run(last, names)
 
 
+def always_raises(source):
+    """Whether a base raises for this statement, and no keywords would get past it. Then it doesn't lack one."""
+    try:
+        exec(source, {"ran": []})
+    except AssertionError:
+        tries = [re.sub(r"(class C\(.*)\)", rf"\1, {each})", source) for each in ["a=1", "b=1", "a=1, b=1"]]
+        return all(run(each, {}) is None for each in tries)
+    except (TypeError, KeyError):
+        return False
+
+
 def is_right(source, ran, status, report):
     chain = report.partition("\n  class C(")[2]
     if "**options" in source:
@@ -61,7 +69,7 @@ def is_right(source, ran, status, report):
     if "Meta may change" in report:
         return not chain
     has_keywords = re.search(r"class C\(.*=1", source)
-    if ran is None and not (has_keywords or chain) and ALWAYS_RAISES.search(source):
+    if ran is None and not (has_keywords or chain) and always_raises(source):
         return True
     if ran is None:
         return status != "sound" and bool(STOPS_PYTHON.search(chain or report))
