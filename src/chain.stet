@@ -127,8 +127,6 @@ pub fn check(subject: Subject, given: Arguments?, used_elsewhere: [Text] = []) -
     paths[at].has_fault() or every step in run.steps { step.faults.is_empty() }
   }
 
-  prove if given is not none and not paths.any(path => path.has_fault()) { accepts(subject, call) }
-
   unknown = subject.order.filter(class => subject.program.is_unknown(class))
   var caveats = unknown.map(class => Caveat.unknown_base(class)) + class_wrappers(subject)
   if call.is_open { caveats.push(:unseen_keywords) }
