@@ -23,6 +23,7 @@ fn call_made(program: Program, order: [Size]) -> Arguments? {
 }
 
 pub spec fn is_accepted(program: Program, order: [Size]) -> Bool {
+  opaque
   call = call_made(program, order) else return true
   accepts(Subject { program, order, name, is_statement: true }, call)
 }
@@ -31,9 +32,10 @@ pub spec fn is_accepted(program: Program, order: [Size]) -> Bool {
 pub fn plan_for(program: Program, order: [Size], others: [Plan]) -> Plan? {
   proved require is_whole_order(program.hierarchy.lineages, order)
 
+  // If the statement is refused, some chain will show it.
   claim match result {
-    some(planned) =>
-      planned.name == name and planned.is_statement and planned.call == call_made(program, order)
+    some(planned) => planned.call is some(call)
+      and if accepts(planned.subject(program, order), call) { is_accepted(program, order) }
     none => is_accepted(program, order)
       or any each in others { each.check(program, order).verdict is :broken }
   }
