@@ -1,10 +1,9 @@
 # Notes
 
 ## Open questions about the spec
-- **Must a call suit `__init__` if `__new__` calls no parent?** Taken to whenever that chain is followed, as when an overridden `__new__` calls its parent's, because of rule 7. So a factory there is called broken if the signatures clash, though Python doesn't call `__init__` if it returns another kind of object.
-- **Is a keyword dropped if `__new__` uses it, but a parent's `__init__` wanted it too and never got it?** Taken to be, and the other way around too, since that parent silently gets its default. The other method's use only excuses a keyword that's left unused.
-- **Should a statement with no keywords be checked against a base that forbids subclasses?** Taken not to be, since it lacks no keyword. So a class can be sound though its base's `__init_subclass__` only raises.
-- **Does `**options` excuse a wrong keyword beside it?** Taken to, since it may hold a metaclass. So `class Csv(Plugin, tagg=1, **options)` is unsure, and has no statement chain.
+- **Is a skipped `OSError.__init__` still a fault if `__new__` is written?** Taken to be, and so is a keyword that reaches it, since such a class is only said to be unsure *at best*. Python does the setup in `OSError.__new__` there, so the class may work.
+- **May a built-in's `__new__` be skipped for `object`'s?** Taken to leave the chain unsure, since Python refuses `object.__new__(cls)` below a built-in exception or container.
+- **Do my `__slots__` count, when Python refuses them beside a built-in base?** Taken to, because of rule 9, so the class is unsure. It isn't called impossible, since the slots may be computed.
 
 ## Rules that must always hold
 1. In every order, each class appears once, ahead of its parents, with its parents in their declared order.
@@ -15,12 +14,13 @@
 6. My code is only read. It's never run or changed.
 7. A class is never called sound if no one call suits the `__new__` and `__init__` chains that were followed, or if its statement's chain refuses a keyword.
 8. `--problems` never leaves out a conflict that the full report shows.
+9. A class is never called sound if Python would refuse its built-in bases, or would refuse the number or names of the arguments that the call shown brings to a built-in.
+10. No `__init__` of mine that does anything is cut off by a built-in without my being told.
 
 ## Other rules
 - "Sound" is about the call that's printed above the chain. `--keyword` checks another.
 - Every class is concrete but one with an abstract method left, a protocol, or one whose name ends in `Mixin`. A mixin with another name is checked on its own, and may be called broken.
-- Built-in classes are unknown bases, apart from `object`, `ABC` and `Generic`. So a subclass of `Exception` or `dict` is at best unsure.
-- A class is only impossible because of its order, so bases whose `__slots__` clash go unchecked.
+- A class is only impossible because of its order, or because of two built-ins that Python can't combine. Two classes of mine whose `__slots__` clash go unchecked.
 - It's a fault to override `__init__` without calling the parent's. Any other method may replace or choose among its own ancestors', or call its parent on only some paths. It's only at fault if it cuts off a sibling class unawares.
 - A folder is searched for `.py` files, leaving out hidden names, `site-packages` and linked folders. A link to a file outside the folder is reported as unreadable.
 - Files are parsed by the Python that the command was built with, so newer syntax is reported as unreadable.
@@ -39,11 +39,23 @@
 - Conditions aren't evaluated, so a fault may be on a path that can't happen. The exception is what an `if` or an `assert` asks of `**kwargs`: whether it's empty, has a keyword, or gives `get` its default. A path that raises skips nothing. A keyword that a method itself refuses, as by `assert not kwargs`, makes such a path, so the chain is unsure and not broken.
 - In a `try` or a `with suppress(…)`, almost anything is taken to be able to raise, and so is any parent that's called there. If that could cut off a parent call and the method still carry on, the chain is unsure. So is one that needs a keyword from a `**kwargs` that was changed in a loop or handed to other code.
 - The longest path is shown, and any other that has something new to mark. Past 1,024 paths, 1,000 steps on a path or 25 nested branches in a method, the chain is unsure at best.
-- If a call reaches `object.__init__` by passing over a class that has an unfamiliar decorator and no written `__init__`, the arguments that `object` would refuse are named, and leave the chain unsure. Every other fault under a decorator is still a fault.
+- If a call reaches the `__init__` of `object` or a built-in by passing over a class that has an unfamiliar decorator and no written `__init__`, the arguments that it would refuse are named, and leave the chain unsure. Every other fault under a decorator is still a fault.
 - After an argument that Python would refuse, the trace carries on without it, to show the rest of the chain.
 - The assumed call leaves out a keyword that the chain fills in itself, or that a signature shuts out before anything uses it. It only fills `*args` if a parameter would otherwise be missing.
-- If `__new__` and `__init__` are both written and both followed, and no call suits both, then `__new__` is checked with `__init__`'s call. A dataclass's `__init__` counts as written. A call suits a chain if no path refuses or lacks an argument, and it doesn't make every path raise. Keywords that a method only tests for are tried singly and all together.
+- If `__new__` and `__init__` are both written and both followed, and no call suits both, then `__new__` is checked with `__init__`'s call. A dataclass's `__init__` counts as written, and so does a built-in exception's or container's. That holds even for a `__new__` that calls no parent, if its chain is followed, so a factory may be called broken. A call suits a chain if no path refuses or lacks an argument, and it doesn't make every path raise. Keywords that a method only tests for are tried singly and all together.
 - Without `--method`, each `--keyword` goes to any written `__new__` as well as to `__init__`, or to `__new__` alone if the only `__init__` is `object`'s. If both get the keywords, they get the same arguments by position too.
-- A dropped keyword is only a fault if no method used it, or a later one in its chain wanted it. If `__new__` and `__init__` share a call, a use on any path of either counts for the other. Another value that the chain passes under the same name doesn't count as a use of the caller's. A class may keep a keyword from its own ancestors, but not from a sibling, whether it takes it or only reads it.
-- A class statement's keywords, apart from `metaclass`, are followed through `__init_subclass__`, from after the class itself. That's the class's last chain if it has such keywords or lacks a required one, or if the chain refuses an argument of its own and no other chain of that name is broken. There's none with `--method`, or with an unknown base or an unfamiliar metaclass in the order. `**options` leaves it unsure, and counts as an unfamiliar metaclass unless it follows a `metaclass=`.
+- A dropped keyword is only a fault if no method used it, or a later one in its chain wanted it. If `__new__` and `__init__` share a call, a use on any path of either counts for the other, but it doesn't excuse keeping the keyword from a later method that wanted it. Another value that the chain passes under the same name doesn't count as a use of the caller's. A class may keep a keyword from its own ancestors, but not from a sibling, whether it takes it or only reads it.
+- A class statement's keywords, apart from `metaclass`, are followed through `__init_subclass__`, from after the class itself. That's the class's last chain if it has such keywords or lacks a required one, or if the chain refuses an argument of its own and no other chain of that name is broken. There's none with `--method`, or with an unknown base or an unfamiliar metaclass in the order. `**options` leaves it unsure, and counts as an unfamiliar metaclass unless it follows a `metaclass=`. So `class Csv(Plugin, tagg=1, **options)` is unsure, and has no statement chain. A statement with no keywords isn't checked against a base whose `__init_subclass__` always raises.
 - A dataclass's `__init__` calls no parent. It stands in for the dataclasses above it, and skips any other base. With `slots=True`, a bare `super()` in it is unsure, since that fails before Python 3.14.
+
+### Built-in exceptions and containers
+"A built-in" here is one of those that README.md lists, and not `object`, `ABC` or `Generic`.
+- Built-ins are never reported or counted, and their methods never make a chain worth following.
+- A built-in's name is an unknown base if a star import of unread code may have replaced it. That includes a folder whose `__init__.py` wasn't read.
+- A class with two built-ins that Python can't combine is impossible. It's shown with its order and the first such pair in it, and has no chains. It's perhaps impossible if a decorator, a metaclass or a subscript may settle that, both for it and for each ancestor that has such a pair.
+- Each method that a built-in has is a step that calls no parent, so it can cut off a class of mine, and can be repeated. An attribute that isn't a method, such as `dict.__hash__`, leaves a chain that reaches it unsure. So does a call to a built-in that isn't in the order.
+- Arguments are checked by number and name, and not by value. An exception's `__init__` takes any number by position, and no keyword but its own. `dict`'s reads any keyword. `list`'s ignores keywords below a written `__new__`, as Python's does.
+- The assumed call passes nothing for a built-in's optional parameters. A sibling still may not keep one of its keywords from it, such as `ImportError`'s `name`.
+- A built-in's methods may be skipped freely, and aren't listed then. But below `OSError`, `SyntaxError`, `StopIteration` or `SystemExit`, the `__init__` of that built-in or of one below it has to run, or the first of them in the order is SKIPPED.
+- A written `__new__` leaves every chain of a class below `OSError` unsure at best.
+- With an unknown base in the order, what a built-in refuses or cuts off is named, and only leaves the chain unsure. A built-in cuts off a method if it's the nearest class before it in the order that ran. A repeat is still a fault, and so is a method that mine skips.
