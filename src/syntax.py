@@ -5,6 +5,7 @@ import gc
 import sys
 import warnings
 
+import stubs
 from fields import may_be_given_slots, read_dataclass
 from flow import MethodReader, dotted_path
 from private_names import bound_name, respell
@@ -31,6 +32,10 @@ def parse(source):
 
 def built_ins():
     return dir(builtins)
+
+
+def natives():
+    return stubs.describe()
 
 
 def standard_modules():

@@ -68,8 +68,18 @@ pub data Module {
 
 pub data Unreadable { line: Int?, message: Text }
 
+// One of Python's built-in exceptions and containers. Of the other built-ins, built_in.pyi has a
+// few.
+pub data Native {
+  names: List<Text>,  // OSError is also IOError.
+  stub: Text,         // A class statement with its base, and its own methods' signatures.
+  solid_base: Text,   // The nearest class in its order that adds to an object's layout in memory.
+  slots: List<Text>,  // its own attributes that only objects have a value for
+}
+
 pub port Syntax {
   parse(source: [u8]) readonly -> Module fails Unreadable
   built_ins() readonly -> List<Text>  // The names that Python has without an import.
+  natives() readonly -> List<Native>  // Each comes after its base.
   standard_modules() readonly -> List<Text>
 }
