@@ -24,8 +24,12 @@ fn takes_keyword(parameter: Parameter, keyword: Str) -> Bool {
   parameter.name == keyword and parameter.passing is not :by_position
 }
 
+pub fn has_keyword(signature: Signature, keyword: Str) -> Bool {
+  signature.parameters.any(parameter => takes_keyword(parameter, keyword))
+}
+
 fn fate(signature: Signature, by_position: [Text], keyword: Text) -> Fate {
-  if signature.parameters.any(parameter => takes_keyword(parameter, keyword)) {
+  if has_keyword(signature, keyword) {
     if by_position.has(keyword) { :doubled } else { :taken }
   } else if signature.has_kwargs {
     :collected

@@ -79,11 +79,17 @@ fn lacks_arguments(traced: Trace) -> Bool {
   traced.runs.any(run => run.steps.any(step => step.faults.any(fault => fault is :missing(_))))
 }
 
+// A native's optional parameters are left out, since the assumed call passes nothing for them.
 fn first_signature(subject: Subject) -> Signature {
   Subject { program, name, .. } = subject
   first = members.provider(program, subject.classes(), name) else panic("the method exists")
-  members.member(program, first, name)?.method?.signature
+  var signature = members.member(program, first, name)?.method?.signature
     else Signature { parameters: [], has_args: false, has_kwargs: false }
+  if program.is_native(first) {
+    signature.parameters.retain(parameter => parameter.is_required)
+  }
+
+  signature
 }
 
 // Returns a call with just these keywords, and what the first method only takes by position.
@@ -108,7 +114,9 @@ pub fn assume_call(subject: Subject, given: Arguments?) -> (Arguments, Trace) {
   var wanted = Set<Text>()
   for class in subject.classes() {
     method = members.member(program, class, name)?.method else continue
-    if signature.has_kwargs { wanted.extend(keywords_wanted(method)) }
+    if signature.has_kwargs and not program.is_native(class) {
+      wanted.extend(keywords_wanted(method))
+    }
   }
 
   wanted.retain(keyword => not signature.parameters.any(parameter => parameter.name == keyword))

@@ -39,3 +39,21 @@ test "*args is only filled where keywords can't do the job" {
   expect call_for("size, color", "a, *args", "super().__init__(*args)") == "_ _ _ "
   expect call_for("size", "*args", "super().__init__()") == ""
 }
+
+test "a built-in's optional parameters get nothing" {
+  (base, name, call) = each(
+    ("ImportError", "__init__", Arguments {}),
+    ("Passing, ImportError", "__init__", Arguments {}),
+    ("list", "sort", Arguments {}),
+    ("dict", "pop", Arguments { positional: 1 }),
+  )
+
+  program = program_of("""
+    class Passing:
+      def __init__(self, *args, **kw): super().__init__(*args, **kw)
+    class A({base}): pass
+    """)
+
+  order = program.hierarchy.order(last_class(program)) else panic("it has an order")
+  expect assume_call(Subject { program, order, name }, none).0 == call
+}

@@ -223,3 +223,30 @@ test "a super call that has the wrong class, or none, isn't sound" {
   expect findings("__post_init__", text) == "unsure"
   expect findings("__post_init__", text.replace("super()", "super(B, self)")) == "sound"
 }
+
+// A class below these bases, whose method has this body.
+fn below(bases: Str, body: Str) -> Text { "class C({bases}):\n f(self): {body}" }
+
+test "a built-in's arguments are checked by number and name" {
+  expect setup(below("KeyError", "super().f(1, 2, 3)")) == "sound"
+  expect setup(below("KeyError", "super().f(name=1)")) == `broken, KeyError unexpected("name")`
+  expect setup(below("dict", "super().f(1, iterable=2)")) == "sound"
+  expect setup(below("dict", "super().f(1, 2)")) == "broken, dict too_many_positional(1)"
+  expect findings("insert", below("list", "super().f(1)")) == `broken, list missing("object")`
+}
+
+test "a built-in that lacks the method lets the call go on" {
+  expect findings("add", "class A:\n f(self): work()\n" + below("list, A", "super().f()"))
+    == "sound"
+}
+
+test "an attribute of a built-in that isn't a method can't be followed" {
+  expect findings("__hash__", below("dict", "return super().f()")) == "unsure"
+}
+
+test "a sibling may not keep a built-in's keyword, but may share a name with its other parameters" {
+  text = "class A:\n f(self, name, iterable): super().f()\n"
+  expect setup(text + "class C(A, ImportError): pass")
+    == `broken, ImportError intercepted("name", 0)`
+  expect setup(text + "class C(A, list): pass") == "sound"
+}

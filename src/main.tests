@@ -83,7 +83,7 @@ const shop = """
     def price(self): return 1
   class TaxedBook(TaxMixin, Book): pass
   class Backwards(Book, TaxMixin): pass
-  class Cart(list): pass
+  class Cart(tuple): pass
   """
 
 test "each concrete class has its order, and each method that it inherits in a chain"
@@ -579,5 +579,188 @@ test "a statement lacks a keyword if its base raises without it, but not if it a
     result = run_command("a.py -c B")
     expect result.exit_code == exit_code
     expect result.stdout.contains("class B(): unsure") == (exit_code == 3)
+  })
+}
+
+test "a built-in is a step, but isn't reported itself, and may be skipped" with scenarios {
+  source = """
+    class AppError(Exception):
+        pass
+
+    class Quiet(AppError):
+        def __init__(self, code):
+            self.code = code
+
+    class Disk(IOError, ValueError):
+        def __init__(self, path):
+            super().__init__("no room for " + path)
+
+    class Registry(dict):
+        pass
+    """
+
+  with_files([("errors.py", source)], () => {
+    expect run_command("errors.py") == CommandResult {
+      stdout: """
+        AppError (errors.py:1): sound
+          order: AppError, Exception, BaseException, object
+          __init__(): sound
+            1. Exception.__init__ (built in)
+
+        Quiet (errors.py:4): sound
+          order: Quiet, AppError, Exception, BaseException, object
+          __init__(code=): sound
+            1. Quiet.__init__ (errors.py:5) takes code
+
+        Disk (errors.py:8): sound
+          order: Disk, OSError, ValueError, Exception, BaseException, object
+          __init__(path=): sound
+            1. Disk.__init__ (errors.py:9) takes path
+            2. OSError.__init__ (built in)
+
+        Registry (errors.py:12): sound
+          order: Registry, dict, object
+          __init__(): sound
+            1. dict.__init__ (built in)
+
+        4 classes: 4 sound
+
+        """,
+    }
+  })
+}
+
+test "a built-in cuts off the classes after it" with scenarios {
+  source = """
+    class LoggedMixin:
+        def __init__(self, log=None, **kwargs):
+            super().__init__(**kwargs)
+            self.log = log
+
+        def __setitem__(self, key, value):
+            print(key)
+            super().__setitem__(key, value)
+
+    class Cache(dict, LoggedMixin):
+        pass
+
+    class Good(LoggedMixin, dict[str, int]):
+        pass
+    """
+
+  with_files([("cache.py", source)], () => {
+    expect run_command("--class Cache --class Good cache.py") == CommandResult {
+      exit_code: 1,
+      stdout: """
+        Cache (cache.py:10): broken
+          order: Cache, dict, LoggedMixin, object
+          __init__(log=): broken
+            1. dict.__init__ (built in) reads log
+            -  LoggedMixin.__init__ (cache.py:2) SKIPPED: step 1 calls no parent
+          __setitem__(_, _): broken
+            1. dict.__setitem__ (built in) takes key, value
+            -  LoggedMixin.__setitem__ (cache.py:6) SKIPPED: step 1 calls no parent
+
+        Good (cache.py:13): sound
+          order: Good, LoggedMixin, dict, object
+          __init__(log=): sound
+            1. LoggedMixin.__init__ (cache.py:2) takes log
+            2. dict.__init__ (built in)
+          __setitem__(key=, value=): sound
+            1. LoggedMixin.__setitem__ (cache.py:6) takes key, value
+            2. dict.__setitem__ (built in) takes key, value
+
+        2 classes: 1 sound, 1 broken
+
+        """,
+    }
+  })
+}
+
+test "an exception takes any arguments by position, but only its own keywords" with scenarios {
+  source = """
+    class ApiError(Exception):
+        def __init__(self, text, status=500):
+            super().__init__(text)
+            self.status = status
+
+    class BadInput(ValueError, ApiError):
+        pass
+
+    class NotFound(ApiError, KeyError):
+        pass
+
+    class Denied(Exception):
+        def __init__(self, user):
+            super().__init__("denied", user=user)
+
+    class NoPlugin(ImportError):
+        def __init__(self, plugin):
+            super().__init__("no such plugin", name=plugin)
+    """
+
+  with_files([("api.py", source)], () => {
+    expect run_command("--problems api.py") == CommandResult {
+      exit_code: 1,
+      stdout: """
+        BadInput (api.py:6): broken
+          order: BadInput, ValueError, ApiError, Exception, BaseException, object
+          __init__(): broken
+            1. ValueError.__init__ (built in)
+            -  ApiError.__init__ (api.py:2) SKIPPED: step 1 calls no parent
+
+        Denied (api.py:12): broken
+          order: Denied, Exception, BaseException, object
+          __init__(user=): broken
+            1. Denied.__init__ (api.py:13) takes user; passes on user
+            2. Exception.__init__ (built in)
+                 LEFTOVER: it doesn't accept user
+
+        5 classes: 3 sound, 2 broken
+
+        """,
+    }
+  })
+}
+
+test "a built-in may lack a method, or have one repeated" with scenarios {
+  source = """
+    class Stack(list):
+        def add(self, item):
+            super().add(item)
+
+    class Base(Exception):
+        def __init__(self):
+            Exception.__init__(self, "base")
+
+    class Twice(Base):
+        def __init__(self):
+            Base.__init__(self)
+            Exception.__init__(self, "twice")
+    """
+
+  with_files([("stack.py", source)], () => {
+    expect run_command("--problems stack.py") == CommandResult {
+      exit_code: 1,
+      stdout: """
+        Stack (stack.py:1): broken
+          order: Stack, list, object
+          add(item=): broken
+            1. Stack.add (stack.py:2) takes item
+                 BAD CALL: line 3 calls a parent's method that doesn't exist
+
+        Twice (stack.py:9): broken
+          order: Twice, Base, Exception, BaseException, object
+          __init__(): broken
+            1. Twice.__init__ (stack.py:10)
+            2. Base.__init__ (stack.py:6)
+            3. Exception.__init__ (built in)
+            4. Exception.__init__ (built in) called by step 1
+                 REPEATED: it already ran at step 3
+
+        3 classes: 1 sound, 2 broken
+
+        """,
+    }
   })
 }

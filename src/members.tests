@@ -14,8 +14,9 @@ fn init_of(text: Str) -> Text {
 }
 
 test "a method comes from the first class that has it, or may have it" {
-  expect init_of("class A:\n def __init__(self): pass\nclass B(A, dict): pass") == "A"
-  expect init_of("class A:\n def __init__(self): pass\nclass B(dict, A): pass") == "dict?"
+  expect init_of("class A:\n def __init__(self): pass\nclass B(A, str): pass") == "A"
+  expect init_of("class A:\n def __init__(self): pass\nclass B(str, A): pass") == "str?"
+  expect init_of("class A:\n def __init__(self): pass\nclass B(dict, A): pass") == "dict"
   expect init_of("class A: pass") == "object"
   expect init_of("import dataclasses\n@dataclasses.dataclass(init=False)\nclass A: pass")
     == "object"
@@ -34,6 +35,10 @@ test "an abstract method counts until something implements it" {
   expect with_order(base + "class B(A): pass", abstract_methods) == ["f"]
   expect with_order(base + "class B(A):\n def f(self): pass", abstract_methods) == []
   expect with_order(base + "class B(dict, A): pass", abstract_methods) == []
+
+  // There the star import may have replaced dict.
+  expect with_order(base + "import builtins\nclass B(builtins.dict, A): pass", abstract_methods)
+    == ["f"]
 }
 
 const calls = """

@@ -4,7 +4,7 @@ import ./generated
 import ./hierarchy { Hierarchy }
 import ./methods { Method }
 import ./names { Declared, Meaning, Names, Source, computed }
-import ./syntax { Binding, ClassDef, Field, Reference, Syntax }
+import ./syntax { Binding, ClassDef, Field, Native, Reference, Syntax }
 
 // `declared` is none for an unknown base, which is one whose source wasn't read. A computed
 // one, such as `*bases` or `with_metaclass(M)`, may not end up as a base at all.
@@ -16,6 +16,7 @@ pub type Program {
   pub readonly hierarchy: Hierarchy,
   pub readonly generated_inits: Map<Size, Method> = Map(),
   ids: Map<Meaning, Size>,
+  natives: List<Native>,
 }
   claim @hierarchy.parents.size == @classes.size and @classes.size > object
   claim @hierarchy.parents[object].is_empty()
@@ -25,7 +26,7 @@ pub type Program {
     @classes[class].declared is not none or @hierarchy.parents[class] == [object]
   }
 
-// The first source is built_in.pyi, and these are its classes, in order.
+// The first source is built_in.pyi, whose classes these are, and then the natives' stubs.
 const built_in_source: [u8] = embed "built_in.pyi"
 const built_in_names: List<Text> = ["builtins.object", "abc.ABC", "typing.Generic"]
 const object: Size = 0
@@ -35,12 +36,18 @@ const generic = Meaning.outside("typing.Generic")
 const protocol = Meaning.outside("typing.Protocol")
 
 pub fn Program.of(take sources: List<Source>) -> Program {
-  module = Syntax.parse(built_in_source) catch _ { panic("built_in.pyi is valid Python") }
+  natives = Syntax.natives()
+  stubs = concat([built_in_source, natives.map(native => native.stub).join("")])
+  module = Syntax.parse(stubs) catch _ { panic("the stubs are valid Python") }
   sources.insert(0, Source { name: "built in", location: "/built in", module })
   names = Names.of(sources)
 
   var classes = List<Class>(), ids = Map<Meaning, Size>()
   for id, name in built_in_names { ids[:outside(name)] = id }
+  for at, native in natives {
+    for name in native.names { ids[:outside("builtins.{name}")] = built_in_names.size + at }
+  }
+
   for file, source in names.sources {
     for index, definition in source.module.classes {
       declared = Declared { file, index }
@@ -80,7 +87,7 @@ pub fn Program.of(take sources: List<Source>) -> Program {
     }
   })
 
-  var program = Program { names, classes, ids, hierarchy: Hierarchy.of(parents) }
+  var program = Program { names, classes, ids, natives, hierarchy: Hierarchy.of(parents) }
   program.generated_inits = program.write_inits()
   program
 }
@@ -175,7 +182,14 @@ pub fn Program.bindings(self, class: Size) -> read Map<Text, List<Binding>>? {
 
 pub fn Program.is_unknown(self, class: Size) -> Bool { @classes[class].declared is none }
 
-pub fn Program.is_built_in(self, class: Size) -> Bool { class < built_in_names.size }
+pub fn Program.is_built_in(self, class: Size) -> Bool {
+  class < built_in_names.size + @natives.size
+}
+
+// Whether it's one of the built-in exceptions and containers.
+pub fn Program.is_native(self, class: Size) -> Bool {
+  class >= built_in_names.size and @is_built_in(class)
+}
 
 pub fn Program.is_protocol(self, class: Size) -> Bool {
   @ids.get(protocol) is some(id) and @hierarchy.parents[class].has(id)

@@ -23,10 +23,10 @@ test "an unknown base is one class, however it's spelled" {
     from lib import View as V
     class A(V): pass
     class B(lib.View): pass
-    class C(A, B, dict): pass
+    class C(A, B, str): pass
     """
 
-  expect order_of(text) == "C A B lib.View? dict? object"
+  expect order_of(text) == "C A B lib.View? str? object"
 }
 
 test "two calls aren't taken for the same base" {
@@ -45,17 +45,17 @@ test "ABC and Generic are known, and Generic gives way to a later generic base" 
 }
 
 test "a conflict is certain if no unknown base could undo it" {
-  expect order_of("class A(dict): pass\nclass B(dict, A): pass\nclass C(B): pass") == "impossible"
-  expect order_of("class A(dict, dict): pass") == "impossible"
+  expect order_of("class A(str): pass\nclass B(str, A): pass\nclass C(B): pass") == "impossible"
+  expect order_of("class A(str, str): pass") == "impossible"
 }
 
-// Python accepts this, since ValueError inherits from Exception.
+// Python accepts this, since BadValue inherits from Error.
 test "a conflict that rests on an unknown base's place isn't called impossible" {
   text = """
-    class A(Exception): pass
-    class B(ValueError): pass
+    class A(Error): pass
+    class B(BadValue): pass
     class C(A, B): pass
-    class D(B, Exception): pass
+    class D(B, Error): pass
     class E(C, D): pass
     """
 
@@ -94,7 +94,7 @@ test "a class with its own __class_getitem__ may give any base" {
 
 test "Generic doesn't give way to a built-in generic" {
   expect order_of("import typing\nclass A(typing.Generic[T], list[T]): pass")
-    == "A Generic list? object"
+    == "A Generic list object"
 }
 
 // Python accepts this, since it leaves Generic out.
@@ -114,4 +114,19 @@ test "Generic that's listed twice is left out both times or neither" {
   text = "from typing import Generic, List\nclass A(Generic[T], List[T], Generic[T]): pass"
   expect order_of(text) == "A typing.List? object"
   expect order_of(text.replace("List[T], ", "")) == "impossible"
+}
+
+test "a built-in exception or container has its real ancestors, however it's spelled" {
+  base = each("dict", "builtins.dict", "dict[str, int]", "Table")
+  expect order_of("import builtins\nTable = dict\nclass A({base}): pass") == "A dict object"
+  expect order_of("class A(IOError, KeyError): pass")
+    == "A OSError KeyError LookupError Exception BaseException object"
+
+  expect order_of("class A({each("Exception, ValueError", "IOError, OSError")}): pass")
+    == "impossible"
+}
+
+test "any other built-in is unknown" {
+  base = each("str", "ExceptionGroup", "BaseExceptionGroup", "UnicodeEncodeError", "KeyError[int]")
+  expect order_of("class A({base}): pass") == "A {base}? object"
 }

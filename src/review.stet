@@ -14,7 +14,7 @@ pub type Absence =
   | perhaps_skipped  // Code that couldn't be followed may call it.
   | perhaps_needed   // Its body is empty, but a decorator may give it something to do.
   | overridden
-  | nothing_to_run
+  | nothing_to_run  // It's empty, or it's a native's, which the object works without.
 
 pub data NotRun { definer: Definer, absence: Absence }
 
@@ -45,6 +45,7 @@ pub spec fn has_stand_in(subject: Subject, steps: [Step], class: Size) -> Bool {
 pub spec fn is_seen_to(subject: Subject, steps: [Step], definer: Definer) -> Bool {
   has_run(steps, definer.class)
     or (definer.is_empty and not definer.is_decorated)
+    or subject.program.is_native(definer.class)
     or (definer.is_generated and has_stand_in(subject, steps, definer.class))
 }
 
@@ -100,6 +101,7 @@ fn sets_fields_of(subject: Subject, step: Step, class: Size) -> Bool {
 
 fn absence(subject: Subject, steps: [Step], definer: Definer) -> Absence {
   if definer.is_empty and not definer.is_decorated { return :nothing_to_run }
+  if subject.program.is_native(definer.class) { return :nothing_to_run }
   if definer.is_generated and steps.any(step => sets_fields_of(subject, step, definer.class)) {
     return :overridden
   }

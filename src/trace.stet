@@ -1,7 +1,7 @@
 // Follows a method's calls to its parents for one class and one set of arguments.
 part proofs/trace
 
-import ./arguments { Arguments, match_up }
+import ./arguments { Arguments, has_keyword, match_up }
 import ./explorer { Explorer }
 import ./members
 import ./methods { Action, Call, Condition, Handling, Lookup, Method, Target }
@@ -247,6 +247,11 @@ fn Tracer.receive(
   step.defaulted = matched.defaulted + method.peeks.filter(keyword => {
     not (arguments.is_open or arguments.keywords.has(keyword) or matched.by_position.has(keyword))
   })
+
+  // No keyword could have been meant for a parameter that a native only takes by position.
+  if @subject.program.is_native(step.class) {
+    step.defaulted.retain(name => has_keyword(method.signature, name))
+  }
 
   @usage.supplied.extend(matched.by_position)
 

@@ -66,7 +66,7 @@ test "every branch is followed, but a test of kwargs only the way that it goes" 
 }
 
 test "what can't be followed is a doubt" {
-  expect doubts("class A(dict):\n f(self): super().f()") == [:unknown_base]
+  expect doubts("class A(str):\n f(self): super().f()") == [:unknown_base]
   expect doubts("class A:\n @cached\n f(self): pass") == [:decorated("cached")]
   expect doubts(child("base.f(self)")) == [:unknown_target(5)]
   expect doubts(child("tidy(kw); super().f(**kw)")) == [:unseen_arguments(5)]
