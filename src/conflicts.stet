@@ -1,8 +1,10 @@
-// Decides whether a class that has no order is impossible, or only seems so from what was read.
+// Decides whether a class that has no order, or has built-ins that clash, is impossible, or only
+// seems so from what was read.
 part proofs/conflicts
 
 import ./c3 { Demand }
 import ./hierarchy { Hierarchy, has_order, honors, order_of }
+import ./natives
 import ./program { Program }
 import ./wrappers
 
@@ -36,15 +38,26 @@ spec fn is_computed(program: Program, class: Size) -> Bool {
 
 // A metaclass may choose another order, and a subscript or an ancestor's decorator may put another
 // class in its place. The class's own decorators run too late to help.
-pub fn may_be_reshaped(program: Program, class: Size) -> Bool {
+fn may_get_other_bases(program: Program, class: Size) -> Bool {
   if wrappers.has_unfamiliar_metaclass(program, class) { return true }
-  if program.may_lose_generic(class) { return true }
   if not wrappers.picked_bases(program, class).is_empty() { return true }
   program.hierarchy.parents[class].any(parent => {
     program.hierarchy.order(parent) is some(inherited) and inherited.any(ancestor => {
       program.is_typed_dict(ancestor) or not wrappers.unfamiliar(program, ancestor).is_empty()
     })
   })
+}
+
+pub fn may_be_reshaped(program: Program, class: Size) -> Bool {
+  may_get_other_bases(program, class) or program.may_lose_generic(class)
+}
+
+// Whether Python would refuse the class or an ancestor, for built-ins that it can't combine.
+pub fn is_sure_to_clash(program: Program, class: Size) -> Bool {
+  order = program.hierarchy.order(class) else return false
+  order.any(
+    each => natives.clash(program, each) is not none and not may_get_other_bases(program, each)
+  )
 }
 
 // An unknown base is ordered as if it inherited straight from object. Its real ancestors may move

@@ -1,6 +1,7 @@
-// Words a class's lookup order, or the reason that it has none.
+// Words a class's lookup order, and any reason that Python would refuse the class.
 import ./c3 { Demand }
 import ./conflicts
+import ./natives
 import ./program { Program }
 
 // Returns a line of the class's file, as in shop.py:12.
@@ -27,6 +28,8 @@ fn listed(program: Program, classes: [Size]) -> Text {
   classes.map(class => label(program, class, classes)).join(", ")
 }
 
+const may_be_settled = "  a subscript, a decorator or a metaclass may settle this"
+
 fn conflict_lines(program: Program, class: Size, demands: [Demand]) -> List<Text> {
   parents = program.hierarchy.parents[class]
   involved = demands.map(demand => demand.later)
@@ -47,7 +50,7 @@ fn conflict_lines(program: Program, class: Size, demands: [Demand]) -> List<Text
   }
 
   if conflicts.may_be_reshaped(program, class) {
-    lines.push("  a subscript, a decorator or a metaclass may settle this")
+    lines.push(may_be_settled)
   } else if not conflicts.is_impossible(program, class) {
     lines.push("  the real ancestors of an unknown base may settle this")
   }
@@ -55,9 +58,19 @@ fn conflict_lines(program: Program, class: Size, demands: [Demand]) -> List<Text
   lines
 }
 
+fn clash_lines(program: Program, class: Size) -> List<Text> {
+  (first, second) = natives.clash(program, class) else return []
+  var lines: List<Text> = [
+    "conflict: {listed(program, [first, second])}",
+    "  Python can't combine these built-ins",
+  ]
+  if not conflicts.is_sure_to_clash(program, class) { lines.push(may_be_settled) }
+  lines
+}
+
 pub fn lines(program: Program, class: Size) -> List<Text> {
   match program.hierarchy.lineages[class] {
-    :order(order) => ["order: {listed(program, order)}"]
+    :order(order) => ["order: {listed(program, order)}"] + clash_lines(program, class)
     :conflict(demands) => conflict_lines(program, class, demands)
     :circular([_]) => ["it inherits from itself"]
     :circular(group) => ["these inherit from each other: {listed(program, group)}"]

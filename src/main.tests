@@ -764,3 +764,76 @@ test "a built-in may lack a method, or have one repeated" with scenarios {
     }
   })
 }
+
+test "a class is impossible if Python can't combine its built-ins" with scenarios {
+  source = """
+    class Odd(Exception, ValueError):
+        pass
+
+    class Rows(list):
+        pass
+
+    class Table(Rows, dict):
+        pass
+
+    class Unparsed(FileNotFoundError, SyntaxError):
+        pass
+
+    class Missing(KeyError, AttributeError):
+        pass
+    """
+
+  with_files([("clash.py", source)], () => {
+    expect run_command("--problems clash.py") == CommandResult {
+      exit_code: 1,
+      stdout: """
+        Odd (clash.py:1): impossible
+          conflict: Exception, ValueError
+            the order of ValueError puts ValueError before Exception
+            its own list of bases puts Exception before ValueError
+
+        Table (clash.py:7): impossible
+          order: Table, Rows, list, dict, object
+          conflict: list, dict
+            Python can't combine these built-ins
+
+        Unparsed (clash.py:10): impossible
+          order: Unparsed, FileNotFoundError, OSError, SyntaxError, Exception, BaseException, object
+          conflict: FileNotFoundError, SyntaxError
+            Python can't combine these built-ins
+
+        5 classes: 2 sound, 3 impossible
+
+        """,
+    }
+  })
+}
+
+test "built-ins that clash are reported for any class, whatever is asked" with scenarios {
+  source = "class RowsMixin(KeyError, Unknown, list, set): pass\nclass A:\n def f(self): pass"
+  with_files([("a.py", source)], () => {
+    result = run_command("a.py --problems{each("", " -m f", " -k size")}")
+    expect result.exit_code == 1 and result.stdout.starts_with("RowsMixin (a.py:1): impossible\n")
+    expect result.stdout.contains("conflict: KeyError, list\n")
+  })
+}
+
+test "built-ins that clash are only perhaps impossible if something may change the bases"
+    with scenarios {
+  (source, is_sure) = each(
+    ("@change\nclass A(list): pass\nclass C(A, dict): pass", false),
+    ("class C(list, dict, metaclass=Meta): pass", false),
+    ("class A(list):\n def __class_getitem__(cls, key): pass\nclass C(A[1], dict): pass", false),
+    ("class A(list, dict, metaclass=Meta): pass\nclass C(A): pass", false),
+    ("@change\nclass C(list[int], dict[str, int]): pass", true),
+    ("@change\nclass A(list, dict): pass\nclass C(A, metaclass=Meta): pass", true),
+    ("import typing\nclass C(list, dict, typing.Generic[T], Unknown): pass", true),
+  )
+
+  with_files([("a.py", source)], () => {
+    result = run_command("a.py --problems -c C")
+    expect result.exit_code == if is_sure { 1 } else { 3 }
+    expect result.stdout.contains("conflict: list, dict\n")
+    expect result.stdout.contains("may settle this") == not is_sure
+  })
+}

@@ -191,6 +191,14 @@ pub fn Program.is_native(self, class: Size) -> Bool {
   class >= built_in_names.size and @is_built_in(class)
 }
 
+fn Program.native(self, class: Size) -> read Native? { @natives.get(class - built_in_names.size) }
+
+// Returns the class that gives a native's objects their layout in memory.
+pub fn Program.solid_base(self, class: Size) -> Size? {
+  native = try @native(class)
+  @ids.get(:outside("builtins.{native.solid_base}"))
+}
+
 pub fn Program.is_protocol(self, class: Size) -> Bool {
   @ids.get(protocol) is some(id) and @hierarchy.parents[class].has(id)
 }

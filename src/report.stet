@@ -8,6 +8,7 @@ import ./construction
 import ./hierarchy { has_order, is_whole_order, order_of }
 import ./lineage_text
 import ./members
+import ./natives
 import ./plan { Plan }
 import ./program { Program }
 import ./statement
@@ -136,6 +137,20 @@ fn plans_for(program: Program, order: [Size], request: Request) -> List<Plan> {
   plans + [last]
 }
 
+// Returns none if the class has an order, and Python can combine the built-ins in it.
+fn refusal(program: Program, class: Size) -> Status? {
+  if program.hierarchy.order(class) is none {
+    return if conflicts.is_impossible(program, class) { :impossible } else { :perhaps_impossible }
+  }
+
+  if natives.clash(program, class) is none { return none }
+  if conflicts.is_sure_to_clash(program, class) { :impossible } else { :perhaps_impossible }
+}
+
+spec fn has_conflict(program: Program, class: Size) -> Bool {
+  not has_order(program.hierarchy.lineages, class) or natives.clash(program, class) is not none
+}
+
 // The status is that of the worst chain along the class's whole order. `problems_only` has no say.
 spec fn is_fair(program: Program, request: Request, class: Size, status: Status) -> Bool {
   opaque
@@ -143,6 +158,13 @@ spec fn is_fair(program: Program, request: Request, class: Size, status: Status)
   if not has_order(program.hierarchy.lineages, class) {
     status
       == if conflicts.is_impossible(program, class) {
+        Status.impossible
+      } else {
+        :perhaps_impossible
+      }
+  } else if natives.clash(program, class) is not none {
+    status
+      == if conflicts.is_sure_to_clash(program, class) {
         Status.impossible
       } else {
         :perhaps_impossible
@@ -193,23 +215,15 @@ fn explain(program: Program, class: Size, request: Request) -> Explanation? {
     }
   }
 
-  // So is the reason that a class has no order.
-  claim has_order(program.hierarchy.lineages, class)
-    or result?.lines == lineage_text.lines(program, class)
+  // So is the reason that a class has no order, or the built-ins that clash in it.
+  claim not has_conflict(program, class) or result?.lines == lineage_text.lines(program, class)
 
   claim (result is none) == has_nothing_to_check(program, request, class)
 
   var lines = lineage_text.lines(program, class)
-  order = program.hierarchy.order(class) else {
-    status: Status = if conflicts.is_impossible(program, class) {
-      :impossible
-    } else {
-      :perhaps_impossible
-    }
+  if refusal(program, class) is some(status) { return Explanation { class, status, lines } }
 
-    return Explanation { class, status, lines }
-  }
-
+  order = program.hierarchy.order(class) else panic("a class with no order is refused")
   methods = methods_to_check(program, order, request)
   if methods.is_empty() { return none }
   if request.classes.is_empty() and why_not_concrete(program, class, order) is some(reason) {
@@ -243,7 +257,7 @@ fn explain(program: Program, class: Size, request: Request) -> Explanation? {
 
 spec fn has_nothing_to_check(program: Program, request: Request, class: Size) -> Bool {
   opaque
-  has_order(program.hierarchy.lineages, class)
+  not has_conflict(program, class)
     and methods_to_check(program, order_of(program.hierarchy.lineages, class), request).is_empty()
 }
 
@@ -358,8 +372,7 @@ pub fn Report.of(program: Program, request: Request) -> Report {
 
   // No conflict is ever left out, whatever its class's status is.
   claim every each in explain_all(program, request) {
-    has_order(program.hierarchy.lineages, each.class)
-      or result.text.contains(section(program, each))
+    not has_conflict(program, each.class) or result.text.contains(section(program, each))
   }
 
   explanations = explain_all(program, request)
