@@ -250,3 +250,25 @@ test "a sibling may not keep a built-in's keyword, but may share a name with its
     == `broken, ImportError intercepted("name", 0)`
   expect setup(text + "class C(A, list): pass") == "sound"
 }
+
+test "four built-ins need their setup, or that of a built-in below them" {
+  base =
+    each("OSError", "BrokenPipeError", "SyntaxError", "TabError", "StopIteration", "SystemExit")
+  expect setup(below(base, "work()")) == "broken, {base} skipped"
+  expect setup(below(base, "super().f()")) == "sound"
+  expect setup("class C(KeyError, {base}): pass") == "broken, {base} skipped"
+  expect findings("__str__", below(base, "work()")) == "sound"
+}
+
+test "any other built-in may be skipped" {
+  base = each("dict", "list", "set", "ImportError", "StopAsyncIteration", "KeyboardInterrupt")
+  expect setup(below(base, "work()")) == "sound"
+  expect setup(below("TimeoutError, ConnectionError", "ConnectionError.f(self)")) == "sound"
+}
+
+test "a built-in's setup may be lost on one path, or to a dataclass" {
+  expect setup(below("OSError", "x and super().f()")) == "broken, OSError skipped"
+  expect setup(below("OSError", "later(super().__init__)")) == "unsure, OSError perhaps_skipped"
+  expect setup("import dataclasses\n@dataclasses.dataclass\nclass C(OSError): pass")
+    == "broken, OSError skipped"
+}

@@ -837,3 +837,42 @@ test "built-ins that clash are only perhaps impossible if something may change t
     expect result.stdout.contains("may settle this") == not is_sure
   })
 }
+
+test "a built-in that keeps a message or a value mustn't be skipped" with scenarios {
+  source = """
+    class Gone(FileNotFoundError):
+        def __init__(self, path):
+            self.path = path
+
+    class Quit(SystemExit):
+        def __init__(self, reason):
+            BaseException.__init__(self, reason)
+
+    class Kept(FileNotFoundError):
+        def __init__(self, path):
+            OSError.__init__(self, 2, "gone", path)
+    """
+
+  with_files([("lost.py", source)], () => {
+    expect run_command("--problems lost.py") == CommandResult {
+      exit_code: 1,
+      stdout: """
+        Gone (lost.py:1): broken
+          order: Gone, FileNotFoundError, OSError, Exception, BaseException, object
+          __init__(path=): broken
+            1. Gone.__init__ (lost.py:2) takes path
+            -  FileNotFoundError.__init__ (built in) SKIPPED: step 1 calls no parent
+
+        Quit (lost.py:5): broken
+          order: Quit, SystemExit, BaseException, object
+          __init__(reason=): broken
+            1. Quit.__init__ (lost.py:6) takes reason
+            2. BaseException.__init__ (built in)
+            -  SystemExit.__init__ (built in) SKIPPED: step 1 calls past it
+
+        3 classes: 1 sound, 2 broken
+
+        """,
+    }
+  })
+}

@@ -19,3 +19,11 @@ pub fn clash(program: Program, class: Size) -> (Size, Size)? {
 
   none
 }
+
+// These lose their message or value if their __init__ doesn't run. The other natives work without
+// it.
+const needing_setup: List<Text> = ["OSError", "StopIteration", "SyntaxError", "SystemExit"]
+
+pub fn needs_setup(program: Program, class: Size) -> Bool {
+  program.is_native(class) and needing_setup.any(name => program.is_below(class, name))
+}

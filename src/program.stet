@@ -191,6 +191,11 @@ pub fn Program.is_native(self, class: Size) -> Bool {
   class >= built_in_names.size and @is_built_in(class)
 }
 
+// Whether the class is the native of this name, or inherits from it.
+pub fn Program.is_below(self, class: Size, name: Str) -> Bool {
+  @ids.get(:outside("builtins.{name}")) is some(native) and @hierarchy.inherits(class, native)
+}
+
 fn Program.native(self, class: Size) -> read Native? { @natives.get(class - built_in_names.size) }
 
 // Returns the class that gives a native's objects their layout in memory.

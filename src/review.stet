@@ -2,6 +2,7 @@
 // and keywords that didn't get where they were wanted.
 import ./hierarchy
 import ./members
+import ./natives
 import ./steps { Fault, Run, Step, ends_at, is_accounted_for }
 import ./trace { Subject }
 import ./wrappers
@@ -14,7 +15,7 @@ pub type Absence =
   | perhaps_skipped  // Code that couldn't be followed may call it.
   | perhaps_needed   // Its body is empty, but a decorator may give it something to do.
   | overridden
-  | nothing_to_run  // It's empty, or it's a native's, which the object works without.
+  | nothing_to_run  // It's empty, or it's a native's that the object works without.
 
 pub data NotRun { definer: Definer, absence: Absence }
 
@@ -45,7 +46,7 @@ pub spec fn has_stand_in(subject: Subject, steps: [Step], class: Size) -> Bool {
 pub spec fn is_seen_to(subject: Subject, steps: [Step], definer: Definer) -> Bool {
   has_run(steps, definer.class)
     or (definer.is_empty and not definer.is_decorated)
-    or subject.program.is_native(definer.class)
+    or is_spared(subject, steps, definer.class)
     or (definer.is_generated and has_stand_in(subject, steps, definer.class))
 }
 
@@ -99,9 +100,22 @@ fn sets_fields_of(subject: Subject, step: Step, class: Size) -> Bool {
     and subject.program.hierarchy.inherits(step.class, class)
 }
 
+// Whether it's a native whose method needn't run. Of those that need their setup any one will do,
+// so if none ran, just the first is missed.
+pub fn is_spared(subject: Subject, steps: [Step], class: Size) -> Bool {
+  program = subject.program
+  if not program.is_native(class) { return false }
+  if not (is_setup(subject.name) and natives.needs_setup(program, class)) { return true }
+  needy = subject.classes().filter(each => {
+    natives.needs_setup(program, each) and members.member(program, each, subject.name) is not none
+  })
+
+  needy.first() != class or steps.any(step => needy.has(step.class))
+}
+
 fn absence(subject: Subject, steps: [Step], definer: Definer) -> Absence {
   if definer.is_empty and not definer.is_decorated { return :nothing_to_run }
-  if subject.program.is_native(definer.class) { return :nothing_to_run }
+  if is_spared(subject, steps, definer.class) { return :nothing_to_run }
   if definer.is_generated and steps.any(step => sets_fields_of(subject, step, definer.class)) {
     return :overridden
   }
