@@ -5,6 +5,7 @@ import ./arguments { Arguments }
 import ./caller
 import ./explorer
 import ./hierarchy
+import ./natives
 import ./review { Definer, Reviewed }
 import ./steps { Run, Step, ends_at, is_accounted_for }
 import ./trace { Subject, accepts, is_told_in_full, is_whole }
@@ -20,6 +21,7 @@ pub fn Verdict.worse(self, other: Verdict) -> Verdict {
 pub type Caveat =
   | unknown_base(Size)
   | class_wrapper(Size, Text)  // A decorator, a metaclass or a subscript may change this class.
+  | moved_setup
   | unseen_keywords
   | too_many_paths
   | always_raises
@@ -129,6 +131,7 @@ pub fn check(subject: Subject, given: Arguments?, used_elsewhere: [Text] = []) -
 
   unknown = subject.order.filter(class => subject.program.is_unknown(class))
   var caveats = unknown.map(class => Caveat.unknown_base(class)) + class_wrappers(subject)
+  if natives.has_moved_setup(subject.program, subject.order) { caveats.push(:moved_setup) }
   if call.is_open { caveats.push(:unseen_keywords) }
   if not traced.is_complete { caveats.push(:too_many_paths) }
   if traced.always_raises() { caveats.push(:always_raises) }

@@ -272,3 +272,8 @@ test "a built-in's setup may be lost on one path, or to a dataclass" {
   expect setup("import dataclasses\n@dataclasses.dataclass\nclass C(OSError): pass")
     == "broken, OSError skipped"
 }
+
+test "object's __new__ doesn't stand in for a built-in's" {
+  expect findings("__new__", below(each("dict", "KeyError"), "return object.f(self)")) == "unsure"
+  expect findings("__new__", below("KeyError", "return Exception.f(self)")) == "sound"
+}

@@ -51,6 +51,7 @@ fn doubt_text(doubt: Doubt) -> Text {
     :caught(line) => "it may carry on after an exception cuts the call at line {line} short"
     :not_started(:coroutine) => "it only runs if it's awaited, which wasn't seen"
     :not_started(_) => "it only runs if it's iterated, which wasn't seen"
+    :unsafe_new => "Python may refuse to make a built-in exception or container this way"
     :too_many_steps => "only the first {max_steps} steps were followed"
     :perhaps_unexpected(keyword) =>
       "it doesn't accept {keyword}, but a decorator may add an __init__ that does"
@@ -63,6 +64,7 @@ fn caveat_text(program: Program, caveat: Caveat) -> Text {
   match caveat {
     :unknown_base(class) => "the source of {program.classes[class].name} wasn't read"
     :class_wrapper(class, wrapper) => "{wrapper} may change {program.classes[class].name}"
+    :moved_setup => "a written __new__ moves OSError's setup out of __init__"
     :unseen_keywords => "it's given keywords that can't be seen"
     :too_many_paths => "only the first {max_paths} paths were followed"
     :always_raises => "every path raises an exception"

@@ -99,15 +99,20 @@ fn call_with(init: Stage, new: Stage, keywords: [Text]) -> Arguments {
   own
 }
 
+// Whether the class has an __init__ other than object's.
+fn has_init(program: Program, order: [Size]) -> Bool {
+  members.is_written(program, order, "__init__") or order.any(class => program.is_native(class))
+}
+
 // For such a class, object's __init__ ignores the arguments.
 pub fn has_only_new(program: Program, order: [Size]) -> Bool {
   members.is_written(program, order, "__new__")
-    and not members.is_written(program, order, "__init__")
+    and not has_init(program, order)
     and not order.any(class => program.is_unknown(class))
 }
 
 pub fn has_both(program: Program, order: [Size]) -> Bool {
-  members.is_written(program, order, "__new__") and members.is_written(program, order, "__init__")
+  members.is_written(program, order, "__new__") and has_init(program, order)
 }
 
 // Returns the call to check both chains with, or none if each can have its own.

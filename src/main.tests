@@ -876,3 +876,62 @@ test "a built-in that keeps a message or a value mustn't be skipped" with scenar
     }
   })
 }
+
+test "--keyword goes to a built-in's __init__ as well as to a written __new__" with scenarios {
+  source = """
+    class Coded(Exception):
+        def __new__(cls, code):
+            return super().__new__(cls, code)
+
+    class Options(dict):
+        pass
+    """
+
+  with_files([("coded.py", source)], () => {
+    expect run_command("--problems --keyword code coded.py") == CommandResult {
+      exit_code: 1,
+      stdout: """
+        Coded (coded.py:1): broken
+          order: Coded, Exception, BaseException, object
+          __init__(code=): broken
+            1. Exception.__init__ (built in)
+                 LEFTOVER: it doesn't accept code
+
+        2 classes: 1 sound, 1 broken
+
+        """,
+    }
+  })
+}
+
+test "one call has to suit a written __new__ and a built-in's __init__" with scenarios {
+  (base, parameters, exit_code) = each(
+    ("Exception", "a, b", 0),
+    ("Exception", "*, a", 1),
+    ("ImportError", "*, name", 0),
+    ("dict", "a, b", 0),
+    ("set", "a, b", 1),
+    ("list", "a, b, /", 1),
+    ("list", "a, b", 0),  // Python accepts C(1, b=2).
+    ("FileNotFoundError", "a", 3),
+  )
+
+  source = "class C({base}):\n def __new__(cls, {parameters}): return super().__new__(cls)"
+  with_files([("a.py", source[..])], () => expect run_command("a.py").exit_code == exit_code)
+}
+
+test "a written __new__ leaves a class below OSError unsure, even if it isn't followed"
+    with scenarios {
+  with_files([("a.py", "class C(IOError):\n def __new__(cls): return make()")], () => {
+    result = run_command("a.py")
+    expect result.exit_code == 3 and result.stdout.contains("UNSURE: a written __new__ moves")
+  })
+}
+
+test "OSError's __new__ leaves the keywords to a written __init__" with scenarios {
+  source = "class A(OSError): pass\nclass B(A):\n def __init__(self, path): super().__init__(path)"
+  with_files([("a.py", source)], () => {
+    expect run_command("a.py -m __new__ -k path -c A").exit_code == 1
+    expect run_command("a.py -m __new__ -k path -c B").exit_code == 0
+  })
+}

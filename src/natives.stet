@@ -1,4 +1,5 @@
 // The rules that are special to Python's built-in exceptions and containers.
+import ./members
 import ./program { Program }
 
 // An object has room for two classes if the layout of one extends the other's.
@@ -26,4 +27,25 @@ const needing_setup: List<Text> = ["OSError", "StopIteration", "SyntaxError", "S
 
 pub fn needs_setup(program: Program, class: Size) -> Bool {
   program.is_native(class) and needing_setup.any(name => program.is_below(class, name))
+}
+
+// Below a written __new__, OSError does its setup in __new__ and not in __init__.
+pub fn has_moved_setup(program: Program, order: [Size]) -> Bool {
+  order.any(class => program.is_native(class) and program.is_below(class, "OSError"))
+    and members.is_written(program, order, "__new__")
+}
+
+// Two methods that take no keywords let them pass, if they may be meant for the other half of the
+// object's construction.
+pub fn ignores_keywords(program: Program, order: [Size], class: Size, name: Str) -> Bool {
+  if not program.is_native(class) { return false }
+  new = members.provider(program, order, "__new__") else panic("object has one")
+  init = members.provider(program, order, "__init__") else panic("object has one")
+  match name {
+    "__init__" => program.is_below(class, "list") and not program.is_built_in(new)
+    "__new__" => program.is_below(class, "OSError")
+      and program.is_built_in(new)
+      and not needs_setup(program, init)
+    else => false
+  }
 }

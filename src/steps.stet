@@ -33,6 +33,7 @@ pub type Doubt =
   | side_door(Text)
   | caught(Int)  // It may carry on after an exception has cut this call short.
   | not_started(Kind)
+  | unsafe_new  // It's object's __new__, and the class needs a native's.
   | too_many_steps
 
   // object would refuse these, but a decorator may add an __init__ that gets them first.
@@ -46,6 +47,7 @@ pub fn Doubt.may_hide_calls(self) -> Bool {
     | :unseen_keyword(_)
     | :caught(_)
     | :not_started(_)
+    | :unsafe_new
     | :perhaps_unexpected(_)
     | :perhaps_too_many(_)
     | :obscure(_, :other_class | :stale_class)

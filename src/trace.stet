@@ -4,7 +4,8 @@ part proofs/trace
 import ./arguments { Arguments, has_keyword, match_up }
 import ./explorer { Explorer }
 import ./members
-import ./methods { Action, Call, Condition, Handling, Lookup, Method, Target }
+import ./methods { Action, Call, Condition, Handling, Lookup, Method, Signature, Target }
+import ./natives
 import ./program { Program }
 import ./steps { Choice, Doubt, Fault, Run, Step, ends_at, is_accounted_for, is_cut_off }
 import ./wrappers
@@ -222,6 +223,12 @@ fn Tracer.doubts_about(self, class: Size, method: Method) -> List<Doubt> {
     if @side_doors.has(helper) { doubts.push(:side_door(helper)) }
   }
 
+  is_plain_new =
+    @subject.name == "__new__" and program.is_built_in(class) and not program.is_native(class)
+  if is_plain_new and @subject.order.any(each => program.is_native(each)) {
+    doubts.push(:unsafe_new)
+  }
+
   doubts
 }
 
@@ -241,7 +248,14 @@ fn Tracer.receive(
   claim only_adds_to(old @run.steps, @run.steps, at)
   claim every keyword in arguments.keywords { ends_at(@run.steps[at], keyword) }
 
-  matched = match_up(method.signature, arguments)
+  Subject { program, order, name, .. } = @subject
+  matched = if not is_shielded
+      and natives.ignores_keywords(program, order, @run.steps[at].class, name) {
+    match_up(Signature { ..method.signature, has_kwargs: true }, arguments)
+  } else {
+    match_up(method.signature, arguments)
+  }
+
   edit step = @run.steps[at]
   step.taken = matched.by_position
   step.defaulted = matched.defaulted + method.peeks.filter(keyword => {
@@ -249,8 +263,8 @@ fn Tracer.receive(
   })
 
   // No keyword could have been meant for a parameter that a native only takes by position.
-  if @subject.program.is_native(step.class) {
-    step.defaulted.retain(name => has_keyword(method.signature, name))
+  if program.is_native(step.class) {
+    step.defaulted.retain(each => has_keyword(method.signature, each))
   }
 
   @usage.supplied.extend(matched.by_position)
@@ -278,7 +292,7 @@ fn Tracer.receive(
     if fate is :taken or (is_read and method.peeks.has(keyword)) { @usage.wanted.add(keyword) }
   }
 
-  step.faults.append(matched.missing.map(name => Fault.missing(name)))
+  step.faults.append(matched.missing.map(each => Fault.missing(each)))
   if matched.extra_positional > 0 and not method.signature.has_args {
     if is_shielded {
       step.doubts.push(:perhaps_too_many(matched.extra_positional))
