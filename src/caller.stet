@@ -3,6 +3,7 @@
 import ./arguments { Arguments }
 import ./members
 import ./methods { Action, Method, Signature }
+import ./steps { Step }
 import ./trace { Subject, Trace, is_trace_of, trace }
 
 fn keywords_looked_up(actions: [Action]) -> List<Text> {
@@ -71,12 +72,18 @@ fn with_keywords(subject: Subject, take call: Arguments, wanted: [Text]) -> Argu
   call
 }
 
+fn count_perhaps_missing(step: Step) -> Int {
+  step.doubts.count(doubt => doubt is :perhaps_missing(_, _))
+}
+
 fn fault_count(traced: Trace) -> Int {
-  traced.runs.sum(run => run.steps.sum(step => step.faults.size))
+  traced.runs.sum(run => run.steps.sum(step => step.faults.size + count_perhaps_missing(step)))
 }
 
 fn lacks_arguments(traced: Trace) -> Bool {
-  traced.runs.any(run => run.steps.any(step => step.faults.any(fault => fault is :missing(_))))
+  traced.runs.any(run => run.steps.any(step => {
+    step.faults.any(fault => fault is :missing(_)) or count_perhaps_missing(step) > 0
+  }))
 }
 
 // A native's optional parameters are left out, since the assumed call passes nothing for them.

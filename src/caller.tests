@@ -57,3 +57,9 @@ test "a built-in's optional parameters get nothing" {
   order = program.hierarchy.order(last_class(program)) else panic("it has an order")
   expect assume_call(Subject { program, order, name }, none).0 == call
 }
+
+test "*args is filled for a built-in, even if an unknown base may come before it" {
+  program = program_of("class A(list, Unknown):\n def insert(self, *args): super().insert(*args)")
+  order = program.hierarchy.order(last_class(program)) else panic("it has an order")
+  expect assume_call(Subject { program, order, name: "insert" }, none).0.positional == 2
+}

@@ -69,7 +69,7 @@ pub fn check(subject: Subject, given: Arguments?, used_elsewhere: [Text] = []) -
   claim if result.verdict is :unsure {
     not result.caveats.is_empty() or any path in result.paths {
       (any step in path.run.steps { not step.doubts.is_empty() })
-        or any each in path.not_run { each.absence is :perhaps_needed }
+        or any each in path.not_run { each.absence is :perhaps_skipped | :perhaps_needed }
     }
   }
 

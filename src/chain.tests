@@ -277,3 +277,24 @@ test "object's __new__ doesn't stand in for a built-in's" {
   expect findings("__new__", below(each("dict", "KeyError"), "return object.f(self)")) == "unsure"
   expect findings("__new__", below("KeyError", "return Exception.f(self)")) == "sound"
 }
+
+test "with an unknown base, what a built-in cuts off is unsure, but not what my own class does" {
+  mixin = "class A(Exception):\n f(self): work()\n"
+  expect setup(mixin + "class C(KeyError, A, U): pass") == "unsure, A perhaps_skipped"
+  expect setup("class C(KeyError, OSError, U): pass") == "unsure, OSError perhaps_skipped"
+  expect setup(mixin + below("A, U", "Exception.f(self)")) == "broken, A skipped"
+  expect setup(below("OSError, U", "work()")) == "broken, OSError skipped"
+}
+
+test "a decorator only shields a built-in's __init__ if the call passes over its class" {
+  above = "@fields\nclass A: pass\n"
+  expect setup(above + below("A, Exception", "super().f(a=1)")) == "unsure"
+  expect setup(above + below("Exception, A", "super().f(a=1)"))
+    == `broken, Exception unexpected("a")`
+  expect findings("clear", above + below("A, list", "super().f(1)"))
+    == "broken, list too_many_positional(1)"
+}
+
+test "with an unknown base, a call that a built-in refuses is unsure" {
+  expect findings("append", below("list, U", "super().f({each("", "1, 2", "1, a=2")})")) == "unsure"
+}

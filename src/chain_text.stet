@@ -4,7 +4,7 @@ import ./lineage_text { place }
 import ./methods { Obscurity }
 import ./program { Program }
 import ./review { Absence, NotRun, Reviewed }
-import ./steps { Doubt, Fault, Step }
+import ./steps { Doubt, Fault, Shield, Step }
 import ./trace { Subject, max_paths, max_steps }
 
 fn fault_text(fault: Fault) -> Text {
@@ -37,6 +37,11 @@ table obscurity_text(obscurity: Obscurity) -> Str {
   :mention(_)     => "uses a parent's method other than to call it on self"
 }
 
+table shield_text(shield: Shield) -> Str {
+  :decorator    => "a decorator may add an __init__ that does"
+  :unknown_base => "an unknown base may really come before it"
+}
+
 fn doubt_text(doubt: Doubt) -> Text {
   match doubt {
     :unknown_base => "what it does can't be seen"
@@ -53,10 +58,10 @@ fn doubt_text(doubt: Doubt) -> Text {
     :not_started(_) => "it only runs if it's iterated, which wasn't seen"
     :unsafe_new => "Python may refuse to make a built-in exception or container this way"
     :too_many_steps => "only the first {max_steps} steps were followed"
-    :perhaps_unexpected(keyword) =>
-      "it doesn't accept {keyword}, but a decorator may add an __init__ that does"
-    :perhaps_too_many(count) =>
-      "it doesn't accept {count} by position, but a decorator may add an __init__ that does"
+    :perhaps_unexpected(keyword, shield) => "it doesn't accept {keyword}, but {shield_text(shield)}"
+    :perhaps_too_many(count, shield) =>
+      "it doesn't accept {count} by position, but {shield_text(shield)}"
+    :perhaps_missing(name, shield) => "{name} is missing, but {shield_text(shield)}"
   }
 }
 
@@ -100,16 +105,10 @@ fn step_marks(step: Step) -> List<Text> {
     + step.doubts.map(doubt => mark_line("UNSURE: {doubt_text(doubt)}"))
 }
 
-// Blames the nearest method before this one in the order that did run.
 fn skip_reason(subject: Subject, steps: [Step], class: Size) -> Text {
-  position = subject.order.find(class) else panic("a definer is in the order")
-  for earlier in reverse subject.order[..position] {
-    at = steps.find_where(step => step.class == earlier) else continue
-    cause = if steps[at].calls_made == 0 { "calls no parent" } else { "calls past it" }
-    return "step {at + 1} {cause}"
-  }
-
-  panic("the first definer always runs")
+  at = review.step_to_blame(subject, steps, class)
+  cause = if steps[at].calls_made == 0 { "calls no parent" } else { "calls past it" }
+  "step {at + 1} {cause}"
 }
 
 fn absence_line(subject: Subject, steps: [Step], not_run: NotRun) -> Text? {

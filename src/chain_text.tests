@@ -125,3 +125,22 @@ test "arguments that a decorator may take are still named" {
       UNSURE: attr.s may change A
     """
 }
+
+test "what a built-in refuses or cuts off is still named, if an unknown base may come first" {
+  text = """
+    class A:
+      def __init__(self): work()
+    class B(set, A, lib.Bag):
+      def __init__(self): super().__init__(1, 2, x=3)
+    """
+
+  expect explained("import lib\n" + text) == """
+    __init__(): unsure
+      1. B.__init__ (a.py:5) passes on x
+      2. set.__init__ (built in) takes iterable
+           UNSURE: it doesn't accept x, but an unknown base may really come before it
+           UNSURE: it doesn't accept 1 by position, but an unknown base may really come before it
+      -  A.__init__ (a.py:3) UNSURE: it may be skipped
+      UNSURE: the source of lib.Bag wasn't read
+    """
+}

@@ -935,3 +935,40 @@ test "OSError's __new__ leaves the keywords to a written __init__" with scenario
     expect run_command("a.py -m __new__ -k path -c B").exit_code == 0
   })
 }
+
+test "a built-in's refusal is unsure behind an unknown base or a decorator" with scenarios {
+  doubt = """
+    import attr
+    from lib import LibError
+
+    class Mine(Exception):
+        pass
+
+    class Both(Mine, LibError):
+        def __init__(self):
+            super().__init__(code=1)
+
+    @attr.s(auto_exc=True)
+    class Fielded(Exception):
+        code = attr.ib()
+
+    class Child(Fielded):
+        def __init__(self):
+            super().__init__(code=1)
+
+    class Tag(str):
+        pass
+    """
+
+  star = """
+    from lib import *
+
+    class Dropped(ConnectionError):
+        pass
+    """
+
+  with_files([("doubt.py", doubt), ("star.py", star)], () => {
+    expect run_command("--problems doubt.py star.py")
+      == CommandResult { exit_code: 3, stdout: "6 classes: 1 sound, 5 unsure\n" }
+  })
+}

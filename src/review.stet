@@ -12,7 +12,7 @@ pub data Definer { class: Size, line: Int, is_empty: Bool, is_decorated: Bool, i
 
 pub type Absence =
   | skipped
-  | perhaps_skipped  // Code that couldn't be followed may call it.
+  | perhaps_skipped  // Code that couldn't be followed, or wasn't read, may call it.
   | perhaps_needed   // Its body is empty, but a decorator may give it something to do.
   | overridden
   | nothing_to_run  // It's empty, or it's a native's that the object works without.
@@ -113,6 +113,16 @@ pub fn is_spared(subject: Subject, steps: [Step], class: Size) -> Bool {
   needy.first() != class or steps.any(step => needy.has(step.class))
 }
 
+// Returns the step of the nearest class before this one in the order that did run.
+pub fn step_to_blame(subject: Subject, steps: [Step], class: Size) -> Size {
+  position = subject.order.find(class) else panic("a definer is in the order")
+  for earlier in reverse subject.order[..position] {
+    if steps.find_where(step => step.class == earlier) is some(at) { return at }
+  }
+
+  panic("the first definer always runs")
+}
+
 fn absence(subject: Subject, steps: [Step], definer: Definer) -> Absence {
   if definer.is_empty and not definer.is_decorated { return :nothing_to_run }
   if is_spared(subject, steps, definer.class) { return :nothing_to_run }
@@ -123,7 +133,13 @@ fn absence(subject: Subject, steps: [Step], definer: Definer) -> Absence {
   if steps.any(step => step.doubts.any(doubt => doubt.may_hide_calls())) { return :perhaps_skipped }
   is_replaced =
     not is_setup(subject.name) and steps.any(step => overrides(subject, step, definer.class))
-  if is_replaced { :overridden } else if definer.is_empty { :perhaps_needed } else { :skipped }
+  if is_replaced { return :overridden }
+  if definer.is_empty { return :perhaps_needed }
+
+  // The first test only saves time.
+  is_unsure = steps.any(step => subject.may_come_later(step.class))
+    and subject.may_come_later(steps[step_to_blame(subject, steps, definer.class)].class)
+  if is_unsure { :perhaps_skipped } else { :skipped }
 }
 
 // Returns the keywords that end in this step's **kwargs, if nobody used them or somebody needed
@@ -227,5 +243,5 @@ pub fn Reviewed.has_fault(self) -> Bool {
 
 pub fn Reviewed.has_doubt(self) -> Bool {
   @run.steps.any(step => not step.doubts.is_empty())
-    or @not_run.any(each => each.absence is :perhaps_needed)
+    or @not_run.any(each => each.absence is :perhaps_skipped | :perhaps_needed)
 }

@@ -20,6 +20,9 @@ pub fn Fault.is_refusal(self) -> Bool {
   self is :unexpected(_) | :doubled(_) | :missing(_) | :too_many_positional(_) | :absent_keyword(_)
 }
 
+// What may get a call before the built-in that it seems to reach.
+pub type Shield = decorator | unknown_base
+
 // A reason that what happens at a step isn't known. An Int is a line.
 pub type Doubt =
   | unknown_base
@@ -36,9 +39,10 @@ pub type Doubt =
   | unsafe_new  // It's object's __new__, and the class needs a native's.
   | too_many_steps
 
-  // object would refuse these, but a decorator may add an __init__ that gets them first.
-  | perhaps_unexpected(Text)
-  | perhaps_too_many(Size)
+  // A built-in would refuse these calls, if it's really reached.
+  | perhaps_unexpected(Text, Shield)
+  | perhaps_too_many(Size, Shield)
+  | perhaps_missing(Text, Shield)
 
 // Whether a method that seems not to run might run after all.
 pub fn Doubt.may_hide_calls(self) -> Bool {
@@ -48,8 +52,9 @@ pub fn Doubt.may_hide_calls(self) -> Bool {
     | :caught(_)
     | :not_started(_)
     | :unsafe_new
-    | :perhaps_unexpected(_)
-    | :perhaps_too_many(_)
+    | :perhaps_unexpected(_, _)
+    | :perhaps_too_many(_, _)
+    | :perhaps_missing(_, _)
     | :obscure(_, :other_class | :stale_class)
 }
 
@@ -103,7 +108,8 @@ pub spec fn ends_at(step: Step, keyword: Text) -> Bool {
     or step.unspent.has(keyword)
     or step.faults.has(:unexpected(keyword))
     or step.faults.has(:doubled(keyword))
-    or step.doubts.has(:perhaps_unexpected(keyword))
+    or step.doubts.has(:perhaps_unexpected(keyword, :decorator))
+    or step.doubts.has(:perhaps_unexpected(keyword, :unknown_base))
     or is_cut_off(step)
 }
 

@@ -7,7 +7,7 @@ import ./members
 import ./methods { Action, Call, Condition, Handling, Lookup, Method, Signature, Target }
 import ./natives
 import ./program { Program }
-import ./steps { Choice, Doubt, Fault, Run, Step, ends_at, is_accounted_for, is_cut_off }
+import ./steps { Choice, Doubt, Fault, Run, Shield, Step, ends_at, is_accounted_for, is_cut_off }
 import ./wrappers
 
 // Python gives up at this depth by default, and stacked diamonds can double the steps at each
@@ -28,6 +28,11 @@ pub data Subject {
 // Returns the classes whose methods belong in the chain.
 pub fn Subject.classes(self) -> [Size] {
   if @is_statement { @order[1..] } else { @order }
+}
+
+// An unknown base may itself inherit from a native, and so really come before it.
+pub fn Subject.may_come_later(self, class: Size) -> Bool {
+  @program.is_native(class) and @order.any(each => @program.is_unknown(each))
 }
 
 // What became of the keywords, on any path. `wanted` has the first caller's that a method asked for
@@ -109,18 +114,17 @@ pub fn trace(subject: Subject, arguments: Arguments) -> Trace {
   Trace { is_complete: explored.is_complete, runs: explored.runs, usage }
 }
 
-// The class whose method a call gets to. That's shielded if it's object's __init__, and a decorator
-// may have given one to a class on the way.
-type Reached { class: Size, is_shielded: Bool }
+// The class whose method a call gets to.
+type Reached { class: Size, shield: Shield? }
 
 fn Subject.reach(self, classes: [Size]) -> Reached? {
   class = try members.provider(@program, classes, @name)
-
-  // object is last, so the call has passed over all the others.
-  is_shielded = @name == "__init__"
+  passed_over = classes[..try classes.find(class)]
+  may_get_init = @name == "__init__"
     and @program.is_built_in(class)
-    and classes.any(each => wrappers.has_unfamiliar_decorator(@program, each))
-  Reached { class, is_shielded }
+    and passed_over.any(each => wrappers.has_unfamiliar_decorator(@program, each))
+  if may_get_init { return Reached { class, shield: :decorator } }
+  Reached { class, shield: if @may_come_later(class) { Shield.unknown_base } else { none } }
 }
 
 type Tracer {
@@ -170,7 +174,7 @@ fn Tracer.enter(
   claim identical(@subject, old @subject) and @explorer.runs == old @explorer.runs
   claim has_entered(@subject, old @run.steps, @run.steps, arguments)
 
-  Reached { class, is_shielded } = reached
+  Reached { class, shield } = reached
   member = members.member(@subject.program, class, @subject.name)
   at = @run.steps.size
   @run.steps.push(Step { class, line: member?.line, caller: @active.last(), received: arguments })
@@ -193,7 +197,7 @@ fn Tracer.enter(
     @run.steps[at].doubts.push(:not_started(method.kind))
   }
 
-  var frame = @receive(at, method, arguments, from_caller, handling, is_shielded)
+  var frame = @receive(at, method, arguments, from_caller, handling, shield)
   @active.push(at)
   spec received = @run.steps
   ending = @perform(edit frame, method.actions)
@@ -241,7 +245,7 @@ fn Tracer.receive(
   arguments: Arguments,
   from_caller: Set<Text>,
   handling: Handling,
-  is_shielded: Bool,
+  shield: Shield?,
 ) -> Frame {
   proved require at < @run.steps.size and @run.steps[at].unspent.is_empty()
   claim result.step == at and holds_unspent(result, @run.steps)
@@ -249,7 +253,7 @@ fn Tracer.receive(
   claim every keyword in arguments.keywords { ends_at(@run.steps[at], keyword) }
 
   Subject { program, order, name, .. } = @subject
-  matched = if not is_shielded
+  matched = if shield is none
       and natives.ignores_keywords(program, order, @run.steps[at].class, name) {
     match_up(Signature { ..method.signature, has_kwargs: true }, arguments)
   } else {
@@ -281,21 +285,26 @@ fn Tracer.receive(
         kwargs[keyword] = from_caller.has(keyword)
         if is_read { step.read.push(keyword) } else { step.unspent.push(keyword) }
       }
-      :unexpected if is_shielded => step.doubts.push(:perhaps_unexpected(keyword))
+      :unexpected if shield is some(why) => step.doubts.push(:perhaps_unexpected(keyword, why))
       :unexpected => step.faults.push(:unexpected(keyword))
       :doubled => step.faults.push(:doubled(keyword))
     }
 
     if not from_caller.has(keyword) { continue }
     if fate is :unexpected | :doubled { @usage.refused.add(keyword) }
-    if fate is :taken or is_read or is_shielded { @run.used.add(keyword) }
+    if fate is :taken or is_read or shield is not none { @run.used.add(keyword) }
     if fate is :taken or (is_read and method.peeks.has(keyword)) { @usage.wanted.add(keyword) }
   }
 
-  step.faults.append(matched.missing.map(each => Fault.missing(each)))
+  if shield is some(why) {
+    step.doubts.append(matched.missing.map(each => Doubt.perhaps_missing(each, why)))
+  } else {
+    step.faults.append(matched.missing.map(each => Fault.missing(each)))
+  }
+
   if matched.extra_positional > 0 and not method.signature.has_args {
-    if is_shielded {
-      step.doubts.push(:perhaps_too_many(matched.extra_positional))
+    if shield is some(why) {
+      step.doubts.push(:perhaps_too_many(matched.extra_positional, why))
     } else {
       step.faults.push(:too_many_positional(matched.extra_positional))
     }
