@@ -298,3 +298,8 @@ test "a decorator only shields a built-in's __init__ if the call passes over its
 test "with an unknown base, a call that a built-in refuses is unsure" {
   expect findings("append", below("list, U", "super().f({each("", "1, 2", "1, a=2")})")) == "unsure"
 }
+
+test "a call to a built-in that isn't in the order is never sound" {
+  other = each("", "class Other(ValueError): pass\n")
+  expect setup(other + below(each("", "dict", "Exception"), "ValueError.f(self)")) == "unsure"
+}

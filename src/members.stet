@@ -24,11 +24,13 @@ pub fn member(program: Program, class: Size, name: Str) -> Member? {
   Member { line: definition.line, method: program.generated_inits.get(class), is_generated: true }
 }
 
+pub fn may_have(program: Program, class: Size, name: Str) -> Bool {
+  program.is_unknown(class) or member(program, class, name) is not none
+}
+
 // Returns the first of the classes that has the name, or that's unknown and so may have it.
 pub fn provider(program: Program, classes: [Size], name: Str) -> Size? {
-  classes.first_where(
-    class => program.is_unknown(class) or member(program, class, name) is not none
-  )
+  classes.first_where(class => may_have(program, class, name))
 }
 
 // Whether one of the classes that were read has the name. A dataclass's __init__ counts.

@@ -204,6 +204,11 @@ pub fn Program.solid_base(self, class: Size) -> Size? {
   @ids.get(:outside("builtins.{native.solid_base}"))
 }
 
+// Whether one of the classes that were read has it among its own bases.
+pub fn Program.is_listed_as_base(self, class: Size) -> Bool {
+  @hierarchy.parents[built_in_names.size + @natives.size..].any(bases => bases.has(class))
+}
+
 pub fn Program.is_protocol(self, class: Size) -> Bool {
   @ids.get(protocol) is some(id) and @hierarchy.parents[class].has(id)
 }

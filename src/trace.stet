@@ -8,6 +8,7 @@ import ./methods { Action, Call, Condition, Handling, Lookup, Method, Signature,
 import ./natives
 import ./program { Program }
 import ./steps { Choice, Doubt, Fault, Run, Shield, Step, ends_at, is_accounted_for, is_cut_off }
+import ./syntax { Reference }
 import ./wrappers
 
 // Python gives up at this depth by default, and stacked diamonds can double the steps at each
@@ -114,12 +115,24 @@ pub fn trace(subject: Subject, arguments: Arguments) -> Trace {
   Trace { is_complete: explored.is_complete, runs: explored.runs, usage }
 }
 
+// A native's methods only work on its own kind of object. One outside the order is left unknown.
+fn Subject.is_stranger(self, class: Size) -> Bool {
+  @program.is_native(class) and not @order.has(class)
+}
+
+// Like any other unknown class, a stranger is only identified if some class lists it as a base.
+fn Subject.class_named(self, user: Size, reference: Reference) -> Size? {
+  class = try @program.class_named(user, reference)
+  if @is_stranger(class) and not @program.is_listed_as_base(class) { none } else { class }
+}
+
 // The class whose method a call gets to.
 type Reached { class: Size, shield: Shield? }
 
 fn Subject.reach(self, classes: [Size]) -> Reached? {
-  class = try members.provider(@program, classes, @name)
-  passed_over = classes[..try classes.find(class)]
+  at = try classes.find_where(each => @is_stranger(each) or members.may_have(@program, each, @name))
+  class = classes[at]
+  passed_over = classes[..at]
   may_get_init = @name == "__init__"
     and @program.is_built_in(class)
     and passed_over.any(each => wrappers.has_unfamiliar_decorator(@program, each))
@@ -175,7 +188,12 @@ fn Tracer.enter(
   claim has_entered(@subject, old @run.steps, @run.steps, arguments)
 
   Reached { class, shield } = reached
-  member = members.member(@subject.program, class, @subject.name)
+  member = if @subject.is_stranger(class) {
+    none
+  } else {
+    members.member(@subject.program, class, @subject.name)
+  }
+
   at = @run.steps.size
   @run.steps.push(Step { class, line: member?.line, caller: @active.last(), received: arguments })
   method = member?.method else {
@@ -517,7 +535,7 @@ fn Tracer.find_parent(edit self, at: Size, call: Call) -> Reached? {
   start: Size? = match call.target {
     :next => step.class
     :after_own_type => order[0]
-    :after(reference) | :named(reference) => program.class_named(step.class, reference)
+    :after(reference) | :named(reference) => @subject.class_named(step.class, reference)
   }
 
   is_super = call.target is not :named(_)

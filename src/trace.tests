@@ -115,3 +115,10 @@ test "super may find the method among an unknown base's ancestors" {
   expect faults(text) == [] and doubts(text) == [:unknown_target(2)]
   expect faults(root + "class A(Unknown, R):\n f(self): super(Unknown, self).f(color=1)") == []
 }
+
+test "a built-in that isn't in the order is as unknown as any other class" {
+  base = each("", "Unknown", "KeyError")
+  caller = "class A({base}):\n f(self): OSError.f(self)"
+  expect doubts(caller) == [:unknown_target(2)]
+  expect doubts("class Other(OSError): pass\n" + caller) == [:unknown_base]
+}
