@@ -972,3 +972,17 @@ test "a built-in's refusal is unsure behind an unknown base or a decorator" with
       == CommandResult { exit_code: 3, stdout: "6 classes: 1 sound, 5 unsure\n" }
   })
 }
+
+test "a built-in's name is unknown if a star import of unread code may have replaced it"
+    with scenarios {
+  (module, exit_code) = each(("lib", 3), (".", 3), (".passing", 3), (".listing", 0), (".plain", 0))
+  source = "from {module} import *\nclass A({each("TimeoutError", "dict[str, int]")}): pass"
+  files = [
+    ("p/a.py", source[..]),
+    ("p/passing.py", "from lib import *"),
+    ("p/listing.py", "from lib import *\n__all__ = ['x']"),
+    ("p/plain.py", "x = 1"),
+  ]
+
+  with_files(files, () => expect run_command("p").exit_code == exit_code)
+}

@@ -20,13 +20,15 @@ pub type Names {
   pub readonly sources: List<Source>,
   layout: Layout,
   built_ins: List<Text>,
+  natives: List<Text>,
   circular_imports: List<List<Size>>,
 }
 
-pub fn Names.of(take sources: List<Source>) -> Names {
+// `natives` has the names of the built-in exceptions and containers.
+pub fn Names.of(take sources: List<Source>, take natives: List<Text> = []) -> Names {
   layout = Layout.of(sources.map(source => source.location), Syntax.standard_modules())
   built_ins = Syntax.built_ins()
-  Names { circular_imports: circular_imports(sources, layout), sources, layout, built_ins }
+  Names { circular_imports: circular_imports(sources, layout), sources, layout, built_ins, natives }
 }
 
 // Returns, for each file, the positions of the imports that may lead back to it.
@@ -234,7 +236,10 @@ fn Search.module(self, file: Size, module: Import) -> Meaning {
 
 fn Search.through_star(edit self, file: Size, module: Import, name: Str) -> Lookup {
   :module(place) = @module(file, module) else return :perhaps
-  source = @names.layout.file_at(place) else return :absent
+
+  // A folder may have an __init__.py that wasn't read, so a native's name isn't trusted past it.
+  source = @names.layout.file_at(place)
+    else return if @names.natives.has(name) { :perhaps } else { :absent }
   exports = @names.sources[source].module.exports
   may_export = match exports {
     :public_names => not name.starts_with("_")

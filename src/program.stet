@@ -40,7 +40,7 @@ pub fn Program.of(take sources: List<Source>) -> Program {
   stubs = concat([built_in_source, natives.map(native => native.stub).join("")])
   module = Syntax.parse(stubs) catch _ { panic("the stubs are valid Python") }
   sources.insert(0, Source { name: "built in", location: "/built in", module })
-  names = Names.of(sources)
+  names = Names.of(sources, natives.flat_map(native => native.names))
 
   var classes = List<Class>(), ids = Map<Meaning, Size>()
   for id, name in built_in_names { ids[:outside(name)] = id }
