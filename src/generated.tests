@@ -56,3 +56,8 @@ test "in a diamond, the first parent's version of a field wins, even if it's inh
 }
 
 expect required("@dataclass(init=False)\nclass A:\n a: int\n@dataclass\nclass B(A): pass") == ["a"]
+
+test "a built-in's method is a field's default, but its slot isn't" {
+  expect required("@dataclass\nclass A(dict):\n size: int\n items: list") == ["size"]
+  expect required("@dataclass\nclass A(ModuleNotFoundError):\n name: str") == ["name"]
+}

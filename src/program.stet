@@ -142,8 +142,9 @@ fn Program.all_fields(self, order: [Size], found: Map<Size, List<Field>>) -> Lis
   fields.values()
 }
 
-// @dataclass removes a `field()` that has no plain default.
+// @dataclass removes a `field()` that has no plain default, and takes no slot for a default.
 fn Program.has_attribute(self, class: Size, name: Str) -> Bool {
+  if @native(class)?.slots.has(name) == true { return false }
   field = @definition(class)?.dataclass?.fields.last_where(field => field.name == name)
   @bindings(class)?.has(name) == true and field?.fallback is not some(:required | :factory)
 }
