@@ -21,6 +21,7 @@ pub fn Verdict.worse(self, other: Verdict) -> Verdict {
 pub type Caveat =
   | unknown_base(Size)
   | class_wrapper(Size, Text)  // A decorator, a metaclass or a subscript may change this class.
+  | slots(Size, Size)          // This class's __slots__ may clash with this native.
   | moved_setup
   | unseen_keywords
   | too_many_paths
@@ -131,6 +132,10 @@ pub fn check(subject: Subject, given: Arguments?, used_elsewhere: [Text] = []) -
 
   unknown = subject.order.filter(class => subject.program.is_unknown(class))
   var caveats = unknown.map(class => Caveat.unknown_base(class)) + class_wrappers(subject)
+  caveats.append(
+    natives.slot_clashes(subject.program, subject.order)
+      .map(((class, native)) => Caveat.slots(class, native))
+  )
   if natives.has_moved_setup(subject.program, subject.order) { caveats.push(:moved_setup) }
   if call.is_open { caveats.push(:unseen_keywords) }
   if not traced.is_complete { caveats.push(:too_many_paths) }

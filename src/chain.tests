@@ -303,3 +303,21 @@ test "a call to a built-in that isn't in the order is never sound" {
   other = each("", "class Other(ValueError): pass\n")
   expect setup(other + below(each("", "dict", "Exception"), "ValueError.f(self)")) == "unsure"
 }
+
+test "slots that Python may refuse beside a built-in leave the class unsure" {
+  (text, verdict) = each(
+    ("class A:\n __slots__ = ('size',)", "unsure"),
+    ("class A:\n __slots__ = ()\n __slots__ += names", "unsure"),
+    ("class A(Exception):\n __slots__ = 'size'", "unsure"),
+    (
+      "import dataclasses\n@dataclasses.dataclass(slots=True, init=False)\nclass A:\n size: int",
+      "unsure",
+    ),
+    ("class A(ImportError):\n __slots__ = ('size',)", "sound"),
+    ("class A:\n __slots__ = ()", "sound"),
+    ("class A:\n __slots__ = ['__weakref__']", "sound"),
+  )
+
+  expect setup(text + "\nclass C(A, ImportError): pass") == verdict
+  expect setup(text + "\nclass C(A): pass") == "sound"
+}

@@ -69,6 +69,8 @@ fn caveat_text(program: Program, caveat: Caveat) -> Text {
   match caveat {
     :unknown_base(class) => "the source of {program.classes[class].name} wasn't read"
     :class_wrapper(class, wrapper) => "{wrapper} may change {program.classes[class].name}"
+    :slots(class, native) =>
+      "the __slots__ of {program.classes[class].name} may clash with {program.classes[native].name}"
     :moved_setup => "a written __new__ moves OSError's setup out of __init__"
     :unseen_keywords => "it's given keywords that can't be seen"
     :too_many_paths => "only the first {max_paths} paths were followed"

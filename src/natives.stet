@@ -21,6 +21,18 @@ pub fn clash(program: Program, class: Size) -> (Size, Size)? {
   none
 }
 
+// Returns each class whose __slots__ may leave no room for a native, with the first such native.
+pub fn slot_clashes(program: Program, order: [Size]) -> List<(Size, Size)> {
+  order.filter_map(class => {
+    if program.definition(class)?.may_have_slots != true { return none }
+    native = try order.first_where(each => {
+      program.solid_base(each) is some(base) and not program.hierarchy.inherits(class, base)
+    })
+
+    (class, native)
+  })
+}
+
 // These lose their message or value if their __init__ doesn't run. The other natives work without
 // it.
 const needing_setup: List<Text> = ["OSError", "StopIteration", "SyntaxError", "SystemExit"]

@@ -53,6 +53,14 @@ def literal_exports(tree, source):
     return None
 
 
+def sets_no_slots(statement):
+    match statement:
+        case ast.Assign([ast.Name("__slots__")], value) | ast.AnnAssign(ast.Name("__slots__"), _, value):
+            items = value.elts if isinstance(value, (ast.Tuple, ast.List)) else [value]
+            return all(isinstance(each, ast.Constant) and each.value in ("__dict__", "__weakref__") for each in items)
+    return False
+
+
 def takes_self(function):
     is_static = any(dotted_path(decorator) == ["staticmethod"] for decorator in function.decorator_list)
     return bool(function.args.posonlyargs or function.args.args) and (not is_static or function.name == "__new__")
@@ -230,9 +238,12 @@ class ModuleReader:
         if may_be_given_slots(node):
             self.scopes_given_slots.add(inner)
         self.classes.append(
-            ClassDef(node.name, node.lineno, inner, bases, metaclass, keywords, unpacks, decorators, dataclass)
+            ClassDef(node.name, node.lineno, inner, bases, metaclass, keywords, unpacks, decorators, dataclass, False)
         )
         self.read_block(node.body, inner)
+        slot_lists = len(self.scopes[inner].bindings.get("__slots__", []))
+        if inner in self.scopes_given_slots or (slot_lists and slot_lists != sum(map(sets_no_slots, node.body))):
+            self.classes[index] = self.classes[index]._replace(may_have_slots=True)
         self.line = node.lineno
         self.bind(scope, bound_name(node), Bound.class_(index))
         self.end_scope(inner)

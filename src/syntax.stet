@@ -52,6 +52,7 @@ pub data ClassDef {
   unpacks_keywords: Bool,  // It has a `**options`.
   decorators: List<Reference>,
   dataclass: Dataclass?,  // if it looks like one, and its fields can all be read
+  may_have_slots: Bool,   // that take up room in its objects
 }
 
 // What a `*` import of the module gives. That depends on its `__all__`, if it has one.
