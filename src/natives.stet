@@ -1,4 +1,5 @@
 // The rules that are special to Python's built-in exceptions and containers.
+import ./hierarchy { order_of }
 import ./members
 import ./program { Program }
 
@@ -9,8 +10,22 @@ pub fn can_combine(program: Program, first: Size, second: Size) -> Bool {
   program.hierarchy.inherits(one, other) or program.hierarchy.inherits(other, one)
 }
 
+pub spec fn can_all_combine(program: Program, order: [Size]) -> Bool {
+  every first in order {
+    every second in order { can_combine(program, first, second) }
+  }
+}
+
 // Returns the first two natives in the class's order that Python can't combine.
 pub fn clash(program: Program, class: Size) -> (Size, Size)? {
+  // No pair is overlooked, and none is made up.
+  claim match result {
+    some((first, second)) => program.hierarchy.inherits(class, first)
+      and program.hierarchy.inherits(class, second)
+      and not can_combine(program, first, second)
+    none => can_all_combine(program, order_of(program.hierarchy.lineages, class))
+  }
+
   order = try program.hierarchy.order(class)
   natives = order.filter(each => program.is_native(each))
   for at, first in natives {

@@ -207,6 +207,11 @@ fn explain(program: Program, class: Size, request: Request) -> Explanation? {
     statement.is_accepted(program, order_of(program.hierarchy.lineages, class))
   }
 
+  // Nor is one with two built-ins that Python can't combine.
+  claim if result is some(explanation) and explanation.status is :sound {
+    natives.can_all_combine(program, order_of(program.hierarchy.lineages, class))
+  }
+
   // A broken chain is always shown.
   claim if result is some(explanation) and explanation.status is :broken {
     spec order = order_of(program.hierarchy.lineages, class)
