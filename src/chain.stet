@@ -87,6 +87,15 @@ pub fn check(subject: Subject, given: Arguments?, used_elsewhere: [Text] = []) -
     }
   }
 
+  // Whatever the verdict, no __init__ of mine is cut off without a mark.
+  claim if subject.name == "__init__" {
+    every path in result.paths {
+      path.run.raises or every definer in review.definers(subject) {
+        review.is_run_or_marked(subject, path, definer)
+      }
+    }
+  }
+
   // On every path, each keyword that a step receives is accounted for, from the first call on.
   claim every path in result.paths { is_whole(subject, result.call, path.run.steps) }
   claim if given is some(call) { result.call == call }

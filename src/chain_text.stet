@@ -132,7 +132,7 @@ fn path_lines(subject: Subject, path: Reviewed) -> List<Text> {
   }
 
   claim every each in path.not_run {
-    if each.absence is :skipped {
+    if each.absence is :skipped | :perhaps_skipped {
       absence_line(subject, path.run.steps, each) is some(line) and result.has(line)
     }
   }
@@ -163,7 +163,9 @@ fn findings(path: Reviewed) -> List<(Size, Finding)> {
   }
 
   claim every each in path.not_run {
-    each.absence is not :skipped or result.has((each.definer.class, :absent(:skipped)))
+    if each.absence is :skipped | :perhaps_skipped {
+      result.has((each.definer.class, :absent(each.absence)))
+    }
   }
 
   // Nothing is made up, which would let one path hide another's mark.

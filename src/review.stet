@@ -50,6 +50,17 @@ pub spec fn is_seen_to(subject: Subject, steps: [Step], definer: Definer) -> Boo
     or (definer.is_generated and has_stand_in(subject, steps, definer.class))
 }
 
+// If it's my method and does anything, it ran or was stood in for, or else it's marked.
+pub spec fn is_run_or_marked(subject: Subject, path: Reviewed, definer: Definer) -> Bool {
+  subject.program.is_native(definer.class)
+    or definer.is_empty
+    or has_run(path.run.steps, definer.class)
+    or (definer.is_generated and has_stand_in(subject, path.run.steps, definer.class))
+    or any each in path.not_run {
+      each.definer == definer and each.absence is :skipped | :perhaps_skipped
+    }
+}
+
 // A review only adds faults.
 pub spec fn is_review_of(before: Step, after: Step) -> Bool {
   after == Step { ..before, faults: after.faults }
@@ -103,6 +114,8 @@ fn sets_fields_of(subject: Subject, step: Step, class: Size) -> Bool {
 // Whether it's a native whose method needn't run. Of those that need their setup any one will do,
 // so if none ran, just the first is missed.
 pub fn is_spared(subject: Subject, steps: [Step], class: Size) -> Bool {
+  claim if result { subject.program.is_native(class) }
+
   program = subject.program
   if not program.is_native(class) { return false }
   if not (is_setup(subject.name) and natives.needs_setup(program, class)) { return true }
@@ -217,6 +230,10 @@ pub fn review(subject: Subject, definers: [Definer], run: Run, used_elsewhere: [
   claim if subject.name == "__init__"
       and not (run.raises or result.has_fault() or result.has_doubt()) {
     every definer in definers { is_seen_to(subject, result.run.steps, definer) }
+  }
+
+  claim if subject.name == "__init__" and not run.raises {
+    every definer in definers { is_run_or_marked(subject, result, definer) }
   }
 
   // A keyword may only be left in **kwargs if some method used it.
