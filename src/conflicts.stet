@@ -55,9 +55,13 @@ pub fn may_be_reshaped(program: Program, class: Size) -> Bool {
 // Whether Python would refuse the class or an ancestor, for built-ins that it can't combine.
 pub fn is_sure_to_clash(program: Program, class: Size) -> Bool {
   order = program.hierarchy.order(class) else return false
-  order.any(
-    each => natives.clash(program, each) is not none and not may_get_other_bases(program, each)
-  )
+
+  // A clash begins at a class with several bases, so the first test only saves time.
+  order.any(each => {
+    program.hierarchy.parents[each].size > 1
+      and natives.clash(program, each) is not none
+      and not may_get_other_bases(program, each)
+  })
 }
 
 // An unknown base is ordered as if it inherited straight from object. Its real ancestors may move

@@ -26,6 +26,11 @@ check(deep, 3, "1 class: 1 unsure", "--class", "C1100")
 wide = "".join(cooperative(f"C{n}", "", f"k{n}, ") for n in range(500))
 check(wide + f"class All({', '.join(f'C{n}' for n in range(500))}): pass", 0, "501 classes: 501 sound")
 
+descendants = "".join(cooperative(f"C{n + 1}", f"C{n}") for n in range(900))
+check(cooperative("C0", "OSError") + descendants, 0, "901 classes: 901 sound")
+clashing = "@wrap\nclass Rows(list): pass\nclass C0(Rows, dict): pass\n"
+check(clashing + descendants, 3, "902 classes: 1 unsure, 901 perhaps impossible")
+
 # No call suits both __new__ and __init__ here, so the search for one has to run to its end.
 handing_on = " def __new__(cls, *args, **kw): return super().__new__(cls, *args, **kw)\n"
 shutting_out = " def __new__(cls, *args): return super().__new__(cls)\n"
