@@ -1,6 +1,8 @@
 # Notes
 
 ## Open questions about the spec
+- **Must the call shown above `__new__` also suit a built-in's `__init__`?** Taken not to, as with a written `__init__`: if some one call suits both, each chain shows its own. So an exception with only `__new__(cls, code)` is sound and shows `__new__(code=)`, though `code` has to be passed by position. `--keyword code` calls it broken. Rule 9 is taken to be about the call shown and its own chain.
+- **Does a `__new__` that calls no parent have to suit a built-in's `__init__`?** Taken to only if its chain is followed, as with a written `__init__`. Without `--keyword` or `--method`, a lone one isn't.
 - **Is a skipped `OSError.__init__` still a fault if `__new__` is written?** Taken to be, and so is a keyword that reaches it, since such a class is only said to be unsure *at best*. Python does the setup in `OSError.__new__` there, so the class may work.
 - **May a built-in's `__new__` be skipped for `object`'s?** Taken to leave the chain unsure, since Python refuses `object.__new__(cls)` below a built-in exception or container.
 - **Do my `__slots__` count, when Python refuses them beside a built-in base?** Taken to, because of rule 9, so the class is unsure. It isn't called impossible, since the slots may be computed.
