@@ -124,6 +124,14 @@ fn plans_for(program: Program, order: [Size], request: Request) -> List<Plan> {
     construction.can_be_made(program, order) or construction.share_a_call(result)
   }
 
+  // If the statement is refused, one of the chains will show it.
+  claim if request.methods.is_empty() and not statement.is_accepted(program, order) {
+    any each in result {
+      (each.call is some(call) and not accepts(each.subject(program, order), call))
+        or each.check(program, order).verdict is :broken
+    }
+  }
+
   names = methods_to_check(program, order, request)
   shared_call = if follows_construction(names) {
     construction.shared_call(program, order, request.keywords)
