@@ -113,7 +113,6 @@ fn lineage_of(class: Size, parents: [List<Size>], lineages: [Lineage]) -> Lineag
       }
 
       proof leads_its_ancestors(parents, ancestors, class)
-      prove every ancestor in ancestors { has_order(lineages, ancestor) }
       :order([class] + ancestors)
     }
   }

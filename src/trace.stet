@@ -219,6 +219,8 @@ fn Tracer.enter(
   @active.push(at)
   spec received = @run.steps
   ending = @perform(edit frame, method.actions)
+
+  // The method's body has lost none of the keywords that it received.
   prove is_told_in_full(@subject, @run.steps, at)
   _ = @active.pop()
   if ending is :threw { :threw } else { :fell_through }
