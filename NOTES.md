@@ -1,11 +1,8 @@
 # Notes
 
 ## Open questions about the spec
-- **Must the call shown above `__new__` also suit a built-in's `__init__`?** Taken not to, as with a written `__init__`: if some one call suits both, each chain shows its own. So an exception with only `__new__(cls, code)` is sound and shows `__new__(code=)`, though `code` has to be passed by position. `--keyword code` calls it broken. Rule 9 is taken to be about the call shown and its own chain.
-- **Does a `__new__` that calls no parent have to suit a built-in's `__init__`?** Taken to only if its chain is followed, as with a written `__init__`. Without `--keyword` or `--method`, a lone one isn't.
-- **Is a skipped `OSError.__init__` still a fault if `__new__` is written?** Taken to be, and so is a keyword that reaches it, since such a class is only said to be unsure *at best*. Python does the setup in `OSError.__new__` there, so the class may work.
-- **May a built-in's `__new__` be skipped for `object`'s?** Taken to leave the chain unsure, since Python refuses `object.__new__(cls)` below a built-in exception or container.
-- **Do my `__slots__` count, when Python refuses them beside a built-in base?** Taken to, because of rule 9, so the class is unsure. It isn't called impossible, since the slots may be computed.
+- **Does `# chains: replaces` cover a sibling's `__init__`?** Taken not to, since the commented class doesn't inherit it. So `class C(Commented, Mixin)` is broken if the mixin is cut off, until `C` has a commented `__init__` of its own.
+- **Does it cover a skip by a parent that the commented `__init__` calls?** Taken not to, if that parent skips its own ancestor: the comment belongs on the parent. It does if the parent only cuts off another of the commented class's bases, since no other comment could say so.
 
 ## Rules that must always hold
 1. In every order, each class appears once, ahead of its parents, with its parents in their declared order.
@@ -18,12 +15,14 @@
 8. `--problems` never leaves out a conflict that the full report shows.
 9. A class is never called sound if Python would refuse its built-in bases, or would refuse the number or names of the arguments that the call shown brings to a built-in.
 10. No `__init__` of mine that does anything is cut off by a built-in without my being told.
+11. The comment `# chains: replaces` changes nothing in the report of a class whose chain doesn't run the commented `__init__`.
+12. The comment never hides a repeat, a leftover keyword or a wrong argument.
 
 ## Other rules
 - "Sound" is about the call that's printed above the chain. `--keyword` checks another.
 - Every class is concrete but one with an abstract method left, a protocol, or one whose name ends in `Mixin`. A mixin with another name is checked on its own, and may be called broken.
 - A class is only impossible because of its order, or because of two built-ins that Python can't combine. Two classes of mine whose `__slots__` clash go unchecked.
-- It's a fault to override `__init__` without calling the parent's. Any other method may replace or choose among its own ancestors', or call its parent on only some paths. It's only at fault if it cuts off a sibling class unawares.
+- It's a fault to override `__init__` without calling the parent's, unless it has the comment. Any other method may replace or choose among its own ancestors', or call its parent on only some paths. It's only at fault if it cuts off a sibling class unawares.
 - A folder is searched for `.py` files, leaving out hidden names, `site-packages` and linked folders. A link to a file outside the folder is reported as unreadable.
 - Files are parsed by the Python that the command was built with, so newer syntax is reported as unreadable.
 - An import is only followed to a file that was given, and any folder outside a package is taken to be on Python's path. If several could match, the one in a folder above the importer wins, or else the name is unknown.
@@ -45,10 +44,20 @@
 - After an argument that Python would refuse, the trace carries on without it, to show the rest of the chain.
 - The assumed call leaves out a keyword that the chain fills in itself, or that a signature shuts out before anything uses it. It only fills `*args` if a parameter would otherwise be missing.
 - If `__new__` and `__init__` are both written and both followed, and no call suits both, then `__new__` is checked with `__init__`'s call. A dataclass's `__init__` counts as written, and so does a built-in exception's or container's. That holds even for a `__new__` that calls no parent, if its chain is followed, so a factory may be called broken. A call suits a chain if no path refuses or lacks an argument, and it doesn't make every path raise. Keywords that a method only tests for are tried singly and all together.
+- If some one call suits both `__new__` and `__init__`, each chain shows its own, even if the `__init__` is a built-in's. So an exception with only `__new__(cls, code)` is sound and shows `__new__(code=)`, though `--keyword code` calls it broken. Rule 9 is about the call shown and its own chain.
+- A `__new__` that calls no parent only has to suit an `__init__`, written or built in, if its chain is followed. Without `--keyword` or `--method`, a lone one isn't.
 - Without `--method`, each `--keyword` goes to any written `__new__` as well as to `__init__`, or to `__new__` alone if the only `__init__` is `object`'s. If both get the keywords, they get the same arguments by position too.
 - A dropped keyword is only a fault if no method used it, or a later one in its chain wanted it. If `__new__` and `__init__` share a call, a use on any path of either counts for the other, but it doesn't excuse keeping the keyword from a later method that wanted it. Another value that the chain passes under the same name doesn't count as a use of the caller's. A class may keep a keyword from its own ancestors, but not from a sibling, whether it takes it or only reads it.
 - A class statement's keywords, apart from `metaclass`, are followed through `__init_subclass__`, from after the class itself. That's the class's last chain if it has such keywords or lacks a required one, or if the chain refuses an argument of its own and no other chain of that name is broken. There's none with `--method`, or with an unknown base or an unfamiliar metaclass in the order. `**options` leaves it unsure, and counts as an unfamiliar metaclass unless it follows a `metaclass=`. So `class Csv(Plugin, tagg=1, **options)` is unsure, and has no statement chain. A statement with no keywords isn't checked against a base whose `__init_subclass__` always raises.
 - A dataclass's `__init__` calls no parent. It stands in for the dataclasses above it, and skips any other base. With `slots=True`, a bare `super()` in it is unsure, since that fails before Python 3.14.
+
+### The comment `# chains: replaces`
+- It counts at the end of the line that has an `__init__`'s `def`, spelled just so, even if the signature goes on below or the body is on that line. Another comment may come before it, and spaces or tabs after it.
+- On each path where that `__init__` runs, in its class or a subclass, each `__init__` that its class inherits and that doesn't run is replaced on purpose, and isn't a fault. A path with something new that's replaced is shown.
+- A skip stays a fault if it's blamed on a step that the commented `__init__` led to, and that step's class inherits the skipped one itself, or is a sibling of the commented class.
+- A built-in's setup counts as one, so a comment below `OSError` also covers a `TimeoutError` that a subclass adds.
+- An `__init__` that unseen code may call stays unsure. An empty one with an unfamiliar decorator is replaced like any other.
+- The assumed call still has the keywords that a replaced `__init__` asks for, so one that ends unused in `**kwargs` is left over.
 
 ### Built-in exceptions and containers
 "A built-in" here is one of those that README.md lists, and not `object`, `ABC` or `Generic`.
@@ -59,5 +68,7 @@
 - Arguments are checked by number and name, and not by value. An exception's `__init__` takes any number by position, and no keyword but its own. `dict`'s reads any keyword. `list`'s ignores keywords below a written `__new__`, as Python's does.
 - The assumed call passes nothing for a built-in's optional parameters. A sibling still may not keep one of its keywords from it, such as `ImportError`'s `name`.
 - A built-in's methods may be skipped freely, and aren't listed then. But below `OSError`, `SyntaxError`, `StopIteration` or `SystemExit`, the `__init__` of that built-in or of one below it has to run, or the first of them in the order is SKIPPED.
-- A written `__new__` leaves every chain of a class below `OSError` unsure at best.
+- A written `__new__` leaves every chain of a class below `OSError` unsure at best. A skipped `OSError.__init__` is still a fault there, and so is a keyword that reaches it, though Python does the setup in `OSError.__new__`.
+- A chain that reaches `object.__new__` below a built-in is unsure, since Python refuses that.
+- A class whose `__slots__` may clash with a built-in base is unsure. It isn't called impossible, since the slots may be computed.
 - With an unknown base in the order, what a built-in refuses or cuts off is named, and only leaves the chain unsure. A built-in cuts off a method if it's the nearest class before it in the order that ran. A repeat is still a fault, and so is a method that mine skips.
