@@ -287,7 +287,7 @@ class MethodReader:
     def base_holders(self):
         return holders_in(self.function)
 
-    def method(self, decorators):
+    def method(self, decorators, says_replaces):
         body = self.function.body
         actions = without_last_returns(self.read_all(body))
         if depth(actions) > MAX_DEPTH:
@@ -296,7 +296,7 @@ class MethodReader:
         return Method(
             self.kind, signature(self.function.args), decorators, actions, self.obscurities, self.parent_uses,
             self.mentions, list(dict.fromkeys(self.helpers)), list(dict.fromkeys(self.peeks)), self.reads_all_kwargs,
-            all(map(is_placeholder, body)),
+            all(map(is_placeholder, body)), says_replaces,
         )
 
     def obscure(self, node, obscurity):

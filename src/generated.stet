@@ -24,5 +24,6 @@ pub fn init(fields: [Field]) -> Method {
     peeks: [],
     reads_all_kwargs: false,
     is_empty: false,
+    says_replaces: false,
   }
 }

@@ -88,5 +88,6 @@ pub data Method {
   helpers: List<Text>,                  // the other attributes of self and of parents that it uses
   peeks: List<Text>,                    // the keywords that it reads if they're there, and leaves
   reads_all_kwargs: Bool,
-  is_empty: Bool,  // It has only a docstring, `pass` or `...`, or it's left to subclasses.
+  is_empty: Bool,       // It has only a docstring, `pass` or `...`, or it's left to subclasses.
+  says_replaces: Bool,  // Its `def` line ends with the comment `# chains: replaces`.
 }

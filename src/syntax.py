@@ -6,6 +6,7 @@ import sys
 import warnings
 
 import stubs
+from comments import has_comment, lines_ending_with_replaces
 from fields import may_be_given_slots, read_dataclass
 from flow import MethodReader, dotted_path
 from private_names import bound_name, respell
@@ -74,6 +75,7 @@ class ModuleReader:
         self.position = 0
         self.line = 1
         self.scopes_given_slots = set()
+        self.replaces_lines = {}
 
         # The bindings of each scope, as (its list for the name, its index), in the order made.
         self.made = []
@@ -87,6 +89,7 @@ class ModuleReader:
     def read(self, source):
         tree = ast.parse(source)
         respell(tree, source)
+        self.replaces_lines = lines_ending_with_replaces(source)
         self.read_block(tree.body, self.add_scope(ScopeKind.module, None))
         has_all = "__all__" in self.scopes[0].bindings
         exports = (literal_exports(tree, source) or Exports.computed) if has_all else Exports.public_names
@@ -217,7 +220,8 @@ class ModuleReader:
             rebound = {name for name, bindings in self.scopes[inner].bindings.items() if len(bindings) > 1}
             is_given_slots = scope in self.scopes_given_slots
             reader = MethodReader(node, lambda expression: self.reference(expression, inner), rebound, is_given_slots)
-            value = Bound.method(reader.method(decorators))
+            says_replaces = node.lineno in self.replaces_lines and has_comment(self.replaces_lines[node.lineno])
+            value = Bound.method(reader.method(decorators, says_replaces))
         self.line = node.lineno
         self.bind(scope, node.name, value)
         self.end_scope(inner)

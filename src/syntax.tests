@@ -89,3 +89,59 @@ test "an exception's stub has its own keywords" {
   expect native("UnboundLocalError")?.stub.contains("__init__(self, /, *args, name=None, )") == true
   expect native("OSError")?.stub.contains("__init__(self, /, *args, )") == true
 }
+
+// Whether the first class's method f has the comment.
+fn says_replaces(source: [u8]) -> Bool {
+  module = Syntax.parse(source)
+  some([binding]) = module.scopes[1].bindings.get("f") else panic("it has the method")
+  binding.value is :method(method) and method.says_replaces
+}
+
+test "the comment is read from the end of a def line" {
+  method = each(
+    "def f(self):  # chains: replaces\n  pass",
+    "def f(self):# chains: replaces \t \n  pass",
+    "def f(self):  # noqa: it's \"\"\" fine  # chains: replaces\n  pass",
+    "def f(self, mark='#'): pass  # chains: replaces",
+    "def f(  # chains: replaces\n  self): pass",
+    "def f(self, note='a'  # chains: replaces\n  'b'): pass",
+    "@wrap\n async def f(self):  # chains: replaces\n  pass",
+  )
+
+  expect says_replaces("class A:\n {method}".replace("\n", each("\n", "\r\n", "\r")))
+}
+
+test "the comment isn't read from another line, from a string or in other words" {
+  method = each(
+    "# chains: replaces\n def f(self): pass",
+    "@wrap  # chains: replaces\n def f(self): pass",
+    "def f(self):\n  pass  # chains: replaces",
+    "def f(\n  self):  # chains: replaces\n  pass",
+    "def f(self, note='''# chains: replaces\n  '''): pass",
+    "def f(self): f'''\{self} # chains: replaces\n  '''",
+    "def f(self): '# chains: replaces'",
+    "def f(self, note='# chains: replaces'):  # noqa\n  pass",
+    "def f(self):  # chains: replaces  # noqa\n  pass",
+    "def f(self):  # chains: replaces nothing\n  pass",
+    "def f(self):  # no chains: replaces\n  pass",
+  )
+
+  expect not says_replaces("class A:  # chains: replaces\n {method}")
+}
+
+test "the comment's line is found and decoded as the parser does it" {
+  (top, default) = each(
+    (concat(["\u{feff}"]), concat(["é"])),
+    (concat(["'\u{c}\u{1c}\u{85}\u{2028}'\n\u{c}\n"]), concat(["\u{2028}"])),
+    (concat(["# ", [0xff], "\n"]), concat([""])),
+    (concat(["# coding: latin-1 ", [0xe9], "\r"]), concat([[0xe9, 0x85]])),
+    (concat(["# coding: shift_jis\n"]), concat([[0x95, 0x5c]])),  // Its second byte is a backslash.
+  )
+
+  expect says_replaces(concat([
+    top,
+    "class A:\n def f(self, a='''",
+    default,
+    "'''): pass  # chains: replaces",
+  ]))
+}
