@@ -74,7 +74,7 @@ pub fn check(subject: Subject, given: Arguments?, used_elsewhere: [Text] = []) -
     }
   }
 
-  // If it's sound, no method that does anything runs twice, and no __init__ is left out.
+  // If it's sound, no method that does anything runs twice, and no __init__ is left out unawares.
   claim if result.verdict is :sound {
     every path in result.paths { review.has_no_repeats(path.run.steps) }
   }

@@ -321,3 +321,48 @@ test "slots that Python may refuse beside a built-in leave the class unsure" {
   expect setup(text + "\nclass C(A, ImportError): pass") == verdict
   expect setup(text + "\nclass C(A): pass") == "sound"
 }
+
+const comment = "  # chains: replaces"
+
+test "the comment covers what its class inherits, but not a sibling that it cuts off" {
+  text = diamond("", "work()" + comment)
+  expect setup(text) == "broken, B skipped, R replaced"
+  expect setup(diamond("", "R.f(self)" + comment)) == "broken, B skipped"
+  expect setup(text + "\n" + below("A, B", "A.f(self)").replace("C", "D") + comment)
+    == "sound, B replaced, R replaced"
+}
+
+// The class B(A), whose method has the comment and calls no parent.
+const replacing = "class A:\n f(self): work()\nclass B(A):\n f(self): work()  # chains: replaces\n"
+
+test "the comment only carries over to a subclass, on the paths that run its __init__" {
+  expect setup(replacing + below("B", "super().f()")) == "sound, A replaced"
+  expect setup(replacing + below("B", "x and super().f()"))
+    == "broken, A replaced, B skipped, A skipped"
+  expect setup(replacing + below("A", "B.f(self)")) == "broken, A skipped"
+}
+
+test "the comment does nothing on another method" {
+  name = each("save", "__new__", "__post_init__")
+  expect findings(name, diamond("", "work()" + comment)) == "broken, B skipped, R overridden"
+  expect findings(name, diamond("", "R.f(self)") + "\nclass D(C):\n f(self): super().f()" + comment)
+    == findings(name, diamond("", "R.f(self)") + "\nclass D(C):\n f(self): super().f()")
+}
+
+test "the comment covers an empty __init__ with a decorator, and a dataclass's" {
+  above = each(
+    "class A:\n @assign_fields\n f(self, size): pass\n",
+    "import dataclasses\n@dataclasses.dataclass\nclass A:\n size: int\n",
+  )
+
+  expect setup(above + below("A", each("work()", "pass")) + comment) == "sound, A replaced"
+}
+
+test "the comment settles no doubt about what runs" {
+  above = "class A(Exception):\n f(self): work()\n"
+  expect setup(above + below("A", "later(super().__init__)") + comment)
+    == "unsure, A perhaps_skipped"
+  expect setup(above + below("KeyError, A, U", "super().f()") + comment)
+    == "unsure, A perhaps_skipped"
+  expect setup(above + below("A, U", "work()") + comment) == "unsure, A replaced"
+}

@@ -120,6 +120,7 @@ fn absence_line(subject: Subject, steps: [Step], not_run: NotRun) -> Text? {
     :perhaps_skipped => "UNSURE: it may be skipped"
     :perhaps_needed => "UNSURE: it's skipped, and its decorator may give it something to do"
     :overridden => "is overridden"
+    :replaced => "is replaced on purpose"
     :nothing_to_run => return none
   }
 
@@ -132,7 +133,7 @@ fn path_lines(subject: Subject, path: Reviewed) -> List<Text> {
   }
 
   claim every each in path.not_run {
-    if each.absence is :skipped | :perhaps_skipped {
+    if each.absence is :skipped | :perhaps_skipped | :replaced {
       absence_line(subject, path.run.steps, each) is some(line) and result.has(line)
     }
   }
@@ -163,7 +164,7 @@ fn findings(path: Reviewed) -> List<(Size, Finding)> {
   }
 
   claim every each in path.not_run {
-    if each.absence is :skipped | :perhaps_skipped {
+    if each.absence is :skipped | :perhaps_skipped | :replaced {
       result.has((each.definer.class, :absent(each.absence)))
     }
   }
@@ -196,7 +197,7 @@ fn findings(path: Reviewed) -> List<(Size, Finding)> {
   }
 
   for each in path.not_run {
-    if each.absence is :skipped | :perhaps_skipped | :perhaps_needed {
+    if each.absence is :skipped | :perhaps_skipped | :perhaps_needed | :replaced {
       found.push((each.definer.class, :absent(each.absence)))
     }
   }

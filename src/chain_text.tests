@@ -144,3 +144,23 @@ test "what a built-in refuses or cuts off is still named, if an unknown base may
       UNSURE: the source of lib.Bag wasn't read
     """
 }
+
+test "a path on which an __init__ is replaced is shown" {
+  text = """
+    class A:
+      def __init__(self): work()
+    class B(A):
+      def __init__(self, now):  # chains: replaces
+        if now: super().__init__()
+    """
+
+  expect explained(text) == """
+    __init__(now=): sound
+      if the branch at a.py:5 is taken:
+        1. B.__init__ (a.py:4) takes now
+        2. A.__init__ (a.py:2)
+      if the branch at a.py:5 isn't taken:
+        1. B.__init__ (a.py:4) takes now
+        -  A.__init__ (a.py:2) is replaced on purpose
+    """
+}

@@ -15,6 +15,7 @@ pub type Absence =
   | perhaps_skipped  // Code that couldn't be followed, or wasn't read, may call it.
   | perhaps_needed   // Its body is empty, but a decorator may give it something to do.
   | overridden
+  | replaced        // An __init__ that ran has a comment that says so.
   | nothing_to_run  // It's empty, or it's a native's that the object works without.
 
 pub data NotRun { definer: Definer, absence: Absence }
@@ -43,11 +44,21 @@ pub spec fn has_stand_in(subject: Subject, steps: [Step], class: Size) -> Bool {
   }
 }
 
+// An __init__ with the comment has run, and its class inherits this one's.
+pub spec fn is_above_a_comment(subject: Subject, steps: [Step], class: Size) -> Bool {
+  any step in steps {
+    members.member(subject.program, step.class, subject.name)?.method?.says_replaces == true
+      and subject.order.has(step.class)
+      and hierarchy.order_of(subject.program.hierarchy.lineages, step.class).has(class)
+  }
+}
+
 pub spec fn is_seen_to(subject: Subject, steps: [Step], definer: Definer) -> Bool {
   has_run(steps, definer.class)
     or (definer.is_empty and not definer.is_decorated)
     or is_spared(subject, steps, definer.class)
     or (definer.is_generated and has_stand_in(subject, steps, definer.class))
+    or is_above_a_comment(subject, steps, definer.class)
 }
 
 // If it's my method and does anything, it ran or was stood in for, or else it's marked.
@@ -57,7 +68,7 @@ pub spec fn is_run_or_marked(subject: Subject, path: Reviewed, definer: Definer)
     or has_run(path.run.steps, definer.class)
     or (definer.is_generated and has_stand_in(subject, path.run.steps, definer.class))
     or any each in path.not_run {
-      each.definer == definer and each.absence is :skipped | :perhaps_skipped
+      each.definer == definer and each.absence is :skipped | :perhaps_skipped | :replaced
     }
 }
 
@@ -93,7 +104,7 @@ pub fn definers(subject: Subject) -> List<Definer> {
   })
 }
 
-// Every class's setup has to run, while any other method may be replaced on purpose.
+// Every class's setup has to run unless a comment replaces it. Any other method needs no comment.
 pub fn is_setup(name: Str) -> Bool { name == "__init__" }
 
 // A method may replace its own ancestors', or choose among them. One that only calls its parent on
@@ -136,7 +147,21 @@ pub fn step_to_blame(subject: Subject, steps: [Step], class: Size) -> Size {
   panic("the first definer always runs")
 }
 
-fn absence(subject: Subject, steps: [Step], definer: Definer) -> Absence {
+// Returns the classes in the order whose __init__ ran, and has the comment.
+fn commented_classes(subject: Subject, steps: [Step]) -> List<Size> {
+  if not is_setup(subject.name) { return [] }
+  steps.map(step => step.class).filter(class => {
+    members.member(subject.program, class, subject.name)?.method?.says_replaces == true
+      and subject.order.has(class)
+  })
+}
+
+// A class only speaks for what it inherits, since it can't know of a sibling's setup.
+fn is_replaced(subject: Subject, commented: [Size], class: Size) -> Bool {
+  commented.any(each => subject.program.hierarchy.inherits(each, class))
+}
+
+fn absence(subject: Subject, steps: [Step], commented: [Size], definer: Definer) -> Absence {
   if definer.is_empty and not definer.is_decorated { return :nothing_to_run }
   if is_spared(subject, steps, definer.class) { return :nothing_to_run }
   if definer.is_generated and steps.any(step => sets_fields_of(subject, step, definer.class)) {
@@ -144,14 +169,15 @@ fn absence(subject: Subject, steps: [Step], definer: Definer) -> Absence {
   }
 
   if steps.any(step => step.doubts.any(doubt => doubt.may_hide_calls())) { return :perhaps_skipped }
-  is_replaced =
+  is_overridden =
     not is_setup(subject.name) and steps.any(step => overrides(subject, step, definer.class))
-  if is_replaced { return :overridden }
-  if definer.is_empty { return :perhaps_needed }
+  if is_overridden { return :overridden }
 
   // The first test only saves time.
   is_unsure = steps.any(step => subject.may_come_later(step.class))
     and subject.may_come_later(steps[step_to_blame(subject, steps, definer.class)].class)
+  if not is_unsure and is_replaced(subject, commented, definer.class) { return :replaced }
+  if definer.is_empty { return :perhaps_needed }
   if is_unsure { :perhaps_skipped } else { :skipped }
 }
 
@@ -249,7 +275,9 @@ pub fn review(subject: Subject, definers: [Definer], run: Run, used_elsewhere: [
   absent = definers.filter(
     definer => not run.raises and not steps.any(step => step.class == definer.class)
   )
-  not_run = absent.map(definer => NotRun { definer, absence: absence(subject, steps, definer) })
+  commented = commented_classes(subject, steps)
+  not_run =
+    absent.map(definer => NotRun { definer, absence: absence(subject, steps, commented, definer) })
   Reviewed { run: Run { ..run, steps }, not_run }
 }
 
