@@ -366,3 +366,34 @@ test "the comment settles no doubt about what runs" {
     == "unsure, A perhaps_skipped"
   expect setup(above + below("A, U", "work()") + comment) == "unsure, A replaced"
 }
+
+test "the comment doesn't excuse a parent that it calls for skipping its own" {
+  child = below("B", each("super().f()", "B.f(self)")) + comment
+  expect setup(replacing.replace(comment, "") + child) == "broken, A skipped"
+  expect setup(replacing + child) == "sound, A replaced"
+}
+
+test "the comment covers a base that another of its class's bases cuts off" {
+  bases = "class A:\n f(self): work()\nclass B:\n f(self): work()\n"
+  expect setup(bases + below(each("A, B", "dict, B"), "super().f()") + comment)
+    == "sound, B replaced"
+}
+
+test "a comment where nothing is replaced doesn't excuse a sibling that cuts the chain" {
+  text = """
+    class A:
+     f(self): work()
+    class B(A):
+     f(self): super().f()  # chains: replaces
+    class M({each("", "A")}):
+     f(self): work()
+    class C(B, M, A): pass
+    """
+
+  expect setup(text) == "broken, A skipped"
+}
+
+test "a subclass may run a sibling's setup beside the one that replaces its parent's" {
+  mixin = "class M:\n f(self): work()\n"
+  expect setup(replacing + mixin + below("B, M, A", "B.f(self); M.f(self)")) == "sound, A replaced"
+}

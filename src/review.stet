@@ -156,9 +156,32 @@ fn commented_classes(subject: Subject, steps: [Step]) -> List<Size> {
   })
 }
 
-// A class only speaks for what it inherits, since it can't know of a sibling's setup.
-fn is_replaced(subject: Subject, commented: [Size], class: Size) -> Bool {
-  commented.any(each => subject.program.hierarchy.inherits(each, class))
+// Returns the classes of the steps that led to this one.
+fn callers(steps: [Step], at: Size) -> List<Size> {
+  var classes = List<Size>(), called = at
+  while steps[called].caller is some(caller) {
+    classes.push(steps[caller].class)
+    called = caller
+  }
+
+  classes
+}
+
+// A comment only speaks for what its class inherits, since it can't know of a sibling's setup. If
+// its __init__ leads to the step that's to blame, that has to be a parent with no say of its own.
+fn is_replaced(subject: Subject, steps: [Step], commented: [Size], class: Size) -> Bool {
+  program = subject.program
+  heirs = commented.filter(each => program.hierarchy.inherits(each, class))
+  if heirs.is_empty() { return false }
+
+  at = step_to_blame(subject, steps, class)
+  blamed = steps[at].class
+  leaders = callers(steps, at)
+  heirs.any(heir => {
+    not leaders.has(heir)
+      or (program.hierarchy.inherits(heir, blamed)
+        and not program.hierarchy.inherits(blamed, class))
+  })
 }
 
 fn absence(subject: Subject, steps: [Step], commented: [Size], definer: Definer) -> Absence {
@@ -176,7 +199,7 @@ fn absence(subject: Subject, steps: [Step], commented: [Size], definer: Definer)
   // The first test only saves time.
   is_unsure = steps.any(step => subject.may_come_later(step.class))
     and subject.may_come_later(steps[step_to_blame(subject, steps, definer.class)].class)
-  if not is_unsure and is_replaced(subject, commented, definer.class) { return :replaced }
+  if not is_unsure and is_replaced(subject, steps, commented, definer.class) { return :replaced }
   if definer.is_empty { return :perhaps_needed }
   if is_unsure { :perhaps_skipped } else { :skipped }
 }
