@@ -397,3 +397,19 @@ test "a subclass may run a sibling's setup beside the one that replaces its pare
   mixin = "class M:\n f(self): work()\n"
   expect setup(replacing + mixin + below("B, M, A", "B.f(self); M.f(self)")) == "sound, A replaced"
 }
+
+test "the comment covers a built-in's setup under any of its names, if its class inherits that" {
+  (base, expected) = each(
+    ("OSError", "sound, TimeoutError replaced"),
+    ("ConnectionError", "sound, ConnectionError replaced"),
+    ("Exception", "broken, TimeoutError skipped"),
+  )
+
+  expect setup(below(base, "work()") + comment + "\nclass D(C, TimeoutError): pass") == expected
+}
+
+test "the comment doesn't excuse a parent for skipping a built-in's setup" {
+  child = "\nclass D(C, TimeoutError):\n f(self): super().f()" + comment
+  expect setup(below("OSError", "work()") + child) == "broken, TimeoutError skipped"
+  expect setup(below("Exception", "work()") + child) == "sound, TimeoutError replaced"
+}

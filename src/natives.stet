@@ -56,6 +56,13 @@ pub fn needs_setup(program: Program, class: Size) -> Bool {
   program.is_native(class) and needing_setup.any(name => program.is_below(class, name))
 }
 
+// The natives in one order that need their setup share it, so to inherit one's is to inherit all.
+pub fn inherits_setup(program: Program, heir: Size, class: Size) -> Bool {
+  order = program.hierarchy.order(heir) else return false
+  order.has(class)
+    or (needs_setup(program, class) and order.any(each => needs_setup(program, each)))
+}
+
 // Below a written __new__, OSError does its setup in __new__ and not in __init__.
 pub fn has_moved_setup(program: Program, order: [Size]) -> Bool {
   order.any(class => program.is_native(class) and program.is_below(class, "OSError"))

@@ -44,12 +44,17 @@ pub spec fn has_stand_in(subject: Subject, steps: [Step], class: Size) -> Bool {
   }
 }
 
-// An __init__ with the comment has run, and its class inherits this one's.
+// An __init__ with the comment has run, and its class inherits this one's, or a native's that's
+// the same setup.
 pub spec fn is_above_a_comment(subject: Subject, steps: [Step], class: Size) -> Bool {
   any step in steps {
     members.member(subject.program, step.class, subject.name)?.method?.says_replaces == true
       and subject.order.has(step.class)
-      and hierarchy.order_of(subject.program.hierarchy.lineages, step.class).has(class)
+      and any ancestor in hierarchy.order_of(subject.program.hierarchy.lineages, step.class) {
+        ancestor == class
+          or (natives.needs_setup(subject.program, ancestor)
+            and natives.needs_setup(subject.program, class))
+      }
   }
 }
 
@@ -171,7 +176,7 @@ fn callers(steps: [Step], at: Size) -> List<Size> {
 // its __init__ leads to the step that's to blame, that has to be a parent with no say of its own.
 fn is_replaced(subject: Subject, steps: [Step], commented: [Size], class: Size) -> Bool {
   program = subject.program
-  heirs = commented.filter(each => program.hierarchy.inherits(each, class))
+  heirs = commented.filter(each => natives.inherits_setup(program, each, class))
   if heirs.is_empty() { return false }
 
   at = step_to_blame(subject, steps, class)
@@ -180,7 +185,7 @@ fn is_replaced(subject: Subject, steps: [Step], commented: [Size], class: Size) 
   heirs.any(heir => {
     not leaders.has(heir)
       or (program.hierarchy.inherits(heir, blamed)
-        and not program.hierarchy.inherits(blamed, class))
+        and not natives.inherits_setup(program, blamed, class))
   })
 }
 
