@@ -28,6 +28,15 @@ check(wide + f"class All({', '.join(f'C{n}' for n in range(500))}): pass", 0, "5
 
 descendants = "".join(cooperative(f"C{n + 1}", f"C{n}") for n in range(900))
 check(cooperative("C0", "OSError") + descendants, 0, "901 classes: 901 sound")
+replacing = "class C0(OSError):\n def __init__(self): work()  # chains: replaces\n"
+check(replacing + descendants, 0, "901 classes: 901 sound")
+
+# Each calls past its parent, so half of each order is replaced.
+leaping = "".join(
+    f"class C{n + 2}(C{n + 1}):\n def __init__(self): C{n}.__init__(self)  # chains: replaces\n" for n in range(900)
+)
+check(replacing + cooperative("C1", "C0") + leaping, 0, "1 class: 1 sound", "--class", "C901")
+
 clashing = "@wrap\nclass Rows(list): pass\nclass C0(Rows, dict): pass\n"
 check(clashing + descendants, 3, "902 classes: 1 unsure, 901 perhaps impossible")
 
