@@ -175,17 +175,19 @@ fn callers(steps: [Step], at: Size) -> List<Size> {
 // A comment only speaks for what its class inherits, since it can't know of a sibling's setup. If
 // its __init__ leads to the step that's to blame, that has to be a parent with no say of its own.
 fn is_replaced(subject: Subject, steps: [Step], commented: [Size], class: Size) -> Bool {
+  if commented.is_empty() { return false }
   program = subject.program
-  heirs = commented.filter(each => natives.inherits_setup(program, each, class))
-  if heirs.is_empty() { return false }
-
   at = step_to_blame(subject, steps, class)
   blamed = steps[at].class
+  has_own_say = natives.inherits_setup(program, blamed, class)
+
+  // This only saves time.
+  if has_own_say and commented.has(blamed) { return true }
+
   leaders = callers(steps, at)
-  heirs.any(heir => {
-    not leaders.has(heir)
-      or (program.hierarchy.inherits(heir, blamed)
-        and not natives.inherits_setup(program, blamed, class))
+  commented.any(each => {
+    natives.inherits_setup(program, each, class)
+      and (not leaders.has(each) or (program.hierarchy.inherits(each, blamed) and not has_own_say))
   })
 }
 
