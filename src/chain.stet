@@ -96,6 +96,14 @@ pub fn check(subject: Subject, given: Arguments?, used_elsewhere: [Text] = []) -
     }
   }
 
+  // Nothing is called replaced unless it's an __init__ that a commented one on that path inherits.
+  claim every path in result.paths { review.replaces_only_by_comment(subject, path) }
+
+  // Whatever is replaced, a repeat or a refused argument leaves the chain broken.
+  claim result.verdict is :broken
+    or every path in result.paths { review.has_no_repeats(path.run.steps) }
+  claim if given is some(call) { result.verdict is :broken or accepts(subject, call) }
+
   // On every path, each keyword that a step receives is accounted for, from the first call on.
   claim every path in result.paths { is_whole(subject, result.call, path.run.steps) }
   claim if given is some(call) { result.call == call }

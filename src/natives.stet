@@ -56,8 +56,17 @@ pub fn needs_setup(program: Program, class: Size) -> Bool {
   program.is_native(class) and needing_setup.any(name => program.is_below(class, name))
 }
 
+pub spec fn is_heir_to_setup(program: Program, heir: Size, class: Size) -> Bool {
+  opaque
+  any ancestor in order_of(program.hierarchy.lineages, heir) {
+    ancestor == class or (needs_setup(program, ancestor) and needs_setup(program, class))
+  }
+}
+
 // The natives in one order that need their setup share it, so to inherit one's is to inherit all.
 pub fn inherits_setup(program: Program, heir: Size, class: Size) -> Bool {
+  claim result == is_heir_to_setup(program, heir, class)
+
   order = program.hierarchy.order(heir) else return false
   order.has(class)
     or (needs_setup(program, class) and order.any(each => needs_setup(program, each)))

@@ -44,17 +44,17 @@ pub spec fn has_stand_in(subject: Subject, steps: [Step], class: Size) -> Bool {
   }
 }
 
-// An __init__ with the comment has run, and its class inherits this one's, or a native's that's
-// the same setup.
+// The class's method is among the steps and has the comment.
+pub spec fn has_run_with_comment(subject: Subject, steps: [Step], class: Size) -> Bool {
+  has_run(steps, class)
+    and members.member(subject.program, class, subject.name)?.method?.says_replaces == true
+}
+
+// An __init__ with the comment has run, and its class inherits this one's setup.
 pub spec fn is_above_a_comment(subject: Subject, steps: [Step], class: Size) -> Bool {
-  any step in steps {
-    members.member(subject.program, step.class, subject.name)?.method?.says_replaces == true
-      and subject.order.has(step.class)
-      and any ancestor in hierarchy.order_of(subject.program.hierarchy.lineages, step.class) {
-        ancestor == class
-          or (natives.needs_setup(subject.program, ancestor)
-            and natives.needs_setup(subject.program, class))
-      }
+  any heir in subject.order {
+    has_run_with_comment(subject, steps, heir)
+      and natives.is_heir_to_setup(subject.program, heir, class)
   }
 }
 
@@ -75,6 +75,14 @@ pub spec fn is_run_or_marked(subject: Subject, path: Reviewed, definer: Definer)
     or any each in path.not_run {
       each.definer == definer and each.absence is :skipped | :perhaps_skipped | :replaced
     }
+}
+
+pub spec fn replaces_only_by_comment(subject: Subject, path: Reviewed) -> Bool {
+  every each in path.not_run {
+    if each.absence is :replaced {
+      subject.name == "__init__" and is_above_a_comment(subject, path.run.steps, each.definer.class)
+    }
+  }
 }
 
 // A review only adds faults.
@@ -154,6 +162,12 @@ pub fn step_to_blame(subject: Subject, steps: [Step], class: Size) -> Size {
 
 // Returns the classes in the order whose __init__ ran, and has the comment.
 fn commented_classes(subject: Subject, steps: [Step]) -> List<Size> {
+  claim every class in result {
+    subject.name == "__init__"
+      and subject.order.has(class)
+      and has_run_with_comment(subject, steps, class)
+  }
+
   if not is_setup(subject.name) { return [] }
   steps.map(step => step.class).filter(class => {
     members.member(subject.program, class, subject.name)?.method?.says_replaces == true
@@ -175,6 +189,10 @@ fn callers(steps: [Step], at: Size) -> List<Size> {
 // A comment only speaks for what its class inherits, since it can't know of a sibling's setup. If
 // its __init__ leads to the step that's to blame, that has to be a parent with no say of its own.
 fn is_replaced(subject: Subject, steps: [Step], commented: [Size], class: Size) -> Bool {
+  claim if result {
+    any heir in commented { natives.is_heir_to_setup(subject.program, heir, class) }
+  }
+
   if commented.is_empty() { return false }
   program = subject.program
   at = step_to_blame(subject, steps, class)
@@ -291,6 +309,8 @@ pub fn review(subject: Subject, definers: [Definer], run: Run, used_elsewhere: [
   claim if subject.name == "__init__" and not run.raises {
     every definer in definers { is_run_or_marked(subject, result, definer) }
   }
+
+  claim replaces_only_by_comment(subject, result)
 
   // A keyword may only be left in **kwargs if some method used it.
   claim if subject.name == "__init__"
