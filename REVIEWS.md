@@ -101,3 +101,161 @@ I saw each of these. They're deliberate or within the written rules, but could h
 - **Should a parent that's called from a plain function be trusted?** `super().__init__(); setup(self)`, where `setup` calls `Base.__init__`, runs it twice and is sound.
 - **Is it a fault to take one of two keywords?** `if "stream" in kwargs: … else: kwargs["path"]` is broken, because the assumed call passes both. It's sound with either `--keyword`, and no comment can quiet it.
 - **Should a package's files be judged without its `__init__.py`?** Given only app/h.py and app/logging.py, as a commit hook might, it takes `import logging` for the second, and calls a good class broken. Given the folder, it doesn't.
+
+## 2027-01-08, a second review, at 0a7e975
+The code is unchanged since the review above, so I looked elsewhere. I read the code, and compared some 55 small hierarchies with Python 3.11: what a `__new__` does with its object, keywords that are read or refused on only one path, names imported with `as`, `slots=True`, static methods, keywords named `cls` or `self`, and `match` guards. I also tried submodules whose names are bound twice, a script inside a package, linked modules, odd file names, very long expressions, and the time that deep, wide and branching families take. Nothing panicked.
+
+### Bugs, worst first
+The command exits with 0 in each, unless it says otherwise.
+
+**1. A keyword that's read on one path counts as read on all of them, which hides its loss.**
+
+    class A:
+        def __init__(self, color=None): self.color = color
+    class B(A):
+        def __init__(self, big, **kwargs):
+            if big: super().__init__(color=kwargs.get("color"))
+            else: super().__init__()
+
+`B(big=False, color="red").color` is None, and nothing on that path reads the keyword. README.md says that in a sound `__init__` each keyword is "taken or read on every path that doesn't raise". So it should be `LEFTOVER: color is dropped here`, as it is with `kwargs["color"]`. It's sound, with "nothing more on 1 other path". It's also sound if the only read is on a path that raises, as in `if size < 0: raise ValueError(f"bad size, with {kwargs}")` before `super().__init__()`, and then even a misspelt `--keyword colour` passes.
+
+**2. A `__new__` can run the setup twice, or not at all, and be sound.**
+
+    class Base:
+        def __init__(self): print("setup")
+    class C(Base):
+        def __new__(cls):
+            obj = super().__new__(cls)
+            obj.__init__()
+            return obj
+
+`C()` prints "setup" twice. By rule 4 in NOTES.md it should be REPEATED, or at least unsure. Both chains are sound, and `Base.__init__` is shown once. It's the same if `__new__` calls `Base.__init__` by name. And if a `__new__` is only `super().__new__(cls)`, with `return` forgotten, the call gives None and no `__init__` runs, but the class is sound and its `__init__` is shown as a step.
+
+**3. A base is taken from the wrong module, if a package binds a submodule's name before importing it.**
+
+    # pkg/__init__.py
+    from .old import *
+    from .base import Base
+    # pkg/old/__init__.py
+    from . import base
+    # pkg/old/base.py
+    class Base: pass
+    # pkg/base.py
+    class Base:
+        def __init__(self): self.x = 1
+    # pkg/job.py
+    from . import base
+    class Job(base.Base):
+        def __init__(self): self.y = 1
+
+In Python, `Job`'s parent is the `Base` of pkg/base.py, and `Job()` has no `x`. So it should be broken, as it is without the star import, or else unsure, since "a name that could be either of two things is an unknown base". `--problems pkg` prints `3 classes: 3 sound`.
+
+**4. A familiar name that's imported with `as` is misread, with no warning.**
+
+    from dataclasses import dataclass, field as dc_field
+    @dataclass
+    class A:
+        size: int = dc_field(init=False, default=0)
+        name: str
+    class Bad(A):
+        def __init__(self): super().__init__(size=1, name="x")
+
+`Bad()` raises TypeError for `size`, so it should be broken or unsure. It's sound, and `A.__init__` "takes size, name". The correct call, `super().__init__("x")`, is called broken with "name is missing", and exits with 1. I saw these too:
+- With `ClassVar as Shared`, a class variable is taken for a parameter, and a correct call is broken.
+- With `token: str = secret()`, where `secret` returns `field(repr=False)`, a call that lacks `token` is sound.
+- With `dataclass as dc`, a bare `super().close()` under `@dc(slots=True, init=False)` is sound, and raises TypeError. NOTES.md says that it's unsure.
+- With `suppress as ignoring`, an `__init__` that has `open("missing")` and then `super().__init__()` inside `with ignoring(OSError):` is sound, and skips its parent. NOTES.md says that it's unsure.
+
+**5. A dataclass with `slots=True` is sound though its statement fails.**
+
+    from dataclasses import dataclass
+    class Plugin:
+        def __init_subclass__(cls, tag, **kwargs):
+            super().__init_subclass__(**kwargs)
+            cls.tag = tag
+    @dataclass(slots=True)
+    class Csv(Plugin, tag="csv"):
+        path: str
+
+Python makes `Csv` twice, the second time with no keywords, so importing the file raises TypeError for the missing `tag`. With `tag=None` as a default, `Csv.tag` silently ends as None. That's a repeat and a wrong argument, so it isn't sound. Both say `class Csv(tag=): sound`.
+
+**6. A static method that calls its parent's isn't followed, and its class is sound.**
+
+    class A:
+        @staticmethod
+        def check(value, strict): print("A")
+    class B(A):
+        @staticmethod
+        def check(value): return A.check(value)
+
+`B.check(1)` raises TypeError for `strict`. README.md says that it follows "every other method that calls a parent's", and NOTES.md makes no exception for these. So `B` should be broken or unsure. It's sound, and `check` isn't mentioned. It's the same with `super(B, B).check(…)`, with a bare `super()` there, which fails, and with `def close(): super().close()`, where `self` was forgotten.
+
+**7. A keyword that has the name of a method's first parameter is accepted.**
+
+    class C:
+        def __new__(cls, *args, **kwargs): return super().__new__(cls)
+        def __init__(self, *, cls): self.kind = cls
+
+`C(cls=int)` raises TypeError, since `__new__` gets `cls` twice, so no call can make a `C`. By rule 7 it can't be sound. It's sound, even with `--keyword cls`. So are `class Ints(Handler, cls=int)` below an `__init_subclass__(cls, **kwargs)` that pops `cls`, and `super().__init__(self=url)` to an `__init__(self, **kwargs)` that reads its keywords. Python refuses both.
+
+**8. Two more ways to misjudge whether a class is concrete** (see bug 2 of the first review).
+
+    from abc import ABC, abstractmethod
+    class A(ABC):
+        def __init__(self): self.ready = True
+        @property
+        @abstractmethod
+        def name(self): ...
+    class B(A):
+        __slots__ = ("name",)
+        def __init__(self, name): self.name = name
+
+The slot fills the abstract property, so Python makes `B("x")`, with no `ready`. It should be broken, with `A.__init__` SKIPPED. It's "not concrete". So is a `@dataclass(slots=True)` with the field `name`. The other way round, an `ABC` whose only abstract method is a `@staticmethod` with no parameters is checked as concrete. If it has a `super().close()` that's meant for a sibling, it's called broken, and correct code exits with 1.
+
+**9. A parent call in a `match` guard can be repeated unmarked.**
+
+    class A:
+        def ok(self, x): print("A")
+    class B(A):
+        def ok(self, x):
+            match x:
+                case 1 if super().ok(x): return 1
+                case _: return super().ok(x)
+
+`B().ok(1)` runs `A.ok` twice, since the guard fails. It should be REPEATED. It's sound.
+
+**10. One forgotten `*args, **kwargs` turns seconds into minutes.** This writes a file of 63 lines:
+
+    print("class Base:\n    def __init__(self, parent, title): self.p = parent")
+    for i in range(10):
+        options = ", ".join(f"o{i}_{j}=None" for j in range(5))
+        print(f"class F{i}Mixin:\n    def __init__(self, *args, {options}, **kwargs):")
+        print(f"        if o{i}_0: kwargs.setdefault('title', 'x')")
+        print(f"        super().__init__({'' if i == 9 else '*args, **kwargs'})")
+    print(f"class W({', '.join(f'F{i}Mixin' for i in range(10))}, Base): pass")
+    for i in range(20): print(f"class S{i}(W): pass")
+
+`--problems` takes 143 s to call `W` and its subclasses broken, which is the right verdict. It should take seconds: it takes 3 s if the last mixin passes its arguments on.
+
+**11. `--method` says that a method doesn't exist, if its class is impossible.**
+
+    class A:
+        def save(self): return 1
+    class B(A): pass
+    class C(A, B):
+        def save(self): return 2
+
+`--class C --method save` should show the conflict and exit with 1, since both options are right. It shows the conflict, then says "no method named save was found", and exits with 2.
+
+### For the owner to decide
+I saw each of these. They're deliberate or within the written rules, but could hurt a user.
+
+- **Should an abstract class's statement be checked?** A misspelt keyword in `class Reader(Plugin, tagg="r")` stops the file from being imported. If `Reader` is abstract it has no chains, its concrete subclass is sound, and the command exits with 0.
+- **Should an argument that's lost by position be marked?** A mixin with `__init__(self, *args, **kwargs)` that calls `super().__init__(**kwargs)` swallows the `name` that its subclass passes by position. Its sibling falls back on `name=None`, and the class is sound.
+- **Should a parameter that's never used count as taken?** `def __init__(self, color=None): super().__init__()` is sound, though the parent wanted `color` and the value goes nowhere. So is `super().__init__(height, width)` to a parent that takes `(width, height)`.
+- **Should a script find the module beside it?** pkg/scripts/job.py has `from base import Base`, and there's a base.py beside it. Since pkg is a package, an unrelated tools/base.py is used instead, and a skipped `__init__` is sound.
+- **Where does a linked module live?** app/job.py links to shared/job.py, and has `from .base import Base`. Given the folder, it uses app/base.py, as Python does, and is broken. Given `app/*.py shared/*.py`, it uses shared/base.py, and app/job.py is sound.
+- **Should awaiting a plain parent be unsure?** `await super().close()` is sound where the parent's `close` is a plain method that returns nothing, so that every call raises TypeError. An `async def __init__` is sound too.
+- **Should other ways to repeat the setup be unsure?** After `super().__init__()`, each of these runs it again and is sound: `self.reset()` where the base's body has `reset = __init__`, a static helper that calls `Base.__init__(obj)`, and `self.__post_init__()` below a dataclass.
+- **Should a parent call under another name be checked?** `def store(self): super().save()` is sound though `save` lacks an argument.
+- **Does `sys.exit()` end a path?** `if ok: super().__init__()` with `else: sys.exit(1)` is broken for a skip, though no object is made on that path.
