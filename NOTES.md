@@ -1,8 +1,7 @@
 # Notes
 
 ## Open questions about the spec
-- **Does `# chains: replaces` cover a sibling's `__init__`?** Taken not to, since the commented class doesn't inherit it. So `class C(Commented, Mixin)` is broken if the mixin is cut off, until `C` has a commented `__init__` of its own.
-- **Does it cover a skip by a parent that the commented `__init__` calls?** Taken not to, if that parent skips its own ancestor: the comment belongs on the parent. It does if the parent only cuts off another of the commented class's bases, since no other comment could say so.
+None.
 
 ## Rules that must always hold
 1. In every order, each class appears once, ahead of its parents, with its parents in their declared order.
@@ -54,6 +53,8 @@
 ### The comment `# chains: replaces`
 - It counts at the end of the line that has an `__init__`'s `def`, spelled just so, even if the signature goes on below or the body is on that line. Another comment may come before it, and spaces or tabs after it.
 - On each path where that `__init__` runs, in its class or a subclass, each `__init__` that its class inherits and that doesn't run is replaced on purpose, and isn't a fault. A path with something new that's replaced is shown.
+- It doesn't cover a sibling's `__init__`, since the commented class doesn't inherit it. So `class C(Commented, Mixin)` is broken if the mixin is cut off, until `C` has a commented `__init__` of its own.
+- It doesn't cover a parent that it calls for skipping that parent's own ancestor: the comment belongs on the parent. It does if the parent only cuts off another of the commented class's bases, since no other comment could say so.
 - A skip stays a fault if it's blamed on a step that the commented `__init__` led to, and that step's class inherits the skipped one itself, or is a sibling of the commented class.
 - A built-in's setup counts as one, so a comment below `OSError` also covers a `TimeoutError` that a subclass adds.
 - An `__init__` that unseen code may call stays unsure. An empty one with an unfamiliar decorator is replaced like any other.
