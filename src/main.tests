@@ -1261,3 +1261,55 @@ test "the comment hides no leftover keyword" with scenarios {
     }
   })
 }
+
+test "a sibling's __post_init__ is skipped, and an ancestor's is overridden" with scenarios {
+  source = """
+    from dataclasses import dataclass
+    @dataclass
+    class Timed:
+        def __post_init__(self): self.started = 0
+    @dataclass
+    class Logged:
+        def __post_init__(self): self.log = []
+    @dataclass
+    class Job(Timed, Logged):
+        name: str
+    @dataclass
+    class Untimed(Timed):
+        def __post_init__(self): self.started = None
+    """
+
+  with_files([("jobs.py", source)], () => {
+    expect run_command("--class Timed --class Job --class Untimed jobs.py") == CommandResult {
+      exit_code: 1,
+      stdout: """
+        Timed (jobs.py:3): sound
+          order: Timed, object
+          __init__(): sound
+            1. Timed.__init__ (jobs.py:3)
+
+        Job (jobs.py:9): broken
+          order: Job, Timed, Logged, object
+          __init__(name=): sound
+            1. Job.__init__ (jobs.py:9) takes name
+            -  Timed.__init__ (jobs.py:3) is overridden
+            -  Logged.__init__ (jobs.py:6) is overridden
+          __post_init__(): broken
+            1. Timed.__post_init__ (jobs.py:4)
+            -  Logged.__post_init__ (jobs.py:7) SKIPPED: step 1 calls no parent
+
+        Untimed (jobs.py:12): sound
+          order: Untimed, Timed, object
+          __init__(): sound
+            1. Untimed.__init__ (jobs.py:12)
+            -  Timed.__init__ (jobs.py:3) is overridden
+          __post_init__(): sound
+            1. Untimed.__post_init__ (jobs.py:13)
+            -  Timed.__post_init__ (jobs.py:4) is overridden
+
+        3 classes: 2 sound, 1 broken
+
+        """,
+    }
+  })
+}
