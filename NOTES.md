@@ -16,6 +16,7 @@ None.
 10. No `__init__` of mine that does anything is cut off by a built-in without my being told.
 11. The comment `# chains: replaces` changes nothing in the report of a class whose chain doesn't run the commented `__init__`.
 12. The comment never hides a repeat, a leftover keyword or a wrong argument.
+13. In a dataclass or a class below one, no sibling's `__post_init__` is skipped without my being told.
 
 ## Other rules
 - "Sound" is about the call that's printed above the chain. `--keyword` checks another.
@@ -49,6 +50,7 @@ None.
 - A dropped keyword is only a fault if no method used it, or a later one in its chain wanted it. If `__new__` and `__init__` share a call, a use on any path of either counts for the other, but it doesn't excuse keeping the keyword from a later method that wanted it. Another value that the chain passes under the same name doesn't count as a use of the caller's. A class may keep a keyword from its own ancestors, but not from a sibling, whether it takes it or only reads it.
 - A class statement's keywords, apart from `metaclass`, are followed through `__init_subclass__`, from after the class itself. That's the class's last chain if it has such keywords or lacks a required one, or if the chain refuses an argument of its own and no other chain of that name is broken. There's none with `--method`, or with an unknown base or an unfamiliar metaclass in the order. `**options` leaves it unsure, and counts as an unfamiliar metaclass unless it follows a `metaclass=`. So `class Csv(Plugin, tagg=1, **options)` is unsure, and has no statement chain. A statement with no keywords isn't checked against a base whose `__init_subclass__` always raises.
 - A dataclass's `__init__` calls no parent. It stands in for the dataclasses above it, and skips any other base. With `slots=True`, a bare `super()` in it is unsure, since that fails before Python 3.14.
+- A `__post_init__` that's followed is judged like any method other than `__init__`, so it may override its own ancestors'. Two or more in a dataclass's order are followed even with `--keyword`, with a call of their own.
 
 ### The comment `# chains: replaces`
 - It counts at the end of the line that has an `__init__`'s `def`, spelled just so, even if the signature goes on below or the body is on that line. Another comment may come before it, and spaces or tabs after it.

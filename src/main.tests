@@ -1313,3 +1313,21 @@ test "a sibling's __post_init__ is skipped, and an ancestor's is overridden" wit
     }
   })
 }
+
+test "--keyword doesn't go to __post_init__, unless --method names it" with scenarios {
+  source = """
+    from dataclasses import dataclass
+    class A:
+      def __post_init__(self): work()
+    @dataclass
+    class B(A):
+      size: int
+      def __post_init__(self): work()
+    """
+
+  with_files([("a.py", source)], () => {
+    expect run_command("a.py -c B -k size").stdout.contains("__post_init__(): sound")
+    expect run_command("a.py -c B -k size -m __post_init__").stdout.contains("(size=): broken")
+    expect not run_command("a.py -c B -m __init__").stdout.contains("__post_init__")
+  })
+}

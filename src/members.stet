@@ -90,6 +90,12 @@ pub fn chained_methods(program: Program, order: [Size]) -> Set<Text> {
   names
 }
 
+// A dataclass's __init__ only calls the first __post_init__, which may cut off the rest.
+pub fn has_several_post_inits(program: Program, order: [Size]) -> Bool {
+  order.count(class => member(program, class, "__post_init__") is not none) >= 2
+    and order.any(class => program.is_dataclass(class))
+}
+
 // Returns the other methods that lead, by calls on self, to a parent's method of this name.
 pub fn side_doors(program: Program, order: [Size], name: Str) -> Set<Text> {
   var direct = List<Text>()

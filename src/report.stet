@@ -67,6 +67,10 @@ fn methods_to_check(program: Program, order: [Size], request: Request) -> List<T
     result.has("__new__") == members.is_written(program, order, "__new__")
   }
 
+  claim if request.methods.is_empty() and members.has_several_post_inits(program, order) {
+    result.has("__post_init__")
+  }
+
   claim every name in request.methods {
     result.has(name) or members.provider(program, order, name) is none
   }
@@ -85,22 +89,27 @@ fn methods_to_check(program: Program, order: [Size], request: Request) -> List<T
     names.add("__new__")
   }
 
+  if members.has_several_post_inits(program, order) { names.add("__post_init__") }
   names.keys()
 }
 
 fn follows_construction(names: [Text]) -> Bool { names.has("__new__") and names.has("__init__") }
 
-fn leaves_keywords_to_new(subject: Subject, request: Request) -> Bool {
-  request.methods.is_empty()
-    and subject.name == "__init__"
-    and construction.has_only_new(subject.program, subject.order)
+// A call of the class gives no keywords to __post_init__, and object's __init__ leaves them to
+// __new__.
+fn gets_no_keywords(subject: Subject, request: Request) -> Bool {
+  request.methods.is_empty() and match subject.name {
+    "__init__" => construction.has_only_new(subject.program, subject.order)
+    "__post_init__" => true
+    else => false
+  }
 }
 
 fn plan_for(subject: Subject, request: Request, shared_call: Arguments?) -> Plan {
   name = subject.name
   if shared_call is some(call) and name is "__new__" | "__init__" {
     construction.plan_with(subject, call)
-  } else if request.keywords.is_empty() or leaves_keywords_to_new(subject, request) {
+  } else if request.keywords.is_empty() or gets_no_keywords(subject, request) {
     Plan { name }
   } else {
     Plan { name, call: caller.with_only(subject, request.keywords) }
@@ -113,7 +122,7 @@ fn plans_for(program: Program, order: [Size], request: Request) -> List<Plan> {
     any each in result {
       each.name == name and every keyword in request.keywords {
         (each.call is some(call) and call.keywords.has(keyword))
-          or leaves_keywords_to_new(Subject { program, order, name }, request)
+          or gets_no_keywords(Subject { program, order, name }, request)
       }
     }
   }
