@@ -1331,3 +1331,49 @@ test "--keyword doesn't go to __post_init__, unless --method names it" with scen
     expect not run_command("a.py -c B -m __init__").stdout.contains("__post_init__")
   })
 }
+
+test "a keyword that's read on one path is left over on another" with scenarios {
+  source = """
+    class Shape:
+        def __init__(self, color=None): self.color = color
+    class Box(Shape):
+        def __init__(self, big, **kwargs):
+            if big: super().__init__(color=kwargs.get("color"))
+            else: super().__init__()
+    class Disc(Shape):
+        def __init__(self, size, **kwargs):
+            if size < 0: raise ValueError(f"bad size, with \{kwargs}")
+            super().__init__()
+    class Label:
+        def __init__(self, **kwargs):
+            self.text = kwargs.get("text") or kwargs.get("title")
+    """
+
+  with_files([("shapes.py", source)], () => {
+    expect run_command("--problems shapes.py") == CommandResult {
+      exit_code: 1,
+      stdout: """
+        Box (shapes.py:3): broken
+          order: Box, Shape, object
+          __init__(big=, color=): broken
+            if the branch at shapes.py:5 is taken:
+              1. Box.__init__ (shapes.py:4) takes big; reads color; passes on color
+              2. Shape.__init__ (shapes.py:2) takes color
+            if the branch at shapes.py:5 isn't taken:
+              1. Box.__init__ (shapes.py:4) takes big
+                   LEFTOVER: color is dropped here
+              2. Shape.__init__ (shapes.py:2)
+
+        Disc (shapes.py:7): broken
+          order: Disc, Shape, object
+          __init__(size=, color=): broken
+            1. Disc.__init__ (shapes.py:8) takes size
+                 LEFTOVER: color is dropped here
+            2. Shape.__init__ (shapes.py:2)
+
+        4 classes: 2 sound, 2 broken
+
+        """,
+    }
+  })
+}
