@@ -17,6 +17,7 @@ None.
 11. The comment `# chains: replaces` changes nothing in the report of a class whose chain doesn't run the commented `__init__`.
 12. The comment never hides a repeat, a leftover keyword or a wrong argument.
 13. In a dataclass or a class below one, no sibling's `__post_init__` is skipped without my being told.
+14. In a sound `__init__`, a keyword that a later method wants is taken or read on every path that doesn't raise.
 
 ## Other rules
 - "Sound" is about the call that's printed above the chain. `--keyword` checks another.
@@ -47,7 +48,9 @@ None.
 - If some one call suits both `__new__` and `__init__`, each chain shows its own, even if the `__init__` is a built-in's. So an exception with only `__new__(cls, code)` is sound and shows `__new__(code=)`, though `--keyword code` calls it broken. Rule 9 is about the call shown and its own chain.
 - A `__new__` that calls no parent only has to suit an `__init__`, written or built in, if its chain is followed. Without `--keyword` or `--method`, a lone one isn't.
 - Without `--method`, each `--keyword` goes to any written `__new__` as well as to `__init__`, or to `__new__` alone if the only `__init__` is `object`'s. If both get the keywords, they get the same arguments by position too.
-- A dropped keyword is only a fault if no method used it, or a later one in its chain wanted it. If `__new__` and `__init__` share a call, a use on any path of either counts for the other, but it doesn't excuse keeping the keyword from a later method that wanted it. Another value that the chain passes under the same name doesn't count as a use of the caller's. A class may keep a keyword from its own ancestors, but not from a sibling, whether it takes it or only reads it.
+- A dropped keyword is only a fault if no method used it, or a later one in its chain wanted it. If `__new__` and `__init__` share a call, a use on any path of either that doesn't raise counts for the other, but it doesn't excuse keeping the keyword from a later method that wanted it. Another value that the chain passes under the same name doesn't count as a use of the caller's. A class may keep a keyword from its own ancestors, but not from a sibling, whether it takes it or only reads it.
+- A read that leaves `**kwargs` as it is, such as `kwargs.get("color")`, `"color" in kwargs` or printing it, only counts on its own path if a later method wants the keyword. That's one that names it and has yet to run, even if it's given another value or is replaced on purpose. If none does, a read on any of the method's paths that doesn't raise counts for them all. There a path raises if the method does, or if it calls a parent that only raises.
+- A branch that only reads keywords is only shown as a path if one of them could be dropped without it. A loop may not run at all. A nested function or a comprehension is taken to read where it's written.
 - A class statement's keywords, apart from `metaclass`, are followed through `__init_subclass__`, from after the class itself. That's the class's last chain if it has such keywords or lacks a required one, or if the chain refuses an argument of its own and no other chain of that name is broken. There's none with `--method`, or with an unknown base or an unfamiliar metaclass in the order. `**options` leaves it unsure, and counts as an unfamiliar metaclass unless it follows a `metaclass=`. So `class Csv(Plugin, tagg=1, **options)` is unsure, and has no statement chain. A statement with no keywords isn't checked against a base whose `__init_subclass__` always raises.
 - A dataclass's `__init__` calls no parent. It stands in for the dataclasses above it, and skips any other base. With `slots=True`, a bare `super()` in it is unsure, since that fails before Python 3.14.
 - A `__post_init__` that's followed is judged like any method other than `__init__`, so it may override its own ancestors'. Two or more in a dataclass's order are followed even with `--keyword`, with a call of their own.

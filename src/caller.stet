@@ -13,11 +13,11 @@ fn keywords_looked_up(actions: [Action]) -> List<Text> {
     :if_kwargs(_, _, first, second) | :clean_up(first, second) => {
       keywords_looked_up(first) + keywords_looked_up(second)
     }
-    :call(_) | :put(_) | :put_default(_) | :lose_track | :leave | :throw => List<Text>()
+    :call(_) | :peek(_) | :put(_) | :put_default(_) | :lose_track | :leave | :throw => List<Text>()
   })
 }
 
-fn keywords_wanted(method: Method) -> List<Text> {
+pub fn keywords_wanted(method: Method) -> List<Text> {
   named = method.signature.parameters.filter(parameter => parameter.passing is not :by_position)
   named.map(parameter => parameter.name) + keywords_looked_up(method.actions) + method.peeks
 }
@@ -27,7 +27,8 @@ fn branches_on_kwargs(actions: [Action]) -> Bool {
     :if_kwargs(_, _, _, _) => true
     :choose(branches) => branches.any(branch => branches_on_kwargs(branch.actions))
     :clean_up(first, second) => branches_on_kwargs(first) or branches_on_kwargs(second)
-    :call(_) | :look_up(_) | :put(_) | :put_default(_) | :lose_track | :leave | :throw => false
+    :call(_) | :look_up(_) | :peek(_) | :put(_) | :put_default(_) => false
+    :lose_track | :leave | :throw => false
   })
 }
 

@@ -141,6 +141,9 @@ pub fn plan_with(subject: Subject, call: Arguments) -> Plan {
     name: if subject.name == "__new__" { "__init__" } else { "__new__" },
   }
 
-  used = trace(other, call).runs.flat_map(run => run.used.keys())
+  // A use on a path that raises only counts if no object can be made anyway.
+  traced = trace(other, call)
+  always_raises = traced.always_raises()
+  used = traced.runs.filter(run => always_raises or not run.raises).flat_map(run => run.used.keys())
   Plan { name: subject.name, call, used_elsewhere: Set.of(used).keys() }
 }

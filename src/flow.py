@@ -100,12 +100,23 @@ def signature(args):
     return Signature(parameters[1:], args.vararg is not None, args.kwarg is not None)
 
 
+def is_peek(action):
+    match action:
+        case Action.peek():
+            return True
+    return False
+
+
+def only_peeks(actions):
+    return all(is_peek(each) or (blocks_in(each) and all(map(only_peeks, blocks_in(each)))) for each in actions)
+
+
 def choose(branches):
     """Returns the actions for a choice, keeping only the branches that make a difference."""
     distinct = []
     for branch in branches:
         match branch.actions:
-            case [Action.throw]:
+            case [*before, Action.throw] if only_peeks(before):
                 continue  # This checks the method's input, and isn't a way through the chain.
             case [Action.choose(inner)]:
                 options = inner
@@ -294,7 +305,7 @@ class MethodReader:
             self.obscure(self.function, Obscurity.too_deep)
             actions = [Action.lose_track]
         return Method(
-            self.kind, signature(self.function.args), decorators, actions, self.obscurities, self.parent_uses,
+            self.kind, signature(self.function.args), decorators, actions, [], self.obscurities, self.parent_uses,
             self.mentions, list(dict.fromkeys(self.helpers)), list(dict.fromkeys(self.peeks)), self.reads_all_kwargs,
             all(map(is_placeholder, body)), says_replaces,
         )
@@ -319,6 +330,14 @@ class MethodReader:
         self.edits += 1
         self.risks_at_edit = self.risks
         return [action]
+
+    def peek(self, keyword):
+        """With no keyword, it's a peek at all of them."""
+        if keyword is None:
+            self.reads_all_kwargs = True
+        else:
+            self.peeks.append(keyword)
+        return []
 
     def read_all(self, nodes):
         return [action for node in nodes if node is not None for action in self.read(node)]
@@ -527,8 +546,7 @@ class MethodReader:
             case ast.Compare(key, [ast.In() | ast.NotIn()], [ast.Call(ast.Attribute(owner, "keys")) | owner]) if (
                 self.is_kwargs(owner) and is_key(key)
             ):
-                self.peeks.append(key.value)
-                return []
+                return self.peek(key.value)
             case ast.Call(ast.Name("len"), [whole]) if self.is_kwargs(whole):
                 return []
             case (
@@ -536,8 +554,7 @@ class MethodReader:
                 | ast.FormattedValue(whole)
                 | ast.Call(ast.Name("dict" | "list" | "sorted" | "repr"), [whole], [])
             ) if self.is_kwargs(whole):
-                self.reads_all_kwargs = True
-                return []
+                return self.peek(None)
             case ast.Name() if self.is_kwargs(node):
                 return self.edit(Action.lose_track)
         return None
@@ -549,11 +566,9 @@ class MethodReader:
             case "setdefault", [key, *_] if is_key(key):
                 return self.edit(Action.put_default(key.value))
             case "get", [key, *_] if is_key(key):
-                self.peeks.append(key.value)
-                return []
+                return self.peek(key.value)
             case "get" | "items" | "keys" | "values" | "copy", _:
-                self.reads_all_kwargs = True
-                return []
+                return self.peek(None)
             case "update", [] | [ast.Dict()]:
                 keys = (args[0].keys if args else []) + [ast.Constant(keyword.arg) for keyword in keywords]
                 if all(map(is_key, keys)):
@@ -634,7 +649,7 @@ class MethodReader:
             actions += later
 
             # An edit after **kwargs was unpacked comes too late for this call.
-            is_open |= keyword.arg is None or (passes_kwargs and bool(later))
+            is_open |= keyword.arg is None or (passes_kwargs and not only_peeks(later))
             if keyword.arg is not None:
                 keywords.append(keyword.arg)
 

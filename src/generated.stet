@@ -17,6 +17,7 @@ pub fn init(fields: [Field]) -> Method {
     signature: Signature { parameters, has_args: false, has_kwargs: false },
     decorators: [],
     actions: [],
+    actions_with_peeks: [],
     obscurities: [],
     parent_uses: [],
     mentions: [],

@@ -1377,3 +1377,19 @@ test "a keyword that's read on one path is left over on another" with scenarios 
     }
   })
 }
+
+test "a read in __new__ only excuses __init__ if it's on a path that doesn't raise" with scenarios {
+  (statement, exit_code) =
+    each(("if bad: log(kw.get('a'))", 0), ("if kw.get('b'): raise E(kw['a'])", 1))
+  source = """
+    class A:
+      def __new__(cls, **kw):
+        {statement}
+        return super().__new__(cls)
+      def __init__(self, b, **kw): work()
+    """
+
+  with_files([("a.py", source)], () => {
+    expect run_command("a.py -k a -k b").exit_code == exit_code
+  })
+}

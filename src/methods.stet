@@ -50,6 +50,7 @@ pub type Condition =
 pub type Action =
   | call(Call)
   | look_up(Lookup)
+  | peek(Text?)  // It reads this keyword if it's there, or with none, all of them.
   | put(Text)
   | put_default(Text)
   | lose_track            // **kwargs may have changed in any way.
@@ -60,6 +61,8 @@ pub type Action =
   | throw
 
 pub data Branch { line: Int, is_taken: Bool, actions: List<Action> }
+
+pub type Ending = fell_through | left | threw
 
 // The ways in which a method may call a parent that can't be followed.
 pub type Obscurity =
@@ -81,7 +84,8 @@ pub data Method {
   kind: Kind,
   signature: Signature,
   decorators: List<Reference>,
-  actions: List<Action>,
+  actions: List<Action>,                // with no peeks, and no branches that only differ in them
+  actions_with_peeks: List<Action>,     // It's left empty if the method never peeks.
   obscurities: List<(Int, Obscurity)>,  // each with its line
   parent_uses: List<ParentUse>,         // including those of other names
   mentions: List<ParentUse>,            // the uses that aren't plain calls, where they may matter
@@ -91,3 +95,5 @@ pub data Method {
   is_empty: Bool,       // It has only a docstring, `pass` or `...`, or it's left to subclasses.
   says_replaces: Bool,  // Its `def` line ends with the comment `# chains: replaces`.
 }
+
+pub fn Method.may_peek_at(self, keyword: Text) -> Bool { @reads_all_kwargs or @peeks.has(keyword) }

@@ -8,6 +8,7 @@ fn sketch(actions: [Action]) -> Text {
         verb = if lookup.is_removed { "pop" } else { "read" }
         "{verb} {lookup.keyword}" + if lookup.is_required { "" } else { "?" }
       }
+      :peek(keyword) => "peek {keyword else "all"}"
       :put(keyword) => "put {keyword}"
       :put_default(keyword) => "put {keyword}?"
       :lose_track => "lost"

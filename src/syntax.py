@@ -9,6 +9,7 @@ import stubs
 from comments import has_comment, lines_ending_with_replaces
 from fields import may_be_given_slots, read_dataclass
 from flow import MethodReader, dotted_path
+from peeks import PeekReader
 from private_names import bound_name, respell
 from stet import Binding, Bound, ClassDef, Exports, Import, Module, Reference, Scope, ScopeKind, Unreadable
 
@@ -219,9 +220,12 @@ class ModuleReader:
             decorators = [self.decorator(decorator, scope) for decorator in node.decorator_list]
             rebound = {name for name, bindings in self.scopes[inner].bindings.items() if len(bindings) > 1}
             is_given_slots = scope in self.scopes_given_slots
-            reader = MethodReader(node, lambda expression: self.reference(expression, inner), rebound, is_given_slots)
+            setting = (node, lambda expression: self.reference(expression, inner), rebound, is_given_slots)
             says_replaces = node.lineno in self.replaces_lines and has_comment(self.replaces_lines[node.lineno])
-            value = Bound.method(reader.method(decorators, says_replaces))
+            method = MethodReader(*setting).method(decorators, says_replaces)
+            if method.peeks or method.reads_all_kwargs:
+                method = method._replace(actions_with_peeks=PeekReader(*setting).actions(method.actions))
+            value = Bound.method(method)
         self.line = node.lineno
         self.bind(scope, node.name, value)
         self.end_scope(inner)

@@ -4,8 +4,9 @@ part proofs/trace
 import ./arguments { Arguments, has_keyword, match_up }
 import ./explorer { Explorer }
 import ./members
-import ./methods { Action, Call, Condition, Handling, Lookup, Method, Signature, Target }
+import ./methods { Action, Call, Condition, Ending, Handling, Lookup, Method, Signature, Target }
 import ./natives
+import ./peeks
 import ./program { Program }
 import ./steps { Choice, Doubt, Fault, Run, Shield, Step, ends_at, is_accounted_for, is_cut_off }
 import ./syntax { Reference }
@@ -155,6 +156,7 @@ type Frame {
   extra_positional: Size,
   kwargs: Map<Text, Bool>,
   is_open: Bool,
+  awaiting_peek: List<Text>,  // The keywords that aren't read until this path gets to a peek.
   handling: Handling,  // What becomes of its result. It's :returns if the first caller gets it.
 }
 
@@ -173,8 +175,6 @@ fn Frame.meets(self, condition: Condition) -> Bool? {
     :unseen => none
   }
 }
-
-type Ending = fell_through | left | threw
 
 // Runs the class's method as a new step.
 fn Tracer.enter(
@@ -218,7 +218,10 @@ fn Tracer.enter(
   var frame = @receive(at, method, arguments, from_caller, handling, shield)
   @active.push(at)
   spec received = @run.steps
-  ending = @perform(edit frame, method.actions)
+  ending = @perform(
+    edit frame,
+    if frame.awaiting_peek.is_empty() { method.actions } else { method.actions_with_peeks },
+  )
 
   // The method's body has lost none of the keywords that it received.
   prove is_told_in_full(@subject, @run.steps, at)
@@ -280,6 +283,7 @@ fn Tracer.receive(
     match_up(method.signature, arguments)
   }
 
+  gaps = peeks.gaps(@subject, @run.steps, @run.steps[at].class, method, arguments.keywords)
   edit step = @run.steps[at]
   step.taken = matched.by_position
   step.defaulted = matched.defaulted + method.peeks.filter(keyword => {
@@ -298,7 +302,7 @@ fn Tracer.receive(
     invariant every each in arguments.keywords[..i] { ends_at(step, each) }
 
     fate = matched.fates[i]
-    is_read = fate is :collected and (method.reads_all_kwargs or method.peeks.has(keyword))
+    is_read = fate is :collected and method.may_peek_at(keyword) and not gaps.to_follow.has(keyword)
     match fate {
       :taken => step.taken.push(keyword)
       :collected => {
@@ -312,8 +316,11 @@ fn Tracer.receive(
 
     if not from_caller.has(keyword) { continue }
     if fate is :unexpected | :doubled { @usage.refused.add(keyword) }
-    if fate is :taken or is_read or shield is not none { @run.used.add(keyword) }
-    if fate is :taken or (is_read and method.peeks.has(keyword)) { @usage.wanted.add(keyword) }
+    is_used = fate is :taken or (is_read and not gaps.passed_on.has(keyword))
+    if is_used or shield is not none { @run.used.add(keyword) }
+    if fate is :taken or (fate is :collected and method.peeks.has(keyword)) {
+      @usage.wanted.add(keyword)
+    }
   }
 
   if shield is some(why) {
@@ -335,6 +342,7 @@ fn Tracer.receive(
     extra_positional: matched.extra_positional,
     kwargs,
     is_open: arguments.is_open,
+    awaiting_peek: gaps.to_follow,
     handling,
   }
 }
@@ -361,9 +369,11 @@ fn Tracer.perform_one(edit self, edit frame: Frame, action: Action) -> Ending {
   claim frame.step == old frame.step and holds_unspent(frame, @run.steps)
   claim advances(@subject, old @run.steps, @run.steps, frame.step)
 
+  if peeks.is_idle(action, frame.awaiting_peek) { return :fell_through }
   match action {
     :call(call) => return @call_parent(frame, call)
     :look_up(lookup) => @look_up(edit frame, lookup)
+    :peek(keyword) => @peek(edit frame, keyword)
     :put(keyword) => {
       frame.kwargs[keyword] = false
       @usage.supplied.add(keyword)
@@ -404,6 +414,24 @@ fn Tracer.perform_one(edit self, edit frame: Frame, action: Action) -> Ending {
   }
 
   :fell_through
+}
+
+fn Tracer.peek(edit self, edit frame: Frame, only: Text?) {
+  proved require holds_unspent(frame, @run.steps)
+  claim frame.step == old frame.step and holds_unspent(frame, @run.steps)
+  claim only_adds_to(old @run.steps, @run.steps, frame.step)
+  claim every other: Text {
+    if ends_at((old @run.steps)[frame.step], other) { ends_at(@run.steps[frame.step], other) }
+  }
+
+  seen =
+    frame.awaiting_peek.filter(each => (only is none or only == each) and frame.kwargs.has(each))
+  frame.awaiting_peek.retain(each => only is some(one) and one != each)
+  @run.used.extend(seen.filter(each => frame.kwargs.get(each) == true))
+
+  edit step = @run.steps[frame.step]
+  step.unspent.retain(each => not seen.has(each))
+  step.read.append(seen.filter(each => not step.read.has(each)))
 }
 
 fn Tracer.look_up(edit self, edit frame: Frame, lookup: Lookup) {
@@ -509,6 +537,20 @@ fn Tracer.send(edit self, frame: Frame, call: Call) -> (Arguments, Set<Text>) {
   (Arguments { positional, keywords, is_open }, from_caller)
 }
 
+// Returns the class that the target names, or that super starts after.
+fn Subject.start_of(self, user: Size, target: Target) -> Size? {
+  match target {
+    :next => user
+    :after_own_type => @order[0]
+    :after(reference) | :named(reference) => @class_named(user, reference)
+  }
+}
+
+// Returns the class whose method a call in this class's method reaches.
+pub fn Subject.callee(self, user: Size, target: Target) -> Size? {
+  @reach(try @classes_to_search(@start_of(user, target), target))?.class
+}
+
 // `Base.method(self)` looks along Base's own order, and super along the rest of the object's.
 fn Subject.classes_to_search(self, start: Size?, target: Target) -> [Size]? {
   class = try start
@@ -534,12 +576,7 @@ fn Tracer.find_parent(edit self, at: Size, call: Call) -> Reached? {
 
   Subject { program, order, .. } = @subject
   edit step = @run.steps[at]
-  start: Size? = match call.target {
-    :next => step.class
-    :after_own_type => order[0]
-    :after(reference) | :named(reference) => @subject.class_named(step.class, reference)
-  }
-
+  start = @subject.start_of(step.class, call.target)
   is_super = call.target is not :named(_)
   if is_super and start == step.class { step.hands_on = true }
 

@@ -26,6 +26,10 @@ check(deep, 3, "1 class: 1 unsure", "--class", "C1100")
 wide = "".join(cooperative(f"C{n}", "", f"k{n}, ") for n in range(500))
 check(wide + f"class All({', '.join(f'C{n}' for n in range(500))}): pass", 0, "501 classes: 501 sound")
 
+# Each reads every keyword on just one of its paths.
+logging = wide.replace(": super()", ": debug and print(f'{kw}'); super()")
+check(logging + f"class All({', '.join(f'C{n}' for n in range(500))}): pass", 0, "501 classes: 501 sound")
+
 descendants = "".join(cooperative(f"C{n + 1}", f"C{n}") for n in range(900))
 check(cooperative("C0", "OSError") + descendants, 0, "901 classes: 901 sound")
 replacing = "class C0(OSError):\n def __init__(self): work()  # chains: replaces\n"
