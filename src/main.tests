@@ -1393,3 +1393,90 @@ test "a read in __new__ only excuses __init__ if it's on a path that doesn't rai
     expect run_command("a.py -k a -k b").exit_code == exit_code
   })
 }
+
+test "the methods that a dataclass is given are steps" with scenarios {
+  source = """
+    from dataclasses import dataclass
+    class Redacted:
+        def __repr__(self): return super().__repr__().replace("secret", "***")
+    @dataclass
+    class User(Redacted):
+        password: str
+    @dataclass(repr=False)
+    class Admin(Redacted):
+        password: str
+    @dataclass
+    class Point:
+        x: int
+    class Traced:
+        def __eq__(self, other):
+            print("compared")
+            return super().__eq__(other)
+    class Pin(Point, Traced): pass
+    """
+
+  with_files([("users.py", source)], () => {
+    expect run_command("--class User --class Admin --class Pin users.py") == CommandResult {
+      exit_code: 1,
+      stdout: """
+        User (users.py:5): sound
+          order: User, Redacted, object
+          __init__(password=): sound
+            1. User.__init__ (users.py:5) takes password
+          __repr__(): sound
+            1. User.__repr__ (users.py:5)
+            -  Redacted.__repr__ (users.py:3) is overridden
+
+        Admin (users.py:8): sound
+          order: Admin, Redacted, object
+          __init__(password=): sound
+            1. Admin.__init__ (users.py:8) takes password
+          __repr__(): sound
+            1. Redacted.__repr__ (users.py:3)
+            2. object.__repr__ (built in)
+
+        Pin (users.py:17): broken
+          order: Pin, Point, Traced, object
+          __init__(x=): sound
+            1. Point.__init__ (users.py:11) takes x
+          __eq__(other=): broken
+            1. Point.__eq__ (users.py:11) takes other
+            -  Traced.__eq__ (users.py:14) SKIPPED: step 1 calls no parent
+
+        3 classes: 2 sound, 1 broken
+
+        """,
+    }
+  })
+}
+
+test "a chain stops at the __hash__ that a class loses by defining __eq__" with scenarios {
+  source = """
+    class Key:
+        def __hash__(self): return 1
+    class Loose(Key):
+        def __eq__(self, other): return True
+    class Tight(Loose):
+        def __hash__(self): return super().__hash__()
+    """
+
+  with_files([("keys.py", source)], () => {
+    expect run_command("--class Tight keys.py") == CommandResult {
+      exit_code: 3,
+      stdout: """
+        Tight (keys.py:5): unsure
+          order: Tight, Loose, Key, object
+          __init__(): sound
+            1. object.__init__ (built in)
+          __hash__(): unsure
+            1. Tight.__hash__ (keys.py:6)
+            2. Loose.__hash__ (keys.py:3)
+                 UNSURE: it isn't a plain method definition
+            -  Key.__hash__ (keys.py:2) UNSURE: it may be skipped
+
+        1 class: 1 unsure
+
+        """,
+    }
+  })
+}
