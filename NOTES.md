@@ -18,6 +18,7 @@ None.
 12. The comment never hides a repeat, a leftover keyword or a wrong argument.
 13. In a dataclass or a class below one, no sibling's `__post_init__` is skipped without my being told.
 14. In a sound `__init__`, a keyword that a later method wants is taken or read on every path that doesn't raise.
+15. No method is left out of a sound chain for being generated.
 
 ## Other rules
 - "Sound" is about the call that's printed above the chain. `--keyword` checks another.
@@ -53,6 +54,9 @@ None.
 - A branch that only reads keywords is only shown as a path if one of them could be dropped without it. A loop may not run at all. A nested function or a comprehension is taken to read where it's written.
 - A class statement's keywords, apart from `metaclass`, are followed through `__init_subclass__`, from after the class itself. That's the class's last chain if it has such keywords or lacks a required one, or if the chain refuses an argument of its own and no other chain of that name is broken. There's none with `--method`, or with an unknown base or an unfamiliar metaclass in the order. `**options` leaves it unsure, and counts as an unfamiliar metaclass unless it follows a `metaclass=`. So `class Csv(Plugin, tagg=1, **options)` is unsure, and has no statement chain. A statement with no keywords isn't checked against a base whose `__init_subclass__` always raises.
 - A dataclass's `__init__` calls no parent. It stands in for the dataclasses above it, and skips any other base. With `slots=True`, a bare `super()` in it is unsure, since that fails before Python 3.14.
+- Each other method that `@dataclass` gives a class counts as if it were written at the class's line and called no parent, even a frozen one's `__setattr__`. So does a comparison that `@total_ordering` adds. They don't make a chain worth following, and they do implement an abstract method. They're the methods of Python 3.11, which has no `__replace__`.
+- A class that defines `__eq__` and no `__hash__` counts as having `__hash__ = None` at its line, and so does a dataclass that Python makes unhashable. A chain that reaches that is unsure.
+- If a method depends on a dataclass's option that isn't a plain constant, a chain that reaches it or would be at fault for skipping it is unsure.
 - A `__post_init__` that's followed is judged like any method other than `__init__`, so it may override its own ancestors'. Two or more in a dataclass's order are followed even with `--keyword`, with a call of their own.
 
 ### The comment `# chains: replaces`

@@ -413,3 +413,31 @@ test "the comment doesn't excuse a parent for skipping a built-in's setup" {
   expect setup(below("OSError", "work()") + child) == "broken, TimeoutError skipped"
   expect setup(below("Exception", "work()") + child) == "sound, TimeoutError replaced"
 }
+
+test "a method that a dataclass may not have is only perhaps skipped" {
+  (name, option) = each(("__repr__", "repr"), ("__init__", "init"))
+  text = """
+    from dataclasses import dataclass
+    class A:
+     f(self): work()
+    @dataclass({option}=VALUE)
+    class B: pass
+    class C(A, B): pass
+    """
+
+  expect findings(name, text) == "unsure, B perhaps_skipped"
+  expect findings(name, text.replace("{option}=", "**")) == "unsure, B perhaps_skipped"
+  expect findings(name, text.replace("VALUE", "True")) == "broken, B skipped"
+  expect findings(name, text.replace("VALUE", "False, **more")) == "sound"
+}
+
+test "total_ordering only writes a comparison that no ancestor has" {
+  text = """
+    from functools import total_ordering
+    {each("class A:\n f(self, other): work()", "@total_ordering\nclass A:\n def __gt__(self, other): work()")}
+    @total_ordering
+    class B(A): pass
+    """
+
+  expect findings("__le__", text) == "sound"
+}

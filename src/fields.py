@@ -1,10 +1,11 @@
-"""Reads what a @dataclass needs to write a class's __init__. See generated.stet."""
+"""Reads what a @dataclass needs to write a class's methods. See generated.stet."""
 import ast
 
 from flow import dotted_path
-from stet import Dataclass, Fallback, Field
+from stet import DataclassOptions, Fallback, Field
 
 FALLBACKS = {"default": Fallback.attribute, "default_factory": Fallback.factory}
+DEFAULTS = DataclassOptions(init=True, repr=True, eq=True, order=False, unsafe_hash=False, frozen=False, slots=False)
 
 
 def last_name(node):
@@ -17,26 +18,37 @@ def last_name(node):
     return (dotted_path(node) or [None])[-1]
 
 
+def switch(node, name, default):
+    """Returns the call's value for this keyword, or None unless it's a plain constant."""
+    given = {keyword.arg: keyword.value for keyword in node.keywords} if isinstance(node, ast.Call) else {}
+    if name in given:
+        return bool(given[name].value) if isinstance(given[name], ast.Constant) else None
+    return None if None in given else default
+
+
 def switches(node, **defaults):
-    """Returns the call's values for these keywords, or None unless they're plain constants."""
-    values = dict(defaults)
-    for keyword in node.keywords if isinstance(node, ast.Call) else []:
-        if keyword.arg is None or keyword.arg in defaults:
-            if not isinstance(keyword.value, ast.Constant):
-                return None
-            values[keyword.arg] = bool(keyword.value.value)
-    return values
+    """Returns None unless all of them can be read."""
+    values = {name: switch(node, name, default) for name, default in defaults.items()}
+    return None if None in values.values() else values
+
+
+def dataclass_decorators(node):
+    return [each for each in node.decorator_list if last_name(each) == "dataclass"]
 
 
 def may_be_given_slots(node):
-    decorators = [each for each in node.decorator_list if last_name(each) == "dataclass"]
-    return any(switches(each, slots=False) != {"slots": False} for each in decorators)
+    return any(switch(each, "slots", False) is not False for each in dataclass_decorators(node))
 
 
-def read_dataclass(node):
+def read_options(node):
+    decorators = dataclass_decorators(node)
+    return DataclassOptions(*(switch(decorators[0], *each) if decorators else None for each in DEFAULTS._asdict().items()))
+
+
+def read_fields(node):
     """Returns None if the class isn't a dataclass, or if its own fields can't all be read."""
-    decorator = next((each for each in node.decorator_list if last_name(each) == "dataclass"), None)
-    options = decorator and switches(decorator, init=True, kw_only=False)
+    decorators = dataclass_decorators(node)
+    options = decorators and switches(decorators[0], init=True, kw_only=False)
     if not options:
         return None
 
@@ -56,4 +68,4 @@ def read_dataclass(node):
                 fields.append(Field(name, True, is_keyword_only, Fallback.attribute if value else Fallback.inherited))
             case ast.If() | ast.Try():
                 return None
-    return Dataclass(fields, options["init"])
+    return fields

@@ -1,11 +1,17 @@
 // Finds what a class, or the first class in an order, has under a name.
 import graph
+import ./generated
 import ./methods { Method }
 import ./names { Meaning }
 import ./program { Program }
 
 // `method` is none if the name is set in some way that can't be followed, such as an assignment.
-pub data Member { line: Int, method: read Method?, is_generated: Bool = false }
+pub data Member {
+  line: Int,
+  method: read Method?,
+  is_dataclass_init: Bool = false,
+  is_certain: Bool = true,  // If not, an option that can't be read says whether it's there.
+}
 
 const abstract_method = Meaning.outside("abc.abstractmethod")
 
@@ -18,10 +24,59 @@ pub fn member(program: Program, class: Size, name: Str) -> Member? {
     return Member { line: binding.line, method: none }
   }
 
-  if name != "__init__" or not program.is_dataclass(class) { return none }
+  if name == "__init__" or generated.others.has(name) { given(program, class, name) } else { none }
+}
+
+fn is_bound(program: Program, class: Size, name: Str) -> Bool {
+  program.bindings(class)?.has(name) == true
+}
+
+// Returns none if that depends on an option that can't be read.
+fn dataclass_gives(program: Program, class: Size, name: Str) -> Bool? {
+  definition = program.definition(class) else return false
+  if program.is_dataclass(class) { generated.gives(definition.options, name) } else { false }
+}
+
+// @total_ordering writes each comparison that the class would otherwise get from object.
+fn total_ordering_gives(program: Program, class: Size, name: Str) -> Bool {
+  if not (generated.is_ordering(name) and program.has_total_ordering(class)) { return false }
+  order = program.hierarchy.order(class) else return false
+  not order[1..order.size - 1].any(ancestor => {
+    program.is_unknown(ancestor)
+      or is_bound(program, ancestor, name)
+      or dataclass_gives(program, ancestor, name) != false
+      or program.has_total_ordering(ancestor)
+  })
+}
+
+// Returns what Python gives a class that wasn't written with this name.
+fn given(program: Program, class: Size, name: Str) -> Member? {
   definition = try program.definition(class)
-  if definition.dataclass?.has_init == false { return none }
-  Member { line: definition.line, method: program.generated_inits.get(class), is_generated: true }
+  line = definition.line
+  if total_ordering_gives(program, class, name) {
+    return Member { line, method: generated.others.get(name) }
+  }
+
+  // A class that defines __eq__ has None for its __hash__, unless a dataclass's replaces that.
+  is_given = if name == "__hash__" and is_bound(program, class, "__eq__") {
+    true
+  } else {
+    dataclass_gives(program, class, name)
+  }
+
+  if is_given == false { return none }
+  is_dataclass_init = name == "__init__"
+  if is_given is none {
+    return Member { line, method: none, is_dataclass_init, is_certain: false }
+  }
+
+  if is_dataclass_init {
+    return Member { line, method: program.generated_inits.get(class), is_dataclass_init }
+  }
+
+  is_hashable = program.is_dataclass(class) and generated.is_hashable(definition.options)
+  if name == "__hash__" and not is_hashable { return Member { line, method: none } }
+  Member { line, method: generated.others.get(name) }
 }
 
 pub fn may_have(program: Program, class: Size, name: Str) -> Bool {

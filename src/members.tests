@@ -80,3 +80,10 @@ test "a parent's method counts however it's got at" {
   doors = with_order(text, (program, order) => side_doors(program, order, "__init__"))
   expect doors.keys() == ["reset", "restart"]
 }
+
+test "a method that a dataclass is given implements an abstract one" {
+  base = "import abc, dataclasses\nclass A:\n @abc.abstractmethod\n def __repr__(self): pass\n"
+  expect with_order(base + "@dataclasses.dataclass\nclass B(A): pass", abstract_methods) == []
+  expect with_order(base + "@dataclasses.dataclass(repr=False)\nclass B(A): pass", abstract_methods)
+    == ["__repr__"]
+}

@@ -34,6 +34,7 @@ const object: Size = 0
 const dataclass = Meaning.outside("dataclasses.dataclass")
 const generic = Meaning.outside("typing.Generic")
 const protocol = Meaning.outside("typing.Protocol")
+const total_ordering = Meaning.outside("functools.total_ordering")
 
 pub fn Program.of(take sources: List<Source>) -> Program {
   natives = Syntax.natives()
@@ -111,9 +112,15 @@ fn Program.write_inits(self) -> Map<Size, Method> {
   inits
 }
 
-pub fn Program.is_dataclass(self, class: Size) -> Bool {
+fn Program.has_decorator(self, class: Size, meaning: Meaning) -> Bool {
   definition = @definition(class) else return false
-  definition.decorators.any(decorator => @meaning(class, decorator) == dataclass)
+  definition.decorators.any(decorator => @meaning(class, decorator) == meaning)
+}
+
+pub fn Program.is_dataclass(self, class: Size) -> Bool { @has_decorator(class, dataclass) }
+
+pub fn Program.has_total_ordering(self, class: Size) -> Bool {
+  @has_decorator(class, total_ordering)
 }
 
 // Returns a dataclass's inherited fields and then its own, or none if some may be unknown.
@@ -129,7 +136,7 @@ fn Program.all_fields(self, order: [Size], found: Map<Size, List<Field>>) -> Lis
     for field in try found.get(nearest) { fields[field.name] = field }
   }
 
-  for field in try @definition(order[0])?.dataclass?.fields {
+  for field in try @definition(order[0])?.fields {
     var own = copy field
     if own.fallback is :inherited {
       has_default = order.any(class => @has_attribute(class, field.name))
@@ -145,7 +152,7 @@ fn Program.all_fields(self, order: [Size], found: Map<Size, List<Field>>) -> Lis
 // @dataclass removes a `field()` that has no plain default, and takes no slot for a default.
 fn Program.has_attribute(self, class: Size, name: Str) -> Bool {
   if @native(class)?.slots.has(name) == true { return false }
-  field = @definition(class)?.dataclass?.fields.last_where(field => field.name == name)
+  field = @definition(class)?.fields?.last_where(field => field.name == name)
   @bindings(class)?.has(name) == true and field?.fallback is not some(:required | :factory)
 }
 

@@ -8,7 +8,14 @@ import ./trace { Subject }
 import ./wrappers
 
 // A class in the order that has its own version of the method.
-pub data Definer { class: Size, line: Int, is_empty: Bool, is_decorated: Bool, is_generated: Bool }
+pub data Definer {
+  class: Size,
+  line: Int,
+  is_empty: Bool,
+  is_decorated: Bool,
+  is_dataclass_init: Bool,
+  is_certain: Bool,
+}
 
 pub type Absence =
   | skipped
@@ -39,7 +46,7 @@ pub spec fn is_used(steps: [Step], keyword: Text) -> Bool {
 // A dataclass that inherits from this one has run the __init__ that was written for it.
 pub spec fn has_stand_in(subject: Subject, steps: [Step], class: Size) -> Bool {
   any step in steps {
-    members.member(subject.program, step.class, subject.name)?.is_generated == true
+    members.member(subject.program, step.class, subject.name)?.is_dataclass_init == true
       and hierarchy.order_of(subject.program.hierarchy.lineages, step.class).has(class)
   }
 }
@@ -62,7 +69,7 @@ pub spec fn is_seen_to(subject: Subject, steps: [Step], definer: Definer) -> Boo
   has_run(steps, definer.class)
     or (definer.is_empty and not definer.is_decorated)
     or is_spared(subject, steps, definer.class)
-    or (definer.is_generated and has_stand_in(subject, steps, definer.class))
+    or (definer.is_dataclass_init and has_stand_in(subject, steps, definer.class))
     or is_above_a_comment(subject, steps, definer.class)
 }
 
@@ -71,7 +78,7 @@ pub spec fn is_run_or_marked(subject: Subject, path: Reviewed, definer: Definer)
   subject.program.is_native(definer.class)
     or definer.is_empty
     or has_run(path.run.steps, definer.class)
-    or (definer.is_generated and has_stand_in(subject, path.run.steps, definer.class))
+    or (definer.is_dataclass_init and has_stand_in(subject, path.run.steps, definer.class))
     or any each in path.not_run {
       each.definer == definer and each.absence is :skipped | :perhaps_skipped | :replaced
     }
@@ -97,7 +104,7 @@ pub fn definers(subject: Subject) -> List<Definer> {
     if members.member(subject.program, class, subject.name) is some(member) {
       any definer in result {
         definer.class == class
-          and definer.is_generated == member.is_generated
+          and definer.is_dataclass_init == member.is_dataclass_init
           and (not definer.is_empty or member.method?.is_empty == true)
           and if member.method is some(method) {
             definer.is_decorated or every each in method.decorators {
@@ -113,7 +120,14 @@ pub fn definers(subject: Subject) -> List<Definer> {
     is_empty = member.method?.is_empty == true
     is_decorated = member.method is some(method)
       and not method.decorators.all(each => wrappers.is_harmless(subject.program, class, each))
-    Definer { class, line: member.line, is_empty, is_decorated, is_generated: member.is_generated }
+    Definer {
+      class,
+      line: member.line,
+      is_empty,
+      is_decorated,
+      is_dataclass_init: member.is_dataclass_init,
+      is_certain: member.is_certain,
+    }
   })
 }
 
@@ -131,7 +145,7 @@ fn overrides(subject: Subject, step: Step, class: Size) -> Bool {
 
 // A dataclass's __init__ sets the fields of the dataclasses that it inherits from.
 fn sets_fields_of(subject: Subject, step: Step, class: Size) -> Bool {
-  members.member(subject.program, step.class, subject.name)?.is_generated == true
+  members.member(subject.program, step.class, subject.name)?.is_dataclass_init == true
     and subject.program.hierarchy.inherits(step.class, class)
 }
 
@@ -212,7 +226,7 @@ fn is_replaced(subject: Subject, steps: [Step], commented: [Size], class: Size) 
 fn absence(subject: Subject, steps: [Step], commented: [Size], definer: Definer) -> Absence {
   if definer.is_empty and not definer.is_decorated { return :nothing_to_run }
   if is_spared(subject, steps, definer.class) { return :nothing_to_run }
-  if definer.is_generated and steps.any(step => sets_fields_of(subject, step, definer.class)) {
+  if definer.is_dataclass_init and steps.any(step => sets_fields_of(subject, step, definer.class)) {
     return :overridden
   }
 
@@ -226,7 +240,7 @@ fn absence(subject: Subject, steps: [Step], commented: [Size], definer: Definer)
     and subject.may_come_later(steps[step_to_blame(subject, steps, definer.class)].class)
   if not is_unsure and is_replaced(subject, steps, commented, definer.class) { return :replaced }
   if definer.is_empty { return :perhaps_needed }
-  if is_unsure { :perhaps_skipped } else { :skipped }
+  if is_unsure or not definer.is_certain { :perhaps_skipped } else { :skipped }
 }
 
 // Returns the keywords that end in this step's **kwargs, if nobody used them or somebody needed

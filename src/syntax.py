@@ -7,7 +7,7 @@ import warnings
 
 import stubs
 from comments import has_comment, lines_ending_with_replaces
-from fields import may_be_given_slots, read_dataclass
+from fields import may_be_given_slots, read_fields, read_options
 from flow import MethodReader, dotted_path
 from peeks import PeekReader
 from private_names import bound_name, respell
@@ -242,12 +242,12 @@ class ModuleReader:
 
         inner = self.add_scope(ScopeKind.class_, scope)
         index = len(self.classes)
-        dataclass = read_dataclass(node)
         if may_be_given_slots(node):
             self.scopes_given_slots.add(inner)
-        self.classes.append(
-            ClassDef(node.name, node.lineno, inner, bases, metaclass, keywords, unpacks, decorators, dataclass, False)
-        )
+        self.classes.append(ClassDef(
+            node.name, node.lineno, inner, bases, metaclass, keywords, unpacks, decorators, read_options(node),
+            read_fields(node), False,
+        ))
         self.read_block(node.body, inner)
         slot_lists = len(self.scopes[inner].bindings.get("__slots__", []))
         if inner in self.scopes_given_slots or (slot_lists and slot_lists != sum(map(sets_no_slots, node.body))):

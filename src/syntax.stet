@@ -40,7 +40,16 @@ pub type Fallback =
 
 pub data Field { name: Text, is_in_init: Bool, is_keyword_only: Bool, fallback: Fallback }
 
-pub data Dataclass { fields: List<Field>, has_init: Bool }
+// Those of @dataclass that give the class methods. Each is none if it can't be read.
+pub data DataclassOptions {
+  init: Bool? = none,
+  repr: Bool? = none,
+  eq: Bool? = none,
+  order: Bool? = none,
+  unsafe_hash: Bool? = none,
+  frozen: Bool? = none,
+  slots: Bool? = none,
+}
 
 pub data ClassDef {
   name: Text,
@@ -51,8 +60,9 @@ pub data ClassDef {
   keywords: List<Text>,    // the statement's, apart from `metaclass`
   unpacks_keywords: Bool,  // It has a `**options`.
   decorators: List<Reference>,
-  dataclass: Dataclass?,  // if it looks like one, and its fields can all be read
-  may_have_slots: Bool,   // that take up room in its objects
+  options: DataclassOptions,  // if it looks like a dataclass
+  fields: List<Field>?,       // likewise, and if they can all be read
+  may_have_slots: Bool,       // that take up room in its objects
 }
 
 // What a `*` import of the module gives. That depends on its `__all__`, if it has one.
