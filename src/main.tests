@@ -1480,3 +1480,29 @@ test "a chain stops at the __hash__ that a class loses by defining __eq__" with 
     }
   })
 }
+
+test "a class is unsure if its __new__ may repeat or prevent its setup" with scenarios {
+  source = """
+    class Base:
+        def __init__(self): print("setup")
+    class Twice(Base):
+        def __new__(cls):
+            obj = super().__new__(cls)
+            obj.__init__()
+            return obj
+    class Below(Twice): pass
+    class Forgot(Base):
+        def __new__(cls):
+            super().__new__(cls)
+    class Once(Base):
+        def __new__(cls):
+            obj = super().__new__(cls)
+            obj.made = True
+            return obj
+    """
+
+  with_files([("made.py", source)], () => {
+    expect run_command("--problems made.py")
+      == CommandResult { exit_code: 3, stdout: "5 classes: 2 sound, 3 unsure\n" }
+  })
+}
