@@ -97,6 +97,41 @@ def check_keywords(keywords):
     assert sum(status == "sound" for status, _ in reports) >= 50
 
 
+MAKERS = ["super().__new__(cls)", "object.__new__(cls)", "make(cls)"]
+NEW_BODIES = [
+    "return NEW", "obj = NEW; obj.made = cls.__init__ is not None; return obj", "obj = NEW; obj.__init__(); return obj",
+    "obj = NEW; Base.__init__(obj); return obj", "obj = NEW; getattr(obj, '__init__')(); return obj",
+    "obj = NEW; init = cls.__init__; init(obj); return obj", "obj = NEW; [obj.__init__() for _ in 'x']; return obj",
+]
+FORGETFUL_BODIES = ["NEW", "obj = NEW; return", "obj = NEW; return None", "def made(): return 1\n  obj = NEW"]
+
+
+def times_set_up(source):
+    names = {"runs": [], "make": object.__new__}
+    exec(source, names)
+    try:
+        made = names["C"]()
+    except AttributeError:  # A parent's __new__ gave None.
+        return 0
+    return 0 if made is None else names["runs"].count(made)
+
+
+def check_setup_runs_once(*options):
+    """Whatever each __new__ does with the object, a class is sound just if Python sets it up once."""
+    bodies = [body.replace("NEW", maker) for body in NEW_BODIES for maker in MAKERS]
+    bodies += [body.replace("NEW", maker) for body in FORGETFUL_BODIES for maker in MAKERS[:2]]
+    methods = ["pass", *(f"def __new__(cls):\n  {body}" for body in bodies)]
+    base = "class Base:\n def __init__(self): runs.append(self)\n"
+    sources = [f"{base}class A(Base):\n {a}\nclass C(A):\n {c}\n" for a in methods for c in methods]
+    reports = reports_on_last_classes("once", sources, *options)
+    check_none_wrong([
+        (status, f"{source}\n{report}") for source, (status, report) in zip(sources, reports)
+        if status != ("sound" if times_set_up(source) == 1 else "unsure") or (status == "unsure") != ("UNSURE" in report)
+    ])
+
+
+check_setup_runs_once()
+check_setup_runs_once("--method=__init__")
 check_assumed_calls()
 check_keywords(("a",))
 check_keywords(("a", "b"))
