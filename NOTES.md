@@ -48,6 +48,7 @@ None.
 - If `__new__` and `__init__` are both written and both followed, and no call suits both, then `__new__` is checked with `__init__`'s call. A dataclass's `__init__` counts as written, and so does a built-in exception's or container's. That holds even for a `__new__` that calls no parent, if its chain is followed, so a factory may be called broken. A call suits a chain if no path refuses or lacks an argument, and it doesn't make every path raise. Keywords that a method only tests for are tried singly and all together.
 - If some one call suits both `__new__` and `__init__`, each chain shows its own, even if the `__init__` is a built-in's. So an exception with only `__new__(cls, code)` is sound and shows `__new__(code=)`, though `--keyword code` calls it broken. Rule 9 is about the call shown and its own chain.
 - A `__new__` that calls no parent only has to suit an `__init__`, written or built in, if its chain is followed. Without `--keyword` or `--method`, a lone one isn't.
+- A class's `__init__` and `__new__` chains are unsure at best if a `__new__` that runs for it calls any `__init__`, or calls a parent's `__new__` and has no `return` with a value other than `None`. That holds even if the `__new__` chain isn't shown. An `__init__` that's called by a helper isn't seen, and nor is a `return` that's missing on only some paths.
 - Without `--method`, each `--keyword` goes to any written `__new__` as well as to `__init__`, or to `__new__` alone if the only `__init__` is `object`'s. If both get the keywords, they get the same arguments by position too.
 - A dropped keyword is only a fault if no method used it, or a later one in its chain wanted it. If `__new__` and `__init__` share a call, a use on any path of either that doesn't raise counts for the other, but it doesn't excuse keeping the keyword from a later method that wanted it. Another value that the chain passes under the same name doesn't count as a use of the caller's. A class may keep a keyword from its own ancestors, but not from a sibling, whether it takes it or only reads it.
 - A read that leaves `**kwargs` as it is, such as `kwargs.get("color")`, `"color" in kwargs` or printing it, only counts on its own path if a later method wants the keyword. That's one that names it and has yet to run, even if it's given another value or is replaced on purpose. If none does, a read on any of the method's paths that doesn't raise counts for them all. There a path raises if the method does, or if it calls a parent that only raises.

@@ -3,6 +3,7 @@ part proofs/chain
 
 import ./arguments { Arguments }
 import ./caller
+import ./construction
 import ./explorer
 import ./hierarchy
 import ./natives
@@ -23,6 +24,8 @@ pub type Caveat =
   | class_wrapper(Size, Text)  // A decorator, a metaclass or a subscript may change this class.
   | slots(Size, Size)          // This class's __slots__ may clash with this native.
   | moved_setup
+  | new_calls_init(Size)  // This class's __new__ does.
+  | new_returns_nothing(Size)
   | unseen_keywords
   | too_many_paths
   | always_raises
@@ -154,6 +157,10 @@ pub fn check(subject: Subject, given: Arguments?, used_elsewhere: [Text] = []) -
       .map(((class, native)) => Caveat.slots(class, native))
   )
   if natives.has_moved_setup(subject.program, subject.order) { caveats.push(:moved_setup) }
+  if subject.name is "__init__" | "__new__" {
+    caveats.append(construction.caveats(subject.program, subject.order))
+  }
+
   if call.is_open { caveats.push(:unseen_keywords) }
   if not traced.is_complete { caveats.push(:too_many_paths) }
   if traced.always_raises() { caveats.push(:always_raises) }

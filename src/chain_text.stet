@@ -72,6 +72,10 @@ fn caveat_text(program: Program, caveat: Caveat) -> Text {
     :slots(class, native) =>
       "the __slots__ of {program.classes[class].name} may clash with {program.classes[native].name}"
     :moved_setup => "a written __new__ moves OSError's setup out of __init__"
+    :new_calls_init(class) =>
+      "{program.classes[class].name}.__new__ calls an __init__, so the setup may run twice"
+    :new_returns_nothing(class) =>
+      "{program.classes[class].name}.__new__ doesn't return its object, so the setup may never run"
     :unseen_keywords => "it's given keywords that can't be seen"
     :too_many_paths => "only the first {max_paths} paths were followed"
     :always_raises => "every path raises an exception"

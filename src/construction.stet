@@ -2,6 +2,7 @@
 // that each chain is sound with a call of its own.
 import ./arguments { Arguments }
 import ./caller
+import ./chain { Caveat }
 import ./members
 import ./plan { Plan }
 import ./program { Program }
@@ -146,4 +147,36 @@ pub fn plan_with(subject: Subject, call: Arguments) -> Plan {
   always_raises = traced.always_raises()
   used = traced.runs.filter(run => always_raises or not run.raises).flat_map(run => run.used.keys())
   Plan { name: subject.name, call, used_elsewhere: Set.of(used).keys() }
+}
+
+// Returns the classes whose __new__ may run, whatever the call is.
+fn makers(program: Program, order: [Size]) -> Set<Size> {
+  traced = trace(Subject { program, order, name: "__new__" }, Arguments { is_open: true })
+  var classes = Set<Size>(), may_run_more = not traced.is_complete
+  for run in traced.runs {
+    for step in run.steps {
+      classes.add(step.class)
+      if step.doubts.any(doubt => doubt.may_hide_calls()) { may_run_more = true }
+    }
+  }
+
+  if may_run_more { classes.extend(order) }
+  classes
+}
+
+// Python runs __init__ once on whatever object __new__ returns, so __new__ can repeat or prevent
+// it.
+pub fn caveats(program: Program, order: [Size]) -> List<Caveat> {
+  var found = List<Caveat>()
+  if not members.is_written(program, order, "__new__") { return found }
+  for class in makers(program, order) {
+    method = members.member(program, class, "__new__")?.method else continue
+    making = method.making else continue
+    if making.calls_init { found.push(:new_calls_init(class)) }
+    if making.returns_nothing and members.uses_parent(program, order, class, method, "__new__") {
+      found.push(:new_returns_nothing(class))
+    }
+  }
+
+  found
 }

@@ -4,8 +4,8 @@ import functools
 
 from base_loops import BASE_LISTS, holders_in, methods_reached
 from stet import (
-    Action, Branch, Call, Condition, Handling, Kind, Lookup, Method, Obscurity, Parameter, ParentUse, Passing,
-    Signature, Target,
+    Action, Branch, Call, Condition, Handling, Kind, Lookup, Making, Method, Obscurity, Parameter, ParentUse,
+    Passing, Signature, Target,
 )
 
 # Stet refuses a value that nests much deeper than this many branches.
@@ -59,16 +59,48 @@ def is_property(function):
     return any(name in names for decorator in function.decorator_list for name in dotted_path(decorator)[-1:])
 
 
-def kind_of(function):
-    is_async = isinstance(function, ast.AsyncFunctionDef)
+def own_nodes(function, kinds):
+    """Yields the nodes of these kinds, apart from those in nested functions."""
     pending = list(function.body)
     while pending:
         node = pending.pop()
-        if isinstance(node, (ast.Yield, ast.YieldFrom)):
-            return Kind.async_generator if is_async else Kind.generator
+        if isinstance(node, kinds):
+            yield node
         if not isinstance(node, (ast.Name, ast.Constant, ast.FunctionDef, ast.AsyncFunctionDef, ast.Lambda)):
             pending += ast.iter_child_nodes(node)
+
+
+def kind_of(function):
+    is_async = isinstance(function, ast.AsyncFunctionDef)
+    if any(own_nodes(function, (ast.Yield, ast.YieldFrom))):
+        return Kind.async_generator if is_async else Kind.generator
     return Kind.coroutine if is_async else Kind.plain
+
+
+def is_none(value):
+    return value is None or (isinstance(value, ast.Constant) and value.value is None)
+
+
+def is_init(node):
+    match node:
+        case ast.Attribute(_, "__init__") | ast.Call(ast.Name("getattr"), [_, ast.Constant("__init__"), *_]):
+            return True
+    return False
+
+
+def making_in(function):
+    """Describes what a __new__ does with its object."""
+    holders = set()
+    for node in ast.walk(function):
+        match node:
+            case (
+                ast.Assign([*_, ast.Name(name)], value) | ast.AnnAssign(ast.Name(name), _, value)
+                | ast.NamedExpr(ast.Name(name), value)
+            ) if is_init(value):
+                holders.add(name)
+    callees = [node.func for node in ast.walk(function) if isinstance(node, ast.Call)]
+    calls_init = any(is_init(callee) or any(is_name(callee, name) for name in holders) for callee in callees)
+    return Making(calls_init, all(is_none(each.value) for each in own_nodes(function, ast.Return)))
 
 
 def handlings_in(function, kind):
@@ -307,7 +339,7 @@ class MethodReader:
         return Method(
             self.kind, signature(self.function.args), decorators, actions, [], self.obscurities, self.parent_uses,
             self.mentions, list(dict.fromkeys(self.helpers)), list(dict.fromkeys(self.peeks)), self.reads_all_kwargs,
-            all(map(is_placeholder, body)), says_replaces,
+            all(map(is_placeholder, body)), says_replaces, making_in(self.function) if self.name == "__new__" else None,
         )
 
     def obscure(self, node, obscurity):

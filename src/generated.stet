@@ -17,6 +17,7 @@ fn method(take parameters: List<Parameter>, take helpers: List<Text>) -> Method 
     reads_all_kwargs: false,
     is_empty: false,
     says_replaces: false,
+    making: none,
   }
 }
 

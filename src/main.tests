@@ -1506,3 +1506,18 @@ test "a class is unsure if its __new__ may repeat or prevent its setup" with sce
       == CommandResult { exit_code: 3, stdout: "5 classes: 2 sound, 3 unsure\n" }
   })
 }
+
+test "the reason is given if a __new__ may repeat or prevent the setup" with scenarios {
+  (body, reason) = each(
+    (
+      "obj = make(cls); obj.__init__(); return obj",
+      "calls an __init__, so the setup may run twice",
+    ),
+    ("super().__new__(cls)", "doesn't return its object, so the setup may never run"),
+  )
+
+  with_files([("a.py", "class A:\n def __new__(cls): {body}")], () => {
+    result = run_command("a.py {each("", "-m __init__", "-m __new__")}".trim_end())
+    expect result.exit_code == 3 and result.stdout.contains("    UNSURE: A.__new__ {reason}\n")
+  })
+}

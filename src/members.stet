@@ -118,7 +118,13 @@ pub fn abstract_methods(program: Program, order: [Size]) -> List<Text> {
 }
 
 // Whether the class's method may call a parent's method of this name.
-fn uses_parent(program: Program, order: [Size], class: Size, method: Method, name: Str) -> Bool {
+pub fn uses_parent(
+  program: Program,
+  order: [Size],
+  class: Size,
+  method: Method,
+  name: Str,
+) -> Bool {
   for use in method.parent_uses {
     if use.name is some(used) and used != name { continue }
     owner = use.owner else return true

@@ -80,6 +80,9 @@ pub type Obscurity =
 // in a loop over the bases.
 pub data ParentUse { name: Text?, owner: Reference? }
 
+// What a __new__ does with its object.
+pub data Making { calls_init: Bool, returns_nothing: Bool }
+
 pub data Method {
   kind: Kind,
   signature: Signature,
@@ -94,6 +97,7 @@ pub data Method {
   reads_all_kwargs: Bool,
   is_empty: Bool,       // It has only a docstring, `pass` or `...`, or it's left to subclasses.
   says_replaces: Bool,  // Its `def` line ends with the comment `# chains: replaces`.
+  making: Making?,
 }
 
 pub fn Method.may_peek_at(self, keyword: Text) -> Bool { @reads_all_kwargs or @peeks.has(keyword) }
