@@ -1521,3 +1521,47 @@ test "the reason is given if a __new__ may repeat or prevent the setup" with sce
     expect result.exit_code == 3 and result.stdout.contains("    UNSURE: A.__new__ {reason}\n")
   })
 }
+
+test "a familiar name may be imported under another" with scenarios {
+  source = """
+    from contextlib import suppress as ignoring
+    from dataclasses import dataclass, dataclass as dc, field as dc_field
+    from typing import ClassVar as Shared
+    @dataclass
+    class Item:
+        size: int = dc_field(init=False, default=0)
+        name: str
+    class Good(Item):
+        def __init__(self): super().__init__("x")
+    class Bad(Item):
+        def __init__(self): super().__init__(size=1, name="x")
+    class Quiet(Item):
+        def __init__(self):
+            with ignoring(OSError):
+                open("missing")
+                super().__init__("x")
+    @dc
+    class Tag:
+        count: Shared[int]
+        text: str
+    class Note(Tag):
+        def __init__(self): super().__init__("x")
+    """
+
+  with_files([("renamed.py", source)], () => {
+    expect run_command("--problems renamed.py") == CommandResult {
+      exit_code: 1,
+      stdout: """
+        Bad (renamed.py:10): broken
+          order: Bad, Item, object
+          __init__(): broken
+            1. Bad.__init__ (renamed.py:11) passes on size, name
+            2. Item.__init__ (renamed.py:5) takes name
+                 LEFTOVER: it doesn't accept size
+
+        6 classes: 4 sound, 1 unsure, 1 broken
+
+        """,
+    }
+  })
+}
