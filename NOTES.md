@@ -30,6 +30,7 @@ None.
 - An import is only followed to a file that was given, and any folder outside a package is taken to be on Python's path. If several could match, the one in a folder above the importer wins, or else the name is unknown.
 - An absolute import of a standard module only matches a module or a package in the importer's folder or one above it. A folder with no `__init__.py` isn't a package here. The standard modules are those of the Python that the command was built with.
 - A name that could be either of two things is an unknown base. That happens after `try: import … except: …`, if `global` or `nonlocal` sets it, or if it's bound again and a loop, a function or a circle of imports could see either value. A name that leads through more than 500 aliases and imports is unknown too.
+- A familiar name that a file imports with `as`, such as `field`, `ClassVar`, `dataclass` or `suppress`, is read as it is under its own name, unless a function has a name of its own that hides it. One that another file has renamed isn't, so a `field` that's got that way counts as a helper function.
 - A base such as `Box[int]` is taken for `Box` if that was read, or is one of Python's own generics, and is otherwise unknown. A `__class_getitem__` that was written for `Box` counts as an unfamiliar decorator of the class with that base.
 - A base that Python can't write back out, such as one with a control character inside an f-string's braces, is unknown, and is named by its line.
 - An unknown base is ordered as if it inherited straight from `object`. A conflict that its real ancestors might settle is "perhaps impossible", which counts as unsure, though `--problems` prints it. So is one that an unfamiliar metaclass, an ancestor's unfamiliar decorator, `TypedDict` or an unknown base after `Generic[T]` might settle. Any other unknown base is taken to leave the bases of the classes below it alone.

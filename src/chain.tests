@@ -441,3 +441,10 @@ test "total_ordering only writes a comparison that no ancestor has" {
 
   expect findings("__le__", text) == "sound"
 }
+
+test "a function's own name hides one that's imported with `as`" {
+  text = "from contextlib import suppress as guard\nclass A:\n f(self): work()\n"
+  body = "\n  with guard(E): load(); super().f()"
+  expect setup(text + below("A", body)) == "unsure"
+  expect setup(text + below("A", body).replace("(self)", "(self, guard)")) == "sound"
+}

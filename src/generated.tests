@@ -61,3 +61,5 @@ test "a built-in's method is a field's default, but its slot isn't" {
   expect required("@dataclass\nclass A(dict):\n size: int\n items: list") == ["size"]
   expect required("@dataclass\nclass A(ModuleNotFoundError):\n name: str") == ["name"]
 }
+
+expect required("def secret(): return field()\n@dataclass\nclass A:\n token: str = secret()") == []

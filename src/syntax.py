@@ -6,6 +6,7 @@ import sys
 import warnings
 
 import stubs
+from aliases import restore_spellings, written_name
 from comments import has_comment, lines_ending_with_replaces
 from fields import may_be_given_slots, read_fields, read_options
 from flow import MethodReader, dotted_path
@@ -90,6 +91,7 @@ class ModuleReader:
     def read(self, source):
         tree = ast.parse(source)
         respell(tree, source)
+        restore_spellings(tree)
         self.replaces_lines = lines_ending_with_replaces(source)
         self.read_block(tree.body, self.add_scope(ScopeKind.module, None))
         has_all = "__all__" in self.scopes[0].bindings
@@ -129,7 +131,9 @@ class ModuleReader:
 
     def reference(self, node, scope):
         is_subscripted = isinstance(node, ast.Subscript)
-        path = dotted_path(node.value if is_subscripted else node)
+        name = node.value if is_subscripted else node
+        if path := dotted_path(name):
+            path[0] = written_name(name)
         try:
             text = ".".join(path) if path and not is_subscripted else ast.unparse(node)
         except ValueError:  # Some valid literals can't be written back.

@@ -1,0 +1,73 @@
+"""Gives a familiar name that's imported with `as` its own spelling back, since the readers go by spelling."""
+import ast
+import re
+
+# The names that flow.py, fields.py and the other readers look for.
+FAMILIAR = {
+    "AttributeError", "ClassVar", "Exception", "KW_ONLY", "KeyError", "LookupError", "NotImplementedError",
+    "cached_property", "classmethod", "dataclass", "dict", "field", "getattr", "len", "list", "property", "repr", "set",
+    "sorted", "staticmethod", "suppress", "tuple", "type",
+}
+
+FUNCTIONS = (ast.FunctionDef, ast.AsyncFunctionDef, ast.Lambda)
+SCOPES = (*FUNCTIONS, ast.ClassDef)
+
+
+def written_name(node):
+    """Returns the first part of a dotted name as the file has it, which is what gets looked up."""
+    while isinstance(node, ast.Attribute):
+        node = node.value
+    return getattr(node, "written_id", node.id)
+
+
+def statements_in(node):
+    for block in ("body", "handlers", "cases", "orelse", "finalbody"):
+        for statement in getattr(node, block, []):
+            yield statement
+            yield from statements_in(statement)
+
+
+def body_of(scope):
+    return [scope.body] if isinstance(scope, ast.Lambda) else scope.body
+
+
+def nodes_in(scope):
+    """Yields the scope's own nodes, which leaves out the bodies of the scopes inside it."""
+    pending = list(body_of(scope))
+    while pending:
+        yield (node := pending.pop())
+        inner = set(body_of(node)) if isinstance(node, SCOPES) else ()
+        pending += [child for child in ast.iter_child_nodes(node) if child not in inner]
+
+
+def imported(nodes):
+    aliases = [alias for node in nodes if isinstance(node, ast.ImportFrom) for alias in node.names]
+    return {alias.asname: alias.name for alias in aliases if alias.asname and alias.name in FAMILIAR}
+
+
+def local_names(function, nodes):
+    for node in [*ast.iter_child_nodes(function.args), *nodes]:
+        match node:
+            case ast.arg(name) | ast.Name(name, ast.Store()) | ast.FunctionDef(name) | ast.ClassDef(name):
+                yield name
+            case ast.alias(name, asname):
+                yield asname or name
+
+
+def restore_in(scope, outer):
+    nodes = list(nodes_in(scope))
+    hidden = set(local_names(scope, nodes)) if isinstance(scope, FUNCTIONS) else ()
+    spellings = {alias: name for alias, name in outer.items() if alias not in hidden} | imported(nodes)
+    for node in nodes:
+        match node:
+            case ast.Name(alias, ast.Load()) if alias in spellings:
+                node.id, node.written_id = spellings[alias], alias
+            case ast.AnnAssign(annotation=ast.Constant(str(text)) as quoted):
+                quoted.value = re.sub(r"^\s*(\w+)", lambda first: spellings.get(first[1], first[1]), text)
+            case _ if isinstance(node, SCOPES):
+                restore_in(node, spellings)
+
+
+def restore_spellings(tree):
+    if imported(statements_in(tree)):
+        restore_in(tree, {})
