@@ -1565,3 +1565,20 @@ test "a familiar name may be imported under another" with scenarios {
     }
   })
 }
+
+test "another name for super leaves the chain unsure, with no skip" with scenarios {
+  source = """
+    _super = super
+    class Base:
+        def __init__(self): self.ready = True
+    class Aliased(Base):
+        def __init__(self): _super(Aliased, self).__init__()
+    class Plain(Base):
+        def __init__(self): super().__init__()
+    """
+
+  with_files([("alias.py", source)], () => {
+    expect run_command("--problems alias.py")
+      == CommandResult { exit_code: 3, stdout: "3 classes: 2 sound, 1 unsure\n" }
+  })
+}
