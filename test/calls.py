@@ -91,6 +91,31 @@ def indirect_calls():
         yield Case(source.replace("F", "__init__"), "__repr__", False)
 
 
+def other_names_for_super():
+    """Each way for the file to name super, before or after the class, with a call through it or two."""
+    settings = [
+        "up = super", "up: type = super", "first = up = super", "up, size = super, len", "first = super\nup = first",
+        "if True:\n up = super", "try: from missing import up\nexcept ImportError: up = super",
+        "up = None or super", "up = super if True else None", "import builtins\nup = builtins.super",
+        "from builtins import super as up",
+    ]
+    methods = [
+        ("__init__(self)", "up(C, self).__init__()", "__repr__"), ("f(self)", "up(C, self).f()", "f"),
+        ("f(self)", "parent = up(C, self); parent.f()", "f"), ("f(self, other=0)", "up(C, self).f(self)", "f"),
+        ("__new__(cls)", "up(C, cls).__new__(cls)", "__repr__"),
+    ]
+    for setting, (head, call, method), count in itertools.product(settings, methods, [1, 2]):
+        ending = "; return object.__new__(cls)" if "cls" in head else ""
+        classes = f"class A:\n def {head}: ran(){ending}\nclass C(A):\n def {head}: {'; '.join([call] * count)}{ending}\n"
+        yield Case(f"{setting}\n{classes}", method, False)
+        yield Case(f"{classes}{setting}\n", method, False)
+
+    # These have nothing to do with super.
+    for parameters, call in [("", "size('')"), ("up=len", "up('')")]:
+        own = f"def __init__(self, {parameters}): {call}; super().__init__()"
+        yield Case(f"up, size = super, len\nclass A:\n def __init__(self): ran()\nclass C(A):\n {own}\n", "__repr__", True)
+
+
 def loops_over_bases():
     """Each way to go through the bases, with each way to call their method. C has one base or two."""
     lists = ["C.__bases__", "reversed(type(self).__bases__)", "self.__class__.__mro__[1:-2]", "C.mro()[1:-2]"]
@@ -147,5 +172,6 @@ def check(family):
 check(coroutines_and_generators)
 check(private_names)
 check(indirect_calls)
+check(other_names_for_super)
 check(loops_over_bases)
 check(receivers)
