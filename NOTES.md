@@ -37,6 +37,7 @@ None.
 - A private name is spelled as Python stores it, in the report and for `--method`, so `__load` in class `A` is `_A__load`.
 - A method with only `pass`, `...`, a docstring or `raise NotImplementedError` may be skipped or repeated freely, though with an unfamiliar decorator that leaves the chain unsure. Any other repeat is a fault, even a deliberate one.
 - Only calls to a parent's method of the same name are steps. One that's made from a helper, a loop or a nested function, through a variable, or to a class method by its class's name leaves the chain unsure at best, as does an unfamiliar decorator or metaclass. A property that reads its parent's isn't followed.
+- A method that uses a name which its file's top level sets to `super`, or imports `super` as, is followed, and is unsure at best. What it seems to skip is only perhaps skipped.
 - A method that gets its namesake from a class in a loop or a comprehension over `__bases__`, `__mro__` or `mro()` is followed, and is unsure at best. Elsewhere, `x.close(self)` on an unknown `x` doesn't make `close` a chain, since visitors look the same. Nor does a parent call that's only in a helper.
 - Code outside the classes is trusted not to call a parent, replace a method or swallow an exception, apart from `suppress`. So a parent that's called from a plain function or by another name, as after `_up = Base.__init__`, is marked as skipped, and a repeat there is missed.
 - A parent's coroutine or generator leaves the chain unsure, unless it's awaited or iterated right where it's called, or a plain method returns it to a caller that does.

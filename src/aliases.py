@@ -1,6 +1,8 @@
-"""Gives a familiar name that's imported with `as` its own spelling back, since the readers go by spelling."""
+"""Respells a file's own names for the familiar ones, since the readers go by spelling."""
 import ast
 import re
+
+from flow import RENAMED_SUPER, dotted_path
 
 # The names that flow.py, fields.py and the other readers look for.
 FAMILIAR = {
@@ -20,11 +22,12 @@ def written_name(node):
     return getattr(node, "written_id", node.id)
 
 
-def statements_in(node):
+def statements_in(node, leaving_out=()):
     for block in ("body", "handlers", "cases", "orelse", "finalbody"):
         for statement in getattr(node, block, []):
-            yield statement
-            yield from statements_in(statement)
+            if not isinstance(statement, leaving_out):
+                yield statement
+                yield from statements_in(statement, leaving_out)
 
 
 def body_of(scope):
@@ -43,6 +46,36 @@ def nodes_in(scope):
 def imported(nodes):
     aliases = [alias for node in nodes if isinstance(node, ast.ImportFrom) for alias in node.names]
     return {alias.asname: alias.name for alias in aliases if alias.asname and alias.name in FAMILIAR}
+
+
+def names_set(target, value, supers):
+    """Yields the names in the target that the assignment may set to super."""
+    match target, value:
+        case _, ast.BoolOp(_, options):
+            for option in options:
+                yield from names_set(target, option, supers)
+        case _, ast.IfExp(_, first, second):
+            for option in (first, second):
+                yield from names_set(target, option, supers)
+        case ast.Tuple(targets) | ast.List(targets), ast.Tuple(values) | ast.List(values):
+            for pair in zip(targets, values):
+                yield from names_set(*pair, supers)
+        case ast.Name(name), _ if ".".join(dotted_path(value)) in supers:
+            yield name
+
+
+def names_for_super(tree):
+    own = {"super", "builtins.super"}
+    supers = set(own)
+    for statement in statements_in(tree, leaving_out=SCOPES):
+        match statement:
+            case ast.Assign(targets, value):
+                supers.update([name for target in targets for name in names_set(target, value, supers)])
+            case ast.AnnAssign(target, _, value):
+                supers.update(list(names_set(target, value, supers)))
+            case ast.ImportFrom(names=aliases):
+                supers.update(alias.asname for alias in aliases if alias.asname and alias.name == "super")
+    return supers - own
 
 
 def local_names(function, nodes):
@@ -69,5 +102,6 @@ def restore_in(scope, outer):
 
 
 def restore_spellings(tree):
-    if imported(statements_in(tree)):
-        restore_in(tree, {})
+    supers = dict.fromkeys(names_for_super(tree), RENAMED_SUPER)
+    if supers or imported(statements_in(tree)):
+        restore_in(tree, supers)

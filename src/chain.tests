@@ -448,3 +448,9 @@ test "a function's own name hides one that's imported with `as`" {
   expect setup(text + below("A", body)) == "unsure"
   expect setup(text + below("A", body).replace("(self)", "(self, guard)")) == "sound"
 }
+
+test "another name for super only excuses a skip if it may make the call" {
+  text = "up = super\nclass A:\n f(self): work()\n" + below("A", "self.close()")
+  expect setup(text + "\n def close(self): up(C, self).f()") == "unsure, A perhaps_skipped"
+  expect setup(text + "\n def close(self): up(C, self).close()") == "broken, A skipped"
+}

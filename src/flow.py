@@ -16,6 +16,9 @@ LEAVES = (ast.Constant, ast.expr_context, ast.operator, ast.cmpop)
 # Any other node that isn't a leaf is taken to be able to raise an exception.
 NEVER_RAISE = (ast.Name, ast.keyword, ast.Starred)
 
+# How aliases.py spells any other name for super. A call through one isn't followed.
+RENAMED_SUPER = "<super>"
+
 OPPOSITES = {ast.NotIn: ast.In, ast.IsNot: ast.Is, ast.NotEq: ast.Eq}
 
 
@@ -32,8 +35,8 @@ def is_name(node, name):
     return isinstance(node, ast.Name) and node.id == name
 
 
-def is_super(node):
-    return isinstance(node, ast.Call) and is_name(node.func, "super")
+def is_super(node, spelling="super"):
+    return isinstance(node, ast.Call) and is_name(node.func, spelling)
 
 
 def is_key(node):
@@ -376,7 +379,7 @@ class MethodReader:
 
     def read(self, node):
         # Most nodes are leaves that can't matter.
-        if isinstance(node, ast.Name) and node.id not in ("super", self.kwargs) or isinstance(node, LEAVES):
+        if isinstance(node, ast.Name) and node.id not in ("super", RENAMED_SUPER, self.kwargs) or isinstance(node, LEAVES):
             return []
         if isinstance(node, ast.Attribute) and node.attr in BASE_LISTS:
             self.has_seen_bases = True
@@ -622,6 +625,7 @@ class MethodReader:
                     return self.parent_call(node, target, args[1:] if name == "__new__" else args)
             case ast.Call(ast.Attribute(owner, name), [first, *args]) if (
                 is_name(first, self.receiver) and not is_name(owner, self.receiver)
+                and not is_super(owner, RENAMED_SUPER)
             ):
                 self.parent_uses.append(ParentUse(name, self.reference(owner)))
                 if name != self.name:
@@ -643,7 +647,11 @@ class MethodReader:
                 self.mention(name, reference)
                 if name == self.name:
                     self.obscure(node, Obscurity.mention(reference))
-            case ast.Name("super"):
+            case ast.Attribute(owner, name) if is_super(owner, RENAMED_SUPER):
+                self.parent_uses += [ParentUse(name, None), ParentUse(self.name, None)]
+                self.obscure(node, Obscurity.indirect_super)
+                return self.read_all(owner.args)
+            case ast.Name(name) if name in ("super", RENAMED_SUPER):
                 self.parent_uses.append(ParentUse(None, None))
                 self.obscure(node, Obscurity.indirect_super)
         return None
