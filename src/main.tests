@@ -1582,3 +1582,26 @@ test "another name for super leaves the chain unsure, with no skip" with scenari
       == CommandResult { exit_code: 3, stdout: "3 classes: 2 sound, 1 unsure\n" }
   })
 }
+
+test "an __init__ that's a generator or a coroutine isn't sound" with scenarios {
+  source = """
+    class Base:
+        def __init__(self): self.ready = True
+    class Yields(Base):
+        def __init__(self):
+            yield
+            super().__init__()
+    class Waits:
+        async def __init__(self): self.ready = True
+    class Helper(Base):
+        def __init__(self):
+            def rows(): yield 1
+            self.rows = rows
+            super().__init__()
+    """
+
+  with_files([("lazy.py", source)], () => {
+    expect run_command("--problems lazy.py")
+      == CommandResult { exit_code: 3, stdout: "4 classes: 2 sound, 2 unsure\n" }
+  })
+}
