@@ -3,6 +3,7 @@
 import collections
 import inspect
 import itertools
+import re
 import warnings
 
 from small_cases import check_none_wrong, reports_on_last_classes
@@ -59,6 +60,11 @@ def coroutines_and_generators():
     for top, middle, own, call in itertools.product(tops, middles, plain + other, ["super().f()", "B.f(self)"]):
         source = f"class A:\n {top}\nclass B(A):\n {middle}\nclass C(B):\n {own.replace('...', call)}\n"
         yield Case(source, "f", own in plain)
+
+        # Python only accepts None from the first __init__.
+        setup = re.sub(r"\bf\(", "__init__(", source)
+        setup = setup.replace("return ran()", "ran()") if own == "def f(self): return ..." else setup
+        yield Case(setup, "__repr__", own in plain)
 
 
 def private_names():
