@@ -40,7 +40,7 @@ None.
 - A method that uses a name which its file's top level sets to `super`, or imports `super` as, is followed, and is unsure at best. What it seems to skip is only perhaps skipped.
 - A method that gets its namesake from a class in a loop or a comprehension over `__bases__`, `__mro__` or `mro()` is followed, and is unsure at best. Elsewhere, `x.close(self)` on an unknown `x` doesn't make `close` a chain, since visitors look the same. Nor does a parent call that's only in a helper.
 - Code outside the classes is trusted not to call a parent, replace a method or swallow an exception, apart from `suppress`. So a parent that's called from a plain function or by another name, as after `_up = Base.__init__`, is marked as skipped, and a repeat there is missed.
-- A parent's coroutine or generator leaves the chain unsure, unless it's awaited or iterated right where it's called, or a plain method returns it to a caller that does.
+- A parent's coroutine or generator leaves the chain unsure, unless it's awaited or iterated right where it's called, or a plain method returns it to a caller that does. Python does neither with an `__init__`, so a chain that starts at an `async` one, or one with `yield`, is unsure at best.
 - Conditions aren't evaluated, so a fault may be on a path that can't happen. The exception is what an `if` or an `assert` asks of `**kwargs`: whether it's empty, has a keyword, or gives `get` its default. A path that raises skips nothing. A keyword that a method itself refuses, as by `assert not kwargs`, makes such a path, so the chain is unsure and not broken.
 - In a `try` or a `with suppress(…)`, almost anything is taken to be able to raise, and so is any parent that's called there. If that could cut off a parent call and the method still carry on, the chain is unsure. So is one that needs a keyword from a `**kwargs` that was changed in a loop or handed to other code.
 - The longest path is shown, and any other that has something new to mark. Past 1,024 paths, 1,000 steps on a path or 25 nested branches in a method, the chain is unsure at best.

@@ -106,9 +106,12 @@ pub fn trace(subject: Subject, arguments: Arguments) -> Trace {
 
   first = subject.reach(subject.classes()) else panic("the caller checked that the method exists")
   side_doors = members.side_doors(subject.program, subject.order, subject.name)
+
+  // Python neither awaits nor iterates what __init__ returns. Any other caller is taken to.
+  handling: Handling = if subject.name == "__init__" { :starts(:plain) } else { :returns }
   var tracer = Tracer { subject, side_doors }
   while not tracer.explorer.is_complete and tracer.explorer.runs.size != max_paths {
-    raises = tracer.enter(first, arguments, Set.of(arguments.keywords), :returns) is :threw
+    raises = tracer.enter(first, arguments, Set.of(arguments.keywords), handling) is :threw
     tracer.explorer.finish(Run { ..replace(edit tracer.run, Run {}), raises })
   }
 
