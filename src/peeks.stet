@@ -9,7 +9,7 @@ import ./steps { Step }
 import ./trace { Subject }
 
 // What a way through a method does with a keyword, from the least to the most.
-type Use = ignored | passed_on | looked_up | peeked
+type Use = ignored | held_back | passed_on | looked_up | peeked
 
 data Way { use: Use = :ignored, ending: Ending = :fell_through }
 
@@ -45,8 +45,8 @@ fn Watch.ways_through(self, action: Action) -> List<Way> {
     :look_up(lookup) if lookup.keyword == @keyword => [Way { use: :looked_up }]
     :lose_track => [Way { use: :looked_up }]
     :call(call) if @only_raises(call) => [Way { ending: :threw }]
-    :call(call) if call.passes_kwargs => [Way { use: :passed_on }]
-    :call(_) | :peek(_) | :look_up(_) | :put(_) | :put_default(_) => [Way {}]
+    :call(call) => [Way { use: if call.passes_kwargs { :passed_on } else { :held_back } }]
+    :peek(_) | :look_up(_) | :put(_) | :put_default(_) => [Way {}]
     :choose(branches) => branches.flat_map(branch => @ways(branch.actions))
     :if_kwargs(_, _, taken, not_taken) => @ways(taken) + @ways(not_taken)
     :clean_up(body, cleanup) => {
@@ -67,11 +67,6 @@ fn Watch.only_raises(self, call: Call) -> Bool {
 // Returns the keywords that the methods which have yet to run ask for by name.
 fn wanted_later(subject: Subject, steps: [Step], class: Size, method: Method) -> Set<Text> {
   Subject { program, name, .. } = subject
-  var wanted = Set<Text>()
-
-  // A method that replaces its ancestors' owes them no keywords.
-  if method.parent_uses.is_empty() and not review.is_setup(name) { return wanted }
-
   var later = Set.of(subject.classes())
   for use in method.parent_uses {
     named = program.class_named(class, use.owner else continue) else continue
@@ -79,6 +74,7 @@ fn wanted_later(subject: Subject, steps: [Step], class: Size, method: Method) ->
   }
 
   for step in steps { _ = later.swap_remove(step.class) }
+  var wanted = Set<Text>()
   for each in later {
     wanted.extend(caller.keywords_wanted(members.member(program, each, name)?.method else continue))
   }
@@ -110,9 +106,12 @@ pub fn gaps(
 
     if wanted is none { wanted = wanted_later(subject, steps, class, method) }
     is_wanted = wanted?.has(keyword) == true
-    if not uses.has(:peeked) or (is_wanted and uses.has(:ignored)) {
+
+    // Any method but __init__ may replace its ancestors', and then owes them no keywords.
+    may_drop = uses.has(:held_back) or (uses.has(:ignored) and review.is_setup(subject.name))
+    if not uses.has(:peeked) or (is_wanted and may_drop) {
       found.to_follow.push(keyword)
-    } else if is_wanted {
+    } else if is_wanted and uses.has(:passed_on) {
       found.passed_on.push(keyword)
     }
   }

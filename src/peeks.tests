@@ -56,3 +56,18 @@ test "a keyword is wanted by a method that's replaced on purpose, or called by n
   order = program.hierarchy.order(last_class(program)) else panic("it has an order")
   expect chain.check(Subject { program, order, name: "__init__" }, none).verdict is :broken
 }
+
+test "a method that replaces its parent's on one path needn't read a keyword there" {
+  program = program_of("""
+    class A:
+     def save(self, color=None): work()
+    class B(A):
+     def save(self, **kw):
+      if cached: return kw.get('color') if big else None
+      super().save(**kw)
+    """)
+
+  order = program.hierarchy.order(last_class(program)) else panic("it has an order")
+  found = chain.check(Subject { program, order, name: "save" }, none)
+  expect found.verdict is :sound and found.paths.size == 2
+}
