@@ -44,6 +44,29 @@ fn class_wrappers(subject: Subject) -> List<Caveat> {
   })
 }
 
+// Returns those that hold whatever the call is.
+fn class_caveats(subject: Subject) -> List<Caveat> {
+  claim if result.is_empty() {
+    every class in subject.order {
+      subject.program.classes[class].declared is not none
+        and wrappers.unfamiliar(subject.program, class).is_empty()
+    }
+  }
+
+  unknown = subject.order.filter(class => subject.program.is_unknown(class))
+  var caveats = unknown.map(class => Caveat.unknown_base(class)) + class_wrappers(subject)
+  caveats.append(
+    natives.slot_clashes(subject.program, subject.order)
+      .map(((class, native)) => Caveat.slots(class, native))
+  )
+  if natives.has_moved_setup(subject.program, subject.order) { caveats.push(:moved_setup) }
+  if subject.name is "__init__" | "__new__" {
+    caveats.append(construction.caveats(subject.program, subject.order))
+  }
+
+  caveats
+}
+
 // Some class in the order has to provide the method. `used_elsewhere` has the keywords that another
 // chain uses, from the same call.
 pub fn check(subject: Subject, given: Arguments?, used_elsewhere: [Text] = []) -> Chain {
@@ -148,19 +171,11 @@ pub fn check(subject: Subject, given: Arguments?, used_elsewhere: [Text] = []) -
 
   prove every at, run in traced.runs {
     paths[at].has_fault() or every step in run.steps { step.faults.is_empty() }
+  } by {
+    a_review_keeps_each_fault(run.steps, paths[at].run.steps)
   }
 
-  unknown = subject.order.filter(class => subject.program.is_unknown(class))
-  var caveats = unknown.map(class => Caveat.unknown_base(class)) + class_wrappers(subject)
-  caveats.append(
-    natives.slot_clashes(subject.program, subject.order)
-      .map(((class, native)) => Caveat.slots(class, native))
-  )
-  if natives.has_moved_setup(subject.program, subject.order) { caveats.push(:moved_setup) }
-  if subject.name is "__init__" | "__new__" {
-    caveats.append(construction.caveats(subject.program, subject.order))
-  }
-
+  var caveats = class_caveats(subject)
   if call.is_open { caveats.push(:unseen_keywords) }
   if not traced.is_complete { caveats.push(:too_many_paths) }
   if traced.always_raises() { caveats.push(:always_raises) }

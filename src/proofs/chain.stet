@@ -9,6 +9,12 @@ proof fn a_review_keeps_it_whole(subject: Subject, call: Arguments, before: [Ste
   claim is_whole(subject, call, after)
 }
 
+proof fn a_review_keeps_each_fault(before: [Step], after: [Step]) {
+  require are_reviews_of(before, after)
+  claim (any step in after { not step.faults.is_empty() })
+    or every step in before { step.faults.is_empty() }
+}
+
 proof fn each_keyword_is_used(
   subject: Subject,
   call: Arguments,
