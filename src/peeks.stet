@@ -20,8 +20,14 @@ fn Way.then(self, next: Way) -> Way {
   }
 }
 
-// One keyword in the **kwargs of one class's method.
-type Watch { subject: read Subject, class: Size, keyword: Str }
+// One keyword in the **kwargs of one class's method, or with none, any that the method doesn't
+// name.
+type Watch { subject: read Subject, class: Size, keyword: Text? }
+
+// Returns what the ways that don't raise do with the keyword.
+fn Watch.uses_in(self, method: Method) -> List<Use> {
+  @ways(method.actions_with_peeks).filter(way => way.ending is not :threw).map(way => way.use)
+}
 
 fn Watch.ways(self, actions: [Action]) -> List<Way> {
   var ways: List<Way> = [Way {}]
@@ -42,7 +48,7 @@ fn Watch.ways(self, actions: [Action]) -> List<Way> {
 fn Watch.ways_through(self, action: Action) -> List<Way> {
   match action {
     :peek(keyword) if keyword is none or keyword == @keyword => [Way { use: :peeked }]
-    :look_up(lookup) if lookup.keyword == @keyword => [Way { use: :looked_up }]
+    :look_up(lookup) if @keyword == lookup.keyword => [Way { use: :looked_up }]
     :lose_track => [Way { use: :looked_up }]
     :call(call) if @only_raises(call) => [Way { ending: :threw }]
     :call(call) => [Way { use: if call.passes_kwargs { :passed_on } else { :held_back } }]
@@ -97,11 +103,18 @@ pub fn gaps(
   keywords: [Text],
 ) -> Gaps {
   var found = Gaps {}
+  if not keywords.any(keyword => method.may_peek_at(keyword)) { return found }
+  named = caller.keywords_wanted(method)
+  uses_of_others = Watch { subject, class, keyword: none }.uses_in(method)
   var wanted: Set<Text>? = none
   for keyword in keywords {
     if not method.may_peek_at(keyword) or has_keyword(method.signature, keyword) { continue }
-    ways = Watch { subject, class, keyword }.ways(method.actions_with_peeks)
-    uses = ways.filter(way => way.ending is not :threw).map(way => way.use)
+    uses = if named.has(keyword) {
+      Watch { subject, class, keyword }.uses_in(method)
+    } else {
+      copy uses_of_others
+    }
+
     if uses.all(use => use is :looked_up | :peeked) { continue }
 
     if wanted is none { wanted = wanted_later(subject, steps, class, method) }
