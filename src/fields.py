@@ -5,7 +5,9 @@ from flow import dotted_path
 from stet import DataclassOptions, Fallback, Field
 
 FALLBACKS = {"default": Fallback.attribute, "default_factory": Fallback.factory}
-DEFAULTS = DataclassOptions(init=True, repr=True, eq=True, order=False, unsafe_hash=False, frozen=False, slots=False)
+
+# These are in the order of DataclassOptions.
+DEFAULTS = dict(init=True, repr=True, eq=True, order=False, unsafe_hash=False, frozen=False, slots=False)
 
 
 def last_name(node):
@@ -42,7 +44,8 @@ def may_be_given_slots(node):
 
 def read_options(node):
     decorators = dataclass_decorators(node)
-    return DataclassOptions(*(switch(decorators[0], *each) if decorators else None for each in DEFAULTS._asdict().items()))
+    values = [switch(decorators[0], name, default) if decorators else None for name, default in DEFAULTS.items()]
+    return DataclassOptions(*values)
 
 
 def read_fields(node):

@@ -18,6 +18,7 @@ NEVER_RAISE = (ast.Name, ast.keyword, ast.Starred)
 
 # How aliases.py spells any other name for super. A call through one isn't followed.
 RENAMED_SUPER = "<super>"
+SUPERS = ("super", RENAMED_SUPER)
 
 OPPOSITES = {ast.NotIn: ast.In, ast.IsNot: ast.Is, ast.NotEq: ast.Eq}
 
@@ -379,7 +380,7 @@ class MethodReader:
 
     def read(self, node):
         # Most nodes are leaves that can't matter.
-        if isinstance(node, ast.Name) and node.id not in ("super", RENAMED_SUPER, self.kwargs) or isinstance(node, LEAVES):
+        if isinstance(node, ast.Name) and node.id not in (*SUPERS, self.kwargs) or isinstance(node, LEAVES):
             return []
         if isinstance(node, ast.Attribute) and node.attr in BASE_LISTS:
             self.has_seen_bases = True
@@ -651,7 +652,7 @@ class MethodReader:
                 self.parent_uses += [ParentUse(name, None), ParentUse(self.name, None)]
                 self.obscure(node, Obscurity.indirect_super)
                 return self.read_all(owner.args)
-            case ast.Name(name) if name in ("super", RENAMED_SUPER):
+            case ast.Name(name) if name in SUPERS:
                 self.parent_uses.append(ParentUse(None, None))
                 self.obscure(node, Obscurity.indirect_super)
         return None

@@ -30,11 +30,11 @@ ALL = methods_given("@dataclass(order=True, frozen=True, slots=True)", [])
 
 def source(decorator, body, written):
     """C calls each method of A, whose sibling B has them all. A has the `written` ones besides its body."""
-    members = [f"def {name}({parameters}): work()" if parameters else f"{name} = None" for name, parameters in written.items()]
+    members = [f"def {name}({each}): work()" if each else f"{name} = None" for name, each in written.items()]
     members += [f"def {name}({ALL[name]}): work()" for name in body]
     text = f"{HEADER}{decorator}\nclass A:\n pass\n" + "".join(f" {each}\n" for each in members)
     text += "class B:\n" + "".join(f" def {name}({each}): work()\n" for name, each in ALL.items())
-    calls = [f" def {name}({each}): super().{name}({each.removeprefix('self').lstrip(', ')})\n" for name, each in ALL.items()]
+    calls = [f" def {name}({each}): super().{name}({each.partition(', ')[2]})\n" for name, each in ALL.items()]
     return text + "class C(A, B):\n" + "".join(calls)
 
 
@@ -50,7 +50,8 @@ def dataclass_with(options):
 
 def check_known_options():
     decorators = ["", "@dataclass", "@total_ordering", "@total_ordering\n@dataclass"]
-    decorators += [dataclass_with(dict(zip(OPTIONS, each))) for each in itertools.product([True, False], repeat=len(OPTIONS))]
+    settings = itertools.product([True, False], repeat=len(OPTIONS))
+    decorators += [dataclass_with(dict(zip(OPTIONS, each))) for each in settings]
     cases = [(decorator, body, methods_given(decorator, body)) for decorator in decorators for body in BODIES]
     cases = [case for case in cases if case[2] is not None]
     given = chains("given", [source(decorator, body, {}) for decorator, body, _ in cases])
