@@ -1,9 +1,5 @@
 # Notes
 
-## Open questions about the spec
-- **Should a `__new__` that only returns on some paths be unsure?** Taken not to, since only one with no `return` was asked for. So a singleton whose `return` is indented too far is sound.
-- **Should a `__post_init__`, a `__new__` or an `__init_subclass__` that's `async` or has `yield` be unsure, as an `__init__` is?** Taken not to, since other code is to be reported as before, though Python doesn't run their bodies either.
-
 ## Rules that must always hold
 1. In every order, each class appears once, ahead of its parents, with its parents in their declared order.
 2. A hierarchy is only called impossible if it is, and the report names the classes that conflict.
