@@ -1605,3 +1605,315 @@ test "an __init__ that's a generator or a coroutine isn't sound" with scenarios 
       == CommandResult { exit_code: 3, stdout: "4 classes: 2 sound, 2 unsure\n" }
   })
 }
+
+test "a keyword that a sibling keeps, or that's given twice, is a wrong argument" with scenarios {
+  source = """
+    class Root:
+        def __init__(self):
+            self.count = 0
+
+    class Sized(Root):
+        def __init__(self, size, **kwargs):
+            super().__init__(**kwargs)
+
+    class Padded(Root):
+        def __init__(self, size=0, **kwargs):
+            super().__init__(**kwargs)
+
+    class Panel(Sized, Padded):
+        pass
+
+    class Frame(Sized):
+        def __init__(self, size):
+            super().__init__(size, size=1)
+    """
+
+  with_files([("panels.py", source)], () => {
+    expect run_command("--problems panels.py") == CommandResult {
+      exit_code: 1,
+      stdout: """
+        Panel (panels.py:13): broken
+          order: Panel, Sized, Padded, Root, object
+          __init__(size=): broken
+            1. Sized.__init__ (panels.py:6) takes size
+            2. Padded.__init__ (panels.py:10)
+                 WRONG ARGUMENTS: size falls back on its default, because step 1 kept it
+            3. Root.__init__ (panels.py:2)
+
+        Frame (panels.py:16): broken
+          order: Frame, Sized, Root, object
+          __init__(size=): broken
+            1. Frame.__init__ (panels.py:17) takes size; passes on size
+            2. Sized.__init__ (panels.py:6) takes size
+                 WRONG ARGUMENTS: size is given twice
+            3. Root.__init__ (panels.py:2)
+
+        5 classes: 3 sound, 2 broken
+
+        """,
+    }
+  })
+}
+
+test "a read in a try only counts in the handler if nothing before it could raise" with scenarios {
+  source = """
+    class Shape:
+        def __init__(self, color=None):
+            self.color = color
+
+    class Logged(Shape):
+        def __init__(self, debug, **kwargs):
+            if debug:
+                print(kwargs.get("color"))
+            super().__init__(**kwargs)
+
+    class Early(Shape):
+        def __init__(self, **kwargs):
+            try:
+                self.tint = kwargs.get("color")
+                open("theme")
+            except OSError:
+                pass
+            super().__init__()
+
+    class Late(Shape):
+        def __init__(self, **kwargs):
+            try:
+                open("theme")
+                self.tint = kwargs.get("color")
+            except OSError:
+                pass
+            super().__init__()
+    """
+
+  with_files([("tints.py", source)], () => {
+    expect run_command("--problems tints.py") == CommandResult {
+      exit_code: 1,
+      stdout: """
+        Late (tints.py:20): broken
+          order: Late, Shape, object
+          __init__(color=): broken
+            if the branch at tints.py:25 isn't taken:
+              1. Late.__init__ (tints.py:21) reads color
+              2. Shape.__init__ (tints.py:2)
+            if the branch at tints.py:25 is taken:
+              1. Late.__init__ (tints.py:21)
+                   LEFTOVER: color is dropped here
+              2. Shape.__init__ (tints.py:2)
+
+        4 classes: 3 sound, 1 broken
+
+        """,
+    }
+  })
+}
+
+test "a generated method is unsure if its option can't be read, and total_ordering's is a step"
+    with scenarios {
+  source = """
+    from dataclasses import dataclass
+    from functools import total_ordering
+    from settings import COMPARE
+
+    class Traced:
+        def __eq__(self, other):
+            return super().__eq__(other)
+
+    @dataclass(eq=COMPARE)
+    class Point:
+        x: int
+
+    class Pin(Point, Traced):
+        pass
+
+    @total_ordering
+    class Version:
+        def __lt__(self, other):
+            return True
+
+    class Release(Version):
+        def __ge__(self, other):
+            return super().__ge__(other)
+    """
+
+  with_files([("given.py", source)], () => {
+    expect run_command("--class Pin --class Release given.py") == CommandResult {
+      exit_code: 3,
+      stdout: """
+        Pin (given.py:13): unsure
+          order: Pin, Point, Traced, object
+          __init__(x=): sound
+            1. Point.__init__ (given.py:10) takes x
+          __eq__(): unsure
+            1. Point.__eq__ (given.py:10)
+                 UNSURE: it isn't a plain method definition
+            -  Traced.__eq__ (given.py:6) UNSURE: it may be skipped
+
+        Release (given.py:21): sound
+          order: Release, Version, object
+          __init__(): sound
+            1. object.__init__ (built in)
+          __ge__(other=): sound
+            1. Release.__ge__ (given.py:22) takes other
+            2. Version.__ge__ (given.py:17) takes other
+
+        2 classes: 1 sound, 1 unsure
+
+        """,
+    }
+  })
+}
+
+test "each class that isn't concrete says why, and a generated method can make one concrete"
+    with scenarios {
+  source = """
+    from abc import ABC, abstractmethod
+    from dataclasses import dataclass
+    from typing import Protocol
+
+    class Event(ABC):
+        @abstractmethod
+        def __repr__(self): ...
+
+    class Sized(Protocol):
+        def size(self): ...
+
+    class LogMixin:
+        pass
+
+    @dataclass
+    class Click(Event):
+        x: int
+    """
+
+  with_files([("kinds.py", source)], () => {
+    expect run_command("kinds.py") == CommandResult {
+      exit_code: 0,
+      stdout: """
+        Event (kinds.py:5): not concrete
+          order: Event, ABC, object
+          it leaves __repr__ abstract
+
+        Sized (kinds.py:9): not concrete
+          order: Sized, typing.Protocol (unknown), object
+          it's a protocol
+
+        LogMixin (kinds.py:12): not concrete
+          order: LogMixin, object
+          it's named as a mixin
+
+        Click (kinds.py:16): sound
+          order: Click, Event, ABC, object
+          __init__(x=): sound
+            1. Click.__init__ (kinds.py:16) takes x
+
+        4 classes: 1 sound, 3 not concrete
+
+        """,
+    }
+  })
+}
+
+test "a parent's coroutine is only sound if it's awaited, and no exception can cut it off"
+    with scenarios {
+  source = """
+    class Link:
+        async def close(self):
+            print("closed")
+
+    class Waits(Link):
+        async def close(self):
+            await super().close()
+
+    class Forgets(Link):
+        async def close(self):
+            super().close()
+
+    class Flushes(Link):
+        async def close(self):
+            try:
+                self.flush()
+                await super().close()
+            except OSError:
+                pass
+
+    class Other:
+        pass
+    """
+
+  with_files([("links.py", source)], () => {
+    expect run_command("--method close links.py") == CommandResult {
+      exit_code: 3,
+      stdout: """
+        Link (links.py:1): sound
+          order: Link, object
+          close(): sound
+            1. Link.close (links.py:2)
+
+        Waits (links.py:5): sound
+          order: Waits, Link, object
+          close(): sound
+            1. Waits.close (links.py:6)
+            2. Link.close (links.py:2)
+
+        Forgets (links.py:9): unsure
+          order: Forgets, Link, object
+          close(): unsure
+            1. Forgets.close (links.py:10)
+            2. Link.close (links.py:2)
+                 UNSURE: it only runs if it's awaited, which wasn't seen
+
+        Flushes (links.py:13): unsure
+          order: Flushes, Link, object
+          close(): unsure
+            1. Flushes.close (links.py:14)
+                 UNSURE: line 15 has a parent call that depends on an exception
+            2. Link.close (links.py:2)
+
+        4 classes: 2 sound, 2 unsure
+
+        """,
+    }
+  })
+}
+
+test "a package's classes are told apart by their places, even if one of its files is broken"
+    with scenarios {
+  items = """
+    from . import base
+
+    class Model(base.Model):
+        def __init__(self, **kwargs):
+            self.price = kwargs.pop("price")
+            super().__init__(**kwargs)
+    """
+
+  files = [
+    ("shop/__init__.py", ""),
+    ("shop/base.py", "class Model:\n    def __init__(self, key):\n        self.key = key\n"),
+    ("shop/broken.py", "x = 1\nclass\n"),
+    ("shop/items.py", items),
+  ]
+
+  with_files(files, () => {
+    expect run_command("shop") == CommandResult {
+      exit_code: 2,
+      stdout: """
+        Model (shop/base.py:1): sound
+          order: Model, object
+          __init__(key=): sound
+            1. Model.__init__ (shop/base.py:2) takes key
+
+        Model (shop/items.py:3): sound
+          order: Model (shop/items.py:3), Model (shop/base.py:1), object
+          __init__(price=, key=): sound
+            1. Model.__init__ (shop/items.py:4) takes price; passes on key
+            2. Model.__init__ (shop/base.py:2) takes key
+
+        2 classes: 2 sound
+
+        """,
+      stderr: "chains: shop/broken.py:2: invalid syntax\n",
+    }
+  })
+}
