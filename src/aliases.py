@@ -2,7 +2,8 @@
 import ast
 import re
 
-from flow import RENAMED_SUPER, dotted_path
+from flow import RENAMED_SUPER
+from nodes import dotted_path
 
 # The names that flow.py, fields.py and the other readers look for.
 FAMILIAR = {

@@ -1,7 +1,7 @@
 """Reads what a @dataclass needs to write a class's methods. See generated.stet."""
 import ast
 
-from flow import dotted_path
+from nodes import dotted_path
 from stet import DataclassOptions, Fallback, Field
 
 FALLBACKS = {"default": Fallback.attribute, "default_factory": Fallback.factory}

@@ -2,14 +2,14 @@
 import ast
 import functools
 
-from base_loops import BASE_LISTS, holders_in, methods_reached
-from stet import (
-    Action, Branch, Call, Condition, Handling, Kind, Lookup, Making, Method, Obscurity, Parameter, ParentUse,
-    Passing, Signature, Target,
+from actions import (
+    MAX_DEPTH, branch_on, changes_kwargs, choose, depth, either, may_fall_through, may_reach, only_peeks, rewritten,
+    without_last_returns,
 )
-
-# Stet refuses a value that nests much deeper than this many branches.
-MAX_DEPTH = 25
+from base_loops import BASE_LISTS, holders_in, methods_reached
+from definitions import is_class_method, is_placeholder, is_property, kind_of, making_in, signature
+from nodes import dotted_path, is_key, is_name
+from stet import Action, Branch, Call, Condition, Handling, Kind, Lookup, Method, Obscurity, ParentUse, Target
 
 LEAVES = (ast.Constant, ast.expr_context, ast.operator, ast.cmpop)
 
@@ -23,88 +23,8 @@ SUPERS = ("super", RENAMED_SUPER)
 OPPOSITES = {ast.NotIn: ast.In, ast.IsNot: ast.Is, ast.NotEq: ast.Eq}
 
 
-def dotted_path(node):
-    """Returns the parts of a name such as a.b.c, or no parts for any other expression."""
-    attributes = []
-    while isinstance(node, ast.Attribute):
-        attributes.append(node.attr)
-        node = node.value
-    return [node.id, *reversed(attributes)] if isinstance(node, ast.Name) else []
-
-
-def is_name(node, name):
-    return isinstance(node, ast.Name) and node.id == name
-
-
 def is_super(node, spelling="super"):
     return isinstance(node, ast.Call) and is_name(node.func, spelling)
-
-
-def is_key(node):
-    return isinstance(node, ast.Constant) and isinstance(node.value, str) and node.value.isprintable()
-
-
-def is_placeholder(statement):
-    match statement:
-        case ast.Raise(ast.Call(error) | error):
-            return is_name(error, "NotImplementedError")
-        case ast.Pass() | ast.Expr(ast.Constant()):
-            return True
-    return False
-
-
-def is_class_method(function):
-    is_implicit = function.name in ("__init_subclass__", "__class_getitem__")
-    return is_implicit or any(is_name(decorator, "classmethod") for decorator in function.decorator_list)
-
-
-def is_property(function):
-    names = ("property", "cached_property", "getter", "setter", "deleter")
-    return any(name in names for decorator in function.decorator_list for name in dotted_path(decorator)[-1:])
-
-
-def own_nodes(function, kinds):
-    """Yields the nodes of these kinds, apart from those in nested functions."""
-    pending = list(function.body)
-    while pending:
-        node = pending.pop()
-        if isinstance(node, kinds):
-            yield node
-        if not isinstance(node, (ast.Name, ast.Constant, ast.FunctionDef, ast.AsyncFunctionDef, ast.Lambda)):
-            pending += ast.iter_child_nodes(node)
-
-
-def kind_of(function):
-    is_async = isinstance(function, ast.AsyncFunctionDef)
-    if any(own_nodes(function, (ast.Yield, ast.YieldFrom))):
-        return Kind.async_generator if is_async else Kind.generator
-    return Kind.coroutine if is_async else Kind.plain
-
-
-def is_none(value):
-    return value is None or (isinstance(value, ast.Constant) and value.value is None)
-
-
-def is_init(node):
-    match node:
-        case ast.Attribute(_, "__init__") | ast.Call(ast.Name("getattr"), [_, ast.Constant("__init__"), *_]):
-            return True
-    return False
-
-
-def making_in(function):
-    """Describes what a __new__ does with its object."""
-    holders = set()
-    for node in ast.walk(function):
-        match node:
-            case (
-                ast.Assign([*_, ast.Name(name)], value) | ast.AnnAssign(ast.Name(name), _, value)
-                | ast.NamedExpr(ast.Name(name), value)
-            ) if is_init(value):
-                holders.add(name)
-    callees = [node.func for node in ast.walk(function) if isinstance(node, ast.Call)]
-    calls_init = any(is_init(callee) or any(is_name(callee, name) for name in holders) for callee in callees)
-    return Making(calls_init, all(is_none(each.value) for each in own_nodes(function, ast.Return)))
 
 
 def handlings_in(function, kind):
@@ -124,54 +44,6 @@ def handlings_in(function, kind):
             case ast.Return(value) if kind == Kind.plain:
                 handlings[value] = Handling.returns
     return handlings
-
-
-def signature(args):
-    positional = [(each.arg, Passing.by_position) for each in args.posonlyargs]
-    positional += [(each.arg, Passing.either) for each in args.args]
-    required = len(positional) - len(args.defaults)
-    parameters = [Parameter(name, passing, index < required) for index, (name, passing) in enumerate(positional)]
-    for each, default in zip(args.kwonlyargs, args.kw_defaults):
-        parameters.append(Parameter(each.arg, Passing.by_keyword, default is None))
-    return Signature(parameters[1:], args.vararg is not None, args.kwarg is not None)
-
-
-def is_peek(action):
-    match action:
-        case Action.peek():
-            return True
-    return False
-
-
-def only_peeks(actions):
-    return all(is_peek(each) or (blocks_in(each) and all(map(only_peeks, blocks_in(each)))) for each in actions)
-
-
-def choose(branches):
-    """Returns the actions for a choice, keeping only the branches that make a difference."""
-    distinct = []
-    for branch in branches:
-        match branch.actions:
-            case [*before, Action.throw] if only_peeks(before):
-                continue  # This checks the method's input, and isn't a way through the chain.
-            case [Action.choose(inner)]:
-                options = inner
-            case _:
-                options = [branch]
-        distinct += [option for option in options if all(option.actions != kept.actions for kept in distinct)]
-    if len(distinct) > 1:
-        return [Action.choose(distinct)]
-    return distinct[0].actions if distinct else [Action.throw]
-
-
-def either(node, taken, not_taken):
-    return choose([Branch(node.lineno, True, taken), Branch(node.lineno, False, not_taken)])
-
-
-def branch_on(condition, node, taken, not_taken):
-    if condition == Condition.unseen or taken == not_taken:
-        return either(node, taken, not_taken)
-    return [Action.if_kwargs(node.lineno, condition, taken, not_taken)]
 
 
 def short_circuit(node, tests, last):
@@ -196,77 +68,8 @@ def negated(condition):
     return condition
 
 
-def without_last_returns(actions):
-    """Drops each return that has nothing after it, so that it doesn't count as another path."""
-    kept = []
-    for action in reversed(actions):
-        match action:
-            case Action.leave if not kept:
-                pass
-            case Action.choose(branches) if not kept:
-                kept = choose([each._replace(actions=without_last_returns(each.actions)) for each in branches])[::-1]
-            case _:
-                kept.append(action)
-    return kept[::-1]
-
-
-def blocks_in(action):
-    match action:
-        case Action.choose(branches):
-            return [branch.actions for branch in branches]
-        case Action.if_kwargs(_, _, first, second) | Action.clean_up(first, second):
-            return [first, second]
-    return []
-
-
-def nested_in(part):
-    """Returns the lists of actions or of conditions that an action or a condition holds."""
-    match part:
-        case Condition.all_of(conditions) | Condition.any_of(conditions):
-            return [conditions]
-        case Action.if_kwargs(_, condition, taken, not_taken):
-            return [[condition], taken, not_taken]
-    return blocks_in(part)
-
-
-def depth(parts):
-    return max((1 + depth(inner) for part in parts for inner in nested_in(part)), default=0)
-
-
-def may_reach(actions, ending):
-    return ending in actions or any(may_reach(block, ending) for action in actions for block in blocks_in(action))
-
-
-def changes_kwargs(actions):
-    for action in actions:
-        match action:
-            case Action.look_up(Lookup(is_removed=True)) | Action.put() | Action.put_default() | Action.lose_track:
-                return True
-    return any(changes_kwargs(block) for action in actions for block in blocks_in(action))
-
-
-def may_fall_through(actions):
-    return actions[-1:] not in ([Action.leave], [Action.throw])
-
-
 def carries_on(handler):
     return may_fall_through(handler.actions) or may_reach(handler.actions, Action.leave)
-
-
-def rewritten(actions, change):
-    """Applies the change to each action, however deep in branches it is."""
-
-    def rewrite(action):
-        match action:
-            case Action.choose(branches):
-                return Action.choose([each._replace(actions=rewritten(each.actions, change)) for each in branches])
-            case Action.if_kwargs(line, condition, taken, not_taken):
-                return Action.if_kwargs(line, condition, rewritten(taken, change), rewritten(not_taken, change))
-            case Action.clean_up(body, cleanup):
-                return Action.clean_up(rewritten(body, change), rewritten(cleanup, change))
-        return change(action)
-
-    return list(map(rewrite, actions))
 
 
 def forgiven(action):
@@ -341,9 +144,20 @@ class MethodReader:
             self.obscure(self.function, Obscurity.too_deep)
             actions = [Action.lose_track]
         return Method(
-            self.kind, signature(self.function.args), decorators, actions, [], self.obscurities, self.parent_uses,
-            self.mentions, list(dict.fromkeys(self.helpers)), list(dict.fromkeys(self.peeks)), self.reads_all_kwargs,
-            all(map(is_placeholder, body)), says_replaces, making_in(self.function) if self.name == "__new__" else None,
+            kind=self.kind,
+            signature=signature(self.function.args),
+            decorators=decorators,
+            actions=actions,
+            actions_with_peeks=[],
+            obscurities=self.obscurities,
+            parent_uses=self.parent_uses,
+            mentions=self.mentions,
+            helpers=list(dict.fromkeys(self.helpers)),
+            peeks=list(dict.fromkeys(self.peeks)),
+            reads_all_kwargs=self.reads_all_kwargs,
+            is_empty=all(map(is_placeholder, body)),
+            says_replaces=says_replaces,
+            making=making_in(self.function) if self.name == "__new__" else None,
         )
 
     def obscure(self, node, obscurity):

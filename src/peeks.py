@@ -2,7 +2,8 @@
 import ast
 import itertools
 
-from flow import MAX_DEPTH, MethodReader, blocks_in, branch_on, depth, either, is_peek, may_reach, without_last_returns
+from actions import MAX_DEPTH, blocks_in, branch_on, depth, either, is_peek, may_reach, without_last_returns
+from flow import MethodReader
 from stet import Action
 
 

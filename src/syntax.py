@@ -8,8 +8,10 @@ import warnings
 import stubs
 from aliases import restore_spellings, written_name
 from comments import has_comment, lines_ending_with_replaces
+from definitions import takes_self
 from fields import may_be_given_slots, read_fields, read_options
-from flow import MethodReader, dotted_path
+from flow import MethodReader
+from nodes import dotted_path
 from peeks import PeekReader
 from private_names import bound_name, respell
 from stet import Binding, Bound, ClassDef, Exports, Import, Module, Reference, Scope, ScopeKind, Unreadable
@@ -62,11 +64,6 @@ def sets_no_slots(statement):
             items = value.elts if isinstance(value, (ast.Tuple, ast.List)) else [value]
             return all(isinstance(each, ast.Constant) and each.value in ("__dict__", "__weakref__") for each in items)
     return False
-
-
-def takes_self(function):
-    is_static = any(dotted_path(decorator) == ["staticmethod"] for decorator in function.decorator_list)
-    return bool(function.args.posonlyargs or function.args.args) and (not is_static or function.name == "__new__")
 
 
 class ModuleReader:
