@@ -1,16 +1,21 @@
 """Respells a file's own names for the familiar ones, since the readers go by spelling."""
 import ast
 import re
+import types
 
-from flow import RENAMED_SUPER
 from nodes import dotted_path
 
-# The names that flow.py, fields.py and the other readers look for.
+# Python's own names that the readers know by their spelling. A reader writes Familiar.len and never "len", so that
+# it can only look for a name that's listed here, and so gets its spelling back after an `import … as`.
 FAMILIAR = {
     "AttributeError", "ClassVar", "Exception", "KW_ONLY", "KeyError", "LookupError", "NotImplementedError",
     "cached_property", "classmethod", "dataclass", "dict", "field", "getattr", "len", "list", "property", "repr", "set",
     "sorted", "staticmethod", "suppress", "tuple", "type",
 }
+Familiar = types.SimpleNamespace(**{name: name for name in FAMILIAR})
+
+# Any other name for super is given this spelling. A call through one isn't followed.
+RENAMED_SUPER = "<super>"
 
 FUNCTIONS = (ast.FunctionDef, ast.AsyncFunctionDef, ast.Lambda)
 SCOPES = (*FUNCTIONS, ast.ClassDef)

@@ -1,6 +1,8 @@
 """Finds the methods that a loop over __bases__ or __mro__ gets from those classes."""
 import ast
 
+from aliases import Familiar
+
 BASE_LISTS = ("__bases__", "__mro__", "mro")
 
 
@@ -56,7 +58,7 @@ def methods_reached(loop, holders, own_name, receiver):
             case (
                 ast.Attribute(ast.Name() | ast.Subscript() as owner, name)
                 | ast.Subscript(owner, ast.Constant(name))
-                | ast.Call(ast.Name("getattr"), [owner, ast.Constant(name), *_])
+                | ast.Call(ast.Name(Familiar.getattr), [owner, ast.Constant(name), *_])
                 | ast.Call(ast.Attribute(owner, "get"), [ast.Constant(name), *_])
             ) if name == own_name and draws_on_bases(owner, holders):
                 yield name

@@ -1,22 +1,23 @@
 """What a `def` says of its method, apart from the order in which the body runs."""
 import ast
 
+from aliases import Familiar
 from nodes import dotted_path, is_name
 from stet import Kind, Making, Parameter, Passing, Signature
 
 
 def takes_self(function):
-    is_static = any(dotted_path(decorator) == ["staticmethod"] for decorator in function.decorator_list)
+    is_static = any(dotted_path(decorator) == [Familiar.staticmethod] for decorator in function.decorator_list)
     return bool(function.args.posonlyargs or function.args.args) and (not is_static or function.name == "__new__")
 
 
 def is_class_method(function):
     is_implicit = function.name in ("__init_subclass__", "__class_getitem__")
-    return is_implicit or any(is_name(decorator, "classmethod") for decorator in function.decorator_list)
+    return is_implicit or any(is_name(decorator, Familiar.classmethod) for decorator in function.decorator_list)
 
 
 def is_property(function):
-    names = ("property", "cached_property", "getter", "setter", "deleter")
+    names = (Familiar.property, Familiar.cached_property, "getter", "setter", "deleter")
     return any(name in names for decorator in function.decorator_list for name in dotted_path(decorator)[-1:])
 
 
@@ -33,7 +34,7 @@ def signature(args):
 def is_placeholder(statement):
     match statement:
         case ast.Raise(ast.Call(error) | error):
-            return is_name(error, "NotImplementedError")
+            return is_name(error, Familiar.NotImplementedError)
         case ast.Pass() | ast.Expr(ast.Constant()):
             return True
     return False
@@ -63,7 +64,7 @@ def is_none(value):
 
 def is_init(node):
     match node:
-        case ast.Attribute(_, "__init__") | ast.Call(ast.Name("getattr"), [_, ast.Constant("__init__"), *_]):
+        case ast.Attribute(_, "__init__") | ast.Call(ast.Name(Familiar.getattr), [_, ast.Constant("__init__"), *_]):
             return True
     return False
 

@@ -1,6 +1,7 @@
 """Reads what a @dataclass needs to write a class's methods. See generated.stet."""
 import ast
 
+from aliases import Familiar
 from nodes import dotted_path
 from stet import DataclassOptions, Fallback, Field
 
@@ -35,7 +36,7 @@ def switches(node, **defaults):
 
 
 def dataclass_decorators(node):
-    return [each for each in node.decorator_list if last_name(each) == "dataclass"]
+    return [each for each in node.decorator_list if last_name(each) == Familiar.dataclass]
 
 
 def may_be_given_slots(node):
@@ -58,11 +59,11 @@ def read_fields(node):
     fields, is_keyword_only = [], options["kw_only"]
     for statement in node.body:
         match statement:
-            case ast.AnnAssign(annotation=annotation) if last_name(annotation) == "KW_ONLY":
+            case ast.AnnAssign(annotation=annotation) if last_name(annotation) == Familiar.KW_ONLY:
                 is_keyword_only = True
-            case ast.AnnAssign(ast.Name(name), annotation) if last_name(annotation) == "ClassVar":
+            case ast.AnnAssign(ast.Name(name), annotation) if last_name(annotation) == Familiar.ClassVar:
                 fields.append(Field(name, False, False, Fallback.inherited))
-            case ast.AnnAssign(ast.Name(name), _, ast.Call() as call) if last_name(call) == "field":
+            case ast.AnnAssign(ast.Name(name), _, ast.Call() as call) if last_name(call) == Familiar.field:
                 if not (own := switches(call, init=True, kw_only=is_keyword_only)):
                     return None
                 given = [FALLBACKS[keyword.arg] for keyword in call.keywords if keyword.arg in FALLBACKS]

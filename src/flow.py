@@ -6,6 +6,7 @@ from actions import (
     MAX_DEPTH, branch_on, changes_kwargs, choose, depth, either, may_fall_through, may_reach, only_peeks, rewritten,
     without_last_returns,
 )
+from aliases import RENAMED_SUPER, Familiar
 from base_loops import BASE_LISTS, holders_in, methods_reached
 from definitions import is_class_method, is_placeholder, is_property, kind_of, making_in, signature
 from nodes import dotted_path, is_key, is_name
@@ -16,9 +17,10 @@ LEAVES = (ast.Constant, ast.expr_context, ast.operator, ast.cmpop)
 # Any other node that isn't a leaf is taken to be able to raise an exception.
 NEVER_RAISE = (ast.Name, ast.keyword, ast.Starred)
 
-# How aliases.py spells any other name for super. A call through one isn't followed.
-RENAMED_SUPER = "<super>"
 SUPERS = ("super", RENAMED_SUPER)
+
+# Each of these iterates its argument.
+COLLECTORS = (Familiar.dict, Familiar.list, Familiar.set, Familiar.sorted, Familiar.tuple)
 
 OPPOSITES = {ast.NotIn: ast.In, ast.IsNot: ast.Is, ast.NotEq: ast.Eq}
 
@@ -36,10 +38,9 @@ def handlings_in(function, kind):
                 handlings[value] = Handling.starts(Kind.coroutine)
             case ast.AsyncFor(iter=value):
                 handlings[value] = Handling.starts(Kind.async_generator)
-            case (
-                ast.For(iter=value) | ast.YieldFrom(value) | ast.Starred(value)
-                | ast.Call(ast.Name("dict" | "list" | "set" | "sorted" | "tuple"), [value])
-            ):
+            case ast.For(iter=value) | ast.YieldFrom(value) | ast.Starred(value):
+                handlings[value] = Handling.starts(Kind.generator)
+            case ast.Call(ast.Name(name), [value]) if name in COLLECTORS:
                 handlings[value] = Handling.starts(Kind.generator)
             case ast.Return(value) if kind == Kind.plain:
                 handlings[value] = Handling.returns
@@ -89,7 +90,8 @@ def caught(action):
 
 
 def is_suppress(item):
-    return isinstance(item.context_expr, ast.Call) and dotted_path(item.context_expr.func)[-1:] == ["suppress"]
+    manager = item.context_expr
+    return isinstance(manager, ast.Call) and dotted_path(manager.func)[-1:] == [Familiar.suppress]
 
 
 def as_try(node):
@@ -270,11 +272,11 @@ class MethodReader:
                 self.is_kwargs(owner) and is_key(key)
             ):
                 return Condition.has(key.value)
-            case ast.Call(ast.Name("len"), [whole]) if self.is_kwargs(whole):
+            case ast.Call(ast.Name(Familiar.len), [whole]) if self.is_kwargs(whole):
                 return Condition.has(None)
-            case ast.Compare(ast.Call(ast.Name("len")) as size, [ast.Gt()], [ast.Constant(0)]):
+            case ast.Compare(ast.Call(ast.Name(Familiar.len)) as size, [ast.Gt()], [ast.Constant(0)]):
                 return self.condition(size)
-            case ast.Compare(ast.Call(ast.Name("len")) as size, [ast.Eq()], [ast.Constant(0)]):
+            case ast.Compare(ast.Call(ast.Name(Familiar.len)) as size, [ast.Eq()], [ast.Constant(0)]):
                 return negated(self.condition(size))
             case ast.Compare(value, [ast.Is()], [ast.Constant(None)]):
                 return self.condition_on_value(value, lambda default: default is None)
@@ -351,11 +353,14 @@ class MethodReader:
         may_miss_handler = may_reach(body, Action.throw) or (
             may_reach(body, Action.leave) and any(may_fall_through(handler.actions) for handler in handlers)
         )
-        expects_no_method = calls_in_body > calls and any(catches(each, "AttributeError") for each in node.handlers)
+        expects_no_method = calls_in_body > calls and any(
+            catches(each, Familiar.AttributeError) for each in node.handlers
+        )
         if handlers_call or expects_no_method or (is_survived and (may_miss_call or may_miss_handler)):
             self.obscure(node, Obscurity.call_in_try)
         forgives = is_survived and any(
-            each.type is None or catches(each, "KeyError", "LookupError", "Exception") for each in node.handlers
+            each.type is None or catches(each, Familiar.KeyError, Familiar.LookupError, Familiar.Exception)
+            for each in node.handlers
         )
         body = rewritten(body, forgiven) if forgives else body
         body = rewritten(body, caught) if is_survived else body
@@ -397,12 +402,12 @@ class MethodReader:
                 self.is_kwargs(owner) and is_key(key)
             ):
                 return self.peek(key.value)
-            case ast.Call(ast.Name("len"), [whole]) if self.is_kwargs(whole):
+            case ast.Call(ast.Name(Familiar.len), [whole]) if self.is_kwargs(whole):
                 return []
             case (
                 ast.keyword(None, whole)
                 | ast.FormattedValue(whole)
-                | ast.Call(ast.Name("dict" | "list" | "sorted" | "repr"), [whole], [])
+                | ast.Call(ast.Name(Familiar.dict | Familiar.list | Familiar.sorted | Familiar.repr), [whole], [])
             ) if self.is_kwargs(whole):
                 return self.peek(None)
             case ast.Name() if self.is_kwargs(node):
@@ -447,7 +452,9 @@ class MethodReader:
                     self.helpers.append(name)
                 elif not is_class_method(self.function):
                     return self.parent_call(node, Target.named(self.reference(owner)), args)
-            case ast.Call(ast.Name("getattr"), [owner, name, *default]) if dotted_path(owner) and is_key(name):
+            case ast.Call(ast.Name(Familiar.getattr), [owner, name, *default]) if (
+                dotted_path(owner) and is_key(name)
+            ):
                 return self.read_all([ast.Attribute(owner, name.value, ast.Load(), lineno=node.lineno), *default])
             case ast.Attribute(owner, name) if is_super(owner) or is_name(owner, self.receiver):
                 if is_super(owner):
@@ -476,7 +483,7 @@ class MethodReader:
         match node.args:
             case []:
                 return Target.next
-            case [ast.Call(ast.Name("type"), [ast.Name(self.receiver)]), ast.Name(self.receiver)]:
+            case [ast.Call(ast.Name(Familiar.type), [ast.Name(self.receiver)]), ast.Name(self.receiver)]:
                 return Target.after_own_type
             case [start, ast.Name(self.receiver)] if dotted_path(start) in ([self.receiver], own_class):
                 return Target.after_own_type
