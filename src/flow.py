@@ -1,15 +1,19 @@
 """Boils a method down to its calls to parents and its uses of **kwargs. See methods.stet."""
 import ast
 import functools
+from typing import NamedTuple
 
+import peeks
 from actions import (
-    MAX_DEPTH, branch_on, changes_kwargs, choose, depth, either, may_fall_through, may_reach, only_peeks, rewritten,
-    without_last_returns,
+    MAX_DEPTH, changes_kwargs, choose, depth, may_fall_through, may_reach, rewritten, without_last_returns,
 )
 from aliases import RENAMED_SUPER, Familiar
 from base_loops import BASE_LISTS, holders_in, methods_reached
 from definitions import is_class_method, is_placeholder, is_property, kind_of, making_in, signature
 from nodes import dotted_path, is_key, is_name
+from pieces import (
+    JUMP, LEAVE, LOSE_TRACK, MAY_RAISE, NOTHING, THROW, Piece, branching, combined, doing, in_turn, perhaps,
+)
 from stet import Action, Branch, Call, Condition, Handling, Kind, Lookup, Method, Obscurity, ParentUse, Target
 
 LEAVES = (ast.Constant, ast.expr_context, ast.operator, ast.cmpop)
@@ -47,13 +51,63 @@ def handlings_in(function, kind):
     return handlings
 
 
+class Test(NamedTuple):
+    """The test of a branch. `condition` is what has to be in **kwargs, after it has run, for it to have passed."""
+
+    piece: Piece
+    condition: Condition
+    peeks_if_passed: Piece
+    peeks_if_failed: Piece
+
+    def opposite(self):
+        return Test(self.piece, negated(self.condition), self.peeks_if_failed, self.peeks_if_passed)
+
+
+def plain_test(piece, condition):
+    made = peeks.on_every_path(piece)
+    return Test(piece, condition, made, made)
+
+
 def short_circuit(node, tests, last):
-    """Returns the actions of an `and` or an `or`, given its last operand's and the tests before it."""
+    """Returns an `and` or an `or`, given its last operand and the tests before it."""
     rest = last
-    for operand, (actions, condition) in reversed(list(zip(node.values, tests))):
-        taken, not_taken = (rest, []) if isinstance(node.op, ast.And) else ([], rest)
-        rest = actions + branch_on(condition, operand, taken, not_taken)
+    for operand, test in reversed(list(zip(node.values, tests))):
+        taken, not_taken = (rest, NOTHING) if isinstance(node.op, ast.And) else (NOTHING, rest)
+        rest = test.piece + branching(test.condition, operand, taken, not_taken)
     return rest
+
+
+def joined_test(node, tests):
+    """Every operand has run if an `and` passed, or if an `or` failed."""
+    is_and = isinstance(node.op, ast.And)
+    piece = short_circuit(node, tests[:-1], tests[-1].piece)
+    conditions = [each.condition for each in tests]
+    if changes_kwargs(piece.actions) or all(each == Condition.unseen for each in conditions):
+        test = plain_test(piece, Condition.unseen)
+    else:
+        test = plain_test(piece, Condition.all_of(conditions) if is_and else Condition.any_of(conditions))
+    if is_and:
+        return test._replace(peeks_if_passed=in_turn(each.peeks_if_passed for each in tests))
+    return test._replace(peeks_if_failed=in_turn(each.peeks_if_failed for each in tests))
+
+
+def block_of(statements, pieces):
+    rest = NOTHING
+    for statement, piece in reversed(list(zip(statements, pieces))):
+        rest = piece + (peeks.after_jump(statement, rest) if piece.jumps else rest)
+    return rest
+
+
+def arrange_cases(cases, *pieces):
+    branches = [Branch(case.pattern.lineno, True, piece.actions) for case, piece in zip(cases, pieces)]
+    last = cases[-1]
+    if last.guard or not (isinstance(last.pattern, ast.MatchAs) and last.pattern.pattern is None):
+        branches.append(Branch(last.pattern.lineno, False, []))
+    return choose(branches)
+
+
+def editing(action):
+    return doing(action, edits=True)
 
 
 def negated(condition):
@@ -109,8 +163,77 @@ def catches(handler, *names):
     return handler.type is not None and any(is_name(node, name) for node in ast.walk(handler.type) for name in names)
 
 
+def any_catches(node, *names):
+    return any(catches(handler, *names) for handler in node.handlers)
+
+
+def part_way(body):
+    """Splits a last `return` or `raise` off a try's block, since a handler may run in its place."""
+    return (body.actions, []) if may_fall_through(body.actions) else (body.actions[:-1], body.actions[-1:])
+
+
+def try_hides_call(node, body, handlers):
+    """Whether an exception in the block may decide which parent calls are made."""
+    if not (handlers and (body.calls or body.edits)):
+        return False
+    if any(each.calls for each in handlers) or (body.calls and any_catches(node, Familiar.AttributeError)):
+        return True
+    start, _ = part_way(body)
+    may_miss_handler = may_reach(start, Action.throw) or (
+        may_reach(start, Action.leave) and any(may_fall_through(each.actions) for each in handlers)
+    )
+    return any(map(carries_on, handlers)) and (body.may_miss_call or may_miss_handler)
+
+
+def one_of(node, no_exception, handlers):
+    branches = [Branch(handler.lineno, True, actions) for handler, actions in zip(node.handlers, handlers)]
+    return choose([Branch(node.handlers[0].lineno, False, no_exception), *branches])
+
+
+def survived(node, actions):
+    """Returns a block's actions as they are if the method carries on after a handler."""
+    is_bare = any(handler.type is None for handler in node.handlers)
+    if is_bare or any_catches(node, Familiar.KeyError, Familiar.LookupError, Familiar.Exception):
+        actions = rewritten(actions, forgiven)
+    return rewritten(actions, caught)
+
+
+def arrange_try(node, body, *rest):
+    *handlers, otherwise = rest
+    if not (body.calls or body.edits):
+        return one_of(node, body.actions + otherwise.actions, [each.actions for each in handlers])
+
+    # The block could stop anywhere, so it's followed to its end, and try_hides_call tells what that may miss.
+    start, ending = part_way(body)
+    no_exception = ending or otherwise.actions
+    if any(map(carries_on, handlers)):
+        start = survived(node, start)
+    handlers_edit = any(each.edits for each in handlers)
+    if handlers_edit:
+        start = [*start, Action.lose_track]
+    if any(each.calls for each in handlers):
+        return start + no_exception
+    if body.may_miss_edit and not handlers_edit:
+        handlers = [LOSE_TRACK + each if carries_on(each) else each for each in handlers]
+    return start + one_of(node, no_exception, [each.actions for each in handlers])
+
+
+def swallows_exceptions(cleanup):
+    return may_reach(cleanup.actions, Action.leave)
+
+
+def finally_hides_call(guarded, cleanup):
+    """With the block half done, a return in the `finally` skips its call, and a call there gets other keywords."""
+    return (guarded.may_miss_call and swallows_exceptions(cleanup)) or (guarded.may_miss_edit and cleanup.calls)
+
+
+def arrange_finally(guarded, cleanup):
+    actions = rewritten(guarded.actions, caught) if swallows_exceptions(cleanup) else guarded.actions
+    return [Action.clean_up(actions, cleanup.actions)] if cleanup.actions else actions
+
+
 class MethodReader:
-    """Each `read` function returns the actions of some code, in the order that they'd run."""
+    """Each `read` function returns the Piece for some code."""
 
     def __init__(self, function, reference, rebound_names, is_given_slots):
         self.function = function
@@ -122,14 +245,9 @@ class MethodReader:
         self.receiver = (args.posonlyargs + args.args)[0].arg
         self.args = args.vararg.arg if args.vararg and args.vararg.arg not in rebound_names else None
         self.kwargs = args.kwarg.arg if args.kwarg else None
-        self.obscurities, self.parent_uses, self.mentions, self.helpers, self.peeks = [], [], [], [], []
-        self.reads_all_kwargs = self.has_seen_bases = False
-
-        # These count what has been read so far, to tell what a piece of code contains.
-        self.calls = self.edits = self.risks = 0
-
-        # How many things could have raised before the latest call, and before the latest edit.
-        self.risks_at_call = self.risks_at_edit = 0
+        self.obscurities, self.parent_uses, self.mentions, self.helpers = [], [], [], []
+        self.peeked = []
+        self.has_seen_bases = False
 
     @functools.cached_property
     def handlings(self):
@@ -140,8 +258,8 @@ class MethodReader:
         return holders_in(self.function)
 
     def method(self, decorators, says_replaces):
-        body = self.function.body
-        actions = without_last_returns(self.read_all(body))
+        body = self.read_block(self.function.body)
+        actions = without_last_returns(body.actions)
         if depth(actions) > MAX_DEPTH:
             self.obscure(self.function, Obscurity.too_deep)
             actions = [Action.lose_track]
@@ -150,14 +268,14 @@ class MethodReader:
             signature=signature(self.function.args),
             decorators=decorators,
             actions=actions,
-            actions_with_peeks=[],
+            actions_with_peeks=peeks.actions_with_peeks(self.function, body, actions) if self.peeked else [],
             obscurities=self.obscurities,
             parent_uses=self.parent_uses,
             mentions=self.mentions,
             helpers=list(dict.fromkeys(self.helpers)),
-            peeks=list(dict.fromkeys(self.peeks)),
-            reads_all_kwargs=self.reads_all_kwargs,
-            is_empty=all(map(is_placeholder, body)),
+            peeks=[each for each in dict.fromkeys(self.peeked) if each is not None],
+            reads_all_kwargs=None in self.peeked,
+            is_empty=all(map(is_placeholder, self.function.body)),
             says_replaces=says_replaces,
             making=making_in(self.function) if self.name == "__new__" else None,
         )
@@ -178,35 +296,27 @@ class MethodReader:
             if name == self.name:
                 self.obscure(loop, obscurity)
 
-    def edit(self, action):
-        self.edits += 1
-        self.risks_at_edit = self.risks
-        return [action]
-
     def peek(self, keyword):
-        """With no keyword, it's a peek at all of them."""
-        if keyword is None:
-            self.reads_all_kwargs = True
-        else:
-            self.peeks.append(keyword)
-        return []
+        self.peeked.append(keyword)
+        return peeks.peek_at(keyword)
 
     def read_all(self, nodes):
-        return [action for node in nodes if node is not None for action in self.read(node)]
+        return in_turn([self.read(node) for node in nodes if node is not None])
+
+    def read_block(self, statements):
+        return block_of(statements, [self.read(each) for each in statements])
 
     def read(self, node):
         # Most nodes are leaves that can't matter.
         if isinstance(node, ast.Name) and node.id not in (*SUPERS, self.kwargs) or isinstance(node, LEAVES):
-            return []
+            return NOTHING
         if isinstance(node, ast.Attribute) and node.attr in BASE_LISTS:
             self.has_seen_bases = True
-        for reader in (self.read_kwargs_use, self.read_parent_use, self.read_control):
-            if (actions := reader(node)) is not None:
-                break
-        else:
-            actions = self.read_all(ast.iter_child_nodes(node))
-        self.risks += not isinstance(node, NEVER_RAISE)
-        return actions
+        piece = (
+            self.read_kwargs_use(node) or self.read_parent_use(node) or self.read_control(node)
+            or self.read_all(ast.iter_child_nodes(node))
+        )
+        return piece if isinstance(node, NEVER_RAISE) else piece + MAY_RAISE
 
     def read_control(self, node):
         """Returns None if the node just runs its parts in order."""
@@ -221,9 +331,11 @@ class MethodReader:
             case ast.ListComp() | ast.SetComp() | ast.DictComp() | ast.GeneratorExp():
                 return self.read_nested(node)
             case ast.Return(value):
-                return self.read_all([value]) + [Action.leave]
+                return self.read_all([value]) + LEAVE
             case ast.Raise(error, cause):
-                return self.read_all([error, cause]) + [Action.throw]
+                return self.read_all([error, cause]) + THROW
+            case ast.Break() | ast.Continue():
+                return JUMP
             case ast.If(test, body, otherwise):
                 return self.read_if(test, body, otherwise)
             case ast.IfExp(test, body, otherwise):
@@ -239,32 +351,28 @@ class MethodReader:
             case ast.Try() | ast.TryStar():
                 return self.read_finally(node)
             case ast.With(items) if any(map(is_suppress, items)):
-                return self.read_all(as_try(node))
+                return self.read_block(as_try(node))
+            case ast.With(items, body) | ast.AsyncWith(items, body):
+                return self.read_block([*items, *body])
         return None
 
-    def read_if(self, test, taken, not_taken):
-        actions, condition = self.read_test(test)
-        return actions + branch_on(condition, test, self.read_all(taken), self.read_all(not_taken))
+    def read_if(self, node, body, otherwise):
+        test = self.read_test(node)
+        taken = test.peeks_if_passed + self.read_block(body)
+        not_taken = test.peeks_if_failed + self.read_block(otherwise)
+        return test.piece + branching(test.condition, node, taken, not_taken)
 
-    def read_test(self, test):
-        """Also returns what has to be in **kwargs, after the test has run, for it to have passed."""
-        match test:
+    def read_test(self, node):
+        match node:
             case ast.UnaryOp(ast.Not(), inner):
-                actions, condition = self.read_test(inner)
-                return actions, negated(condition)
+                return self.read_test(inner).opposite()
             case ast.Compare(left, [operator], right) if type(operator) in OPPOSITES:
-                actions, condition = self.read_test(ast.Compare(left, [OPPOSITES[type(operator)]()], right))
-                return actions, negated(condition)
-            case ast.BoolOp(operator, operands):
-                parts = [self.read_test(each) for each in operands]
-                actions = short_circuit(test, parts[:-1], parts[-1][0])
-                conditions = [condition for _, condition in parts]
-                if changes_kwargs(actions) or all(each == Condition.unseen for each in conditions):
-                    return actions, Condition.unseen
-                return actions, (Condition.all_of if isinstance(operator, ast.And) else Condition.any_of)(conditions)
-            case ast.Name() if self.is_kwargs(test):
-                return [], Condition.has(None)
-        return self.read(test), self.condition(test)
+                return self.read_test(ast.Compare(left, [OPPOSITES[type(operator)]()], right)).opposite()
+            case ast.BoolOp(_, operands):
+                return joined_test(node, [self.read_test(each) for each in operands])
+            case ast.Name() if self.is_kwargs(node):
+                return plain_test(NOTHING, Condition.has(None))
+        return plain_test(self.read(node), self.condition(node))
 
     def condition(self, test):
         match test:
@@ -296,93 +404,62 @@ class MethodReader:
         return Condition.unseen
 
     def read_cases(self, cases):
-        branches = [Branch(case.pattern.lineno, True, self.read_all([case.guard, *case.body])) for case in cases]
-        last = cases[-1]
-        if last.guard or not (isinstance(last.pattern, ast.MatchAs) and last.pattern.pattern is None):
-            branches.append(Branch(last.pattern.lineno, False, []))
-        return choose(branches)
+        tried, pieces = NOTHING, []
+        for case in cases:
+            guard = self.read_all([case.guard])
+            pieces.append(guard + self.read_block(case.body))
+
+            # A guard that fails has still made its peeks.
+            tried += perhaps(case.guard, peeks.on_any_path(guard))
+        return tried + combined(functools.partial(arrange_cases, cases), *pieces)
 
     def read_loop(self, node):
-        start = [] if isinstance(node, ast.While) else self.read(node.iter)
-        calls, edits = self.calls, self.edits
-        body = self.read_all([node.test if isinstance(node, ast.While) else node.target, *node.body])
+        if isinstance(node, ast.While):
+            head = self.read(node.test)
+            start = peeks.on_every_path(head)  # The test runs at least once.
+        else:
+            start, head = self.read(node.iter), self.read(node.target)
+        body = head + self.read_block(node.body)
         self.note_bases_in(node, Obscurity.call_in_loop)
-        if self.edits > edits:
-            start.append(Action.lose_track)
-        if self.calls > calls:
+        if body.edits:
+            start += LOSE_TRACK
+        if body.calls:
             self.obscure(node, Obscurity.call_in_loop)
         else:
-            body = either(node, body, [])
+            body = perhaps(node, body)
 
         # The `else` is only sure to run if nothing breaks out.
-        otherwise = self.read_all(node.orelse)
-        may_break = any(isinstance(inner, ast.Break) for inner in ast.walk(node))
-        return start + body + (either(node.orelse[0], otherwise, []) if otherwise and may_break else otherwise)
+        otherwise = self.read_block(node.orelse)
+        if node.orelse and any(isinstance(inner, ast.Break) for inner in ast.walk(node)):
+            otherwise = perhaps(node.orelse[0], otherwise)
+        return (start + body + otherwise)._replace(jumps=False)
 
     def read_finally(self, node):
-        risks = self.risks
-        actions = self.read_try(node)
-        may_miss_call, may_miss_edit = self.risks_at_call > risks, self.risks_at_edit > risks
-        calls = self.calls
-        cleanup = self.read_all(node.finalbody)
-
-        # With the block half done, a return here swallows the exception, and a call gets other keywords.
-        is_survived = may_reach(cleanup, Action.leave)
-        if (may_miss_call and is_survived) or (may_miss_edit and self.calls > calls):
+        guarded, cleanup = self.read_try(node), self.read_block(node.finalbody)
+        if finally_hides_call(guarded, cleanup):
             self.obscure(node, Obscurity.call_in_try)
-        actions = rewritten(actions, caught) if is_survived else actions
-        return [Action.clean_up(actions, cleanup)] if cleanup else actions
+        return combined(arrange_finally, guarded, cleanup)
 
     def read_try(self, node):
-        calls, edits, risks = self.calls, self.edits, self.risks
-        body = self.read_all(node.body)
-        calls_in_body, edits_in_body = self.calls, self.edits
-        may_miss_call, may_miss_edit = self.risks_at_call > risks, self.risks_at_edit > risks
-        handlers = [Branch(handler.lineno, True, self.read_all(handler.body)) for handler in node.handlers]
-        handlers_call, handlers_edit = self.calls > calls_in_body, self.edits > edits_in_body
-        otherwise = self.read_all(node.orelse)
-        if not handlers:
-            return body
-        if (calls_in_body, edits_in_body) == (calls, edits):
-            return choose([Branch(handlers[0].line, False, body + otherwise), *handlers])
-
-        # The block could stop anywhere, so it's followed to its end, and what that may miss is noted.
-        if not may_fall_through(body):
-            body, otherwise = body[:-1], body[-1:]
-        is_survived = any(map(carries_on, handlers))
-        may_miss_handler = may_reach(body, Action.throw) or (
-            may_reach(body, Action.leave) and any(may_fall_through(handler.actions) for handler in handlers)
-        )
-        expects_no_method = calls_in_body > calls and any(
-            catches(each, Familiar.AttributeError) for each in node.handlers
-        )
-        if handlers_call or expects_no_method or (is_survived and (may_miss_call or may_miss_handler)):
+        statements = [self.read(each) for each in node.body]
+        body = block_of(node.body, statements)
+        handlers = [self.read_block(each.body) for each in node.handlers]
+        otherwise = self.read_block(node.orelse)
+        if try_hides_call(node, body, handlers):
             self.obscure(node, Obscurity.call_in_try)
-        forgives = is_survived and any(
-            each.type is None or catches(each, Familiar.KeyError, Familiar.LookupError, Familiar.Exception)
-            for each in node.handlers
-        )
-        body = rewritten(body, forgiven) if forgives else body
-        body = rewritten(body, caught) if is_survived else body
-        if handlers_edit:
-            body.append(Action.lose_track)
-        elif may_miss_edit:
-            handlers = [
-                each._replace(actions=[Action.lose_track, *each.actions]) if carries_on(each) else each
-                for each in handlers
-            ]
-        if handlers_call:
-            return body + otherwise
-        return body + choose([Branch(handlers[0].line, False, otherwise), *handlers])
+        whole = combined(functools.partial(arrange_try, node), body, *handlers, otherwise) if handlers else body
+
+        # These have been made in the handlers too.
+        return peeks.before_any_exception(statements[0]) + whole
 
     def read_nested(self, node):
-        """Reads code that may run any number of times, or later."""
-        calls, edits = self.calls, self.edits
-        self.read_all(ast.iter_child_nodes(node))
+        """Reads code that may run any number of times, or later. It's taken to peek where it's written."""
+        inner = self.read_all(ast.iter_child_nodes(node))
         self.note_bases_in(node, Obscurity.nested_call)
-        if self.calls > calls:
+        if inner.calls:
             self.obscure(node, Obscurity.nested_call)
-        return [Action.lose_track] if self.edits > edits else []
+        unfollowed = inner._replace(actions=[], with_peeks=[])
+        return peeks.on_any_path(inner) + unfollowed + (LOSE_TRACK if inner.edits else NOTHING)
 
     def is_kwargs(self, node):
         return is_name(node, self.kwargs)
@@ -394,16 +471,16 @@ class MethodReader:
                 return self.read_all(args + keywords) + self.kwargs_method(method, args, keywords)
             case ast.Subscript(owner, key, context) if self.is_kwargs(owner) and is_key(key):
                 if isinstance(context, ast.Store):
-                    return self.edit(Action.put(key.value))
-                return self.edit(Action.look_up(Lookup(key.value, True, isinstance(context, ast.Del))))
+                    return editing(Action.put(key.value))
+                return editing(Action.look_up(Lookup(key.value, True, isinstance(context, ast.Del))))
             case ast.AugAssign(ast.Subscript(owner, key), _, value) if self.is_kwargs(owner) and is_key(key):
-                return self.edit(Action.look_up(Lookup(key.value, True, False))) + self.read(value)
+                return editing(Action.look_up(Lookup(key.value, True, False))) + self.read(value)
             case ast.Compare(key, [ast.In() | ast.NotIn()], [ast.Call(ast.Attribute(owner, "keys")) | owner]) if (
                 self.is_kwargs(owner) and is_key(key)
             ):
                 return self.peek(key.value)
             case ast.Call(ast.Name(Familiar.len), [whole]) if self.is_kwargs(whole):
-                return []
+                return NOTHING
             case (
                 ast.keyword(None, whole)
                 | ast.FormattedValue(whole)
@@ -411,15 +488,15 @@ class MethodReader:
             ) if self.is_kwargs(whole):
                 return self.peek(None)
             case ast.Name() if self.is_kwargs(node):
-                return self.edit(Action.lose_track)
+                return editing(Action.lose_track)
         return None
 
     def kwargs_method(self, method, args, keywords):
         match method, args:
             case "pop", [key, *default] if is_key(key):
-                return self.edit(Action.look_up(Lookup(key.value, not default, True)))
+                return editing(Action.look_up(Lookup(key.value, not default, True)))
             case "setdefault", [key, *_] if is_key(key):
-                return self.edit(Action.put_default(key.value))
+                return editing(Action.put_default(key.value))
             case "get", [key, *_] if is_key(key):
                 return self.peek(key.value)
             case "get" | "items" | "keys" | "values" | "copy", _:
@@ -427,8 +504,8 @@ class MethodReader:
             case "update", [] | [ast.Dict()]:
                 keys = (args[0].keys if args else []) + [ast.Constant(keyword.arg) for keyword in keywords]
                 if all(map(is_key, keys)):
-                    return [action for key in keys for action in self.edit(Action.put(key.value))]
-        return self.edit(Action.lose_track)
+                    return in_turn(editing(Action.put(key.value)) for key in keys)
+        return editing(Action.lose_track)
 
     def read_parent_use(self, node):
         """Returns None if the node doesn't use a parent's method, or one of self's, directly."""
@@ -463,7 +540,7 @@ class MethodReader:
                     self.helpers.append(name)
                 else:
                     self.obscure(node, Obscurity.indirect_super if is_super(owner) else Obscurity.calls_itself)
-                return []
+                return NOTHING
             case ast.Attribute(owner, self.name | "__init__" as name) if dotted_path(owner):
                 reference = self.reference(owner)
                 self.mention(name, reference)
@@ -492,7 +569,7 @@ class MethodReader:
         return None
 
     def parent_call(self, node, target, args):
-        actions, positional, keywords = [], 0, []
+        arguments, positional, keywords = NOTHING, 0, []
         passes_args = passes_kwargs = is_open = False
         for arg in args:
             if not isinstance(arg, ast.Starred):
@@ -501,24 +578,22 @@ class MethodReader:
                 passes_args = True
             else:
                 is_open = True
-            actions += self.read(arg)
+            arguments += self.read(arg)
 
         for keyword in node.keywords:
             if keyword.arg is None and self.is_kwargs(keyword.value) and not passes_kwargs:
                 passes_kwargs = True
                 continue
             later = self.read(keyword)
-            actions += later
+            arguments += later
 
             # An edit after **kwargs was unpacked comes too late for this call.
-            is_open |= keyword.arg is None or (passes_kwargs and not only_peeks(later))
+            is_open |= keyword.arg is None or (passes_kwargs and bool(later.actions))
             if keyword.arg is not None:
                 keywords.append(keyword.arg)
 
-        self.calls += 1
-        self.risks_at_call = self.risks
         call = Call(
             node.lineno, target, positional, keywords, passes_args, passes_kwargs, is_open,
             self.handlings.get(node, Handling.starts(Kind.plain)), is_caught=False,
         )
-        return actions + [Action.call(call)]
+        return arguments + doing(Action.call(call), calls=True)
