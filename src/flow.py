@@ -1,19 +1,16 @@
 """Boils a method down to its calls to parents and its uses of **kwargs. See methods.stet."""
 import ast
 import functools
-from typing import NamedTuple
 
 import peeks
-from actions import (
-    MAX_DEPTH, changes_kwargs, choose, depth, may_fall_through, may_reach, rewritten, without_last_returns,
-)
+from actions import MAX_DEPTH, choose, depth, without_last_returns
 from aliases import RENAMED_SUPER, Familiar
 from base_loops import BASE_LISTS, holders_in, methods_reached
+from conditions import condition_of, joined_test, plain_test, short_circuit
 from definitions import is_class_method, is_placeholder, is_property, kind_of, making_in, signature
+from handlers import arrange_finally, arrange_try, as_try, finally_hides_call, is_suppress, try_hides_call
 from nodes import dotted_path, is_key, is_name
-from pieces import (
-    JUMP, LEAVE, LOSE_TRACK, MAY_RAISE, NOTHING, THROW, Piece, branching, combined, doing, in_turn, perhaps,
-)
+from pieces import JUMP, LEAVE, LOSE_TRACK, MAY_RAISE, NOTHING, THROW, branching, combined, doing, in_turn, perhaps
 from stet import Action, Branch, Call, Condition, Handling, Kind, Lookup, Method, Obscurity, ParentUse, Target
 
 LEAVES = (ast.Constant, ast.expr_context, ast.operator, ast.cmpop)
@@ -51,46 +48,6 @@ def handlings_in(function, kind):
     return handlings
 
 
-class Test(NamedTuple):
-    """The test of a branch. `condition` is what has to be in **kwargs, after it has run, for it to have passed."""
-
-    piece: Piece
-    condition: Condition
-    peeks_if_passed: Piece
-    peeks_if_failed: Piece
-
-    def opposite(self):
-        return Test(self.piece, negated(self.condition), self.peeks_if_failed, self.peeks_if_passed)
-
-
-def plain_test(piece, condition):
-    made = peeks.on_every_path(piece)
-    return Test(piece, condition, made, made)
-
-
-def short_circuit(node, tests, last):
-    """Returns an `and` or an `or`, given its last operand and the tests before it."""
-    rest = last
-    for operand, test in reversed(list(zip(node.values, tests))):
-        taken, not_taken = (rest, NOTHING) if isinstance(node.op, ast.And) else (NOTHING, rest)
-        rest = test.piece + branching(test.condition, operand, taken, not_taken)
-    return rest
-
-
-def joined_test(node, tests):
-    """Every operand has run if an `and` passed, or if an `or` failed."""
-    is_and = isinstance(node.op, ast.And)
-    piece = short_circuit(node, tests[:-1], tests[-1].piece)
-    conditions = [each.condition for each in tests]
-    if changes_kwargs(piece.actions) or all(each == Condition.unseen for each in conditions):
-        test = plain_test(piece, Condition.unseen)
-    else:
-        test = plain_test(piece, Condition.all_of(conditions) if is_and else Condition.any_of(conditions))
-    if is_and:
-        return test._replace(peeks_if_passed=in_turn(each.peeks_if_passed for each in tests))
-    return test._replace(peeks_if_failed=in_turn(each.peeks_if_failed for each in tests))
-
-
 def block_of(statements, pieces):
     rest = NOTHING
     for statement, piece in reversed(list(zip(statements, pieces))):
@@ -108,128 +65,6 @@ def arrange_cases(cases, *pieces):
 
 def editing(action):
     return doing(action, edits=True)
-
-
-def negated(condition):
-    match condition:
-        case Condition.has(keyword):
-            return Condition.lacks(keyword)
-        case Condition.lacks(keyword):
-            return Condition.has(keyword)
-        case Condition.all_of(parts):
-            return Condition.any_of(list(map(negated, parts)))
-        case Condition.any_of(parts):
-            return Condition.all_of(list(map(negated, parts)))
-    return condition
-
-
-def carries_on(handler):
-    return may_fall_through(handler.actions) or may_reach(handler.actions, Action.leave)
-
-
-def forgiven(action):
-    """Returns the action as it is in a block whose KeyError is caught."""
-    match action:
-        case Action.look_up(lookup):
-            return Action.look_up(lookup._replace(is_required=False))
-    return action
-
-
-def caught(action):
-    """Returns the action as it is in a block whose exceptions the method may survive."""
-    match action:
-        case Action.call(call):
-            return Action.call(call._replace(is_caught=True))
-    return action
-
-
-def is_suppress(item):
-    manager = item.context_expr
-    return isinstance(manager, ast.Call) and dotted_path(manager.func)[-1:] == [Familiar.suppress]
-
-
-def as_try(node):
-    """Returns code that does what a `with` does, in which each suppress(…) is a `try`."""
-    body = node.body
-    for item in reversed(node.items):
-        if is_suppress(item):
-            handler = ast.ExceptHandler(ast.Tuple(item.context_expr.args), None, [], lineno=node.lineno)
-            body = [ast.Try(body, [handler], [], [], lineno=node.lineno)]
-        body = [item, *body]
-    return body
-
-
-def catches(handler, *names):
-    return handler.type is not None and any(is_name(node, name) for node in ast.walk(handler.type) for name in names)
-
-
-def any_catches(node, *names):
-    return any(catches(handler, *names) for handler in node.handlers)
-
-
-def part_way(body):
-    """Splits a last `return` or `raise` off a try's block, since a handler may run in its place."""
-    return (body.actions, []) if may_fall_through(body.actions) else (body.actions[:-1], body.actions[-1:])
-
-
-def try_hides_call(node, body, handlers):
-    """Whether an exception in the block may decide which parent calls are made."""
-    if not (handlers and (body.calls or body.edits)):
-        return False
-    if any(each.calls for each in handlers) or (body.calls and any_catches(node, Familiar.AttributeError)):
-        return True
-    start, _ = part_way(body)
-    may_miss_handler = may_reach(start, Action.throw) or (
-        may_reach(start, Action.leave) and any(may_fall_through(each.actions) for each in handlers)
-    )
-    return any(map(carries_on, handlers)) and (body.may_miss_call or may_miss_handler)
-
-
-def one_of(node, no_exception, handlers):
-    branches = [Branch(handler.lineno, True, actions) for handler, actions in zip(node.handlers, handlers)]
-    return choose([Branch(node.handlers[0].lineno, False, no_exception), *branches])
-
-
-def survived(node, actions):
-    """Returns a block's actions as they are if the method carries on after a handler."""
-    is_bare = any(handler.type is None for handler in node.handlers)
-    if is_bare or any_catches(node, Familiar.KeyError, Familiar.LookupError, Familiar.Exception):
-        actions = rewritten(actions, forgiven)
-    return rewritten(actions, caught)
-
-
-def arrange_try(node, body, *rest):
-    *handlers, otherwise = rest
-    if not (body.calls or body.edits):
-        return one_of(node, body.actions + otherwise.actions, [each.actions for each in handlers])
-
-    # The block could stop anywhere, so it's followed to its end, and try_hides_call tells what that may miss.
-    start, ending = part_way(body)
-    no_exception = ending or otherwise.actions
-    if any(map(carries_on, handlers)):
-        start = survived(node, start)
-    handlers_edit = any(each.edits for each in handlers)
-    if handlers_edit:
-        start = [*start, Action.lose_track]
-    if any(each.calls for each in handlers):
-        return start + no_exception
-    if body.may_miss_edit and not handlers_edit:
-        handlers = [LOSE_TRACK + each if carries_on(each) else each for each in handlers]
-    return start + one_of(node, no_exception, [each.actions for each in handlers])
-
-
-def swallows_exceptions(cleanup):
-    return may_reach(cleanup.actions, Action.leave)
-
-
-def finally_hides_call(guarded, cleanup):
-    """With the block half done, a return in the `finally` skips its call, and a call there gets other keywords."""
-    return (guarded.may_miss_call and swallows_exceptions(cleanup)) or (guarded.may_miss_edit and cleanup.calls)
-
-
-def arrange_finally(guarded, cleanup):
-    actions = rewritten(guarded.actions, caught) if swallows_exceptions(cleanup) else guarded.actions
-    return [Action.clean_up(actions, cleanup.actions)] if cleanup.actions else actions
 
 
 class MethodReader:
@@ -372,36 +207,7 @@ class MethodReader:
                 return joined_test(node, [self.read_test(each) for each in operands])
             case ast.Name() if self.is_kwargs(node):
                 return plain_test(NOTHING, Condition.has(None))
-        return plain_test(self.read(node), self.condition(node))
-
-    def condition(self, test):
-        match test:
-            case ast.Compare(key, [ast.In()], [ast.Call(ast.Attribute(owner, "keys")) | owner]) if (
-                self.is_kwargs(owner) and is_key(key)
-            ):
-                return Condition.has(key.value)
-            case ast.Call(ast.Name(Familiar.len), [whole]) if self.is_kwargs(whole):
-                return Condition.has(None)
-            case ast.Compare(ast.Call(ast.Name(Familiar.len)) as size, [ast.Gt()], [ast.Constant(0)]):
-                return self.condition(size)
-            case ast.Compare(ast.Call(ast.Name(Familiar.len)) as size, [ast.Eq()], [ast.Constant(0)]):
-                return negated(self.condition(size))
-            case ast.Compare(value, [ast.Is()], [ast.Constant(None)]):
-                return self.condition_on_value(value, lambda default: default is None)
-            case ast.Compare(value, [ast.Eq()], [ast.Constant(other)]):
-                return self.condition_on_value(value, lambda default: default == other)
-        return self.condition_on_value(test, bool)
-
-    def condition_on_value(self, node, passes):
-        """The value of kwargs.get(…) is only known if the keyword isn't there."""
-        match node:
-            case ast.Call(ast.Attribute(owner, "get"), [key] | [key, ast.Constant()] as args) if (
-                self.is_kwargs(owner) and is_key(key)
-            ):
-                if passes(args[1].value if args[1:] else None):
-                    return Condition.any_of([Condition.lacks(key.value), Condition.unseen])
-                return Condition.all_of([Condition.has(key.value), Condition.unseen])
-        return Condition.unseen
+        return plain_test(self.read(node), condition_of(node, self.kwargs))
 
     def read_cases(self, cases):
         tried, pieces = NOTHING, []
