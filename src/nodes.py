@@ -17,3 +17,7 @@ def is_name(node, name):
 
 def is_key(node):
     return isinstance(node, ast.Constant) and isinstance(node.value, str) and node.value.isprintable()
+
+
+def kwargs_name(function):
+    return function.args.kwarg.arg if function.args.kwarg else None

@@ -10,7 +10,7 @@ from aliases import restore_spellings, written_name
 from comments import has_comment, lines_ending_with_replaces
 from definitions import takes_self
 from fields import may_be_given_slots, read_fields, read_options
-from flow import MethodReader
+from flow import Setting, read_method
 from nodes import dotted_path
 from private_names import bound_name, respell
 from stet import Binding, Bound, ClassDef, Exports, Import, Module, Reference, Scope, ScopeKind, Unreadable
@@ -220,9 +220,9 @@ class ModuleReader:
             decorators = [self.decorator(decorator, scope) for decorator in node.decorator_list]
             rebound = {name for name, bindings in self.scopes[inner].bindings.items() if len(bindings) > 1}
             is_given_slots = scope in self.scopes_given_slots
-            reader = MethodReader(node, lambda expression: self.reference(expression, inner), rebound, is_given_slots)
+            setting = Setting(lambda expression: self.reference(expression, inner), rebound, is_given_slots)
             says_replaces = node.lineno in self.replaces_lines and has_comment(self.replaces_lines[node.lineno])
-            value = Bound.method(reader.method(decorators, says_replaces))
+            value = Bound.method(read_method(node, setting, decorators, says_replaces))
         self.line = node.lineno
         self.bind(scope, node.name, value)
         self.end_scope(inner)
