@@ -13,7 +13,7 @@ from definitions import is_placeholder, kind_of, making_in, signature
 from handlers import arrange_finally, arrange_try, as_try, finally_hides_call, is_suppress, try_hides_call
 from kwargs_uses import KwargsReader
 from nodes import is_name, kwargs_name
-from parent_uses import SUPERS, ParentReader
+from parent_uses import PARENT_USES, SUPERS, ParentReader
 from pieces import JUMP, LEAVE, LOSE_TRACK, MAY_RAISE, NOTHING, THROW, branching, combined, in_turn, perhaps
 from stet import Action, Branch, Condition, Method, Obscurity
 
@@ -79,8 +79,8 @@ class FlowReader:
     """Each `read` function returns the Piece for some code."""
 
     def __init__(self, function, kind, setting):
-        self.kwargs = KwargsReader(kwargs_name(function), self.read_all)
-        self.parents = ParentReader(function, kind, setting, self.read_all)
+        self.kwargs = KwargsReader(kwargs_name(function))
+        self.parents = ParentReader(function, kind, setting)
         self.watched_names = (*SUPERS, self.kwargs.name)
 
     def read_all(self, nodes):
@@ -93,8 +93,11 @@ class FlowReader:
         # Most nodes are leaves that can't matter.
         if isinstance(node, ast.Name) and node.id not in self.watched_names or isinstance(node, LEAVES):
             return NOTHING
+
+        # The readers don't keep read_all, since that cycle would leave each syntax tree to the slow collector.
         piece = (
-            self.kwargs.read(node) or self.parents.read(node) or self.read_control(node)
+            self.kwargs.read(node, self.read_all)
+            or (self.parents.read(node, self.read_all) if isinstance(node, PARENT_USES) else self.read_control(node))
             or self.read_all(ast.iter_child_nodes(node))
         )
         return piece if isinstance(node, NEVER_RAISE) else piece + MAY_RAISE

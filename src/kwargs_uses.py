@@ -13,11 +13,8 @@ def editing(action):
 
 
 class KwargsReader:
-    """`read_all` returns the Piece for any other code that's inside a use."""
-
-    def __init__(self, name, read_all):
+    def __init__(self, name):
         self.name = name
-        self.read_all = read_all
         self.peeked = []  # The keyword of each peek, which is None for one at all of them.
 
     def peek(self, keyword):
@@ -27,19 +24,19 @@ class KwargsReader:
     def is_kwargs(self, node):
         return is_name(node, self.name)
 
-    def read(self, node):
-        """Returns None if the node doesn't use **kwargs directly."""
+    def read(self, node, read_all):
+        """Returns None if the node doesn't use **kwargs directly. `read_all` reads the code inside a use."""
         if self.name is None:
             return None
         match node:
             case ast.Call(ast.Attribute(owner, method), args, keywords) if self.is_kwargs(owner):
-                return self.read_all(args + keywords) + self.method_call(method, args, keywords)
+                return read_all(args + keywords) + self.method_call(method, args, keywords)
             case ast.Subscript(owner, key, context) if self.is_kwargs(owner) and is_key(key):
                 if isinstance(context, ast.Store):
                     return editing(Action.put(key.value))
                 return editing(Action.look_up(Lookup(key.value, True, isinstance(context, ast.Del))))
             case ast.AugAssign(ast.Subscript(owner, key), _, value) if self.is_kwargs(owner) and is_key(key):
-                return editing(Action.look_up(Lookup(key.value, True, False))) + self.read_all([value])
+                return editing(Action.look_up(Lookup(key.value, True, False))) + read_all([value])
             case ast.Compare(key, [ast.In() | ast.NotIn()], [ast.Call(ast.Attribute(owner, "keys")) | owner]) if (
                 self.is_kwargs(owner) and is_key(key)
             ):

@@ -11,6 +11,9 @@ from stet import Action, Call, Handling, Kind, Obscurity, ParentUse, Target
 
 SUPERS = ("super", RENAMED_SUPER)
 
+# The kinds of node that ParentReader reads.
+PARENT_USES = (ast.Call, ast.Attribute, ast.Name)
+
 # Each of these iterates its argument.
 COLLECTORS = (Familiar.dict, Familiar.list, Familiar.set, Familiar.sorted, Familiar.tuple)
 
@@ -38,14 +41,13 @@ def handlings_in(function, kind):
 
 
 class ParentReader:
-    """`read_all` returns the Piece for any other code that's inside a use. See Method for the lists that this fills."""
+    """See Method in methods.stet for the lists that this fills."""
 
-    def __init__(self, function, kind, setting, read_all):
+    def __init__(self, function, kind, setting):
         self.function = function
         self.kind = kind
         self.reference = setting.reference
         self.is_given_slots = setting.is_given_slots
-        self.read_all = read_all
         self.name = function.name
         args = function.args
         self.receiver = (args.posonlyargs + args.args)[0].arg
@@ -78,8 +80,8 @@ class ParentReader:
             if name == self.name:
                 self.obscure(loop, obscurity)
 
-    def read(self, node):
-        """Returns None if the node doesn't use a parent's method, or one of self's, directly."""
+    def read(self, node, read_all):
+        """Returns None unless the node uses a parent's method or one of self's. `read_all` reads the code inside it."""
         if isinstance(node, ast.Attribute) and node.attr in BASE_LISTS:
             self.has_seen_bases = True
         match node:
@@ -92,7 +94,7 @@ class ParentReader:
                     # __new__ is static, so the class is passed by hand.
                     if name == "__new__" and not (args and is_name(args[0], self.receiver)):
                         self.obscure(node, Obscurity.other_class)
-                    return self.parent_call(node, target, args[1:] if name == "__new__" else args)
+                    return self.parent_call(node, target, args[1:] if name == "__new__" else args, read_all)
             case ast.Call(ast.Attribute(owner, name), [first, *args]) if (
                 is_name(first, self.receiver) and not is_name(owner, self.receiver)
                 and not is_super(owner, RENAMED_SUPER)
@@ -101,11 +103,11 @@ class ParentReader:
                 if name != self.name:
                     self.helpers.append(name)
                 elif not is_class_method(self.function):
-                    return self.parent_call(node, Target.named(self.reference(owner)), args)
+                    return self.parent_call(node, Target.named(self.reference(owner)), args, read_all)
             case ast.Call(ast.Name(Familiar.getattr), [owner, name, *default]) if (
                 dotted_path(owner) and is_key(name)
             ):
-                return self.read_all([ast.Attribute(owner, name.value, ast.Load(), lineno=node.lineno), *default])
+                return read_all([ast.Attribute(owner, name.value, ast.Load(), lineno=node.lineno), *default])
             case ast.Attribute(owner, name) if is_super(owner) or is_name(owner, self.receiver):
                 if is_super(owner):
                     self.mention(name, None)
@@ -122,7 +124,7 @@ class ParentReader:
             case ast.Attribute(owner, name) if is_super(owner, RENAMED_SUPER):
                 self.parent_uses += [ParentUse(name, None), ParentUse(self.name, None)]
                 self.obscure(node, Obscurity.indirect_super)
-                return self.read_all(owner.args)
+                return read_all(owner.args)
             case ast.Name(name) if name in SUPERS:
                 self.parent_uses.append(ParentUse(None, None))
                 self.obscure(node, Obscurity.indirect_super)
@@ -141,7 +143,7 @@ class ParentReader:
                 return Target.after(self.reference(start))
         return None
 
-    def parent_call(self, node, target, args):
+    def parent_call(self, node, target, args, read_all):
         arguments, positional, keywords = NOTHING, 0, []
         passes_args = passes_kwargs = is_open = False
         for arg in args:
@@ -151,13 +153,13 @@ class ParentReader:
                 passes_args = True
             else:
                 is_open = True
-            arguments += self.read_all([arg])
+            arguments += read_all([arg])
 
         for keyword in node.keywords:
             if keyword.arg is None and is_name(keyword.value, self.kwargs) and not passes_kwargs:
                 passes_kwargs = True
                 continue
-            later = self.read_all([keyword])
+            later = read_all([keyword])
             arguments += later
 
             # An edit after **kwargs was unpacked comes too late for this call.
