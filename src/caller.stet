@@ -87,13 +87,13 @@ fn lacks_arguments(traced: Trace) -> Bool {
   }))
 }
 
-// A native's optional parameters are left out, since the assumed call passes nothing for them.
+// A built-in's optional parameters are left out, since the assumed call passes nothing for them.
 fn first_signature(subject: Subject) -> Signature {
   Subject { program, name, .. } = subject
   first = members.provider(program, subject.classes(), name) else panic("the method exists")
   var signature = members.member(program, first, name)?.method?.signature
     else Signature { parameters: [], has_args: false, has_kwargs: false }
-  if program.is_native(first) {
+  if program.is_built_in(first) {
     signature.parameters.retain(parameter => parameter.is_required)
   }
 
@@ -122,7 +122,7 @@ pub fn assume_call(subject: Subject, given: Arguments?) -> (Arguments, Trace) {
   var wanted = Set<Text>()
   for class in subject.classes() {
     method = members.member(program, class, name)?.method else continue
-    if signature.has_kwargs and not program.is_native(class) {
+    if signature.has_kwargs and not program.is_built_in(class) {
       wanted.extend(keywords_wanted(method))
     }
   }

@@ -6,7 +6,7 @@ import ./caller
 import ./construction
 import ./explorer
 import ./hierarchy
-import ./natives
+import ./built_ins
 import ./review { Definer, Reviewed }
 import ./steps { Run, Step, ends_at, is_accounted_for }
 import ./trace { Subject, accepts, is_told_in_full, is_whole }
@@ -22,7 +22,7 @@ pub fn Verdict.worse(self, other: Verdict) -> Verdict {
 pub type Caveat =
   | unknown_base(Size)
   | class_wrapper(Size, Text)  // A decorator, a metaclass or a subscript may change this class.
-  | slots(Size, Size)          // This class's __slots__ may clash with this native.
+  | slots(Size, Size)          // This class's __slots__ may clash with this built-in.
   | moved_setup
   | new_calls_init(Size)  // This class's __new__ does.
   | new_returns_nothing(Size)
@@ -56,10 +56,10 @@ fn class_caveats(subject: Subject) -> List<Caveat> {
   unknown = subject.order.filter(class => subject.program.is_unknown(class))
   var caveats = unknown.map(class => Caveat.unknown_base(class)) + class_wrappers(subject)
   caveats.append(
-    natives.slot_clashes(subject.program, subject.order)
-      .map(((class, native)) => Caveat.slots(class, native))
+    built_ins.slot_clashes(subject.program, subject.order)
+      .map(((class, built_in)) => Caveat.slots(class, built_in))
   )
-  if natives.has_moved_setup(subject.program, subject.order) { caveats.push(:moved_setup) }
+  if built_ins.has_moved_setup(subject.program, subject.order) { caveats.push(:moved_setup) }
   if subject.name is "__init__" | "__new__" {
     caveats.append(construction.caveats(subject.program, subject.order))
   }

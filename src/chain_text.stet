@@ -69,8 +69,7 @@ fn caveat_text(program: Program, caveat: Caveat) -> Text {
   match caveat {
     :unknown_base(class) => "the source of {program.classes[class].name} wasn't read"
     :class_wrapper(class, wrapper) => "{wrapper} may change {program.classes[class].name}"
-    :slots(class, native) =>
-      "the __slots__ of {program.classes[class].name} may clash with {program.classes[native].name}"
+    :slots(class, built_in) => "the __slots__ of {program.classes[class].name} may clash with {program.classes[built_in].name}"
     :moved_setup => "a written __new__ moves OSError's setup out of __init__"
     :new_calls_init(class) =>
       "{program.classes[class].name}.__new__ calls an __init__, so the setup may run twice"

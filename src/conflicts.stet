@@ -4,7 +4,7 @@ part proofs/conflicts
 
 import ./c3 { Demand }
 import ./hierarchy { Hierarchy, has_order, honors, order_of }
-import ./natives
+import ./built_ins
 import ./program { Program }
 import ./wrappers
 
@@ -59,7 +59,7 @@ pub fn is_sure_to_clash(program: Program, class: Size) -> Bool {
   // A clash begins at a class with several bases, so the first test only saves time.
   order.any(each => {
     program.hierarchy.parents[each].size > 1
-      and natives.clash(program, each) is not none
+      and built_ins.clash(program, each) is not none
       and not may_get_other_bases(program, each)
   })
 }

@@ -102,7 +102,7 @@ fn call_with(init: Stage, new: Stage, keywords: [Text]) -> Arguments {
 
 // Whether the class has an __init__ other than object's.
 fn has_init(program: Program, order: [Size]) -> Bool {
-  members.is_written(program, order, "__init__") or order.any(class => program.is_native(class))
+  members.is_written(program, order, "__init__") or order.any(class => program.is_built_in(class))
 }
 
 // For such a class, object's __init__ ignores the arguments.

@@ -1,14 +1,14 @@
 // Words a class's lookup order, and any reason that Python would refuse the class.
 import ./c3 { Demand }
 import ./conflicts
-import ./natives
+import ./built_ins
 import ./program { Program }
 
 // Returns a line of the class's file, as in shop.py:12.
 pub fn place(program: Program, class: Size, line: Int) -> Text {
   declared = program.classes[class].declared else return "unknown"
   file = program.names.sources[declared.file].name
-  if program.is_built_in(class) { file } else { "{file}:{line}" }
+  if program.is_stub(class) { file } else { "{file}:{line}" }
 }
 
 pub fn name_and_place(program: Program, class: Size) -> Text {
@@ -59,7 +59,7 @@ fn conflict_lines(program: Program, class: Size, demands: [Demand]) -> List<Text
 }
 
 fn clash_lines(program: Program, class: Size) -> List<Text> {
-  (first, second) = natives.clash(program, class) else return []
+  (first, second) = built_ins.clash(program, class) else return []
   var lines: List<Text> = [
     "conflict: {listed(program, [first, second])}",
     "  Python can't combine these built-ins",

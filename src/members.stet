@@ -90,13 +90,13 @@ pub fn provider(program: Program, classes: [Size], name: Str) -> Size? {
 
 // Whether one of the classes that were read has the name. A dataclass's __init__ counts.
 pub fn is_written(program: Program, classes: [Size], name: Str) -> Bool {
-  classes.any(class => not program.is_built_in(class) and member(program, class, name) is not none)
+  classes.any(class => not program.is_stub(class) and member(program, class, name) is not none)
 }
 
 // Calls `visit` with each method that the classes were written with.
 fn each_method(program: Program, classes: [Size], visit: fn(Size, Str, Method)) {
   for class in classes {
-    if program.is_built_in(class) { continue }
+    if program.is_stub(class) { continue }
     for name, all in program.bindings(class) else continue {
       for binding in all {
         if binding.value is :method(method) { visit(class, name, method) }

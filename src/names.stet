@@ -19,16 +19,22 @@ pub type Meaning =
 pub type Names {
   pub readonly sources: List<Source>,
   layout: Layout,
+  predefined_names: List<Text>,
   built_ins: List<Text>,
-  natives: List<Text>,
   circular_imports: List<List<Size>>,
 }
 
-// `natives` has the names of the built-in exceptions and containers.
-pub fn Names.of(take sources: List<Source>, take natives: List<Text> = []) -> Names {
+// `built_ins` has the names of the built-in exceptions and containers.
+pub fn Names.of(take sources: List<Source>, take built_ins: List<Text> = []) -> Names {
   layout = Layout.of(sources.map(source => source.location), Syntax.standard_modules())
-  built_ins = Syntax.built_ins()
-  Names { circular_imports: circular_imports(sources, layout), sources, layout, built_ins, natives }
+  predefined_names = Syntax.predefined_names()
+  Names {
+    circular_imports: circular_imports(sources, layout),
+    sources,
+    layout,
+    predefined_names,
+    built_ins,
+  }
 }
 
 // Returns, for each file, the positions of the imports that may lead back to it.
@@ -52,7 +58,7 @@ pub fn Names.meaning(self, file: Size, reference: Reference) -> Meaning {
   meaning = search.reference(file, reference)
 
   // `x[…]` may be an entry in a table of classes.
-  is_generic = meaning is :class(_) or meaning.is_from("typing") or meaning.is_built_in_generic()
+  is_generic = meaning is :class(_) or meaning.is_from("typing") or meaning.is_plain_generic()
   if reference.is_subscripted and not is_generic { computed(file, reference) } else { meaning }
 }
 
@@ -60,11 +66,11 @@ fn Meaning.is_from(self, module: Str) -> Bool {
   self is :outside(dotted) and dotted.starts_with("{module}.")
 }
 
-const built_in_generics: List<Text> = ["dict", "frozenset", "list", "set", "tuple", "type"]
+const plain_generics: List<Text> = ["dict", "frozenset", "list", "set", "tuple", "type"]
 
 // It takes type arguments without inheriting from Generic.
-pub fn Meaning.is_built_in_generic(self) -> Bool {
-  @is_from("collections") or built_in_generics.any(name => self == :outside("builtins.{name}"))
+pub fn Meaning.is_plain_generic(self) -> Bool {
+  @is_from("collections") or plain_generics.any(name => self == :outside("builtins.{name}"))
 }
 
 // The value of an expression, which is taken to differ from every other.
@@ -74,7 +80,7 @@ pub fn computed(file: Size, reference: Reference) -> Meaning { :unknown("{file}@
 const fixed_modules: List<Text> = ["abc", "builtins", "dataclasses", "functools", "typing"]
 
 // These have meanings of their own here too, and a `*` import is taken not to replace them.
-const fixed_built_ins: List<Text> = ["classmethod", "object", "staticmethod", "type"]
+const fixed_names: List<Text> = ["classmethod", "object", "staticmethod", "type"]
 
 // A position after every binding.
 const end: Size = 1 << 56
@@ -137,10 +143,10 @@ fn Search.variable(edit self, file: Size, reference: Reference, name: Str) -> Me
     current = scope.parent
   }
 
-  if not is_settled and may_be_imported and not fixed_built_ins.has(name) {
+  if not is_settled and may_be_imported and not fixed_names.has(name) {
     stars = scopes[0].bindings.get("*") else []
     candidates.add(:unknown("{file}*{stars.count(star => star.at < reference.at)}:{name}"))
-  } else if not is_settled and (candidates.is_empty() or @names.built_ins.has(name)) {
+  } else if not is_settled and (candidates.is_empty() or @names.predefined_names.has(name)) {
     candidates.add(:outside("builtins.{name}"))
   }
 
@@ -237,9 +243,9 @@ fn Search.module(self, file: Size, module: Import) -> Meaning {
 fn Search.through_star(edit self, file: Size, module: Import, name: Str) -> Lookup {
   :module(place) = @module(file, module) else return :perhaps
 
-  // A folder may have an __init__.py that wasn't read, so a native's name isn't trusted past it.
+  // A folder may have an __init__.py that wasn't read, so a built-in's name isn't trusted past it.
   source = @names.layout.file_at(place)
-    else return if @names.natives.has(name) { :perhaps } else { :absent }
+    else return if @names.built_ins.has(name) { :perhaps } else { :absent }
   exports = @names.sources[source].module.exports
   may_export = match exports {
     :public_names => not name.starts_with("_")

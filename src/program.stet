@@ -4,7 +4,7 @@ import ./generated
 import ./hierarchy { Hierarchy }
 import ./methods { Method }
 import ./names { Declared, Meaning, Names, Source, computed }
-import ./syntax { Binding, ClassDef, Field, Native, Reference, Syntax }
+import ./syntax { Binding, ClassDef, Field, BuiltIn, Reference, Syntax }
 
 // `declared` is none for an unknown base, which is one whose source wasn't read. A computed
 // one, such as `*bases` or `with_metaclass(M)`, may not end up as a base at all.
@@ -16,7 +16,7 @@ pub type Program {
   pub readonly hierarchy: Hierarchy,
   pub readonly generated_inits: Map<Size, Method> = Map(),
   ids: Map<Meaning, Size>,
-  natives: List<Native>,
+  built_ins: List<BuiltIn>,
 }
   claim @hierarchy.parents.size == @classes.size and @classes.size > object
   claim @hierarchy.parents[object].is_empty()
@@ -26,9 +26,9 @@ pub type Program {
     @classes[class].declared is not none or @hierarchy.parents[class] == [object]
   }
 
-// The first source is built_in.pyi, whose classes these are, and then the natives' stubs.
-const built_in_source: [u8] = embed "built_in.pyi"
-const built_in_names: List<Text> = ["builtins.object", "abc.ABC", "typing.Generic"]
+// The first source is core_stubs.pyi, whose classes these are, and then the built-ins' stubs.
+const core_stubs: [u8] = embed "core_stubs.pyi"
+const core_names: List<Text> = ["builtins.object", "abc.ABC", "typing.Generic"]
 const object: Size = 0
 
 const dataclass = Meaning.outside("dataclasses.dataclass")
@@ -37,16 +37,16 @@ const protocol = Meaning.outside("typing.Protocol")
 const total_ordering = Meaning.outside("functools.total_ordering")
 
 pub fn Program.of(take sources: List<Source>) -> Program {
-  natives = Syntax.natives()
-  stubs = concat([built_in_source, natives.map(native => native.stub).join("")])
+  built_ins = Syntax.built_ins()
+  stubs = concat([core_stubs, built_ins.map(built_in => built_in.stub).join("")])
   module = Syntax.parse(stubs) catch _ { panic("the stubs are valid Python") }
   sources.insert(0, Source { name: "built in", location: "/built in", module })
-  names = Names.of(sources, natives.flat_map(native => native.names))
+  names = Names.of(sources, built_ins.flat_map(built_in => built_in.names))
 
   var classes = List<Class>(), ids = Map<Meaning, Size>()
-  for id, name in built_in_names { ids[:outside(name)] = id }
-  for at, native in natives {
-    for name in native.names { ids[:outside("builtins.{name}")] = built_in_names.size + at }
+  for id, name in core_names { ids[:outside(name)] = id }
+  for at, built_in in built_ins {
+    for name in built_in.names { ids[:outside("builtins.{name}")] = core_names.size + at }
   }
 
   for file, source in names.sources {
@@ -77,7 +77,7 @@ pub fn Program.of(take sources: List<Source>) -> Program {
     }
   }
 
-  if classes.is_empty() { panic("built_in.pyi has object") }
+  if classes.is_empty() { panic("core_stubs.pyi has object") }
   parents: List<List<Size>> = List.filled_by(classes.size, class => {
     if class == object {
       []
@@ -88,7 +88,7 @@ pub fn Program.of(take sources: List<Source>) -> Program {
     }
   })
 
-  var program = Program { names, classes, ids, natives, hierarchy: Hierarchy.of(parents) }
+  var program = Program { names, classes, ids, built_ins, hierarchy: Hierarchy.of(parents) }
   program.generated_inits = program.write_inits()
   program
 }
@@ -151,7 +151,7 @@ fn Program.all_fields(self, order: [Size], found: Map<Size, List<Field>>) -> Lis
 
 // @dataclass removes a `field()` that has no plain default, and takes no slot for a default.
 fn Program.has_attribute(self, class: Size, name: Str) -> Bool {
-  if @native(class)?.slots.has(name) == true { return false }
+  if @built_in(class)?.slots.has(name) == true { return false }
   field = @definition(class)?.fields?.last_where(field => field.name == name)
   @bindings(class)?.has(name) == true and field?.fallback is not some(:required | :factory)
 }
@@ -166,7 +166,7 @@ fn real_bases(names: Names, file: Size, definition: ClassDef) -> List<(Meaning, 
     for index, other in definition.bases {
       if other.text == base.text {
         is_listed = true
-      } else if is_listed and other.is_subscripted and not meanings[index].is_built_in_generic() {
+      } else if is_listed and other.is_subscripted and not meanings[index].is_plain_generic() {
         is_brought = true
       }
     }
@@ -190,31 +190,31 @@ pub fn Program.bindings(self, class: Size) -> read Map<Text, List<Binding>>? {
 
 pub fn Program.is_unknown(self, class: Size) -> Bool { @classes[class].declared is none }
 
-pub fn Program.is_built_in(self, class: Size) -> Bool {
-  class < built_in_names.size + @natives.size
-}
+// Whether it's known from a stub, and not from the user's files: object, ABC, Generic or a
+// built-in.
+pub fn Program.is_stub(self, class: Size) -> Bool { class < core_names.size + @built_ins.size }
 
 // Whether it's one of the built-in exceptions and containers.
-pub fn Program.is_native(self, class: Size) -> Bool {
-  class >= built_in_names.size and @is_built_in(class)
+pub fn Program.is_built_in(self, class: Size) -> Bool {
+  class >= core_names.size and @is_stub(class)
 }
 
-// Whether the class is the native of this name, or inherits from it.
+// Whether the class is the built-in of this name, or inherits from it.
 pub fn Program.is_below(self, class: Size, name: Str) -> Bool {
-  @ids.get(:outside("builtins.{name}")) is some(native) and @hierarchy.inherits(class, native)
+  @ids.get(:outside("builtins.{name}")) is some(built_in) and @hierarchy.inherits(class, built_in)
 }
 
-fn Program.native(self, class: Size) -> read Native? { @natives.get(class - built_in_names.size) }
+fn Program.built_in(self, class: Size) -> read BuiltIn? { @built_ins.get(class - core_names.size) }
 
-// Returns the class that gives a native's objects their layout in memory.
+// Returns the class that gives a built-in's objects their layout in memory.
 pub fn Program.solid_base(self, class: Size) -> Size? {
-  native = try @native(class)
-  @ids.get(:outside("builtins.{native.solid_base}"))
+  built_in = try @built_in(class)
+  @ids.get(:outside("builtins.{built_in.solid_base}"))
 }
 
 // Whether one of the classes that were read has it among its own bases.
 pub fn Program.is_listed_as_base(self, class: Size) -> Bool {
-  @hierarchy.parents[built_in_names.size + @natives.size..].any(bases => bases.has(class))
+  @hierarchy.parents[core_names.size + @built_ins.size..].any(bases => bases.has(class))
 }
 
 pub fn Program.is_protocol(self, class: Size) -> Bool {

@@ -8,7 +8,7 @@ import ./construction
 import ./hierarchy { has_order, is_whole_order, order_of }
 import ./lineage_text
 import ./members
-import ./natives
+import ./built_ins
 import ./plan { Plan }
 import ./program { Program }
 import ./statement
@@ -45,7 +45,7 @@ data Explanation { class: Size, status: Status, lines: List<Text>, methods: List
 pub data Report { text: Text, verdict: Verdict, unmatched: List<Text> }
 
 fn Request.asks_about(self, program: Program, class: Size) -> Bool {
-  not (program.is_built_in(class) or program.is_unknown(class))
+  not (program.is_stub(class) or program.is_unknown(class))
     and (@classes.is_empty() or @classes.has(program.classes[class].name))
 }
 
@@ -160,12 +160,12 @@ fn refusal(program: Program, class: Size) -> Status? {
     return if conflicts.is_impossible(program, class) { :impossible } else { :perhaps_impossible }
   }
 
-  if natives.clash(program, class) is none { return none }
+  if built_ins.clash(program, class) is none { return none }
   if conflicts.is_sure_to_clash(program, class) { :impossible } else { :perhaps_impossible }
 }
 
 spec fn has_conflict(program: Program, class: Size) -> Bool {
-  not has_order(program.hierarchy.lineages, class) or natives.clash(program, class) is not none
+  not has_order(program.hierarchy.lineages, class) or built_ins.clash(program, class) is not none
 }
 
 // The status is that of the worst chain along the class's whole order. `problems_only` has no say.
@@ -179,7 +179,7 @@ spec fn is_fair(program: Program, request: Request, class: Size, status: Status)
       } else {
         :perhaps_impossible
       }
-  } else if natives.clash(program, class) is not none {
+  } else if built_ins.clash(program, class) is not none {
     status
       == if conflicts.is_sure_to_clash(program, class) {
         Status.impossible
@@ -226,7 +226,7 @@ fn explain(program: Program, class: Size, request: Request) -> Explanation? {
 
   // Nor is one with two built-ins that Python can't combine.
   claim if result is some(explanation) and explanation.status is :sound {
-    natives.can_all_combine(program, order_of(program.hierarchy.lineages, class))
+    built_ins.can_all_combine(program, order_of(program.hierarchy.lineages, class))
   }
 
   // A broken chain is always shown.

@@ -2,7 +2,7 @@
 // and keywords that didn't get where they were wanted.
 import ./hierarchy
 import ./members
-import ./natives
+import ./built_ins
 import ./steps { Fault, Run, Step, ends_at, is_accounted_for }
 import ./trace { Subject }
 import ./wrappers
@@ -23,7 +23,7 @@ pub type Absence =
   | perhaps_needed   // Its body is empty, but a decorator may give it something to do.
   | overridden
   | replaced        // An __init__ that ran has a comment that says so.
-  | nothing_to_run  // It's empty, or it's a native's that the object works without.
+  | nothing_to_run  // It's empty, or it's a built-in's that the object works without.
 
 pub data NotRun { definer: Definer, absence: Absence }
 
@@ -61,7 +61,7 @@ pub spec fn has_run_with_comment(subject: Subject, steps: [Step], class: Size) -
 pub spec fn is_above_a_comment(subject: Subject, steps: [Step], class: Size) -> Bool {
   any heir in subject.order {
     has_run_with_comment(subject, steps, heir)
-      and natives.is_heir_to_setup(subject.program, heir, class)
+      and built_ins.is_heir_to_setup(subject.program, heir, class)
   }
 }
 
@@ -75,7 +75,7 @@ pub spec fn is_seen_to(subject: Subject, steps: [Step], definer: Definer) -> Boo
 
 // If it's my method and does anything, it ran or was stood in for, or else it's marked.
 pub spec fn is_run_or_marked(subject: Subject, path: Reviewed, definer: Definer) -> Bool {
-  subject.program.is_native(definer.class)
+  subject.program.is_built_in(definer.class)
     or definer.is_empty
     or has_run(path.run.steps, definer.class)
     or (definer.is_dataclass_init and has_stand_in(subject, path.run.steps, definer.class))
@@ -149,16 +149,16 @@ fn sets_fields_of(subject: Subject, step: Step, class: Size) -> Bool {
     and subject.program.hierarchy.inherits(step.class, class)
 }
 
-// Whether it's a native whose method needn't run. Of those that need their setup any one will do,
+// Whether it's a built-in whose method needn't run. Of those that need their setup any one will do,
 // so if none ran, just the first is missed.
 pub fn is_spared(subject: Subject, steps: [Step], class: Size) -> Bool {
-  claim if result { subject.program.is_native(class) }
+  claim if result { subject.program.is_built_in(class) }
 
   program = subject.program
-  if not program.is_native(class) { return false }
-  if not (is_setup(subject.name) and natives.needs_setup(program, class)) { return true }
+  if not program.is_built_in(class) { return false }
+  if not (is_setup(subject.name) and built_ins.needs_setup(program, class)) { return true }
   needy = subject.classes().filter(each => {
-    natives.needs_setup(program, each) and members.member(program, each, subject.name) is not none
+    built_ins.needs_setup(program, each) and members.member(program, each, subject.name) is not none
   })
 
   needy.first() != class or steps.any(step => needy.has(step.class))
@@ -204,21 +204,21 @@ fn callers(steps: [Step], at: Size) -> List<Size> {
 // its __init__ leads to the step that's to blame, that has to be a parent with no say of its own.
 fn is_replaced(subject: Subject, steps: [Step], commented: [Size], class: Size) -> Bool {
   claim if result {
-    any heir in commented { natives.is_heir_to_setup(subject.program, heir, class) }
+    any heir in commented { built_ins.is_heir_to_setup(subject.program, heir, class) }
   }
 
   if commented.is_empty() { return false }
   program = subject.program
   at = step_to_blame(subject, steps, class)
   blamed = steps[at].class
-  has_own_say = natives.inherits_setup(program, blamed, class)
+  has_own_say = built_ins.inherits_setup(program, blamed, class)
 
   // This only saves time.
   if has_own_say and commented.has(blamed) { return true }
 
   leaders = callers(steps, at)
   commented.any(each => {
-    natives.inherits_setup(program, each, class)
+    built_ins.inherits_setup(program, each, class)
       and (not leaders.has(each) or (program.hierarchy.inherits(each, blamed) and not has_own_say))
   })
 }

@@ -20,7 +20,7 @@ pub fn Fault.is_refusal(self) -> Bool {
   self is :unexpected(_) | :doubled(_) | :missing(_) | :too_many_positional(_) | :absent_keyword(_)
 }
 
-// What may get a call before the built-in that it seems to reach.
+// What may get a call before the stub that it seems to reach.
 pub type Shield = decorator | unknown_base
 
 // A reason that what happens at a step isn't known. An Int is a line.
@@ -36,10 +36,10 @@ pub type Doubt =
   | side_door(Text)
   | caught(Int)  // It may carry on after an exception has cut this call short.
   | not_started(Kind)
-  | unsafe_new  // It's object's __new__, and the class needs a native's.
+  | unsafe_new  // It's object's __new__, and the class needs a built-in's.
   | too_many_steps
 
-  // A built-in would refuse these calls, if it's really reached.
+  // A stub would refuse these calls, if it's really reached.
   | perhaps_unexpected(Text, Shield)
   | perhaps_too_many(Size, Shield)
   | perhaps_missing(Text, Shield)

@@ -1,8 +1,8 @@
-"""Describes this Python's own exceptions and containers. See Native in syntax.stet."""
+"""Describes this Python's own exceptions and containers. See BuiltIn in syntax.stet."""
 import builtins
 import types
 
-from stet import Native
+from stet import BuiltIn
 
 CONTAINERS = (dict, list, set)
 
@@ -76,6 +76,6 @@ def describe():
         if is_known(value):
             names.setdefault(value, []).append(name)
     return [
-        Native(names[real], stub(real), solid_base(real).__name__, slots_of(real))
+        BuiltIn(names[real], stub(real), solid_base(real).__name__, slots_of(real))
         for real in sorted(names, key=lambda real: len(real.__mro__))
     ]

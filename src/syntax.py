@@ -34,11 +34,11 @@ def parse(source):
         raise Unreadable(None, "the code is nested too deeply") from None
 
 
-def built_ins():
+def predefined_names():
     return dir(builtins)
 
 
-def natives():
+def built_ins():
     return stubs.describe()
 
 

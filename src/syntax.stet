@@ -79,9 +79,9 @@ pub data Module {
 
 pub data Unreadable { line: Int?, message: Text }
 
-// One of Python's built-in exceptions and containers. Of the other built-ins, built_in.pyi has a
-// few.
-pub data Native {
+// One of Python's built-in exceptions and containers. The other classes that are known without
+// being read are in core_stubs.pyi.
+pub data BuiltIn {
   names: List<Text>,  // OSError is also IOError.
   stub: Text,         // A class statement with its base, and its own methods' signatures.
   solid_base: Text,   // The nearest class in its order that adds to an object's layout in memory.
@@ -90,7 +90,7 @@ pub data Native {
 
 pub port Syntax {
   parse(source: [u8]) readonly -> Module fails Unreadable
-  built_ins() readonly -> List<Text>  // The names that Python has without an import.
-  natives() readonly -> List<Native>  // Each comes after its base.
+  predefined_names() readonly -> List<Text>  // The names that Python has without an import.
+  built_ins() readonly -> List<BuiltIn>      // Each comes after its base.
   standard_modules() readonly -> List<Text>
 }

@@ -68,26 +68,28 @@ test "a valid literal is read wherever an expression is named" {
   expect Syntax.parse(source.replace("X", literal)).classes.size == 1
 }
 
-fn native(name: Str) -> Native? { Syntax.natives().first_where(each => each.names.has(name)) }
+fn built_in(name: Str) -> BuiltIn? { Syntax.built_ins().first_where(each => each.names.has(name)) }
 
 test "the exceptions, the warnings and three containers are described" {
-  expect native(each("dict", "list", "set", "BaseException", "UnicodeError", "Warning")) is not none
-  expect native(each("str", "frozenset", "ExceptionGroup", "UnicodeDecodeError")) is none
-  expect native("IOError") == native("OSError")
-  expect native("TabError")?.solid_base == "SyntaxError"
-  expect native("KeyError")?.solid_base == "BaseException"
+  expect built_in(each("dict", "list", "set", "BaseException", "UnicodeError", "Warning"))
+    is not none
+  expect built_in(each("str", "frozenset", "ExceptionGroup", "UnicodeDecodeError")) is none
+  expect built_in("IOError") == built_in("OSError")
+  expect built_in("TabError")?.solid_base == "SyntaxError"
+  expect built_in("KeyError")?.solid_base == "BaseException"
 }
 
 test "a stub has just the methods that its class has itself" {
-  stub = native("KeyError")?.stub else panic("it's described")
+  stub = built_in("KeyError")?.stub else panic("it's described")
   module = Syntax.parse(stub)
   expect module.classes[0].bases[0].text == "LookupError"
   expect module.scopes[1].bindings.has("__str__") and not module.scopes[1].bindings.has("__repr__")
 }
 
 test "an exception's stub has its own keywords" {
-  expect native("UnboundLocalError")?.stub.contains("__init__(self, /, *args, name=None, )") == true
-  expect native("OSError")?.stub.contains("__init__(self, /, *args, )") == true
+  expect built_in("UnboundLocalError")?.stub.contains("__init__(self, /, *args, name=None, )")
+    == true
+  expect built_in("OSError")?.stub.contains("__init__(self, /, *args, )") == true
 }
 
 // Whether the first class's method f has the comment.

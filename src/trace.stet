@@ -5,7 +5,7 @@ import ./arguments { Arguments, has_keyword, match_up }
 import ./explorer { Explorer }
 import ./members
 import ./methods { Action, Call, Condition, Ending, Handling, Lookup, Method, Signature, Target }
-import ./natives
+import ./built_ins
 import ./peeks
 import ./program { Program }
 import ./steps { Choice, Doubt, Fault, Run, Shield, Step, ends_at, is_accounted_for, is_cut_off }
@@ -32,9 +32,9 @@ pub fn Subject.classes(self) -> [Size] {
   if @is_statement { @order[1..] } else { @order }
 }
 
-// An unknown base may itself inherit from a native, and so really come before it.
+// An unknown base may itself inherit from a built-in, and so really come before it.
 pub fn Subject.may_come_later(self, class: Size) -> Bool {
-  @program.is_native(class) and @order.any(each => @program.is_unknown(each))
+  @program.is_built_in(class) and @order.any(each => @program.is_unknown(each))
 }
 
 // What became of the keywords, on any path. `wanted` has the first caller's that a method asked for
@@ -119,9 +119,9 @@ pub fn trace(subject: Subject, arguments: Arguments) -> Trace {
   Trace { is_complete: explored.is_complete, runs: explored.runs, usage }
 }
 
-// A native's methods only work on its own kind of object. One outside the order is left unknown.
+// A built-in's methods only work on its own kind of object. One outside the order is left unknown.
 fn Subject.is_stranger(self, class: Size) -> Bool {
-  @program.is_native(class) and not @order.has(class)
+  @program.is_built_in(class) and not @order.has(class)
 }
 
 // Like any other unknown class, a stranger is only identified if some class lists it as a base.
@@ -138,7 +138,7 @@ fn Subject.reach(self, classes: [Size]) -> Reached? {
   class = classes[at]
   passed_over = classes[..at]
   may_get_init = @name == "__init__"
-    and @program.is_built_in(class)
+    and @program.is_stub(class)
     and passed_over.any(each => wrappers.has_unfamiliar_decorator(@program, each))
   if may_get_init { return Reached { class, shield: :decorator } }
   Reached { class, shield: if @may_come_later(class) { Shield.unknown_base } else { none } }
@@ -253,9 +253,9 @@ fn Tracer.doubts_about(self, class: Size, method: Method) -> List<Doubt> {
     if @side_doors.has(helper) { doubts.push(:side_door(helper)) }
   }
 
-  is_plain_new =
-    @subject.name == "__new__" and program.is_built_in(class) and not program.is_native(class)
-  if is_plain_new and @subject.order.any(each => program.is_native(each)) {
+  is_objects_new =
+    @subject.name == "__new__" and program.is_stub(class) and not program.is_built_in(class)
+  if is_objects_new and @subject.order.any(each => program.is_built_in(each)) {
     doubts.push(:unsafe_new)
   }
 
@@ -280,7 +280,7 @@ fn Tracer.receive(
 
   Subject { program, order, name, .. } = @subject
   matched = if shield is none
-      and natives.ignores_keywords(program, order, @run.steps[at].class, name) {
+      and built_ins.ignores_keywords(program, order, @run.steps[at].class, name) {
     match_up(Signature { ..method.signature, has_kwargs: true }, arguments)
   } else {
     match_up(method.signature, arguments)
@@ -293,8 +293,8 @@ fn Tracer.receive(
     not (arguments.is_open or arguments.keywords.has(keyword) or matched.by_position.has(keyword))
   })
 
-  // No keyword could have been meant for a parameter that a native only takes by position.
-  if program.is_native(step.class) {
+  // No keyword could have been meant for a parameter that a built-in only takes by position.
+  if program.is_built_in(step.class) {
     step.defaulted.retain(each => has_keyword(method.signature, each))
   }
 

@@ -16,7 +16,7 @@ pub spec fn can_all_combine(program: Program, order: [Size]) -> Bool {
   }
 }
 
-// Returns the first two natives in the class's order that Python can't combine.
+// Returns the first two built-ins in the class's order that Python can't combine.
 pub fn clash(program: Program, class: Size) -> (Size, Size)? {
   // No pair is overlooked, and none is made up.
   claim match result {
@@ -27,33 +27,34 @@ pub fn clash(program: Program, class: Size) -> (Size, Size)? {
   }
 
   order = try program.hierarchy.order(class)
-  natives = order.filter(each => program.is_native(each))
-  for at, first in natives {
-    second = natives[at..].first_where(each => not can_combine(program, first, each)) else continue
+  own = order.filter(each => program.is_built_in(each))
+  for at, first in own {
+    second = own[at..].first_where(each => not can_combine(program, first, each)) else continue
     return (first, second)
   }
 
   none
 }
 
-// Returns each class whose __slots__ may leave no room for a native, with the first such native.
+// Returns each class whose __slots__ may leave no room for a built-in, with the first such
+// built-in.
 pub fn slot_clashes(program: Program, order: [Size]) -> List<(Size, Size)> {
   order.filter_map(class => {
     if program.definition(class)?.may_have_slots != true { return none }
-    native = try order.first_where(each => {
+    built_in = try order.first_where(each => {
       program.solid_base(each) is some(base) and not program.hierarchy.inherits(class, base)
     })
 
-    (class, native)
+    (class, built_in)
   })
 }
 
-// These lose their message or value if their __init__ doesn't run. The other natives work without
+// These lose their message or value if their __init__ doesn't run. The other built-ins work without
 // it.
 const needing_setup: List<Text> = ["OSError", "StopIteration", "SyntaxError", "SystemExit"]
 
 pub fn needs_setup(program: Program, class: Size) -> Bool {
-  program.is_native(class) and needing_setup.any(name => program.is_below(class, name))
+  program.is_built_in(class) and needing_setup.any(name => program.is_below(class, name))
 }
 
 pub spec fn is_heir_to_setup(program: Program, heir: Size, class: Size) -> Bool {
@@ -63,7 +64,7 @@ pub spec fn is_heir_to_setup(program: Program, heir: Size, class: Size) -> Bool 
   }
 }
 
-// The natives in one order that need their setup share it, so to inherit one's is to inherit all.
+// The built-ins in one order that need their setup share it, so to inherit one's is to inherit all.
 pub fn inherits_setup(program: Program, heir: Size, class: Size) -> Bool {
   claim result == is_heir_to_setup(program, heir, class)
 
@@ -74,21 +75,20 @@ pub fn inherits_setup(program: Program, heir: Size, class: Size) -> Bool {
 
 // Below a written __new__, OSError does its setup in __new__ and not in __init__.
 pub fn has_moved_setup(program: Program, order: [Size]) -> Bool {
-  order.any(class => program.is_native(class) and program.is_below(class, "OSError"))
+  order.any(class => program.is_built_in(class) and program.is_below(class, "OSError"))
     and members.is_written(program, order, "__new__")
 }
 
 // Two methods that take no keywords let them pass, if they may be meant for the other half of the
 // object's construction.
 pub fn ignores_keywords(program: Program, order: [Size], class: Size, name: Str) -> Bool {
-  if not program.is_native(class) { return false }
+  if not program.is_built_in(class) { return false }
   new = members.provider(program, order, "__new__") else panic("object has one")
   init = members.provider(program, order, "__init__") else panic("object has one")
   match name {
-    "__init__" => program.is_below(class, "list") and not program.is_built_in(new)
-    "__new__" => program.is_below(class, "OSError")
-      and program.is_built_in(new)
-      and not needs_setup(program, init)
+    "__init__" => program.is_below(class, "list") and not program.is_stub(new)
+    "__new__" =>
+      program.is_below(class, "OSError") and program.is_stub(new) and not needs_setup(program, init)
     else => false
   }
 }
