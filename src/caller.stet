@@ -4,7 +4,8 @@ import ./arguments { Arguments }
 import ./members
 import ./methods { Action, Method, Signature }
 import ./steps { Step }
-import ./trace { Subject, Trace, is_trace_of, trace }
+import ./subject { Subject }
+import ./trace { Trace, is_trace_of, trace }
 
 fn keywords_looked_up(actions: [Action]) -> List<Text> {
   actions.flat_map(action => match action {

@@ -2,14 +2,15 @@
 part proofs/chain
 
 import ./arguments { Arguments }
+import ./built_ins
 import ./caller
 import ./construction
 import ./explorer
 import ./hierarchy
-import ./built_ins
 import ./review { Definer, Reviewed }
 import ./steps { Run, Step, ends_at, is_accounted_for }
-import ./trace { Subject, accepts, is_told_in_full, is_whole }
+import ./subject { Subject }
+import ./trace { accepts, is_told_in_full, is_whole }
 import ./wrappers
 
 pub type Verdict = sound | unsure | broken

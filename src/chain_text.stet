@@ -5,7 +5,8 @@ import ./methods { Obscurity }
 import ./program { Program }
 import ./review { Absence, NotRun, Reviewed }
 import ./steps { Doubt, Fault, Shield, Step }
-import ./trace { Subject, max_paths, max_steps }
+import ./subject { Subject }
+import ./trace { max_paths, max_steps }
 
 fn fault_text(fault: Fault) -> Text {
   match fault {

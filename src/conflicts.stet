@@ -2,9 +2,9 @@
 // seems so from what was read.
 part proofs/conflicts
 
+import ./built_ins
 import ./c3 { Demand }
 import ./hierarchy { Hierarchy, has_order, honors, order_of }
-import ./built_ins
 import ./program { Program }
 import ./wrappers
 

@@ -6,7 +6,8 @@ import ./chain { Caveat }
 import ./members
 import ./plan { Plan }
 import ./program { Program }
-import ./trace { Subject, Trace, accepts, trace }
+import ./subject { Subject }
+import ./trace { Trace, accepts, trace }
 
 pub spec fn can_be_made(program: Program, order: [Size]) -> Bool {
   any call: Arguments {

@@ -1,7 +1,7 @@
 // Words a class's lookup order, and any reason that Python would refuse the class.
+import ./built_ins
 import ./c3 { Demand }
 import ./conflicts
-import ./built_ins
 import ./program { Program }
 
 // Returns a line of the class's file, as in shop.py:12.

@@ -4,9 +4,9 @@ import ./arguments { has_keyword }
 import ./caller
 import ./members
 import ./methods { Action, Call, Ending, Method }
-import ./review
+import ./parents
 import ./steps { Step }
-import ./trace { Subject }
+import ./subject { Subject }
 
 // What a way through a method does with a keyword, from the least to the most.
 type Use = ignored | held_back | passed_on | looked_up | peeked
@@ -65,7 +65,7 @@ fn Watch.ways_through(self, action: Action) -> List<Way> {
 }
 
 fn Watch.only_raises(self, call: Call) -> Bool {
-  parent = @subject.callee(@class, call.target) else return false
+  parent = parents.callee(@subject, @class, call.target) else return false
   method = members.member(@subject.program, parent, @subject.name)?.method else return false
   method.actions is [:throw] and not call.is_caught
 }
@@ -121,7 +121,7 @@ pub fn gaps(
     is_wanted = wanted?.has(keyword) == true
 
     // Any method but __init__ may replace its ancestors', and then owes them no keywords.
-    may_drop = uses.has(:held_back) or (uses.has(:ignored) and review.is_setup(subject.name))
+    may_drop = uses.has(:held_back) or (uses.has(:ignored) and subject.is_setup())
     if not uses.has(:peeked) or (is_wanted and may_drop) {
       found.to_follow.push(keyword)
     } else if is_wanted and uses.has(:passed_on) {

@@ -3,7 +3,8 @@ import ./arguments { Arguments }
 import ./chain { Chain }
 import ./hierarchy { is_whole_order }
 import ./program { Program }
-import ./trace { Subject, accepts }
+import ./subject { Subject }
+import ./trace { accepts }
 
 pub data Plan {
   name: Text,

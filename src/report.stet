@@ -1,5 +1,7 @@
 // Decides what to check for each class, and puts the report together.
 import printf
+import ./arguments { Arguments }
+import ./built_ins
 import ./caller
 import ./chain { Verdict }
 import ./chain_text
@@ -8,12 +10,11 @@ import ./construction
 import ./hierarchy { has_order, is_whole_order, order_of }
 import ./lineage_text
 import ./members
-import ./built_ins
 import ./plan { Plan }
 import ./program { Program }
 import ./statement
-import ./trace { Subject, accepts }
-import ./arguments { Arguments }
+import ./subject { Subject }
+import ./trace { accepts }
 
 // An empty list leaves that choice to the command.
 pub data Request {

@@ -1,10 +1,10 @@
 // Looks over a finished run for what no single step shows: methods that never ran or ran twice,
 // and keywords that didn't get where they were wanted.
+import ./built_ins
 import ./hierarchy
 import ./members
-import ./built_ins
 import ./steps { Fault, Run, Step, ends_at, is_accounted_for }
-import ./trace { Subject }
+import ./subject { Subject }
 import ./wrappers
 
 // A class in the order that has its own version of the method.
@@ -131,9 +131,6 @@ pub fn definers(subject: Subject) -> List<Definer> {
   })
 }
 
-// Every class's setup has to run unless a comment replaces it. Any other method needs no comment.
-pub fn is_setup(name: Str) -> Bool { name == "__init__" }
-
 // A method may replace its own ancestors', or choose among them. One that only calls its parent on
 // some paths has thought about what follows it, so it may cut off any class.
 fn overrides(subject: Subject, step: Step, class: Size) -> Bool {
@@ -156,7 +153,7 @@ pub fn is_spared(subject: Subject, steps: [Step], class: Size) -> Bool {
 
   program = subject.program
   if not program.is_built_in(class) { return false }
-  if not (is_setup(subject.name) and built_ins.needs_setup(program, class)) { return true }
+  if not (subject.is_setup() and built_ins.needs_setup(program, class)) { return true }
   needy = subject.classes().filter(each => {
     built_ins.needs_setup(program, each) and members.member(program, each, subject.name) is not none
   })
@@ -182,7 +179,7 @@ fn commented_classes(subject: Subject, steps: [Step]) -> List<Size> {
       and has_run_with_comment(subject, steps, class)
   }
 
-  if not is_setup(subject.name) { return [] }
+  if not subject.is_setup() { return [] }
   steps.map(step => step.class).filter(class => {
     members.member(subject.program, class, subject.name)?.method?.says_replaces == true
       and subject.order.has(class)
@@ -232,7 +229,7 @@ fn absence(subject: Subject, steps: [Step], commented: [Size], definer: Definer)
 
   if steps.any(step => step.doubts.any(doubt => doubt.may_hide_calls())) { return :perhaps_skipped }
   is_overridden =
-    not is_setup(subject.name) and steps.any(step => overrides(subject, step, definer.class))
+    not subject.is_setup() and steps.any(step => overrides(subject, step, definer.class))
   if is_overridden { return :overridden }
 
   // The first test only saves time.
@@ -248,7 +245,7 @@ fn absence(subject: Subject, steps: [Step], commented: [Size], definer: Definer)
 fn dropped(subject: Subject, run: Run, at: Size, used_elsewhere: [Text]) -> List<Fault> {
   steps = run.steps
   step = steps[at]
-  is_override = step.calls_made == 0 and not is_setup(subject.name)
+  is_override = step.calls_made == 0 and not subject.is_setup()
   if is_override or not step.doubts.is_empty() { return [] }
 
   step.unspent.filter_map(keyword => {

@@ -5,7 +5,8 @@ import ./hierarchy { is_whole_order }
 import ./members
 import ./plan { Plan }
 import ./program { Program }
-import ./trace { Subject, accepts, trace }
+import ./subject { Subject }
+import ./trace { accepts, trace }
 import ./wrappers
 
 const name = "__init_subclass__"

@@ -2,14 +2,15 @@
 part proofs/trace
 
 import ./arguments { Arguments, has_keyword, match_up }
+import ./built_ins
 import ./explorer { Explorer }
 import ./members
-import ./methods { Action, Call, Condition, Ending, Handling, Lookup, Method, Signature, Target }
-import ./built_ins
+import ./methods { Action, Call, Condition, Ending, Handling, Lookup, Method, Signature }
+import ./parents { Reached }
 import ./peeks
 import ./program { Program }
 import ./steps { Choice, Doubt, Fault, Run, Shield, Step, ends_at, is_accounted_for, is_cut_off }
-import ./syntax { Reference }
+import ./subject { Subject }
 import ./wrappers
 
 // Python gives up at this depth by default, and stacked diamonds can double the steps at each
@@ -18,24 +19,6 @@ pub const max_steps = 1000
 
 // Each independent branch doubles the number of paths.
 pub const max_paths = 1024
-
-// The method `name` of the class whose lookup order is `order`.
-pub data Subject {
-  program: read Program,
-  order: [Size],
-  name: Str,
-  is_statement: Bool = false,  // It's called by the class statement, which skips the class itself.
-}
-
-// Returns the classes whose methods belong in the chain.
-pub fn Subject.classes(self) -> [Size] {
-  if @is_statement { @order[1..] } else { @order }
-}
-
-// An unknown base may itself inherit from a built-in, and so really come before it.
-pub fn Subject.may_come_later(self, class: Size) -> Bool {
-  @program.is_built_in(class) and @order.any(each => @program.is_unknown(each))
-}
 
 // What became of the keywords, on any path. `wanted` has the first caller's that a method asked for
 // by name, and `refused` those that one shut out. `supplied` has those that the chain fills in.
@@ -104,7 +87,8 @@ pub fn trace(subject: Subject, arguments: Arguments) -> Trace {
   claim is_trace_of(subject, arguments, result)
   claim result.is_complete or result.runs.size == max_paths
 
-  first = subject.reach(subject.classes()) else panic("the caller checked that the method exists")
+  first = parents.reach(subject, subject.classes())
+    else panic("the caller checked that the method exists")
   side_doors = members.side_doors(subject.program, subject.order, subject.name)
 
   // Python neither awaits nor iterates what __init__ returns. Any other caller is taken to.
@@ -117,31 +101,6 @@ pub fn trace(subject: Subject, arguments: Arguments) -> Trace {
 
   Tracer { explorer: explored, usage, .. } = take tracer
   Trace { is_complete: explored.is_complete, runs: explored.runs, usage }
-}
-
-// A built-in's methods only work on its own kind of object. One outside the order is left unknown.
-fn Subject.is_stranger(self, class: Size) -> Bool {
-  @program.is_built_in(class) and not @order.has(class)
-}
-
-// Like any other unknown class, a stranger is only identified if some class lists it as a base.
-fn Subject.class_named(self, user: Size, reference: Reference) -> Size? {
-  class = try @program.class_named(user, reference)
-  if @is_stranger(class) and not @program.is_listed_as_base(class) { none } else { class }
-}
-
-// The class whose method a call gets to.
-type Reached { class: Size, shield: Shield? }
-
-fn Subject.reach(self, classes: [Size]) -> Reached? {
-  at = try classes.find_where(each => @is_stranger(each) or members.may_have(@program, each, @name))
-  class = classes[at]
-  passed_over = classes[..at]
-  may_get_init = @name == "__init__"
-    and @program.is_stub(class)
-    and passed_over.any(each => wrappers.has_unfamiliar_decorator(@program, each))
-  if may_get_init { return Reached { class, shield: :decorator } }
-  Reached { class, shield: if @may_come_later(class) { Shield.unknown_base } else { none } }
 }
 
 type Tracer {
@@ -191,7 +150,7 @@ fn Tracer.enter(
   claim has_entered(@subject, old @run.steps, @run.steps, arguments)
 
   Reached { class, shield } = reached
-  member = if @subject.is_stranger(class) {
+  member = if parents.is_stranger(@subject, class) {
     none
   } else {
     members.member(@subject.program, class, @subject.name)
@@ -540,30 +499,6 @@ fn Tracer.send(edit self, frame: Frame, call: Call) -> (Arguments, Set<Text>) {
   (Arguments { positional, keywords, is_open }, from_caller)
 }
 
-// Returns the class that the target names, or that super starts after.
-fn Subject.start_of(self, user: Size, target: Target) -> Size? {
-  match target {
-    :next => user
-    :after_own_type => @order[0]
-    :after(reference) | :named(reference) => @class_named(user, reference)
-  }
-}
-
-// Returns the class whose method a call in this class's method reaches.
-pub fn Subject.callee(self, user: Size, target: Target) -> Size? {
-  @reach(try @classes_to_search(@start_of(user, target), target))?.class
-}
-
-// `Base.method(self)` looks along Base's own order, and super along the rest of the object's.
-fn Subject.classes_to_search(self, start: Size?, target: Target) -> [Size]? {
-  class = try start
-  if target is :named(_) { return @program.hierarchy.order(class) }
-
-  // What follows an unknown base is its own ancestors, which can't be seen.
-  if @program.is_unknown(class) { return none }
-  @order[(try @order.find(class)) + 1..]
-}
-
 // Returns the class whose method the call reaches. If there's none, it notes why on the step.
 fn Tracer.find_parent(edit self, at: Size, call: Call) -> Reached? {
   proved require at < @run.steps.size
@@ -579,13 +514,13 @@ fn Tracer.find_parent(edit self, at: Size, call: Call) -> Reached? {
 
   Subject { program, order, .. } = @subject
   edit step = @run.steps[at]
-  start = @subject.start_of(step.class, call.target)
+  start = parents.start_of(@subject, step.class, call.target)
   is_super = call.target is not :named(_)
   if is_super and start == step.class { step.hands_on = true }
 
   // An unknown base's ancestors may be anywhere after it in the real order.
   may_reach_unseen = is_super and order.any(class => program.is_unknown(class))
-  classes = @subject.classes_to_search(start, call.target) else {
+  classes = parents.classes_to_search(@subject, start, call.target) else {
     if is_super and start is not none and not may_reach_unseen {
       step.faults.push_unique(:not_an_ancestor(call.line))
     } else {
@@ -603,7 +538,7 @@ fn Tracer.find_parent(edit self, at: Size, call: Call) -> Reached? {
   }
 
   // Code that's hard to follow often tests for the parent's method first.
-  parent = @subject.reach(classes)
+  parent = parents.reach(@subject, classes)
   if parent is none and not step.doubts.any(doubt => doubt is :obscure(_, _)) {
     if may_reach_unseen {
       step.doubts.push_unique(:unknown_target(call.line))
