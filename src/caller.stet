@@ -2,26 +2,10 @@
 // that gives every method in the order what it asks for, as far as the chain lets a caller do that.
 import ./arguments { Arguments }
 import ./members
-import ./methods { Action, Method, Signature }
+import ./methods { Action, Signature }
 import ./steps { Step }
 import ./subject { Subject }
 import ./trace { Trace, is_trace_of, trace }
-
-fn keywords_looked_up(actions: [Action]) -> List<Text> {
-  actions.flat_map(action => match action {
-    :look_up(lookup) => [lookup.keyword]
-    :choose(branches) => branches.flat_map(branch => keywords_looked_up(branch.actions))
-    :if_kwargs(_, _, first, second) | :clean_up(first, second) => {
-      keywords_looked_up(first) + keywords_looked_up(second)
-    }
-    :call(_) | :peek(_) | :put(_) | :put_default(_) | :lose_track | :leave | :throw => List<Text>()
-  })
-}
-
-pub fn keywords_wanted(method: Method) -> List<Text> {
-  named = method.signature.parameters.filter(parameter => parameter.passing is not :by_position)
-  named.map(parameter => parameter.name) + keywords_looked_up(method.actions) + method.peeks
-}
 
 fn branches_on_kwargs(actions: [Action]) -> Bool {
   actions.any(action => match action {
@@ -37,7 +21,11 @@ fn branches_on_kwargs(actions: [Action]) -> Bool {
 pub fn keywords_tested(subject: Subject) -> List<Text> {
   subject.classes().flat_map(class => {
     method = members.member(subject.program, class, subject.name)?.method
-    if method is some(own) and branches_on_kwargs(own.actions) { own.peeks } else { List<Text>() }
+    if method is some(own) and branches_on_kwargs(own.actions) {
+      own.peeks.keywords
+    } else {
+      List<Text>()
+    }
   })
 }
 
@@ -124,7 +112,7 @@ pub fn assume_call(subject: Subject, given: Arguments?) -> (Arguments, Trace) {
   for class in subject.classes() {
     method = members.member(program, class, name)?.method else continue
     if signature.has_kwargs and not program.is_built_in(class) {
-      wanted.extend(keywords_wanted(method))
+      wanted.extend(method.keywords_wanted())
     }
   }
 

@@ -37,7 +37,7 @@ def read_method(function, setting, decorators, says_replaces):
     kind = kind_of(function)
     reader = FlowReader(function, kind, setting)
     body = reader.read_block(function.body)
-    parents, peeked = reader.parents, reader.kwargs.peeked
+    parents = reader.parents
     actions = without_last_returns(body.actions)
     if depth(actions) > MAX_DEPTH:
         parents.obscure(function, Obscurity.too_deep)
@@ -47,13 +47,11 @@ def read_method(function, setting, decorators, says_replaces):
         signature=signature(function.args),
         decorators=decorators,
         actions=actions,
-        actions_with_peeks=peeks.actions_with_peeks(function, body, actions) if peeked else [],
+        peeks=peeks.describe(function, body, actions, reader.kwargs.peeked),
         obscurities=parents.obscurities,
         parent_uses=parents.parent_uses,
         mentions=parents.mentions,
         helpers=list(dict.fromkeys(parents.helpers)),
-        peeks=[each for each in dict.fromkeys(peeked) if each is not None],
-        reads_all_kwargs=None in peeked,
         is_empty=all(map(is_placeholder, function.body)),
         says_replaces=says_replaces,
         making=making_in(function) if function.name == "__new__" else None,

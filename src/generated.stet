@@ -3,22 +3,7 @@ import ./methods { Method, Parameter, Signature }
 import ./syntax { DataclassOptions, Field }
 
 fn method(take parameters: List<Parameter>, take helpers: List<Text>) -> Method {
-  Method {
-    kind: :plain,
-    signature: Signature { parameters, has_args: false, has_kwargs: false },
-    decorators: [],
-    actions: [],
-    actions_with_peeks: [],
-    obscurities: [],
-    parent_uses: [],
-    mentions: [],
-    helpers,
-    peeks: [],
-    reads_all_kwargs: false,
-    is_empty: false,
-    says_replaces: false,
-    making: none,
-  }
+  Method { signature: Signature { parameters, has_args: false, has_kwargs: false }, helpers }
 }
 
 // A dataclass's __init__ sets the fields of every dataclass in the order, and skips the setup of

@@ -83,21 +83,42 @@ pub data ParentUse { name: Text?, owner: Reference? }
 // What a __new__ does with its object.
 pub data Making { calls_init: Bool, returns_nothing: Bool }
 
-pub data Method {
-  kind: Kind,
-  signature: Signature,
-  decorators: List<Reference>,
-  actions: List<Action>,                // with no peeks, and no branches that only differ in them
-  actions_with_peeks: List<Action>,     // It's left empty if the method never peeks.
-  obscurities: List<(Int, Obscurity)>,  // each with its line
-  parent_uses: List<ParentUse>,         // including those of other names
-  mentions: List<ParentUse>,            // the uses that aren't plain calls, where they may matter
-  helpers: List<Text>,                  // the other attributes of self and of parents that it uses
-  peeks: List<Text>,                    // the keywords that it reads if they're there, and leaves
-  reads_all_kwargs: Bool,
-  is_empty: Bool,       // It has only a docstring, `pass` or `...`, or it's left to subclasses.
-  says_replaces: Bool,  // Its `def` line ends with the comment `# chains: replaces`.
-  making: Making?,
+// A method's reads that leave **kwargs as it is. peeks.stet says when they count, and why their
+// actions are kept apart.
+pub data Peeks {
+  keywords: List<Text> = [],   // those that it peeks at by name
+  is_at_all: Bool = false,     // It also peeks at all of them at once, as by printing **kwargs.
+  actions: List<Action> = [],  // the method's, with the peeks in place, if it has any
 }
 
-pub fn Method.may_peek_at(self, keyword: Text) -> Bool { @reads_all_kwargs or @peeks.has(keyword) }
+pub data Method {
+  kind: Kind = :plain,
+  signature: Signature,
+  decorators: List<Reference> = [],
+  actions: List<Action> = [],  // with no peeks
+  peeks: Peeks = Peeks {},
+  obscurities: List<(Int, Obscurity)> = [],  // each with its line
+  parent_uses: List<ParentUse> = [],  // including those of other names
+  mentions: List<ParentUse> = [],  // the uses that aren't plain calls, where they may matter
+  helpers: List<Text> = [],  // the other attributes of self and of parents that it uses
+  is_empty: Bool = false,  // It has only a docstring, `pass` or `...`, or it's left to subclasses.
+  says_replaces: Bool = false,  // Its `def` line ends with the comment `# chains: replaces`.
+  making: Making? = none,
+}
+
+fn keywords_looked_up(actions: [Action]) -> List<Text> {
+  actions.flat_map(action => match action {
+    :look_up(lookup) => [lookup.keyword]
+    :choose(branches) => branches.flat_map(branch => keywords_looked_up(branch.actions))
+    :if_kwargs(_, _, first, second) | :clean_up(first, second) => {
+      keywords_looked_up(first) + keywords_looked_up(second)
+    }
+    :call(_) | :peek(_) | :put(_) | :put_default(_) | :lose_track | :leave | :throw => List<Text>()
+  })
+}
+
+// Returns the keywords that it asks for by name, as a parameter or in its **kwargs.
+pub fn Method.keywords_wanted(self) -> List<Text> {
+  named = @signature.parameters.filter(parameter => parameter.passing is not :by_position)
+  named.map(parameter => parameter.name) + keywords_looked_up(@actions) + @peeks.keywords
+}

@@ -74,10 +74,10 @@ test "any other use of kwargs loses track of it" {
 
 test "reading kwargs doesn't change it" {
   method = read("kw.get('a')\nlog('b' in kw, **kw)")
-  expect method.actions == [] and method.peeks == ["a", "b"] and method.reads_all_kwargs
+  expect method.actions == [] and method.peeks.keywords == ["a", "b"] and method.peeks.is_at_all
 }
 
-expect not read("if len(kw) > 0: work()").reads_all_kwargs
+expect not read("if len(kw) > 0: work()").peeks.is_at_all
 
 test "a parent call that can't be followed is noted" {
   expect obscurities("parent = super()\nparent.f()") is [:indirect_super, :mention(_)]

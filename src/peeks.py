@@ -6,7 +6,7 @@ import itertools
 
 from actions import MAX_DEPTH, blocks_in, depth, either, is_peek, may_reach, without_last_returns
 from pieces import NOTHING, Piece
-from stet import Action
+from stet import Action, Peeks
 
 
 def peek_at(keyword):
@@ -44,8 +44,13 @@ def after_jump(statement, rest):
 
 
 def actions_with_peeks(function, body, actions):
-    """Takes the method's body, and the actions that it has without its peeks."""
     with_peeks = without_last_returns(body.with_peeks)
     if depth(with_peeks) <= MAX_DEPTH:
         return with_peeks
     return [*itertools.takewhile(is_peek, with_peeks), *either(function, peeks_in(with_peeks), []), *actions]
+
+
+def describe(function, body, actions, peeked):
+    """Takes the method's body, the actions that it has without its peeks, and the keyword of each peek."""
+    keywords = [each for each in dict.fromkeys(peeked) if each is not None]
+    return Peeks(keywords, None in peeked, actions_with_peeks(function, body, actions) if peeked else [])

@@ -1,12 +1,93 @@
-// A method's peeks at **kwargs count for all of its paths, which keeps the paths few. This finds
-// the keywords whose loss that could hide.
+// Decides when a peek counts as a use of a keyword. A peek is a read that leaves **kwargs as it is
+// and can't raise, such as `kwargs.get("color")`, `"color" in kwargs` or printing it.
+//
+// The rule is that a peek counts on the path that makes it. But if no later method wants the
+// keyword, a peek on any path that doesn't raise counts for all of the method's paths.
+//
+// A method's actions are kept in two forms, for speed. Each branch doubles the paths to follow, and
+// real code has many branches that only differ in what they peek at. So Method.actions leaves out
+// the peeks and merges those branches, and the tracer follows that, with each peek counted as the
+// method begins. It only follows Peeks.actions where that could hide the loss of a keyword.
+// pieces.py builds both forms in one reading.
 import ./arguments { has_keyword }
-import ./caller
 import ./members
-import ./methods { Action, Call, Ending, Method }
+import ./methods { Action, Call, Ending, Method, Peeks }
 import ./parents
 import ./steps { Step }
 import ./subject { Subject }
+
+// What a method's peeks do for a keyword that it receives.
+pub table Credit | is_read: Bool | is_used: Bool {
+  no_peek        | false         | false
+
+  // The peeks count for every path, from the start.
+  every_path     | true          | true
+
+  // It's shown as read, but the paths with no peek leave it to a parent, which has yet to use it.
+  passed_on      | true          | false
+
+  // It's only read on a path that gets to a peek, so the tracer has to wait for one.
+  own_path       | false         | false
+}
+
+fn may_see(peeks: Peeks, keyword: Text) -> Bool { peeks.is_at_all or peeks.keywords.has(keyword) }
+
+// Returns a credit for each keyword that the method receives. The last of the steps is its own.
+pub fn credits(subject: Subject, steps: [Step], method: Method, keywords: [Text]) -> List<Credit> {
+  var found = List.filled(keywords.size, Credit.no_peek)
+  if not keywords.any(keyword => may_see(method.peeks, keyword)) { return found }
+  class = steps[steps.size - 1].class
+  named = method.keywords_wanted()
+  uses_of_others = Watch { subject, class, keyword: none }.uses_in(method)
+  var wanted: Set<Text>? = none
+  for at, keyword in keywords {
+    if not may_see(method.peeks, keyword) or has_keyword(method.signature, keyword) { continue }
+    uses = if named.has(keyword) {
+      Watch { subject, class, keyword }.uses_in(method)
+    } else {
+      copy uses_of_others
+    }
+
+    // This is slow to work out, and doesn't matter if every path reads the keyword.
+    if wanted is none and not uses.all(use => use is :looked_up | :peeked) {
+      wanted = wanted_later(subject, steps, class, method)
+    }
+
+    found[at] = credit(uses, wanted?.has(keyword) == true, subject.is_setup())
+  }
+
+  found
+}
+
+// `uses` has what the method's paths do with the keyword, apart from those that raise.
+fn credit(uses: [Use], is_wanted_later: Bool, is_setup: Bool) -> Credit {
+  if uses.all(use => use is :looked_up | :peeked) { return :every_path }
+  if not uses.has(:peeked) { return :own_path }
+  if not is_wanted_later { return :every_path }
+
+  // Any method but __init__ may replace its ancestors', and then owes them no keywords.
+  may_drop = uses.has(:held_back) or (uses.has(:ignored) and is_setup)
+  if may_drop { :own_path } else if uses.has(:passed_on) { :passed_on } else { :every_path }
+}
+
+// Returns the form to follow, given the keywords whose credit is :own_path.
+pub fn actions_to_follow(method: Method, awaiting_peek: [Text]) -> [Action] {
+  from method
+
+  if awaiting_peek.is_empty() { method.actions } else { method.peeks.actions }
+}
+
+// Whether the action does nothing but peek, and at none of these keywords.
+pub fn is_idle(action: Action, keywords: [Text]) -> Bool {
+  match action {
+    :peek(keyword) => if keyword is some(one) { not keywords.has(one) } else { keywords.is_empty() }
+    :choose(branches) => branches.all(branch => branch.actions.all(each => is_idle(each, keywords)))
+    :if_kwargs(_, _, first, second) | :clean_up(first, second) => {
+      first.all(each => is_idle(each, keywords)) and second.all(each => is_idle(each, keywords))
+    }
+    :call(_) | :look_up(_) | :put(_) | :put_default(_) | :lose_track | :leave | :throw => false
+  }
+}
 
 // What a way through a method does with a keyword, from the least to the most.
 type Use = ignored | held_back | passed_on | looked_up | peeked
@@ -26,7 +107,7 @@ type Watch { subject: read Subject, class: Size, keyword: Text? }
 
 // Returns what the ways that don't raise do with the keyword.
 fn Watch.uses_in(self, method: Method) -> List<Use> {
-  @ways(method.actions_with_peeks).filter(way => way.ending is not :threw).map(way => way.use)
+  @ways(method.peeks.actions).filter(way => way.ending is not :threw).map(way => way.use)
 }
 
 fn Watch.ways(self, actions: [Action]) -> List<Way> {
@@ -82,64 +163,9 @@ fn wanted_later(subject: Subject, steps: [Step], class: Size, method: Method) ->
   for step in steps { _ = later.swap_remove(step.class) }
   var wanted = Set<Text>()
   for each in later {
-    wanted.extend(caller.keywords_wanted(members.member(program, each, name)?.method else continue))
+    later_method = members.member(program, each, name)?.method else continue
+    wanted.extend(later_method.keywords_wanted())
   }
 
   wanted
-}
-
-// The keywords that a method peeks at, where that doesn't see to them on every path.
-pub data Gaps {
-  to_follow: List<Text> = [],  // They're only read on a path that gets to a peek.
-  passed_on: List<Text> = [],  // Each path that doesn't read them leaves them to a parent.
-}
-
-// The last of the steps is the method's, and `keywords` are those that it receives.
-pub fn gaps(
-  subject: Subject,
-  steps: [Step],
-  class: Size,
-  method: Method,
-  keywords: [Text],
-) -> Gaps {
-  var found = Gaps {}
-  if not keywords.any(keyword => method.may_peek_at(keyword)) { return found }
-  named = caller.keywords_wanted(method)
-  uses_of_others = Watch { subject, class, keyword: none }.uses_in(method)
-  var wanted: Set<Text>? = none
-  for keyword in keywords {
-    if not method.may_peek_at(keyword) or has_keyword(method.signature, keyword) { continue }
-    uses = if named.has(keyword) {
-      Watch { subject, class, keyword }.uses_in(method)
-    } else {
-      copy uses_of_others
-    }
-
-    if uses.all(use => use is :looked_up | :peeked) { continue }
-
-    if wanted is none { wanted = wanted_later(subject, steps, class, method) }
-    is_wanted = wanted?.has(keyword) == true
-
-    // Any method but __init__ may replace its ancestors', and then owes them no keywords.
-    may_drop = uses.has(:held_back) or (uses.has(:ignored) and subject.is_setup())
-    if not uses.has(:peeked) or (is_wanted and may_drop) {
-      found.to_follow.push(keyword)
-    } else if is_wanted and uses.has(:passed_on) {
-      found.passed_on.push(keyword)
-    }
-  }
-
-  found
-}
-
-// Whether the action does nothing but peek, and at none of these keywords.
-pub fn is_idle(action: Action, keywords: [Text]) -> Bool {
-  match action {
-    :peek(keyword) => if keyword is some(one) { not keywords.has(one) } else { keywords.is_empty() }
-    :choose(branches) => branches.all(branch => branch.actions.all(each => is_idle(each, keywords)))
-    :if_kwargs(_, _, first, second) | :clean_up(first, second) => {
-      first.all(each => is_idle(each, keywords)) and second.all(each => is_idle(each, keywords))
-    }
-    :call(_) | :look_up(_) | :put(_) | :put_default(_) | :lose_track | :leave | :throw => false
-  }
 }

@@ -180,10 +180,7 @@ fn Tracer.enter(
   var frame = @receive(at, method, arguments, from_caller, handling, shield)
   @active.push(at)
   spec received = @run.steps
-  ending = @perform(
-    edit frame,
-    if frame.awaiting_peek.is_empty() { method.actions } else { method.actions_with_peeks },
-  )
+  ending = @perform(edit frame, peeks.actions_to_follow(method, frame.awaiting_peek))
 
   // The method's body has lost none of the keywords that it received.
   prove is_told_in_full(@subject, @run.steps, at)
@@ -245,10 +242,10 @@ fn Tracer.receive(
     match_up(method.signature, arguments)
   }
 
-  gaps = peeks.gaps(@subject, @run.steps, @run.steps[at].class, method, arguments.keywords)
+  credits = peeks.credits(@subject, @run.steps, method, arguments.keywords)
   edit step = @run.steps[at]
   step.taken = matched.by_position
-  step.defaulted = matched.defaulted + method.peeks.filter(keyword => {
+  step.defaulted = matched.defaulted + method.peeks.keywords.filter(keyword => {
     not (arguments.is_open or arguments.keywords.has(keyword) or matched.by_position.has(keyword))
   })
 
@@ -259,12 +256,13 @@ fn Tracer.receive(
 
   @usage.supplied.extend(matched.by_position)
 
-  var kwargs = Map<Text, Bool>()
+  var kwargs = Map<Text, Bool>(), awaiting_peek = List<Text>()
   for i, keyword in arguments.keywords {
     invariant every each in arguments.keywords[..i] { ends_at(step, each) }
 
     fate = matched.fates[i]
-    is_read = fate is :collected and method.may_peek_at(keyword) and not gaps.to_follow.has(keyword)
+    if credits[i] is :own_path { awaiting_peek.push(keyword) }
+    is_read = fate is :collected and credits[i].is_read
     match fate {
       :taken => step.taken.push(keyword)
       :collected => {
@@ -278,9 +276,9 @@ fn Tracer.receive(
 
     if not from_caller.has(keyword) { continue }
     if fate is :unexpected | :doubled { @usage.refused.add(keyword) }
-    is_used = fate is :taken or (is_read and not gaps.passed_on.has(keyword))
+    is_used = fate is :taken or (is_read and credits[i].is_used)
     if is_used or shield is not none { @run.used.add(keyword) }
-    if fate is :taken or (fate is :collected and method.peeks.has(keyword)) {
+    if fate is :taken or (fate is :collected and method.peeks.keywords.has(keyword)) {
       @usage.wanted.add(keyword)
     }
   }
@@ -304,7 +302,7 @@ fn Tracer.receive(
     extra_positional: matched.extra_positional,
     kwargs,
     is_open: arguments.is_open,
-    awaiting_peek: gaps.to_follow,
+    awaiting_peek,
     handling,
   }
 }
