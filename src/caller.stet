@@ -63,7 +63,7 @@ fn with_keywords(subject: Subject, take call: Arguments, wanted: [Text]) -> Argu
 }
 
 fn count_perhaps_missing(step: Step) -> Int {
-  step.doubts.count(doubt => doubt is :perhaps_missing(_, _))
+  step.doubts.count(doubt => doubt is :perhaps_refused(:missing(_), _))
 }
 
 fn fault_count(traced: Trace) -> Int {

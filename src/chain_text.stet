@@ -4,7 +4,7 @@ import ./lineage_text { place }
 import ./methods { Obscurity }
 import ./program { Program }
 import ./review { Absence, NotRun, Reviewed }
-import ./steps { Doubt, Fault, Shield, Step }
+import ./steps { Doubt, Fault, Misfit, Shield, Step }
 import ./subject { Subject }
 import ./trace { max_paths, max_steps }
 
@@ -38,6 +38,14 @@ table obscurity_text(obscurity: Obscurity) -> Str {
   :mention(_)     => "uses a parent's method other than to call it on self"
 }
 
+fn misfit_text(misfit: Misfit) -> Text {
+  match misfit {
+    :unexpected(keyword) => "it doesn't accept {keyword}"
+    :missing(name) => "{name} is missing"
+    :too_many_positional(count) => "it doesn't accept {count} by position"
+  }
+}
+
 table shield_text(shield: Shield) -> Str {
   :decorator    => "a decorator may add an __init__ that does"
   :unknown_base => "an unknown base may really come before it"
@@ -59,10 +67,7 @@ fn doubt_text(doubt: Doubt) -> Text {
     :not_started(_) => "it only runs if it's iterated, which wasn't seen"
     :unsafe_new => "Python may refuse to make a built-in exception or container this way"
     :too_many_steps => "only the first {max_steps} steps were followed"
-    :perhaps_unexpected(keyword, shield) => "it doesn't accept {keyword}, but {shield_text(shield)}"
-    :perhaps_too_many(count, shield) =>
-      "it doesn't accept {count} by position, but {shield_text(shield)}"
-    :perhaps_missing(name, shield) => "{name} is missing, but {shield_text(shield)}"
+    :perhaps_refused(misfit, shield) => "{misfit_text(misfit)}, but {shield_text(shield)}"
   }
 }
 

@@ -20,6 +20,17 @@ pub fn Fault.is_refusal(self) -> Bool {
   self is :unexpected(_) | :doubled(_) | :missing(_) | :too_many_positional(_) | :absent_keyword(_)
 }
 
+// A way for a call not to fit a signature, which one that can't be seen might allow.
+pub type Misfit = unexpected(Text) | missing(Text) | too_many_positional(Size)
+
+fn Misfit.fault(self) -> Fault {
+  match self {
+    :unexpected(keyword) => :unexpected(keyword)
+    :missing(name) => :missing(name)
+    :too_many_positional(count) => :too_many_positional(count)
+  }
+}
+
 // What may get a call before the stub that it seems to reach.
 pub type Shield = decorator | unknown_base
 
@@ -38,11 +49,7 @@ pub type Doubt =
   | not_started(Kind)
   | unsafe_new  // It's object's __new__, and the class needs a built-in's.
   | too_many_steps
-
-  // A stub would refuse these calls, if it's really reached.
-  | perhaps_unexpected(Text, Shield)
-  | perhaps_too_many(Size, Shield)
-  | perhaps_missing(Text, Shield)
+  | perhaps_refused(Misfit, Shield)  // A stub would refuse the call, if it's really reached.
 
 // Whether a method that seems not to run might run after all.
 pub fn Doubt.may_hide_calls(self) -> Bool {
@@ -52,9 +59,7 @@ pub fn Doubt.may_hide_calls(self) -> Bool {
     | :caught(_)
     | :not_started(_)
     | :unsafe_new
-    | :perhaps_unexpected(_, _)
-    | :perhaps_too_many(_, _)
-    | :perhaps_missing(_, _)
+    | :perhaps_refused(_, _)
     | :obscure(_, :other_class | :stale_class)
 }
 
@@ -78,6 +83,15 @@ pub data Step {
 }
 
 pub fn Step.makes_use_of(self, keyword: Text) -> Bool { @taken.has(keyword) or @read.has(keyword) }
+
+// It's only a doubt if something else may get the call first.
+pub fn Step.refuse(edit self, take misfit: Misfit, shield: Shield?) {
+  if shield is some(why) {
+    @doubts.push(:perhaps_refused(misfit, why))
+  } else {
+    @faults.push(misfit.fault())
+  }
+}
 
 pub data Choice { class: Size, line: Int, is_taken: Bool }
 
@@ -108,8 +122,8 @@ pub spec fn ends_at(step: Step, keyword: Text) -> Bool {
     or step.unspent.has(keyword)
     or step.faults.has(:unexpected(keyword))
     or step.faults.has(:doubled(keyword))
-    or step.doubts.has(:perhaps_unexpected(keyword, :decorator))
-    or step.doubts.has(:perhaps_unexpected(keyword, :unknown_base))
+    or step.doubts.has(:perhaps_refused(:unexpected(keyword), :decorator))
+    or step.doubts.has(:perhaps_refused(:unexpected(keyword), :unknown_base))
     or is_cut_off(step)
 }
 

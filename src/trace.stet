@@ -1,14 +1,14 @@
 // Follows a method's calls to its parents for one class and one set of arguments.
 part proofs/trace
 
-import ./arguments { Arguments, has_keyword, match_up }
-import ./built_ins
+import ./arguments { Arguments, Fate }
 import ./explorer { Explorer }
 import ./members
-import ./methods { Action, Call, Condition, Ending, Handling, Lookup, Method, Signature }
+import ./methods { Action, Call, Condition, Ending, Handling, Lookup, Method }
 import ./parents { Reached }
 import ./peeks
 import ./program { Program }
+import ./receipt { Receipt }
 import ./steps { Choice, Doubt, Fault, Run, Shield, Step, ends_at, is_accounted_for, is_cut_off }
 import ./subject { Subject }
 import ./wrappers
@@ -26,6 +26,15 @@ pub data Usage {
   wanted: Set<Text> = Set(),
   refused: Set<Text> = Set(),
   supplied: Set<Text> = Set(),
+}
+
+// Takes one of the first caller's keywords, as a method receives it.
+fn Usage.note(edit self, method: Method, keyword: Text, fate: Fate) {
+  match fate {
+    :taken => @wanted.add(keyword)
+    :collected => if method.peeks.keywords.has(keyword) { @wanted.add(keyword) }
+    :unexpected | :doubled => @refused.add(keyword)
+  }
 }
 
 pub data Trace { runs: List<Run>, usage: Usage, is_complete: Bool }
@@ -218,8 +227,7 @@ fn Tracer.doubts_about(self, class: Size, method: Method) -> List<Doubt> {
   doubts
 }
 
-// Hands the arguments to the method's parameters. After a mistake, where Python would stop, it
-// carries on without the argument, to show the rest of the chain.
+// Hands the arguments to the method's parameters, and the rest to its *args and **kwargs.
 fn Tracer.receive(
   edit self,
   at: Size,
@@ -234,72 +242,29 @@ fn Tracer.receive(
   claim only_adds_to(old @run.steps, @run.steps, at)
   claim every keyword in arguments.keywords { ends_at(@run.steps[at], keyword) }
 
-  Subject { program, order, name, .. } = @subject
-  matched = if shield is none
-      and built_ins.ignores_keywords(program, order, @run.steps[at].class, name) {
-    match_up(Signature { ..method.signature, has_kwargs: true }, arguments)
-  } else {
-    match_up(method.signature, arguments)
-  }
-
-  credits = peeks.credits(@subject, @run.steps, method, arguments.keywords)
-  edit step = @run.steps[at]
-  step.taken = matched.by_position
-  step.defaulted = matched.defaulted + method.peeks.keywords.filter(keyword => {
-    not (arguments.is_open or arguments.keywords.has(keyword) or matched.by_position.has(keyword))
-  })
-
-  // No keyword could have been meant for a parameter that a built-in only takes by position.
-  if program.is_built_in(step.class) {
-    step.defaulted.retain(each => has_keyword(method.signature, each))
-  }
-
-  @usage.supplied.extend(matched.by_position)
+  receipt = Receipt.of(@subject, @run.steps, method, arguments, shield)
+  receipt.record(edit @run.steps[at], method.signature, arguments.keywords)
+  @usage.supplied.extend(receipt.matched.by_position)
 
   var kwargs = Map<Text, Bool>(), awaiting_peek = List<Text>()
   for i, keyword in arguments.keywords {
-    invariant every each in arguments.keywords[..i] { ends_at(step, each) }
-
-    fate = matched.fates[i]
-    if credits[i] is :own_path { awaiting_peek.push(keyword) }
-    is_read = fate is :collected and credits[i].is_read
-    match fate {
-      :taken => step.taken.push(keyword)
-      :collected => {
-        kwargs[keyword] = from_caller.has(keyword)
-        if is_read { step.read.push(keyword) } else { step.unspent.push(keyword) }
-      }
-      :unexpected if shield is some(why) => step.doubts.push(:perhaps_unexpected(keyword, why))
-      :unexpected => step.faults.push(:unexpected(keyword))
-      :doubled => step.faults.push(:doubled(keyword))
+    invariant every j in 0..i {
+      receipt.matched.fates[j] is not :collected or kwargs.has(arguments.keywords[j])
     }
 
-    if not from_caller.has(keyword) { continue }
-    if fate is :unexpected | :doubled { @usage.refused.add(keyword) }
-    is_used = fate is :taken or (is_read and credits[i].is_used)
-    if is_used or shield is not none { @run.used.add(keyword) }
-    if fate is :taken or (fate is :collected and method.peeks.keywords.has(keyword)) {
-      @usage.wanted.add(keyword)
-    }
-  }
-
-  if shield is some(why) {
-    step.doubts.append(matched.missing.map(each => Doubt.perhaps_missing(each, why)))
-  } else {
-    step.faults.append(matched.missing.map(each => Fault.missing(each)))
-  }
-
-  if matched.extra_positional > 0 and not method.signature.has_args {
-    if shield is some(why) {
-      step.doubts.push(:perhaps_too_many(matched.extra_positional, why))
-    } else {
-      step.faults.push(:too_many_positional(matched.extra_positional))
+    fate = receipt.matched.fates[i]
+    is_from_caller = from_caller.has(keyword)
+    if fate is :collected { kwargs[keyword] = is_from_caller }
+    if receipt.credits[i] is :own_path { awaiting_peek.push(keyword) }
+    if is_from_caller {
+      @usage.note(method, keyword, fate)
+      if receipt.uses(i) { @run.used.add(keyword) }
     }
   }
 
   Frame {
     step: at,
-    extra_positional: matched.extra_positional,
+    extra_positional: receipt.matched.extra_positional,
     kwargs,
     is_open: arguments.is_open,
     awaiting_peek,
