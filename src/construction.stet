@@ -3,6 +3,7 @@
 import ./arguments { Arguments }
 import ./caller
 import ./chain { Caveat }
+import ./generated
 import ./members
 import ./plan { Plan }
 import ./program { Program }
@@ -103,7 +104,9 @@ fn call_with(init: Stage, new: Stage, keywords: [Text]) -> Arguments {
 
 // Whether the class has an __init__ other than object's.
 fn has_init(program: Program, order: [Size]) -> Bool {
-  members.is_written(program, order, "__init__") or order.any(class => program.is_built_in(class))
+  members.is_written(program, order, "__init__") or order.any(class => {
+    program.is_built_in(class) or generated.member(program, class, "__init__") is not none
+  })
 }
 
 // For such a class, object's __init__ ignores the arguments.

@@ -24,59 +24,7 @@ pub fn member(program: Program, class: Size, name: Str) -> Member? {
     return Member { line: binding.line, method: none }
   }
 
-  if name == "__init__" or generated.others.has(name) { given(program, class, name) } else { none }
-}
-
-fn is_bound(program: Program, class: Size, name: Str) -> Bool {
-  program.bindings(class)?.has(name) == true
-}
-
-// Returns none if that depends on an option that can't be read.
-fn dataclass_gives(program: Program, class: Size, name: Str) -> Bool? {
-  definition = program.definition(class) else return false
-  if program.is_dataclass(class) { generated.gives(definition.options, name) } else { false }
-}
-
-// @total_ordering writes each comparison that the class would otherwise get from object.
-fn total_ordering_gives(program: Program, class: Size, name: Str) -> Bool {
-  if not (generated.is_ordering(name) and program.has_total_ordering(class)) { return false }
-  order = program.hierarchy.order(class) else return false
-  not order[1..order.size - 1].any(ancestor => {
-    program.is_unknown(ancestor)
-      or is_bound(program, ancestor, name)
-      or dataclass_gives(program, ancestor, name) != false
-      or program.has_total_ordering(ancestor)
-  })
-}
-
-// Returns what Python gives a class that wasn't written with this name.
-fn given(program: Program, class: Size, name: Str) -> Member? {
-  definition = try program.definition(class)
-  line = definition.line
-  if total_ordering_gives(program, class, name) {
-    return Member { line, method: generated.others.get(name) }
-  }
-
-  // A class that defines __eq__ has None for its __hash__, unless a dataclass's replaces that.
-  is_given = if name == "__hash__" and is_bound(program, class, "__eq__") {
-    true
-  } else {
-    dataclass_gives(program, class, name)
-  }
-
-  if is_given == false { return none }
-  is_dataclass_init = name == "__init__"
-  if is_given is none {
-    return Member { line, method: none, is_dataclass_init, is_certain: false }
-  }
-
-  if is_dataclass_init {
-    return Member { line, method: program.generated_inits.get(class), is_dataclass_init }
-  }
-
-  is_hashable = program.is_dataclass(class) and generated.is_hashable(definition.options)
-  if name == "__hash__" and not is_hashable { return Member { line, method: none } }
-  Member { line, method: generated.others.get(name) }
+  generated.member(program, class, name)
 }
 
 pub fn may_have(program: Program, class: Size, name: Str) -> Bool {
@@ -88,9 +36,9 @@ pub fn provider(program: Program, classes: [Size], name: Str) -> Size? {
   classes.first_where(class => may_have(program, class, name))
 }
 
-// Whether one of the classes that were read has the name. A dataclass's __init__ counts.
+// Whether one of the classes that were read was written with the name.
 pub fn is_written(program: Program, classes: [Size], name: Str) -> Bool {
-  classes.any(class => not program.is_stub(class) and member(program, class, name) is not none)
+  classes.any(class => not program.is_stub(class) and program.binds(class, name))
 }
 
 // Calls `visit` with each method that the classes were written with.

@@ -4,7 +4,7 @@ import ./generated
 import ./hierarchy { Hierarchy }
 import ./methods { Method }
 import ./names { Declared, Meaning, Names, Source, computed }
-import ./syntax { Binding, ClassDef, Field, BuiltIn, Reference, Syntax }
+import ./syntax { Binding, ClassDef, BuiltIn, Reference, Syntax }
 
 // `declared` is none for an unknown base, which is one whose source wasn't read. A computed
 // one, such as `*bases` or `with_metaclass(M)`, may not end up as a base at all.
@@ -89,27 +89,8 @@ pub fn Program.of(take sources: List<Source>) -> Program {
   })
 
   var program = Program { names, classes, ids, built_ins, hierarchy: Hierarchy.of(parents) }
-  program.generated_inits = program.write_inits()
+  program.generated_inits = generated.inits(program)
   program
-}
-
-fn Program.write_inits(self) -> Map<Size, Method> {
-  var dataclasses = List<(Size, [Size])>()
-  for class in 0..@classes.size {
-    if @is_dataclass(class) and @hierarchy.order(class) is some(order) {
-      dataclasses.push((class, order))
-    }
-  }
-
-  // An ancestor has a shorter order, so its fields are found first.
-  var found = Map<Size, List<Field>>(), inits = Map<Size, Method>()
-  for (class, order) in dataclasses.sorted_by(((_, order)) => order.size) {
-    fields = @all_fields(order, found) else continue
-    inits[class] = generated.init(fields)
-    found[class] = fields
-  }
-
-  inits
 }
 
 fn Program.has_decorator(self, class: Size, meaning: Meaning) -> Bool {
@@ -121,39 +102,6 @@ pub fn Program.is_dataclass(self, class: Size) -> Bool { @has_decorator(class, d
 
 pub fn Program.has_total_ordering(self, class: Size) -> Bool {
   @has_decorator(class, total_ordering)
-}
-
-// Returns a dataclass's inherited fields and then its own, or none if some may be unknown.
-fn Program.all_fields(self, order: [Size], found: Map<Size, List<Field>>) -> List<Field>? {
-  // A field that's declared again keeps its place.
-  var fields = Map<Text, Field>()
-  for ancestor in reverse order[1..] {
-    if @is_unknown(ancestor) { return none }
-
-    // As in Python, each ancestor brings all the fields of its nearest dataclass.
-    inherited = try @hierarchy.order(ancestor)
-    nearest = inherited.first_where(each => @is_dataclass(each)) else continue
-    for field in try found.get(nearest) { fields[field.name] = field }
-  }
-
-  for field in try @definition(order[0])?.fields {
-    var own = copy field
-    if own.fallback is :inherited {
-      has_default = order.any(class => @has_attribute(class, field.name))
-      own.fallback = if has_default { :attribute } else { :required }
-    }
-
-    fields[field.name] = own
-  }
-
-  fields.values()
-}
-
-// @dataclass removes a `field()` that has no plain default, and takes no slot for a default.
-fn Program.has_attribute(self, class: Size, name: Str) -> Bool {
-  if @built_in(class)?.slots.has(name) == true { return false }
-  field = @definition(class)?.fields?.last_where(field => field.name == name)
-  @bindings(class)?.has(name) == true and field?.fallback is not some(:required | :factory)
 }
 
 // Returns each base and how it's written. Python leaves out `Generic[T]` if another base brings it.
@@ -188,6 +136,9 @@ pub fn Program.bindings(self, class: Size) -> read Map<Text, List<Binding>>? {
   module.scopes[module.classes[declared.index].scope].bindings
 }
 
+// Whether the class's own body sets this name.
+pub fn Program.binds(self, class: Size, name: Str) -> Bool { @bindings(class)?.has(name) == true }
+
 pub fn Program.is_unknown(self, class: Size) -> Bool { @classes[class].declared is none }
 
 // Whether it's known from a stub, and not from the user's files: object, ABC, Generic or a
@@ -205,6 +156,10 @@ pub fn Program.is_below(self, class: Size, name: Str) -> Bool {
 }
 
 fn Program.built_in(self, class: Size) -> read BuiltIn? { @built_ins.get(class - core_names.size) }
+
+pub fn Program.has_built_in_slot(self, class: Size, name: Str) -> Bool {
+  @built_in(class)?.slots.has(name) == true
+}
 
 // Returns the class that gives a built-in's objects their layout in memory.
 pub fn Program.solid_base(self, class: Size) -> Size? {

@@ -35,7 +35,7 @@ pub fn picked_bases(program: Program, class: Size) -> List<Reference> {
       and program.class_named(class, base) is some(named)
       and program.hierarchy.order(named) is some(order)
       and order.any(each => {
-        not program.is_stub(each) and program.bindings(each)?.has("__class_getitem__") == true
+        not program.is_stub(each) and program.binds(each, "__class_getitem__")
       })
   })
 }
