@@ -7,8 +7,9 @@ from stet import DataclassOptions, Fallback, Field
 
 FALLBACKS = {"default": Fallback.attribute, "default_factory": Fallback.factory}
 
-# These are in the order of DataclassOptions.
-DEFAULTS = dict(init=True, repr=True, eq=True, order=False, unsafe_hash=False, frozen=False, slots=False)
+# What each option is if the decorator doesn't give it.
+DEFAULTS = dict(init=True, repr=True, eq=True, order=False, unsafe_hash=False, frozen=False, slots=False, kw_only=False)
+UNREADABLE = DataclassOptions(**dict.fromkeys(DEFAULTS))
 
 
 def last_name(node):
@@ -21,42 +22,28 @@ def last_name(node):
     return (dotted_path(node) or [None])[-1]
 
 
-def switch(node, name, default):
-    """Returns the call's value for this keyword, or None unless it's a plain constant."""
+def switches(node, defaults):
+    """Returns the call's value for each of these keywords, which is None unless it's a plain constant."""
     given = {keyword.arg: keyword.value for keyword in node.keywords} if isinstance(node, ast.Call) else {}
-    if name in given:
-        return bool(given[name].value) if isinstance(given[name], ast.Constant) else None
-    return None if None in given else default
+    known = {name: bool(value.value) for name, value in given.items() if isinstance(value, ast.Constant)}
+    unpacks = None in given
+    return {name: known.get(name) if unpacks or name in given else default for name, default in defaults.items()}
 
 
-def switches(node, **defaults):
-    """Returns None unless all of them can be read."""
-    values = {name: switch(node, name, default) for name, default in defaults.items()}
-    return None if None in values.values() else values
+def read_dataclass(node):
+    """Returns the class's options, its own fields and whether it may be given slots."""
+    decorators = [each for each in node.decorator_list if last_name(each) == Familiar.dataclass]
+    all_options = [DataclassOptions(**switches(each, DEFAULTS)) for each in decorators]
+    options = all_options[0] if all_options else UNREADABLE
+    return options, read_fields(node, options), any(each.slots is not False for each in all_options)
 
 
-def dataclass_decorators(node):
-    return [each for each in node.decorator_list if last_name(each) == Familiar.dataclass]
-
-
-def may_be_given_slots(node):
-    return any(switch(each, "slots", False) is not False for each in dataclass_decorators(node))
-
-
-def read_options(node):
-    decorators = dataclass_decorators(node)
-    values = [switch(decorators[0], name, default) if decorators else None for name, default in DEFAULTS.items()]
-    return DataclassOptions(*values)
-
-
-def read_fields(node):
+def read_fields(node, options):
     """Returns None if the class isn't a dataclass, or if its own fields can't all be read."""
-    decorators = dataclass_decorators(node)
-    options = decorators and switches(decorators[0], init=True, kw_only=False)
-    if not options:
+    if options.init is None or options.kw_only is None:
         return None
 
-    fields, is_keyword_only = [], options["kw_only"]
+    fields, is_keyword_only = [], options.kw_only
     for statement in node.body:
         match statement:
             case ast.AnnAssign(annotation=annotation) if last_name(annotation) == Familiar.KW_ONLY:
@@ -64,7 +51,8 @@ def read_fields(node):
             case ast.AnnAssign(ast.Name(name), annotation) if last_name(annotation) == Familiar.ClassVar:
                 fields.append(Field(name, False, False, Fallback.inherited))
             case ast.AnnAssign(ast.Name(name), _, ast.Call() as call) if last_name(call) == Familiar.field:
-                if not (own := switches(call, init=True, kw_only=is_keyword_only)):
+                own = switches(call, dict(init=True, kw_only=is_keyword_only))
+                if None in own.values():
                     return None
                 given = [FALLBACKS[keyword.arg] for keyword in call.keywords if keyword.arg in FALLBACKS]
                 fields.append(Field(name, own["init"], own["kw_only"], given[0] if given else Fallback.required))

@@ -9,7 +9,7 @@ import stubs
 from aliases import restore_spellings, written_name
 from comments import has_comment, lines_ending_with_replaces
 from definitions import takes_self
-from fields import may_be_given_slots, read_fields, read_options
+from fields import read_dataclass
 from flow import Setting, read_method
 from nodes import dotted_path
 from private_names import bound_name, respell
@@ -239,15 +239,15 @@ class ModuleReader:
 
         inner = self.add_scope(ScopeKind.class_, scope)
         index = len(self.classes)
-        if may_be_given_slots(node):
+        options, fields, is_given_slots = read_dataclass(node)
+        if is_given_slots:
             self.scopes_given_slots.add(inner)
         self.classes.append(ClassDef(
-            node.name, node.lineno, inner, bases, metaclass, keywords, unpacks, decorators, read_options(node),
-            read_fields(node), False,
+            node.name, node.lineno, inner, bases, metaclass, keywords, unpacks, decorators, options, fields, False,
         ))
         self.read_block(node.body, inner)
         slot_lists = len(self.scopes[inner].bindings.get("__slots__", []))
-        if inner in self.scopes_given_slots or (slot_lists and slot_lists != sum(map(sets_no_slots, node.body))):
+        if is_given_slots or (slot_lists and slot_lists != sum(map(sets_no_slots, node.body))):
             self.classes[index] = self.classes[index]._replace(may_have_slots=True)
         self.line = node.lineno
         self.bind(scope, bound_name(node), Bound.class_(index))

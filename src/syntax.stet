@@ -40,7 +40,7 @@ pub type Fallback =
 
 pub data Field { name: Text, is_in_init: Bool, is_keyword_only: Bool, fallback: Fallback }
 
-// Those of @dataclass that give the class methods. Each is none if it can't be read.
+// Those of @dataclass that shape the methods which it writes. Each is none if it can't be read.
 pub data DataclassOptions {
   init: Bool? = none,
   repr: Bool? = none,
@@ -49,6 +49,7 @@ pub data DataclassOptions {
   unsafe_hash: Bool? = none,
   frozen: Bool? = none,
   slots: Bool? = none,
+  kw_only: Bool? = none,
 }
 
 pub data ClassDef {
