@@ -73,24 +73,10 @@ fn class_caveats(subject: Subject) -> List<Caveat> {
 pub fn check(subject: Subject, given: Arguments?, used_elsewhere: [Text] = []) -> Chain {
   proved require hierarchy.is_whole_order(subject.program.hierarchy.lineages, subject.order)
 
-  // A chain through an unknown base is never sound, and nor is one that wasn't fully followed.
-  claim if result.verdict is :sound {
-    (every class in subject.order { subject.program.classes[class].declared is not none })
-      and (any path in result.paths { not path.run.raises })
-      and every path in result.paths {
-        every step in path.run.steps { step.faults.is_empty() and step.doubts.is_empty() }
-      }
-  }
-
-  // Nor is one with a caveat, or with a class that a decorator or a metaclass may change.
-  claim if result.verdict is :sound {
-    result.caveats.is_empty()
-      and every class in subject.order { wrappers.unfamiliar(subject.program, class).is_empty() }
-  }
-
-  // However the branches go, there's a path that goes that way, or the chain says that there isn't.
-  claim result.caveats.has(:too_many_paths) or every wishes: List<Size> {
-    any path in result.paths { explorer.grants(path.run.forks, wishes) }
+  // The verdict. It's broken exactly when there's a fault or a skip to show.
+  claim (result.verdict is :broken) == any path in result.paths {
+    (any step in path.run.steps { not step.faults.is_empty() })
+      or any each in path.not_run { each.absence is :skipped }
   }
 
   // It's only unsure if there's a reason to show.
@@ -101,24 +87,35 @@ pub fn check(subject: Subject, given: Arguments?, used_elsewhere: [Text] = []) -
     }
   }
 
-  // If it's sound, no method that does anything runs twice, and no __init__ is left out unawares.
+  // It's only sound if every class in the order was read and is as it's written, and if the chain
+  // was fully followed, and can finish.
   claim if result.verdict is :sound {
-    every path in result.paths { review.has_no_repeats(path.run.steps) }
-  }
-
-  claim if result.verdict is :sound and subject.name == "__init__" {
-    every path in result.paths {
-      path.run.raises or every definer in review.definers(subject) {
-        review.is_seen_to(subject, path.run.steps, definer)
+    result.caveats.is_empty()
+      and (every class in subject.order {
+        subject.program.classes[class].declared is not none
+          and wrappers.unfamiliar(subject.program, class).is_empty()
+      })
+      and (any path in result.paths { not path.run.raises })
+      and every path in result.paths {
+        every step in path.run.steps { step.faults.is_empty() and step.doubts.is_empty() }
       }
-    }
   }
 
-  // Whatever the verdict, no __init__ of mine is cut off without a mark.
+  // The paths. However the branches go, one goes that way, or the chain says that it may not.
+  claim result.caveats.has(:too_many_paths) or every wishes: List<Size> {
+    any path in result.paths { explorer.grants(path.run.forks, wishes) }
+  }
+
+  // Repeats. If a method that does anything runs twice, it's broken, whatever is replaced.
+  claim result.verdict is :broken
+    or every path in result.paths { review.has_no_repeats(path.run.steps) }
+
+  // Skips. No __init__ of mine is cut off without a mark, or left out of a sound chain unawares.
   claim if subject.name == "__init__" {
     every path in result.paths {
       path.run.raises or every definer in review.definers(subject) {
         review.is_run_or_marked(subject, path, definer)
+          and (result.verdict is not :sound or review.is_seen_to(subject, path.run.steps, definer))
       }
     }
   }
@@ -126,15 +123,13 @@ pub fn check(subject: Subject, given: Arguments?, used_elsewhere: [Text] = []) -
   // Nothing is called replaced unless it's an __init__ that a commented one on that path inherits.
   claim every path in result.paths { review.replaces_only_by_comment(subject, path) }
 
-  // Whatever is replaced, a repeat or a refused argument leaves the chain broken.
-  claim result.verdict is :broken
-    or every path in result.paths { review.has_no_repeats(path.run.steps) }
-  claim if given is some(call) { result.verdict is :broken or accepts(subject, call) }
+  // Arguments. A call that's given is the one that's checked, and it's broken if that's refused.
+  claim if given is some(call) {
+    result.call == call and (result.verdict is :broken or accepts(subject, call))
+  }
 
   // On every path, each keyword that a step receives is accounted for, from the first call on.
   claim every path in result.paths { is_whole(subject, result.call, path.run.steps) }
-  claim if given is some(call) { result.call == call }
-  claim if result.verdict is :sound and given is some(call) { accepts(subject, call) }
 
   // A sound __init__ loses none of its caller's keywords.
   claim if result.verdict is :sound and subject.name == "__init__" {
@@ -143,12 +138,6 @@ pub fn check(subject: Subject, given: Arguments?, used_elsewhere: [Text] = []) -
         review.is_used(path.run.steps, keyword) or used_elsewhere.has(keyword)
       }
     }
-  }
-
-  // It's only broken if there's a fault or a skip to show.
-  claim (result.verdict is :broken) == any path in result.paths {
-    (any step in path.run.steps { not step.faults.is_empty() })
-      or any each in path.not_run { each.absence is :skipped }
   }
 
   (call, traced) = caller.assume_call(subject, given)
