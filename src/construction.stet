@@ -120,8 +120,30 @@ pub fn has_both(program: Program, order: [Size]) -> Bool {
   members.is_written(program, order, "__new__") and has_init(program, order)
 }
 
+// Returns the methods that get the keywords when the class is called.
+pub fn keyword_takers(program: Program, order: [Size]) -> List<Text> {
+  if has_only_new(program, order) { return ["__new__"] }
+  if members.is_written(program, order, "__new__") { ["__init__", "__new__"] } else { ["__init__"] }
+}
+
+pub fn is_followed(names: [Text]) -> Bool { names.has("__new__") and names.has("__init__") }
+
+// Gives the plans for __new__ and __init__ the same call, unless each can have its own.
+pub fn with_shared_call(
+  program: Program,
+  order: [Size],
+  keywords: [Text],
+  plans: [Plan],
+) -> List<Plan> {
+  call = shared_call(program, order, keywords) else return plans
+  plans.map(each => {
+    if each.name is not "__new__" | "__init__" { return each }
+    plan_with(Subject { program, order, name: each.name }, call)
+  })
+}
+
 // Returns the call to check both chains with, or none if each can have its own.
-pub fn shared_call(program: Program, order: [Size], keywords: [Text]) -> Arguments? {
+fn shared_call(program: Program, order: [Size], keywords: [Text]) -> Arguments? {
   claim if result is none and has_both(program, order) { can_be_made(program, order) }
   claim if result is some(call) {
     every each in keywords { call.keywords.has(each) }
@@ -138,7 +160,7 @@ pub fn shared_call(program: Program, order: [Size], keywords: [Text]) -> Argumen
 }
 
 // Plans either chain with the call that they share.
-pub fn plan_with(subject: Subject, call: Arguments) -> Plan {
+fn plan_with(subject: Subject, call: Arguments) -> Plan {
   claim result.name == subject.name and result.call == call and not result.is_statement
 
   other = Subject {

@@ -5,8 +5,9 @@ import cli
 import io
 import system
 import ./chain { Verdict }
+import ./plan { Request }
 import ./program { Program }
-import ./report { Report, Request }
+import ./report { Report }
 import ./sources { Sources }
 
 type Paths = List<cli.File> where it.size > 0

@@ -1,28 +1,17 @@
-// Decides what to check for each class, and puts the report together.
+// Gives each class its status, and puts the report together.
 import printf
-import ./arguments { Arguments }
 import ./built_ins
-import ./caller
 import ./chain { Verdict }
 import ./chain_text
 import ./conflicts
 import ./construction
-import ./hierarchy { has_order, is_whole_order, order_of }
+import ./hierarchy { has_order, order_of }
 import ./lineage_text
 import ./members
-import ./plan { Plan }
+import ./plan { Plan, Request, methods_to_check, plans_for }
 import ./program { Program }
 import ./statement
-import ./subject { Subject }
 import ./trace { accepts }
-
-// An empty list leaves that choice to the command.
-pub data Request {
-  classes: List<Text>,
-  methods: List<Text>,
-  keywords: List<Text>,
-  problems_only: Bool,
-}
 
 // A status that has no verdict is for a class whose chains weren't checked.
 table Status         | words: Str           | verdict: Verdict? | is_problem: Bool {
@@ -45,114 +34,12 @@ data Explanation { class: Size, status: Status, lines: List<Text>, methods: List
 // `unmatched` has a message for each class or method that was asked for and not found.
 pub data Report { text: Text, verdict: Verdict, unmatched: List<Text> }
 
-fn Request.asks_about(self, program: Program, class: Size) -> Bool {
-  not (program.is_stub(class) or program.is_unknown(class))
-    and (@classes.is_empty() or @classes.has(program.classes[class].name))
-}
-
 // Returns why the class isn't meant to have objects of its own, or none if it's concrete.
 fn why_not_concrete(program: Program, class: Size, order: [Size]) -> Text? {
   abstract = members.abstract_methods(program, order)
   if not abstract.is_empty() { return "it leaves {abstract.join(", ")} abstract" }
   if program.is_protocol(class) { return "it's a protocol" }
   if program.classes[class].name.ends_with("Mixin") { "it's named as a mixin" } else { none }
-}
-
-fn methods_to_check(program: Program, order: [Size], request: Request) -> List<Text> {
-  claim if request.methods.is_empty() { result.has("__init__") }
-  claim if request.methods.is_empty() and request.keywords.is_empty() {
-    every name in members.chained_methods(program, order) { result.has(name) }
-  }
-
-  claim if request.methods.is_empty() and not request.keywords.is_empty() {
-    result.has("__new__") == members.is_written(program, order, "__new__")
-  }
-
-  claim if request.methods.is_empty() and members.has_several_post_inits(program, order) {
-    result.has("__post_init__")
-  }
-
-  claim every name in request.methods {
-    result.has(name) or members.provider(program, order, name) is none
-  }
-
-  if not request.methods.is_empty() {
-    return Set.of(request.methods).filter_map(name => {
-      if members.provider(program, order, name) is none { none } else { name }
-    })
-  }
-
-  var names = Set<Text>()
-  names.add("__init__")
-  if request.keywords.is_empty() {
-    names.add_all(members.chained_methods(program, order))
-  } else if members.is_written(program, order, "__new__") {
-    names.add("__new__")
-  }
-
-  if members.has_several_post_inits(program, order) { names.add("__post_init__") }
-  names.keys()
-}
-
-fn follows_construction(names: [Text]) -> Bool { names.has("__new__") and names.has("__init__") }
-
-// A call of the class gives no keywords to __post_init__, and object's __init__ leaves them to
-// __new__.
-fn gets_no_keywords(subject: Subject, request: Request) -> Bool {
-  request.methods.is_empty() and match subject.name {
-    "__init__" => construction.has_only_new(subject.program, subject.order)
-    "__post_init__" => true
-    else => false
-  }
-}
-
-fn plan_for(subject: Subject, request: Request, shared_call: Arguments?) -> Plan {
-  name = subject.name
-  if shared_call is some(call) and name is "__new__" | "__init__" {
-    construction.plan_with(subject, call)
-  } else if request.keywords.is_empty() or gets_no_keywords(subject, request) {
-    Plan { name }
-  } else {
-    Plan { name, call: caller.with_only(subject, request.keywords) }
-  }
-}
-
-fn plans_for(program: Program, order: [Size], request: Request) -> List<Plan> {
-  proved require is_whole_order(program.hierarchy.lineages, order)
-  claim every name in methods_to_check(program, order, request) {
-    any each in result {
-      each.name == name and every keyword in request.keywords {
-        (each.call is some(call) and call.keywords.has(keyword))
-          or gets_no_keywords(Subject { program, order, name }, request)
-      }
-    }
-  }
-
-  // Unless some call suits both __new__ and __init__, they're checked with the same one.
-  claim if follows_construction(methods_to_check(program, order, request))
-      and construction.has_both(program, order) {
-    construction.can_be_made(program, order) or construction.share_a_call(result)
-  }
-
-  // If the statement is refused, one of the chains will show it.
-  claim if request.methods.is_empty() and not statement.is_accepted(program, order) {
-    any each in result {
-      (each.call is some(call) and not accepts(each.subject(program, order), call))
-        or each.check(program, order).verdict is :broken
-    }
-  }
-
-  names = methods_to_check(program, order, request)
-  shared_call = if follows_construction(names) {
-    construction.shared_call(program, order, request.keywords)
-  } else {
-    none
-  }
-
-  plans = names.map(name => plan_for(Subject { program, order, name }, request, shared_call))
-  if not request.methods.is_empty() { return plans }
-  last = statement.plan_for(program, order, plans) else return plans
-  plans + [last]
 }
 
 // Returns none if the class has an order, and Python can combine the built-ins in it.
@@ -212,7 +99,7 @@ fn explain(program: Program, class: Size, request: Request) -> Explanation? {
   // A class that no call can make is never sound.
   claim if result is some(explanation) and explanation.status is :sound {
     spec order = order_of(program.hierarchy.lineages, class)
-    if follows_construction(methods_to_check(program, order, request))
+    if construction.is_followed(methods_to_check(program, order, request))
         and construction.has_both(program, order) {
       construction.can_be_made(program, order)
     }
