@@ -1,223 +1,10 @@
 // These tests run the real main on a simulated machine, with the real Python parser.
 import server/scenarios { CommandResult, run_command, write_file }
 
-fn with_files(files: [(Str, Str)], scene: fn()) {
+pub fn with_files(files: [(Str, Str)], scene: fn()) {
   scenarios.run(main, autostart: false, () => {
     for (name, text) in files { write_file(name, text) }
     scene()
-  })
-}
-
-test "a folder is read once, without its hidden folders" with scenarios {
-  files = [
-    ("p/__init__.py", ""),
-    ("p/a.py", "class Model: pass"),
-    ("p/b.py", "from p import a\nclass Model(a.Model): pass"),
-    ("p/.venv/c.py", "class Hidden: pass"),
-  ]
-
-  with_files(files, () => {
-    output = run_command("p p/a.py").stdout
-    expect output.contains("order: Model (p/b.py:2), Model (p/a.py:1), object\n")
-    expect output.count("order:") == 2
-  })
-}
-
-test "an impossible hierarchy is reported with the conflicting classes" with scenarios {
-  source = """
-    class X: pass
-    class Y: pass
-    class A(X, Y): pass
-    class B(Y, X): pass
-    class C(A, B): pass
-    class D(C): pass
-    class E(X, A): pass
-    class F(X, X): pass
-    """
-
-  with_files([("a.py", source)], () => {
-    result = run_command("a.py")
-    expect result.exit_code == 1
-    expect result.stdout.contains("""
-        conflict: X, Y
-          the order of B puts Y before X
-          the order of A puts X before Y
-      """)
-
-    expect result.stdout.contains("its parent C (a.py:5) has no order")
-    expect result.stdout.contains("its own list of bases puts X before A")
-    expect result.stdout.contains("X is listed twice as a base")
-  })
-}
-
-test "classes that inherit from each other are named" with scenarios {
-  files = [("a.py", "from b import B\nclass A(B): pass"), ("b.py", "import a\nclass B(a.A): pass")]
-  with_files(files, () => {
-    result = run_command(".")
-    expect result.exit_code == 1 and result.stdout.contains("these inherit from each other: A, B")
-  })
-}
-
-test "a file that can't be read is named, and the rest are still explained" with scenarios {
-  with_files([("a.py", "class A: pass"), ("bad.py", "\nclass"), ("docs/notes.txt", "")], () => {
-    result = run_command("bad.py missing.py docs a.py")
-    expect result.exit_code == 2 and result.stdout.contains("order: A, object")
-    expect result.stderr.lines() == [
-      "chains: bad.py:2: invalid syntax",
-      "chains: missing.py: no such file or folder",
-      "chains: docs: no Python files",
-    ]
-  })
-}
-
-const shop = """
-  from abc import ABC, abstractmethod
-  class Item(ABC):
-    def __init__(self, name): self.name = name
-    @abstractmethod
-    def price(self): ...
-  class TaxMixin:
-    def __init__(self, rate, **kw): super().__init__(**kw)
-    def price(self): return super().price() * 2
-  class Book(Item):
-    def price(self): return 1
-  class TaxedBook(TaxMixin, Book): pass
-  class Backwards(Book, TaxMixin): pass
-  class Cart(tuple): pass
-  """
-
-test "each concrete class has its order, and each method that it inherits in a chain"
-    with scenarios {
-  with_files([("shop.py", shop)], () => {
-    expect run_command("shop.py --class TaxedBook") == CommandResult {
-      stdout: """
-        TaxedBook (shop.py:11): sound
-          order: TaxedBook, TaxMixin, Book, Item, ABC, object
-          __init__(rate=, name=): sound
-            1. TaxMixin.__init__ (shop.py:7) takes rate; passes on name
-            2. Item.__init__ (shop.py:3) takes name
-          price(): sound
-            1. TaxMixin.price (shop.py:8)
-            2. Book.price (shop.py:10)
-
-        1 class: 1 sound
-
-        """,
-    }
-  })
-}
-
-test "the exit code is that of the worst class" with scenarios {
-  with_files([("shop.py", shop)], () => {
-    expect run_command("shop.py -c Book").exit_code == 0
-    expect run_command("shop.py -c Book -c Cart").exit_code == 3
-    all = run_command("shop.py")
-    expect all.exit_code == 1
-    expect all.stdout.ends_with("6 classes: 2 sound, 1 unsure, 1 broken, 2 not concrete\n")
-  })
-}
-
-test "a class that isn't concrete is only checked if it's named" with scenarios {
-  protocol = "import typing\nclass P(typing.Protocol[T]): pass"
-  with_files([("shop.py", shop), ("p.py", protocol)], () => {
-    output = run_command(".").stdout
-    expect output.contains("it leaves price abstract") and output.contains("named as a mixin")
-    expect output.contains("it's a protocol")
-    expect run_command("shop.py -c TaxMixin").stdout.contains("BAD CALL: line 8")
-  })
-}
-
-test "--problems leaves out all but the broken classes" with scenarios {
-  with_files([("shop.py", shop)], () => {
-    output = run_command("shop.py --problems").stdout
-    expect output.starts_with("Backwards (shop.py:12): broken") and output.count("order:") == 1
-  })
-}
-
-test "--method and --keyword choose the call" with scenarios {
-  with_files([("shop.py", shop)], () => {
-    expect not run_command("shop.py -m price").stdout.contains("__init__")
-    result = run_command("shop.py -c TaxedBook -k rate -k nmae")
-    expect result.exit_code == 1 and result.stdout.contains("LEFTOVER: it doesn't accept nmae")
-    expect result.stdout.contains("WRONG ARGUMENTS: name is missing")
-  })
-}
-
-test "a name that matches nothing is an error" with scenarios {
-  with_files([("shop.py", shop)], () => {
-    expect run_command("shop.py -c Bok -m cost") == CommandResult {
-      exit_code: 2,
-      stdout: "0 classes\n",
-      stderr: "chains: no class is named Bok\nchains: no method named cost was found\n",
-    }
-  })
-}
-
-// Python accepts each of these. With the same Base, B would have a parent ahead of its own child.
-test "unknown bases that only share a name don't make a hierarchy impossible" with scenarios {
-  (first, second) = each(
-    ("from .base import Base", "from .base import Base"),
-    ("from one import *", "from other import *"),
-    ("Base = make()", "Base = make()"),
-  )
-
-  parent = "{first}\nclass A(Base): pass"
-  child = "from p.a import A\n{second}\nclass B(Base, A): pass"
-  files = [
-    ("p/a.py", parent[..]),
-    ("q/b.py", child[..]),
-    ("q/c.py", "Base = make()\nclass A(Base): pass\nBase = make()\nclass B(Base, A): pass"),
-  ]
-
-  with_files(files, () => expect run_command(".").stdout.ends_with("4 classes: 4 unsure\n"))
-}
-
-test "a class is as bad as its worst chain, with or without --problems" with scenarios {
-  // Here __init__ is sound, and the chains that follow it aren't.
-  above = "class A:\n def f(self): work()\n def g(self): work()\nclass B(A):\n"
-  unsure = " @cached\n def f(self): super().f()\n"
-  broken = " def g(self): super().g(); super().g()\n"
-  (methods, exit_code, status) =
-    each((copy unsure, 3, "unsure"), (unsure + broken, 1, "broken"), (broken + unsure, 1, "broken"))
-
-  option = each("", " --problems")
-  source = above + methods + "class C: pass"
-  with_files([("a.py", source[..])], () => {
-    result = run_command("a.py{option}")
-    expect result.exit_code == exit_code
-    expect result.stdout.ends_with("3 classes: 2 sound, 1 {status}\n")
-    expect result.stdout.contains("B (a.py:4): {status}\n") == (option == "" or status == "broken")
-    expect result.stdout.contains("REPEATED") == (status == "broken")
-  })
-}
-
-test "a class that's perhaps impossible counts as unsure, and says why" with scenarios {
-  source = "class A: pass\nclass B(A): pass\nclass C(A, B, metaclass=Meta): pass"
-  with_files([("a.py", source)], () => {
-    result = run_command("a.py")
-    expect result.exit_code == 3 and result.stdout.contains("a metaclass may settle this")
-    expect run_command("a.py --problems") == CommandResult {
-      exit_code: 3,
-      stdout: """
-        C (a.py:3): perhaps impossible
-          conflict: A, B
-            the order of B puts B before A
-            its own list of bases puts A before B
-            a subscript, a decorator or a metaclass may settle this
-
-        3 classes: 2 sound, 1 perhaps impossible
-
-        """,
-    }
-  })
-}
-
-test "a private method doesn't reach its parent's of the same spelling" with scenarios {
-  source = "class A:\n def __load(self): work()\nclass B(A):\n def __load(self): super().__load()"
-  with_files([("a.py", source)], () => {
-    result = run_command("a.py")
-    expect result.exit_code == 1 and result.stdout.contains("_B__load(): broken")
-    expect result.stdout.contains("BAD CALL: line 4")
   })
 }
 
@@ -427,129 +214,6 @@ test "a statement is unsure if its keywords, or what takes them, can't be seen" 
     expect unpacked.exit_code == 3 and unpacked.stdout.contains("keywords that can't be seen")
     others = run_command("a.py -c Made -c Heir -c Mixed -c Open").stdout
     expect others.ends_with("4 classes: 4 unsure\n") and not others.contains("  class ")
-  })
-}
-
-test "a stray file isn't taken for one of Python's standard modules" with scenarios {
-  jobs = """
-    from queue import Queue
-
-    class Jobs(Queue):
-        def __init__(self):
-            self.done = 0
-    """
-
-  stray = "class Queue:\n    pass\n"
-  with_files([("app/__init__.py", ""), ("app/jobs.py", jobs), ("tools/queue.py", stray)], () => {
-    expect run_command("--class Jobs app tools") == CommandResult {
-      exit_code: 3,
-      stdout: """
-        Jobs (app/jobs.py:3): unsure
-          order: Jobs, queue.Queue (unknown), object
-          __init__(): unsure
-            1. Jobs.__init__ (app/jobs.py:4)
-            UNSURE: the source of queue.Queue wasn't read
-
-        1 class: 1 unsure
-
-        """,
-    }
-  })
-}
-
-test "--problems shows a conflict that a decorator may settle" with scenarios {
-  source = """
-    from app import register
-
-    @register
-    class A:
-        pass
-
-    class B(A):
-        pass
-
-    class C(A, B):
-        pass
-    """
-
-  with_files([("order.py", source)], () => {
-    expect run_command("--problems order.py") == CommandResult {
-      exit_code: 3,
-      stdout: """
-        C (order.py:10): perhaps impossible
-          conflict: A, B
-            the order of B puts B before A
-            its own list of bases puts A before B
-            a subscript, a decorator or a metaclass may settle this
-
-        3 classes: 2 unsure, 1 perhaps impossible
-
-        """,
-    }
-  })
-}
-
-test "a decorator may take arguments that object refuses, but doesn't excuse a skip"
-    with scenarios {
-  source = """
-    import attr
-
-    @attr.s
-    class Base:
-        x = attr.ib()
-
-    class Child(Base):
-        def __init__(self):
-            super().__init__(x=1)
-
-    class Forgetful(Child):
-        def __init__(self):
-            self.y = 2
-    """
-
-  with_files([("fields.py", source)], () => {
-    expect run_command("--problems fields.py") == CommandResult {
-      exit_code: 1,
-      stdout: """
-        Forgetful (fields.py:11): broken
-          order: Forgetful, Child, Base, object
-          __init__(): broken
-            1. Forgetful.__init__ (fields.py:12)
-            -  Child.__init__ (fields.py:8) SKIPPED: step 1 calls no parent
-            UNSURE: attr.s may change Base
-
-        3 classes: 2 unsure, 1 broken
-
-        """,
-    }
-  })
-}
-
-const loop_over_bases = """
-  class A:
-      def close(self):
-          print("a")
-  class B(A): pass
-  class C(A): pass
-  class D(B, C):
-      def close(self):
-          for base in D.__bases__:
-              base.close(self)
-  """
-
-test "a method that calls its namesake in a loop over the bases is followed" with scenarios {
-  with_files([("loop.py", loop_over_bases)], () => {
-    result = run_command("loop.py -c D")
-    expect result.exit_code == 3 and result.stdout.contains("close(): unsure")
-    expect result.stdout.count("UNSURE: line 8 calls a parent in a loop") == 1
-  })
-}
-
-test "a base with a control character inside an f-string's braces is just unknown" with scenarios {
-  odd = "class Odd(make(f\"\{'\u{1}'}\")):\n    pass\n"
-  with_files([("loop.py", loop_over_bases), ("odd.py", odd)], () => {
-    expect run_command("--problems loop.py odd.py")
-      == CommandResult { exit_code: 3, stdout: "5 classes: 3 sound, 2 unsure\n" }
   })
 }
 
@@ -1332,52 +996,6 @@ test "--keyword doesn't go to __post_init__, unless --method names it" with scen
   })
 }
 
-test "a keyword that's read on one path is left over on another" with scenarios {
-  source = """
-    class Shape:
-        def __init__(self, color=None): self.color = color
-    class Box(Shape):
-        def __init__(self, big, **kwargs):
-            if big: super().__init__(color=kwargs.get("color"))
-            else: super().__init__()
-    class Disc(Shape):
-        def __init__(self, size, **kwargs):
-            if size < 0: raise ValueError(f"bad size, with \{kwargs}")
-            super().__init__()
-    class Label:
-        def __init__(self, **kwargs):
-            self.text = kwargs.get("text") or kwargs.get("title")
-    """
-
-  with_files([("shapes.py", source)], () => {
-    expect run_command("--problems shapes.py") == CommandResult {
-      exit_code: 1,
-      stdout: """
-        Box (shapes.py:3): broken
-          order: Box, Shape, object
-          __init__(big=, color=): broken
-            if the branch at shapes.py:5 is taken:
-              1. Box.__init__ (shapes.py:4) takes big; reads color; passes on color
-              2. Shape.__init__ (shapes.py:2) takes color
-            if the branch at shapes.py:5 isn't taken:
-              1. Box.__init__ (shapes.py:4) takes big
-                   LEFTOVER: color is dropped here
-              2. Shape.__init__ (shapes.py:2)
-
-        Disc (shapes.py:7): broken
-          order: Disc, Shape, object
-          __init__(size=, color=): broken
-            1. Disc.__init__ (shapes.py:8) takes size
-                 LEFTOVER: color is dropped here
-            2. Shape.__init__ (shapes.py:2)
-
-        4 classes: 2 sound, 2 broken
-
-        """,
-    }
-  })
-}
-
 test "a read in __new__ only excuses __init__ if it's on a path that doesn't raise" with scenarios {
   (statement, exit_code) =
     each(("if bad: log(kw.get('a'))", 0), ("if kw.get('b'): raise E(kw['a'])", 1))
@@ -1522,192 +1140,6 @@ test "the reason is given if a __new__ may repeat or prevent the setup" with sce
   })
 }
 
-test "a familiar name may be imported under another" with scenarios {
-  source = """
-    from contextlib import suppress as ignoring
-    from dataclasses import dataclass, dataclass as dc, field as dc_field
-    from typing import ClassVar as Shared
-    @dataclass
-    class Item:
-        size: int = dc_field(init=False, default=0)
-        name: str
-    class Good(Item):
-        def __init__(self): super().__init__("x")
-    class Bad(Item):
-        def __init__(self): super().__init__(size=1, name="x")
-    class Quiet(Item):
-        def __init__(self):
-            with ignoring(OSError):
-                open("missing")
-                super().__init__("x")
-    @dc
-    class Tag:
-        count: Shared[int]
-        text: str
-    class Note(Tag):
-        def __init__(self): super().__init__("x")
-    """
-
-  with_files([("renamed.py", source)], () => {
-    expect run_command("--problems renamed.py") == CommandResult {
-      exit_code: 1,
-      stdout: """
-        Bad (renamed.py:10): broken
-          order: Bad, Item, object
-          __init__(): broken
-            1. Bad.__init__ (renamed.py:11) passes on size, name
-            2. Item.__init__ (renamed.py:5) takes name
-                 LEFTOVER: it doesn't accept size
-
-        6 classes: 4 sound, 1 unsure, 1 broken
-
-        """,
-    }
-  })
-}
-
-test "another name for super leaves the chain unsure, with no skip" with scenarios {
-  source = """
-    _super = super
-    class Base:
-        def __init__(self): self.ready = True
-    class Aliased(Base):
-        def __init__(self): _super(Aliased, self).__init__()
-    class Plain(Base):
-        def __init__(self): super().__init__()
-    """
-
-  with_files([("alias.py", source)], () => {
-    expect run_command("--problems alias.py")
-      == CommandResult { exit_code: 3, stdout: "3 classes: 2 sound, 1 unsure\n" }
-  })
-}
-
-test "an __init__ that's a generator or a coroutine isn't sound" with scenarios {
-  source = """
-    class Base:
-        def __init__(self): self.ready = True
-    class Yields(Base):
-        def __init__(self):
-            yield
-            super().__init__()
-    class Waits:
-        async def __init__(self): self.ready = True
-    class Helper(Base):
-        def __init__(self):
-            def rows(): yield 1
-            self.rows = rows
-            super().__init__()
-    """
-
-  with_files([("lazy.py", source)], () => {
-    expect run_command("--problems lazy.py")
-      == CommandResult { exit_code: 3, stdout: "4 classes: 2 sound, 2 unsure\n" }
-  })
-}
-
-test "a keyword that a sibling keeps, or that's given twice, is a wrong argument" with scenarios {
-  source = """
-    class Root:
-        def __init__(self):
-            self.count = 0
-
-    class Sized(Root):
-        def __init__(self, size, **kwargs):
-            super().__init__(**kwargs)
-
-    class Padded(Root):
-        def __init__(self, size=0, **kwargs):
-            super().__init__(**kwargs)
-
-    class Panel(Sized, Padded):
-        pass
-
-    class Frame(Sized):
-        def __init__(self, size):
-            super().__init__(size, size=1)
-    """
-
-  with_files([("panels.py", source)], () => {
-    expect run_command("--problems panels.py") == CommandResult {
-      exit_code: 1,
-      stdout: """
-        Panel (panels.py:13): broken
-          order: Panel, Sized, Padded, Root, object
-          __init__(size=): broken
-            1. Sized.__init__ (panels.py:6) takes size
-            2. Padded.__init__ (panels.py:10)
-                 WRONG ARGUMENTS: size falls back on its default, because step 1 kept it
-            3. Root.__init__ (panels.py:2)
-
-        Frame (panels.py:16): broken
-          order: Frame, Sized, Root, object
-          __init__(size=): broken
-            1. Frame.__init__ (panels.py:17) takes size; passes on size
-            2. Sized.__init__ (panels.py:6) takes size
-                 WRONG ARGUMENTS: size is given twice
-            3. Root.__init__ (panels.py:2)
-
-        5 classes: 3 sound, 2 broken
-
-        """,
-    }
-  })
-}
-
-test "a read in a try only counts in the handler if nothing before it could raise" with scenarios {
-  source = """
-    class Shape:
-        def __init__(self, color=None):
-            self.color = color
-
-    class Logged(Shape):
-        def __init__(self, debug, **kwargs):
-            if debug:
-                print(kwargs.get("color"))
-            super().__init__(**kwargs)
-
-    class Early(Shape):
-        def __init__(self, **kwargs):
-            try:
-                self.tint = kwargs.get("color")
-                open("theme")
-            except OSError:
-                pass
-            super().__init__()
-
-    class Late(Shape):
-        def __init__(self, **kwargs):
-            try:
-                open("theme")
-                self.tint = kwargs.get("color")
-            except OSError:
-                pass
-            super().__init__()
-    """
-
-  with_files([("tints.py", source)], () => {
-    expect run_command("--problems tints.py") == CommandResult {
-      exit_code: 1,
-      stdout: """
-        Late (tints.py:20): broken
-          order: Late, Shape, object
-          __init__(color=): broken
-            if the branch at tints.py:25 isn't taken:
-              1. Late.__init__ (tints.py:21) reads color
-              2. Shape.__init__ (tints.py:2)
-            if the branch at tints.py:25 is taken:
-              1. Late.__init__ (tints.py:21)
-                   LEFTOVER: color is dropped here
-              2. Shape.__init__ (tints.py:2)
-
-        4 classes: 3 sound, 1 broken
-
-        """,
-    }
-  })
-}
-
 test "a generated method is unsure if its option can't be read, and total_ordering's is a step"
     with scenarios {
   source = """
@@ -1760,160 +1192,6 @@ test "a generated method is unsure if its option can't be read, and total_orderi
         2 classes: 1 sound, 1 unsure
 
         """,
-    }
-  })
-}
-
-test "each class that isn't concrete says why, and a generated method can make one concrete"
-    with scenarios {
-  source = """
-    from abc import ABC, abstractmethod
-    from dataclasses import dataclass
-    from typing import Protocol
-
-    class Event(ABC):
-        @abstractmethod
-        def __repr__(self): ...
-
-    class Sized(Protocol):
-        def size(self): ...
-
-    class LogMixin:
-        pass
-
-    @dataclass
-    class Click(Event):
-        x: int
-    """
-
-  with_files([("kinds.py", source)], () => {
-    expect run_command("kinds.py") == CommandResult {
-      exit_code: 0,
-      stdout: """
-        Event (kinds.py:5): not concrete
-          order: Event, ABC, object
-          it leaves __repr__ abstract
-
-        Sized (kinds.py:9): not concrete
-          order: Sized, typing.Protocol (unknown), object
-          it's a protocol
-
-        LogMixin (kinds.py:12): not concrete
-          order: LogMixin, object
-          it's named as a mixin
-
-        Click (kinds.py:16): sound
-          order: Click, Event, ABC, object
-          __init__(x=): sound
-            1. Click.__init__ (kinds.py:16) takes x
-
-        4 classes: 1 sound, 3 not concrete
-
-        """,
-    }
-  })
-}
-
-test "a parent's coroutine is only sound if it's awaited, and no exception can cut it off"
-    with scenarios {
-  source = """
-    class Link:
-        async def close(self):
-            print("closed")
-
-    class Waits(Link):
-        async def close(self):
-            await super().close()
-
-    class Forgets(Link):
-        async def close(self):
-            super().close()
-
-    class Flushes(Link):
-        async def close(self):
-            try:
-                self.flush()
-                await super().close()
-            except OSError:
-                pass
-
-    class Other:
-        pass
-    """
-
-  with_files([("links.py", source)], () => {
-    expect run_command("--method close links.py") == CommandResult {
-      exit_code: 3,
-      stdout: """
-        Link (links.py:1): sound
-          order: Link, object
-          close(): sound
-            1. Link.close (links.py:2)
-
-        Waits (links.py:5): sound
-          order: Waits, Link, object
-          close(): sound
-            1. Waits.close (links.py:6)
-            2. Link.close (links.py:2)
-
-        Forgets (links.py:9): unsure
-          order: Forgets, Link, object
-          close(): unsure
-            1. Forgets.close (links.py:10)
-            2. Link.close (links.py:2)
-                 UNSURE: it only runs if it's awaited, which wasn't seen
-
-        Flushes (links.py:13): unsure
-          order: Flushes, Link, object
-          close(): unsure
-            1. Flushes.close (links.py:14)
-                 UNSURE: line 15 has a parent call that depends on an exception
-            2. Link.close (links.py:2)
-
-        4 classes: 2 sound, 2 unsure
-
-        """,
-    }
-  })
-}
-
-test "a package's classes are told apart by their places, even if one of its files is broken"
-    with scenarios {
-  items = """
-    from . import base
-
-    class Model(base.Model):
-        def __init__(self, **kwargs):
-            self.price = kwargs.pop("price")
-            super().__init__(**kwargs)
-    """
-
-  files = [
-    ("shop/__init__.py", ""),
-    ("shop/base.py", "class Model:\n    def __init__(self, key):\n        self.key = key\n"),
-    ("shop/broken.py", "x = 1\nclass\n"),
-    ("shop/items.py", items),
-  ]
-
-  with_files(files, () => {
-    expect run_command("shop") == CommandResult {
-      exit_code: 2,
-      stdout: """
-        Model (shop/base.py:1): sound
-          order: Model, object
-          __init__(key=): sound
-            1. Model.__init__ (shop/base.py:2) takes key
-
-        Model (shop/items.py:3): sound
-          order: Model (shop/items.py:3), Model (shop/base.py:1), object
-          __init__(price=, key=): sound
-            1. Model.__init__ (shop/items.py:4) takes price; passes on key
-            2. Model.__init__ (shop/base.py:2) takes key
-
-        2 classes: 2 sound
-
-        """,
-      stderr: "chains: shop/broken.py:2: invalid syntax\n",
     }
   })
 }
