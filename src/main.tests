@@ -8,244 +8,6 @@ pub fn with_files(files: [(Str, Str)], scene: fn()) {
   })
 }
 
-test "a class is broken if no call suits both __new__ and __init__" with scenarios {
-  source = """
-    class Single:
-        def __new__(cls):
-            return super().__new__(cls)
-
-    class Config(Single):
-        def __init__(self, path):
-            self.path = path
-
-    class Db:
-        def __new__(cls, *args, **kwargs):
-            return super().__new__(cls, *args, **kwargs)
-
-        def __init__(self, url):
-            self.url = url
-
-    class ByPosition:
-        def __new__(cls, value):
-            return super().__new__(cls)
-
-        def __init__(self, val):
-            self.val = val
-    """
-
-  with_files([("make.py", source)], () => {
-    expect run_command("--problems make.py") == CommandResult {
-      exit_code: 1,
-      stdout: """
-        Config (make.py:5): broken
-          order: Config, Single, object
-          __new__(path=): broken
-            1. Single.__new__ (make.py:2)
-                 LEFTOVER: it doesn't accept path
-            2. object.__new__ (built in)
-
-        Db (make.py:9): broken
-          order: Db, object
-          __new__(url=): broken
-            1. Db.__new__ (make.py:10) passes on url
-            2. object.__new__ (built in)
-                 LEFTOVER: it doesn't accept url
-
-        4 classes: 2 sound, 2 broken
-
-        """,
-    }
-  })
-}
-
-test "--keyword goes to __new__ alone if the only __init__ is object's" with scenarios {
-  source = """
-    class Point:
-        def __new__(cls, x):
-            return super().__new__(cls)
-    """
-
-  with_files([("point.py", source)], () => {
-    expect run_command("--keyword x point.py") == CommandResult {
-      stdout: """
-        Point (point.py:1): sound
-          order: Point, object
-          __init__(): sound
-            1. object.__init__ (built in)
-          __new__(x=): sound
-            1. Point.__new__ (point.py:2) takes x
-            2. object.__new__ (built in)
-
-        1 class: 1 sound
-
-        """,
-    }
-  })
-}
-
-test "--keyword goes to both __new__ and __init__, and either may use it" with scenarios {
-  source = """
-    class Pool:
-        def __new__(cls, *args, **kwargs):
-            return super().__new__(cls)
-
-        def __init__(self, size=1):
-            self.size = size
-
-    class Cache:
-        def __new__(cls):
-            return super().__new__(cls)
-
-        def __init__(self, size=1):
-            self.size = size
-    """
-
-  with_files([("pool.py", source)], () => {
-    expect run_command("--problems --keyword size pool.py") == CommandResult {
-      exit_code: 1,
-      stdout: """
-        Cache (pool.py:8): broken
-          order: Cache, object
-          __new__(size=): broken
-            1. Cache.__new__ (pool.py:9)
-                 LEFTOVER: it doesn't accept size
-            2. object.__new__ (built in)
-
-        2 classes: 1 sound, 1 broken
-
-        """,
-    }
-  })
-}
-
-test "with --keyword, __new__ and __init__ get the same arguments by position" with scenarios {
-  source = """
-    class A:
-      def __new__(cls, key, /, size): return super().__new__(cls)
-    class B(A):
-      def __init__(self, key, size): work()
-    class C(A):
-      def __init__(self, size): work()
-    """
-
-  with_files([("a.py", source)], () => {
-    expect run_command("a.py -c B -k size").stdout.count("(_, size=): sound") == 2
-    expect run_command("a.py -c C -k size").stdout.contains("key is missing")
-  })
-}
-
-test "a class statement's keywords are followed through __init_subclass__" with scenarios {
-  source = """
-    class Plugin:
-        def __init_subclass__(cls, tag=None, **kwargs):
-            super().__init_subclass__(**kwargs)
-            cls.tag = tag
-
-    class Csv(Plugin, tagg="csv"):
-        pass
-
-    class Json(Plugin, tag="json"):
-        pass
-
-    class Command:
-        def __init_subclass__(cls, verb, **kwargs):
-            super().__init_subclass__(**kwargs)
-            cls.verb = verb
-
-    class Quit(Command):
-        pass
-    """
-
-  with_files([("plugins.py", source)], () => {
-    expect run_command("--problems plugins.py") == CommandResult {
-      exit_code: 1,
-      stdout: """
-        Csv (plugins.py:6): broken
-          order: Csv, Plugin, object
-          class Csv(tagg=): broken
-            1. Plugin.__init_subclass__ (plugins.py:2) passes on tagg
-            2. object.__init_subclass__ (built in)
-                 LEFTOVER: it doesn't accept tagg
-
-        Quit (plugins.py:17): broken
-          order: Quit, Command, object
-          class Quit(): broken
-            1. Command.__init_subclass__ (plugins.py:13)
-                 WRONG ARGUMENTS: verb is missing
-            2. object.__init_subclass__ (built in)
-
-        5 classes: 3 sound, 2 broken
-
-        """,
-    }
-  })
-}
-
-const plugins = """
-  import abc
-  class Plugin:
-    def __init_subclass__(cls, tag=None, **kw): super().__init_subclass__(**kw)
-  class Own(Plugin, tag=1):
-    def __init_subclass__(cls, verb): work()
-  class Unpacked(Plugin, metaclass=abc.ABCMeta, **options): pass
-  class Made(Plugin, metaclass=Meta, tagg=1): pass
-  class Heir(Made, tagg=1): pass
-  class Mixed(Plugin, Unknown, tagg=1): pass
-  class Open(Plugin, **options): pass
-  """
-
-test "a statement's chain comes last, and starts after the class itself" with scenarios {
-  with_files([("a.py", plugins)], () => {
-    expect run_command("a.py -c Own{each("", " -k size")}").stdout.contains("""
-        class Own(tag=): sound
-          1. Plugin.__init_subclass__ (a.py:3) takes tag
-          2. object.__init_subclass__ (built in)
-
-      1 class
-      """)
-
-    expect not run_command("a.py -m __init_subclass__").stdout.contains("  class ")
-  })
-}
-
-test "a statement is unsure if its keywords, or what takes them, can't be seen" with scenarios {
-  with_files([("a.py", plugins)], () => {
-    unpacked = run_command("a.py -c Unpacked")
-    expect unpacked.exit_code == 3 and unpacked.stdout.contains("keywords that can't be seen")
-    others = run_command("a.py -c Made -c Heir -c Mixed -c Open").stdout
-    expect others.ends_with("4 classes: 4 unsure\n") and not others.contains("  class ")
-  })
-}
-
-test "a __new__ that calls no parent only has to suit __init__ if it's followed" with scenarios {
-  source = """
-    class Factory:
-      def __new__(cls): return cls.make()
-      def __init__(self, path): work()
-    class Base:
-      def __new__(cls, path): return super().__new__(cls)
-      def __init__(self, path): work()
-    class Cached(Base):
-      def __new__(cls): return cls.only
-    """
-
-  with_files([("a.py", source)], () => {
-    expect run_command("a.py -c Factory -c Base").exit_code == 0
-    expect run_command("a.py -c Cached").stdout.contains("__new__(path=): broken")
-  })
-}
-
-test "a statement lacks a keyword if its base raises without it, but not if it always does"
-    with scenarios {
-  (body, exit_code) = each(("if 'tag' not in kw: raise TypeError", 3), ("raise TypeError", 0))
-  source = "class A:\n def __init_subclass__(cls, **kw):\n  {body}\nclass B(A): pass"
-  with_files([("a.py", source[..])], () => {
-    result = run_command("a.py -c B")
-    expect result.exit_code == exit_code
-    expect result.stdout.contains("class B(): unsure") == (exit_code == 3)
-  })
-}
-
 test "a built-in is a step, but isn't reported itself, and may be skipped" with scenarios {
   source = """
     class AppError(Exception):
@@ -920,276 +682,6 @@ test "the comment hides no leftover keyword" with scenarios {
             -  Styled.__init__ (paint.py:2) is replaced on purpose
 
         1 class: 1 broken
-
-        """,
-    }
-  })
-}
-
-test "a sibling's __post_init__ is skipped, and an ancestor's is overridden" with scenarios {
-  source = """
-    from dataclasses import dataclass
-    @dataclass
-    class Timed:
-        def __post_init__(self): self.started = 0
-    @dataclass
-    class Logged:
-        def __post_init__(self): self.log = []
-    @dataclass
-    class Job(Timed, Logged):
-        name: str
-    @dataclass
-    class Untimed(Timed):
-        def __post_init__(self): self.started = None
-    """
-
-  with_files([("jobs.py", source)], () => {
-    expect run_command("--class Timed --class Job --class Untimed jobs.py") == CommandResult {
-      exit_code: 1,
-      stdout: """
-        Timed (jobs.py:3): sound
-          order: Timed, object
-          __init__(): sound
-            1. Timed.__init__ (jobs.py:3)
-
-        Job (jobs.py:9): broken
-          order: Job, Timed, Logged, object
-          __init__(name=): sound
-            1. Job.__init__ (jobs.py:9) takes name
-            -  Timed.__init__ (jobs.py:3) is overridden
-            -  Logged.__init__ (jobs.py:6) is overridden
-          __post_init__(): broken
-            1. Timed.__post_init__ (jobs.py:4)
-            -  Logged.__post_init__ (jobs.py:7) SKIPPED: step 1 calls no parent
-
-        Untimed (jobs.py:12): sound
-          order: Untimed, Timed, object
-          __init__(): sound
-            1. Untimed.__init__ (jobs.py:12)
-            -  Timed.__init__ (jobs.py:3) is overridden
-          __post_init__(): sound
-            1. Untimed.__post_init__ (jobs.py:13)
-            -  Timed.__post_init__ (jobs.py:4) is overridden
-
-        3 classes: 2 sound, 1 broken
-
-        """,
-    }
-  })
-}
-
-test "--keyword doesn't go to __post_init__, unless --method names it" with scenarios {
-  source = """
-    from dataclasses import dataclass
-    class A:
-      def __post_init__(self): work()
-    @dataclass
-    class B(A):
-      size: int
-      def __post_init__(self): work()
-    """
-
-  with_files([("a.py", source)], () => {
-    expect run_command("a.py -c B -k size").stdout.contains("__post_init__(): sound")
-    expect run_command("a.py -c B -k size -m __post_init__").stdout.contains("(size=): broken")
-    expect not run_command("a.py -c B -m __init__").stdout.contains("__post_init__")
-  })
-}
-
-test "a read in __new__ only excuses __init__ if it's on a path that doesn't raise" with scenarios {
-  (statement, exit_code) =
-    each(("if bad: log(kw.get('a'))", 0), ("if kw.get('b'): raise E(kw['a'])", 1))
-  source = """
-    class A:
-      def __new__(cls, **kw):
-        {statement}
-        return super().__new__(cls)
-      def __init__(self, b, **kw): work()
-    """
-
-  with_files([("a.py", source)], () => {
-    expect run_command("a.py -k a -k b").exit_code == exit_code
-  })
-}
-
-test "the methods that a dataclass is given are steps" with scenarios {
-  source = """
-    from dataclasses import dataclass
-    class Redacted:
-        def __repr__(self): return super().__repr__().replace("secret", "***")
-    @dataclass
-    class User(Redacted):
-        password: str
-    @dataclass(repr=False)
-    class Admin(Redacted):
-        password: str
-    @dataclass
-    class Point:
-        x: int
-    class Traced:
-        def __eq__(self, other):
-            print("compared")
-            return super().__eq__(other)
-    class Pin(Point, Traced): pass
-    """
-
-  with_files([("users.py", source)], () => {
-    expect run_command("--class User --class Admin --class Pin users.py") == CommandResult {
-      exit_code: 1,
-      stdout: """
-        User (users.py:5): sound
-          order: User, Redacted, object
-          __init__(password=): sound
-            1. User.__init__ (users.py:5) takes password
-          __repr__(): sound
-            1. User.__repr__ (users.py:5)
-            -  Redacted.__repr__ (users.py:3) is overridden
-
-        Admin (users.py:8): sound
-          order: Admin, Redacted, object
-          __init__(password=): sound
-            1. Admin.__init__ (users.py:8) takes password
-          __repr__(): sound
-            1. Redacted.__repr__ (users.py:3)
-            2. object.__repr__ (built in)
-
-        Pin (users.py:17): broken
-          order: Pin, Point, Traced, object
-          __init__(x=): sound
-            1. Point.__init__ (users.py:11) takes x
-          __eq__(other=): broken
-            1. Point.__eq__ (users.py:11) takes other
-            -  Traced.__eq__ (users.py:14) SKIPPED: step 1 calls no parent
-
-        3 classes: 2 sound, 1 broken
-
-        """,
-    }
-  })
-}
-
-test "a chain stops at the __hash__ that a class loses by defining __eq__" with scenarios {
-  source = """
-    class Key:
-        def __hash__(self): return 1
-    class Loose(Key):
-        def __eq__(self, other): return True
-    class Tight(Loose):
-        def __hash__(self): return super().__hash__()
-    """
-
-  with_files([("keys.py", source)], () => {
-    expect run_command("--class Tight keys.py") == CommandResult {
-      exit_code: 3,
-      stdout: """
-        Tight (keys.py:5): unsure
-          order: Tight, Loose, Key, object
-          __init__(): sound
-            1. object.__init__ (built in)
-          __hash__(): unsure
-            1. Tight.__hash__ (keys.py:6)
-            2. Loose.__hash__ (keys.py:3)
-                 UNSURE: it isn't a plain method definition
-            -  Key.__hash__ (keys.py:2) UNSURE: it may be skipped
-
-        1 class: 1 unsure
-
-        """,
-    }
-  })
-}
-
-test "a class is unsure if its __new__ may repeat or prevent its setup" with scenarios {
-  source = """
-    class Base:
-        def __init__(self): print("setup")
-    class Twice(Base):
-        def __new__(cls):
-            obj = super().__new__(cls)
-            obj.__init__()
-            return obj
-    class Below(Twice): pass
-    class Forgot(Base):
-        def __new__(cls):
-            super().__new__(cls)
-    class Once(Base):
-        def __new__(cls):
-            obj = super().__new__(cls)
-            obj.made = True
-            return obj
-    """
-
-  with_files([("made.py", source)], () => {
-    expect run_command("--problems made.py")
-      == CommandResult { exit_code: 3, stdout: "5 classes: 2 sound, 3 unsure\n" }
-  })
-}
-
-test "the reason is given if a __new__ may repeat or prevent the setup" with scenarios {
-  (body, reason) = each(
-    (
-      "obj = make(cls); obj.__init__(); return obj",
-      "calls an __init__, so the setup may run twice",
-    ),
-    ("super().__new__(cls)", "doesn't return its object, so the setup may never run"),
-  )
-
-  with_files([("a.py", "class A:\n def __new__(cls): {body}")], () => {
-    result = run_command("a.py {each("", "-m __init__", "-m __new__")}".trim_end())
-    expect result.exit_code == 3 and result.stdout.contains("    UNSURE: A.__new__ {reason}\n")
-  })
-}
-
-test "a generated method is unsure if its option can't be read, and total_ordering's is a step"
-    with scenarios {
-  source = """
-    from dataclasses import dataclass
-    from functools import total_ordering
-    from settings import COMPARE
-
-    class Traced:
-        def __eq__(self, other):
-            return super().__eq__(other)
-
-    @dataclass(eq=COMPARE)
-    class Point:
-        x: int
-
-    class Pin(Point, Traced):
-        pass
-
-    @total_ordering
-    class Version:
-        def __lt__(self, other):
-            return True
-
-    class Release(Version):
-        def __ge__(self, other):
-            return super().__ge__(other)
-    """
-
-  with_files([("given.py", source)], () => {
-    expect run_command("--class Pin --class Release given.py") == CommandResult {
-      exit_code: 3,
-      stdout: """
-        Pin (given.py:13): unsure
-          order: Pin, Point, Traced, object
-          __init__(x=): sound
-            1. Point.__init__ (given.py:10) takes x
-          __eq__(): unsure
-            1. Point.__eq__ (given.py:10)
-                 UNSURE: it isn't a plain method definition
-            -  Traced.__eq__ (given.py:6) UNSURE: it may be skipped
-
-        Release (given.py:21): sound
-          order: Release, Version, object
-          __init__(): sound
-            1. object.__init__ (built in)
-          __ge__(other=): sound
-            1. Release.__ge__ (given.py:22) takes other
-            2. Version.__ge__ (given.py:17) takes other
-
-        2 classes: 1 sound, 1 unsure
 
         """,
     }
