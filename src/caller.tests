@@ -1,4 +1,4 @@
-import ./helpers { last_class, program_of }
+import ./helpers { program_of, subject_of }
 
 // Returns the call for a class whose __init__ has these parameters and body, below this root.
 fn call_for(root: Str, parameters: Str, body: Str) -> Text {
@@ -9,8 +9,7 @@ fn call_for(root: Str, parameters: Str, body: Str) -> Text {
       def __init__(self, {parameters}): {body}
     """)
 
-  order = program.hierarchy.order(last_class(program)) else panic("it has an order")
-  (call, _) = assume_call(Subject { program, order, name: "__init__" }, none)
+  (call, _) = assume_call(subject_of(program, "__init__"), none)
   "_ ".repeat(call.positional) + call.keywords.join(" ")
 }
 
@@ -54,12 +53,10 @@ test "a built-in's optional parameters get nothing" {
     class A({base}): pass
     """)
 
-  order = program.hierarchy.order(last_class(program)) else panic("it has an order")
-  expect assume_call(Subject { program, order, name }, none).0 == call
+  expect assume_call(subject_of(program, name), none).0 == call
 }
 
 test "*args is filled for a built-in, even if an unknown base may come before it" {
   program = program_of("class A(list, Unknown):\n def insert(self, *args): super().insert(*args)")
-  order = program.hierarchy.order(last_class(program)) else panic("it has an order")
-  expect assume_call(Subject { program, order, name: "insert" }, none).0.positional == 2
+  expect assume_call(subject_of(program, "insert"), none).0.positional == 2
 }

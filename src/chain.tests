@@ -1,11 +1,10 @@
-import ./helpers { last_class, program_of }
+import ./helpers { program_of, subject_of }
 
 // Checks a method of the last class. In the source, `f(` at the start of a line defines it.
 // Returns the verdict, and then each fault and each method that doesn't run.
 fn findings(name: Str, text: Str) -> Text {
   program = program_of(text.replace("\n f(", "\n def f(").replace("f(", "{name}("))
-  order = program.hierarchy.order(last_class(program)) else panic("it has an order")
-  chain = check(Subject { program, order, name }, none)
+  chain = check(subject_of(program, name), none)
   var found: List<Text> = [chain.verdict.name]
   for path in chain.paths {
     for step in path.run.steps {
@@ -176,8 +175,7 @@ test "the caller's keyword is dropped even if the parent is given another of tha
       def __init__(self, **kw): super().__init__({arguments})
     """)
 
-  order = program.hierarchy.order(last_class(program)) else panic("it has an order")
-  chain = check(Subject { program, order, name: "__init__" }, Arguments { keywords: ["size"] })
+  chain = check(subject_of(program, "__init__"), Arguments { keywords: ["size"] })
   expect chain.paths[0].run.steps[0].faults == [:dropped("size")]
 }
 

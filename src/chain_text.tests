@@ -1,9 +1,8 @@
-import ./helpers { last_class, program_of }
+import ./helpers { program_of, subject_of }
 
 fn explained(text: Str) -> Text {
   program = program_of(text)
-  order = program.hierarchy.order(last_class(program)) else panic("it has an order")
-  subject = Subject { program, order, name: "__init__" }
+  subject = subject_of(program, "__init__")
   lines(subject, chain.check(subject, none)).join("\n")
 }
 

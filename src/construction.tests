@@ -1,4 +1,4 @@
-import ./helpers { last_class, program_of }
+import ./helpers { last_order, program_of }
 
 // Whether no call suits methods with these parameters. `statement` is the first in __new__.
 fn clashes(new: Str, statement: Str, init: Str) -> Bool {
@@ -10,8 +10,7 @@ fn clashes(new: Str, statement: Str, init: Str) -> Bool {
       def __init__(self, {init}): work()
     """)
 
-  order = program.hierarchy.order(last_class(program)) else panic("it has an order")
-  shared_call(program, order, []) is not none
+  shared_call(program, last_order(program), []) is not none
 }
 
 test "a call may suit both methods by position, or by leaving an argument out" {

@@ -1,6 +1,7 @@
 import ./methods { Method }
 import ./names { Source }
 import ./program { Program }
+import ./subject { Subject }
 import ./syntax { Syntax }
 
 pub fn program_of(text: Str) -> Program {
@@ -10,6 +11,15 @@ pub fn program_of(text: Str) -> Program {
 // Returns the last class that the program's file defines.
 pub fn last_class(program: Program) -> Size {
   program.classes.find_last_where(class => class.declared is not none) else panic("it has a class")
+}
+
+pub fn last_order(program: Program) -> [Size] {
+  program.hierarchy.order(last_class(program)) else panic("it has an order")
+}
+
+// Returns the last class's chain of this name.
+pub fn subject_of(program: Program, name: Str) -> Subject {
+  Subject { program, order: last_order(program), name }
 }
 
 // Reads a method named f. Its body is given without indentation.

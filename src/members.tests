@@ -1,8 +1,8 @@
-import ./helpers { last_class, program_of }
+import ./helpers { last_order, program_of }
 
 fn with_order<T: Owned>(text: Str, ask: fn(Program, [Size]) -> T) -> T {
   program = program_of(text)
-  ask(program, program.hierarchy.order(last_class(program)) else panic("it has an order"))
+  ask(program, last_order(program))
 }
 
 fn init_of(text: Str) -> Text {

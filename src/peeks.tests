@@ -1,5 +1,5 @@
 import ./chain { Chain }
-import ./helpers { last_class, program_of }
+import ./helpers { program_of, subject_of }
 
 // Checks a class whose __init__ has this body, and whose parent wants `color`.
 fn checked(body: Str) -> Chain {
@@ -11,8 +11,7 @@ fn checked(body: Str) -> Chain {
       {body.replace("\n", "\n  ")}
     """)
 
-  order = program.hierarchy.order(last_class(program)) else panic("it has an order")
-  chain.check(Subject { program, order, name: "__init__" }, none)
+  chain.check(subject_of(program, "__init__"), none)
 }
 
 // Returns what the first step reads on each path, and then its faults.
@@ -53,8 +52,7 @@ test "a keyword is wanted by a method that's replaced on purpose, or called by n
       {call}
     """)
 
-  order = program.hierarchy.order(last_class(program)) else panic("it has an order")
-  expect chain.check(Subject { program, order, name: "__init__" }, none).verdict is :broken
+  expect chain.check(subject_of(program, "__init__"), none).verdict is :broken
 }
 
 test "a method that replaces its parent's on one path needn't read a keyword there" {
@@ -67,7 +65,6 @@ test "a method that replaces its parent's on one path needn't read a keyword the
       super().save(**kw)
     """)
 
-  order = program.hierarchy.order(last_class(program)) else panic("it has an order")
-  found = chain.check(Subject { program, order, name: "save" }, none)
+  found = chain.check(subject_of(program, "save"), none)
   expect found.verdict is :sound and found.paths.size == 2
 }

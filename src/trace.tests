@@ -1,11 +1,10 @@
-import ./helpers { last_class, program_of }
+import ./helpers { program_of, subject_of }
 import ./steps { Fault }
 
 // Traces the last class's method f. In the source, `f(` at the start of a line defines it.
 fn traced(text: Str, keywords: List<Text> = []) -> (Program, Trace) {
   program = program_of(text.replace("\n f(", "\n def f("))
-  order = program.hierarchy.order(last_class(program)) else panic("it has an order")
-  result = trace(Subject { program, order, name: "f" }, Arguments { keywords })
+  result = trace(subject_of(program, "f"), Arguments { keywords })
   (program, result)
 }
 
