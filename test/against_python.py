@@ -7,13 +7,13 @@ import importlib
 import inspect
 import itertools
 import multiprocessing
-import os
 import pathlib
 import re
-import subprocess
 import sys
 import tempfile
 
+import command
+from branches import Branches
 from made_up import BRANCHES, CATCHERS, HEADER, KEYWORDS, KWARGS_TESTS, TANGLES, Recipe, rng
 from spread import mentions, spread
 
@@ -58,7 +58,8 @@ class World:
 
     def __init__(self, sources):
         self.sources = sources
-        self.real = {"note": self.note, "flip": self.flip, "risky": self.risky}
+        self.branches = Branches()
+        self.real = {"note": self.note, "flip": self.branches.flip, "risky": self.risky}
         self.real |= {"work": lambda: None, "lock": contextlib.nullcontext(), "Halt": Stop}
         self.real |= {f"Stop{name}": type(name, (Stop,), {}) for name in sources}
         exec(HEADER, self.real)
@@ -144,19 +145,14 @@ class World:
                 return name
         return None
 
-    def flip(self):
-        self.flips.append(next(self.plan, False))
-        return self.flips[-1]
-
     def risky(self, error):
-        if self.flip():
+        if self.branches.flip():
             raise error
 
     def paths(self, real, method, positional, keywords):
         """Makes the call once for each way that the branches can go."""
-        self.plan = iter([])
-        while True:
-            self.path, self.flips, self.frames = Path(), [], {}
+        for _ in self.branches.every_way():
+            self.path, self.frames = Path(), {}
             try:
                 getattr(real, method)(object.__new__(real), *[1] * positional, **dict.fromkeys(keywords, GIVEN))
             except (Stop, AssertionError):
@@ -164,11 +160,6 @@ class World:
             except (TypeError, KeyError, AttributeError, TooLong, NameError):  # The last is for a refused class.
                 self.path.ending = "refused"
             yield self.path
-            if all(self.flips):
-                return
-            while self.flips.pop():
-                pass
-            self.plan = iter([*self.flips, True])
 
 
 def marked(report, mark):
@@ -269,14 +260,10 @@ def compare(recipe, world, name, status, report):
 
 def run(folder, options):
     """Returns each class's status and report, by its world's number and its name, and then the summary."""
-    result = subprocess.run([os.environ["PROGRAM"], ".", *options], cwd=folder, capture_output=True, text=True)
-    assert result.returncode == 1 and not result.stderr, result.stderr
-    *sections, summary = result.stdout.split("\n\n")
-    reports = {}
-    for report in sections:
-        name, number, status = re.match(r"(\w+) \(m(\d+)\S*\.py:\d+\): (.*)", report).groups()
-        reports[int(number), name] = (status, report)
-    return reports, summary
+    exit_code, reports, summary = command.run(folder, options)
+    assert exit_code == 1
+    by_class = {(int(re.match(r"m(\d+)", each.file)[1]), each.name): (each.status, each.text) for each in reports}
+    return by_class, summary
 
 
 def reports_on(recipe, numbered):

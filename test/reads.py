@@ -4,6 +4,7 @@ import collections
 import random
 import re
 
+from branches import Branches
 from made_up import indented
 from small_cases import check_none_wrong, reports_on_last_classes
 
@@ -69,32 +70,25 @@ def hierarchy():
 def finished_paths(source):
     """Returns the keywords whose values were seen, for each way through the branches that doesn't raise."""
 
-    def flip():
-        flips.append(next(plan, False))
-        return flips[-1]
-
     def saw(*values, **more):
         seen.update(each for each in KEYWORDS if repr(each.upper()) in f"{values}{more}")
-        return flip()
+        return branches.flip()
 
     def risky():
-        if flip():
+        if branches.flip():
             raise Stop
 
-    names, paths, plan = {"flip": flip, "saw": saw, "risky": risky, "Stop": Stop, "Halt": Halt}, [], iter([])
+    branches, paths = Branches(), []
+    names = {"flip": branches.flip, "saw": saw, "risky": risky, "Stop": Stop, "Halt": Halt}
     exec(source, names)
-    while True:
-        flips, seen = [], set()
+    for _ in branches.every_way():
+        seen = set()
         try:
             names["C"](**{each: each.upper() for each in KEYWORDS})
             paths.append(seen)
         except (Halt, AssertionError, NotImplementedError):
             pass
-        if all(flips):
-            return paths
-        while flips.pop():
-            pass
-        plan = iter([*flips, True])
+    return paths
 
 
 def lost(source, paths):

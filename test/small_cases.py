@@ -1,9 +1,9 @@
 """Runs $PROGRAM once on many small cases, each in a folder of its own."""
 import collections
-import os
 import pathlib
 import re
-import subprocess
+
+import command
 
 
 def save(folder, number, files):
@@ -15,12 +15,10 @@ def save(folder, number, files):
 
 def reports_in(folder, *options):
     """Returns each class's status and report, by its case's number, its file and its line."""
-    result = subprocess.run([os.environ["PROGRAM"], ".", *options], cwd=folder, capture_output=True, text=True)
-    assert not result.stderr, result.stderr
     reports = {}
-    for report in result.stdout.split("\n\n")[:-1]:
-        number, file, line, status = re.match(r"\w+ \(case(\d+)/(\S+):(\d+)\): (.*)", report).groups()
-        reports[int(number), file, int(line)] = (status, report)
+    for each in command.run(folder, options)[1]:
+        number, file = re.fullmatch(r"case(\d+)/(.+)", each.file).groups()
+        reports[int(number), file, each.line] = (each.status, each.text)
     return reports
 
 
