@@ -1,4 +1,4 @@
-"""Makes up hierarchies for against_python.py. Each method tells `note` that it ran, and with what."""
+"""Makes up hierarchies for the scripts. Each method tells `note` that it ran, and with what."""
 import random
 import re
 from dataclasses import dataclass, field

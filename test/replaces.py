@@ -8,8 +8,8 @@ import sys
 
 sys.dont_write_bytecode = True
 
-from against_python import MAX_PATHS, MAX_STEPS, STOPS_PYTHON, TooLong, World, assumed_call, marked, reports_on
 from made_up import BRANCHES, Recipe, rng
+from worlds import MAX_PATHS, MAX_STEPS, STOPS_PYTHON, TooLong, World, assumed_call, marked, reports_on
 
 COMMENT = "  # chains: replaces"
 
