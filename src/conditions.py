@@ -1,12 +1,12 @@
 """Works out what the test of a branch asks of **kwargs, and joins the tests of an `and` or an `or`."""
 import ast
-from typing import NamedTuple
+from collections import namedtuple
 
 import peeks
 from actions import changes_kwargs
 from aliases import Familiar
 from nodes import is_key, is_name
-from pieces import NOTHING, Piece, branching, in_turn
+from pieces import NOTHING, branching, in_turn
 from stet import Condition
 
 
@@ -55,13 +55,8 @@ def negated(condition):
     return condition
 
 
-class Test(NamedTuple):
+class Test(namedtuple("Test", "piece condition peeks_if_passed peeks_if_failed")):
     """The test of a branch. `condition` is what has to be in **kwargs, after it has run, for it to have passed."""
-
-    piece: Piece
-    condition: Condition
-    peeks_if_passed: Piece
-    peeks_if_failed: Piece
 
     def opposite(self):
         return Test(self.piece, negated(self.condition), self.peeks_if_failed, self.peeks_if_passed)

@@ -4,7 +4,7 @@ This file follows the control flow. parent_uses.py and kwargs_uses.py read the c
 """
 import ast
 import functools
-from typing import Callable, NamedTuple
+from collections import namedtuple
 
 import peeks
 from actions import MAX_DEPTH, choose, depth, without_last_returns
@@ -24,13 +24,12 @@ NEVER_RAISE = (ast.Name, ast.keyword, ast.Starred)
 
 OPPOSITES = {ast.NotIn: ast.In, ast.IsNot: ast.Is, ast.NotEq: ast.Eq}
 
-
-class Setting(NamedTuple):
-    """What syntax.py knows of a method from the code around it."""
-
-    reference: Callable  # Returns the Reference for an expression in the method.
-    rebound_names: set  # The names that it binds more than once.
-    is_given_slots: bool  # Its class may be a dataclass with slots=True.
+# What syntax.py knows of a method from the code around it.
+Setting = namedtuple("Setting", [
+    "reference",  # A function that returns the Reference for an expression in the method.
+    "rebound_names",  # The names that it binds more than once.
+    "is_given_slots",  # Its class may be a dataclass with slots=True.
+])
 
 
 def read_method(function, setting, decorators, says_replaces):

@@ -1,27 +1,30 @@
 """Sums up a piece of a method's code, in a form that can be joined to the pieces around it."""
-from typing import NamedTuple
+from collections import namedtuple
 
 from actions import branch_on
 from stet import Action, Condition
 
-
-class Piece(NamedTuple):
-    """`first + second` is the piece that runs one and then the other."""
-
+# A piece's fields, as they are for code that does nothing.
+FIELDS = dict(
     # What it does, without its peeks and with them. peeks.stet says why both are kept.
-    actions: list = []
-    with_peeks: list = []
+    actions=[],
+    with_peeks=[],
 
     # What's written in it, on any of its paths.
-    calls: bool = False  # a parent
-    edits: bool = False  # **kwargs, or looks a keyword up in it
-    jumps: bool = False  # by `break` or `continue`, in a loop that's around it
-    may_raise: bool = False
+    calls=False,  # a parent
+    edits=False,  # **kwargs, or looks a keyword up in it
+    jumps=False,  # by `break` or `continue`, in a loop that's around it
+    may_raise=False,
 
     # What's written after something that may raise, and what's written before.
-    may_miss_call: bool = False
-    may_miss_edit: bool = False
-    early_peeks: list = []
+    may_miss_call=False,
+    may_miss_edit=False,
+    early_peeks=[],
+)
+
+
+class Piece(namedtuple("Piece", FIELDS, defaults=FIELDS.values())):
+    """`first + second` is the piece that runs one and then the other."""
 
     def __add__(self, later):
         # Nearly all pieces are one of these two, so this saves time.
