@@ -71,14 +71,15 @@ def is_init(node):
 
 def making_in(function):
     """Describes what a __new__ does with its object."""
-    holders = set()
+    holders, callees = set(), []
     for node in ast.walk(function):
         match node:
+            case ast.Call(callee):
+                callees.append(callee)
             case (
                 ast.Assign([*_, ast.Name(name)], value) | ast.AnnAssign(ast.Name(name), _, value)
                 | ast.NamedExpr(ast.Name(name), value)
             ) if is_init(value):
                 holders.add(name)
-    callees = [node.func for node in ast.walk(function) if isinstance(node, ast.Call)]
     calls_init = any(is_init(callee) or any(is_name(callee, name) for name in holders) for callee in callees)
     return Making(calls_init, all(is_none(each.value) for each in own_nodes(function, ast.Return)))
